@@ -1,0 +1,32 @@
+# Notes
+
+## Open questions
+- **Does declining a seat take you out of your other races?** We say no. You give up that office for good, and go back into the others that you stood for. If you then win one, you can decline that too.
+- **May a recount unseat someone who didn't decline?** We say yes, even if they had accepted, since each office has to go to whoever leads it among those still available.
+- **How long may a winner decline?** Until they accept. Nobody can answer for them or set them a time limit, so a result stays provisional while a winner is silent.
+- **Can someone win with no votes?** We say yes. If no ballot ranks any available candidate, they're tied at zero, and the tie order decides. There's no quorum.
+- **How secret is a tiny election?** Everyone sees the counts, so with very few voters, or a recount that moves one vote, people may work out how someone voted. We count anyway, and never say who voted.
+
+## Rules that always hold
+Who may see and do what:
+- A visitor, or a newcomer who hasn't been admitted, sees nothing of any election and can't take part.
+- A member sees every election, its candidates, its tie order and its counts. They may stand and vote.
+- Only a returning officer sets up an election, opens or closes its voting, and admits members. An admin is an officer who also gives out roles. Both are members too.
+
+The election:
+- Nobody is put up for an office, or withdrawn from one, by someone else.
+- The offices, their order, the candidates and the tie order are published before the first ballot, and never change afterward.
+- A member has one ballot in an election. Only they can cast or replace it, and only while voting is open.
+- A ballot ranks only people who are standing for that office, and each of them at most once.
+- Nobody is ever shown a ballot that has been cast: not an officer, not an admin, and not its voter.
+- No count is shown until voting has closed, and voting never reopens.
+
+The count:
+- Offices are settled from the most senior down. Each goes to the candidate who is ranked highest on the most ballots, among those who haven't won a higher office or declined this one.
+- A tie goes to whoever is earlier in the tie order.
+- An office is vacant only if nobody is available for it.
+- Nobody holds two offices, or one that they didn't stand for or have declined.
+- Only a winner can accept or decline their seat, and an answer is never taken back.
+- Each decline brings a recount from the same ballots. Nothing else changes a result, and the earlier counts stay on show.
+
+## Other rules
