@@ -1,0 +1,61 @@
+// The first screen lists the club's elections.
+import icons { Icon }
+import widgets/dialog
+import ../../src/account
+import ../../src/elections { Summary }
+import ./layout { Field, Shell }
+
+view HomeScreen() at "/" in Shell {
+  live summaries = await Server.elections.list()
+  live is_officer = await Server.account.is_staff()
+  var is_creating = false
+
+  <title>"Elections"</title>
+  <header>
+    <hgroup>
+      <h1>"Elections"</h1>
+      <p>"Stand for as many offices as you like. You can only win one."</p>
+    </hgroup>
+    if @is_officer {
+      <button class="primary" on.click={@is_creating = true}>
+        <Icon name={icons.plus}/>"New election"
+      </button>
+    }
+  </header>
+  if @summaries.is_empty() {
+    <div class="empty">
+      <Icon name={icons.vote}/>
+      <h2>"No elections yet"</h2>
+      <p>"When a returning officer calls one, it will be listed here."</p>
+    </div>
+  }
+  <ul class="elections">
+    for election in @summaries { <ElectionCard election={election}/> }
+  </ul>
+  if @is_creating { <NewElectionDialog on.close={@is_creating = false}/> }
+}
+
+view ElectionCard(election: Summary) {
+  <li class="card"><h2>{election.details.title}</h2></li>
+}
+
+view NewElectionDialog(on.close) {
+  <dialog.Dialog aria-label="Call an election" on.close={on.close()}>
+    <form
+      on.submit={
+        _ = await Server.elections.create(form)
+        await on.close()
+      }
+    >
+      <h2>"Call an election"</h2>
+      <Field label="Title" name="title" placeholder="Annual committee election" required autofocus/>
+      <div>
+        <label>"Note to members" <textarea name="note" placeholder="Optional"></textarea></label>
+      </div>
+      <footer>
+        <button class="primary">"Create election"</button>
+        <button type="button" on.click={on.close()}>"Cancel"</button>
+      </footer>
+    </form>
+  </dialog.Dialog>
+}
