@@ -1,0 +1,90 @@
+// The count itself, which depends only on the paper, the ballots and the seats that were declined.
+// counting_rules.stet says what a right answer is, and the claims here are proved against that.
+import ./counting_rules { is_available, is_rightly_counted, is_top_choice }
+import ./paper { Ballot, Paper, Seat }
+
+// `first_choices` is how many of the votes weren't passed on from someone else.
+pub data Tally { candidate: Text, votes: Size, first_choices: Size }
+
+// `tallies` has the candidates who were still available, in the tie order. `blank` is how many
+// ballots ranked nobody in this race.
+pub data RaceCount { tallies: List<Tally>, winner: Text?, blank: Size }
+
+// Settles every office, from the top down.
+pub fn settle(paper: Paper, ballots: [Ballot], declined: [Seat]) -> List<RaceCount> {
+  claim result.size == paper.races.size
+
+  // Each race is between just those who are still available, and goes to the right one of them.
+  claim every race in 0..result.size {
+    is_rightly_counted(
+      result[race],
+      race,
+      ballots,
+      paper.tie_order.filter(member => is_available(member, race, paper, declined, result[..race])),
+    )
+  }
+
+  // Nobody holds two offices.
+  claim every lower in 0..result.size {
+    every higher in 0..lower {
+      result[lower].winner is none or result[lower].winner != result[higher].winner
+    }
+  }
+
+  // Nobody is given an office that they didn't stand for, or have declined.
+  claim every race in 0..result.size {
+    if result[race].winner is some(member) {
+      paper.races[race].candidates.has(member) and not declined.has(Seat { race, member })
+    }
+  }
+
+  var settled = List<RaceCount>()
+  for race in 0..paper.races.size {
+    available = still_available(paper, race, declined, settled)
+    settled.push(count_race(race, ballots, available))
+  }
+
+  settled
+}
+
+// Gives them in the tie order.
+fn still_available(paper: Paper, race: Size, declined: [Seat], higher: [RaceCount]) -> List<Text> {
+  require race < paper.races.size
+  claim result
+    == paper.tie_order.filter(member => is_available(member, race, paper, declined, higher))
+
+  paper.tie_order.filter(member => {
+    paper.races[race].candidates.has(member)
+      and not declined.has(Seat { race, member })
+      and not higher.any(count => count.winner == member)
+  })
+}
+
+fn count_race(race: Size, ballots: [Ballot], available: [Text]) -> RaceCount {
+  claim is_rightly_counted(result, race, ballots, available)
+
+  tallies = available.map(candidate => tally(candidate, race, ballots, available))
+  RaceCount {
+    winner: tallies.max_by(it => it.votes)?.candidate,  // Of several with the most, it's the first.
+    blank: ballots.count(ballot => ballot.ranking(race).is_empty()),
+    tallies,
+  }
+}
+
+fn tally(candidate: Str, race: Size, ballots: [Ballot], available: [Text]) -> Tally {
+  claim result.candidate == candidate
+  claim result.votes
+    == ballots.count(ballot => is_top_choice(candidate, ballot.ranking(race), available))
+
+  Tally {
+    candidate,
+    votes: ballots.count(ballot => goes_to(candidate, ballot.ranking(race), available)),
+    first_choices: ballots.count(ballot => ballot.ranking(race).first() == candidate),
+  }
+}
+
+fn goes_to(candidate: Str, ranking: [Text], available: [Text]) -> Bool {
+  claim result == is_top_choice(candidate, ranking, available)
+
+  ranking.first_where(choice => available.has(choice)) == candidate
+}

@@ -1,0 +1,32 @@
+// The ballot paper, and a ballot that's been filled in. People go by their account's id, and a race
+// by its position on the paper, where 0 is the most senior office.
+
+pub data Race { office: Text, candidates: List<Text> }
+
+// All that's published when voting opens. A tie goes to whoever is earlier in `tie_order`.
+pub data Paper { races: List<Race>, tie_order: List<Text> }
+  where races.all(race => race.candidates.all(candidate => tie_order.has(candidate)))
+
+// One person in one office.
+pub data Seat { race: Size, member: Text }
+
+// Each race has a ranking, with the first choice first. It may leave out anyone, or everyone.
+pub data Ballot { rankings: List<List<Text>> }
+
+pub fn Ballot.ranking(self, race: Size) -> [Text] {
+  if race < @rankings.size { @rankings[race] } else { [] }
+}
+
+// Whether a ballot ranks only each race's own candidates, and none of them twice.
+pub fn Paper.allows(self, ballot: Ballot) -> Bool {
+  if ballot.rankings.size != @races.size { return false }
+  for position, race in @races {
+    if not race.allows(ballot.rankings[position]) { return false }
+  }
+
+  true
+}
+
+fn Race.allows(self, ranking: [Text]) -> Bool {
+  ranking.all(choice => @candidates.has(choice) and ranking.count(other => other == choice) == 1)
+}
