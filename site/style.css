@@ -14,6 +14,7 @@ h1, h2, h3, p { overflow-wrap: anywhere }
 .shell > main { max-width: 70rem }
 
 .person { display: inline-flex; align-items: center; gap: .5rem }
+.short-form { max-width: 28rem }
 
 .sign-in { width: 100%; max-width: 24rem; margin-inline: auto }
 .signed-out { visibility: hidden }

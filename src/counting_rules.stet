@@ -3,7 +3,13 @@ import ./counting { RaceCount }
 import ./paper { Ballot, Paper, Seat }
 
 // They stood for this office, haven't declined it, and haven't won a higher one.
-pub spec fn is_available(member: Text, race: Size, paper: Paper, declined: [Seat], higher: [RaceCount]) -> Bool {
+pub spec fn is_available(
+  member: Text,
+  race: Size,
+  paper: Paper,
+  declined: [Seat],
+  higher: [RaceCount],
+) -> Bool {
   race < paper.races.size
     and paper.races[race].candidates.has(member)
     and not declined.has(Seat { race, member })
@@ -21,17 +27,23 @@ pub spec fn is_top_choice(candidate: Str, ranking: [Text], available: [Text]) ->
 
 // Each available candidate has a vote for each ballot on which they're the top choice. `available`
 // is in the tie order.
-pub spec fn is_rightly_counted(count: RaceCount, race: Size, ballots: [Ballot], available: [Text]) -> Bool {
+pub spec fn is_rightly_counted(
+  count: RaceCount,
+  race: Size,
+  ballots: [Ballot],
+  available: [Text],
+) -> Bool {
   count.tallies.size == available.size
     and every i in 0..available.size {
       count.tallies[i].candidate == available[i]
-        and count.tallies[i].votes == ballots.count(ballot => is_top_choice(available[i], ballot.ranking(race), available))
+        and count.tallies[i].votes
+          == ballots.count(ballot => is_top_choice(available[i], ballot.ranking(race), available))
     }
     and has_right_winner(count)
 }
 
-// Nobody has more votes than the winner, and nobody earlier in the tie order has as many. The office
-// is vacant only if there's nobody to give it to.
+// Nobody has more votes than the winner, and nobody earlier in the tie order has as many. The
+// office is vacant only if there's nobody to give it to.
 spec fn has_right_winner(count: RaceCount) -> Bool {
   tallies = count.tallies
   winner = count.winner else return tallies.is_empty()

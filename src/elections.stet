@@ -1,5 +1,6 @@
 // The club's elections.
 import server/backend { Staff, Tx, User }
+import ./access
 import ./state { Election, State }
 
 pub type Title = state.Title
@@ -9,8 +10,8 @@ pub data Details { title: Title, note: Note }
 pub data Summary { key id: Text, details: Details }
 
 // Gives the newest first.
-export query list(_user: User, db: State) -> List<Summary> {
-  db.elections.all().reversed().map(row => summary(row.key(), row.value()))
+export query list(user: User, db: State) -> List<Summary> {
+  access.elections(db, user).map(((id, election)) => summary(id, election))
 }
 
 fn summary(id: Str, election: Election) -> Summary {

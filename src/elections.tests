@@ -1,11 +1,12 @@
-import test_tabs { css }
+import test_tabs { css, open_tab }
 import server/scenarios
-import ./account { joined, signed_in }
+import ./account { join_by_form, signed_in }
 import ./main { play }
+import ./people { invited }
 
 test "an officer calls elections, and a member sees the newest first" with scenarios, test_tabs {
   play(() => {
-    (office, ann) = (signed_in("admin").open_tab("/"), joined("ann").open_tab("/"))
+    (office, ann) = (signed_in("admin").open_tab("/"), invited("ann").0.open_tab("/"))
     expect ann.is_visible("No elections yet")
     for title in ["Spring election", "Autumn election"] {
       office.visit("/")
@@ -22,9 +23,9 @@ test "an officer calls elections, and a member sees the newest first" with scena
 
 test "a sign-out clears every tab" with scenarios, test_tabs {
   play(() => {
-    tab = test_tabs.open_tab("/")
-    account.join_by_form(tab, "ann")
-    test_tabs.open_tab("/").click("Sign out")
+    tab = open_tab("/")
+    join_by_form(tab, "ann")
+    open_tab("/").click("Sign out")
     expect tab.is_visible("Sign in") and not tab.is_visible("Sign out")
   })
 }

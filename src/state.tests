@@ -10,14 +10,14 @@ fn is_allowed(user_id: Str, role: Int = 0, make_edit: fn(edit State)) -> Bool {
   tx.broken_rule is none  // It's an Error, whose text() is the rule's message, or else its name.
 }
 
-test "only staff can set someone else's name" {
+test "only an officer can set someone else's name" {
   expect is_allowed("ann", current => current.names.put("ann", "Ann"))
   expect not is_allowed("bo", current => current.names.put("ann", "Ann"))
-  expect is_allowed("bo", Role.staff.rank(), current => current.names.put("ann", "Ann"))
+  expect is_allowed("bo", Role.officer.rank(), current => current.names.put("ann", "Ann"))
 }
 
 test "only an officer sets up an election" {
   election = Election { title: "Committee", note: "" }
-  expect is_allowed("ann", Role.staff.rank(), db => db.elections.put("1", election))
+  expect is_allowed("ann", Role.officer.rank(), db => db.elections.put("1", election))
   expect not is_allowed("ann", db => db.elections.put("1", election))
 }

@@ -29,7 +29,7 @@ pub view Lobby(children: view()) in Layout {
 // Goes around the screens that need an account.
 pub view Shell(children: view()) in Layout {
   live name = await Server.account.my_name()
-  live is_officer = await Server.account.is_staff()
+  live is_officer = await Server.account.is_officer()
   live section = Text(router.segments().first() else "elections")
 
   task live { await Server.follow_changes() }

@@ -1,76 +1,109 @@
-// The staff's list of accounts. For anyone else the query is refused, and they get the error page.
+// The club's roll, for officers. For anyone else the query is refused, and they get the error page.
+import avatar { Avatar }
+import icons { Icon }
+import extra/data_table
+import widgets/menus
 import ../../src/account
 import ../../src/people { Person }
 import ../../src/roles { Role }
-import ./layout { Field, Shell }
+import ./invite_dialog { InviteDialog }
+import ./layout { Shell }
 
 view PeopleScreen() at "/people" in Shell {
   live everyone = await Server.people.list()
   live is_admin = await Server.account.is_admin()
+  live waiting = @everyone.count(person => person.role is :waiting and not person.is_disabled)
+  live voters = @everyone.count(
+    person => person.role is not :waiting and not person.is_disabled and not person.is_invited
+  )
+  live columns = [
+    data_table.column("name", "Name"),
+    data_table.column("email", "Email"),
+    data_table.column("role", "Role"),
+    data_table.actions_column("Actions", width: 150),
+  ]
+  live roll = data_table.table(@everyone, person => person.id, @columns, default_sort: "role,name")
+  var is_inviting = false
 
   <title>"People"</title>
-  <h1>"People"</h1>
-  <ul class="list">
-    for person in @everyone { <PersonRow person={person} is_admin={@is_admin}/> }
-  </ul>
-  <h2>"Invite someone"</h2>
-  <form
-    class="card"
-    on.submit={
-      await Server.people.invite(form)
-      form.reset()
-    }
-  >
-    <Field label="Their name" name="name" required autocomplete="off"/>
-    <Field label="Their email" name="email" type="email" required autocomplete="off"/>
-    <label>
-      "Their role"
-      <select name="role">
-        for role in Role.all.filter(it => @is_admin or it is :member) key role {
-          <option value={role}>{role.name}</option>
+  <header>
+    <hgroup>
+      <h1>"People"</h1>
+      <p>"{@voters} can vote · {@waiting} waiting to be admitted"</p>
+    </hgroup>
+    <button class="primary" on.click={@is_inviting = true}>
+      <Icon name={icons.user_plus}/>"Invite someone"
+    </button>
+  </header>
+  <div class="stack">
+    <data_table.Search table={@roll}/>
+    <data_table.Table table={@roll} label="People">
+      view cell(person, field) {
+        match field {
+          "name" => <span class="person"><Avatar name={person.name}/>{person.name}</span>
+          "role" => <Standing person={person}/>
+          "actions" => if person.may_change { <Actions person={person} is_admin={@is_admin}/> }
+          else => "{@roll.cell_text(person, field)}"
         }
-      </select>
-    </label>
-    if @is_admin {
-      <p class="muted">"An admin can demote or disable any other admin, including you."</p>
-    }
-    <button class="primary">"Invite"</button>
-  </form>
+      }
+    </data_table.Table>
+    <data_table.Footer table={@roll}/>
+  </div>
+  if @is_inviting {
+    <InviteDialog is_admin={@is_admin} on.close={@is_inviting = false}/>
+  }
 }
 
-view PersonRow(person: Person, is_admin: Bool) {
-  <li tabindex="-1">
-    <div>
-      "{person.name} ({person.email})"
-      <small>
-        {person.role.name}
-        if person.is_invited { ", invited" }
-      </small>
-    </div>
-    if person.may_change {
-      for role in Role.all.filter(it => is_admin and it != person.role) key role {
-        <button
-          aria-label="Make {person.email} {role.name}"
-          on.click={await Server.people.set_role(person.id, role)}
-        >
-          "Make {role.name}"
-        </button>
-      }
-      verb = if person.is_disabled { "Enable" } else { "Disable" }
+pub table role_title(role: Role) -> Str {
+  :waiting => "Waiting"
+  :member  => "Member"
+  :officer => "Returning officer"
+  :admin   => "Admin"
+}
+
+view Standing(person: Person) {
+  <span class="person">
+    <span
+      class="badge"
+      class.warning={person.role is :waiting}
+      class.primary={person.role is :officer | :admin}
+    >
+      {role_title(person.role)}
+    </span>
+    if person.is_invited { <span class="badge">"Invited"</span> }
+    if person.is_disabled { <span class="badge danger">"Disabled"</span> }
+  </span>
+}
+
+view Actions(person: Person, is_admin: Bool) {
+  <span class="person">
+    if person.role is :waiting and not person.is_disabled {
       <button
-        aria-label="{verb} {person.email}"
+        class="small"
+        aria-label="Admit {person.email}"
+        on.click={await Server.people.admit(person.id)}
+      >
+        "Admit"
+      </button>
+    }
+    <menus.Menu class="ghost icon small" aria-label="Change {person.email}">
+      view label() { <Icon name={icons.ellipsis}/> }
+      for role in Role.all.filter(it => is_admin and it != person.role and it is not :waiting)
+          key role {
+        <menus.MenuItem on.click={await Server.people.set_role(person.id, role)}>
+          "Make {role_title(role).lower_ascii()}"
+        </menus.MenuItem>
+      }
+      <menus.MenuItem
         on.click={await Server.people.set_disabled(person.id, not person.is_disabled)}
       >
-        {verb}
-      </button>
+        if person.is_disabled { "Enable" } else { "Disable" }
+      </menus.MenuItem>
       if person.is_invited {
-        <button
-          aria-label="Delete {person.email}"
-          on.click={await Server.people.withdraw(person.id)}
-        >
-          "Delete"
-        </button>
+        <menus.MenuItem on.click={await Server.people.withdraw(person.id)}>
+          "Withdraw invitation"
+        </menus.MenuItem>
       }
-    }
-  </li>
+    </menus.Menu>
+  </span>
 }
