@@ -16,6 +16,27 @@ h1, h2, h3, p { overflow-wrap: anywhere }
 .person { display: inline-flex; align-items: center; gap: .5rem }
 .short-form { max-width: 28rem }
 
+/* A screen's main column, with a narrower one beside it or, on a phone, below it. */
+.with-aside { display: grid; grid-template-columns: minmax(0, 1fr); gap: 1.5rem; align-items: start }
+.with-aside > aside { display: grid; grid-template-columns: minmax(0, 1fr); gap: 1rem }
+@media (min-width: 56rem) { .with-aside { grid-template-columns: minmax(0, 1fr) 21rem } }
+
+/* A position in an order, such as an office's seniority or a voter's choice. */
+.place {
+  display: inline-grid;
+  place-items: center;
+  flex: none;
+  width: 1.75rem;
+  height: 1.75rem;
+  border-radius: 6px;
+  background: var(--primary);
+  color: var(--primary-foreground);
+  font: 700 .9rem var(--font-sans);
+}
+
+.ranked > li { display: flex; align-items: center; gap: .65rem }
+.ranked .name { flex: 1; min-width: 0; overflow-wrap: anywhere }
+
 .sign-in { width: 100%; max-width: 24rem; margin-inline: auto }
 .signed-out { visibility: hidden }
 .sign-in-again { width: 26rem; border: 0; background: none; box-shadow: none }

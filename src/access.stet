@@ -1,7 +1,7 @@
-// Who may see and do what. An export that takes `Staff` is for officers. Every other gets its rows
-// from here, and doesn't test the user itself.
+// Who may see and do what. An export that takes `Staff` is for officers. Each export gets its
+// election from here, and doesn't test the user or the stage itself.
 import calls
-import server/backend { User }
+import server/backend { Staff, User }
 import ./roles { Role }
 import ./state { Election, State }
 
@@ -16,4 +16,17 @@ fn check_admitted(user: User) {
 pub fn elections(db: State, user: User) -> List<(Text, Election)> {
   check_admitted(user)
   db.elections.all().reversed().to_list()
+}
+
+// A member may see any election.
+pub fn election(db: State, user: User, id: Str) -> Election {
+  check_admitted(user)
+  find(db, id)
+}
+
+pub fn election_to_set_up(db: State, _officer: Staff, id: Str) -> Election { find(db, id) }
+
+fn find(db: State, id: Str) -> Election {
+  db.elections.get(id)
+    else fail calls.not_found("That election has been deleted, or never existed.")
 }

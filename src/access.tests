@@ -2,6 +2,7 @@ import server/access_test { Customer }
 import server/scenarios { anonymous }
 import server/two_worlds
 import ./account { joined, signed_in }
+import ./club { call_election }
 import ./main { play }
 import ./people { invited }
 
@@ -14,6 +15,7 @@ test "each route keeps users apart" with scenarios {
     :shared("/_calls/account/join"),
     :shared("/_calls/reset/*"),
     :shared("/_calls/elections/list"),
+    :shared("/_calls/elections/get"),
   ])
 }
 
@@ -49,10 +51,14 @@ fn set_up_users(name: Str) -> Customer {
   expect signed_out.post("/_calls/sign_out", "").status() == 204
   ((clerk, _), (leaver, leaver_id)) =
     (invited("clerk-{name}", :officer), invited("left-{name}", :officer))
+  _ = call_election(admin, ["President"])
   Customer {
     people: [user],
     staff: [copy admin, copy clerk],  // They may see every user's data.
-    staff_only: ["/_calls/people/*", "/_calls/elections/create"],
+    staff_only: [
+      "/_calls/people/*", "/_calls/elections/create", "/_calls/elections/describe",
+      "/_calls/elections/delete", "/_calls/offices/*",
+    ],
     refused: [
       (signed_out, "/_calls/account/my_name"),
       (clerk, only_for_admins),

@@ -1,6 +1,7 @@
 import test_tabs { css, open_tab }
 import server/scenarios
 import ./account { join_by_form, signed_in }
+import ./club { call_election, new_member, new_officer }
 import ./main { play }
 import ./people { invited }
 
@@ -18,6 +19,30 @@ test "an officer calls elections, and a member sees the newest first" with scena
     ann.reload()
     expect ann.texts(css(".elections h2")) == ["Autumn election", "Spring election"]
     expect not ann.is_visible("New election")
+  })
+}
+
+test "an officer renames an election and deletes it, and a member can do neither"
+    with scenarios, test_tabs {
+  play(() => {
+    (officer, ann) = (new_officer(), new_member("Ann"))
+    id = call_election(officer, [])
+    (office, tab) =
+      (officer.open_tab("/elections/{id}/setup"), ann.open_tab("/elections/{id}/setup"))
+    expect tab.is_visible("Only a returning officer can set up an election.")
+    expect ann.send(Server.elections.delete(id)) fails e and e.kind is :forbidden
+
+    office.type("Title", "By-election")
+    office.click("Save details")
+    expect ann.send(Server.elections.get(id)).details.title == "By-election"
+
+    office.click("Delete this election")
+    office.click("Delete")
+    expect office.is_visible("No elections yet")
+    expect scenarios.becomes_true(
+      15s,
+      () => tab.is_visible("That election has been deleted, or never existed."),
+    )
   })
 }
 

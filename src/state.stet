@@ -14,7 +14,10 @@ pub type Title = Text
 
 pub type Note = Text where it.char_count() <= 500, "Keep this to 500 characters."
 
-pub data Election { title: Title, note: Note }
+pub data Office { id: Text, title: Title }
+
+// The most senior office is first.
+pub data Election { title: Title, note: Note, offices: List<Office> = [] }
 
 pub type State {
   // By user id. Show these to others, and not email addresses.

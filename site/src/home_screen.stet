@@ -1,5 +1,6 @@
 // The first screen lists the club's elections.
 import icons { Icon }
+import router
 import widgets/dialog
 import ../../src/account
 import ../../src/elections { Summary }
@@ -36,15 +37,17 @@ view HomeScreen() at "/" in Shell {
 }
 
 view ElectionCard(election: Summary) {
-  <li class="card"><h2>{election.details.title}</h2></li>
+  <li class="card">
+    <h2><a href="/elections/{election.id}/setup">{election.details.title}</a></h2>
+  </li>
 }
 
 view NewElectionDialog(on.close) {
   <dialog.Dialog aria-label="Call an election" on.close={on.close()}>
     <form
       on.submit={
-        _ = await Server.elections.create(form)
-        await on.close()
+        id = await Server.elections.create(form)
+        router.push("/elections/{id}/setup")
       }
     >
       <h2>"Call an election"</h2>

@@ -1,0 +1,147 @@
+// Where an officer lists an election's offices, and edits or deletes it.
+import editing { Draft }
+import icons { Icon }
+import router
+import extra/sortable { Sortable }
+import widgets/dialog
+import widgets/toasts
+import ../../src/account
+import ../../src/elections { Office, Summary }
+import ../../src/offices
+import ./layout { Field, Shell }
+
+const usual_offices: List<Text> = ["President", "Vice President", "Secretary", "Treasurer"]
+
+view SetupScreen(id: Text) at "/elections/{id}/setup" in Shell {
+  live election = await Server.elections.get(id)
+  live is_officer = await Server.account.is_officer()
+
+  <title>"Set up {@election.details.title}"</title>
+  <header>
+    <hgroup><h1>"Set up the election"</h1><p>{@election.details.title}</p></hgroup>
+    <a class="button primary" href="/">"Done"</a>
+  </header>
+  if not @is_officer {
+    <p class="alert">"Only a returning officer can set up an election."</p>
+  } else {
+    <div class="with-aside">
+      <OfficeList election={@election}/>
+      <aside><DetailsForm election={@election}/><DeleteButton election={@election}/></aside>
+    </div>
+  }
+}
+
+view OfficeList(election: Summary) {
+  // A move shows at once, and goes back if the server refuses it.
+  live order = Server.offices.reorder.pending_for(election.id)?.order else []
+  live shown = election.offices.sorted_by(office => @order.find(office.id) else @order.size)
+
+  fn reorder(move: sortable.Move<Text>) {
+    var ids = @shown.map(office => office.id)
+    move.apply(edit ids, id => id)
+    Server.offices.reorder(election.id, ids)
+  }
+
+  <div class="card stack">
+    <h2>"Offices, most senior first"</h2>
+    <p class="muted">
+      "They're settled in this order, and each winner leaves the races below. Drag one to move it."
+    </p>
+    <Sortable
+      class="ranked"
+      items={@shown}
+      id={office => office.id}
+      name={office => office.title}
+      label="Offices"
+      on.move={reorder(value)}
+    >
+      view row(office) {
+        <OfficeRow id={election.id} office={office} place={(@shown.find(office) else 0) + 1}/>
+      }
+    </Sortable>
+    <NewOfficeForm election={election}/>
+  </div>
+}
+
+view OfficeRow(id: Text, office: Office, place: Int) {
+  <span class="place">{place}</span>
+  <b class="name">{office.title}</b>
+  <button
+    class="ghost icon"
+    aria-label="Remove {office.title}"
+    on.click={
+      if await dialog.confirm(
+        "Remove {office.title}?",
+        detail: "Any nominations for it go too.",
+        accept: "Remove",
+        is_destructive: true,
+      ) {
+        await Server.offices.remove(id, office.id)
+      }
+    }
+  >
+    <Icon name={icons.x}/>
+  </button>
+}
+
+view NewOfficeForm(election: Summary) {
+  <form
+    class="row"
+    on.submit={
+      await Server.offices.add(election.id, form)
+      form.reset()
+    }
+  >
+    <div><input name="title" aria-label="New office" placeholder="Name an office" required/></div>
+    <button>"Add office"</button>
+  </form>
+  <div class="row">
+    for title in usual_offices if not election.offices.any(office => office.title == title) {
+      <button
+        class="ghost small"
+        aria-label="Add {title}"
+        on.click={await Server.offices.add(election.id, title)}
+      >
+        <Icon name={icons.plus}/>{title}
+      </button>
+    }
+  </div>
+}
+
+view DetailsForm(election: Summary) {
+  var draft = Draft.of(election.details)
+
+  <form
+    class="card"
+    edits={edit @draft}
+    key={election.id}
+    on.submit={
+      await Server.elections.describe(election.id, form)
+      toasts.show("Saved", kind: :success)
+    }
+  >
+    <h2>"Details"</h2>
+    <Field label="Title" value={edit @draft.title} required/>
+    <div><label>"Note to members" <textarea value={edit @draft.note}></textarea></label></div>
+    <button>"Save details"</button>
+  </form>
+}
+
+view DeleteButton(election: Summary) {
+  <button
+    class="ghost danger"
+    on.click={
+      if await dialog.confirm(
+        "Delete {election.details.title}?",
+        detail: "Its offices and nominations go too.",
+        accept: "Delete",
+        is_destructive: true,
+      ) {
+        await Server.elections.delete(election.id)
+        router.push("/")
+      }
+    }
+  >
+    "Delete this election"
+  </button>
+}

@@ -1,0 +1,34 @@
+// An officer lists an election's offices. One can't be renamed, since people may have stood for it.
+import calls
+import unicode
+import server/backend { Staff, Tx }
+import ./access
+import ./state { Office, State, Title }
+
+export mutation add(officer: Staff, edit db: State, edit tx: Tx, id: Text, title: Title) {
+  var election = access.election_to_set_up(db, officer, id)
+  if election.offices.any(office => unicode.name_key(office.title) == unicode.name_key(title)) {
+    fail calls.invalid("That office is already listed.", field: "title")
+  }
+
+  election.offices.push(Office { id: tx.new_id(), title })
+  db.elections.put(id, election)
+}
+
+export mutation remove(officer: Staff, edit db: State, id: Text, office_id: Text) {
+  var election = access.election_to_set_up(db, officer, id)
+  election.offices.retain(office => office.id != office_id)
+  db.elections.put(id, election)
+}
+
+// `order` has every office's id, with the most senior first.
+export mutation reorder(officer: Staff, edit db: State, id: Text, order: List<Text>) {
+  var election = access.election_to_set_up(db, officer, id)
+  if order.size != election.offices.size
+      or not election.offices.all(office => order.has(office.id)) {
+    fail calls.invalid("Someone has just changed the offices. Check them, and try again.")
+  }
+
+  election.offices.sort_by(office => order.find(office.id) else order.size)
+  db.elections.put(id, election)
+}

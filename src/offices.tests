@@ -1,0 +1,44 @@
+import test_tabs { css }
+import server/scenarios
+import ./club { call_election, new_officer, office_ids }
+import ./main { play }
+
+test "an officer lists the offices, puts them in order and removes one" with scenarios, test_tabs {
+  play(() => {
+    officer = new_officer()
+    tab = officer.open_tab("/elections/{call_election(officer, ["Archivist"])}/setup")
+    tab.click("Add President")
+    tab.type("New office", "Captain")
+    tab.click("Add office")
+    expect tab.texts(css(".ranked .name")) == ["Archivist", "President", "Captain"]
+
+    tab.type("New office", " captain ")
+    tab.click("Add office")
+    expect tab.is_visible("That office is already listed.")
+
+    tab.press_in("Move President", "space")
+    tab.press("up")
+    tab.press("space")
+    tab.reload()
+    expect tab.texts(css(".ranked .name")) == ["President", "Archivist", "Captain"]
+
+    tab.click("Remove Archivist")
+    tab.click("Remove")
+    expect tab.texts(css(".ranked .name")) == ["President", "Captain"]
+    expect tab.texts(css(".ranked .place")) == ["1", "2"]
+  })
+}
+
+test "an order that's out of date, or repeats an office, is refused" with scenarios {
+  play(() => {
+    officer = new_officer()
+    id = call_election(officer, ["President", "Secretary", "Treasurer"])
+    ids = office_ids(officer, id)
+    for order in [ids[..2].reversed(), ids[..2] + ids[..1], ids + ids] {
+      expect officer.send(Server.offices.reorder(id, order)) fails e
+        and e.message.contains("just changed the offices")
+    }
+
+    expect office_ids(officer, id) == ids
+  })
+}
