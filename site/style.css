@@ -14,12 +14,18 @@ h1, h2, h3, p { overflow-wrap: anywhere }
 .shell > main { max-width: 70rem }
 
 .person { display: inline-flex; align-items: center; gap: .5rem }
+.written { white-space: pre-line }
+.office { font: 700 1.3rem var(--font-heading) }
+.featured { background: var(--tint); border-color: color-mix(in srgb, var(--primary) 30%, var(--card)) }
 .short-form { max-width: 28rem }
 
-/* A screen's main column, with a narrower one beside it or, on a phone, below it. */
+/* A screen's main column, with a narrower one beside it. On a phone they stack as they're written. */
 .with-aside { display: grid; grid-template-columns: minmax(0, 1fr); gap: 1.5rem; align-items: start }
 .with-aside > aside { display: grid; grid-template-columns: minmax(0, 1fr); gap: 1rem }
-@media (min-width: 56rem) { .with-aside { grid-template-columns: minmax(0, 1fr) 21rem } }
+@media (min-width: 56rem) {
+  .with-aside { grid-template-columns: minmax(0, 1fr) 21rem }
+  .with-aside > aside { order: 1 }
+}
 
 /* A position in an order, such as an office's seniority or a voter's choice. */
 .place {

@@ -26,6 +26,8 @@ pub fn election(db: State, user: User, id: Str) -> Election {
 
 pub fn election_to_set_up(db: State, _officer: Staff, id: Str) -> Election { find(db, id) }
 
+pub fn election_to_stand_in(db: State, user: User, id: Str) -> Election { election(db, user, id) }
+
 fn find(db: State, id: Str) -> Election {
   db.elections.get(id)
     else fail calls.not_found("That election has been deleted, or never existed.")

@@ -16,6 +16,7 @@ test "each route keeps users apart" with scenarios {
     :shared("/_calls/reset/*"),
     :shared("/_calls/elections/list"),
     :shared("/_calls/elections/get"),
+    :shared("/_calls/nominations/*"),
   ])
 }
 

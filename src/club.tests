@@ -1,6 +1,7 @@
 // Helpers for scenes, which take an election through its stages.
 import server/scenarios { TestClient }
 import ./elections { Details }
+import ./nominations
 import ./offices
 import ./people { invited }
 
@@ -16,4 +17,12 @@ pub fn call_election(officer: TestClient, titles: [Str]) -> Text {
 
 pub fn office_ids(member: TestClient, id: Str) -> List<Text> {
   member.send(Server.elections.get(id)).offices.map(office => office.id)
+}
+
+// Each office goes by its position.
+pub fn stand(member: TestClient, id: Str, positions: [Int]) {
+  ids = office_ids(member, id)
+  for position in positions {
+    member.send(Server.nominations.set_standing(id, ids[position], true))
+  }
 }

@@ -49,5 +49,6 @@ export mutation describe(
 
 export mutation delete(officer: Staff, edit db: State, id: Text) {
   _ = access.election_to_set_up(db, officer, id)
+  for key in db.nominations.keys_in(:under(id)) { db.nominations.remove(key) }
   db.elections.remove(id)
 }

@@ -19,10 +19,14 @@ pub data Office { id: Text, title: Title }
 // The most senior office is first.
 pub data Election { title: Title, note: Note, offices: List<Office> = [] }
 
+// `offices` has ids. One that its election no longer has counts for nothing.
+pub data Nomination { offices: List<Text> = [], statement: Note = "" }
+
 pub type State {
   // By user id. Show these to others, and not email addresses.
   pub names: store.Table<Text, UserName> = store.Table(),
-  pub elections: store.Table<Text, Election> = store.Table(),  // by id
+  pub elections: store.Table<Text, Election> = store.Table(),              // by id
+  pub nominations: store.Table<(Text, Text), Nomination> = store.Table(),  // by election and member
 }
 
 pub State is store.Tables
@@ -49,7 +53,7 @@ pub State is saved_state.Stored {
   // nothing is saved. To add a rule, copy one of these, and test it in state.tests.
   fn rules(before: State, after: State, edit tx: saved_state.Tx) {
     // A new table won't compile until it's listed here. Give it a rule, or write `name: _`.
-    State { names, elections } = after
+    State { names, elections, nominations } = after
 
     only_own_name = names.all_changes(before.names, (member_id, _, _) => member_id == tx.user_id)
     tx.guard_rule(
@@ -60,5 +64,17 @@ pub State is saved_state.Stored {
     only_officers =
       tx.role >= Role.officer.rank() or elections.all_changes(before.elections, (_, _, _) => false)
     tx.guard_rule("only an officer sets up an election", only_officers)
+
+    only_own_nomination = nominations.all_changes(
+      before.nominations,
+      ((id, member), _, nomination) => {
+        if elections.has(id) {
+          member == tx.user_id and tx.role >= Role.member.rank()
+        } else {
+          nomination is none
+        }
+      },
+    )
+    tx.guard_rule("only a member can put themselves forward, or withdraw", only_own_nomination)
   }
 }

@@ -1,9 +1,10 @@
 // These tests break each rule in `State.rules` on purpose. The mutations never do, so nothing else
 // would notice if a rule were weakened or removed. The same works for a rule that you add.
 
-// Returns whether the rules let `user_id` make this edit to an empty State.
+// Returns whether the rules let `user_id` make this edit to a State that has one election.
 fn is_allowed(user_id: Str, role: Int = 0, make_edit: fn(edit State)) -> Bool {
-  before = State {}
+  var before = State {}
+  before.elections.put("1", Election { title: "Board", note: "" })
   var after = copy before, tx = saved_state.fake_tx(user_id, Moment.epoch(), role)
   make_edit(edit after)
   saved_state.run_rules(before, after, edit tx)
@@ -20,4 +21,18 @@ test "only an officer sets up an election" {
   election = Election { title: "Committee", note: "" }
   expect is_allowed("ann", Role.officer.rank(), db => db.elections.put("1", election))
   expect not is_allowed("ann", db => db.elections.put("1", election))
+}
+
+test "only a member can put themselves forward, or withdraw" {
+  expect is_allowed(
+    "ann",
+    Role.member.rank(),
+    db => db.nominations.put(("1", "ann"), Nomination {}),
+  )
+  expect not is_allowed("ann", db => db.nominations.put(("1", "ann"), Nomination {}))
+  expect not is_allowed(
+    "bo",
+    Role.admin.rank(),
+    db => db.nominations.put(("1", "ann"), Nomination {}),
+  )
 }

@@ -38,7 +38,7 @@ view HomeScreen() at "/" in Shell {
 
 view ElectionCard(election: Summary) {
   <li class="card">
-    <h2><a href="/elections/{election.id}/setup">{election.details.title}</a></h2>
+    <h2><a href="/elections/{election.id}">{election.details.title}</a></h2>
   </li>
 }
 

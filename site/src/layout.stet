@@ -51,7 +51,7 @@ pub view Shell(children: view()) in Layout {
         </a>
       </nav>
       <div class="row">
-        <span class="person wide-only"><Avatar name={@name}/>{@name}</span>
+        <span class="wide-only"><Named name={@name}/></span>
         <button class="ghost" on.click={Server.sign_out("/")}>"Sign out"</button>
       </div>
     </header>
@@ -62,3 +62,7 @@ pub view Shell(children: view()) in Layout {
 // An input and its label. If what's typed is refused, Stet puts the reason after the label, inside
 // the div.
 pub view Field(label: Str, ...input) {<div><label>{label} <input .../></label></div>}
+
+pub view Named(name: Str) {
+  <span class="person"><Avatar name={name}/><span class="name">{name}</span></span>
+}

@@ -1,5 +1,4 @@
 // The club's roll, for officers. For anyone else the query is refused, and they get the error page.
-import avatar { Avatar }
 import icons { Icon }
 import extra/data_table
 import widgets/menus
@@ -7,7 +6,7 @@ import ../../src/account
 import ../../src/people { Person }
 import ../../src/roles { Role }
 import ./invite_dialog { InviteDialog }
-import ./layout { Shell }
+import ./layout { Named, Shell }
 
 view PeopleScreen() at "/people" in Shell {
   live everyone = await Server.people.list()
@@ -40,7 +39,7 @@ view PeopleScreen() at "/people" in Shell {
     <data_table.Table table={@roll} label="People">
       view cell(person, field) {
         match field {
-          "name" => <span class="person"><Avatar name={person.name}/>{person.name}</span>
+          "name" => <Named name={person.name}/>
           "role" => <Standing person={person}/>
           "actions" => if person.may_change { <Actions person={person} is_admin={@is_admin}/> }
           else => "{@roll.cell_text(person, field)}"

@@ -19,7 +19,7 @@ view SetupScreen(id: Text) at "/elections/{id}/setup" in Shell {
   <title>"Set up {@election.details.title}"</title>
   <header>
     <hgroup><h1>"Set up the election"</h1><p>{@election.details.title}</p></hgroup>
-    <a class="button primary" href="/">"Done"</a>
+    <a class="button primary" href="/elections/{id}">"Done"</a>
   </header>
   if not @is_officer {
     <p class="alert">"Only a returning officer can set up an election."</p>

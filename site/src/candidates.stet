@@ -1,0 +1,59 @@
+// The offices and who is standing for them.
+import icons { Icon }
+import ../../src/elections { Office, Summary }
+import ../../src/nominations { Candidate, Slate }
+import ./layout { Named }
+
+pub view Races(election: Summary, slate: Slate) {
+  if election.offices.is_empty() {
+    <div class="empty">
+      <Icon name={icons.list_ordered}/>
+      <p>"The returning officer hasn't listed any offices yet."</p>
+    </div>
+  }
+  for position, office in election.offices {
+    standing = slate.candidates.filter(candidate => candidate.offices.has(office.id))
+    <article class="card stack" id="race-{position}">
+      <div class="row">
+        <span class="place">{position + 1}</span>
+        <h2 class="office">{office.title}</h2>
+        <StandButton
+          id={election.id}
+          office={office}
+          is_standing={slate.mine?.offices.has(office.id) == true}
+        />
+      </div>
+      if standing.is_empty() {
+        <p class="muted">"Nobody is standing."</p>
+      } else {
+        <ul class="candidates">
+          for candidate in standing { <li><Named name={candidate.name}/></li> }
+        </ul>
+      }
+    </article>
+  }
+}
+
+view StandButton(id: Text, office: Office, is_standing: Bool) {
+  <button
+    class="end"
+    class.ghost={is_standing}
+    aria-label="{if is_standing { "Withdraw from" } else { "Stand for" }} {office.title}"
+    on.click={await Server.nominations.set_standing(id, office.id, not is_standing)}
+  >
+    if is_standing { "Withdraw" } else { <Icon name={icons.hand}/> "Stand" }
+  </button>
+}
+
+pub view Statements(candidates: List<Candidate>) {
+  live speakers = candidates.filter(candidate => not candidate.statement.is_blank())
+
+  if not @speakers.is_empty() {
+    <h2 class="heading">"In their own words"</h2>
+    <ul class="statements">
+      for candidate in @speakers {
+        <li><Named name={candidate.name}/><p class="written muted">{candidate.statement}</p></li>
+      }
+    </ul>
+  }
+}

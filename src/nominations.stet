@@ -1,0 +1,74 @@
+// Who is standing for what. Members put themselves forward, for as many offices as they like.
+import calls { Edit }
+import unicode
+import server/backend { Tx, User }
+import ./access
+import ./account
+import ./state { Election, Nomination, Note, State }
+
+// `offices` has the ids of those that they're standing for, with the most senior first.
+pub data Candidate { key id: Text, name: Text, statement: Note, offices: List<Text> }
+
+// `mine` is none if the member isn't standing.
+pub data Slate { candidates: List<Candidate>, mine: Candidate? }
+
+export query slate(user: User, db: State, id: Text) -> Slate {
+  standing = candidates(db, id, access.election(db, user, id))
+  Slate { mine: standing.first_where(candidate => candidate.id == user.id), candidates: standing }
+}
+
+// Gives everyone who is standing for something, by name.
+pub fn candidates(db: State, id: Str, election: Election) -> List<Candidate> {
+  var standing = List<Candidate>()
+  for row in db.nominations.all().under(id) {
+    ((_, member), nomination) = (row.key(), row.value())
+    offices = election.offices.map(office => office.id).filter(it => nomination.offices.has(it))
+    if offices.is_empty() { continue }
+    name = account.name_of(db, member)
+    standing.push(Candidate { id: member, name, statement: nomination.statement, offices })
+  }
+
+  standing.sort_by(candidate => unicode.name_key(candidate.name))
+  standing.map(candidate => Candidate { ..candidate, name: distinct_name(candidate, standing) })
+}
+
+// Namesakes are numbered, so that a voter can tell which statement goes with which name.
+fn distinct_name(candidate: Candidate, standing: [Candidate]) -> Text {
+  name = unicode.name_key(candidate.name)
+  namesakes = standing.filter(other => unicode.name_key(other.name) == name)
+  if namesakes.size == 1 { return candidate.name }
+  "{candidate.name} ({namesakes.count(other => other.id <= candidate.id)})"
+}
+
+export mutation set_standing(
+  user: User,
+  edit db: State,
+  edit tx: Tx,
+  id: Text,
+  office_id: Text,
+  is_standing: Bool,
+) {
+  election = access.election_to_stand_in(db, user, id)
+  if not election.offices.any(office => office.id == office_id) {
+    fail calls.invalid("That office has been removed from the election.")
+  }
+
+  var nomination = db.nominations.get((id, tx.user_id)) else Nomination {}
+  nomination.offices.retain(other => other != office_id)
+  if is_standing { nomination.offices.push(office_id) }
+  db.nominations.put((id, tx.user_id), nomination)
+}
+
+export mutation set_statement(
+  user: User,
+  edit db: State,
+  edit tx: Tx,
+  id: Text,
+  statement: Edit<Note>,
+) -> Note {
+  _ = access.election_to_stand_in(db, user, id)
+  var nomination = db.nominations.get((id, tx.user_id)) else Nomination {}
+  nomination.statement = statement.over(nomination.statement)
+  db.nominations.put((id, tx.user_id), nomination)
+  nomination.statement
+}

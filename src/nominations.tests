@@ -1,0 +1,56 @@
+import test_tabs { css }
+import server/scenarios { becomes_true, stored_rows }
+import ./club { call_election, new_member, new_officer, office_ids, stand }
+import ./elections
+import ./main { play }
+import ./offices
+
+test "a member stands for several offices, says why, and withdraws from one"
+    with scenarios, test_tabs {
+  play(() => {
+    id = call_election(new_officer(), ["President", "Secretary", "Treasurer"])
+    (zoe, ann) = (new_member("Zoe"), new_member("Ann"))
+    stand(zoe, id, [0])
+    (tab, watching) = (ann.open_tab("/elections/{id}"), zoe.open_tab("/elections/{id}"))
+    for office in ["Treasurer", "Secretary", "President"] { tab.click("Stand for {office}") }
+    tab.click("Withdraw from Secretary")
+    expect tab.is_visible("You're standing for President and Treasurer")
+    tab.type("Your statement", "More cake.")
+    tab.click("Save statement")
+
+    expect becomes_true(15s, () => watching.is_visible("More cake."))
+    expect watching.texts(css(".statements .name")) == ["Ann"]
+    expect watching.texts(css("#race-0 .name")) == ["Ann", "Zoe"]
+    expect watching.has_text(css("#race-1"), "Nobody is standing.")
+    expect watching.texts(css("#race-2 .name")) == ["Ann"]
+    expect watching.is_visible("You're standing for President")
+  })
+}
+
+test "nominations go with their office, or their election" with scenarios {
+  play(() => {
+    (officer, ann) = (new_officer(), new_member("Ann"))
+    id = call_election(officer, ["President"])
+    president = copy office_ids(ann, id)[0]
+    stand(ann, id, [0])
+    officer.send(Server.offices.remove(id, president))
+    officer.send(Server.offices.add(id, "President"))
+    expect ann.send(Server.nominations.slate(id)) == Slate { candidates: [], mine: none }
+    expect ann.send(Server.nominations.set_standing(id, president, true)) fails e
+      and e.message.contains("has been removed")
+
+    officer.send(Server.elections.delete(id))
+    expect stored_rows("nominations").is_empty()
+  })
+}
+
+test "candidates who share a name are numbered" {
+  standing = [("1", "Sam Lee"), ("2", "Ann"), ("3", "sam lee")].map(((id, name)) => Candidate {
+    id,
+    name,
+    statement: "",
+    offices: [],
+  })
+
+  expect standing.map(it => distinct_name(it, standing)) == ["Sam Lee (1)", "Ann", "sam lee (2)"]
+}
