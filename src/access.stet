@@ -2,6 +2,7 @@
 // election from here, and doesn't test the user or the stage itself.
 import calls
 import server/backend { Staff, User }
+import ./paper { Paper }
 import ./roles { Role }
 import ./state { Election, State }
 
@@ -24,9 +25,26 @@ pub fn election(db: State, user: User, id: Str) -> Election {
   find(db, id)
 }
 
-pub fn election_to_set_up(db: State, _officer: Staff, id: Str) -> Election { find(db, id) }
+// Gives none until voting has opened.
+pub fn published_paper(db: State, user: User, id: Str) -> Paper? {
+  _ = election(db, user, id)
+  db.papers.get(id)
+}
 
-pub fn election_to_stand_in(db: State, user: User, id: Str) -> Election { election(db, user, id) }
+pub fn election_to_set_up(db: State, _officer: Staff, id: Str) -> Election { unpublished(db, id) }
+
+pub fn election_to_stand_in(db: State, user: User, id: Str) -> Election {
+  check_admitted(user)
+  unpublished(db, id)
+}
+
+fn unpublished(db: State, id: Str) -> Election {
+  if db.papers.has(id) {
+    fail calls.invalid("Voting has already opened, so the ballot paper can't be changed.")
+  }
+
+  find(db, id)
+}
 
 fn find(db: State, id: Str) -> Election {
   db.elections.get(id)

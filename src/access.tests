@@ -17,6 +17,7 @@ test "each route keeps users apart" with scenarios {
     :shared("/_calls/elections/list"),
     :shared("/_calls/elections/get"),
     :shared("/_calls/nominations/*"),
+    :shared("/_calls/voting/poll"),
   ])
 }
 
@@ -58,7 +59,7 @@ fn set_up_users(name: Str) -> Customer {
     staff: [copy admin, copy clerk],  // They may see every user's data.
     staff_only: [
       "/_calls/people/*", "/_calls/elections/create", "/_calls/elections/describe",
-      "/_calls/elections/delete", "/_calls/offices/*",
+      "/_calls/elections/delete", "/_calls/offices/*", "/_calls/voting/open",
     ],
     refused: [
       (signed_out, "/_calls/account/my_name"),

@@ -4,25 +4,32 @@ import server/backend { Staff, Tx, User }
 import ./access
 import ./state { Election, Note, State, Title }
 
+pub type Stage = nominating | voting
+
 pub data Details { title: Title, note: Note }
 pub data Office { key id: Text, title: Text }
-pub data Summary { key id: Text, details: Details, offices: List<Office> }
+pub data Summary { key id: Text, details: Details, offices: List<Office>, stage: Stage }
 
 // Gives the newest first.
 export query list(user: User, db: State) -> List<Summary> {
-  access.elections(db, user).map(((id, election)) => summary(id, election))
+  access.elections(db, user).map(((id, election)) => summary(db, id, election))
 }
 
 export query get(user: User, db: State, id: Text) -> Summary {
-  summary(id, access.election(db, user, id))
+  summary(db, id, access.election(db, user, id))
 }
 
-fn summary(id: Str, election: Election) -> Summary {
+fn summary(db: State, id: Str, election: Election) -> Summary {
   Summary {
     id,
     details: details_of(election),
     offices: election.offices.map(office => Office { id: office.id, title: office.title }),
+    stage: stage_of(db, id),
   }
+}
+
+fn stage_of(db: State, id: Str) -> Stage {
+  if db.papers.has(id) { :voting } else { :nominating }
 }
 
 fn details_of(election: Election) -> Details {
@@ -49,6 +56,6 @@ export mutation describe(
 
 export mutation delete(officer: Staff, edit db: State, id: Text) {
   _ = access.election_to_set_up(db, officer, id)
-  for key in db.nominations.keys_in(:under(id)) { db.nominations.remove(key) }
   db.elections.remove(id)
+  _ = db.nominations.remove_range(:under(id))
 }

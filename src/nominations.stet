@@ -4,17 +4,30 @@ import unicode
 import server/backend { Tx, User }
 import ./access
 import ./account
+import ./paper { Race }
 import ./state { Election, Nomination, Note, State }
 
 // `offices` has the ids of those that they're standing for, with the most senior first.
 pub data Candidate { key id: Text, name: Text, statement: Note, offices: List<Text> }
 
 // `mine` is none if the member isn't standing.
-pub data Slate { candidates: List<Candidate>, mine: Candidate? }
+pub data Slate { races: List<Race>, candidates: List<Candidate>, mine: Candidate? }
 
 export query slate(user: User, db: State, id: Text) -> Slate {
-  standing = candidates(db, id, access.election(db, user, id))
-  Slate { mine: standing.first_where(candidate => candidate.id == user.id), candidates: standing }
+  election = access.election(db, user, id)
+  standing = candidates(db, id, election)
+  Slate {
+    races: races(election, standing),
+    mine: standing.first_where(candidate => candidate.id == user.id),
+    candidates: standing,
+  }
+}
+
+pub fn races(election: Election, standing: [Candidate]) -> List<Race> {
+  election.offices.map(office => Race {
+    office: office.title,
+    candidates: standing.filter(it => it.offices.has(office.id)).map(it => it.id),
+  })
 }
 
 // Gives everyone who is standing for something, by name.

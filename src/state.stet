@@ -3,7 +3,9 @@
 import server/members
 import server/saved_state
 import server/store
+import ./paper { Paper }
 import ./roles { Role }
+import ./rules
 
 // A form shows the message that follows each `where`.
 pub type UserName = Text
@@ -25,8 +27,13 @@ pub data Nomination { offices: List<Text> = [], statement: Note = "" }
 pub type State {
   // By user id. Show these to others, and not email addresses.
   pub names: store.Table<Text, UserName> = store.Table(),
-  pub elections: store.Table<Text, Election> = store.Table(),              // by id
-  pub nominations: store.Table<(Text, Text), Nomination> = store.Table(),  // by election and member
+  pub elections: store.Table<Text, Election> = store.Table(),  // by id
+
+  // By election and member.
+  pub nominations: store.Table<(Text, Text), Nomination> = store.Table(),
+
+  // By election. It gets its paper when voting opens.
+  pub papers: store.Table<Text, Paper> = store.Table(),
 }
 
 pub State is store.Tables
@@ -50,31 +57,38 @@ pub State is saved_state.Stored {
   staff_role = Role.officer.rank()  // The lowest rank for an export that takes `Staff`.
 
   // This runs after every change, whichever mutation, job or sign-up made it. If a rule is broken,
-  // nothing is saved. To add a rule, copy one of these, and test it in state.tests.
+  // nothing is saved. Each `proved require` also has the prover show that no change breaks that
+  // one.
   fn rules(before: State, after: State, edit tx: saved_state.Tx) {
-    // A new table won't compile until it's listed here. Give it a rule, or write `name: _`.
-    State { names, elections, nominations } = after
+    // A new table won't compile until it's listed here, as a reminder to give it a rule.
+    State { names: _, elections: _, nominations: _, papers: _ } = after
 
-    only_own_name = names.all_changes(before.names, (member_id, _, _) => member_id == tx.user_id)
     tx.guard_rule(
       "only an officer can set someone else's name",
-      only_own_name or tx.role >= Role.officer.rank(),
+      rules.allow_names(before, after, tx),
     )
 
-    only_officers =
-      tx.role >= Role.officer.rank() or elections.all_changes(before.elections, (_, _, _) => false)
-    tx.guard_rule("only an officer sets up an election", only_officers)
-
-    only_own_nomination = nominations.all_changes(
-      before.nominations,
-      ((id, member), _, nomination) => {
-        if elections.has(id) {
-          member == tx.user_id and tx.role >= Role.member.rank()
-        } else {
-          nomination is none
-        }
-      },
+    kept_elections = tx.keeps_rule(
+      "only an officer sets up an election, and only until voting opens",
+      rules.allow_elections(before, after, tx),
     )
-    tx.guard_rule("only a member can put themselves forward, or withdraw", only_own_nomination)
+    proved require kept_elections
+
+    kept_nominations = tx.keeps_rule(
+      "members only put themselves forward or withdraw, and only until voting opens",
+      rules.allow_nominations(before, after, tx),
+    )
+    proved require kept_nominations
+
+    kept_papers = tx.keeps_rule(
+      "only an officer publishes a ballot paper, and it never changes",
+      rules.allow_papers(before, after, tx),
+    )
+    proved require kept_papers
+
+    tx.guard_rule(
+      "a ballot paper has just those who stood",
+      rules.papers_match_nominations(before, after),
+    )
   }
 }

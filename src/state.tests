@@ -1,38 +1,78 @@
 // These tests break each rule in `State.rules` on purpose. The mutations never do, so nothing else
-// would notice if a rule were weakened or removed. The same works for a rule that you add.
+// would notice if a rule were weakened or removed.
+import ./paper { Race }
 
-// Returns whether the rules let `user_id` make this edit to a State that has one election.
-fn is_allowed(user_id: Str, role: Int = 0, make_edit: fn(edit State)) -> Bool {
-  var before = State {}
-  before.elections.put("1", Election { title: "Board", note: "" })
-  var after = copy before, tx = saved_state.fake_tx(user_id, Moment.epoch(), role)
+const election = Election {
+  title: "Board",
+  note: "",
+  offices: [Office { id: "chair", title: "Chair" }],
+}
+
+const for_chair = Nomination { offices: ["chair"] }
+
+fn paper_with(candidates: List<Text>) -> Paper {
+  Paper { races: [Race { office: "Chair", candidates }], tie_order: candidates }
+}
+
+// There's an election at each stage, under that stage's name. Ann and Bo are standing in them all.
+fn sample() -> State {
+  var db = State {}
+  for id in ["nominating", "voting"] {
+    db.elections.put(id, election)
+    for member in ["ann", "bo"] { db.nominations.put((id, member), for_chair) }
+    if id != "nominating" { db.papers.put(id, paper_with(["ann", "bo"])) }
+  }
+
+  db
+}
+
+table role_of(user_id: Str) -> Role {
+  "officer"  => :officer
+  "newcomer" => :waiting
+  else       => :member
+}
+
+// Returns whether the rules let `user_id` make this edit to the sample.
+fn is_allowed(user_id: Str, make_edit: fn(edit State)) -> Bool {
+  before = sample()
+  var after = copy before
+  var tx = saved_state.fake_tx(user_id, Moment.epoch(), role_of(user_id).rank())
   make_edit(edit after)
   saved_state.run_rules(before, after, edit tx)
-  tx.broken_rule is none  // It's an Error, whose text() is the rule's message, or else its name.
+  tx.broken_rule is none
 }
 
 test "only an officer can set someone else's name" {
-  expect is_allowed("ann", current => current.names.put("ann", "Ann"))
-  expect not is_allowed("bo", current => current.names.put("ann", "Ann"))
-  expect is_allowed("bo", Role.officer.rank(), current => current.names.put("ann", "Ann"))
+  expect is_allowed(each("ann", "officer"), db => db.names.put("ann", "Ann"))
+  expect not is_allowed("bo", db => db.names.put("ann", "Ann"))
 }
 
-test "only an officer sets up an election" {
-  election = Election { title: "Committee", note: "" }
-  expect is_allowed("ann", Role.officer.rank(), db => db.elections.put("1", election))
-  expect not is_allowed("ann", db => db.elections.put("1", election))
+test "only an officer sets up an election, and only until voting opens" {
+  emptied = Election { ..election, offices: [] }
+  expect is_allowed("officer", db => db.elections.put("nominating", emptied))
+  expect not is_allowed("ann", db => db.elections.put(each("new", "nominating"), emptied))
+  expect not is_allowed("officer", db => db.elections.put("voting", emptied))
+  expect not is_allowed("officer", db => db.elections.remove("voting"))
 }
 
-test "only a member can put themselves forward, or withdraw" {
-  expect is_allowed(
-    "ann",
-    Role.member.rank(),
-    db => db.nominations.put(("1", "ann"), Nomination {}),
-  )
-  expect not is_allowed("ann", db => db.nominations.put(("1", "ann"), Nomination {}))
-  expect not is_allowed(
-    "bo",
-    Role.admin.rank(),
-    db => db.nominations.put(("1", "ann"), Nomination {}),
-  )
+test "members only put themselves forward or withdraw, and only until voting opens" {
+  expect is_allowed("cy", db => db.nominations.put(("nominating", "cy"), for_chair))
+  expect not is_allowed("cy", db => db.nominations.put(("voting", "cy"), for_chair))
+  expect not is_allowed("newcomer", db => db.nominations.put(("nominating", "newcomer"), for_chair))
+  expect not is_allowed("officer", db => db.nominations.put(("nominating", "cy"), for_chair))
+  expect not is_allowed("officer", db => db.nominations.remove(("nominating", "ann")))
+}
+
+test "only an officer publishes a ballot paper, and it never changes" {
+  expect is_allowed("officer", db => db.papers.put("nominating", paper_with(["bo", "ann"])))
+  expect not is_allowed("ann", db => db.papers.put("nominating", paper_with(["bo", "ann"])))
+  expect not is_allowed("officer", db => db.papers.put("voting", paper_with(["bo", "ann"])))
+  expect not is_allowed("officer", db => db.papers.remove("voting"))
+}
+
+test "a ballot paper has just those who stood" {
+  expect not is_allowed("officer", db => db.papers.put("nominating", paper_with(["ann"])))
+  expect not is_allowed("officer", db => db.papers.put("nominating", paper_with([
+    "ann", "bo", "cy",
+  ])))
 }

@@ -4,6 +4,10 @@ import ../../src/elections { Office, Summary }
 import ../../src/nominations { Candidate, Slate }
 import ./layout { Named }
 
+pub fn name_of(slate: Slate, member: Str) -> Text {
+  slate.candidates.first_where(candidate => candidate.id == member)?.name else "A candidate"
+}
+
 pub view Races(election: Summary, slate: Slate) {
   if election.offices.is_empty() {
     <div class="empty">
@@ -17,11 +21,13 @@ pub view Races(election: Summary, slate: Slate) {
       <div class="row">
         <span class="place">{position + 1}</span>
         <h2 class="office">{office.title}</h2>
-        <StandButton
-          id={election.id}
-          office={office}
-          is_standing={slate.mine?.offices.has(office.id) == true}
-        />
+        if election.stage is :nominating {
+          <StandButton
+            id={election.id}
+            office={office}
+            is_standing={slate.mine?.offices.has(office.id) == true}
+          />
+        }
       </div>
       if standing.is_empty() {
         <p class="muted">"Nobody is standing."</p>

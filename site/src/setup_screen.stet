@@ -23,6 +23,8 @@ view SetupScreen(id: Text) at "/elections/{id}/setup" in Shell {
   </header>
   if not @is_officer {
     <p class="alert">"Only a returning officer can set up an election."</p>
+  } else if @election.stage is not :nominating {
+    <p class="alert">"Voting has opened, so this election can no longer be changed."</p>
   } else {
     <div class="with-aside">
       <OfficeList election={@election}/>

@@ -1,0 +1,35 @@
+// The returning officer's controls for moving an election on.
+import calls
+import locale
+import widgets/dialog
+import ../../src/nominations { Slate }
+import ../../src/voting
+
+pub view OpenVoting(id: Text, slate: Slate) {
+  live decision = calls.deciding_on(slate.races)
+  live unwanted = slate.races.filter(race => race.candidates.is_empty()).map(race => race.office)
+
+  <form
+    class="card"
+    on.submit={
+      if await dialog.confirm(
+        "Close nominations and open voting?",
+        detail: "The offices and candidates can't be changed afterward.",
+        accept: "Publish the ballot",
+      ) {
+        await Server.voting.open(id, @decision.seen)
+      }
+    }
+  >
+    <h2>"Returning officer"</h2>
+    <p class="muted">
+      "Opening the vote fixes the candidates, and draws the order that settles ties."
+    </p>
+    if not @unwanted.is_empty() {
+      <p class="alert warning">
+        "With nobody standing, {locale.list(@unwanted)} would be left vacant."
+      </p>
+    }
+    <button class="primary" disabled={slate.candidates.is_empty()}>"Open voting"</button>
+  </form>
+}

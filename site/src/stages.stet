@@ -1,0 +1,20 @@
+// How far an election has got.
+import icons { Icon }
+import ../../src/elections { Stage }
+
+table step_title(stage: Stage) -> Str {
+  :nominating => "Nominations"
+  :voting     => "Voting"
+}
+
+pub view Steps(stage: Stage) {
+  <ol class="steps" aria-label="Stages">
+    for step in Stage.all {
+      is_done = Int(step) < Int(stage)
+      <li class.done={is_done} aria-current={if step == stage { "step" }}>
+        if is_done { <Icon name={icons.check} class="wide-only"/> }
+        {step_title(step)}
+      </li>
+    }
+  </ol>
+}

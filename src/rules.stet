@@ -1,0 +1,50 @@
+// The rules that `State.rules` holds every change to. Each looks at the rows of one table that were
+// added, edited or removed.
+import server/saved_state { Tx }
+import ./paper { Paper }
+import ./roles { Role }
+import ./state { State }
+
+fn is_member(tx: Tx) -> Bool { tx.role >= Role.member.rank() }
+fn is_officer(tx: Tx) -> Bool { tx.role >= Role.officer.rank() }
+
+pub fn allow_names(before: State, after: State, tx: Tx) -> Bool {
+  after.names.all_changes(before.names, (member, _, _) => member == tx.user_id or is_officer(tx))
+}
+
+pub fn allow_elections(before: State, after: State, tx: Tx) -> Bool {
+  after.elections.all_changes(
+    before.elections,
+    (id, existing, _) => is_officer(tx) and (existing is none or not before.papers.has(id)),
+  )
+}
+
+pub fn allow_nominations(before: State, after: State, tx: Tx) -> Bool {
+  after.nominations.all_changes(before.nominations, ((id, member), _, nomination) => {
+    if not after.elections.has(id) { return nomination is none }
+    member == tx.user_id and is_member(tx) and not before.papers.has(id)
+  })
+}
+
+pub fn allow_papers(before: State, after: State, tx: Tx) -> Bool {
+  after.papers.all_changes(before.papers, (_, published, _) => published is none and is_officer(tx))
+}
+
+pub fn papers_match_nominations(before: State, after: State) -> Bool {
+  after.papers.all_changes(before.papers, (id, _, published) => {
+    published is some(new_paper) and matches_nominations(after, id, new_paper)
+  })
+}
+
+fn matches_nominations(db: State, id: Str, published: Paper) -> Bool {
+  offices = db.elections.get(id)?.offices else return false
+  if published.races.size != offices.size { return false }
+  nominations = db.nominations.all().under(id).to_list()
+  for position, office in offices {
+    race = published.races[position]
+    standing = nominations.filter(((_, it)) => it.offices.has(office.id)).map(((key, _)) => key.1)
+    if race.office != office.title or race.candidates.sorted() != standing.sorted() { return false }
+  }
+
+  true
+}

@@ -1,0 +1,42 @@
+// Opening the vote, which publishes the ballot paper and its tie order.
+import calls { Seen }
+import random
+import server/backend { After, Staff, Tx, User }
+import ./access
+import ./nominations
+import ./paper { Paper, Race }
+import ./state { State }
+
+pub data Poll { tie_order: List<Text> }
+
+// Gives none until voting has opened.
+export query poll(user: User, db: State, id: Text) -> Poll? {
+  published = try access.published_paper(db, user, id)
+  Poll { tie_order: published.tie_order }
+}
+
+// The server draws the tie order, and only once, so an officer can't choose it.
+export mutation open(_: Staff, id: Text, seen: Seen<List<Race>>) -> After<Opening, ()> {
+  After(Opening { id, seen, lot: u64(Random.below(Int.max_value())) })
+}
+
+data Opening { id: Text, seen: Seen<List<Race>>, lot: u64 }
+
+Opening is backend.Change {
+  fn save(self, officer: Staff, edit db: State, edit _tx: Tx) {
+    election = access.election_to_set_up(db, officer, @id)
+    standing = nominations.candidates(db, @id, election)
+    races = nominations.races(election, standing)
+    @seen.check_unchanged(
+      races,
+      message: "The offices or candidates have changed. Check them, and try again.",
+    )
+    if standing.is_empty() {
+      fail calls.invalid("Voting can't open until someone is standing.")
+    }
+
+    var tie_order = standing.map(candidate => candidate.id), lots = random.new(@lot)
+    lots.shuffle(edit tie_order)
+    db.papers.insert(@id, Paper { races, tie_order })
+  }
+}
