@@ -19,6 +19,12 @@ h1, h2, h3, p { overflow-wrap: anywhere }
 .featured { background: var(--tint); border-color: color-mix(in srgb, var(--primary) 30%, var(--card)) }
 .short-form { max-width: 28rem }
 
+/* What a member is asked to do next, with its buttons at the end. */
+.banner { display: flex; flex-wrap: wrap; align-items: center; gap: .75rem }
+.banner > div { display: grid; flex: 1 1 18rem; gap: .25rem }
+.banner > div > * { margin: 0 }
+.banner h2 { font: 700 1.4rem var(--font-heading) }
+
 /* A screen's main column, with a narrower one beside it. On a phone they stack as they're written. */
 .with-aside { display: grid; grid-template-columns: minmax(0, 1fr); gap: 1.5rem; align-items: start }
 .with-aside > aside { display: grid; grid-template-columns: minmax(0, 1fr); gap: 1rem }

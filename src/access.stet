@@ -38,6 +38,10 @@ pub fn election_to_stand_in(db: State, user: User, id: Str) -> Election {
   unpublished(db, id)
 }
 
+pub fn paper_to_vote_on(db: State, user: User, id: Str) -> Paper {
+  published_paper(db, user, id) else fail calls.invalid("Voting hasn't opened yet.")
+}
+
 fn unpublished(db: State, id: Str) -> Election {
   if db.papers.has(id) {
     fail calls.invalid("Voting has already opened, so the ballot paper can't be changed.")

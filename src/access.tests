@@ -18,6 +18,7 @@ test "each route keeps users apart" with scenarios {
     :shared("/_calls/elections/get"),
     :shared("/_calls/nominations/*"),
     :shared("/_calls/voting/poll"),
+    :shared("/_calls/ballots/cast"),
   ])
 }
 

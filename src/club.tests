@@ -1,9 +1,12 @@
 // Helpers for scenes, which take an election through its stages.
-import calls { Seen }
+import calls { ExportCall, Seen }
+import test_tabs { BrowserTab }
 import server/scenarios { TestClient }
+import ./ballots
 import ./elections { Details }
 import ./nominations
 import ./offices
+import ./paper { Ballot }
 import ./people { invited }
 import ./voting { Poll }
 
@@ -42,3 +45,39 @@ pub fn tie_order(member: TestClient, id: Str) -> List<Text> {
   poll_of(member, id).tie_order
     .filter_map(drawn => candidates.first_where(it => it.id == drawn)?.name)
 }
+
+// One election, and those who take part in it.
+pub data Club { id: Text, officer: TestClient, ann: TestClient, bo: TestClient, cy: TestClient }
+
+// Ann and Bo stand for President, all three for Secretary, and Ann and Cy for Treasurer.
+pub fn Club.nominating() -> Club {
+  officer = new_officer()
+  id = call_election(officer, ["President", "Secretary", "Treasurer"])
+  club = Club { id, officer, ann: new_member("Ann"), bo: new_member("Bo"), cy: new_member("Cy") }
+  stand(club.ann, id, [0, 1, 2])
+  stand(club.bo, id, [0, 1])
+  stand(club.cy, id, [1, 2])
+  club
+}
+
+pub fn Club.voting() -> Club {
+  club = Club.nominating()
+  open_voting(club.officer, club.id)
+  club
+}
+
+pub fn Club.open_tab(self, member: TestClient) -> BrowserTab { member.open_tab("/elections/{@id}") }
+
+// Each ranking is written as names, such as "Cy, Ann".
+pub fn Club.ballot(self, voter: TestClient, rankings: [Str]) -> ExportCall<()> {
+  ids = Map.of(voter.send(Server.nominations.slate(@id)).candidates, it => (it.name, it.id))
+  ballot = Ballot {
+    rankings: rankings.map(
+      names => names.split_text(", ").list().filter_map(name => ids.get(name))
+    ),
+  }
+
+  Server.ballots.cast(@id, Seen.of(poll_of(voter, @id).receipt), ballot)
+}
+
+pub fn Club.vote(self, voter: TestClient, rankings: [Str]) { voter.send(@ballot(voter, rankings)) }

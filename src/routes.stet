@@ -3,6 +3,7 @@ import server/backend
 import server/http
 import ./account
 import ./account_mail
+import ./ballots
 import ./elections
 import ./nominations
 import ./offices
@@ -21,6 +22,7 @@ pub fn config() -> http.Config {
 // A file's add_routes serves its queries and mutations.
 pub fn add(edit router: backend.Router) {
   account.add_routes(edit router)
+  ballots.add_routes(edit router)
   elections.add_routes(edit router)
   nominations.add_routes(edit router)
   offices.add_routes(edit router)

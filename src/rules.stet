@@ -48,3 +48,17 @@ fn matches_nominations(db: State, id: Str, published: Paper) -> Bool {
 
   true
 }
+
+pub fn allow_ballots(before: State, after: State, tx: Tx) -> Bool {
+  after.ballots.all_changes(before.ballots, ((id, voter), _, envelope) => {
+    envelope is not none and voter == tx.user_id and is_member(tx) and before.papers.has(id)
+  })
+}
+
+pub fn ballots_fit_papers(before: State, after: State) -> Bool {
+  after.ballots.all_changes(before.ballots, ((id, _), _, envelope) => {
+    envelope is some(cast)
+      and after.papers.get(id) is some(published)
+      and published.allows(cast.opened())
+  })
+}

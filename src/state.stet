@@ -1,9 +1,10 @@
 // What the server saves, and the rules that it follows. Rows are held in memory, and each change is
 // synced to a log on disk before the reply is sent.
 import server/members
+import server/private_rows { Private }
 import server/saved_state
 import server/store
-import ./paper { Paper }
+import ./paper { Ballot, Paper }
 import ./roles { Role }
 import ./rules
 
@@ -24,6 +25,13 @@ pub data Election { title: Title, note: Note, offices: List<Office> = [] }
 // `offices` has ids. One that its election no longer has counts for nothing.
 pub data Nomination { offices: List<Text> = [], statement: Note = "" }
 
+// main.stet lists the only code that can look inside.
+pub data Envelope { cast_at: Moment, ballot: Private<Ballot> }
+
+pub fn Envelope.opened(self) -> Ballot {
+  @ballot.read(private_rows.read_as(@ballot.owner)) else panic("its owner can always read it")
+}
+
 pub type State {
   // By user id. Show these to others, and not email addresses.
   pub names: store.Table<Text, UserName> = store.Table(),
@@ -34,6 +42,9 @@ pub type State {
 
   // By election. It gets its paper when voting opens.
   pub papers: store.Table<Text, Paper> = store.Table(),
+
+  // By election and voter, so nobody can have two.
+  pub ballots: store.Table<(Text, Text), Envelope> = store.Table(),
 }
 
 pub State is store.Tables
@@ -61,7 +72,7 @@ pub State is saved_state.Stored {
   // one.
   fn rules(before: State, after: State, edit tx: saved_state.Tx) {
     // A new table won't compile until it's listed here, as a reminder to give it a rule.
-    State { names: _, elections: _, nominations: _, papers: _ } = after
+    State { names: _, elections: _, nominations: _, papers: _, ballots: _ } = after
 
     tx.guard_rule(
       "only an officer can set someone else's name",
@@ -89,6 +100,17 @@ pub State is saved_state.Stored {
     tx.guard_rule(
       "a ballot paper has just those who stood",
       rules.papers_match_nominations(before, after),
+    )
+
+    kept_ballots = tx.keeps_rule(
+      "members cast only their own ballots, and only while voting is open",
+      rules.allow_ballots(before, after, tx),
+    )
+    proved require kept_ballots
+
+    tx.guard_rule(
+      "a ballot ranks only candidates, once each",
+      rules.ballots_fit_papers(before, after),
     )
   }
 }

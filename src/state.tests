@@ -20,7 +20,9 @@ fn sample() -> State {
   for id in ["nominating", "voting"] {
     db.elections.put(id, election)
     for member in ["ann", "bo"] { db.nominations.put((id, member), for_chair) }
-    if id != "nominating" { db.papers.put(id, paper_with(["ann", "bo"])) }
+    if id == "nominating" { continue }
+    db.papers.put(id, paper_with(["ann", "bo"]))
+    cast(edit db, id, "ann", ["ann"])
   }
 
   db
@@ -75,4 +77,24 @@ test "a ballot paper has just those who stood" {
   expect not is_allowed("officer", db => db.papers.put("nominating", paper_with([
     "ann", "bo", "cy",
   ])))
+}
+
+fn cast(edit db: State, id: Str, voter: Str, ranking: List<Text>) {
+  db.ballots.put((id, voter), Envelope {
+    cast_at: Moment.epoch(),
+    ballot: Private(voter, Ballot { rankings: [ranking] }),
+  })
+}
+
+test "members cast only their own ballots, and only while voting is open" {
+  expect is_allowed("cy", db => cast(edit db, "voting", "cy", ["bo"]))
+  expect is_allowed("ann", db => cast(edit db, "voting", "ann", ["bo"]))
+  expect not is_allowed("cy", db => cast(edit db, "nominating", "cy", ["bo"]))
+  expect not is_allowed("newcomer", db => cast(edit db, "voting", "newcomer", ["bo"]))
+  expect not is_allowed("officer", db => cast(edit db, "voting", each("ann", "cy"), ["bo"]))
+  expect not is_allowed(each("ann", "officer"), db => db.ballots.remove(("voting", "ann")))
+}
+
+test "a ballot ranks only candidates, once each" {
+  expect not is_allowed("cy", db => cast(edit db, "voting", "cy", ["bo", each("bo", "cy")]))
 }

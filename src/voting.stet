@@ -3,16 +3,21 @@ import calls { Seen }
 import random
 import server/backend { After, Staff, Tx, User }
 import ./access
+import ./ballots { Receipt }
 import ./nominations
 import ./paper { Paper, Race }
 import ./state { State }
 
-pub data Poll { tie_order: List<Text> }
+pub data Poll { tie_order: List<Text>, ballots_cast: Int, receipt: Receipt }
 
 // Gives none until voting has opened.
 export query poll(user: User, db: State, id: Text) -> Poll? {
   published = try access.published_paper(db, user, id)
-  Poll { tie_order: published.tie_order }
+  Poll {
+    tie_order: published.tie_order,
+    ballots_cast: db.ballots.count_under(id),
+    receipt: ballots.receipt(db, id, user.id),
+  }
 }
 
 // The server draws the tie order, and only once, so an officer can't choose it.

@@ -8,6 +8,7 @@ import ./candidates { Races, Statements }
 import ./layout { Shell }
 import ./officer_desk { OpenVoting }
 import ./own_nomination { OwnNomination }
+import ./own_vote { OwnVote }
 import ./stages { Steps }
 import ./tie_order { TieOrder }
 
@@ -38,6 +39,7 @@ view ElectionScreen(id: Text) at "/elections/{id}" in Shell {
       }
     </aside>
     <div class="stack">
+      if @poll is some(poll) { <OwnVote id={id} poll={poll}/> }
       <Races election={@election} slate={@slate}/>
       <Statements candidates={@slate.candidates}/>
     </div>

@@ -1,0 +1,23 @@
+// Whether this member has voted, and how many have.
+import locale
+import ../../src/voting { Poll }
+
+pub view OwnVote(id: Text, poll: Poll) {
+  <div class="card featured banner">
+    <div>
+      if poll.receipt.cast_at is some(cast_at) {
+        <h2>"You've voted"</h2>
+        <p>"Your ballot was cast on {locale.date_time(cast_at)}."</p>
+      } else {
+        <h2>"Voting is open"</h2>
+        <p>"Rank the candidates for each office."</p>
+      }
+      <p class="muted turnout">"{poll.ballots_cast.with_noun("ballot", "ballots")} cast so far."</p>
+    </div>
+    if poll.receipt.cast_at is none {
+      <a class="button primary" href="/elections/{id}/ballot">"Fill in my ballot"</a>
+    } else {
+      <a class="button" href="/elections/{id}/ballot">"Replace my ballot"</a>
+    }
+  </div>
+}

@@ -1,0 +1,41 @@
+// Casting a ballot. Nothing gives one back, even to its voter.
+import calls { Seen }
+import server/backend { Tx, User }
+import server/private_rows { Private }
+import ./access
+import ./paper { Ballot }
+import ./state { Envelope, State }
+
+// `seen` is the receipt that the page has. It keeps a ballot that was held up on its
+// way from replacing a newer one.
+export mutation cast(
+  user: User,
+  edit db: State,
+  edit tx: Tx,
+  id: Text,
+  seen: Seen<Receipt>,
+  ballot: Ballot,
+) {
+  published = access.paper_to_vote_on(db, user, id)
+  seen.check_unchanged(
+    receipt(db, id, tx.user_id),
+    message: "You've voted from another screen since this one was opened. Cast this ballot again to replace that one.",
+  )
+  if not published.allows(ballot) {
+    fail calls.invalid(
+      "Rank only the people who are standing for each office, and each of them once."
+    )
+  }
+
+  db.ballots.put((id, tx.user_id), Envelope {
+    cast_at: tx.now,
+    ballot: Private(tx.user_id, ballot),
+  })
+}
+
+// All that a member is told about their own ballot.
+pub data Receipt { cast_at: Moment? }
+
+pub fn receipt(db: State, id: Str, voter: Str) -> Receipt {
+  Receipt { cast_at: db.ballots.get((id, voter))?.cast_at }
+}
