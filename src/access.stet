@@ -39,7 +39,16 @@ pub fn election_to_stand_in(db: State, user: User, id: Str) -> Election {
 }
 
 pub fn paper_to_vote_on(db: State, user: User, id: Str) -> Paper {
-  published_paper(db, user, id) else fail calls.invalid("Voting hasn't opened yet.")
+  check_admitted(user)
+  paper_while_open(db, id)
+}
+
+pub fn check_may_close(db: State, _officer: Staff, id: Str) { _ = paper_while_open(db, id) }
+
+fn paper_while_open(db: State, id: Str) -> Paper {
+  _ = find(db, id)
+  if db.outcomes.has(id) { fail calls.invalid("Voting has closed.") }
+  db.papers.get(id) else fail calls.invalid("Voting hasn't opened yet.")
 }
 
 fn unpublished(db: State, id: Str) -> Election {

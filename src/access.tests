@@ -1,8 +1,8 @@
 import server/access_test { Customer }
-import server/scenarios { anonymous }
+import server/scenarios { Reply, TestClient, anonymous }
 import server/two_worlds
 import ./account { joined, signed_in }
-import ./club { call_election }
+import ./club { Club, call_election }
 import ./main { play }
 import ./people { invited }
 
@@ -19,6 +19,7 @@ test "each route keeps users apart" with scenarios {
     :shared("/_calls/nominations/*"),
     :shared("/_calls/voting/poll"),
     :shared("/_calls/ballots/cast"),
+    :shared("/_calls/results/get"),
   ])
 }
 
@@ -36,6 +37,47 @@ test "only an officer can tell what a member's email address is" with scenarios 
       () => admin.post_call(Server.people.invite("Ann", "amy@example.com", :member)),
     )
   })
+}
+
+// Cy is an outsider here, though one of the ballots is her own. two_worlds needs the secret's owner
+// to see a difference, and no ballot makes one, so in one world Bo votes again for a later receipt.
+test "while voting is open, nobody can tell how a member voted, even they" with scenarios {
+  set_time_limit(5m)
+  two_worlds.run(
+    play,
+    worlds => {
+      club = Club.voting()
+      _ = worlds.secretly_either(
+        owner: club.bo,
+        outsiders: [club.cy, club.officer, signed_in("admin")],
+        () => vote_differently(club, club.cy, club.bo),
+        () => {
+          club.vote(club.cy, ["Bo", "", "Ann, Cy"])
+          vote_differently(club, club.bo, club.bo)
+        },
+      )
+    },
+    except: ["POST /_calls/voting/close"],
+  )
+}
+
+test "after the count, nobody can tell which voter cast which ballot" with scenarios {
+  set_time_limit(5m)
+  two_worlds.run(play, worlds => {
+    club = Club.voting()
+    _ = worlds.secretly_either(
+      owner: club.bo,
+      outsiders: [club.ann, club.officer, signed_in("admin")],
+      () => vote_differently(club, club.bo, club.cy),
+      () => vote_differently(club, club.cy, club.bo),
+    )
+    club.close()
+  })
+}
+
+fn vote_differently(club: Club, one: TestClient, other: TestClient) -> Reply {
+  _ = one.post_call(club.ballot(one, ["Ann", "Bo, Cy", ""]))
+  other.post_call(club.ballot(other, ["Bo, Ann", "", "Cy"]))
 }
 
 // List what a lower role may use after `except`, so that a route that's added later is refused too.
@@ -61,6 +103,7 @@ fn set_up_users(name: Str) -> Customer {
     staff_only: [
       "/_calls/people/*", "/_calls/elections/create", "/_calls/elections/describe",
       "/_calls/elections/delete", "/_calls/offices/*", "/_calls/voting/open",
+      "/_calls/voting/close",
     ],
     refused: [
       (signed_out, "/_calls/account/my_name"),

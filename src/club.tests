@@ -8,6 +8,7 @@ import ./nominations
 import ./offices
 import ./paper { Ballot }
 import ./people { invited }
+import ./results { Results }
 import ./voting { Poll }
 
 pub fn new_officer() -> TestClient { invited("Olive", :officer).0 }
@@ -81,3 +82,15 @@ pub fn Club.ballot(self, voter: TestClient, rankings: [Str]) -> ExportCall<()> {
 }
 
 pub fn Club.vote(self, voter: TestClient, rankings: [Str]) { voter.send(@ballot(voter, rankings)) }
+
+pub fn Club.close(self) { @officer.send(Server.voting.close(@id)) }
+
+pub fn Club.results(self) -> Results {
+  @cy.send(Server.results.get(@id)) else panic("voting hasn't closed")
+}
+
+// Gives each office's holder by name.
+pub fn Club.winners(self) -> List<Text> {
+  names = Map.of(@cy.send(Server.nominations.slate(@id)).candidates, it => (it.id, it.name))
+  @results().latest.races.map(race => names.get(race.winner else "") else "Vacant")
+}

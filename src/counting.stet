@@ -6,9 +6,8 @@ import ./paper { Ballot, Paper, Seat }
 // `first_choices` is how many of the votes weren't passed on from someone else.
 pub data Tally { candidate: Text, votes: Size, first_choices: Size }
 
-// `tallies` has the candidates who were still available, in the tie order. `blank` is how many
-// ballots ranked nobody in this race.
-pub data RaceCount { tallies: List<Tally>, winner: Text?, blank: Size }
+// `tallies` has the candidates who were still available, in the tie order.
+pub data RaceCount { tallies: List<Tally>, winner: Text? }
 
 // Settles every office, from the top down.
 pub fn settle(paper: Paper, ballots: [Ballot], declined: [Seat]) -> List<RaceCount> {
@@ -66,7 +65,6 @@ fn count_race(race: Size, ballots: [Ballot], available: [Text]) -> RaceCount {
   tallies = available.map(candidate => tally(candidate, race, ballots, available))
   RaceCount {
     winner: tallies.max_by(it => it.votes)?.candidate,  // Of several with the most, it's the first.
-    blank: ballots.count(ballot => ballot.ranking(race).is_empty()),
     tallies,
   }
 }

@@ -25,7 +25,6 @@ test "a winner's ballots in a lower race pass to each voter's next choice" {
     + times(2, ["a", ""])
   counts = settle(paper_of(["ab", "abc"], "abc"), ballots, [])
   expect winners(counts) == "ac"
-  expect counts[1].blank == 2
   expect counts[1].tallies == [
     Tally { candidate: "b", votes: 3, first_choices: 3 },
     Tally { candidate: "c", votes: 4, first_choices: 1 },

@@ -15,9 +15,10 @@ import server/saved_state
 import ./people
 import ./routes
 import ./state { database }
+import ./voting
 
 // No query can reach what's on a ballot, however the app grows.
-claim never uses private_rows.read_as except [state.State.rules]
+claim never uses private_rows.read_as except [state.State.rules, voting.close]
 
 fn main() {
   system.private_file_modes()  // so that this machine's other users can't read what it saves

@@ -1,6 +1,8 @@
 // The rules that `State.rules` holds every change to. Each looks at the rows of one table that were
 // added, edited or removed.
 import server/saved_state { Tx }
+import ./ballot_box
+import ./counting { RaceCount }
 import ./paper { Paper }
 import ./roles { Role }
 import ./state { State }
@@ -51,7 +53,11 @@ fn matches_nominations(db: State, id: Str, published: Paper) -> Bool {
 
 pub fn allow_ballots(before: State, after: State, tx: Tx) -> Bool {
   after.ballots.all_changes(before.ballots, ((id, voter), _, envelope) => {
-    envelope is not none and voter == tx.user_id and is_member(tx) and before.papers.has(id)
+    envelope is not none
+      and voter == tx.user_id
+      and is_member(tx)
+      and before.papers.has(id)
+      and not after.outcomes.has(id)
   })
 }
 
@@ -59,6 +65,39 @@ pub fn ballots_fit_papers(before: State, after: State) -> Bool {
   after.ballots.all_changes(before.ballots, ((id, _), _, envelope) => {
     envelope is some(cast)
       and after.papers.get(id) is some(published)
-      and published.allows(cast.opened())
+      and published.allows(ballot_box.open(cast))
   })
+}
+
+pub fn allow_closing(before: State, after: State, tx: Tx) -> Bool {
+  after.outcomes.all_changes(before.outcomes, (id, previous, next) => {
+    decided = next else return false
+    previous is not none
+      or (is_officer(tx) and before.papers.has(id) and decided.latest.declined.is_empty())
+  })
+}
+
+pub fn counts_match_ballots(before: State, after: State) -> Bool {
+  after.outcomes.all_changes(before.outcomes, (id, _, next) => {
+    saved = next?.latest else return false
+    after.papers.has(id) and saved == ballot_box.count(after, id, saved.declined, saved.at)
+  })
+}
+
+pub fn nobody_holds_two_offices(before: State, after: State) -> Bool {
+  after.outcomes.all_new_values(
+    before.outcomes,
+    decided => decided.latest.races,
+    races => has_distinct_winners(races),
+  )
+}
+
+fn has_distinct_winners(races: [RaceCount]) -> Bool {
+  for position, race in races {
+    if race.winner is not none and races[..position].any(higher => higher.winner == race.winner) {
+      return false
+    }
+  }
+
+  true
 }

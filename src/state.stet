@@ -4,6 +4,7 @@ import server/members
 import server/private_rows { Private }
 import server/saved_state
 import server/store
+import ./outcome { Outcome }
 import ./paper { Ballot, Paper }
 import ./roles { Role }
 import ./rules
@@ -28,10 +29,6 @@ pub data Nomination { offices: List<Text> = [], statement: Note = "" }
 // main.stet lists the only code that can look inside.
 pub data Envelope { cast_at: Moment, ballot: Private<Ballot> }
 
-pub fn Envelope.opened(self) -> Ballot {
-  @ballot.read(private_rows.read_as(@ballot.owner)) else panic("its owner can always read it")
-}
-
 pub type State {
   // By user id. Show these to others, and not email addresses.
   pub names: store.Table<Text, UserName> = store.Table(),
@@ -45,6 +42,9 @@ pub type State {
 
   // By election and voter, so nobody can have two.
   pub ballots: store.Table<(Text, Text), Envelope> = store.Table(),
+
+  // By election. It gets its outcome when voting closes.
+  pub outcomes: store.Table<Text, Outcome> = store.Table(),
 }
 
 pub State is store.Tables
@@ -72,7 +72,7 @@ pub State is saved_state.Stored {
   // one.
   fn rules(before: State, after: State, edit tx: saved_state.Tx) {
     // A new table won't compile until it's listed here, as a reminder to give it a rule.
-    State { names: _, elections: _, nominations: _, papers: _, ballots: _ } = after
+    State { names: _, elections: _, nominations: _, papers: _, ballots: _, outcomes: _ } = after
 
     tx.guard_rule(
       "only an officer can set someone else's name",
@@ -112,5 +112,20 @@ pub State is saved_state.Stored {
       "a ballot ranks only candidates, once each",
       rules.ballots_fit_papers(before, after),
     )
+
+    kept_closing = tx.keeps_rule(
+      "only an officer closes the voting, and it never reopens",
+      rules.allow_closing(before, after, tx),
+    )
+    proved require kept_closing
+
+    tx.guard_rule("a result is the count of its ballots", rules.counts_match_ballots(before, after))
+  }
+
+  // A new release also tests this on the rows that it starts with.
+  fn invariants(before: State, after: State, edit checks: saved_state.Checks) {
+    kept_one_office =
+      checks.keeps_rule("nobody holds two offices", rules.nobody_holds_two_offices(before, after))
+    proved require kept_one_office
   }
 }

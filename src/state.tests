@@ -1,6 +1,8 @@
 // These tests break each rule in `State.rules` on purpose. The mutations never do, so nothing else
 // would notice if a rule were weakened or removed.
-import ./paper { Race }
+import ./ballot_box
+import ./counting { RaceCount }
+import ./paper { Race, Seat }
 
 const election = Election {
   title: "Board",
@@ -14,10 +16,11 @@ fn paper_with(candidates: List<Text>) -> Paper {
   Paper { races: [Race { office: "Chair", candidates }], tie_order: candidates }
 }
 
-// There's an election at each stage, under that stage's name. Ann and Bo are standing in them all.
+// There's an election at each stage, under that stage's name. Ann and Bo are standing in them all,
+// and the only ballot is for Ann.
 fn sample() -> State {
   var db = State {}
-  for id in ["nominating", "voting"] {
+  for id in ["nominating", "voting", "counted"] {
     db.elections.put(id, election)
     for member in ["ann", "bo"] { db.nominations.put((id, member), for_chair) }
     if id == "nominating" { continue }
@@ -25,7 +28,12 @@ fn sample() -> State {
     cast(edit db, id, "ann", ["ann"])
   }
 
+  close(edit db, "counted")
   db
+}
+
+fn close(edit db: State, id: Str, declined: List<Seat> = []) {
+  db.outcomes.put(id, Outcome { latest: ballot_box.count(db, id, declined, Moment.epoch()) })
 }
 
 table role_of(user_id: Str) -> Role {
@@ -89,7 +97,7 @@ fn cast(edit db: State, id: Str, voter: Str, ranking: List<Text>) {
 test "members cast only their own ballots, and only while voting is open" {
   expect is_allowed("cy", db => cast(edit db, "voting", "cy", ["bo"]))
   expect is_allowed("ann", db => cast(edit db, "voting", "ann", ["bo"]))
-  expect not is_allowed("cy", db => cast(edit db, "nominating", "cy", ["bo"]))
+  expect not is_allowed("cy", db => cast(edit db, each("nominating", "counted"), "cy", ["bo"]))
   expect not is_allowed("newcomer", db => cast(edit db, "voting", "newcomer", ["bo"]))
   expect not is_allowed("officer", db => cast(edit db, "voting", each("ann", "cy"), ["bo"]))
   expect not is_allowed(each("ann", "officer"), db => db.ballots.remove(("voting", "ann")))
@@ -97,4 +105,32 @@ test "members cast only their own ballots, and only while voting is open" {
 
 test "a ballot ranks only candidates, once each" {
   expect not is_allowed("cy", db => cast(edit db, "voting", "cy", ["bo", each("bo", "cy")]))
+}
+
+test "only an officer closes the voting, and it never reopens" {
+  expect is_allowed("officer", db => close(edit db, "voting"))
+  expect not is_allowed("ann", db => close(edit db, "voting"))
+  expect not is_allowed("officer", db => close(edit db, "voting", [
+    Seat { race: 0, member: "ann" },
+  ]))
+  expect not is_allowed("officer", db => db.outcomes.remove("counted"))
+}
+
+test "a result is the count of its ballots" {
+  expect not is_allowed("officer", db => {
+    close(edit db, "voting")
+    _ = db.outcomes.update("voting", rigged => { rigged.latest.races[0].winner = "bo" })
+  })
+}
+
+// Such a result isn't the count of its ballots either, so this asks the one rule.
+test "nobody holds two offices" {
+  (before, winner) = (sample(), each("ann", "bo"))
+  var after = copy before
+  _ = after.outcomes.update("counted", it => it.latest.races.push(RaceCount {
+    tallies: [],
+    winner,
+  }))
+
+  expect rules.nobody_holds_two_offices(before, after) == (winner == "bo")
 }

@@ -1,10 +1,12 @@
-// Opening the vote, which publishes the ballot paper and its tie order.
+// Opening the vote, which publishes the ballot paper and its tie order, and closing it.
 import calls { Seen }
 import random
 import server/backend { After, Staff, Tx, User }
 import ./access
+import ./ballot_box
 import ./ballots { Receipt }
 import ./nominations
+import ./outcome { Outcome }
 import ./paper { Paper, Race }
 import ./state { State }
 
@@ -44,4 +46,9 @@ Opening is backend.Change {
     lots.shuffle(edit tie_order)
     db.papers.insert(@id, Paper { races, tie_order })
   }
+}
+
+export mutation close(officer: Staff, edit db: State, edit tx: Tx, id: Text) {
+  access.check_may_close(db, officer, id)
+  db.outcomes.insert(id, Outcome { latest: ballot_box.count(db, id, [], tx.now) })
 }
