@@ -67,6 +67,18 @@ pub fn Club.voting() -> Club {
   club
 }
 
+// Seven have voted. Ann leads for President by 4 to 2. Without her, Cy leads Bo for Secretary by 4
+// to 2, though Bo has more first choices. That leaves nobody for Treasurer.
+pub fn Club.voted() -> Club {
+  club = Club.voting()
+  for name in ["Di", "Ed", "Flo"] { club.vote(new_member(name), ["Ann, Bo", "Ann, Cy", "Cy"]) }
+  club.vote(club.ann, ["Ann", "Ann", "Ann, Cy"])
+  club.vote(club.bo, ["Bo", "Bo", ""])
+  club.vote(club.officer, ["Bo, Ann", "Bo", "Ann"])
+  club.vote(club.cy, ["", "Cy, Bo", "Cy"])
+  club
+}
+
 pub fn Club.open_tab(self, member: TestClient) -> BrowserTab { member.open_tab("/elections/{@id}") }
 
 // Each ranking is written as names, such as "Cy, Ann".

@@ -1,12 +1,15 @@
 // One election, at whichever stage it has reached.
 import icons { Icon }
 import ../../src/account
-import ../../src/elections
-import ../../src/nominations
-import ../../src/voting
+import ../../src/elections { Summary }
+import ../../src/nominations { Slate }
+import ../../src/results { Results }
+import ../../src/voting { Poll }
 import ./candidates { Races, Statements }
+import ./committee { Committee }
+import ./counts { Counts }
 import ./layout { Shell }
-import ./officer_desk { OpenVoting }
+import ./officer_desk { CloseVoting, OpenVoting }
 import ./own_nomination { OwnNomination }
 import ./own_vote { OwnVote }
 import ./stages { Steps }
@@ -16,6 +19,7 @@ view ElectionScreen(id: Text) at "/elections/{id}" in Shell {
   live election = await Server.elections.get(id)
   live slate = await Server.nominations.slate(id)
   live poll = await Server.voting.poll(id)
+  live counted = await Server.results.get(id)
   live is_officer = await Server.account.is_officer()
 
   <title>{@election.details.title}</title>
@@ -29,19 +33,60 @@ view ElectionScreen(id: Text) at "/elections/{id}" in Shell {
     }
   </header>
   <Steps stage={@election.stage}/>
+  match (@poll, @counted) {
+    (none, _) => <Nominating election={@election} slate={@slate} is_officer={@is_officer}/>
+    (some(poll), none) => <Voting
+      election={@election}
+      slate={@slate}
+      poll={poll}
+      is_officer={@is_officer}
+    />
+    (some(poll), some(counted)) => <Counted slate={@slate} poll={poll} counted={counted}/>
+  }
+}
+
+view Nominating(election: Summary, slate: Slate, is_officer: Bool) {
   <div class="with-aside">
-    <aside>
-      if @poll is some(poll) {
-        <TieOrder order={poll.tie_order} slate={@slate}/>
-      } else {
-        <OwnNomination election={@election} mine={@slate.mine}/>
-        if @is_officer { <OpenVoting id={id} slate={@slate}/> }
-      }
-    </aside>
     <div class="stack">
-      if @poll is some(poll) { <OwnVote id={id} poll={poll}/> }
-      <Races election={@election} slate={@slate}/>
-      <Statements candidates={@slate.candidates}/>
+      <Races election={election} slate={slate}/>
+      <Statements candidates={slate.candidates}/>
     </div>
+    <aside>
+      <OwnNomination election={election} mine={slate.mine}/>
+      if is_officer { <OpenVoting id={election.id} slate={slate}/> }
+    </aside>
+  </div>
+}
+
+view Voting(election: Summary, slate: Slate, poll: Poll, is_officer: Bool) {
+  <OwnVote id={election.id} poll={poll}/>
+  <div class="with-aside">
+    <div class="stack">
+      <Races election={election} slate={slate}/>
+      <Statements candidates={slate.candidates}/>
+    </div>
+    <aside>
+      if is_officer { <CloseVoting id={election.id} poll={poll}/> }
+      <TieOrder order={poll.tie_order} slate={slate}/>
+    </aside>
+  </div>
+}
+
+view Counted(slate: Slate, poll: Poll, counted: Results) {
+  <Committee results={counted} slate={slate}/>
+  <div class="with-aside">
+    <div class="stack"><Counts results={counted} slate={slate}/></div>
+    <aside>
+      <div class="card stack">
+        <h2>"How it's counted"</h2>
+        <p class="muted">
+          "Offices are settled from the top down. Each ballot is one vote for its highest choice who is still available, and the most votes win."
+        </p>
+        <p class="muted">
+          "When someone wins a higher office or declines this one, their votes pass to each voter's next choice."
+        </p>
+      </div>
+      <TieOrder order={poll.tie_order} slate={slate}/>
+    </aside>
   </div>
 }

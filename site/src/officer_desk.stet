@@ -3,7 +3,7 @@ import calls
 import locale
 import widgets/dialog
 import ../../src/nominations { Slate }
-import ../../src/voting
+import ../../src/voting { Poll }
 
 pub view OpenVoting(id: Text, slate: Slate) {
   live decision = calls.deciding_on(slate.races)
@@ -32,4 +32,25 @@ pub view OpenVoting(id: Text, slate: Slate) {
     }
     <button class="primary" disabled={slate.candidates.is_empty()}>"Open voting"</button>
   </form>
+}
+
+pub view CloseVoting(id: Text, poll: Poll) {
+  <div class="card stack">
+    <h2>"Returning officer"</h2>
+    <p class="muted">"Closing the vote counts the ballots, and shows everyone the result."</p>
+    <button
+      on.click={
+        question = "Close voting with {poll.ballots_cast.with_noun("ballot", "ballots")} cast?"
+        if await dialog.confirm(
+          question,
+          detail: "Voting can't be reopened.",
+          accept: "Count the ballots",
+        ) {
+          await Server.voting.close(id)
+        }
+      }
+    >
+      "Close voting"
+    </button>
+  </div>
 }

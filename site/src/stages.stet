@@ -3,8 +3,9 @@ import icons { Icon }
 import ../../src/elections { Stage }
 
 table step_title(stage: Stage) -> Str {
-  :nominating => "Nominations"
-  :voting     => "Voting"
+  :nominating  => "Nominations"
+  :voting      => "Voting"
+  :provisional => "Counted"
 }
 
 pub view Steps(stage: Stage) {

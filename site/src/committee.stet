@@ -1,0 +1,23 @@
+// Who holds each office, by the latest count.
+import avatar { Avatar }
+import icons { Icon }
+import ../../src/nominations { Slate }
+import ../../src/results { Results }
+import ./candidates { name_of }
+
+pub view Committee(results: Results, slate: Slate) {
+  <ol class="committee" aria-label="Elected">
+    for position, race in results.latest.races key position {
+      <li class="card" class.vacant={race.winner is none}>
+        <span class="title">{race.office}</span>
+        if race.winner is some(winner) {
+          <Avatar class="portrait" name={name_of(slate, winner)}/>
+          <span class="holder">{name_of(slate, winner)}</span>
+        } else {
+          <span class="portrait"><Icon name={icons.armchair}/></span>
+          <span class="holder">"Vacant"</span>
+        }
+      </li>
+    }
+  </ol>
+}
