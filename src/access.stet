@@ -2,7 +2,8 @@
 // election from here, and doesn't test the user or the stage itself.
 import calls
 import server/backend { Staff, User }
-import ./paper { Paper }
+import ./outcome { Outcome }
+import ./paper { Paper, Seat }
 import ./roles { Role }
 import ./state { Election, State }
 
@@ -44,6 +45,26 @@ pub fn paper_to_vote_on(db: State, user: User, id: Str) -> Paper {
 }
 
 pub fn check_may_close(db: State, _officer: Staff, id: Str) { _ = paper_while_open(db, id) }
+
+pub fn outcome_to_answer(db: State, user: User, id: Str, seat: Seat) -> Outcome {
+  // The store's rules would all hold if every answer were refused, so this says just when one
+  // isn't.
+  claim succeeds
+    == (user.role >= Role.member.rank()
+      and db.outcomes.row(id) is some(saved)
+      and seat.race < saved.latest.races.size
+      and saved.latest.races[seat.race].winner == seat.member
+      and not saved.accepted.has(seat))
+
+  check_admitted(user)
+  decided = db.outcomes.get(id) else fail calls.invalid("The ballots haven't been counted yet.")
+  if not decided.latest.seats().has(seat) {
+    fail calls.forbidden("That seat isn't yours. A recount may have changed who holds it.")
+  }
+
+  if decided.accepted.has(seat) { fail calls.invalid("You've already accepted that seat.") }
+  decided
+}
 
 fn paper_while_open(db: State, id: Str) -> Paper {
   _ = find(db, id)

@@ -20,6 +20,7 @@ test "each route keeps users apart" with scenarios {
     :shared("/_calls/voting/poll"),
     :shared("/_calls/ballots/cast"),
     :shared("/_calls/results/get"),
+    :shared("/_calls/seats/*"),
   ])
 }
 

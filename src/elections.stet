@@ -4,7 +4,7 @@ import server/backend { Staff, Tx, User }
 import ./access
 import ./state { Election, Note, State, Title }
 
-pub type Stage = nominating | voting | provisional
+pub type Stage = nominating | voting | provisional | final
 
 pub data Details { title: Title, note: Note }
 pub data Office { key id: Text, title: Text }
@@ -29,7 +29,10 @@ fn summary(db: State, id: Str, election: Election) -> Summary {
 }
 
 fn stage_of(db: State, id: Str) -> Stage {
-  if db.outcomes.has(id) { return :provisional }
+  if db.outcomes.get(id) is some(outcome) {
+    return if outcome.unanswered().is_empty() { :final } else { :provisional }
+  }
+
   if db.papers.has(id) { :voting } else { :nominating }
 }
 

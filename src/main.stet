@@ -14,11 +14,12 @@ import server/private_rows
 import server/saved_state
 import ./people
 import ./routes
+import ./seats
 import ./state { database }
 import ./voting
 
 // No query can reach what's on a ballot, however the app grows.
-claim never uses private_rows.read_as except [state.State.rules, voting.close]
+claim never uses private_rows.read_as except [state.State.rules, voting.close, seats.decline]
 
 fn main() {
   system.private_file_modes()  // so that this machine's other users can't read what it saves

@@ -23,7 +23,9 @@ pub data RaceResult {
 }
 
 pub data CountResult { at: Moment, races: List<RaceResult> }
-pub data Results { ballots: Int, latest: CountResult }
+
+// `unanswered` has the races whose winners have yet to accept, and `mine` is this member's, if any.
+pub data Results { ballots: Int, latest: CountResult, unanswered: List<Int>, mine: Size? }
 
 // With fewer than this passed on in a race, showing where they went would describe single ballots.
 const fewest_passed_on_to_show = 3
@@ -33,7 +35,13 @@ export query get(user: User, db: State, id: Text) -> Results? {
   published = try access.published_paper(db, user, id)
   decided = try db.outcomes.get(id)
   ballots = db.ballots.count_under(id)
-  Results { ballots, latest: count_result(published, decided.latest, ballots) }
+  unanswered = decided.unanswered()
+  Results {
+    ballots,
+    latest: count_result(published, decided.latest, ballots),
+    unanswered: unanswered.map(seat => Int(seat.race)),
+    mine: unanswered.first_where(seat => seat.member == user.id)?.race,
+  }
 }
 
 fn count_result(published: Paper, count: Count, ballots: Int) -> CountResult {

@@ -10,6 +10,7 @@ import ./offices
 import ./people
 import ./reset
 import ./results
+import ./seats
 import ./state { database }
 import ./voting
 
@@ -30,6 +31,7 @@ pub fn add(edit router: backend.Router) {
   people.add_routes(edit router)
   reset.add_routes(edit router)
   results.add_routes(edit router)
+  seats.add_routes(edit router)
   voting.add_routes(edit router)
   backend.add_sign_out(edit router, database)
   router.background(() => account_mail.send_codes(database))

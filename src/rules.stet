@@ -3,7 +3,8 @@
 import server/saved_state { Tx }
 import ./ballot_box
 import ./counting { RaceCount }
-import ./paper { Paper }
+import ./outcome { Outcome }
+import ./paper { Paper, Seat }
 import ./roles { Role }
 import ./state { State }
 
@@ -75,6 +76,35 @@ pub fn allow_closing(before: State, after: State, tx: Tx) -> Bool {
     previous is not none
       or (is_officer(tx) and before.papers.has(id) and decided.latest.declined.is_empty())
   })
+}
+
+pub fn allow_answers(before: State, after: State, tx: Tx) -> Bool {
+  after.outcomes.all_changes(before.outcomes, (_, previous, next) => {
+    (some(was), some(now)) = (previous, next) else return true
+    is_acceptance(was, now, tx.user_id) or is_decline(was, now, tx.user_id)
+  })
+}
+
+fn is_acceptance(was: Outcome, now: Outcome, member: Str) -> Bool {
+  adds_own_seat(was.accepted, now.accepted, was, member)
+    and now.latest == was.latest
+    and now.earlier == was.earlier
+}
+
+fn is_decline(was: Outcome, now: Outcome, member: Str) -> Bool {
+  adds_own_seat(was.latest.declined, now.latest.declined, was, member)
+    and now.accepted == was.accepted
+    and now.earlier == was.earlier + [was.latest]
+}
+
+// Whether `longer` is `seats` and one more, which this member held and hadn't accepted.
+fn adds_own_seat(seats: [Seat], longer: [Seat], was: Outcome, member: Str) -> Bool {
+  seat = longer.last() else return false
+  longer == seats + [seat]
+    and seat.member == member
+    and was.latest.races.get(seat.race) is some(race)
+    and race.winner == member
+    and not was.accepted.has(seat)
 }
 
 pub fn counts_match_ballots(before: State, after: State) -> Bool {

@@ -119,6 +119,12 @@ pub State is saved_state.Stored {
     )
     proved require kept_closing
 
+    kept_answers = tx.keeps_rule(
+      "a result changes only when a winner accepts or declines their own seat",
+      rules.allow_answers(before, after, tx),
+    )
+    proved require kept_answers
+
     tx.guard_rule("a result is the count of its ballots", rules.counts_match_ballots(before, after))
   }
 

@@ -134,3 +134,26 @@ test "nobody holds two offices" {
 
   expect rules.nobody_holds_two_offices(before, after) == (winner == "bo")
 }
+
+fn decline(edit db: State, member: Str) {
+  recount = ballot_box.count(db, "counted", [Seat { race: 0, member }], Moment.epoch())
+  _ = db.outcomes.update("counted", it => {
+    it.earlier.push(it.latest)
+    it.latest = recount
+  })
+}
+
+fn accept(edit db: State, member: Str) {
+  _ = db.outcomes.update("counted", it => it.accepted.push(Seat { race: 0, member }))
+}
+
+test "a result changes only when a winner accepts or declines their own seat" {
+  (user, member) = (each("ann", "bo", "officer"), each("ann", "bo"))
+  is_winner = user == "ann" and member == "ann"
+  expect is_allowed(user, db => decline(edit db, member)) == is_winner
+  expect is_allowed(user, db => accept(edit db, member)) == is_winner
+}
+
+test "a recount doesn't erase the count before it" {
+  expect not is_allowed("ann", db => close(edit db, "counted", [Seat { race: 0, member: "ann" }]))
+}

@@ -13,6 +13,11 @@ pub view Committee(results: Results, slate: Slate) {
         if race.winner is some(winner) {
           <Avatar class="portrait" name={name_of(slate, winner)}/>
           <span class="holder">{name_of(slate, winner)}</span>
+          if results.unanswered.has(position) {
+            <span class="badge warning">"Yet to answer"</span>
+          } else {
+            <span class="badge success">"Accepted"</span>
+          }
         } else {
           <span class="portrait"><Icon name={icons.armchair}/></span>
           <span class="holder">"Vacant"</span>
@@ -20,4 +25,11 @@ pub view Committee(results: Results, slate: Slate) {
       </li>
     }
   </ol>
+  <p class="muted">
+    if results.unanswered.is_empty() {
+      "No winner is left to answer, so this result is final."
+    } else {
+      "This result is provisional until every winner has accepted."
+    }
+  </p>
 }

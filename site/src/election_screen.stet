@@ -11,6 +11,7 @@ import ./counts { Counts }
 import ./layout { Shell }
 import ./officer_desk { CloseVoting, OpenVoting }
 import ./own_nomination { OwnNomination }
+import ./own_seat { OwnSeat }
 import ./own_vote { OwnVote }
 import ./stages { Steps }
 import ./tie_order { TieOrder }
@@ -41,7 +42,7 @@ view ElectionScreen(id: Text) at "/elections/{id}" in Shell {
       poll={poll}
       is_officer={@is_officer}
     />
-    (some(poll), some(counted)) => <Counted slate={@slate} poll={poll} counted={counted}/>
+    (some(poll), some(counted)) => <Counted id={id} slate={@slate} poll={poll} counted={counted}/>
   }
 }
 
@@ -72,7 +73,10 @@ view Voting(election: Summary, slate: Slate, poll: Poll, is_officer: Bool) {
   </div>
 }
 
-view Counted(slate: Slate, poll: Poll, counted: Results) {
+view Counted(id: Text, slate: Slate, poll: Poll, counted: Results) {
+  if counted.mine is some(race) {
+    <OwnSeat id={id} race={race} office={counted.latest.races[race].office}/>
+  }
   <Committee results={counted} slate={slate}/>
   <div class="with-aside">
     <div class="stack"><Counts results={counted} slate={slate}/></div>

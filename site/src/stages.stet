@@ -6,6 +6,7 @@ table step_title(stage: Stage) -> Str {
   :nominating  => "Nominations"
   :voting      => "Voting"
   :provisional => "Counted"
+  :final       => "Final"
 }
 
 pub view Steps(stage: Stage) {

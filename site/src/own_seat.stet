@@ -1,0 +1,35 @@
+// Asks a winner whether they'll take their seat.
+import widgets/dialog
+import widgets/toasts
+import ../../src/seats
+
+pub view OwnSeat(id: Text, race: Size, office: Text) {
+  fn decline(asked_race: Size, asked_office: Text) {
+    detail = "The same ballots will be counted again, which may change who holds the offices below it. You stay in any others that you stood for. You can't take this back."
+    if await dialog.confirm(
+      "Decline {asked_office}?",
+      detail: detail,
+      accept: "Decline and recount",
+      is_destructive: true,
+    ) {
+      await Server.seats.decline(id, asked_race)
+      toasts.show("You declined {asked_office}, and the ballots have been recounted.")
+    }
+  }
+
+  fn accept(asked_race: Size, asked_office: Text) {
+    detail = "You can't decline it afterward. If someone above you declines, the recount may still move or unseat you."
+    if await dialog.confirm("Accept {asked_office}?", detail: detail, accept: "Take the seat") {
+      await Server.seats.accept(id, asked_race)
+    }
+  }
+
+  <div class="card featured banner">
+    <div>
+      <h2>"You've been elected {office}"</h2>
+      <p>"Will you serve? If not, the same ballots decide who does."</p>
+    </div>
+    <button class="primary" on.click={await accept(race, office)}>"Accept"</button>
+    <button on.click={await decline(race, office)}>"Decline"</button>
+  </div>
+}

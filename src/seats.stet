@@ -1,0 +1,23 @@
+// A winner's answer. Each names the race that they were shown, so if a recount has moved them
+// meanwhile, they don't answer for a seat that they haven't seen.
+import server/backend { Tx, User }
+import ./access
+import ./ballot_box
+import ./paper { Seat }
+import ./state { State }
+
+export mutation accept(user: User, edit db: State, edit tx: Tx, id: Text, race: Size) {
+  seat = Seat { race, member: tx.user_id }
+  var outcome = access.outcome_to_answer(db, user, id, seat)
+  outcome.accepted.push(seat)
+  db.outcomes.put(id, outcome)
+}
+
+export mutation decline(user: User, edit db: State, edit tx: Tx, id: Text, race: Size) {
+  seat = Seat { race, member: tx.user_id }
+  var outcome = access.outcome_to_answer(db, user, id, seat)
+  recount = ballot_box.count(db, id, outcome.latest.declined + [seat], tx.now)
+  outcome.earlier.push(outcome.latest)
+  outcome.latest = recount
+  db.outcomes.put(id, outcome)
+}
