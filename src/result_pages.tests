@@ -3,6 +3,7 @@ import test_tabs { BrowserTab, css }
 import server/scenarios { becomes_true }
 import ./club { Club, tie_order }
 import ./main { play }
+import ./seats
 
 fn width_of(tab: BrowserTab, selector: Str) -> Text {
   tab.attribute(css(selector), "style") else ""
@@ -70,5 +71,27 @@ test "the order that a voter leaves on the page is the one that's counted"
     expect becomes_true(15s, () => tab.texts(css(".holder")) == ["Bo", "Cy", "Ann"])
     expect tab.texts(css(".winner .votes")) == ["1 vote", "1 vote", "1 vote"]
     expect becomes_true(15s, () => late.is_visible("Voting has closed."))
+  })
+}
+
+test "each recount says what it changed, and the earlier counts stay on show"
+    with scenarios, test_tabs {
+  play(() => {
+    club = Club.voted()
+    club.close()
+    tab = club.open_tab(club.officer)
+    for race in 0..3 { club.ann.send(Server.seats.decline(club.id, race)) }
+    expect becomes_true(15s, () => tab.is_visible("Ann declined Treasurer"))
+    expect tab.texts(css(".changes li")) == ["Treasurer: Ann → vacant"]
+    expect not tab.is_visible("Replaced by a recount")
+
+    tab.click("Recount 1")
+    expect tab.is_visible("Ann declined President") and tab.is_visible("Replaced by a recount")
+    expect tab.texts(css(".changes li"))
+      == ["President: Ann → Bo", "Secretary: Cy → Ann", "Treasurer: vacant → Cy"]
+
+    tab.click("First count")
+    expect tab.texts(css(".winner .name")) == ["Ann", "Cy"]
+    expect tab.texts(css(".holder")) == ["Bo", "Cy", "Vacant"]
   })
 }

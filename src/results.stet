@@ -3,7 +3,7 @@ import server/backend { User }
 import ./access
 import ./counting { Tally }
 import ./outcome { Count }
-import ./paper { Paper }
+import ./paper { Paper, Seat }
 import ./state { State }
 
 // `passed_on` is how many of the votes came from ballots whose first choice wasn't available.
@@ -22,10 +22,11 @@ pub data RaceResult {
   unused: Int,
 }
 
-pub data CountResult { at: Moment, races: List<RaceResult> }
+// `cause` is the seat whose decline brought a recount.
+pub data CountResult { at: Moment, cause: Seat?, races: List<RaceResult> }
 
 // `unanswered` has the races whose winners have yet to accept, and `mine` is this member's, if any.
-pub data Results { ballots: Int, latest: CountResult, unanswered: List<Int>, mine: Size? }
+pub data Results { ballots: Int, latest: CountResult, earlier: List<CountResult>, unanswered: List<Int>, mine: Size? }
 
 // With fewer than this passed on in a race, showing where they went would describe single ballots.
 const fewest_passed_on_to_show = 3
@@ -39,6 +40,7 @@ export query get(user: User, db: State, id: Text) -> Results? {
   Results {
     ballots,
     latest: count_result(published, decided.latest, ballots),
+    earlier: decided.earlier.map(count => count_result(published, count, ballots)),
     unanswered: unanswered.map(seat => Int(seat.race)),
     mine: unanswered.first_where(seat => seat.member == user.id)?.race,
   }
@@ -53,7 +55,7 @@ fn count_result(published: Paper, count: Count, ballots: Int) -> CountResult {
     unused: ballots - count.races[race].tallies.sum(tally => Int(tally.votes)),
   })
 
-  CountResult { at: count.at, races }
+  CountResult { at: count.at, cause: count.declined.last(), races }
 }
 
 // The tallies are in the tie order, which sorting keeps among those who are level.

@@ -1,14 +1,51 @@
-// The count, office by office.
+// The count, office by office, with a tab for each recount.
 import locale
+import widgets/tabs
 import ../../src/nominations { Slate }
-import ../../src/results { Results }
+import ../../src/results { CountResult, Results }
+import ./candidates { name_of }
 import ./race_card { RaceCard }
 
 pub view Counts(results: Results, slate: Slate) {
-  <p class="muted counted">
-    "{results.ballots.with_noun("ballot", "ballots")}, counted on {locale.date_time(results.latest.at)}."
-  </p>
-  for position, race in results.latest.races key position {
-    <RaceCard position={position} race={race} ballots={results.ballots} slate={slate}/>
-  }
+  // None follows the latest count, as new ones come.
+  var earlier_choice: Int? = none
+  live counts = results.earlier + [results.latest]
+  live newest = results.earlier.size
+  live shown: Int = @earlier_choice else @newest
+
+  <tabs.Tabs id="counts" aria-label="Counts" items={List.filled_by(@counts.size, number => Int(number))} selected={@shown} on.select={@earlier_choice = if value < @newest { value } else { none }}>
+    view label(number) {
+      if number == 0 { "First count" } else { "Recount {number}" }
+    }
+  </tabs.Tabs>
+  <tabs.Panel id="counts" class="stack">
+    count = @counts[@shown]
+    <p class="muted counted">
+      "{results.ballots.with_noun("ballot", "ballots")}, counted on {locale.date_time(count.at)}. "
+      if @shown < @newest { <span class="badge warning">"Replaced by a recount"</span> }
+    </p>
+    if @shown > 0 { <Changes previous={@counts[@shown - 1]} count={count} slate={slate}/> }
+    for position, race in count.races key position {
+      <RaceCard position={position} race={race} ballots={results.ballots} slate={slate}/>
+    }
+  </tabs.Panel>
+}
+
+view Changes(previous: CountResult, count: CountResult, slate: Slate) {
+  seat = count.cause else return
+  <div class="card stack featured changes">
+    <h3>"{name_of(slate, seat.member)} declined {count.races[seat.race].office}"</h3>
+    <ul>
+      for position, race in count.races key position {
+        was = previous.races[position].winner
+        if was != race.winner {
+          <li>"{race.office}: {holder(slate, was)} → " <b>{holder(slate, race.winner)}</b></li>
+        }
+      }
+    </ul>
+  </div>
+}
+
+fn holder(slate: Slate, winner: Text?) -> Text {
+  winner.map(member => name_of(slate, member)) else "vacant"
 }
