@@ -11,12 +11,14 @@
 
 h1 { font-size: 2rem }
 h1, h2, h3, p { overflow-wrap: anywhere }
+.card > :is(p, hr, ol, ul) { margin-block: 0 }
 .shell > main { max-width: 70rem }
 
 .person { display: inline-flex; align-items: center; gap: .5rem }
 .written { white-space: pre-line }
 .office { font: 700 1.3rem var(--font-heading) }
 .featured { background: var(--tint); border-color: color-mix(in srgb, var(--primary) 30%, var(--card)) }
+.featured button:not(.primary, .ghost), .featured .button:not(.primary) { background: var(--card); box-shadow: 0 0 0 1px var(--border) }
 .short-form { max-width: 28rem }
 
 /* What a member is asked to do next, with its buttons at the end. */

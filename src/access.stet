@@ -39,12 +39,14 @@ pub fn election_to_stand_in(db: State, user: User, id: Str) -> Election {
   unpublished(db, id)
 }
 
-pub fn paper_to_vote_on(db: State, user: User, id: Str) -> Paper {
+pub fn paper_to_vote_on(db: State, user: User, id: Str, now: Moment) -> Paper {
   check_admitted(user)
-  paper_while_open(db, id)
+  paper_while_open(db, id, now)
 }
 
-pub fn check_may_close(db: State, _officer: Staff, id: Str) { _ = paper_while_open(db, id) }
+pub fn check_may_close(db: State, _officer: Staff, id: Str, now: Moment) {
+  _ = paper_while_open(db, id, now)
+}
 
 pub fn outcome_to_answer(db: State, user: User, id: Str, seat: Seat) -> Outcome {
   // The store's rules would all hold if every answer were refused, so this says just when one
@@ -66,9 +68,10 @@ pub fn outcome_to_answer(db: State, user: User, id: Str, seat: Seat) -> Outcome 
   decided
 }
 
-fn paper_while_open(db: State, id: Str) -> Paper {
+// The timer may run late, so this looks at the deadline too.
+fn paper_while_open(db: State, id: Str, now: Moment) -> Paper {
   _ = find(db, id)
-  if db.outcomes.has(id) { fail calls.invalid("Voting has closed.") }
+  if db.outcomes.has(id) or db.is_overdue(id, now) { fail calls.invalid("Voting has closed.") }
   db.papers.get(id) else fail calls.invalid("Voting hasn't opened yet.")
 }
 

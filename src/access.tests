@@ -58,7 +58,7 @@ test "while voting is open, nobody can tell how a member voted, even they" with 
         },
       )
     },
-    except: ["POST /_calls/voting/close"],
+    except: ["POST /_calls/closing/close_now"],
   )
 }
 
@@ -104,7 +104,7 @@ fn set_up_users(name: Str) -> Customer {
     staff_only: [
       "/_calls/people/*", "/_calls/elections/create", "/_calls/elections/describe",
       "/_calls/elections/delete", "/_calls/offices/*", "/_calls/voting/open",
-      "/_calls/voting/close",
+      "/_calls/closing/*",
     ],
     refused: [
       (signed_out, "/_calls/account/my_name"),

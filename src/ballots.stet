@@ -16,7 +16,7 @@ export mutation cast(
   seen: Seen<Receipt>,
   ballot: Ballot,
 ) {
-  published = access.paper_to_vote_on(db, user, id)
+  published = access.paper_to_vote_on(db, user, id, tx.now)
   seen.check_unchanged(
     receipt(db, id, tx.user_id),
     message: "You've voted from another screen since this one was opened. Cast this ballot again to replace that one.",

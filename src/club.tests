@@ -3,6 +3,7 @@ import calls { ExportCall, Seen }
 import test_tabs { BrowserTab }
 import server/scenarios { TestClient }
 import ./ballots
+import ./closing
 import ./elections { Details }
 import ./nominations
 import ./offices
@@ -34,7 +35,9 @@ pub fn stand(member: TestClient, id: Str, positions: [Int]) {
 }
 
 pub fn open_voting(officer: TestClient, id: Str) {
-  officer.send(Server.voting.open(id, Seen.of(officer.send(Server.nominations.slate(id)).races)))
+  officer.send(
+    Server.voting.open(id, Seen.of(officer.send(Server.nominations.slate(id)).races), none)
+  )
 }
 
 pub fn poll_of(member: TestClient, id: Str) -> Poll {
@@ -95,7 +98,7 @@ pub fn Club.ballot(self, voter: TestClient, rankings: [Str]) -> ExportCall<()> {
 
 pub fn Club.vote(self, voter: TestClient, rankings: [Str]) { voter.send(@ballot(voter, rankings)) }
 
-pub fn Club.close(self) { @officer.send(Server.voting.close(@id)) }
+pub fn Club.close(self) { @officer.send(Server.closing.close_now(@id)) }
 
 pub fn Club.results(self) -> Results {
   @cy.send(Server.results.get(@id)) else panic("voting hasn't closed")

@@ -12,14 +12,19 @@ import server/earlier_pages
 import server/http
 import server/private_rows
 import server/saved_state
+import ./closing
 import ./people
 import ./routes
 import ./seats
 import ./state { database }
-import ./voting
 
-// No query can reach what's on a ballot, however the app grows.
-claim never uses private_rows.read_as except [state.State.rules, voting.close, seats.decline]
+// Only these can look at a ballot, and they return nothing. So no query can show one.
+claim never uses private_rows.read_as except [
+  state.State.rules,
+  closing.close_now,
+  closing.add_timer,
+  seats.decline,
+]
 
 fn main() {
   system.private_file_modes()  // so that this machine's other users can't read what it saves

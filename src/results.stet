@@ -26,7 +26,13 @@ pub data RaceResult {
 pub data CountResult { at: Moment, cause: Seat?, races: List<RaceResult> }
 
 // `unanswered` has the races whose winners have yet to accept, and `mine` is this member's, if any.
-pub data Results { ballots: Int, latest: CountResult, earlier: List<CountResult>, unanswered: List<Int>, mine: Size? }
+pub data Results {
+  ballots: Int,
+  latest: CountResult,
+  earlier: List<CountResult>,
+  unanswered: List<Int>,
+  mine: Size?,
+}
 
 // With fewer than this passed on in a race, showing where they went would describe single ballots.
 const fewest_passed_on_to_show = 3

@@ -1,8 +1,8 @@
 import tasks
 import server/scenarios { kill, start }
+import ./closing
 import ./club { Club, call_election, new_member, open_voting, stand }
 import ./main { play }
-import ./voting
 
 test "nothing is counted until an officer closes the vote, and nobody votes after that"
     with scenarios {
@@ -12,7 +12,7 @@ test "nothing is counted until an officer closes the vote, and nobody votes afte
     open_voting(club.officer, club.id)
     club.vote(club.ann, ["Ann", "Bo", "Cy"])
     expect club.officer.send(Server.results.get(club.id)) is none
-    expect club.ann.send(Server.voting.close(club.id)) fails e and e.kind is :forbidden
+    expect club.ann.send(Server.closing.close_now(club.id)) fails e and e.kind is :forbidden
 
     club.close()
     kill()
@@ -46,7 +46,7 @@ test "when ballots race with the close, just those that were accepted are counte
       club = Club.voting()
       voters = [copy club.ann, copy club.bo, copy club.cy, new_member("Di")]
       var requests = voters.map(voter => voter.new_call(club.ballot(voter, ["Bo", "", ""])))
-      requests.insert(2, club.officer.new_call(Server.voting.close(club.id)))
+      requests.insert(2, club.officer.new_call(Server.closing.close_now(club.id)))
       replies = tasks.map_index(requests.size, i => requests[i].send())
 
       accepted = voters.size - replies.count(reply => reply.contains("Voting has closed."))

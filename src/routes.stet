@@ -4,6 +4,7 @@ import server/http
 import ./account
 import ./account_mail
 import ./ballots
+import ./closing
 import ./elections
 import ./nominations
 import ./offices
@@ -25,6 +26,7 @@ pub fn config() -> http.Config {
 pub fn add(edit router: backend.Router) {
   account.add_routes(edit router)
   ballots.add_routes(edit router)
+  closing.add_routes(edit router)
   elections.add_routes(edit router)
   nominations.add_routes(edit router)
   offices.add_routes(edit router)
@@ -34,6 +36,7 @@ pub fn add(edit router: backend.Router) {
   seats.add_routes(edit router)
   voting.add_routes(edit router)
   backend.add_sign_out(edit router, database)
+  closing.add_timer(edit router)
   router.background(() => account_mail.send_codes(database))
   router.background(() => account_mail.send_links(database))
 }

@@ -52,6 +52,13 @@ fn matches_nominations(db: State, id: Str, published: Paper) -> Bool {
   true
 }
 
+pub fn allow_deadlines(before: State, after: State, tx: Tx) -> Bool {
+  after.deadlines.all_changes(before.deadlines, (id, _, deadline) => {
+    if after.outcomes.has(id) and deadline is none { return true }
+    is_officer(tx) and not (before.papers.has(id) and before.is_overdue(id, tx.now))
+  })
+}
+
 pub fn allow_ballots(before: State, after: State, tx: Tx) -> Bool {
   after.ballots.all_changes(before.ballots, ((id, voter), _, envelope) => {
     envelope is not none
@@ -59,6 +66,7 @@ pub fn allow_ballots(before: State, after: State, tx: Tx) -> Bool {
       and is_member(tx)
       and before.papers.has(id)
       and not after.outcomes.has(id)
+      and not before.is_overdue(id, tx.now)
   })
 }
 
@@ -73,8 +81,12 @@ pub fn ballots_fit_papers(before: State, after: State) -> Bool {
 pub fn allow_closing(before: State, after: State, tx: Tx) -> Bool {
   after.outcomes.all_changes(before.outcomes, (id, previous, next) => {
     decided = next else return false
-    previous is not none
-      or (is_officer(tx) and before.papers.has(id) and decided.latest.declined.is_empty())
+    if previous is not none { return true }
+    may_close = is_officer(tx) or before.is_overdue(id, tx.now)
+    may_close
+      and before.papers.has(id)
+      and decided.latest.declined.is_empty()
+      and decided.accepted.is_empty()
   })
 }
 

@@ -29,6 +29,12 @@ pub data Nomination { offices: List<Text> = [], statement: Note = "" }
 // main.stet lists the only code that can look inside.
 pub data Envelope { cast_at: Moment, ballot: Private<Ballot> }
 
+pub data DeadlineIndexes { due: store.Due }
+
+pub DeadlineIndexes is store.Indexes<Text, Moment> {
+  fn add_keys(edit self, _id: Text, closes_at: Moment) { @due.add(closes_at) }
+}
+
 pub type State {
   // By user id. Show these to others, and not email addresses.
   pub names: store.Table<Text, UserName> = store.Table(),
@@ -40,6 +46,9 @@ pub type State {
   // By election. It gets its paper when voting opens.
   pub papers: store.Table<Text, Paper> = store.Table(),
 
+  // By election, while its voting is set to close by itself.
+  pub deadlines: store.Table<Text, Moment, store.InMemory, DeadlineIndexes> = store.Table(),
+
   // By election and voter, so nobody can have two.
   pub ballots: store.Table<(Text, Text), Envelope> = store.Table(),
 
@@ -48,6 +57,14 @@ pub type State {
 }
 
 pub State is store.Tables
+
+pub fn State.is_overdue(self, id: Str, now: Moment) -> Bool {
+  // The rules and the code both call this, so only this claim would notice a mistake in it.
+  claim result == (@deadlines.row(id) is some(closes_at) and closes_at <= now)
+
+  deadline = @deadlines.get(id) else return false
+  now >= deadline
+}
 
 pub const database = saved_state.Database<State>.new()
 
@@ -72,7 +89,15 @@ pub State is saved_state.Stored {
   // one.
   fn rules(before: State, after: State, edit tx: saved_state.Tx) {
     // A new table won't compile until it's listed here, as a reminder to give it a rule.
-    State { names: _, elections: _, nominations: _, papers: _, ballots: _, outcomes: _ } = after
+    State {
+      names: _,
+      elections: _,
+      nominations: _,
+      papers: _,
+      deadlines: _,
+      ballots: _,
+      outcomes: _,
+    } = after
 
     tx.guard_rule(
       "only an officer can set someone else's name",
@@ -102,6 +127,12 @@ pub State is saved_state.Stored {
       rules.papers_match_nominations(before, after),
     )
 
+    kept_deadlines = tx.keeps_rule(
+      "only an officer moves a deadline, and not once it has passed",
+      rules.allow_deadlines(before, after, tx),
+    )
+    proved require kept_deadlines
+
     kept_ballots = tx.keeps_rule(
       "members cast only their own ballots, and only while voting is open",
       rules.allow_ballots(before, after, tx),
@@ -114,7 +145,7 @@ pub State is saved_state.Stored {
     )
 
     kept_closing = tx.keeps_rule(
-      "only an officer closes the voting, and it never reopens",
+      "only an officer or the deadline closes the voting, and it never reopens",
       rules.allow_closing(before, after, tx),
     )
     proved require kept_closing

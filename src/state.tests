@@ -20,7 +20,7 @@ fn paper_with(candidates: List<Text>) -> Paper {
 // and the only ballot is for Ann.
 fn sample() -> State {
   var db = State {}
-  for id in ["nominating", "voting", "counted"] {
+  for id in ["nominating", "voting", "overdue", "counted"] {
     db.elections.put(id, election)
     for member in ["ann", "bo"] { db.nominations.put((id, member), for_chair) }
     if id == "nominating" { continue }
@@ -28,6 +28,8 @@ fn sample() -> State {
     cast(edit db, id, "ann", ["ann"])
   }
 
+  db.deadlines.put("voting", Moment.epoch() + 1ms)
+  db.deadlines.put("overdue", Moment.epoch())
   close(edit db, "counted")
   db
 }
@@ -97,7 +99,9 @@ fn cast(edit db: State, id: Str, voter: Str, ranking: List<Text>) {
 test "members cast only their own ballots, and only while voting is open" {
   expect is_allowed("cy", db => cast(edit db, "voting", "cy", ["bo"]))
   expect is_allowed("ann", db => cast(edit db, "voting", "ann", ["bo"]))
-  expect not is_allowed("cy", db => cast(edit db, each("nominating", "counted"), "cy", ["bo"]))
+  expect not is_allowed("cy", db => cast(edit db, each("nominating", "overdue", "counted"), "cy", [
+    "bo",
+  ]))
   expect not is_allowed("newcomer", db => cast(edit db, "voting", "newcomer", ["bo"]))
   expect not is_allowed("officer", db => cast(edit db, "voting", each("ann", "cy"), ["bo"]))
   expect not is_allowed(each("ann", "officer"), db => db.ballots.remove(("voting", "ann")))
@@ -107,7 +111,16 @@ test "a ballot ranks only candidates, once each" {
   expect not is_allowed("cy", db => cast(edit db, "voting", "cy", ["bo", each("bo", "cy")]))
 }
 
-test "only an officer closes the voting, and it never reopens" {
+test "only an officer moves a deadline, and not once it has passed" {
+  later = Moment.epoch() + 1h
+  expect is_allowed("officer", db => db.deadlines.put("voting", later))
+  expect not is_allowed("ann", db => db.deadlines.put("voting", later))
+  expect not is_allowed("officer", db => db.deadlines.put("overdue", later))
+  expect not is_allowed("officer", db => db.deadlines.remove("overdue"))
+}
+
+test "only an officer or the deadline closes the voting, and it never reopens" {
+  expect is_allowed("", db => close(edit db, "overdue"))
   expect is_allowed("officer", db => close(edit db, "voting"))
   expect not is_allowed("ann", db => close(edit db, "voting"))
   expect not is_allowed("officer", db => close(edit db, "voting", [

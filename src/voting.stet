@@ -1,16 +1,15 @@
-// Opening the vote, which publishes the ballot paper and its tie order, and closing it.
+// Opening the vote, which publishes the ballot paper and its tie order.
 import calls { Seen }
 import random
 import server/backend { After, Staff, Tx, User }
 import ./access
-import ./ballot_box
 import ./ballots { Receipt }
+import ./closing { Deadline }
 import ./nominations
-import ./outcome { Outcome }
 import ./paper { Paper, Race }
 import ./state { State }
 
-pub data Poll { tie_order: List<Text>, ballots_cast: Int, receipt: Receipt }
+pub data Poll { tie_order: List<Text>, ballots_cast: Int, receipt: Receipt, deadline: Deadline }
 
 // Gives none until voting has opened.
 export query poll(user: User, db: State, id: Text) -> Poll? {
@@ -19,18 +18,24 @@ export query poll(user: User, db: State, id: Text) -> Poll? {
     tie_order: published.tie_order,
     ballots_cast: db.ballots.count_under(id),
     receipt: ballots.receipt(db, id, user.id),
+    deadline: Deadline { closes_at: db.deadlines.get(id) },
   }
 }
 
 // The server draws the tie order, and only once, so an officer can't choose it.
-export mutation open(_: Staff, id: Text, seen: Seen<List<Race>>) -> After<Opening, ()> {
-  After(Opening { id, seen, lot: u64(Random.below(Int.max_value())) })
+export mutation open(
+  _: Staff,
+  id: Text,
+  seen: Seen<List<Race>>,
+  closes_at: Moment?,
+) -> After<Opening, ()> {
+  After(Opening { id, seen, closes_at, lot: u64(Random.below(Int.max_value())) })
 }
 
-data Opening { id: Text, seen: Seen<List<Race>>, lot: u64 }
+data Opening { id: Text, seen: Seen<List<Race>>, closes_at: Moment?, lot: u64 }
 
 Opening is backend.Change {
-  fn save(self, officer: Staff, edit db: State, edit _tx: Tx) {
+  fn save(self, officer: Staff, edit db: State, edit tx: Tx) {
     election = access.election_to_set_up(db, officer, @id)
     standing = nominations.candidates(db, @id, election)
     races = nominations.races(election, standing)
@@ -45,10 +50,6 @@ Opening is backend.Change {
     var tie_order = standing.map(candidate => candidate.id), lots = random.new(@lot)
     lots.shuffle(edit tie_order)
     db.papers.insert(@id, Paper { races, tie_order })
+    closing.schedule(edit db, @id, @closes_at, tx.now)
   }
-}
-
-export mutation close(officer: Staff, edit db: State, edit tx: Tx, id: Text) {
-  access.check_may_close(db, officer, id)
-  db.outcomes.insert(id, Outcome { latest: ballot_box.count(db, id, [], tx.now) })
 }

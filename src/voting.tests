@@ -57,7 +57,8 @@ test "voting doesn't open on a list of candidates that the officer hasn't seen" 
     stand(officer, id, [0])
     seen = Seen.of(officer.send(Server.nominations.slate(id)).races)
     stand(new_member("Ann"), id, [0])
-    expect officer.send(Server.voting.open(id, seen)) fails e and e.code == "changed_elsewhere"
+    expect officer.send(Server.voting.open(id, seen, none)) fails e
+      and e.code == "changed_elsewhere"
   })
 }
 

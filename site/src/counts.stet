@@ -13,7 +13,13 @@ pub view Counts(results: Results, slate: Slate) {
   live newest = results.earlier.size
   live shown: Int = @earlier_choice else @newest
 
-  <tabs.Tabs id="counts" aria-label="Counts" items={List.filled_by(@counts.size, number => Int(number))} selected={@shown} on.select={@earlier_choice = if value < @newest { value } else { none }}>
+  <tabs.Tabs
+    id="counts"
+    aria-label="Counts"
+    items={List.filled_by(@counts.size, number => Int(number))}
+    selected={@shown}
+    on.select={@earlier_choice = if value < @newest { value } else { none }}
+  >
     view label(number) {
       if number == 0 { "First count" } else { "Recount {number}" }
     }
@@ -24,7 +30,9 @@ pub view Counts(results: Results, slate: Slate) {
       "{results.ballots.with_noun("ballot", "ballots")}, counted on {locale.date_time(count.at)}. "
       if @shown < @newest { <span class="badge warning">"Replaced by a recount"</span> }
     </p>
-    if @shown > 0 { <Changes previous={@counts[@shown - 1]} count={count} slate={slate}/> }
+    if @shown > 0 {
+      <Changes previous={@counts[@shown - 1]} count={count} slate={slate}/>
+    }
     for position, race in count.races key position {
       <RaceCard position={position} race={race} ballots={results.ballots} slate={slate}/>
     }
@@ -33,6 +41,7 @@ pub view Counts(results: Results, slate: Slate) {
 
 view Changes(previous: CountResult, count: CountResult, slate: Slate) {
   seat = count.cause else return
+
   <div class="card stack featured changes">
     <h3>"{name_of(slate, seat.member)} declined {count.races[seat.race].office}"</h3>
     <ul>

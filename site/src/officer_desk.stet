@@ -1,9 +1,12 @@
 // The returning officer's controls for moving an election on.
 import calls
+import editing { Draft }
 import locale
 import widgets/dialog
+import ../../src/closing { Deadline }
 import ../../src/nominations { Slate }
 import ../../src/voting { Poll }
+import ./layout { Field }
 
 pub view OpenVoting(id: Text, slate: Slate) {
   live decision = calls.deciding_on(slate.races)
@@ -17,7 +20,7 @@ pub view OpenVoting(id: Text, slate: Slate) {
         detail: "The offices and candidates can't be changed afterward.",
         accept: "Publish the ballot",
       ) {
-        await Server.voting.open(id, @decision.seen)
+        await Server.voting.open(id, @decision.seen, form)
       }
     }
   >
@@ -30,6 +33,7 @@ pub view OpenVoting(id: Text, slate: Slate) {
         "With nobody standing, {locale.list(@unwanted)} would be left vacant."
       </p>
     }
+    <Field label="Closing time (optional)" name="closes_at" type="datetime-local"/>
     <button class="primary" disabled={slate.candidates.is_empty()}>"Open voting"</button>
   </form>
 }
@@ -37,6 +41,8 @@ pub view OpenVoting(id: Text, slate: Slate) {
 pub view CloseVoting(id: Text, poll: Poll) {
   <div class="card stack">
     <h2>"Returning officer"</h2>
+    <DeadlineForm id={id} deadline={poll.deadline}/>
+    <hr/>
     <p class="muted">"Closing the vote counts the ballots, and shows everyone the result."</p>
     <button
       on.click={
@@ -46,11 +52,20 @@ pub view CloseVoting(id: Text, poll: Poll) {
           detail: "Voting can't be reopened.",
           accept: "Count the ballots",
         ) {
-          await Server.voting.close(id)
+          await Server.closing.close_now(id)
         }
       }
     >
       "Close voting"
     </button>
   </div>
+}
+
+view DeadlineForm(id: Text, deadline: Deadline) {
+  var draft = Draft.of(deadline)
+
+  <form edits={edit @draft} key={id} on.submit={await Server.closing.set_deadline(id, form)}>
+    <Field label="Closing time (optional)" type="datetime-local" value={edit @draft.closes_at}/>
+    <button>"Save time"</button>
+  </form>
 }

@@ -12,7 +12,12 @@ pub view OwnVote(id: Text, poll: Poll) {
         <h2>"Voting is open"</h2>
         <p>"Rank the candidates for each office."</p>
       }
-      <p class="muted turnout">"{poll.ballots_cast.with_noun("ballot", "ballots")} cast so far."</p>
+      <p class="muted turnout">
+        "{poll.ballots_cast.with_noun("ballot", "ballots")} cast so far."
+        if poll.deadline.closes_at is some(closes_at) {
+          " Voting closes on {locale.date_time(closes_at)}."
+        }
+      </p>
     </div>
     if poll.receipt.cast_at is none {
       <a class="button primary" href="/elections/{id}/ballot">"Fill in my ballot"</a>

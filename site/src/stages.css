@@ -1,4 +1,4 @@
-.steps { display: flex; gap: .4rem; padding: 0; list-style: none }
+.steps { display: flex; gap: .4rem; padding: 0 0 .75rem; list-style: none }
 
 .steps li {
   display: flex;

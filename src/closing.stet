@@ -1,0 +1,53 @@
+// Closing the vote, by hand or at a time that an officer has set.
+import calls { Edit }
+import server/backend { Staff, Tx }
+import server/jobs
+import ./access
+import ./ballot_box
+import ./outcome { Outcome }
+import ./state { database, State }
+
+// With no time, voting stays open until an officer closes it.
+pub data Deadline { closes_at: Moment? }
+
+export mutation close_now(officer: Staff, edit db: State, edit tx: Tx, id: Text) {
+  access.check_may_close(db, officer, id, tx.now)
+  close(edit db, edit tx, id)
+}
+
+fn close(edit db: State, edit tx: Tx, id: Str) {
+  db.outcomes.insert(id, Outcome { latest: ballot_box.count(db, id, [], tx.now) })
+  db.deadlines.remove(id)
+}
+
+export mutation set_deadline(
+  officer: Staff,
+  edit db: State,
+  edit tx: Tx,
+  id: Text,
+  change: Edit<Deadline>,
+) -> Deadline {
+  access.check_may_close(db, officer, id, tx.now)
+  deadline = change.over(Deadline { closes_at: db.deadlines.get(id) })
+  schedule(edit db, id, deadline.closes_at, tx.now)
+  deadline
+}
+
+pub fn schedule(edit db: State, id: Str, closes_at: Moment?, now: Moment) {
+  time = closes_at else return db.deadlines.remove(id)
+  if time <= now {
+    fail calls.invalid("That time has already passed.", field: "closes_at")
+  }
+
+  db.deadlines.put(id, time)
+}
+
+pub fn add_timer(edit router: backend.Router) {
+  router.background(
+    () => jobs.when_due(database, db => db.deadlines.times(it => it.due), close_when_due)
+  )
+}
+
+fn close_when_due(edit db: State, edit tx: Tx, id: Str) {
+  if db.is_overdue(id, tx.now) { close(edit db, edit tx, id) }
+}

@@ -1,0 +1,64 @@
+// A scene starts on 2027-03-01, just after 09:00 UTC.
+import test_tabs { css }
+import time
+import server/scenarios { becomes_true, kill, start, wait }
+import ./club { Club, poll_of }
+import ./main { play }
+import ./results
+
+fn close_at(club: Club, time_of_day: Str?) {
+  closes_at = if time_of_day is some(clock) { time.parse("2027-03-01T{clock}:00Z") } else { none }
+  change = Edit.of(poll_of(club.officer, club.id).deadline, Deadline { closes_at })
+  _ = club.officer.send(Server.closing.set_deadline(club.id, change))
+}
+
+test "voting closes by itself, at the time that the officer last set" with scenarios, test_tabs {
+  play(() => {
+    club = Club.nominating()
+    office = club.open_tab(club.officer)
+    for closes_at in ["2027-03-01T08:00", "2027-03-01T09:05"] {
+      expect office.is_visible("That time has already passed.") == closes_at.ends_with("09:05")
+      office.type("Closing time (optional)", closes_at)
+      office.click("Open voting")
+      office.click("Publish the ballot")
+    }
+
+    expect office.has_text(css(".turnout"), "Voting closes on Mar 1, 2027, 9:05")
+    office.type("Closing time (optional)", "2027-03-01T09:10")
+    office.click("Save time")
+    wait(7m)
+    club.vote(club.ann, ["Bo", "Cy", "Ann"])
+    wait(4m)
+    expect office.texts(css(".holder")) == ["Bo", "Cy", "Ann"]
+  })
+}
+
+test "a deadline that passed while the server was down still holds" with scenarios {
+  play(() => {
+    club = Club.voting()
+    close_at(club, "10:00")
+    club.vote(club.ann, ["Bo", "Cy", "Ann"])
+    kill()
+    wait(2h)
+    start([])
+    expect club.vote(club.bo, ["Ann", "", ""]) fails e and e.message == "Voting has closed."
+    expect close_at(club, "23:00") fails e and e.message == "Voting has closed."
+    expect becomes_true(15s, () => club.bo.send(Server.results.get(club.id))?.ballots == 1)
+  })
+}
+
+test "a deadline does nothing once it's cleared, or voting has been closed by hand" with scenarios {
+  play(() => {
+    club = Club.voting()
+    close_at(club, "10:00")
+    close_at(club, none)
+    wait(2h)
+    club.vote(club.ann, ["Bo", "Cy", "Ann"])
+
+    close_at(club, "12:00")
+    club.close()
+    counted = club.results()
+    wait(2h)
+    expect club.results() == counted
+  })
+}
