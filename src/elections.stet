@@ -10,9 +10,25 @@ pub data Details { title: Title, note: Note }
 pub data Office { key id: Text, title: Text }
 pub data Summary { key id: Text, details: Details, offices: List<Office>, stage: Stage }
 
+// What an election is waiting for this member to do.
+pub type Duty = vote | answer
+
+pub data Listing { election: Summary, duty: Duty? }
+
 // Gives the newest first.
-export query list(user: User, db: State) -> List<Summary> {
-  access.elections(db, user).map(((id, election)) => summary(db, id, election))
+export query list(user: User, db: State) -> List<Listing> {
+  access.elections(db, user).map(((id, election)) => Listing {
+    election: summary(db, id, election),
+    duty: duty_of(db, id, user.id),
+  })
+}
+
+fn duty_of(db: State, id: Str, member: Str) -> Duty? {
+  if db.outcomes.get(id) is some(outcome) {
+    return if outcome.unanswered().any(seat => seat.member == member) { :answer } else { none }
+  }
+
+  if db.papers.has(id) and not db.ballots.has((id, member)) { :vote } else { none }
 }
 
 export query get(user: User, db: State, id: Text) -> Summary {

@@ -1,9 +1,10 @@
-import test_tabs { css, open_tab }
+import test_tabs { BrowserTab, css, open_tab }
 import server/scenarios
 import ./account { join_by_form, signed_in }
-import ./club { call_election, new_member, new_officer }
+import ./club { Club, call_election, new_member, new_officer, open_voting }
 import ./main { play }
 import ./people { invited }
+import ./seats
 
 test "an officer calls elections, and a member sees the newest first" with scenarios, test_tabs {
   play(() => {
@@ -43,6 +44,33 @@ test "an officer renames an election and deletes it, and a member can do neither
       15s,
       () => tab.is_visible("That election has been deleted, or never existed."),
     )
+  })
+}
+
+fn listing(tab: BrowserTab) -> List<Text> {
+  tab.reload()
+  tab.texts(css(".elections .badge, .elections .button"))
+}
+
+test "the list tells each member what an election needs of them" with scenarios, test_tabs {
+  play(() => {
+    club = Club.nominating()
+    (ann, bo) = (club.ann.open_tab("/"), club.bo.open_tab("/"))
+    expect ann.is_visible("President · Secretary · Treasurer")
+    expect listing(ann) == ["Nominations open", "See who's standing"]
+
+    open_voting(club.officer, club.id)
+    club.vote(club.ann, ["Ann", "Cy", ""])
+    expect listing(ann) == ["Voting open", "You've voted"]
+    expect listing(bo) == ["Voting open", "Vote now"]
+
+    club.close()
+    expect listing(ann) == ["Provisional result", "Accept or decline your seat"]
+    expect listing(bo) == ["Provisional result", "See the counts"]
+
+    club.ann.send(Server.seats.accept(club.id, 0))
+    club.cy.send(Server.seats.accept(club.id, 1))
+    expect listing(ann) == ["Final result", "See the counts"]
   })
 }
 

@@ -3,11 +3,12 @@ import icons { Icon }
 import router
 import widgets/dialog
 import ../../src/account
-import ../../src/elections { Summary }
+import ../../src/elections { Duty, Summary }
 import ./layout { Field, Shell }
+import ./stages { StageBadge }
 
 view HomeScreen() at "/" in Shell {
-  live summaries = await Server.elections.list()
+  live listings = await Server.elections.list()
   live is_officer = await Server.account.is_officer()
   var is_creating = false
 
@@ -23,7 +24,7 @@ view HomeScreen() at "/" in Shell {
       </button>
     }
   </header>
-  if @summaries.is_empty() {
+  if @listings.is_empty() {
     <div class="empty">
       <Icon name={icons.vote}/>
       <h2>"No elections yet"</h2>
@@ -31,14 +32,28 @@ view HomeScreen() at "/" in Shell {
     </div>
   }
   <ul class="elections">
-    for election in @summaries { <ElectionCard election={election}/> }
+    for listing in @listings key listing.election.id { <ElectionCard election={listing.election} duty={listing.duty}/> }
   </ul>
   if @is_creating { <NewElectionDialog on.close={@is_creating = false}/> }
 }
 
-view ElectionCard(election: Summary) {
-  <li class="card">
-    <h2><a href="/elections/{election.id}">{election.details.title}</a></h2>
+view ElectionCard(election: Summary, duty: Duty?) {
+  <li class="card banner" class.featured={duty is not none}>
+    <div>
+      <p><StageBadge stage={election.stage}/></p>
+      <h2><a href="/elections/{election.id}">{election.details.title}</a></h2>
+      <p class="muted">{election.offices.map(office => office.title).join(" · ")}</p>
+    </div>
+    <a class="button" class.primary={duty is not none} href="/elections/{election.id}">
+      match (duty, election.stage) {
+        (some(:vote), _) => "Vote now"
+        (some(:answer), _) => "Accept or decline your seat"
+        (none, :nominating) => "See who's standing"
+        (none, :voting) => "You've voted"
+        (none, :provisional | :final) => "See the counts"
+      }
+      <Icon name={icons.arrow_right}/>
+    </a>
   </li>
 }
 

@@ -20,3 +20,12 @@ pub view Steps(stage: Stage) {
     }
   </ol>
 }
+
+pub view StageBadge(stage: Stage) {
+  match stage {
+    :nominating => <span class="badge">"Nominations open"</span>
+    :voting => <span class="badge primary">"Voting open"</span>
+    :provisional => <span class="badge warning">"Provisional result"</span>
+    :final => <span class="badge success">"Final result"</span>
+  }
+}
