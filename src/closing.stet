@@ -4,6 +4,7 @@ import server/backend { Staff, Tx }
 import server/jobs
 import ./access
 import ./ballot_box
+import ./notices
 import ./outcome { Outcome }
 import ./state { database, State }
 
@@ -16,7 +17,9 @@ export mutation close_now(officer: Staff, edit db: State, edit tx: Tx, id: Text)
 }
 
 fn close(edit db: State, edit tx: Tx, id: Str) {
-  db.outcomes.insert(id, Outcome { latest: ballot_box.count(db, id, [], tx.now) })
+  count = ballot_box.count(db, id, [], tx.now)
+  notices.announce_seats(edit tx, id, [], count.seats())
+  db.outcomes.insert(id, Outcome { latest: count })
   db.deadlines.remove(id)
 }
 

@@ -7,6 +7,7 @@ import ./ballots
 import ./closing
 import ./elections
 import ./nominations
+import ./notices
 import ./offices
 import ./people
 import ./reset
@@ -37,6 +38,7 @@ pub fn add(edit router: backend.Router) {
   voting.add_routes(edit router)
   backend.add_sign_out(edit router, database)
   closing.add_timer(edit router)
+  router.background(() => notices.send_queued())
   router.background(() => account_mail.send_codes(database))
   router.background(() => account_mail.send_links(database))
 }

@@ -3,6 +3,7 @@
 import server/backend { Tx, User }
 import ./access
 import ./ballot_box
+import ./notices
 import ./paper { Seat }
 import ./state { State }
 
@@ -17,6 +18,7 @@ export mutation decline(user: User, edit db: State, edit tx: Tx, id: Text, race:
   seat = Seat { race, member: tx.user_id }
   var outcome = access.outcome_to_answer(db, user, id, seat)
   recount = ballot_box.count(db, id, outcome.latest.declined + [seat], tx.now)
+  notices.announce_seats(edit tx, id, outcome.latest.seats(), recount.seats())
   outcome.earlier.push(outcome.latest)
   outcome.latest = recount
   db.outcomes.put(id, outcome)

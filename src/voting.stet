@@ -6,6 +6,7 @@ import ./access
 import ./ballots { Receipt }
 import ./closing { Deadline }
 import ./nominations
+import ./notices
 import ./paper { Paper, Race }
 import ./state { State }
 
@@ -51,5 +52,6 @@ Opening is backend.Change {
     lots.shuffle(edit tie_order)
     db.papers.insert(@id, Paper { races, tie_order })
     closing.schedule(edit db, @id, @closes_at, tx.now)
+    notices.announce_voting(edit tx, @id)
   }
 }

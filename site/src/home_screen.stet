@@ -32,7 +32,9 @@ view HomeScreen() at "/" in Shell {
     </div>
   }
   <ul class="elections">
-    for listing in @listings key listing.election.id { <ElectionCard election={listing.election} duty={listing.duty}/> }
+    for listing in @listings key listing.election.id {
+      <ElectionCard election={listing.election} duty={listing.duty}/>
+    }
   </ul>
   if @is_creating { <NewElectionDialog on.close={@is_creating = false}/> }
 }

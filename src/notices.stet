@@ -1,0 +1,83 @@
+// Mail that tells members when voting opens, and when a count gives them a seat or takes one away.
+// A recount can come days after the vote, when nobody is watching the page.
+import error
+import json { Json }
+import smtp
+import server/jobs
+import server/mail
+import server/saved_state { Tx }
+import ./mail_settings
+import ./paper { Seat }
+import ./roles { Role }
+import ./state { database, State }
+
+// The text is written when it's sent, so a notice that has been held up doesn't give old news.
+data Notice { election: Text, member: Text, topic: Topic }
+type Topic = voting | seat
+
+Notice is Json { is_saved = true }
+
+data Notices {}
+
+Notices is jobs.Queue {
+  name = "notices"
+  Value = Notice
+}
+
+pub fn announce_voting(edit tx: Tx, election: Str) {
+  voters = tx.members.list().items.filter(it => it.role >= Role.member.rank() and not it.invited)
+  for voter in voters {
+    Notices {}.add(edit tx, election, Notice { election, member: voter.id, topic: :voting })
+  }
+}
+
+// Tells everyone whose seat is different after a count.
+pub fn announce_seats(edit tx: Tx, election: Str, before: [Seat], after: [Seat]) {
+  changed = (before + after).filter(seat => before.has(seat) != after.has(seat))
+  for member in Set.of(changed.map(seat => seat.member)) {
+    Notices {}.add(edit tx, election, Notice { election, member, topic: :seat })
+  }
+}
+
+// Runs until the server stops.
+pub fn send_queued() {
+  Notices {}.run_calls(database, :one_peer, job => send(job.value))
+}
+
+// If this fails, it's called again later.
+fn send(notice: Notice) {
+  member = database.members().get(notice.member) else return
+  if member.disabled { return }
+  (subject, news) = wording(database.state(), notice) else return
+  address =
+    smtp.Address.parse_international(member.name) else fail jobs.give_up(error.other("bad address"))
+
+  mailer = mail_settings.mailer()
+  link: Href = "{mail_settings.site_url()}/elections/{notice.election}"
+  message = smtp.Mail {
+    sender: smtp.Mailbox { name: "", address: mailer.sender },
+    to: [smtp.Mailbox { name: "", address }],
+    subject,
+    text: "{news}\n\n{link}\n",
+  }
+
+  with mail.Transport = mailer.relay { jobs.require_sent(mail.try_send("", message)) }
+}
+
+// Gives the subject and the text, or none if there's no longer anything to say.
+fn wording(db: State, notice: Notice) -> (Text, Text)? {
+  election = try db.elections.get(notice.election)
+  match (notice.topic, db.outcomes.get(notice.election)) {
+    (:voting, none) => ("Voting is open", "{election.title}: you can now cast your ballot.")
+    (:seat, some(outcome)) => {
+      seat = outcome.latest.seats().first_where(it => it.member == notice.member)
+        else return (
+          "There has been a recount",
+          "{election.title}: after a recount, you no longer hold an office.",
+        )
+      office = election.offices[seat.race].title
+      ("You've been elected", "{election.title}: you've been elected {office}.")
+    }
+    else => none
+  }
+}

@@ -1,0 +1,38 @@
+import server/scenarios { Checkpoint, checkpoint, wait }
+import ./account { address_of, joined }
+import ./club { Club, open_voting }
+import ./main { play }
+import ./seats
+
+// Gives the first line of each mail to them.
+fn news_for(name: Str, since: Checkpoint) -> List<Text> {
+  wait(10s)
+  since.outgoing_calls("MAIL {address_of(name)}").map(sent => Text(sent.body.lines()[0]))
+}
+
+test "members are told when voting opens, and newcomers aren't" with scenarios {
+  play(() => {
+    (club, _, since) = (Club.nominating(), joined("Mal"), checkpoint())
+    open_voting(club.officer, club.id)
+    expect news_for("Ann", since) == ["Committee: you can now cast your ballot."]
+    expect news_for("Mal", since).is_empty()
+  })
+}
+
+test "a count is mailed to just those whose seat it changes" with scenarios {
+  play(() => {
+    club = Club.voting()
+    club.vote(club.ann, ["Ann", "Bo", "Cy"])
+    wait(10s)
+    closed = checkpoint()
+    club.close()
+    expect news_for("Bo", closed) == ["Committee: you've been elected Secretary."]
+    expect news_for("Olive", closed).is_empty()
+
+    declined = checkpoint()
+    club.bo.send(Server.seats.decline(club.id, 1))
+    expect news_for("Ann", declined).is_empty()
+    expect news_for("Bo", declined) == ["Committee: after a recount, you no longer hold an office."]
+    expect news_for("Cy", declined) == ["Committee: you've been elected Secretary."]
+  })
+}
