@@ -18,6 +18,8 @@ test "a member ranks candidates, votes, and is never shown that ballot again"
     tab.click("Cast my ballot")
     expect tab.is_visible("Leave President and Treasurer blank?")
     tab.click("Keep ranking")
+    tab.click("Back")
+    expect tab.browser_messages().any(message => message.contains("hasn't been cast"))
     expect poll_of(club.bo, club.id).ballots_cast == 0
     tab.click("Cast my ballot")
     tab.click("Cast it anyway")

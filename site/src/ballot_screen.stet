@@ -41,6 +41,13 @@ view BallotForm(id: Text, slate: Slate, receipt: Receipt) {
   live decision = calls.deciding_on(receipt)
   live skipped = skipped_offices(slate, @rankings)
 
+  // Someone who has ranked the names may think that they've voted.
+  task uncast {
+    run while @rankings.any(ranking => not ranking.is_empty())
+
+    await router.ask_before_leaving("This ballot hasn't been cast. Leave anyway?")
+  }
+
   fn cast() {
     if not @skipped.is_empty() {
       question = "Leave {locale.list(@skipped)} blank?"

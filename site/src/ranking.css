@@ -1,10 +1,13 @@
-.choices { display: grid; grid-template-columns: repeat(auto-fill, minmax(min(100%, 16rem), 1fr)); gap: .5rem }
+.choices { display: grid; gap: .5rem }
 
 .choice {
   display: flex;
   align-items: center;
-  gap: .75rem;
-  padding: .5rem .75rem;
+  justify-content: start;
+  gap: .65rem;
+  padding-block: .4rem;
+  padding-inline: 2.875rem .75rem; /* This lines the box up with a ranked row's number. */
+  text-align: start;
   border: 1px solid var(--border);
   border-radius: var(--radius);
 }

@@ -4,7 +4,6 @@ import extra/sortable { Sortable }
 import ../../src/nominations { Slate }
 import ../../src/paper { Race }
 import ./candidates { name_of }
-import ./layout { Named }
 
 pub view Ranking(position: Int, race: Race, slate: Slate, edit ranked: List<Text>) {
   live unranked = race.candidates.filter(member => not @ranked.has(member))
@@ -55,7 +54,7 @@ pub view Ranking(position: Int, race: Race, slate: Slate, edit ranked: List<Text
             on.click={if not @ranked.has(member) { @ranked.push(member) }}
           >
             <span class="box"></span>
-            <Named name={name}/>
+            {name}
           </button>
         }
       </div>
