@@ -81,3 +81,9 @@ test "a newcomer sees no election until an officer admits them" with scenarios, 
     expect becomes_true(15s, () => tab.is_visible("No elections yet"))
   })
 }
+
+test "the first admin has the name from the settings, so they can stand under it" with scenarios {
+  play(() => {
+    expect signed_in("admin").send(Server.account.my_name()) == "Ada"
+  })
+}
