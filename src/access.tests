@@ -2,13 +2,17 @@ import server/access_test { Customer }
 import server/scenarios { Reply, TestClient, anonymous }
 import server/two_worlds
 import ./account { joined, signed_in }
-import ./club { Club, call_election }
+import ./club { Club, call_election, office_ids }
+import ./elections
 import ./main { play }
+import ./nominations
 import ./people { invited }
+import ./results
+import ./seats
+import ./voting
 
-// This fails if a user can see or change what's another's, or use what's only for staff. It finds
-// each export by itself, so keep it when you replace the example. If the app is meant to share
-// something, list that here.
+// This finds each export by itself, and fails if one serves someone whose role is too low. Members
+// share the club's elections, so the routes that they use are listed as shared.
 test "each route keeps users apart" with scenarios {
   set_time_limit(5m)
   access_test.run(play, set_up_users, [
@@ -24,9 +28,28 @@ test "each route keeps users apart" with scenarios {
   ])
 }
 
-// The test above lets a `:shared` route send anything. This one plays a scene twice, changing only
-// a secret, and fails if any route then sends an outsider something different. Copy it for each
-// thing that your app hides, such as a private title or a bid.
+test "neither a newcomer nor a visitor can read an election or take part" with scenarios {
+  play(() => {
+    club = Club.voting()
+    club.close()
+    open_id = call_election(club.officer, ["President"])
+    president = copy office_ids(club.officer, open_id)[0]
+    for (outsider, status) in [(joined("mal"), 403), (anonymous(), 401)] {
+      replies = [
+        outsider.post_call(Server.elections.get(club.id)),
+        outsider.post_call(Server.nominations.slate(club.id)),
+        outsider.post_call(Server.voting.poll(club.id)),
+        outsider.post_call(Server.results.get(club.id)),
+        outsider.post_call(Server.seats.decline(club.id, 0)),
+        outsider.post_call(Server.nominations.set_standing(open_id, president, true)),
+      ]
+      for reply in replies { expect reply.status() == status }
+    }
+  })
+}
+
+// The first test lets a `:shared` route send anything. Each of those below plays a scene twice,
+// changing only a secret, and fails if any route then sends an outsider something different.
 test "only an officer can tell what a member's email address is" with scenarios {
   set_time_limit(5m)
   two_worlds.run(play, worlds => {

@@ -14,11 +14,22 @@ pub data Seat { race: Size, member: Text }
 pub data Ballot { rankings: List<List<Text>> }
 
 pub fn Ballot.ranking(self, race: Size) -> [Text] {
+  // The count and its claims both call this, so only this claim would notice a mistake in it.
+  claim if @rankings.get(race) is some(ranked) { result == ranked } else { result.is_empty() }
+
   if race < @rankings.size { @rankings[race] } else { [] }
 }
 
 // Whether a ballot ranks only each race's own candidates, and none of them twice.
 pub fn Paper.allows(self, ballot: Ballot) -> Bool {
+  claim result
+    == (ballot.rankings.size == @races.size and every race in 0..@races.size {
+      every choice in ballot.rankings[race] {
+        @races[race].candidates.has(choice)
+          and ballot.rankings[race].count(other => other == choice) == 1
+      }
+    })
+
   if ballot.rankings.size != @races.size { return false }
   for position, race in @races {
     if not race.allows(ballot.rankings[position]) { return false }
