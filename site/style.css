@@ -19,6 +19,8 @@ h1, h2, h3, p { overflow-wrap: anywhere }
 .office { font: 700 1.3rem var(--font-heading) }
 .featured { background: var(--tint); border-color: color-mix(in srgb, var(--primary) 30%, var(--card)) }
 .featured button:not(.primary, .ghost), .featured .button:not(.primary) { background: var(--card); box-shadow: 0 0 0 1px var(--border) }
+.featured .badge { background: var(--card) }
+td.address { flex-basis: 100% }
 .short-form { max-width: 28rem }
 
 /* What a member is asked to do next, with its buttons at the end. */

@@ -22,7 +22,7 @@ view BallotScreen(id: Text) at "/elections/{id}/ballot" in Shell {
   <title>"Your ballot"</title>
   <header>
     <hgroup><h1>"Your ballot"</h1><p>{@election.details.title}</p></hgroup>
-    <a class="button ghost" href="/elections/{id}"><Icon name={icons.arrow_left}/>"Back"</a>
+    <a class="button" href="/elections/{id}"><Icon name={icons.arrow_left}/>"Back"</a>
   </header>
   if @election.stage is :voting and @poll is some(poll) {
     <div class="with-aside">

@@ -17,7 +17,7 @@ view PeopleScreen() at "/people" in Shell {
   )
   live columns = [
     data_table.column("name", "Name"),
-    data_table.column("email", "Email"),
+    data_table.column("email", "Email", cell_class: "address"),
     data_table.column("role", "Role"),
     data_table.actions_column("Actions", width: 150),
   ]
