@@ -62,3 +62,18 @@ test "a deadline does nothing once it's cleared, or voting has been closed by ha
     expect club.results() == counted
   })
 }
+
+test "a deadline that's thousands of years off can be brought forward" with scenarios {
+  play(() => {
+    club = Club.voting()
+    mistyped = Deadline { closes_at: time.parse("9999-12-31T23:59:00Z") }
+    _ = club.officer.send(
+      Server.closing.set_deadline(club.id, Edit.of(Deadline { closes_at: none }, mistyped))
+    )
+    wait(10m)
+    club.vote(club.ann, ["Bo", "Cy", "Ann"])
+    close_at(club, "10:00")
+    wait(1h)
+    expect club.winners() == ["Bo", "Cy", "Ann"]
+  })
+}

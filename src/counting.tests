@@ -93,3 +93,10 @@ test "the count agrees with crossing names off by hand" (
   expect winners(settle(three_offices, ballots, declined))
     == expected.map(it => it?.name else "-").join("")
 }
+
+test "a large club is counted, with 2,000 ballots that rank 20 people for each of 10 offices" {
+  set_time_limit(120s)
+  (forward, backward) = ("abcdefghijklmnopqrst", "tsrqponmlkjihgfedcba")
+  ballots = times(999, [forward[..]; 10]) + times(1_001, [backward[..]; 10])
+  expect winners(settle(paper_of([forward[..]; 10], forward), ballots, [])) == "tsrqponmlk"
+}
