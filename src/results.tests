@@ -1,7 +1,7 @@
 import tasks
 import server/scenarios { kill, start }
 import ./closing
-import ./club { Club, call_election, new_member, open_voting, stand }
+import ./club { Club, call_election, new_member, open_voting, poll_of, stand }
 import ./main { play }
 
 test "nothing is counted until an officer closes the vote, and nobody votes after that"
@@ -32,6 +32,7 @@ test "only each voter's last ballot in this election is counted" with scenarios 
     open_voting(club.officer, other.id)
     for voter in [copy club.ann, copy club.bo] { other.vote(voter, ["Ann"]) }
     for first in ["Ann", "Ann", "Bo"] { club.vote(club.cy, [first, "Cy", ""]) }
+    expect poll_of(club.cy, club.id).ballots_cast == 1
 
     club.close()
     expect club.winners() == ["Bo", "Cy", "Ann"]

@@ -24,7 +24,9 @@ test "a winner declines once, whatever the network does, and everyone sees the r
 
     expect bo.texts(css(".holder")) == ["Bo", "Ann", "Cy"]
     expect bo.texts(css(".votes")) == ["5 votes", "4 votes", "1 vote", "5 votes"]
-    expect bo.is_visible("Ann declined this seat.")
+    expect bo.texts(css("#race-0 .remarks li"))
+      == ["Ann declined this seat.", "2 ballots ranked nobody who was available."]
+    expect bo.has_text(css("#race-2"), "Ann won Secretary, and so left this race.")
     expect bo.is_visible("You've been elected President")
     expect ann.is_visible("You've been elected Secretary")
   })
