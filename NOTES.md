@@ -11,10 +11,10 @@
 Who may see and do what:
 - A visitor, or a newcomer who hasn't been admitted, sees nothing of any election and can't take part.
 - A member sees every election, its candidates, its tie order and its counts. They may stand and vote.
-- Only a returning officer sets up an election, opens or closes its voting, and admits members. An admin is an officer who also gives out roles. Both are members too.
+- Only a returning officer sets up an election, opens its voting, decides when that closes, and admits members. An admin is an officer who also gives out roles. Both are members too.
 
 The election:
-- Nobody is put up for an office, or withdrawn from one, by someone else.
+- Nobody is put up for an office, or withdrawn from one that's still listed, by someone else.
 - The offices, their order, the candidates and the tie order are published before the first ballot, and never change afterward.
 - A member has one ballot in an election. Only they can cast or replace it, and only while voting is open.
 - A ballot ranks only people who are standing for that office, and each of them at most once.
@@ -30,3 +30,17 @@ The count:
 - Each decline brings a recount from the same ballots. Nothing else changes a result, and the earlier counts stay on show.
 
 ## Other rules
+- One server is one club. Any officer may run any of its elections, and may stand and vote in it.
+- An election can be edited or deleted only until voting opens, and voting can't open with nobody standing.
+- Two offices in an election can't share a title. An office can't be renamed, and removing one ends the nominations for it.
+- Titles have up to 80 characters, and notes and statements up to 500.
+- Candidates are listed by name, and those who share one are numbered, as in "Sam Lee (2)".
+- The tie order is drawn by lot when voting opens, and serves for all of that election's offices.
+- Someone who is admitted while voting is open may vote.
+- A ballot may leave out anyone, or a whole office. Voting again starts from a blank ballot, and replaces all of the last.
+- While voting is open, members see how many have voted, and only their own time of voting.
+- A closing time is optional, and has to be in the future. Until it passes, an officer may move it, clear it or close early.
+- A race shows how many of each candidate's votes were passed on only if at least three were in all.
+- Someone whom a recount moves is asked to answer for their new seat, unless they've accepted that one before.
+- Members are mailed when voting opens, and when a count gives them a seat or takes one away.
+- Disabling an account leaves its nominations, its ballot and its seat as they are. A disabled winner can't answer until they're enabled again.
