@@ -1,7 +1,9 @@
+import calls { ExportCall }
 import server/access_test { Customer }
 import server/scenarios { Reply, TestClient, anonymous }
 import server/two_worlds
 import ./account { joined, signed_in }
+import ./closing
 import ./club { Club, call_election, office_ids }
 import ./elections
 import ./main { play }
@@ -71,15 +73,19 @@ test "while voting is open, nobody can tell how a member voted, even they" with 
     play,
     worlds => {
       club = Club.voting()
+      outsiders = [copy club.cy, copy club.officer, signed_in("admin")]
       _ = worlds.secretly_either(
         owner: club.bo,
-        outsiders: [club.cy, club.officer, signed_in("admin")],
+        outsiders: outsiders,
         () => vote_differently(club, club.cy, club.bo),
         () => {
           club.vote(club.cy, ["Bo", "", "Ann, Cy"])
           vote_differently(club, club.bo, club.bo)
         },
       )
+
+      expect statuses(outsiders, Server.seats.accept(club.id, 0)) == [400, 400, 400]
+      expect statuses(outsiders, Server.seats.decline(club.id, 0)) == [400, 400, 400]
     },
     except: ["POST /_calls/closing/close_now"],
   )
@@ -97,6 +103,38 @@ test "after the count, nobody can tell which voter cast which ballot" with scena
     )
     club.close()
   })
+}
+
+// Closing is left out while voting is open, above, since it rightly shows those worlds' different
+// totals. Here every count has the same totals, and both calls are made in the scene.
+test "closing and declining don't tell who cast which ballot, whether or not they're refused"
+    with scenarios {
+  set_time_limit(5m)
+  two_worlds.run(play, worlds => {
+    club = Club.voting()
+    outsiders = [copy club.ann, copy club.officer]
+    for voter in outsiders { club.vote(voter, ["Ann", "Ann", "Ann"]) }
+    _ = worlds.secretly_either(
+      owner: club.bo,
+      outsiders: outsiders,
+      () => vote_differently(club, club.bo, club.cy),
+      () => vote_differently(club, club.cy, club.bo),
+    )
+
+    (close, decline) = (Server.closing.close_now(club.id), Server.seats.decline(club.id, 0))
+    expect statuses(outsiders, Server.closing.close_now("gone")) == [403, 404]
+    expect statuses(outsiders, decline) == [400, 400]
+    expect statuses(outsiders, close) == [403, 200]
+    expect statuses(outsiders, close) == [403, 400]
+    expect statuses(outsiders, decline) == [200, 403]
+    expect statuses(outsiders, decline) == [403, 403]
+    expect statuses(outsiders, Server.seats.accept(club.id, 1)) == [200, 403]
+    expect statuses(outsiders, Server.seats.decline(club.id, 1)) == [400, 403]
+  })
+}
+
+fn statuses(callers: [TestClient], call: ExportCall<()>) -> List<Int> {
+  callers.map(caller => caller.post_call(call).status())
 }
 
 fn vote_differently(club: Club, one: TestClient, other: TestClient) -> Reply {

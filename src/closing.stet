@@ -16,7 +16,8 @@ export mutation close_now(officer: Staff, edit db: State, edit tx: Tx, id: Text)
   close(edit db, edit tx, id)
 }
 
-fn close(edit db: State, edit tx: Tx, id: Str) {
+// This may read ballots, so it mustn't return anything or fail.
+fn close(edit db: State, edit tx: Tx, id: Str) fails nothing {
   count = ballot_box.count(db, id, [], tx.now)
   notices.announce_seats(edit tx, id, [], count.seats())
   db.outcomes.insert(id, Outcome { latest: count })

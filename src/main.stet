@@ -26,6 +26,10 @@ claim never uses private_rows.read_as except [
   seats.decline,
 ]
 
+// The mutations look only by way of these, which can't fail. So the code that refuses a call never
+// has a ballot to put in its refusal.
+claim never uses private_rows.read_as except [state.State.rules, closing.close, seats.recount]
+
 fn main() {
   system.private_file_modes()  // so that this machine's other users can't read what it saves
   host = settings.host("HOST") else "127.0.0.1"

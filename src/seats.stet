@@ -4,6 +4,7 @@ import server/backend { Tx, User }
 import ./access
 import ./ballot_box
 import ./notices
+import ./outcome { Outcome }
 import ./paper { Seat }
 import ./state { State }
 
@@ -16,10 +17,15 @@ export mutation accept(user: User, edit db: State, edit tx: Tx, id: Text, race: 
 
 export mutation decline(user: User, edit db: State, edit tx: Tx, id: Text, race: Size) {
   seat = Seat { race, member: tx.user_id }
-  var outcome = access.outcome_to_answer(db, user, id, seat)
-  recount = ballot_box.count(db, id, outcome.latest.declined + [seat], tx.now)
-  notices.announce_seats(edit tx, id, outcome.latest.seats(), recount.seats())
+  outcome = access.outcome_to_answer(db, user, id, seat)
+  recount(edit db, edit tx, id, outcome, seat)
+}
+
+// This may read ballots, so it mustn't return anything or fail.
+fn recount(edit db: State, edit tx: Tx, id: Str, take outcome: Outcome, declined: Seat) fails nothing {
+  count = ballot_box.count(db, id, outcome.latest.declined + [declined], tx.now)
+  notices.announce_seats(edit tx, id, outcome.latest.seats(), count.seats())
   outcome.earlier.push(outcome.latest)
-  outcome.latest = recount
+  outcome.latest = count
   db.outcomes.put(id, outcome)
 }
