@@ -5,7 +5,10 @@ import server/backend { Staff, User }
 import ./outcome { Outcome }
 import ./paper { Paper, Seat }
 import ./roles { Role }
+import ./stages
 import ./state { Election, State }
+
+pub spec fn is_admitted(user: User) -> Bool { user.role >= Role.member.rank() }
 
 // Anyone can create an account, so an account alone mustn't be worth a vote.
 fn check_admitted(user: User) {
@@ -49,14 +52,7 @@ pub fn check_may_close(db: State, _officer: Staff, id: Str, now: Moment) {
 }
 
 pub fn outcome_to_answer(db: State, user: User, id: Str, seat: Seat) -> Outcome {
-  // The store's rules would all hold if every answer were refused, so this says just when one
-  // isn't.
-  claim succeeds
-    == (user.role >= Role.member.rank()
-      and db.outcomes.row(id) is some(saved)
-      and seat.race < saved.latest.races.size
-      and saved.latest.races[seat.race].winner == seat.member
-      and not saved.accepted.has(seat))
+  claim succeeds == (is_admitted(user) and stages.awaits_answer(db, id, seat))
 
   check_admitted(user)
   decided = db.outcomes.get(id) else fail calls.invalid("The ballots haven't been counted yet.")

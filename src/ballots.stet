@@ -4,6 +4,7 @@ import server/backend { Tx, User }
 import server/private_rows { Private }
 import ./access
 import ./paper { Ballot }
+import ./stages
 import ./state { Envelope, State }
 
 // `seen` is the receipt that the page has. It keeps a ballot that was held up on its
@@ -16,6 +17,20 @@ export mutation cast(
   seen: Seen<Receipt>,
   ballot: Ballot,
 ) {
+  claim succeeds
+    == (access.is_admitted(user)
+      and stages.is_voting(old db, id, tx.now)
+      and seen.value.cast_at == (old db).ballots.row((id, tx.user_id))?.cast_at
+      and (old db).papers.row(id) is some(on_show)
+      and on_show.allows(ballot))
+
+  // What's saved is the ballot that they sent.
+  claim if succeeds {
+    db.ballots.row((id, tx.user_id))
+        == Envelope { cast_at: tx.now, ballot: Private(tx.user_id, ballot) }
+      and db.ballots.differs_only_at((old db).ballots, (id, tx.user_id))
+  }
+
   published = access.paper_to_vote_on(db, user, id, tx.now)
   seen.check_unchanged(
     receipt(db, id, tx.user_id),

@@ -5,6 +5,7 @@ import server/backend { Tx, User }
 import ./access
 import ./account
 import ./paper { Race }
+import ./stages
 import ./state { Election, Nomination, Note, State }
 
 // `offices` has the ids of those that they're standing for, with the most senior first.
@@ -53,6 +54,10 @@ fn distinct_name(candidate: Candidate, standing: [Candidate]) -> Text {
   "{candidate.name} ({namesakes.count(other => other.id <= candidate.id)})"
 }
 
+spec fn is_nominated(db: State, id: Text, member: Text, office_id: Text) -> Bool {
+  db.nominations.row((id, member)) is some(nomination) and nomination.offices.has(office_id)
+}
+
 export mutation set_standing(
   user: User,
   edit db: State,
@@ -61,6 +66,24 @@ export mutation set_standing(
   office_id: Text,
   is_standing: Bool,
 ) {
+  claim succeeds
+    == (access.is_admitted(user)
+      and stages.is_nominating(old db, id)
+      and (old db).elections.row(id) is some(called)
+      and any office in called.offices { office.id == office_id })
+
+  // Their other offices stay as they were.
+  claim if succeeds {
+    every office: Text {
+      is_nominated(db, id, tx.user_id, office)
+        == if office == office_id {
+          is_standing
+        } else {
+          is_nominated(old db, id, tx.user_id, office)
+        }
+    }
+  }
+
   election = access.election_to_stand_in(db, user, id)
   if not election.offices.any(office => office.id == office_id) {
     fail calls.invalid("That office has been removed from the election.")

@@ -1,0 +1,23 @@
+// What an election's stages mean, for the claims that say just when a request gets through. The
+// store's rules would all hold on a server that refused everything. None of this runs.
+import ./paper { Seat }
+import ./state { State }
+
+pub spec fn is_nominating(db: State, id: Str) -> Bool {
+  db.elections.row(id) is not none and db.papers.row(id) is none
+}
+
+pub spec fn is_voting(db: State, id: Str, now: Moment) -> Bool {
+  db.elections.row(id) is not none
+    and db.papers.row(id) is not none
+    and db.outcomes.row(id) is none
+    and if db.deadlines.row(id) is some(closes_at) { now < closes_at }
+}
+
+// The latest count gave this seat, and it hasn't been accepted.
+pub spec fn awaits_answer(db: State, id: Str, seat: Seat) -> Bool {
+  db.outcomes.row(id) is some(saved)
+    and seat.race < saved.latest.races.size
+    and saved.latest.races[seat.race].winner == seat.member
+    and not saved.accepted.has(seat)
+}
