@@ -24,11 +24,12 @@ export mutation cast(
       and (old db).papers.row(id) is some(on_show)
       and on_show.allows(ballot))
 
-  // What's saved is the ballot that they sent.
+  // What's saved is the ballot that they sent, sealed, and no copy of it goes anywhere else.
   claim if succeeds {
     db.ballots.row((id, tx.user_id))
         == Envelope { cast_at: tx.now, ballot: Private(tx.user_id, ballot) }
       and db.ballots.differs_only_at((old db).ballots, (id, tx.user_id))
+      and identical(db, State { ..old db, ballots: db.ballots })
   }
 
   published = access.paper_to_vote_on(db, user, id, tx.now)

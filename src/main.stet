@@ -16,6 +16,7 @@ import ./closing
 import ./people
 import ./routes
 import ./seats
+import ./secrecy
 import ./state { database }
 
 // Only these can look at a ballot, and they return nothing. So no query can show one.
