@@ -4,6 +4,7 @@ import server/backend { Tx, User }
 import server/private_rows { Private }
 import ./access
 import ./paper { Ballot }
+import ./saved_counts
 import ./stages
 import ./state { Envelope, State }
 
@@ -30,6 +31,11 @@ export mutation cast(
         == Envelope { cast_at: tx.now, ballot: Private(tx.user_id, ballot) }
       and db.ballots.differs_only_at((old db).ballots, (id, tx.user_id))
       and identical(db, State { ..old db, ballots: db.ballots })
+  }
+
+  // The count finds that ballot in the envelope.
+  claim if succeeds {
+    db.ballots.row((id, tx.user_id)) is some(saved) and saved_counts.inside(saved) == ballot
   }
 
   published = access.paper_to_vote_on(db, user, id, tx.now)

@@ -1,6 +1,6 @@
 // The count itself, which depends only on the paper, the ballots and the seats that were declined.
 // counting_rules.stet says what a right answer is, and the claims here are proved against that.
-import ./counting_rules { is_available, is_rightly_counted, is_top_choice }
+import ./counting_rules { is_available, is_rightly_counted, is_rightly_settled, is_top_choice }
 import ./paper { Ballot, Paper, Seat }
 
 // `first_choices` is how many of the votes weren't passed on from someone else.
@@ -11,17 +11,7 @@ pub data RaceCount { tallies: List<Tally>, winner: Text? }
 
 // Settles every office, from the top down.
 pub fn settle(paper: Paper, ballots: [Ballot], declined: [Seat]) -> List<RaceCount> {
-  claim result.size == paper.races.size
-
-  // Each race is between just those who are still available, and goes to the right one of them.
-  claim every race in 0..result.size {
-    is_rightly_counted(
-      result[race],
-      race,
-      ballots,
-      paper.tie_order.filter(member => is_available(member, race, paper, declined, result[..race])),
-    )
-  }
+  claim is_rightly_settled(result, paper, ballots, declined)
 
   // Nobody holds two offices.
   claim every lower in 0..result.size {

@@ -2,6 +2,23 @@
 import ./counting { RaceCount }
 import ./paper { Ballot, Paper, Seat }
 
+// Each race is between just those who are still available, and goes to the right one of them.
+pub spec fn is_rightly_settled(
+  counts: [RaceCount],
+  paper: Paper,
+  ballots: [Ballot],
+  declined: [Seat],
+) -> Bool {
+  counts.size == paper.races.size and every race in 0..counts.size {
+    is_rightly_counted(
+      counts[race],
+      race,
+      ballots,
+      paper.tie_order.filter(member => is_available(member, race, paper, declined, counts[..race])),
+    )
+  }
+}
+
 // They stood for this office, haven't declined it, and haven't won a higher one.
 pub spec fn is_available(
   member: Text,

@@ -8,6 +8,7 @@ import ./outcome { Outcome }
 import ./paper { Ballot, Paper }
 import ./roles { Role }
 import ./rules
+import ./saved_counts
 
 // A form shows the message that follows each `where`.
 pub type UserName = Text
@@ -157,6 +158,14 @@ pub State is saved_state.Stored {
     proved require kept_answers
 
     tx.guard_rule("a result is the count of its ballots", rules.counts_match_ballots(before, after))
+
+    // That guard shares its count with the code that it checks, and this doesn't. It's true of an
+    // election that has no result, so it's true of each from the start.
+    if not tx.skips_proof {
+      proved require every id: Text {
+        if saved_counts.are_right(before, id) { saved_counts.are_right(after, id) }
+      }
+    }
   }
 
   // A new release also tests this on the rows that it starts with.

@@ -136,6 +136,17 @@ test "a result is the count of its ballots" {
   })
 }
 
+// Each figure is worked out by hand, since `close` and the rule share their count.
+test "a count has each of its election's ballots, no others, and the declined seats" {
+  var db = sample()
+  for voter in ["", "bo", "zoe"] { cast(edit db, "voting", voter, ["bo", "ann"]) }
+  for id in ["votin", "voting2"] { cast(edit db, id, "cy", ["ann"]) }
+  first = ballot_box.count(db, "voting", [], Moment.epoch())
+  second = ballot_box.count(db, "voting", [Seat { race: 0, member: "bo" }], Moment.epoch())
+  expect first.races[0].tallies.map(it => "{it.candidate} {it.votes}") == ["ann 1", "bo 3"]
+  expect second.races[0].tallies.map(it => "{it.candidate} {it.votes}") == ["ann 4"]
+}
+
 // Such a result isn't the count of its ballots either, so this asks the one rule.
 test "nobody holds two offices" {
   (before, winner) = (sample(), each("ann", "bo"))
