@@ -6,7 +6,7 @@ import ./access
 import ./account
 import ./paper { Race }
 import ./stages
-import ./state { Election, Nomination, Note, State }
+import ./state { Election, Nomination, Note, Office, State }
 
 // `offices` has the ids of those that they're standing for, with the most senior first.
 pub data Candidate { key id: Text, name: Text, statement: Note, offices: List<Text> }
@@ -25,25 +25,79 @@ export query slate(user: User, db: State, id: Text) -> Slate {
 }
 
 pub fn races(election: Election, standing: [Candidate]) -> List<Race> {
-  election.offices.map(office => Race {
+  claim result.size == election.offices.size
+  claim every position, office in election.offices {
+    is_race_for(result[position], office, standing)
+  }
+
+  election.offices.map(office => race_for(office, standing))
+}
+
+fn race_for(office: Office, standing: [Candidate]) -> Race {
+  claim is_race_for(result, office, standing)
+
+  Race {
     office: office.title,
     candidates: standing.filter(it => it.offices.has(office.id)).map(it => it.id),
-  })
+  }
+}
+
+pub spec fn is_race_for(race: Race, office: Office, standing: [Candidate]) -> Bool {
+  race.office == office.title
+    and every member in race.candidates {
+      any it in standing { it.id == member and it.offices.has(office.id) }
+    }
+    and every it in standing {
+      if it.offices.has(office.id) { race.candidates.has(it.id) }
+    }
+}
+
+// Nobody is listed twice, or without one of this election's offices.
+pub spec fn are_sound(standing: [Candidate], election: Election) -> Bool {
+  standing.all_distinct(candidate => candidate.id) and every candidate in standing {
+    any office in election.offices { candidate.offices.has(office.id) }
+  }
 }
 
 // Gives everyone who is standing for something, by name.
 pub fn candidates(db: State, id: Str, election: Election) -> List<Candidate> {
-  var standing = List<Candidate>()
-  for row in db.nominations.all().under(id) {
-    ((_, member), nomination) = (row.key(), row.value())
-    offices = election.offices.map(office => office.id).filter(it => nomination.offices.has(it))
-    if offices.is_empty() { continue }
-    name = account.name_of(db, member)
-    standing.push(Candidate { id: member, name, statement: nomination.statement, offices })
+  claim are_sound(result, election)
+
+  var standing = unsorted_candidates(db, id, election)
+  standing.sort_by(candidate => unicode.name_key(candidate.name))
+  prove are_sound(standing, election)
+  standing.map(candidate => Candidate { ..candidate, name: distinct_name(candidate, standing) })
+}
+
+fn unsorted_candidates(db: State, id: Str, election: Election) -> List<Candidate> {
+  claim are_sound(result, election)
+
+  rows = db.nominations.all().under(id).to_list()
+  prove every row in rows { row.0.0 == id }
+  prove every j in 0..rows.size {
+    every i in 0..j { rows[i].0 < rows[j].0 }
   }
 
-  standing.sort_by(candidate => unicode.name_key(candidate.name))
-  standing.map(candidate => Candidate { ..candidate, name: distinct_name(candidate, standing) })
+  nominated = rows.map((((_, member), nomination)) => Candidate {
+    id: member,
+    name: account.name_of(db, member),
+    statement: nomination.statement,
+    offices: listed_offices(election, nomination),
+  })
+
+  prove nominated.all_distinct(candidate => candidate.id)
+  nominated.filter(candidate => not candidate.offices.is_empty())
+}
+
+// Leaves out any office that has been removed.
+fn listed_offices(election: Election, nomination: Nomination) -> List<Text> {
+  claim every office in election.offices {
+    result.has(office.id) == nomination.offices.has(office.id)
+  }
+
+  claim result.is_empty() or any office in election.offices { result.has(office.id) }
+
+  election.offices.map(office => office.id).filter(it => nomination.offices.has(it))
 }
 
 // Namesakes are numbered, so that a voter can tell which statement goes with which name.

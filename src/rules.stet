@@ -52,6 +52,21 @@ fn matches_nominations(db: State, id: Str, published: Paper) -> Bool {
   true
 }
 
+pub fn tie_orders_are_sound(before: State, after: State) -> Bool {
+  after.papers.all_changes(before.papers, (_, _, published) => {
+    new_paper = published else return true
+    has_sound_tie_order(new_paper)
+  })
+}
+
+// Paper's own `where` says that no candidate is left out.
+fn has_sound_tie_order(published: Paper) -> Bool {
+  published.tie_order.all(member => {
+    published.tie_order.count(other => other == member) == 1
+      and published.races.any(race => race.candidates.has(member))
+  })
+}
+
 pub fn allow_deadlines(before: State, after: State, tx: Tx) -> Bool {
   after.deadlines.all_changes(before.deadlines, (id, _, deadline) => {
     if after.outcomes.has(id) and deadline is none { return true }

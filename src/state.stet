@@ -173,5 +173,11 @@ pub State is saved_state.Stored {
     kept_one_office =
       checks.keeps_rule("nobody holds two offices", rules.nobody_holds_two_offices(before, after))
     proved require kept_one_office
+
+    kept_tie_orders = checks.keeps_rule(
+      "a tie order has each candidate just once, and nobody else",
+      rules.tie_orders_are_sound(before, after),
+    )
+    proved require kept_tie_orders
   }
 }

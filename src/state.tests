@@ -89,6 +89,16 @@ test "a ballot paper has just those who stood" {
   ])))
 }
 
+test "a tie order has each candidate just once, and nobody else" {
+  expect may_draw(["bo", "ann"])
+  expect not may_draw(["bo", "ann", each("ann", "bo", "cy")])
+}
+
+fn may_draw(tie_order: List<Text>) -> Bool {
+  drawn = Paper { ..paper_with(["ann", "bo"]), tie_order }
+  is_allowed("officer", db => db.papers.put("nominating", drawn))
+}
+
 fn cast(edit db: State, id: Str, voter: Str, ranking: List<Text>) {
   db.ballots.put((id, voter), Envelope {
     cast_at: Moment.epoch(),

@@ -5,7 +5,7 @@ import server/backend { After, Staff, Tx, User }
 import ./access
 import ./ballots { Receipt }
 import ./closing { Deadline }
-import ./nominations
+import ./nominations { Candidate }
 import ./notices
 import ./paper { Paper, Race }
 import ./state { State }
@@ -48,10 +48,23 @@ Opening is backend.Change {
       fail calls.invalid("Voting can't open until someone is standing.")
     }
 
-    var tie_order = standing.map(candidate => candidate.id), lots = random.new(@lot)
-    lots.shuffle(edit tie_order)
-    db.papers.insert(@id, Paper { races, tie_order })
+    db.papers.insert(@id, Paper { races, tie_order: draw(standing, @lot) })
     closing.schedule(edit db, @id, @closes_at, tx.now)
     notices.announce_voting(edit tx, @id)
   }
+}
+
+fn draw(standing: [Candidate], lot: u64) -> List<Text> {
+  claim is_permutation(result, standing.map(candidate => candidate.id))
+  claim every member in result {
+    any candidate in standing { candidate.id == member }
+  }
+
+  claim if standing.all_distinct(candidate => candidate.id) {
+    every member in result { result.count(other => other == member) == 1 }
+  }
+
+  var order = standing.map(candidate => candidate.id), lots = random.new(lot)
+  lots.shuffle(edit order)
+  order
 }
