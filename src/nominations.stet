@@ -4,6 +4,9 @@ import unicode
 import server/backend { Tx, User }
 import ./access
 import ./account
+import ./nomination_rules {
+  are_right_races, has_right_paper, is_nominated, is_right_list, is_right_race,
+}
 import ./paper { Race }
 import ./stages
 import ./state { Election, Nomination, Note, Office, State }
@@ -15,10 +18,18 @@ pub data Candidate { key id: Text, name: Text, statement: Note, offices: List<Te
 pub data Slate { races: List<Race>, candidates: List<Candidate>, mine: Candidate? }
 
 export query slate(user: User, db: State, id: Text) -> Slate {
+  // Ballots are counted by position on the saved paper, so that's what voters have to be shown.
+  claim if succeeds and db.papers.row(id) is some(published) { result.races == published.races }
+  claim if succeeds {
+    db.elections.row(id) is some(called)
+      and is_right_list(result.candidates, db, id, called)
+      and if has_right_paper(db, id) { are_right_races(result.races, db, id, called) }
+  }
+
   election = access.election(db, user, id)
   standing = candidates(db, id, election)
   Slate {
-    races: races(election, standing),
+    races: db.papers.get(id)?.races else races(election, standing),
     mine: standing.first_where(candidate => candidate.id == user.id),
     candidates: standing,
   }
@@ -42,8 +53,9 @@ fn race_for(office: Office, standing: [Candidate]) -> Race {
   }
 }
 
-pub spec fn is_race_for(race: Race, office: Office, standing: [Candidate]) -> Bool {
+spec fn is_race_for(race: Race, office: Office, standing: [Candidate]) -> Bool {
   race.office == office.title
+    and if standing.all_distinct(it => it.id) { race.candidates.all_distinct(member => member) }
     and every member in race.candidates {
       any it in standing { it.id == member and it.offices.has(office.id) }
     }
@@ -52,25 +64,18 @@ pub spec fn is_race_for(race: Race, office: Office, standing: [Candidate]) -> Bo
     }
 }
 
-// Nobody is listed twice, or without one of this election's offices.
-pub spec fn are_sound(standing: [Candidate], election: Election) -> Bool {
-  standing.all_distinct(candidate => candidate.id) and every candidate in standing {
-    any office in election.offices { candidate.offices.has(office.id) }
-  }
-}
-
 // Gives everyone who is standing for something, by name.
 pub fn candidates(db: State, id: Str, election: Election) -> List<Candidate> {
-  claim are_sound(result, election)
+  claim is_right_list(result, db, id, election)
 
   var standing = unsorted_candidates(db, id, election)
   standing.sort_by(candidate => unicode.name_key(candidate.name))
-  prove are_sound(standing, election)
+  prove is_right_list(standing, db, id, election)
   standing.map(candidate => Candidate { ..candidate, name: distinct_name(candidate, standing) })
 }
 
 fn unsorted_candidates(db: State, id: Str, election: Election) -> List<Candidate> {
-  claim are_sound(result, election)
+  claim is_right_list(result, db, id, election)
 
   rows = db.nominations.all().under(id).to_list()
   prove every row in rows { row.0.0 == id }
@@ -84,6 +89,24 @@ fn unsorted_candidates(db: State, id: Str, election: Election) -> List<Candidate
     statement: nomination.statement,
     offices: listed_offices(election, nomination),
   })
+
+  prove every member: Text {
+    if db.nominations.row((id, member)) is not none {
+      any row in rows { row.0.1 == member }
+    }
+  }
+
+  prove every member: Text {
+    if db.nominations.row((id, member)) is not none {
+      any it in nominated { it.id == member }
+    }
+  }
+
+  prove every it in nominated {
+    every office in election.offices {
+      it.offices.has(office.id) == is_nominated(db, id, it.id, office.id)
+    }
+  }
 
   prove nominated.all_distinct(candidate => candidate.id)
   nominated.filter(candidate => not candidate.offices.is_empty())
@@ -106,10 +129,6 @@ fn distinct_name(candidate: Candidate, standing: [Candidate]) -> Text {
   namesakes = standing.filter(other => unicode.name_key(other.name) == name)
   if namesakes.size == 1 { return candidate.name }
   "{candidate.name} ({namesakes.count(other => other.id <= candidate.id)})"
-}
-
-spec fn is_nominated(db: State, id: Text, member: Text, office_id: Text) -> Bool {
-  db.nominations.row((id, member)) is some(nomination) and nomination.offices.has(office_id)
 }
 
 export mutation set_standing(

@@ -3,10 +3,11 @@
 import server/saved_state { Tx }
 import ./ballot_box
 import ./counting { RaceCount }
+import ./nomination_rules { are_right_races, is_nominated, is_right_race }
 import ./outcome { Outcome }
-import ./paper { Paper, Seat }
+import ./paper { Paper, Race, Seat }
 import ./roles { Role }
-import ./state { State }
+import ./state { Office, State }
 
 fn is_member(tx: Tx) -> Bool { tx.role >= Role.member.rank() }
 fn is_officer(tx: Tx) -> Bool { tx.role >= Role.officer.rank() }
@@ -40,13 +41,45 @@ pub fn papers_match_nominations(before: State, after: State) -> Bool {
 }
 
 fn matches_nominations(db: State, id: Str, published: Paper) -> Bool {
+  claim result
+    == (db.elections.row(id) is some(election)
+      and are_right_races(published.races, db, id, election))
+
   offices = db.elections.get(id)?.offices else return false
   if published.races.size != offices.size { return false }
-  nominations = db.nominations.all().under(id).to_list()
   for position, office in offices {
-    race = published.races[position]
-    standing = nominations.filter(((_, it)) => it.offices.has(office.id)).map(((key, _)) => key.1)
-    if race.office != office.title or race.candidates.sorted() != standing.sorted() { return false }
+    if not matches_office(db, id, published.races[position], office) { return false }
+  }
+
+  true
+}
+
+fn matches_office(db: State, id: Str, race: Race, office: Office) -> Bool {
+  claim result == is_right_race(race, db, id, office)
+
+  rows = db.nominations.all().under(id).to_list()
+  prove every row in rows { row.0.0 == id }
+  prove every row in rows {
+    row.1.offices.has(office.id) == is_nominated(db, id, row.0.1, office.id)
+  }
+
+  prove every member: Text {
+    if db.nominations.row((id, member)) is not none {
+      any row in rows { row.0.1 == member }
+    }
+  }
+
+  race.office == office.title
+    and has_no_repeats(race.candidates)
+    and race.candidates.all(member => db.nominations.has((id, member)))
+    and rows.all(((key, it)) => it.offices.has(office.id) == race.candidates.has(key.1))
+}
+
+fn has_no_repeats(members: [Text]) -> Bool {
+  claim result == members.all_distinct(member => member)
+
+  for position, member in members {
+    if members[..position].has(member) { return false }
   }
 
   true
@@ -61,10 +94,8 @@ pub fn tie_orders_are_sound(before: State, after: State) -> Bool {
 
 // Paper's own `where` says that no candidate is left out.
 fn has_sound_tie_order(published: Paper) -> Bool {
-  published.tie_order.all(member => {
-    published.tie_order.count(other => other == member) == 1
-      and published.races.any(race => race.candidates.has(member))
-  })
+  has_no_repeats(published.tie_order)
+    and published.tie_order.all(member => published.races.any(race => race.candidates.has(member)))
 }
 
 pub fn allow_deadlines(before: State, after: State, tx: Tx) -> Bool {

@@ -4,6 +4,7 @@ import server/members
 import server/private_rows { Private }
 import server/saved_state
 import server/store
+import ./nomination_rules { has_right_paper }
 import ./outcome { Outcome }
 import ./paper { Ballot, Paper }
 import ./roles { Role }
@@ -123,11 +124,6 @@ pub State is saved_state.Stored {
     )
     proved require kept_papers
 
-    tx.guard_rule(
-      "a ballot paper has just those who stood",
-      rules.papers_match_nominations(before, after),
-    )
-
     kept_deadlines = tx.keeps_rule(
       "only an officer moves a deadline, and not once it has passed",
       rules.allow_deadlines(before, after, tx),
@@ -165,6 +161,11 @@ pub State is saved_state.Stored {
       proved require every id: Text {
         if saved_counts.are_right(before, id) { saved_counts.are_right(after, id) }
       }
+
+      // Likewise, no later change to an election or a nomination leaves its paper behind.
+      proved require every id: Text {
+        if has_right_paper(before, id) { has_right_paper(after, id) }
+      }
     }
   }
 
@@ -179,5 +180,11 @@ pub State is saved_state.Stored {
       rules.tie_orders_are_sound(before, after),
     )
     proved require kept_tie_orders
+
+    kept_candidates = checks.keeps_rule(
+      "a ballot paper has just those who stood",
+      rules.papers_match_nominations(before, after),
+    )
+    proved require kept_candidates
   }
 }

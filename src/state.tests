@@ -89,6 +89,29 @@ test "a ballot paper has just those who stood" {
   ])))
 }
 
+test "a ballot paper has each office once and in order, and no candidate twice" {
+  (chair, clerk) =
+    (Race { office: "Chair", candidates: ["ann", "bo"] }, Race { office: "Clerk", candidates: [] })
+  expect may_publish([chair, clerk])
+  expect not may_publish([clerk, chair])
+  expect not may_publish([chair]) and not may_publish([chair, clerk, clerk])
+  expect not may_publish([chair, Race { ..clerk, office: "Cook" }])
+  expect not may_publish([chair, Race { ..clerk, candidates: ["ann"] }])
+  expect not may_publish([Race { ..chair, candidates: ["ann", "bo", "ann"] }, clerk])
+}
+
+// The election gets a second office, which nobody stands for.
+fn may_publish(races: List<Race>) -> Bool {
+  is_allowed("officer", db => {
+    _ = db.elections.update("nominating", it => it.offices.push(Office {
+      id: "clerk",
+      title: "Clerk",
+    }))
+
+    db.papers.put("nominating", Paper { races, tie_order: ["ann", "bo"] })
+  })
+}
+
 test "a tie order has each candidate just once, and nobody else" {
   expect may_draw(["bo", "ann"])
   expect not may_draw(["bo", "ann", each("ann", "bo", "cy")])

@@ -61,7 +61,7 @@ fn draw(standing: [Candidate], lot: u64) -> List<Text> {
   }
 
   claim if standing.all_distinct(candidate => candidate.id) {
-    every member in result { result.count(other => other == member) == 1 }
+    result.all_distinct(member => member)
   }
 
   var order = standing.map(candidate => candidate.id), lots = random.new(lot)
