@@ -10,6 +10,10 @@ import ./state { Election, State }
 
 pub spec fn is_admitted(user: User) -> Bool { user.role >= Role.member.rank() }
 
+pub spec fn may_see(db: State, user: User, id: Str) -> Bool {
+  is_admitted(user) and db.elections.row(id) is not none
+}
+
 // Anyone can create an account, so an account alone mustn't be worth a vote.
 fn check_admitted(user: User) {
   if user.role < Role.member.rank() {

@@ -17,6 +17,8 @@ pub data Listing { election: Summary, duty: Duty? }
 
 // Gives the newest first.
 export query list(user: User, db: State) -> List<Listing> {
+  claim succeeds == access.is_admitted(user)
+
   access.elections(db, user).map(((id, election)) => Listing {
     election: summary(db, id, election),
     duty: duty_of(db, id, user.id),
@@ -32,6 +34,8 @@ fn duty_of(db: State, id: Str, member: Str) -> Duty? {
 }
 
 export query get(user: User, db: State, id: Text) -> Summary {
+  claim succeeds == access.may_see(db, user, id)
+
   summary(db, id, access.election(db, user, id))
 }
 

@@ -18,6 +18,8 @@ pub data Candidate { key id: Text, name: Text, statement: Note, offices: List<Te
 pub data Slate { races: List<Race>, candidates: List<Candidate>, mine: Candidate? }
 
 export query slate(user: User, db: State, id: Text) -> Slate {
+  claim succeeds == access.may_see(db, user, id)
+
   // Ballots are counted by position on the saved paper, so that's what voters have to be shown.
   claim if succeeds and db.papers.row(id) is some(published) { result.races == published.races }
   claim if succeeds {

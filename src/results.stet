@@ -39,6 +39,8 @@ const fewest_passed_on_to_show = 3
 
 // Gives none until voting has closed.
 export query get(user: User, db: State, id: Text) -> Results? {
+  claim succeeds == access.may_see(db, user, id)
+
   published = try access.published_paper(db, user, id)
   decided = try db.outcomes.get(id)
   ballots = db.ballots.count_under(id)

@@ -8,12 +8,19 @@ import ./closing { Deadline }
 import ./nominations { Candidate }
 import ./notices
 import ./paper { Paper, Race }
+import ./stages
 import ./state { State }
 
 pub data Poll { tie_order: List<Text>, ballots_cast: Int, receipt: Receipt, deadline: Deadline }
 
 // Gives none until voting has opened.
 export query poll(user: User, db: State, id: Text) -> Poll? {
+  claim succeeds == access.may_see(db, user, id)
+  claim if succeeds { result?.tie_order == db.papers.row(id)?.tie_order }
+  claim if succeeds and result is some(shown) {
+    shown.receipt.cast_at == db.ballots.row((id, user.id))?.cast_at
+  }
+
   published = try access.published_paper(db, user, id)
   Poll {
     tie_order: published.tie_order,
@@ -37,6 +44,16 @@ data Opening { id: Text, seen: Seen<List<Race>>, closes_at: Moment?, lot: u64 }
 
 Opening is backend.Change {
   fn save(self, officer: Staff, edit db: State, edit tx: Tx) {
+    claim succeeds
+      == (stages.is_nominating(old db, @id)
+        and (old db).elections.row(@id) is some(called)
+        and not nominations.candidates(old db, @id, called).is_empty()
+        and @seen.value == nominations.races(called, nominations.candidates(old db, @id, called))
+        and if @closes_at is some(time) { time > old tx.now })
+    claim if succeeds {
+      db.papers.row(@id)?.races == @seen.value and db.deadlines.row(@id) == @closes_at
+    }
+
     election = access.election_to_set_up(db, officer, @id)
     standing = nominations.candidates(db, @id, election)
     races = nominations.races(election, standing)
