@@ -23,6 +23,7 @@ pub fn count(db: State, id: Str, declined: List<Seat>, at: Moment) -> Count {
 
 fn gather(db: State, id: Str) -> List<Ballot> {
   claim identical(result, saved_counts.ballots_cast(db, id))
+  claim result.size == db.ballots.count_in(:under(id))
 
   rows = db.ballots.all().under(id).to_list()
 

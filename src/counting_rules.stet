@@ -61,7 +61,7 @@ pub spec fn is_rightly_counted(
 
 // Nobody has more votes than the winner, and nobody earlier in the tie order has as many. The
 // office is vacant only if there's nobody to give it to.
-spec fn has_right_winner(count: RaceCount) -> Bool {
+pub spec fn has_right_winner(count: RaceCount) -> Bool {
   tallies = count.tallies
   winner = count.winner else return tallies.is_empty()
   any won in 0..tallies.size {

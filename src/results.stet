@@ -1,9 +1,12 @@
 // The counts, as every member sees them. They're made from the saved totals, and not from ballots.
 import server/backend { User }
 import ./access
-import ./counting { Tally }
+import ./counting { RaceCount, Tally }
 import ./outcome { Count }
 import ./paper { Paper, Seat }
+import ./result_rules { has_true_reason, shows_absences, shows_count, shows_race, shows_scores }
+import ./saved_counts
+import ./stages
 import ./state { State }
 
 // `passed_on` is how many of the votes came from ballots whose first choice wasn't available.
@@ -40,6 +43,47 @@ const fewest_passed_on_to_show = 3
 // Gives none until voting has closed.
 export query get(user: User, db: State, id: Text) -> Results? {
   claim succeeds == access.may_see(db, user, id)
+  claim if succeeds {
+    (result is none) == (db.papers.row(id) is none or db.outcomes.row(id) is none)
+  }
+
+  // Each count is shown as it was saved.
+  claim if succeeds
+      and (result, db.outcomes.row(id), db.papers.row(id))
+        is (some(shown), some(saved), some(on_show)) {
+    shown.ballots == db.ballots.count_in(:under(id))
+      and shows_count(shown.latest, saved.latest, on_show, shown.ballots)
+      and shown.earlier.size == saved.earlier.size
+      and every i, count in saved.earlier {
+        shows_count(shown.earlier[i], count, on_show, shown.ballots)
+      }
+  }
+
+  // The number of ballots is of those that were counted, and each race's winner heads its list.
+  claim if succeeds and result is some(shown) and saved_counts.are_right(db, id) {
+    shown.ballots == saved_counts.ballots_cast(db, id).size
+      and every race in shown.latest.races { race.scores.first()?.candidate == race.winner }
+  }
+
+  // A seat is shown as accepted only if it has been.
+  claim if succeeds and result is some(shown) {
+    every race: Size {
+      shown.unanswered.has(race)
+        == (shown.latest.races.get(race)?.winner is some(member)
+          and stages.awaits_answer(db, id, Seat { race, member }))
+    }
+  }
+
+  // A member is asked to answer just when they hold a seat that they could accept or decline.
+  claim if succeeds and result is some(shown) {
+    if shown.mine is some(own) {
+      stages.awaits_answer(db, id, Seat { race: own, member: user.id })
+    } else {
+      every race: Size {
+        not stages.awaits_answer(db, id, Seat { race, member: user.id })
+      }
+    }
+  }
 
   published = try access.published_paper(db, user, id)
   decided = try db.outcomes.get(id)
@@ -55,19 +99,28 @@ export query get(user: User, db: State, id: Text) -> Results? {
 }
 
 fn count_result(published: Paper, count: Count, ballots: Int) -> CountResult {
-  races = List.filled_by(count.races.size, race => RaceResult {
+  claim shows_count(result, count, published, ballots)
+
+  races = List.filled_by(count.races.size, race => race_result(published, count, race, ballots))
+  CountResult { at: count.at, cause: count.declined.last(), races }
+}
+
+fn race_result(published: Paper, count: Count, race: Size, ballots: Int) -> RaceResult {
+  claim shows_race(result, count, race, published, ballots)
+
+  RaceResult {
     office: published.races[race].office,
     winner: count.races[race].winner,
     scores: scores(count.races[race].tallies),
     absences: absences(published, count, race),
     unused: ballots - count.races[race].tallies.sum(tally => Int(tally.votes)),
-  })
-
-  CountResult { at: count.at, cause: count.declined.last(), races }
+  }
 }
 
 // The tallies are in the tie order, which sorting keeps among those who are level.
 fn scores(tallies: [Tally]) -> List<Score> {
+  claim every winner: Text? { shows_scores(result, RaceCount { tallies, winner }) }
+
   is_shown = tallies.sum(passed_on) >= fewest_passed_on_to_show
   tallies.sorted_by(tally => -Int(tally.votes)).map(tally => Score {
     candidate: tally.candidate,
@@ -78,7 +131,10 @@ fn scores(tallies: [Tally]) -> List<Score> {
 
 fn passed_on(tally: Tally) -> Int { Int(tally.votes) - tally.first_choices }
 
-fn absences(published: Paper, count: Count, race: Int) -> List<Absence> {
+fn absences(published: Paper, count: Count, race: Size) -> List<Absence> {
+  require race < count.races.size, race < published.races.size
+  claim shows_absences(result, count, race, published)
+
   published.races[race].candidates.filter_map(candidate => {
     if count.declined.any(seat => seat.race == race and seat.member == candidate) {
       return some(Absence { candidate, reason: :declined })

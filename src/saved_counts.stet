@@ -14,6 +14,7 @@ pub spec fn are_right(db: State, id: Str) -> Bool {
 
 pub spec fn is_right(count: Count, db: State, id: Str) -> Bool {
   db.papers.row(id) is some(published)
+    and ballots_cast(db, id).size == db.ballots.count_in(:under(id))  // the turnout that's shown
     and counting_rules.is_rightly_settled(
       count.races,
       published,

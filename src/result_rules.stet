@@ -1,0 +1,76 @@
+// What it means to show a saved count rightly, for the claims in results.stet. None of this runs.
+import ./counting { RaceCount, Tally }
+import ./counting_rules { has_right_winner, is_available }
+import ./outcome { Count }
+import ./paper { Paper, Seat }
+import ./results { Absence, CountResult, RaceResult, Score }
+
+pub spec fn shows_count(shown: CountResult, count: Count, published: Paper, ballots: Int) -> Bool {
+  shown.at == count.at
+    and shown.cause == count.declined.last()
+    and shown.races.size == count.races.size
+    and every race in 0..count.races.size {
+      shows_race(shown.races[race], count, race, published, ballots)
+    }
+}
+
+pub spec fn shows_race(
+  shown: RaceResult,
+  count: Count,
+  race: Size,
+  published: Paper,
+  ballots: Int,
+) -> Bool {
+  count.races.get(race) is some(saved)
+    and shown.office == published.races.get(race)?.office
+    and shown.winner == saved.winner
+    and shows_scores(shown.scores, saved)
+    and shows_absences(shown.absences, count, race, published)
+    and shown.unused == ballots - saved.tallies.sum(tally => Int(tally.votes))
+}
+
+// Each candidate who was counted is listed once, with their own votes. The most votes come first,
+// and the winner heads the list even in a tie.
+pub spec fn shows_scores(scores: [Score], saved: RaceCount) -> Bool {
+  is_permutation(
+    scores.map(score => (score.candidate, score.votes, score.passed_on)),
+    saved.tallies.map(
+      tally => (tally.candidate, Int(tally.votes), passed_on_to_show(tally, saved.tallies))
+    ),
+  )
+    and every i in 1..scores.size { scores[i - 1].votes >= scores[i].votes }
+    and if has_right_winner(saved) { scores.first()?.candidate == saved.winner }
+}
+
+// Nothing is shown unless at least three votes in the race were passed on.
+pub spec fn passed_on_to_show(tally: Tally, tallies: [Tally]) -> Int {
+  if tallies.sum(it => Int(it.votes) - it.first_choices) < 3 { return 0 }
+  Int(tally.votes) - tally.first_choices
+}
+
+// Everyone who stood but wasn't available is listed, and each reason is true.
+pub spec fn shows_absences(
+  absences: [Absence],
+  count: Count,
+  race: Size,
+  published: Paper,
+) -> Bool {
+  race < count.races.size
+    and race < published.races.size
+    and absences.map(absence => absence.candidate) == published.races[race].candidates.filter(
+      member => not is_available(member, race, published, count.declined, count.races[..race])
+    )
+    and every absence in absences { has_true_reason(absence, count, race, published) }
+}
+
+// If someone declined this office and also holds a higher one, the reason is that they declined.
+pub spec fn has_true_reason(absence: Absence, count: Count, race: Size, published: Paper) -> Bool {
+  has_declined = count.declined.has(Seat { race, member: absence.candidate })
+  match absence.reason {
+    :declined => has_declined
+    :won(office) => not has_declined and any higher in 0..race {
+      count.races.get(higher)?.winner == absence.candidate
+        and published.races.get(higher)?.office == office
+    }
+  }
+}
