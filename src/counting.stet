@@ -1,6 +1,8 @@
 // The count itself, which depends only on the paper, the ballots and the seats that were declined.
 // counting_rules.stet says what a right answer is, and the claims here are proved against that.
-import ./counting_rules { is_available, is_rightly_counted, is_rightly_settled, is_top_choice }
+import ./counting_rules {
+  is_available, is_passed_on_to, is_rightly_counted, is_rightly_settled, is_top_choice,
+}
 import ./paper { Ballot, Paper, Seat }
 
 // `first_choices` is how many of the votes weren't passed on from someone else.
@@ -24,6 +26,16 @@ pub fn settle(paper: Paper, ballots: [Ballot], declined: [Seat]) -> List<RaceCou
   claim every race in 0..result.size {
     if result[race].winner is some(member) {
       paper.races[race].candidates.has(member) and not declined.has(Seat { race, member })
+    }
+  }
+
+  // Nobody who stood is overlooked. They're counted, unless they declined or won something higher.
+  claim every race in 0..result.size {
+    every member in paper.races[race].candidates {
+      declined.has(Seat { race, member })
+        or any higher in 0..race { result[higher].winner == member }
+        or (result[race].winner is not none
+          and any counted in result[race].tallies { counted.candidate == member })
     }
   }
 
@@ -63,6 +75,10 @@ fn tally(candidate: Str, race: Size, ballots: [Ballot], available: [Text]) -> Ta
   claim result.candidate == candidate
   claim result.votes
     == ballots.count(ballot => is_top_choice(candidate, ballot.ranking(race), available))
+  claim if any member in available { member == candidate } {
+    result.votes - result.first_choices
+      == ballots.count(ballot => is_passed_on_to(candidate, ballot.ranking(race), available))
+  }
 
   Tally {
     candidate,

@@ -42,6 +42,13 @@ pub spec fn is_top_choice(candidate: Str, ranking: [Text], available: [Text]) ->
   }
 }
 
+// They're the top choice only because the voter's first choice isn't available.
+pub spec fn is_passed_on_to(candidate: Str, ranking: [Text], available: [Text]) -> Bool {
+  is_top_choice(candidate, ranking, available)
+    and ranking.first() is some(first)
+    and not available.has(first)
+}
+
 // Each available candidate has a vote for each ballot on which they're the top choice. `available`
 // is in the tie order.
 pub spec fn is_rightly_counted(
@@ -55,6 +62,8 @@ pub spec fn is_rightly_counted(
       count.tallies[i].candidate == available[i]
         and count.tallies[i].votes
           == ballots.count(ballot => is_top_choice(available[i], ballot.ranking(race), available))
+        and count.tallies[i].votes - count.tallies[i].first_choices
+          == ballots.count(ballot => is_passed_on_to(available[i], ballot.ranking(race), available))
     }
     and has_right_winner(count)
 }
