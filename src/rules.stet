@@ -23,6 +23,14 @@ pub fn allow_elections(before: State, after: State, tx: Tx) -> Bool {
   )
 }
 
+// Nominations go by an office's id, so a new title would put its candidates up for something else.
+pub fn offices_keep_their_titles(before: State, after: State) -> Bool {
+  after.elections.all_changes(before.elections, (_, previous, next) => {
+    (some(was), some(now)) = (previous, next) else return true
+    was.offices.all(listed => now.offices.all(it => it.id != listed.id or it.title == listed.title))
+  })
+}
+
 pub fn allow_nominations(before: State, after: State, tx: Tx) -> Bool {
   after.nominations.all_changes(before.nominations, ((id, member), _, nomination) => {
     if not after.elections.has(id) { return nomination is none }

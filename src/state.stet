@@ -112,6 +112,9 @@ pub State is saved_state.Stored {
     )
     proved require kept_elections
 
+    // A proof can't know that a new office's id is unlike the others'.
+    tx.guard_rule("an office is never renamed", rules.offices_keep_their_titles(before, after))
+
     kept_nominations = tx.keeps_rule(
       "members only put themselves forward or withdraw, and only until voting opens",
       rules.allow_nominations(before, after, tx),

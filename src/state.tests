@@ -46,7 +46,10 @@ table role_of(user_id: Str) -> Role {
 
 // Returns whether the rules let `user_id` make this edit to the sample.
 fn is_allowed(user_id: Str, make_edit: fn(edit State)) -> Bool {
-  before = sample()
+  is_allowed_after(sample(), user_id, make_edit)
+}
+
+fn is_allowed_after(before: State, user_id: Str, make_edit: fn(edit State)) -> Bool {
   var after = copy before
   var tx = saved_state.fake_tx(user_id, Moment.epoch(), role_of(user_id).rank())
   make_edit(edit after)
@@ -65,6 +68,16 @@ test "only an officer sets up an election, and only until voting opens" {
   expect not is_allowed("ann", db => db.elections.put(each("new", "nominating"), emptied))
   expect not is_allowed("officer", db => db.elections.put("voting", emptied))
   expect not is_allowed("officer", db => db.elections.remove("voting"))
+}
+
+test "an office is never renamed" {
+  (renamed, added) = (Office { id: "chair", title: "Cook" }, Office { id: "cook", title: "Cook" })
+  expect may_list([added]) and may_list(election.offices + [added])
+  expect not may_list([renamed]) and not may_list(election.offices + [renamed])
+}
+
+fn may_list(offices: List<Office>) -> Bool {
+  is_allowed("officer", db => db.elections.put("nominating", Election { ..election, offices }))
 }
 
 test "members only put themselves forward or withdraw, and only until voting opens" {
@@ -209,6 +222,13 @@ test "a result changes only when a winner accepts or declines their own seat" {
   is_winner = user == "ann" and member == "ann"
   expect is_allowed(user, db => decline(edit db, member)) == is_winner
   expect is_allowed(user, db => accept(edit db, member)) == is_winner
+}
+
+test "an accepted seat can't be declined, and no answer is taken back" {
+  var before = sample()
+  accept(edit before, "ann")
+  expect not is_allowed_after(before, "ann", db => decline(edit db, "ann"))
+  expect not is_allowed_after(before, each("ann", "officer"), db => close(edit db, "counted"))
 }
 
 test "a recount doesn't erase the count before it" {
