@@ -1,0 +1,137 @@
+// Runs generated elections through the real server, beside tellers who count by hand. This covers
+// what the proofs take as given: signing in, the routes, and saving and reading back.
+import server/scenarios { TestClient, kill, start }
+import ./club { Club, tie_order }
+import ./elections
+import ./main { play }
+import ./seats
+
+type Person = ann | bo | cy
+
+table Person.called(self) -> Str {
+  :ann => "Ann"
+  :bo  => "Bo"
+  :cy  => "Cy"
+}
+
+// Who stands for each office in `Club.voting`.
+const standing: List<List<Person>> = [[:ann, :bo], [:ann, :bo, :cy], [:ann, :cy]]
+
+data Vote { voter: Person, rankings: [List<Person>; 3] }
+type Votes = List<Vote> where it.size <= 5
+
+type Position = Size where it < 3
+type Step = accept(Position) | decline(Position) | restart
+type Steps = List<Step> where it.size <= 10
+
+type Tellers {
+  tie_order: List<Person>,
+  ballots: Map<Person, List<List<Person>>> = Map(),
+  accepted: List<(Int, Person)> = [],
+  declined: List<(Int, Person)> = [],
+}
+
+data Pile { candidate: Person, votes: Int }
+
+// Gives each race's piles, with the winner's first.
+fn Tellers.count(self) -> List<List<Pile>> {
+  var races = List<List<Pile>>(), elected = List<Person>()
+  for race in 0..3 {
+    left = @tie_order.filter(
+      it => standing[race].has(it) and not elected.has(it) and not @declined.has((race, it))
+    )
+    tops = @ballots.values().filter_map(ballot => ballot[race].first_where(it => left.has(it)))
+    var piles = left.map(candidate => Pile { candidate, votes: tops.count(it => it == candidate) })
+    piles.sort_by(pile => -pile.votes)
+    if piles.first() is some(pile) { elected.push(pile.candidate) }
+    races.push(piles)
+  }
+
+  races
+}
+
+fn client(club: Club, person: Person) -> TestClient {
+  match person {
+    :ann => copy club.ann
+    :bo => copy club.bo
+    :cy => copy club.cy
+  }
+}
+
+test "the server agrees with a count by hand, through any votes, answers and restarts" (
+  votes: Votes,
+  steps: Steps,
+) with scenarios {
+  set_time_limit(5m)
+  play(() => {
+    club = Club.voting()
+    drawn = tie_order(club.ann, club.id)
+    var tellers = Tellers {
+      tie_order: drawn.flat_map(name => Person.all.filter(it => it.called() == name)),
+    }
+
+    for vote in votes { cast(club, edit tellers, vote) }
+    club.close()
+    compare(club, tellers)
+    for step in steps {
+      match step {
+        :accept(race) => answer(club, edit tellers, race, is_accepting: true)
+        :decline(race) => answer(club, edit tellers, race, is_accepting: false)
+        :restart => {
+          kill()
+          start([])
+        }
+      }
+
+      compare(club, tellers)
+    }
+  })
+}
+
+// Repeats, and people who aren't standing, are left off. ballots.tests has the spoiled ballots.
+fn cast(club: Club, edit tellers: Tellers, vote: Vote) {
+  var rankings = List.filled(3, List<Person>())
+  for race, names in vote.rankings {
+    for person in names {
+      if standing[race].has(person) and not rankings[race].has(person) {
+        rankings[race].push(person)
+      }
+    }
+  }
+
+  written = rankings.map(ranking => ranking.map(it => Text(it.called())).join(", "))
+  club.vote(client(club, vote.voter), [written[0][..], written[1][..], written[2][..]])
+  tellers.ballots[vote.voter] = rankings
+}
+
+// Whoever holds the seat answers for it.
+fn answer(club: Club, edit tellers: Tellers, race: Position, is_accepting: Bool) {
+  holder = tellers.count()[race].first()?.candidate else return
+  seat = (Int(race), holder)
+  call = if is_accepting {
+    Server.seats.accept(club.id, race)
+  } else {
+    Server.seats.decline(club.id, race)
+  }
+
+  status = client(club, holder).post_call(call).status()
+  expect status == if tellers.accepted.has(seat) { 400 } else { 200 }
+  if status != 200 { return }
+  if is_accepting { tellers.accepted.push(seat) } else { tellers.declined.push(seat) }
+}
+
+fn compare(club: Club, tellers: Tellers) {
+  (shown, races) = (club.results(), tellers.count())
+  expect shown.ballots == tellers.ballots.size and shown.earlier.size == tellers.declined.size
+  expect club.winners() == races.map(piles => Text(piles.first()?.candidate.called() else "Vacant"))
+  var unanswered = List<Int>()
+  for race, piles in races {
+    expect shown.latest.races[race].scores.map(it => it.votes) == piles.map(it => it.votes)
+    if piles.first() is some(pile) and not tellers.accepted.has((race, pile.candidate)) {
+      unanswered.push(race)
+    }
+  }
+
+  expect shown.unanswered == unanswered
+  expect (club.bo.send(Server.elections.get(club.id)).stage is :final) == unanswered.is_empty()
+}
