@@ -2,6 +2,8 @@
 import calls { Edit }
 import server/backend { Staff, Tx, User }
 import ./access
+import ./paper { Seat }
+import ./stages
 import ./state { Election, Note, State, Title }
 
 pub type Stage = nominating | voting | provisional | final
@@ -35,6 +37,13 @@ fn duty_of(db: State, id: Str, member: Str) -> Duty? {
 
 export query get(user: User, db: State, id: Text) -> Summary {
   claim succeeds == access.may_see(db, user, id)
+
+  // A result is called final just when no answer is left that could change it.
+  claim if succeeds {
+    (result.stage is :final)
+      == (db.outcomes.row(id) is not none
+        and every seat: Seat { not stages.awaits_answer(db, id, seat) })
+  }
 
   summary(db, id, access.election(db, user, id))
 }
