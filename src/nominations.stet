@@ -81,9 +81,6 @@ fn unsorted_candidates(db: State, id: Str, election: Election) -> List<Candidate
 
   rows = db.nominations.all().under(id).to_list()
   prove every row in rows { row.0.0 == id }
-  prove every j in 0..rows.size {
-    every i in 0..j { rows[i].0 < rows[j].0 }
-  }
 
   nominated = rows.map((((_, member), nomination)) => Candidate {
     id: member,

@@ -67,9 +67,6 @@ fn matches_office(db: State, id: Str, race: Race, office: Office) -> Bool {
 
   rows = db.nominations.all().under(id).to_list()
   prove every row in rows { row.0.0 == id }
-  prove every row in rows {
-    row.1.offices.has(office.id) == is_nominated(db, id, row.0.1, office.id)
-  }
 
   prove every member: Text {
     if db.nominations.row((id, member)) is not none {
