@@ -16,13 +16,15 @@ Who may see and do what:
 The election:
 - Nobody is put up for an office, or withdrawn from one that's still listed, by someone else.
 - The offices, their order, the candidates and the tie order are published before the first ballot, and never change afterward.
+- Voters are shown the paper that their ballots are counted by. It has just those who stood, and its tie order has each of them once, and nobody else.
 - A member has one ballot in an election. Only they can cast or replace it, and only while voting is open.
 - A ballot ranks only people who are standing for that office, and each of them at most once.
-- Nobody is ever shown a ballot that has been cast: not an officer, not an admin, and not its voter.
+- Nobody is ever shown a ballot that has been cast: not an officer, not an admin, and not its voter. No refusal depends on one either.
 - No count is shown until voting has closed, and voting never reopens.
 
 The count:
 - Offices are settled from the most senior down. Each goes to the candidate who is ranked highest on the most ballots, among those who haven't won a higher office or declined this one.
+- Each count is of all the election's ballots, and no others.
 - A tie goes to whoever is earlier in the tie order.
 - An office is vacant only if nobody is available for it.
 - Nobody holds two offices, or one that they didn't stand for or have declined.

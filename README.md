@@ -12,23 +12,37 @@ Sign in at http://127.0.0.1:8081. An admin can act as the returning officer, or 
 `stet prove` proves the claims, and `stet test` runs the tests, some of which need Chromium. Start reading at src/counting.stet for the count, src/state.stet for what's saved, and site/src/election_screen.stet for the page.
 
 ## What's proved, and what isn't
+The proofs take Stet's store and sign-in on trust. They're about calls that return, so they don't rule out a panic, and they stop at what the server sends.
+
 **Proved of the count,** for any candidates, ballots and declined seats:
 - Each office goes to whoever is ranked highest on the most ballots among those still available, and a tie to whoever is earlier in the tie order. It's vacant only if nobody is available.
-- Nobody gets two offices, or one that they aren't listed for or have declined.
+- Nobody gets two offices, or one that they aren't listed for or have declined. Nobody who is listed is left out of a race, unless they declined it or won a higher one.
+- A vote counts as passed on just when its ballot's first choice isn't available.
 
-**Proved of every change that the server can save,** taking Stet's store on trust:
-- In the current result, nobody holds two offices.
+**Proved of every change that the server can save:**
+- Each saved result, and each that it replaced, is that count of all of its election's ballots and no others, with the seats declined by then. Nobody holds two offices in it.
 - Only an officer sets up an election or opens its voting. After that, the offices, the candidates and the tie order never change.
+- The ballot paper has the offices in order, each with just those who stood for it. Its tie order has each candidate once, and nobody else.
 - Only a member can change their nomination, unless the election is deleted. An officer can still remove an office before voting opens.
 - Only a member can cast or replace their ballot, and only while voting is open. No ballot is ever removed.
 - Only an officer, or a closing time that an officer set, closes the voting, and it never reopens.
 - A result changes only when a winner accepts or declines their own seat. No answer or earlier count is erased.
 
-The compiler also checks that no query can reach what's on a ballot.
+These don't cover what an older release saved. A new release tests those papers and tie orders as it starts, and that nobody holds two offices, but doesn't count old results again.
 
-**Checked on every save:** the ballot paper has just those who stood; a ballot ranks only a race's candidates, once each; and a saved result is what the count gives.
+**Proved of requests:** standing, withdrawing, opening the vote, voting, closing, accepting and declining each go through just when they're valid, and record what was asked for. The ballot that's saved is the one that was sent. That the checks on every save, below, then let them by is only tested.
 
-**Only tested:** gathering an election's ballots for the count; how many votes were passed on; that newcomers and visitors see nothing; that replies don't tell who voted how; that the tie order varies; the closing timer; the mail; and all that the page shows. The tests include people acting at once, stale screens, lost replies, crashes and restarts.
+**Proved of what members are sent:**
+- Just those who have been admitted can read an election, its candidates, its tie order or its results.
+- Once voting opens, the races and the tie order are those of the saved paper, by which the ballots are counted. The list of candidates has just those who stood.
+- Each count has the saved winners and votes, with the most votes first and the winner at the top. Everyone who was left out of a race is listed, with the true reason. Votes that were passed on are shown just when the race had at least three.
+- A result's number of ballots is the number that were counted. A member is asked to answer just when they hold a seat that they haven't accepted, and a result is called final just when nobody does.
+
+**Proved of secrecy:** changing what's on a saved ballot changes no reply or refusal, to anyone, from the six exports that touch the ballots, which include closing and declining. The counts that those two save do depend on it. The six are listed by hand in src/secrecy.stet, and the proof says nothing of timing. The compiler also checks that a ballot is only opened by two functions that return nothing and can't fail, and by the checks on every save.
+
+**Checked on every save,** and not proved of every change: a ballot ranks only a race's candidates, once each; an office is never renamed; and only an officer sets someone else's name.
+
+**Only tested:** that visitors are refused; that the other exports, and a refusal by one of those checks, don't tell who voted how; that members can't learn each other's addresses; candidates' names and statements; that offices' titles differ; that the tie order varies; that the closing timer fires; roles and accounts; the mail; and all that the page shows. The tests include generated elections beside a count by hand, people acting at once, stale screens, lost replies, crashes and restarts. The leak tests find no arguments for a few writes, which `stet test` names. Of those, only declining can open a ballot, so the scenes call it themselves.
 
 **Not promised:** ballots are hidden, but not anonymous, since whoever can read the server's data folder can tie one to its voter. Officers are trusted with the roll, so one could admit a person twice or disable a member. Admins can demote or disable each other.
 
