@@ -45,13 +45,33 @@ test "nominations go with their office, or their election" with scenarios {
   })
 }
 
-test "candidates who share a name are numbered" {
-  standing = [("1", "Sam Lee"), ("2", "Ann"), ("3", "sam lee")].map(((id, name)) => Candidate {
-    id,
-    name,
-    statement: "",
-    offices: [],
-  })
+// Has each of them stand, in order of joining, and gives the name that voters see for each.
+fn shown_names(names: [Str]) -> List<Text> {
+  election = Election {
+    title: "Board",
+    note: "",
+    offices: [Office { id: "chair", title: "Chair" }],
+  }
 
-  expect standing.map(it => distinct_name(it, standing)) == ["Sam Lee (1)", "Ann", "sam lee (2)"]
+  var db = State {}
+  for number, name in names {
+    member = number.zero_pad(3)
+    db.names.put(member, name)
+    db.nominations.put(("board", member), Nomination { offices: ["chair"] })
+  }
+
+  candidates(db, "board", election).sorted_by(it => it.id).map(it => it.name)
+}
+
+test "candidates who share a name are numbered" {
+  expect shown_names(["Sam Lee", "Ann", "sam lee"]) == ["Sam Lee (1)", "Ann", "sam lee (2)"]
+}
+
+test "a space that can't be seen doesn't get a candidate out of being numbered" {
+  expect shown_names(["Sam Lee", "Sam  Lee"]) == ["Sam Lee (1)", "Sam  Lee (2)"]
+}
+
+test "a candidate can't take another's number by putting it in their name" {
+  expect shown_names(["Sam Lee", "Sam Lee", "Sam Lee (2)"])
+    == ["Sam Lee (1)", "Sam Lee (2)", "Sam Lee (2) (3)"]
 }
