@@ -4,6 +4,7 @@ import ./club { call_election, new_member, new_officer, office_ids, stand }
 import ./elections
 import ./main { play }
 import ./offices
+import ./spellings { Spelling }
 
 test "a member stands for several offices, says why, and withdraws from one"
     with scenarios, test_tabs {
@@ -46,7 +47,7 @@ test "nominations go with their office, or their election" with scenarios {
 }
 
 // Has each of them stand, in order of joining, and gives the name that voters see for each.
-fn shown_names(names: [Str]) -> List<Text> {
+fn shown_names(names: [Text]) -> List<Text> {
   election = Election {
     title: "Board",
     note: "",
@@ -74,4 +75,14 @@ test "a space that can't be seen doesn't get a candidate out of being numbered" 
 test "a candidate can't take another's number by putting it in their name" {
   expect shown_names(["Sam Lee", "Sam Lee", "Sam Lee (2)"])
     == ["Sam Lee (1)", "Sam Lee (2)", "Sam Lee (2) (3)"]
+}
+
+test "each candidate is shown under their own name, and no two look alike" (names: List<Spelling>) {
+  var looks = Set<Text>()
+  for position, shown in shown_names(names.map(name => name.typed())) {
+    number = shown.strip_prefix(names[position].typed()) else panic("that isn't their name")
+    looks.add("{names[position].looks()}{number}")
+  }
+
+  expect looks.size == names.size
 }

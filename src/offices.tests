@@ -2,6 +2,7 @@ import test_tabs { css }
 import server/scenarios
 import ./club { call_election, new_officer, office_ids }
 import ./main { play }
+import ./spellings { Spelling }
 
 test "an officer lists the offices, puts them in order and removes one" with scenarios, test_tabs {
   play(() => {
@@ -40,5 +41,19 @@ test "an order that's out of date, or repeats an office, is refused" with scenar
     }
 
     expect office_ids(officer, id) == ids
+  })
+}
+
+test "an office is added just when its title looks unlike the others" (titles: [Spelling; 12])
+    with scenarios {
+  play(() => {
+    officer = new_officer()
+    id = call_election(officer, [])
+    var listed = Set<Text>()
+    for title in titles {
+      status = officer.post_call(Server.offices.add(id, title.typed())).status()
+      expect status == if listed.has(title.looks()) { 400 } else { 200 }
+      listed.add(title.looks())
+    }
   })
 }
