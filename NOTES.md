@@ -34,9 +34,9 @@ The count:
 ## Other rules
 - One server is one club. Any officer may run any of its elections, and may stand and vote in it.
 - An election can be edited or deleted only until voting opens, and voting can't open with nobody standing.
-- Two offices in an election can't share a title. An office can't be renamed, and removing one ends the nominations for it.
+- Two offices in an election can't share a title, even with other capitals, extra spaces or invisible characters. An office can't be renamed, and removing one ends the nominations for it.
 - Titles have up to 80 characters, and notes and statements up to 500.
-- Candidates are listed by name, and those who share one are numbered, as in "Sam Lee (2)".
+- Candidates are listed by name, and those whose names have the same letters are numbered, as in "Sam Lee (2)". Capitals, spaces, digits, punctuation and invisible characters don't make a name different.
 - The tie order is drawn by lot when voting opens, and serves for all of that election's offices.
 - Someone who is admitted while voting is open may vote.
 - A ballot may leave out anyone, or a whole office. Voting again starts from a blank ballot, and replaces all of the last.

@@ -4,6 +4,7 @@ import unicode
 import server/backend { Tx, User }
 import ./access
 import ./account
+import ./lookalikes { person_key }
 import ./nomination_rules {
   are_right_races, has_right_paper, is_nominated, is_right_list, is_right_race,
 }
@@ -73,7 +74,8 @@ pub fn candidates(db: State, id: Str, election: Election) -> List<Candidate> {
   var standing = unsorted_candidates(db, id, election)
   standing.sort_by(candidate => unicode.name_key(candidate.name))
   prove is_right_list(standing, db, id, election)
-  standing.map(candidate => Candidate { ..candidate, name: distinct_name(candidate, standing) })
+  keys = Map.of(standing, candidate => (candidate.id, person_key(candidate.name)))
+  standing.map(candidate => Candidate { ..candidate, name: distinct_name(candidate, keys) })
 }
 
 fn unsorted_candidates(db: State, id: Str, election: Election) -> List<Candidate> {
@@ -122,12 +124,12 @@ fn listed_offices(election: Election, nomination: Nomination) -> List<Text> {
   election.offices.map(office => office.id).filter(it => nomination.offices.has(it))
 }
 
-// Namesakes are numbered, so that a voter can tell which statement goes with which name.
-fn distinct_name(candidate: Candidate, standing: [Candidate]) -> Text {
-  name = unicode.name_key(candidate.name)
-  namesakes = standing.filter(other => unicode.name_key(other.name) == name)
-  if namesakes.size == 1 { return candidate.name }
-  "{candidate.name} ({namesakes.count(other => other.id <= candidate.id)})"
+// Namesakes are numbered, so that a voter can tell which statement goes with which name. `keys` has
+// each candidate's `person_key`, by id.
+fn distinct_name(candidate: Candidate, keys: Map<Text, Text>) -> Text {
+  own = person_key(candidate.name)
+  if keys.count((_, key) => key == own) == 1 { return candidate.name }
+  "{candidate.name} ({keys.count((id, key) => key == own and id <= candidate.id)})"
 }
 
 export mutation set_standing(

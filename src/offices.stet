@@ -1,13 +1,13 @@
 // An officer lists an election's offices. One can't be renamed, since people may have stood for it.
 import calls
-import unicode
 import server/backend { Staff, Tx }
 import ./access
+import ./lookalikes { title_key }
 import ./state { Office, State, Title }
 
 export mutation add(officer: Staff, edit db: State, edit tx: Tx, id: Text, title: Title) {
   var election = access.election_to_set_up(db, officer, id)
-  if election.offices.any(office => unicode.name_key(office.title) == unicode.name_key(title)) {
+  if election.offices.any(office => title_key(office.title) == title_key(title)) {
     fail calls.invalid("That office is already listed.", field: "title")
   }
 
