@@ -1,7 +1,8 @@
 import server/scenarios { Checkpoint, checkpoint, wait }
-import ./account { address_of, joined }
+import ./account { address_of, joined, signed_in }
 import ./club { Club, open_voting }
 import ./main { play }
+import ./people { id_of }
 import ./seats
 
 // Gives the first line of each mail to them.
@@ -34,5 +35,17 @@ test "a count is mailed to just those whose seat it changes" with scenarios {
     expect news_for("Ann", declined).is_empty()
     expect news_for("Bo", declined) == ["Committee: after a recount, you no longer hold an office."]
     expect news_for("Cy", declined) == ["Committee: you've been elected Secretary."]
+  })
+}
+
+test "someone whose admission was taken back isn't mailed the result" with scenarios {
+  play(() => {
+    (club, admin) = (Club.voting(), signed_in("admin"))
+    club.vote(club.ann, ["Ann", "Bo", "Cy"])
+    wait(10s)
+    admin.send(Server.people.set_role(id_of(admin, "Ann"), :waiting))
+    closed = checkpoint()
+    club.close()
+    expect news_for("Ann", closed).is_empty()
   })
 }
