@@ -1,8 +1,10 @@
-import server/scenarios { Checkpoint, checkpoint, wait }
+import server/scenarios { Checkpoint, checkpoint, set_peer, wait }
 import ./account { address_of, joined, signed_in }
 import ./club { Club, open_voting }
+import ./elections
 import ./main { play }
 import ./people { id_of }
+import ./roles { Role }
 import ./seats
 
 // Gives the first line of each mail to them.
@@ -47,5 +49,32 @@ test "someone whose admission was taken back isn't mailed the result" with scena
     closed = checkpoint()
     club.close()
     expect news_for("Ann", closed).is_empty()
+  })
+}
+
+// The relay is down while their account changes, so the notice is already waiting by then.
+test "each notice goes to just those who can read the election when it's sent" with scenarios {
+  set_time_limit(120s)
+  play(() => {
+    (club, admin) = (Club.nominating(), signed_in("admin"))
+    set_peer("smtp", :down)
+    open_voting(club.officer, club.id)
+    match Topic.all[each(0..Topic.all.size)] {
+      :voting => {}
+      :seat => {
+        club.vote(club.ann, ["Ann", "", ""])
+        club.close()
+      }
+    }
+
+    ann = id_of(admin, "Ann")
+    admin.send(Server.people.set_role(ann, Role.all[each(0..Role.all.size)]))
+    admin.send(Server.people.set_disabled(ann, each(false, true)))
+    since = checkpoint()
+    set_peer("smtp", :ok)
+    wait(2m)
+
+    can_read = club.ann.post_call(Server.elections.get(club.id)).status() == 200
+    expect news_for("Ann", since).size == if can_read { 1 } else { 0 }
   })
 }
