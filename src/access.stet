@@ -2,6 +2,7 @@
 // election from here, and doesn't test the user or the stage itself.
 import calls
 import server/backend { Staff, User }
+import server/members { Member }
 import ./outcome { Outcome }
 import ./paper { Paper, Seat }
 import ./roles { Role }
@@ -19,6 +20,11 @@ fn check_admitted(user: User) {
   if user.role < Role.member.rank() {
     fail calls.forbidden("A returning officer has to admit you first.").with_code("waiting")
   }
+}
+
+// Mail is sent with no session, and maybe long after it was queued.
+pub fn may_be_mailed(member: Member) -> Bool {
+  member.role >= Role.member.rank() and not member.invited and not member.disabled
 }
 
 // Gives every election with its id, newest first.

@@ -6,9 +6,9 @@ import smtp
 import server/jobs
 import server/mail
 import server/saved_state { Tx }
+import ./access
 import ./mail_settings
 import ./paper { Seat }
-import ./roles { Role }
 import ./state { database, State }
 
 // The text is written when it's sent, so a notice that has been held up doesn't give old news.
@@ -25,8 +25,7 @@ Notices is jobs.Queue {
 }
 
 pub fn announce_voting(edit tx: Tx, election: Str) {
-  voters = tx.members.list().items.filter(it => it.role >= Role.member.rank() and not it.invited)
-  for voter in voters {
+  for voter in tx.members.list().items.filter(access.may_be_mailed) {
     Notices {}.add(edit tx, election, Notice { election, member: voter.id, topic: :voting })
   }
 }
@@ -47,7 +46,7 @@ pub fn send_queued() {
 // If this fails, it's called again later.
 fn send(notice: Notice) {
   member = database.members().get(notice.member) else return
-  if member.disabled { return }
+  if not access.may_be_mailed(member) { return }
   (subject, news) = wording(database.state(), notice) else return
   address =
     smtp.Address.parse_international(member.name) else fail jobs.give_up(error.other("bad address"))
