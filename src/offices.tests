@@ -1,8 +1,15 @@
-import test_tabs { css }
-import server/scenarios
+import test_tabs { BrowserTab, css }
+import server/scenarios { wait }
+import ./account { signed_in }
 import ./club { call_election, new_officer, office_ids }
 import ./main { play }
 import ./spellings { Spelling }
+
+pub fn move_up(tab: BrowserTab, office: Str) {
+  tab.press_in("Move {office}", "space")
+  tab.press("up")
+  tab.press("space")
+}
 
 test "an officer lists the offices, puts them in order and removes one" with scenarios, test_tabs {
   play(() => {
@@ -17,9 +24,7 @@ test "an officer lists the offices, puts them in order and removes one" with sce
     tab.click("Add office")
     expect tab.is_visible("That office is already listed.")
 
-    tab.press_in("Move President", "space")
-    tab.press("up")
-    tab.press("space")
+    move_up(tab, "President")
     tab.reload()
     expect tab.texts(css(".ranked .name")) == ["President", "Archivist", "Captain"]
 
@@ -41,6 +46,24 @@ test "an order that's out of date, or repeats an office, is refused" with scenar
     }
 
     expect office_ids(officer, id) == ids
+  })
+}
+
+test "a move that arrives late doesn't undo another officer's" with scenarios, test_tabs {
+  play(() => {
+    officer = new_officer()
+    id = call_election(officer, ["Secretary", "President", "Cook", "Captain"])
+    slow = officer.open_tab("/elections/{id}/setup")
+    quick = signed_in("admin").open_tab("/elections/{id}/setup")
+    slow.set_network(:late_request(5s))
+    move_up(slow, "Captain")
+    move_up(quick, "President")
+    slow.set_network(:ok)
+    wait(6s)
+
+    quick.reload()
+    expect quick.texts(css(".ranked .name")) == ["President", "Secretary", "Cook", "Captain"]
+    expect slow.has_text(css("body"), "Someone has just changed the offices.")
   })
 }
 
