@@ -1,0 +1,57 @@
+// What happens to a person's work when something else changes meanwhile.
+import test_tabs { BrowserTab }
+import server/scenarios { StoredRow, stored_rows, wait }
+import ./club { call_election, new_officer, open_voting, stand }
+import ./main { play }
+import ./offices { move_up }
+
+// Each value that the page saves whole. ballots.tests has the ballot.
+type Value = order | details | statement | deadline
+
+// Each `choice` gives a different value.
+fn change(tab: BrowserTab, value: Value, choice: Int) {
+  match value {
+    :order => move_up(tab, "Office {choice}")
+    :details => {
+      tab.type("Title", "Title {choice}")
+      tab.click("Save details")
+    }
+    :statement => {
+      tab.type("Your statement", "Statement {choice}")
+      tab.click("Save statement")
+    }
+    :deadline => {
+      tab.type("Closing time (optional)", "2027-04-0{choice}T12:00")
+      tab.click("Save time")
+    }
+  }
+}
+
+fn saved() -> List<StoredRow> {
+  stored_rows("elections") + stored_rows("nominations") + stored_rows("deadlines")
+}
+
+test "no save that arrives late replaces a newer one" with scenarios, test_tabs {
+  set_time_limit(120s)
+  play(() => {
+    (officer, value) = (new_officer(), Value.all[each(0..Value.all.size)])
+    id = call_election(officer, ["Office 0", "Office 1", "Office 2"])
+    stand(officer, id, [0])
+    if value is :deadline { open_voting(officer, id) }
+    address: Text = if value is :order | :details {
+      "/elections/{id}/setup"
+    } else {
+      "/elections/{id}"
+    }
+
+    (slow, quick, first) = (officer.open_tab(address), officer.open_tab(address), saved())
+
+    slow.set_network(:late_request(5s))
+    change(slow, value, 1)
+    change(quick, value, 2)
+    newer = saved()
+    slow.set_network(:ok)
+    wait(30s)
+    expect newer != first and saved() == newer
+  })
+}
