@@ -1,5 +1,5 @@
 // An officer lists an election's offices. One can't be renamed, since people may have stood for it.
-import calls
+import calls { Seen }
 import server/backend { Staff, Tx }
 import ./access
 import ./lookalikes { title_key }
@@ -21,14 +21,21 @@ export mutation remove(officer: Staff, edit db: State, id: Text, office_id: Text
   db.elections.put(id, election)
 }
 
-// `order` has every office's id, with the most senior first.
-export mutation reorder(officer: Staff, edit db: State, id: Text, order: List<Text>) {
+// `order` has every office's id, with the most senior first. `seen` is the order that it was made
+// from, so a move that arrives late can't undo another officer's.
+export mutation reorder(
+  officer: Staff,
+  edit db: State,
+  id: Text,
+  seen: Seen<List<Text>>,
+  order: List<Text>,
+) {
   var election = access.election_to_set_up(db, officer, id)
-  if order.size != election.offices.size
-      or not election.offices.all(office => order.has(office.id)) {
-    fail calls.invalid("Someone has just changed the offices. Check them, and try again.")
-  }
+  listed = election.offices.map(office => office.id)
+  message = "Someone has just changed the offices. Check them, and try again."
+  seen.check_unchanged(listed, message: message)
+  if order.sorted() != listed.sorted() { fail calls.invalid(message) }
 
-  election.offices.sort_by(office => order.find(office.id) else order.size)
+  election.offices.sort_by(office => order.find(office.id) else panic("the order has every office"))
   db.elections.put(id, election)
 }

@@ -41,7 +41,7 @@ test "an order that's out of date, or repeats an office, is refused" with scenar
     id = call_election(officer, ["President", "Secretary", "Treasurer"])
     ids = office_ids(officer, id)
     for order in [ids[..2].reversed(), ids[..2] + ids[..1], ids + ids] {
-      expect officer.send(Server.offices.reorder(id, order)) fails e
+      expect officer.send(Server.offices.reorder(id, Seen.of(ids), order)) fails e
         and e.message.contains("just changed the offices")
     }
 
@@ -64,6 +64,23 @@ test "a move that arrives late doesn't undo another officer's" with scenarios, t
     quick.reload()
     expect quick.texts(css(".ranked .name")) == ["President", "Secretary", "Cook", "Captain"]
     expect slow.has_text(css("body"), "Someone has just changed the offices.")
+  })
+}
+
+test "an officer's own moves all count, though the first is still on its way"
+    with scenarios, test_tabs {
+  set_time_limit(120s)
+  play(() => {
+    officer = new_officer()
+    id = call_election(officer, ["Secretary", "Cook", "President"])
+    tab = officer.open_tab("/elections/{id}/setup")
+    tab.set_network(each(:late_request(5s), :lost_request(1), :lost_reply(1)))
+    move_up(tab, "President")
+    tab.set_network(:ok)
+    move_up(tab, "President")
+    wait(30s)
+    tab.reload()
+    expect tab.texts(css(".ranked .name")) == ["President", "Secretary", "Cook"]
   })
 }
 

@@ -41,7 +41,7 @@ test "once voting has opened, nothing on the paper can be changed or drawn again
     replies = [
       officer.post_call(Server.offices.add(id, "Treasurer")),
       officer.post_call(Server.offices.remove(id, ids[0])),
-      officer.post_call(Server.offices.reorder(id, ids.reversed())),
+      officer.post_call(Server.offices.reorder(id, Seen.of(ids), ids.reversed())),
       officer.post_call(Server.elections.delete(id)),
       officer.post_call(Server.nominations.set_standing(id, ids[0], false)),
       officer.post_call(Server.nominations.set_statement(id, Edit.of("", "Late news"))),

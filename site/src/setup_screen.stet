@@ -1,4 +1,5 @@
 // Where an officer lists an election's offices, and edits or deletes it.
+import calls { Seen }
 import editing { Draft }
 import icons { Icon }
 import router
@@ -40,8 +41,11 @@ view OfficeList(election: Summary) {
 
   fn reorder(move: sortable.Move<Text>) {
     var ids = @shown.map(office => office.id)
+
+    // allow(unchecked-edit): a move is made on top of whatever a refresh has brought.
+    seen = Seen.of(ids)
     move.apply(edit ids, id => id)
-    Server.offices.reorder(election.id, ids)
+    Server.offices.reorder(election.id, seen, ids)
   }
 
   <div class="card stack">
