@@ -100,3 +100,15 @@ test "a large club is counted, with 2,000 ballots that rank 20 people for each o
   ballots = times(999, [forward[..]; 10]) + times(1_001, [backward[..]; 10])
   expect winners(settle(paper_of([forward[..]; 10], forward), ballots, [])) == "tsrqponmlk"
 }
+
+// The server gives up on a request after 10 s, so an election that took longer could never close.
+test "an election is counted even if all 1,000 members stand for each of 10 offices" {
+  everyone = List.filled_by(1_000, number => number.zero_pad(33))
+  crowded = Paper {
+    races: List.filled(10, Race { office: "Office", candidates: everyone }),
+    tie_order: everyone,
+  }
+
+  ballots = everyone.map(voter => Ballot { rankings: List.filled(10, [copy voter]) })
+  expect settle(crowded, ballots, []).filter_map(count => count.winner) == everyone[..10]
+}
