@@ -109,6 +109,13 @@ test "an election is counted even if all 1,000 members stand for each of 10 offi
     tie_order: everyone,
   }
 
-  ballots = everyone.map(voter => Ballot { rankings: List.filled(10, [copy voter]) })
-  expect settle(crowded, ballots, []).filter_map(count => count.winner) == everyone[..10]
+  // Each member votes for themselves, for nobody, or for the last in the tie order.
+  rankings = each(
+    everyone.map(voter => List.filled(1, copy voter)),
+    List.filled(1_000, List<Text>()),
+    List.filled(1_000, everyone[990..].reversed()),
+  )
+  ballots = rankings.map(ranking => Ballot { rankings: List.filled(10, copy ranking) })
+  expected = if rankings[0].size == 10 { rankings[0][..] } else { everyone[..10] }
+  expect settle(crowded, ballots, []).filter_map(count => count.winner) == expected
 }
