@@ -64,14 +64,17 @@ fn still_available(paper: Paper, race: Size, declined: [Seat], higher: [RaceCoun
 fn count_race(race: Size, ballots: [Ballot], available: [Text]) -> RaceCount {
   claim is_rightly_counted(result, race, ballots, available)
 
-  tallies = available.map(candidate => tally(candidate, race, ballots, available))
+  // Finding these again for each candidate would be too slow in a crowded race.
+  tops = ballots.map(ballot => top_choice(ballot.ranking(race), available))
+  tallies = available.map(candidate => tally(candidate, race, ballots, available, tops))
   RaceCount {
     winner: tallies.max_by(it => it.votes)?.candidate,  // Of several with the most, it's the first.
     tallies,
   }
 }
 
-fn tally(candidate: Str, race: Size, ballots: [Ballot], available: [Text]) -> Tally {
+fn tally(candidate: Str, race: Size, ballots: [Ballot], available: [Text], tops: [Text?]) -> Tally {
+  proved require tops == ballots.map(ballot => top_choice(ballot.ranking(race), available))
   claim result.candidate == candidate
   claim result.votes
     == ballots.count(ballot => is_top_choice(candidate, ballot.ranking(race), available))
@@ -82,13 +85,15 @@ fn tally(candidate: Str, race: Size, ballots: [Ballot], available: [Text]) -> Ta
 
   Tally {
     candidate,
-    votes: ballots.count(ballot => goes_to(candidate, ballot.ranking(race), available)),
+    votes: tops.count(top => top == candidate),
     first_choices: ballots.count(ballot => ballot.ranking(race).first() == candidate),
   }
 }
 
-fn goes_to(candidate: Str, ranking: [Text], available: [Text]) -> Bool {
-  claim result == is_top_choice(candidate, ranking, available)
+fn top_choice(ranking: [Text], available: [Text]) -> Text? {
+  claim every candidate: Text {
+    (result == candidate) == is_top_choice(candidate, ranking, available)
+  }
 
-  ranking.first_where(choice => available.has(choice)) == candidate
+  ranking.first_where(choice => available.has(choice))
 }
