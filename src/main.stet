@@ -12,6 +12,7 @@ import server/earlier_pages
 import server/http
 import server/private_rows
 import server/saved_state
+import ./ballots
 import ./closing
 import ./people
 import ./routes
@@ -30,6 +31,17 @@ claim never uses private_rows.read_as except [
 // The mutations look only by way of these, which can't fail. So the code that refuses a call never
 // has a ballot to put in its refusal.
 claim never uses private_rows.read_as except [state.State.rules, closing.close, seats.recount]
+
+// No other file's exports call these. On a copy of the data, they'd preview a count or seal a
+// guess.
+claim never uses ballots.cast except [ballots.add_routes]
+claim never uses closing.close_now except [closing.add_routes]
+claim never uses seats.decline except [seats.add_routes]
+
+// There are two ways into a sealed ballot that need no reader: to put it in an index, and to seal a
+// guess and compare the two.
+claim never uses private_rows.Private.read_for_index
+claim never uses private_rows.Private.new except [ballots.cast]
 
 fn main() {
   system.private_file_modes()  // so that this machine's other users can't read what it saves

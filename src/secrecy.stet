@@ -1,5 +1,5 @@
 // Proves that no reply or refusal depends on what's on a ballot. Nothing calls this code. The
-// claims in main.stet aren't enough for that, since any code can test a guess at a sealed ballot
+// claims in main.stet aren't enough for that, since `cast` could test a guess at a sealed ballot
 // with `==`, and a mutation could look at a count and then fail, so that it isn't saved.
 import calls { Seen }
 import server/backend { Staff, Tx, User }
