@@ -138,6 +138,7 @@ pub fn allow_closing(before: State, after: State, tx: Tx) -> Bool {
       and before.papers.has(id)
       and decided.latest.declined.is_empty()
       and decided.accepted.is_empty()
+      and decided.earlier.is_empty()
   })
 }
 

@@ -175,6 +175,13 @@ test "only an officer or the deadline closes the voting, and it never reopens" {
   expect not is_allowed("officer", db => db.outcomes.remove("counted"))
 }
 
+test "closing makes up no earlier count" {
+  expect not is_allowed("officer", db => {
+    close(edit db, "voting")
+    _ = db.outcomes.update("voting", it => it.earlier.push(it.latest))
+  })
+}
+
 test "a result is the count of its ballots" {
   expect not is_allowed("officer", db => {
     close(edit db, "voting")
