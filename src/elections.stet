@@ -17,9 +17,34 @@ pub type Duty = vote | answer
 
 pub data Listing { election: Summary, duty: Duty? }
 
+// The offices are in the order that they're settled, and a result is called final just when no
+// answer is left that could change it.
+spec fn is_true_summary(shown: Summary, db: State) -> Bool {
+  db.elections.row(shown.id) is some(saved)
+    and shown.offices.size == saved.offices.size
+    and every position, office in saved.offices {
+      shown.offices[position].id == office.id and shown.offices[position].title == office.title
+    }
+    and (shown.stage is :final)
+      == (db.outcomes.row(shown.id) is not none
+        and every seat: Seat { not stages.awaits_answer(db, shown.id, seat) })
+}
+
+// A member is asked to answer just when they hold a seat that they haven't accepted.
+spec fn is_true_duty(duty: Duty?, db: State, id: Str, member: Str) -> Bool {
+  (duty is some(:answer))
+    == any seat: Seat { seat.member == member and stages.awaits_answer(db, id, seat) }
+}
+
 // Gives the newest first.
 export query list(user: User, db: State) -> List<Listing> {
   claim succeeds == access.is_admitted(user)
+  claim if succeeds {
+    every listing in result {
+      is_true_summary(listing.election, db)
+        and is_true_duty(listing.duty, db, listing.election.id, user.id)
+    }
+  }
 
   access.elections(db, user).map(((id, election)) => Listing {
     election: summary(db, id, election),
@@ -28,6 +53,8 @@ export query list(user: User, db: State) -> List<Listing> {
 }
 
 fn duty_of(db: State, id: Str, member: Str) -> Duty? {
+  claim is_true_duty(result, db, id, member)
+
   if db.outcomes.get(id) is some(outcome) {
     return if outcome.unanswered().any(seat => seat.member == member) { :answer } else { none }
   }
@@ -37,13 +64,7 @@ fn duty_of(db: State, id: Str, member: Str) -> Duty? {
 
 export query get(user: User, db: State, id: Text) -> Summary {
   claim succeeds == access.may_see(db, user, id)
-
-  // A result is called final just when no answer is left that could change it.
-  claim if succeeds {
-    (result.stage is :final)
-      == (db.outcomes.row(id) is not none
-        and every seat: Seat { not stages.awaits_answer(db, id, seat) })
-  }
+  claim if succeeds { result.id == id and is_true_summary(result, db) }
 
   summary(db, id, access.election(db, user, id))
 }
