@@ -35,6 +35,11 @@ export mutation set_deadline(
   id: Text,
   change: Edit<Deadline>,
 ) -> Deadline {
+  claim if succeeds {
+    db.deadlines.row(id) == result.closes_at
+      and if result.closes_at is some(time) { time > old tx.now }
+  }
+
   access.check_may_close(db, officer, id, tx.now)
   deadline = change.over(Deadline { closes_at: db.deadlines.get(id) })
   schedule(edit db, id, deadline.closes_at, tx.now)

@@ -19,6 +19,8 @@ export query poll(user: User, db: State, id: Text) -> Poll? {
   claim if succeeds { result?.tie_order == db.papers.row(id)?.tie_order }
   claim if succeeds and result is some(shown) {
     shown.receipt.cast_at == db.ballots.row((id, user.id))?.cast_at
+      and shown.ballots_cast == db.ballots.count_in(:under(id))
+      and shown.deadline.closes_at == db.deadlines.row(id)
   }
 
   published = try access.published_paper(db, user, id)
