@@ -1,11 +1,16 @@
 # Notes
 
 ## Open questions
+The first three let real harm through, so please settle them before a release.
+
+- **May voting close with only one or two ballots?** We count anyway, and never say who voted. But the count of one ballot is that ballot's choices, and an officer who watches the turnout can close just after someone has voted. A recount that moves one vote shows a single next choice too. The alternative is a minimum turnout, below which voting stays open or the figures are withheld.
+- **What if a winner can't or won't answer?** They may decline until they accept, and nobody can answer for them or set them a time limit, so the result stays provisional. Someone who was disabled after standing still goes on the paper, and can win. The alternative is to leave them off it, and to take silence as an answer after a set time.
+- **May an officer change the roll while voting is open?** We say yes, even if they're standing. So they could disable a rival's supporters, or invite addresses of their own and vote again. The alternative is to fix the roll when voting opens, and show it to members.
+- **May an election be retitled once people have stood?** We say yes, until voting opens, and its candidates aren't told. The alternative is to fix its title, as an office's is.
+- **Who checks that a name is someone's own?** The officer who admits them. We don't notice a name that's invisible, is that of a member who isn't standing, or imitates another with a different alphabet or direction of writing. The alternative is to show candidates' email addresses.
 - **Does declining a seat take you out of your other races?** We say no. You give up that office for good, and go back into the others that you stood for. If you then win one, you can decline that too.
 - **May a recount unseat someone who didn't decline?** We say yes, even if they had accepted, since each office has to go to whoever leads it among those still available.
-- **How long may a winner decline?** Until they accept. Nobody can answer for them or set them a time limit, so a result stays provisional while a winner is silent.
 - **Can someone win with no votes?** We say yes. If no ballot ranks any available candidate, they're tied at zero, and the tie order decides. There's no quorum.
-- **How secret is a tiny election?** Everyone sees the counts, so with very few voters, or a recount that moves one vote, people may work out how someone voted. We count anyway, and never say who voted.
 
 ## Rules that always hold
 Who may see and do what:
@@ -35,6 +40,7 @@ The count:
 - One server is one club. Any officer may run any of its elections, and may stand and vote in it.
 - An election can be edited or deleted only until voting opens, and voting can't open with nobody standing.
 - Two offices in an election can't share a title, even with other capitals, extra spaces or invisible characters. An office can't be renamed, and removing one ends the nominations for it.
+- Moving an office is refused if another officer has just changed the list.
 - Titles have up to 80 characters, and notes and statements up to 500.
 - Candidates are listed by name, and those whose names have the same letters are numbered, as in "Sam Lee (2)". Capitals, spaces, digits, punctuation and invisible characters don't make a name different.
 - The tie order is drawn by lot when voting opens, and serves for all of that election's offices.
@@ -44,5 +50,5 @@ The count:
 - A closing time is optional, and has to be in the future. Until it passes, an officer may move it, clear it or close early.
 - A race shows how many of each candidate's votes were passed on only if at least three were in all.
 - Someone whom a recount moves is asked to answer for their new seat, unless they've accepted that one before.
-- Members are mailed when voting opens, and when a count gives them a seat or takes one away.
+- Members are mailed when voting opens, and when a count gives them a seat or takes one away. Nothing is mailed to someone who is disabled, or no longer admitted, by then.
 - Disabling an account leaves its nominations, its ballot and its seat as they are. A disabled winner can't answer until they're enabled again.

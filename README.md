@@ -34,17 +34,18 @@ These don't cover what an older release saved. A new release tests those papers 
 
 **Proved of what members are sent:**
 - Just those who have been admitted can read an election, its candidates, its tie order or its results.
+- The offices are sent in the order that they're settled, and the closing time and the turnout as they're saved.
 - Once voting opens, the races and the tie order are those of the saved paper, by which the ballots are counted. The list of candidates has just those who stood.
 - Each count has the saved winners and votes, with the most votes first and the winner at the top. Everyone who was left out of a race is listed, with the true reason. Votes that were passed on are shown just when the race had at least three.
-- A result's number of ballots is the number that were counted. A member is asked to answer just when they hold a seat that they haven't accepted, and a result is called final just when nobody does.
+- A result's number of ballots is the number that were counted. A member is asked to answer just when they hold a seat that they haven't accepted, and a result is called final just when nobody does, in the list of elections too.
 
-**Proved of secrecy:** changing what's on a saved ballot changes no reply or refusal, to anyone, from the six exports that touch the ballots, which include closing and declining. The counts that those two save do depend on it. The six are listed by hand in src/secrecy.stet, and the proof says nothing of timing. The compiler also checks that a ballot is only opened by two functions that return nothing and can't fail, and by the checks on every save.
+**Proved of secrecy:** changing what's on a saved ballot changes no reply or refusal, to anyone, from the six exports that touch the ballots, which include closing and declining. The counts that those two save do depend on it, so a count of very few ballots gives them away. The six are listed by hand in src/secrecy.stet, and the proof says nothing of timing. The compiler also checks that a ballot is only opened by two functions that return nothing and can't fail, and by the checks on every save. It checks that no index looks inside a ballot, and that only casting can seal one, so no other export can compare one with a guess.
 
 **Checked on every save,** and not proved of every change: a ballot ranks only a race's candidates, once each; an office is never renamed; and only an officer sets someone else's name.
 
-**Only tested:** that visitors are refused; that the other exports, and a refusal by one of those checks, don't tell who voted how; that members can't learn each other's addresses; candidates' names and statements; that offices' titles differ; that the tie order varies; that the closing timer fires; roles and accounts; the mail; and all that the page shows. The tests include generated elections beside a count by hand, people acting at once, stale screens, lost replies, crashes and restarts. The leak tests find no arguments for a few writes, which `stet test` names. Of those, only declining can open a ballot, so the scenes call it themselves.
+**Only tested:** that visitors are refused; that the other exports, and a refusal by one of those checks, don't tell who voted how; that members can't learn each other's addresses; candidates' names and statements, and that namesakes are told apart; that offices' titles differ; moving an office; that the closing time that's saved is the one that was typed; that the tie order varies; that the closing timer fires; roles and accounts; the mail; and all that the page shows. The tests include generated elections beside a count by hand, people acting at once, stale screens, lost replies, crashes and restarts. The leak tests find no arguments for a few writes, which `stet test` names. Of those, only declining can open a ballot, so the scenes call it themselves.
 
-**Not promised:** ballots are hidden, but not anonymous, since whoever can read the server's data folder can tie one to its voter. Officers are trusted with the roll, so one could admit a person twice or disable a member. Admins can demote or disable each other.
+**Not promised:** ballots are hidden, but not anonymous, since whoever can read the server's data folder can tie one to its voter, and its log says which account voted when. Officers are trusted with the roll, so one could admit a person twice or disable a member. Admins can demote or disable each other.
 
 ## Stet's parts
 The page uses the starter's look, data_table, sortable, dialog, toasts, tabs, menus, avatar and icons. The counts are drawn by hand and not with data_table, since each is a bar chart whose order is the result, and mustn't be sorted or filtered.
