@@ -32,7 +32,7 @@ test "each route keeps users apart" with scenarios {
 
 test "neither a newcomer nor a visitor can read an election or take part" with scenarios {
   play(() => {
-    club = Club.voting()
+    club = Club.voted()
     club.close()
     open_id = call_election(club.officer, ["President"])
     president = copy office_ids(club.officer, open_id)[0]
@@ -95,6 +95,7 @@ test "after the count, nobody can tell which voter cast which ballot" with scena
   set_time_limit(5m)
   two_worlds.run(play, worlds => {
     club = Club.voting()
+    club.cast_two_blanks()
     _ = worlds.secretly_either(
       owner: club.bo,
       outsiders: [club.ann, club.officer, signed_in("admin")],

@@ -28,6 +28,7 @@ test "voting closes by itself, at the time that the officer last set" with scena
     office.click("Save time")
     wait(7m)
     club.vote(club.ann, ["Bo", "Cy", "Ann"])
+    club.cast_two_blanks()
     wait(4m)
     expect office.texts(css(".holder")) == ["Bo", "Cy", "Ann"]
   })
@@ -38,12 +39,13 @@ test "a deadline that passed while the server was down still holds" with scenari
     club = Club.voting()
     close_at(club, "10:00")
     club.vote(club.ann, ["Bo", "Cy", "Ann"])
+    club.cast_two_blanks()
     kill()
     wait(2h)
     start([])
     expect club.vote(club.bo, ["Ann", "", ""]) fails e and e.message == "Voting has closed."
     expect close_at(club, "23:00") fails e and e.message == "Voting has closed."
-    expect becomes_true(15s, () => club.bo.send(Server.results.get(club.id))?.ballots == 1)
+    expect becomes_true(15s, () => club.bo.send(Server.results.get(club.id))?.ballots == 3)
   })
 }
 
@@ -54,6 +56,7 @@ test "a deadline does nothing once it's cleared, or voting has been closed by ha
     close_at(club, none)
     wait(2h)
     club.vote(club.ann, ["Bo", "Cy", "Ann"])
+    club.cast_two_blanks()
 
     close_at(club, "12:00")
     club.close()
@@ -72,6 +75,7 @@ test "a deadline that's thousands of years off can be brought forward" with scen
     )
     wait(10m)
     club.vote(club.ann, ["Bo", "Cy", "Ann"])
+    club.cast_two_blanks()
     close_at(club, "10:00")
     wait(1h)
     expect club.winners() == ["Bo", "Cy", "Ann"]

@@ -2,6 +2,7 @@
 import calls { ExportCall, Seen }
 import test_tabs { BrowserTab }
 import server/scenarios { TestClient }
+import ./account { signed_in }
 import ./ballots
 import ./closing
 import ./elections { Details }
@@ -73,8 +74,9 @@ pub fn Club.voting() -> Club {
 // Seven have voted. Ann leads for President by 4 to 2. Without her, Cy leads Bo for Secretary by 4
 // to 2, though Bo has more first choices. That leaves nobody for Treasurer.
 pub fn Club.voted() -> Club {
-  club = Club.voting()
-  for name in ["Di", "Ed", "Flo"] { club.vote(new_member(name), ["Ann, Bo", "Ann, Cy", "Cy"]) }
+  (club, others) = (Club.nominating(), [new_member("Di"), new_member("Ed"), new_member("Flo")])
+  open_voting(club.officer, club.id)
+  for voter in others { club.vote(voter, ["Ann, Bo", "Ann, Cy", "Cy"]) }
   club.vote(club.ann, ["Ann", "Ann", "Ann, Cy"])
   club.vote(club.bo, ["Bo", "Bo", ""])
   club.vote(club.officer, ["Bo, Ann", "Bo", "Ann"])
@@ -97,6 +99,12 @@ pub fn Club.ballot(self, voter: TestClient, rankings: [Str]) -> ExportCall<()> {
 }
 
 pub fn Club.vote(self, voter: TestClient, rankings: [Str]) { voter.send(@ballot(voter, rankings)) }
+
+// Olive and Ada rank nobody, which raises the turnout and changes no candidate's votes.
+pub fn Club.cast_two_blanks(self) {
+  blank = List.filled(office_ids(@officer, @id).size, ""[..])
+  for voter in [copy @officer, signed_in("admin")] { @vote(voter, blank) }
+}
 
 pub fn Club.close(self) { @officer.send(Server.closing.close_now(@id)) }
 

@@ -64,6 +64,7 @@ test "the list tells each member what an election needs of them" with scenarios,
     expect listing(ann) == ["Voting open", "You've voted"]
     expect listing(bo) == ["Voting open", "Vote now"]
 
+    club.cast_two_blanks()
     club.close()
     expect listing(ann) == ["Provisional result", "Accept or decline your seat"]
     expect listing(bo) == ["Provisional result", "See the counts"]

@@ -26,6 +26,7 @@ test "a count is mailed to just those whose seat it changes" with scenarios {
   play(() => {
     club = Club.voting()
     club.vote(club.ann, ["Ann", "Bo", "Cy"])
+    club.cast_two_blanks()
     wait(10s)
     closed = checkpoint()
     club.close()
@@ -44,6 +45,7 @@ test "someone whose admission was taken back isn't mailed the result" with scena
   play(() => {
     (club, admin) = (Club.voting(), signed_in("admin"))
     club.vote(club.ann, ["Ann", "Bo", "Cy"])
+    club.cast_two_blanks()
     wait(10s)
     admin.send(Server.people.set_role(id_of(admin, "Ann"), :waiting))
     closed = checkpoint()
@@ -63,6 +65,7 @@ test "each notice goes to just those who can read the election when it's sent" w
       :voting => {}
       :seat => {
         club.vote(club.ann, ["Ann", "", ""])
+        club.cast_two_blanks()
         club.close()
       }
     }

@@ -41,12 +41,15 @@ test "a tie goes by the order that was on show before anyone voted" with scenari
     rivals = tie_order(club.cy, club.id).filter(name => name != "Cy")
     club.vote(club.ann, ["Ann", "", ""])
     club.vote(club.bo, ["Bo", "", ""])
+    club.cast_two_blanks()
     club.close()
 
     tab = club.open_tab(club.cy)
     expect tab.texts(css("#race-0 .winner .name")) == rivals[..1]
-    expect tab.texts(css("#race-0 .remarks li"))
-      == ["{rivals[0]} and {rivals[1]} tied, and {rivals[0]} is higher in the tie order."]
+    expect tab.texts(css("#race-0 .remarks li")) == [
+      "{rivals[0]} and {rivals[1]} tied, and {rivals[0]} is higher in the tie order.",
+      "2 ballots ranked nobody who was available.",
+    ]
   })
 }
 
@@ -67,6 +70,7 @@ test "the order that a voter leaves on the page is the one that's counted"
     tab.click("Cast my ballot")
     expect tab.is_visible("You've voted")
 
+    club.cast_two_blanks()
     club.close()
     expect becomes_true(15s, () => tab.texts(css(".holder")) == ["Bo", "Cy", "Ann"])
     expect tab.texts(css(".winner .votes")) == ["1 vote", "1 vote", "1 vote"]

@@ -11,6 +11,7 @@ test "nothing is counted until an officer closes the vote, and nobody votes afte
     expect club.close() fails e and e.message == "Voting hasn't opened yet."
     open_voting(club.officer, club.id)
     club.vote(club.ann, ["Ann", "Bo", "Cy"])
+    club.cast_two_blanks()
     expect club.officer.send(Server.results.get(club.id)) is none
     expect club.ann.send(Server.closing.close_now(club.id)) fails e and e.kind is :forbidden
 
@@ -34,9 +35,10 @@ test "only each voter's last ballot in this election is counted" with scenarios 
     for first in ["Ann", "Ann", "Bo"] { club.vote(club.cy, [first, "Cy", ""]) }
     expect poll_of(club.cy, club.id).ballots_cast == 1
 
+    club.cast_two_blanks()
     club.close()
     expect club.winners() == ["Bo", "Cy", "Ann"]
-    expect club.results().ballots == 1
+    expect club.results().ballots == 3
     expect club.results().latest.races[0].scores.map(score => score.votes) == [1, 0]
   })
 }
@@ -44,15 +46,17 @@ test "only each voter's last ballot in this election is counted" with scenarios 
 test "when ballots race with the close, just those that were accepted are counted" with scenarios {
   play(() => {
     simulate(only: [], () => {
-      club = Club.voting()
+      club = Club.nominating()
       voters = [copy club.ann, copy club.bo, copy club.cy, new_member("Di")]
+      open_voting(club.officer, club.id)
+      club.cast_two_blanks()
       var requests = voters.map(voter => voter.new_call(club.ballot(voter, ["Bo", "", ""])))
       requests.insert(2, club.officer.new_call(Server.closing.close_now(club.id)))
       replies = tasks.map_index(requests.size, i => requests[i].send())
 
       accepted = voters.size - replies.count(reply => reply.contains("Voting has closed."))
       expect replies.count(reply => reply.status() == 200) == accepted + 1
-      expect club.results().ballots == accepted
+      expect club.results().ballots == accepted + 2
       expect club.results().latest.races[0].scores[0].votes == accepted
     })
   })

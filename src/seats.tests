@@ -94,6 +94,7 @@ test "when two winners decline at once, neither answer is lost" with scenarios {
     simulate(only: [], () => {
       club = Club.voting()
       club.vote(club.ann, ["Bo, Ann", "Cy, Bo", "Ann, Cy"])
+      club.cast_two_blanks()
       club.close()
       requests = [
         club.bo.new_call(Server.seats.decline(club.id, 0)),
@@ -111,6 +112,7 @@ test "a decline and its recount are saved together, even if the server crashes o
   play(() => {
     club = Club.voting()
     club.vote(club.ann, ["Bo, Ann", "Bo, Ann", "Ann, Cy"])
+    club.cast_two_blanks()
     club.close()
     same_call = club.bo.with_header("idempotency-key", "no-thanks")
     _ = simulate(() => same_call.post_call(Server.seats.decline(club.id, 0)))

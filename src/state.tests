@@ -17,7 +17,7 @@ fn paper_with(candidates: List<Text>) -> Paper {
 }
 
 // There's an election at each stage, under that stage's name. Ann and Bo are standing in them all,
-// and the only ballot is for Ann.
+// and the only ballot that isn't blank is for Ann.
 fn sample() -> State {
   var db = State {}
   for id in ["nominating", "voting", "overdue", "counted"] {
@@ -26,6 +26,7 @@ fn sample() -> State {
     if id == "nominating" { continue }
     db.papers.put(id, paper_with(["ann", "bo"]))
     cast(edit db, id, "ann", ["ann"])
+    for voter in ["di", "ed"] { cast(edit db, id, voter, []) }
   }
 
   db.deadlines.put("voting", Moment.epoch() + 1ms)

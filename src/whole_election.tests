@@ -31,6 +31,9 @@ type Tellers {
   declined: List<(Int, Person)> = [],
 }
 
+// Two more ballots are blank.
+fn Tellers.turnout(self) -> Int { @ballots.size + 2 }
+
 data Pile { candidate: Person, votes: Int }
 
 // Gives each race's piles, with the winner's first.
@@ -71,6 +74,7 @@ test "the server agrees with a count by hand, through any votes, answers and res
     }
 
     for vote in votes { cast(club, edit tellers, vote) }
+    club.cast_two_blanks()
     club.close()
     compare(club, tellers)
     for step in steps {
@@ -122,7 +126,7 @@ fn answer(club: Club, edit tellers: Tellers, race: Position, is_accepting: Bool)
 
 fn compare(club: Club, tellers: Tellers) {
   (shown, races) = (club.results(), tellers.count())
-  expect shown.ballots == tellers.ballots.size and shown.earlier.size == tellers.declined.size
+  expect shown.ballots == tellers.turnout() and shown.earlier.size == tellers.declined.size
   expect club.winners() == races.map(piles => Text(piles.first()?.candidate.called() else "Vacant"))
   var unanswered = List<Int>()
   for race, piles in races {
