@@ -54,14 +54,27 @@ pub fn tie_order(member: TestClient, id: Str) -> List<Text> {
 // One election, and those who take part in it.
 pub data Club { id: Text, officer: TestClient, ann: TestClient, bo: TestClient, cy: TestClient }
 
+// Nobody is standing yet.
+pub fn Club.electing(titles: [Str]) -> Club {
+  officer = new_officer()
+  id = call_election(officer, titles)
+  Club { id, officer, ann: new_member("Ann"), bo: new_member("Bo"), cy: new_member("Cy") }
+}
+
+// Ann and Bo stand for the one office.
+pub fn Club.for_chair() -> Club {
+  club = Club.electing(["Chair"])
+  stand(club.ann, club.id, [0])
+  stand(club.bo, club.id, [0])
+  club
+}
+
 // Ann and Bo stand for President, all three for Secretary, and Ann and Cy for Treasurer.
 pub fn Club.nominating() -> Club {
-  officer = new_officer()
-  id = call_election(officer, ["President", "Secretary", "Treasurer"])
-  club = Club { id, officer, ann: new_member("Ann"), bo: new_member("Bo"), cy: new_member("Cy") }
-  stand(club.ann, id, [0, 1, 2])
-  stand(club.bo, id, [0, 1])
-  stand(club.cy, id, [1, 2])
+  club = Club.electing(["President", "Secretary", "Treasurer"])
+  stand(club.ann, club.id, [0, 1, 2])
+  stand(club.bo, club.id, [0, 1])
+  stand(club.cy, club.id, [1, 2])
   club
 }
 
