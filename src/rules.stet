@@ -142,6 +142,15 @@ pub fn allow_closing(before: State, after: State, tx: Tx) -> Bool {
   })
 }
 
+// A recount has the same ballots as the first count, so an older release's result can still have
+// one.
+pub fn counts_have_enough_ballots(before: State, after: State) -> Bool {
+  after.outcomes.all_changes(
+    before.outcomes,
+    (id, previous, _) => previous is not none or after.ballots.count_under(id) >= 3,
+  )
+}
+
 pub fn allow_answers(before: State, after: State, tx: Tx) -> Bool {
   after.outcomes.all_changes(before.outcomes, (_, previous, next) => {
     (some(was), some(now)) = (previous, next) else return true

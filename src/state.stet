@@ -150,6 +150,12 @@ pub State is saved_state.Stored {
     )
     proved require kept_closing
 
+    kept_turnout = tx.keeps_rule(
+      "an election is never counted with fewer than three ballots",
+      rules.counts_have_enough_ballots(before, after),
+    )
+    proved require kept_turnout
+
     kept_answers = tx.keeps_rule(
       "a result changes only when a winner accepts or declines their own seat",
       rules.allow_answers(before, after, tx),

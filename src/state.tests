@@ -176,6 +176,17 @@ test "only an officer or the deadline closes the voting, and it never reopens" {
   expect not is_allowed("officer", db => db.outcomes.remove("counted"))
 }
 
+fn with_two_ballots(id: Str) -> State {
+  var db = sample()
+  db.ballots.remove((id, "ed"))
+  db
+}
+
+test "an election is never counted with fewer than three ballots" {
+  id = each("voting", "overdue")
+  expect not is_allowed_after(with_two_ballots(id), "officer", db => close(edit db, id))
+}
+
 test "closing makes up no earlier count" {
   expect not is_allowed("officer", db => {
     close(edit db, "voting")
