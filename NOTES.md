@@ -1,9 +1,8 @@
 # Notes
 
 ## Open questions
-The first three let real harm through, so please settle them before a release.
+The first two let real harm through, so please settle them before a release.
 
-- **May voting close with only one or two ballots?** We count anyway, and never say who voted. But the count of one ballot is that ballot's choices, and an officer who watches the turnout can close just after someone has voted. A recount that moves one vote shows a single next choice too. The alternative is a minimum turnout, below which voting stays open or the figures are withheld.
 - **What if a winner can't or won't answer?** They may decline until they accept, and nobody can answer for them or set them a time limit, so the result stays provisional. Someone who was disabled after standing still goes on the paper, and can win. The alternative is to leave them off it, and to take silence as an answer after a set time.
 - **May an officer change the roll while voting is open?** We say yes, even if they're standing. So they could disable a rival's supporters, or invite addresses of their own and vote again. The alternative is to fix the roll when voting opens, and show it to members.
 - **May an election be retitled once people have stood?** We say yes, until voting opens, and its candidates aren't told. The alternative is to fix its title, as an office's is.
@@ -29,6 +28,7 @@ The election:
 
 The count:
 - Offices are settled from the most senior down. Each goes to the candidate who is ranked highest on the most ballots, among those who haven't won a higher office or declined this one.
+- An election is counted only if it closes with at least three ballots, blank ones included. With fewer, it ends as "Not counted", and nobody is elected.
 - Each count is of all the election's ballots, and no others.
 - A tie goes to whoever is earlier in the tie order.
 - An office is vacant only if nobody is available for it.
@@ -48,6 +48,7 @@ The count:
 - A ballot may leave out anyone, or a whole office. Voting again starts from a blank ballot, and replaces all of the last.
 - While voting is open, members see how many have voted, and only their own time of voting.
 - A closing time is optional, and has to be in the future. Until it passes, an officer may move it, clear it or close early.
+- An officer is warned before closing with too few ballots, and members then see the turnout and the reason.
 - A race shows how many of each candidate's votes were passed on only if at least three were in all.
 - Someone whom a recount moves is asked to answer for their new seat, unless they've accepted that one before.
 - Members are mailed when voting opens, and when a count gives them a seat or takes one away. Nothing is mailed to someone who is disabled, or no longer admitted, by then.

@@ -65,7 +65,11 @@ pub fn outcome_to_answer(db: State, user: User, id: Str, seat: Seat) -> Outcome 
   claim succeeds == (is_admitted(user) and stages.awaits_answer(db, id, seat))
 
   check_admitted(user)
-  decided = db.outcomes.get(id) else fail calls.invalid("The ballots haven't been counted yet.")
+  decided = db.outcomes.get(id) else {
+    if db.uncounted.has(id) { fail calls.invalid("This election wasn't counted.") }
+    fail calls.invalid("The ballots haven't been counted yet.")
+  }
+
   if not decided.latest.seats().has(seat) {
     fail calls.forbidden("That seat isn't yours. A recount may have changed who holds it.")
   }
@@ -77,7 +81,7 @@ pub fn outcome_to_answer(db: State, user: User, id: Str, seat: Seat) -> Outcome 
 // The timer may run late, so this looks at the deadline too.
 fn paper_while_open(db: State, id: Str, now: Moment) -> Paper {
   _ = find(db, id)
-  if db.outcomes.has(id) or db.is_overdue(id, now) { fail calls.invalid("Voting has closed.") }
+  if db.is_closed(id) or db.is_overdue(id, now) { fail calls.invalid("Voting has closed.") }
   db.papers.get(id) else fail calls.invalid("Voting hasn't opened yet.")
 }
 

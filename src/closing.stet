@@ -2,6 +2,7 @@
 import calls { Edit }
 import server/backend { Staff, Tx }
 import server/jobs
+import ../share/turnout { fewest_ballots }
 import ./access
 import ./ballot_box
 import ./notices
@@ -14,7 +15,7 @@ pub data Deadline { closes_at: Moment? }
 
 export mutation close_now(officer: Staff, edit db: State, edit tx: Tx, id: Text) {
   claim succeeds == stages.is_voting(old db, id, old tx.now)
-  claim if succeeds { db.outcomes.row(id) is not none }
+  claim if succeeds { stages.is_rightly_closed(db, id) }
 
   access.check_may_close(db, officer, id, tx.now)
   close(edit db, edit tx, id)
@@ -22,10 +23,14 @@ export mutation close_now(officer: Staff, edit db: State, edit tx: Tx, id: Text)
 
 // This may read ballots, so it mustn't return anything or fail.
 fn close(edit db: State, edit tx: Tx, id: Str) fails nothing {
+  require db.papers.has(id), not db.is_closed(id)
+
+  db.deadlines.remove(id)
+  if db.ballots.count_under(id) < fewest_ballots { return db.uncounted.insert(id, tx.now) }
+
   count = ballot_box.count(db, id, [], tx.now)
   notices.announce_seats(edit tx, id, [], count.seats())
   db.outcomes.insert(id, Outcome { latest: count })
-  db.deadlines.remove(id)
 }
 
 export mutation set_deadline(
@@ -63,7 +68,7 @@ pub fn add_timer(edit router: backend.Router) {
 
 fn close_when_due(edit db: State, edit tx: Tx, id: Str) {
   claim if (old db).deadlines.row(id) is some(closes_at) and closes_at <= old tx.now {
-    db.outcomes.row(id) is not none
+    stages.is_rightly_closed(db, id)
   }
 
   if db.is_overdue(id, tx.now) { close(edit db, edit tx, id) }

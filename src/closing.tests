@@ -6,7 +6,7 @@ import ./club { Club, poll_of }
 import ./main { play }
 import ./results
 
-fn close_at(club: Club, time_of_day: Str?) {
+pub fn close_at(club: Club, time_of_day: Str?) {
   closes_at = if time_of_day is some(clock) { time.parse("2027-03-01T{clock}:00Z") } else { none }
   change = Edit.of(poll_of(club.officer, club.id).deadline, Deadline { closes_at })
   _ = club.officer.send(Server.closing.set_deadline(club.id, change))

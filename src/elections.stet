@@ -6,7 +6,7 @@ import ./paper { Seat }
 import ./stages
 import ./state { Election, Note, State, Title }
 
-pub type Stage = nominating | voting | provisional | final
+pub type Stage = nominating | voting | provisional | final | not_counted
 
 pub data Details { title: Title, note: Note }
 pub data Office { key id: Text, title: Text }
@@ -28,6 +28,8 @@ spec fn is_true_summary(shown: Summary, db: State) -> Bool {
     and (shown.stage is :final)
       == (db.outcomes.row(shown.id) is not none
         and every seat: Seat { not stages.awaits_answer(db, shown.id, seat) })
+    and (shown.stage is :not_counted)
+      == (db.outcomes.row(shown.id) is none and db.uncounted.row(shown.id) is not none)
 }
 
 // A member is asked to answer just when they hold a seat that they haven't accepted.
@@ -59,6 +61,7 @@ fn duty_of(db: State, id: Str, member: Str) -> Duty? {
     return if outcome.unanswered().any(seat => seat.member == member) { :answer } else { none }
   }
 
+  if db.uncounted.has(id) { return none }
   if db.papers.has(id) and not db.ballots.has((id, member)) { :vote } else { none }
 }
 
@@ -83,6 +86,7 @@ fn stage_of(db: State, id: Str) -> Stage {
     return if outcome.unanswered().is_empty() { :final } else { :provisional }
   }
 
+  if db.uncounted.has(id) { return :not_counted }
   if db.papers.has(id) { :voting } else { :nominating }
 }
 

@@ -47,7 +47,7 @@ test "an officer renames an election and deletes it, and a member can do neither
   })
 }
 
-fn listing(tab: BrowserTab) -> List<Text> {
+pub fn listing(tab: BrowserTab) -> List<Text> {
   tab.reload()
   tab.texts(css(".elections .badge, .elections .button"))
 }

@@ -67,7 +67,8 @@ fn send(notice: Notice) {
 fn wording(db: State, notice: Notice) -> (Text, Text)? {
   election = try db.elections.get(notice.election)
   match (notice.topic, db.outcomes.get(notice.election)) {
-    (:voting, none) => ("Voting is open", "{election.title}: you can now cast your ballot.")
+    (:voting, _) if not db.is_closed(notice.election) =>
+      ("Voting is open", "{election.title}: you can now cast your ballot.")
     (:seat, some(outcome)) => {
       seat = outcome.latest.seats().first_where(it => it.member == notice.member)
         else return (

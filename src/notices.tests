@@ -8,7 +8,7 @@ import ./roles { Role }
 import ./seats
 
 // Gives the first line of each mail to them.
-fn news_for(name: Str, since: Checkpoint) -> List<Text> {
+pub fn news_for(name: Str, since: Checkpoint) -> List<Text> {
   wait(10s)
   since.outgoing_calls("MAIL {address_of(name)}").map(sent => Text(sent.body.lines()[0]))
 }

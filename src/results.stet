@@ -40,7 +40,7 @@ pub data Results {
 // With fewer than this passed on in a race, showing where they went would describe single ballots.
 const fewest_passed_on_to_show = 3
 
-// Gives none until voting has closed.
+// Gives none until voting has closed, and for good if there were too few ballots to count.
 export query get(user: User, db: State, id: Text) -> Results? {
   claim succeeds == access.may_see(db, user, id)
   claim if succeeds {

@@ -56,8 +56,9 @@ test "when ballots race with the close, just those that were accepted are counte
 
       accepted = voters.size - replies.count(reply => reply.contains("Voting has closed."))
       expect replies.count(reply => reply.status() == 200) == accepted + 1
-      expect club.results().ballots == accepted + 2
-      expect club.results().latest.races[0].scores[0].votes == accepted
+      figures = club.cy.send(Server.results.get(club.id))
+        .map(it => (it.ballots, it.latest.races[0].scores[0].votes))
+      expect figures == if accepted == 0 { none } else { some((accepted + 2, accepted)) }
     })
   })
 }

@@ -105,7 +105,7 @@ fn has_sound_tie_order(published: Paper) -> Bool {
 
 pub fn allow_deadlines(before: State, after: State, tx: Tx) -> Bool {
   after.deadlines.all_changes(before.deadlines, (id, _, deadline) => {
-    if after.outcomes.has(id) and deadline is none { return true }
+    if after.is_closed(id) and deadline is none { return true }
     is_officer(tx) and not (before.papers.has(id) and before.is_overdue(id, tx.now))
   })
 }
@@ -116,7 +116,7 @@ pub fn allow_ballots(before: State, after: State, tx: Tx) -> Bool {
       and voter == tx.user_id
       and is_member(tx)
       and before.papers.has(id)
-      and not after.outcomes.has(id)
+      and not after.is_closed(id)
       and not before.is_overdue(id, tx.now)
   })
 }
@@ -133,13 +133,25 @@ pub fn allow_closing(before: State, after: State, tx: Tx) -> Bool {
   after.outcomes.all_changes(before.outcomes, (id, previous, next) => {
     decided = next else return false
     if previous is not none { return true }
-    may_close = is_officer(tx) or before.is_overdue(id, tx.now)
-    may_close
-      and before.papers.has(id)
+    may_close(before, id, tx)
+      and not after.uncounted.has(id)
       and decided.latest.declined.is_empty()
       and decided.accepted.is_empty()
       and decided.earlier.is_empty()
   })
+}
+
+pub fn allow_uncounted(before: State, after: State, tx: Tx) -> Bool {
+  after.uncounted.all_changes(before.uncounted, (id, previous, _) => {
+    previous is none
+      and may_close(before, id, tx)
+      and not after.outcomes.has(id)
+      and after.ballots.count_under(id) < 3
+  })
+}
+
+fn may_close(db: State, id: Str, tx: Tx) -> Bool {
+  db.papers.has(id) and (is_officer(tx) or db.is_overdue(id, tx.now))
 }
 
 // A recount has the same ballots as the first count, so an older release's result can still have

@@ -11,7 +11,14 @@ pub spec fn is_voting(db: State, id: Str, now: Moment) -> Bool {
   db.elections.row(id) is not none
     and db.papers.row(id) is not none
     and db.outcomes.row(id) is none
+    and db.uncounted.row(id) is none
     and if db.deadlines.row(id) is some(closes_at) { now < closes_at }
+}
+
+// It has been counted if it has three ballots, even blank ones, and has ended uncounted if not.
+pub spec fn is_rightly_closed(db: State, id: Str) -> Bool {
+  has_enough = db.ballots.count_in(:under(id)) >= 3
+  (db.outcomes.row(id) is not none) == has_enough and (db.uncounted.row(id) is none) == has_enough
 }
 
 // The latest count gave this seat, and it hasn't been accepted.

@@ -54,11 +54,16 @@ pub type State {
   // By election and voter, so nobody can have two.
   pub ballots: store.Table<(Text, Text), Envelope> = store.Table(),
 
-  // By election. It gets its outcome when voting closes.
+  // By election. It gets its outcome when voting closes, if it has enough ballots.
   pub outcomes: store.Table<Text, Outcome> = store.Table(),
+
+  // By election, the time at which it was closed with too few ballots to count.
+  pub uncounted: store.Table<Text, Moment> = store.Table(),
 }
 
 pub State is store.Tables
+
+pub fn State.is_closed(self, id: Str) -> Bool { @outcomes.has(id) or @uncounted.has(id) }
 
 pub fn State.is_overdue(self, id: Str, now: Moment) -> Bool {
   // The rules and the code both call this, so only this claim would notice a mistake in it.
@@ -99,6 +104,7 @@ pub State is saved_state.Stored {
       deadlines: _,
       ballots: _,
       outcomes: _,
+      uncounted: _,
     } = after
 
     tx.guard_rule(
@@ -155,6 +161,12 @@ pub State is saved_state.Stored {
       rules.counts_have_enough_ballots(before, after),
     )
     proved require kept_turnout
+
+    kept_uncounted = tx.keeps_rule(
+      "an election ends uncounted only if it closes with too few ballots, and it stays so",
+      rules.allow_uncounted(before, after, tx),
+    )
+    proved require kept_uncounted
 
     kept_answers = tx.keeps_rule(
       "a result changes only when a winner accepts or declines their own seat",

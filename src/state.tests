@@ -187,6 +187,23 @@ test "an election is never counted with fewer than three ballots" {
   expect not is_allowed_after(with_two_ballots(id), "officer", db => close(edit db, id))
 }
 
+fn end_uncounted(edit db: State, id: Str) { db.uncounted.put(id, Moment.epoch()) }
+
+test "an election ends uncounted only if it closes with too few ballots" {
+  (user, id) = (each("officer", "ann", ""), each("nominating", "voting", "overdue", "counted"))
+  expect not is_allowed(user, db => end_uncounted(edit db, id))
+  expect is_allowed_after(with_two_ballots(id), user, db => end_uncounted(edit db, id))
+    == (id == "overdue" or (id == "voting" and user == "officer"))
+}
+
+test "an election that ended uncounted isn't reopened, voted in or counted" {
+  var before = sample()
+  end_uncounted(edit before, "voting")
+  expect not is_allowed_after(before, "officer", db => db.uncounted.remove("voting"))
+  expect not is_allowed_after(before, "cy", db => cast(edit db, "voting", "cy", ["bo"]))
+  expect not is_allowed_after(before, "officer", db => close(edit db, "voting"))
+}
+
 test "closing makes up no earlier count" {
   expect not is_allowed("officer", db => {
     close(edit db, "voting")

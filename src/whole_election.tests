@@ -76,6 +76,10 @@ test "the server agrees with a count by hand, through any votes, answers and res
     for vote in votes { cast(club, edit tellers, vote) }
     club.cast_two_blanks()
     club.close()
+    is_counted = tellers.turnout() >= 3
+    expect (club.bo.send(Server.elections.get(club.id)).stage is not :not_counted) == is_counted
+    if not is_counted { return }
+
     compare(club, tellers)
     for step in steps {
       match step {

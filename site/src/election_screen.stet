@@ -1,5 +1,6 @@
 // One election, at whichever stage it has reached.
 import icons { Icon }
+import ../../share/turnout { fewest_ballots }
 import ../../src/account
 import ../../src/elections { Summary }
 import ../../src/nominations { Slate }
@@ -36,6 +37,11 @@ view ElectionScreen(id: Text) at "/elections/{id}" in Shell {
   <Steps stage={@election.stage}/>
   match (@poll, @counted) {
     (none, _) => <Nominating election={@election} slate={@slate} is_officer={@is_officer}/>
+    (some(poll), none) if @election.stage is :not_counted => <NotCounted
+      election={@election}
+      slate={@slate}
+      poll={poll}
+    />
     (some(poll), none) => <Voting
       election={@election}
       slate={@slate}
@@ -70,6 +76,24 @@ view Voting(election: Summary, slate: Slate, poll: Poll, is_officer: Bool) {
       if is_officer { <CloseVoting id={election.id} poll={poll}/> }
       <TieOrder order={poll.tie_order} slate={slate}/>
     </aside>
+  </div>
+}
+
+view NotCounted(election: Summary, slate: Slate, poll: Poll) {
+  <div class="card featured banner">
+    <div>
+      <h2>"Not counted"</h2>
+      <p class="turnout">
+        "Voting closed with {poll.ballots_cast.with_noun("ballot", "ballots")} cast."
+      </p>
+      <p>
+        "A count of fewer than {fewest_ballots} would show how people voted, so none was made, and nobody is elected."
+      </p>
+    </div>
+  </div>
+  <div class="with-aside">
+    <div class="stack"><Races election={election} slate={slate}/></div>
+    <aside><TieOrder order={poll.tie_order} slate={slate}/></aside>
   </div>
 }
 

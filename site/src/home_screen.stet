@@ -53,6 +53,7 @@ view ElectionCard(election: Summary, duty: Duty?) {
         (none, :nominating) => "See who's standing"
         (none, :voting) => "You've voted"
         (none, :provisional | :final) => "See the counts"
+        (none, :not_counted) => "See why"
       }
       <Icon name={icons.arrow_right}/>
     </a>

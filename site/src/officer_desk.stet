@@ -3,6 +3,7 @@ import calls
 import editing { Draft }
 import locale
 import widgets/dialog
+import ../../share/turnout { fewest_ballots }
 import ../../src/closing { Deadline }
 import ../../src/nominations { Slate }
 import ../../src/voting { Poll }
@@ -38,19 +39,29 @@ pub view OpenVoting(id: Text, slate: Slate) {
   </form>
 }
 
+const too_few_warning = "With fewer than {fewest_ballots} ballots, closing ends the election with no count, and nobody is elected."
+
 pub view CloseVoting(id: Text, poll: Poll) {
+  live has_too_few = poll.ballots_cast < fewest_ballots
+
   <div class="card stack">
     <h2>"Returning officer"</h2>
     <DeadlineForm id={id} deadline={poll.deadline}/>
     <hr/>
-    <p class="muted">"Closing the vote counts the ballots, and shows everyone the result."</p>
+    if @has_too_few {
+      <p class="alert warning">{too_few_warning}</p>
+    } else {
+      <p class="muted">"Closing the vote counts the ballots, and shows everyone the result."</p>
+    }
     <button
       on.click={
         question = "Close voting with {poll.ballots_cast.with_noun("ballot", "ballots")} cast?"
+        finality = "Voting can't be reopened."
         if await dialog.confirm(
           question,
-          detail: "Voting can't be reopened.",
-          accept: "Count the ballots",
+          detail: if @has_too_few { "{too_few_warning} {finality}" } else { finality },
+          accept: if @has_too_few { "Close without a count" } else { "Count the ballots" },
+          is_destructive: @has_too_few,
         ) {
           await Server.closing.close_now(id)
         }

@@ -7,11 +7,17 @@ table step_title(stage: Stage) -> Str {
   :voting      => "Voting"
   :provisional => "Counted"
   :final       => "Final"
+  :not_counted => "Not counted"
+}
+
+fn steps_through(stage: Stage) -> List<Stage> {
+  if stage is :not_counted { return [:nominating, :voting, :not_counted] }
+  [:nominating, :voting, :provisional, :final]
 }
 
 pub view Steps(stage: Stage) {
   <ol class="steps" aria-label="Stages">
-    for step in Stage.all {
+    for step in steps_through(stage) {
       is_done = Int(step) < Int(stage)
       <li class.done={is_done} aria-current={if step == stage { "step" }}>
         if is_done { <Icon name={icons.check} class="wide-only"/> }
@@ -27,5 +33,6 @@ pub view StageBadge(stage: Stage) {
     :voting => <span class="badge primary">"Voting open"</span>
     :provisional => <span class="badge warning">"Provisional result"</span>
     :final => <span class="badge success">"Final result"</span>
+    :not_counted => <span class="badge danger">"Not counted"</span>
   }
 }
