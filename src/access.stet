@@ -22,9 +22,27 @@ fn check_admitted(user: User) {
   }
 }
 
+pub fn is_in_good_standing(member: Member) -> Bool {
+  member.role >= Role.member.rank() and not member.disabled
+}
+
 // Mail is sent with no session, and maybe long after it was queued.
 pub fn may_be_mailed(member: Member) -> Bool {
-  member.role >= Role.member.rank() and not member.invited and not member.disabled
+  is_in_good_standing(member) and not member.invited
+}
+
+// Call this before any change to an account that would keep its owner from voting.
+pub fn check_may_shut_out(db: State, member: Str, now: Moment) {
+  claim fails == any id: Text {
+    stages.is_voting(db, id, now) and db.rolls.row(id) is some(roll) and roll.has(member)
+  }
+
+  voting_in = db.elections.all().to_list().filter(((id, _)) => {
+    is_voting(db, id, now) and db.rolls.has(id) and not db.is_off_roll(id, member)
+  })
+  if voting_in.is_empty() { return }
+  titles = voting_in.map(((_, open)) => Text(open.title)).join(" and ")
+  fail calls.forbidden("They're on the roll for {titles}, so that has to wait until voting closes.")
 }
 
 // Gives every election with its id, newest first.
@@ -52,9 +70,14 @@ pub fn election_to_stand_in(db: State, user: User, id: Str) -> Election {
   unpublished(db, id)
 }
 
-pub fn paper_to_vote_on(db: State, user: User, id: Str, now: Moment) -> Paper {
+pub fn paper_to_vote_on(db: State, user: User, id: Str, voter: Str, now: Moment) -> Paper {
   check_admitted(user)
-  paper_while_open(db, id, now)
+  published = paper_while_open(db, id, now)
+  if db.is_off_roll(id, voter) {
+    fail calls.forbidden("You aren't on this election's roll, which was fixed when voting opened.")
+  }
+
+  published
 }
 
 pub fn check_may_close(db: State, _officer: Staff, id: Str, now: Moment) {
@@ -76,6 +99,10 @@ pub fn outcome_to_answer(db: State, user: User, id: Str, seat: Seat) -> Outcome 
 
   if decided.accepted.has(seat) { fail calls.invalid("You've already accepted that seat.") }
   decided
+}
+
+fn is_voting(db: State, id: Str, now: Moment) -> Bool {
+  db.papers.has(id) and not db.is_closed(id) and not db.is_overdue(id, now)
 }
 
 // The timer may run late, so this looks at the deadline too.

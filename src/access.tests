@@ -10,6 +10,7 @@ import ./main { play }
 import ./nominations
 import ./people { invited }
 import ./results
+import ./rolls
 import ./seats
 import ./voting
 
@@ -26,6 +27,7 @@ test "each route keeps users apart" with scenarios {
     :shared("/_calls/voting/poll"),
     :shared("/_calls/ballots/cast"),
     :shared("/_calls/results/get"),
+    :shared("/_calls/rolls/names"),
     :shared("/_calls/seats/*"),
   ])
 }
@@ -42,6 +44,7 @@ test "neither a newcomer nor a visitor can read an election or take part" with s
         outsider.post_call(Server.nominations.slate(club.id)),
         outsider.post_call(Server.voting.poll(club.id)),
         outsider.post_call(Server.results.get(club.id)),
+        outsider.post_call(Server.rolls.names(club.id)),
         outsider.post_call(Server.seats.decline(club.id, 0)),
         outsider.post_call(Server.nominations.set_standing(open_id, president, true)),
       ]

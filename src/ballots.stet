@@ -21,6 +21,7 @@ export mutation cast(
   claim succeeds
     == (access.is_admitted(user)
       and stages.is_voting(old db, id, tx.now)
+      and not (old db).is_off_roll(id, tx.user_id)
       and seen.value.cast_at == (old db).ballots.row((id, tx.user_id))?.cast_at
       and (old db).papers.row(id) is some(on_show)
       and on_show.allows(ballot))
@@ -38,7 +39,7 @@ export mutation cast(
     db.ballots.row((id, tx.user_id)) is some(saved) and saved_counts.inside(saved) == ballot
   }
 
-  published = access.paper_to_vote_on(db, user, id, tx.now)
+  published = access.paper_to_vote_on(db, user, id, tx.user_id, tx.now)
   seen.check_unchanged(
     receipt(db, id, tx.user_id),
     message: "You've voted from another screen since this one was opened. Cast this ballot again to replace that one.",

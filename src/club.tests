@@ -35,11 +35,12 @@ pub fn stand(member: TestClient, id: Str, positions: [Int]) {
   }
 }
 
-pub fn open_voting(officer: TestClient, id: Str) {
-  officer.send(
-    Server.voting.open(id, Seen.of(officer.send(Server.nominations.slate(id)).races), none)
-  )
+// The call that opens the vote, on what the officer is shown now.
+pub fn opening(officer: TestClient, id: Str) -> ExportCall<()> {
+  Server.voting.open(id, Seen.of(officer.send(Server.nominations.slate(id)).races), none)
 }
+
+pub fn open_voting(officer: TestClient, id: Str) { officer.send(opening(officer, id)) }
 
 pub fn poll_of(member: TestClient, id: Str) -> Poll {
   member.send(Server.voting.poll(id)) else panic("voting hasn't opened")

@@ -15,7 +15,7 @@ pub data Summary { key id: Text, details: Details, offices: List<Office>, stage:
 // What an election is waiting for this member to do.
 pub type Duty = vote | answer
 
-pub data Listing { election: Summary, duty: Duty? }
+pub data Listing { election: Summary, duty: Duty?, is_off_roll: Bool }
 
 // The offices are in the order that they're settled, and a result is called final just when no
 // answer is left that could change it.
@@ -51,6 +51,7 @@ export query list(user: User, db: State) -> List<Listing> {
   access.elections(db, user).map(((id, election)) => Listing {
     election: summary(db, id, election),
     duty: duty_of(db, id, user.id),
+    is_off_roll: db.is_off_roll(id, user.id),
   })
 }
 
@@ -61,7 +62,7 @@ fn duty_of(db: State, id: Str, member: Str) -> Duty? {
     return if outcome.unanswered().any(seat => seat.member == member) { :answer } else { none }
   }
 
-  if db.uncounted.has(id) { return none }
+  if db.uncounted.has(id) or db.is_off_roll(id, member) { return none }
   if db.papers.has(id) and not db.ballots.has((id, member)) { :vote } else { none }
 }
 

@@ -10,11 +10,14 @@ import server/compression
 import server/config
 import server/earlier_pages
 import server/http
+import server/members
 import server/private_rows
 import server/saved_state
+import ./access
 import ./ballots
 import ./closing
 import ./people
+import ./roles { Role }
 import ./routes
 import ./seats
 import ./secrecy
@@ -42,6 +45,22 @@ claim never uses seats.decline except [seats.add_routes]
 // guess and compare the two.
 claim never uses private_rows.Private.read_for_index
 claim never uses private_rows.Private.new except [ballots.cast]
+
+// Nobody is disabled, put back to waiting or removed without a look at the open elections' rolls.
+claim before members.disable(id: id) inside people.set_disabled {
+  access.check_may_shut_out(member: id) returned _
+}
+
+claim before members.set_role(id: id, role: rank) inside people.give_role {
+  rank >= Role.member.rank() or access.check_may_shut_out(member: id) returned _
+}
+
+claim before members.withdraw_invitation(id: id) inside people.withdraw {
+  access.check_may_shut_out(member: id) returned _
+}
+
+claim never uses members.remove_account except [members.withdraw_invitation]
+claim never uses members.delete_account
 
 fn main() {
   system.private_file_modes()  // so that this machine's other users can't read what it saves

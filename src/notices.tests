@@ -46,11 +46,12 @@ test "someone whose admission was taken back isn't mailed the result" with scena
     (club, admin) = (Club.voting(), signed_in("admin"))
     club.vote(club.ann, ["Ann", "Bo", "Cy"])
     club.cast_two_blanks()
-    wait(10s)
-    admin.send(Server.people.set_role(id_of(admin, "Ann"), :waiting))
-    closed = checkpoint()
     club.close()
-    expect news_for("Ann", closed).is_empty()
+    wait(10s)
+    admin.send(Server.people.set_role(id_of(admin, "Bo"), :waiting))
+    declined = checkpoint()
+    club.ann.send(Server.seats.decline(club.id, 0))
+    expect club.winners()[0] == "Bo" and news_for("Bo", declined).is_empty()
   })
 }
 
@@ -61,7 +62,8 @@ test "each notice goes to just those who can read the election when it's sent" w
     (club, admin) = (Club.nominating(), signed_in("admin"))
     set_peer("smtp", :down)
     open_voting(club.officer, club.id)
-    match Topic.all[each(0..Topic.all.size)] {
+    topic = Topic.all[each(0..Topic.all.size)]
+    match topic {
       :voting => {}
       :seat => {
         club.vote(club.ann, ["Ann", "", ""])
@@ -71,8 +73,11 @@ test "each notice goes to just those who can read the election when it's sent" w
     }
 
     ann = id_of(admin, "Ann")
-    admin.send(Server.people.set_role(ann, Role.all[each(0..Role.all.size)]))
-    admin.send(Server.people.set_disabled(ann, each(false, true)))
+    (role, is_disabled) = (Role.all[each(0..Role.all.size)], each(false, true))
+    expect admin.post_call(Server.people.set_role(ann, role)).status()
+      == if topic is :voting and role is :waiting { 403 } else { 200 }
+    expect admin.post_call(Server.people.set_disabled(ann, is_disabled)).status()
+      == if topic is :voting and is_disabled { 403 } else { 200 }
     since = checkpoint()
     set_peer("smtp", :ok)
     wait(2m)

@@ -1,7 +1,10 @@
 // Just those who are members when an election's voting opens can vote in it.
+import calls { Edit }
+import tasks
 import server/scenarios { Checkpoint, TestClient, anonymous, checkpoint, wait }
 import ./account { address_of, joined, mailed_code, signed_in }
-import ./club { Club, new_member, open_voting }
+import ./club { Club, call_election, new_member, open_voting, opening, stand }
+import ./elections { Details }
 import ./main { play }
 import ./people { id_of, invited }
 import ./reset
@@ -82,5 +85,100 @@ test "whatever is done to accounts, the voters are those who were members when v
     for who in Who.all {
       expect can_vote(club, who.name) == members.has(address_of(who.name))
     }
+  })
+}
+
+fn roll_of(club: Club) -> Text? { club.cy.send(Server.rolls.names(club.id))?.join(", ") }
+
+// Ann stands in it.
+fn open_by_election(club: Club) -> Club {
+  id = call_election(club.officer, ["Chair"])
+  titles =
+    Edit.of(Details { title: "Committee", note: "" }, Details { title: "By-election", note: "" })
+  _ = club.officer.send(Server.elections.describe(id, titles))
+  stand(club.ann, id, [0])
+  open_voting(club.officer, id)
+  Club { ..club, id }
+}
+
+test "the roll has unused invitations, and nobody who is admitted or enabled later" with scenarios {
+  play(() => {
+    (club, admin, since) = (Club.for_chair(), signed_in("admin"), checkpoint())
+    add_dee_eve_and_fay(admin)
+    expect roll_of(club) is none
+    open_voting(club.officer, club.id)
+    expect roll_of(club) == "Ada, Ann, Bo, Cy, Dee, Olive"
+
+    expect admin.send(Server.people.withdraw(id_of(admin, "Dee"))) fails e
+      and e.message.contains("Committee")
+    expect admin.send(Server.people.invite("Dee", address_of("Dee"), :waiting)) fails e
+      and e.message.contains("Committee")
+    use_invitation("Dee", since)
+    expect can_vote(club, "Dee")
+
+    admin.send(Server.people.admit(id_of(admin, "Eve")))
+    admin.send(Server.people.set_disabled(id_of(admin, "Fay"), false))
+    for latecomer in [signed_in("Eve"), signed_in("Fay")] {
+      ballot = club.ballot(latecomer, ["Ann"])
+      expect latecomer.send(ballot) fails e and e.message.contains("aren't on this election's roll")
+    }
+
+    expect roll_of(club) == "Ada, Ann, Bo, Cy, Dee, Olive"
+    expect roll_of(open_by_election(club)) == "Ada, Ann, Bo, Cy, Dee, Eve, Fay, Olive"
+  })
+}
+
+test "nobody is shut out until each election that they can vote in has closed" with scenarios {
+  play(() => {
+    (club, admin) = (Club.for_chair(), signed_in("admin"))
+    open_voting(club.officer, club.id)
+    (other, bo) = (open_by_election(club), id_of(admin, "Bo"))
+    disabling = Server.people.set_disabled(bo, true)
+    expect club.officer.send(disabling) fails e and e.message.contains("Committee and By-election")
+    for call in [copy disabling, Server.people.set_role(bo, :waiting)] {
+      expect admin.send(call) fails e and e.message.contains("Committee and By-election")
+    }
+
+    for role in [Role.officer, :member] { admin.send(Server.people.set_role(bo, role)) }
+
+    club.close()
+    expect admin.send(disabling) fails e
+      and e.message
+        == "They're on the roll for By-election, so that has to wait until voting closes."
+    other.vote(club.bo, ["Ann"])
+    other.cast_two_blanks()
+    other.close()
+    club.officer.send(disabling)
+    expect roll_of(club) == "Ada, Ann, Bo, Cy, Olive" and roll_of(other) == roll_of(club)
+  })
+}
+
+test "a roll keeps the name of an invitee who is renamed, or withdrawn afterward" with scenarios {
+  play(() => {
+    club = Club.for_chair()
+    club.officer.send(Server.people.invite("Dee", address_of("Dee"), :member))
+    open_voting(club.officer, club.id)
+    club.officer.send(Server.people.invite("Zed", address_of("Dee"), :member))
+    expect roll_of(club) == "Ada, Ann, Bo, Cy, Dee, Olive"
+    club.close()
+    club.officer.send(Server.people.withdraw(id_of(club.officer, "Dee")))
+    expect roll_of(club) == "Ada, Ann, Bo, Cy, Dee, Olive"
+  })
+}
+
+test "someone who is disabled just as voting opens is either off the roll or can vote"
+    with scenarios {
+  play(() => {
+    simulate(only: [], () => {
+      (club, admin, (_, di)) = (Club.for_chair(), signed_in("admin"), invited("Di"))
+      requests = [
+        club.officer.new_call(opening(club.officer, club.id)),
+        admin.new_call(Server.people.set_disabled(di, true)),
+      ]
+      statuses = tasks.map_index(2, i => requests[i].send().status())
+      is_listed = roll_of(club)?.contains("Di") == true
+      expect statuses == [200, if is_listed { 403 } else { 200 }]
+      expect can_vote(club, "Di") == is_listed
+    })
   })
 }

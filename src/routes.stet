@@ -12,6 +12,7 @@ import ./offices
 import ./people
 import ./reset
 import ./results
+import ./rolls
 import ./seats
 import ./state { database }
 import ./voting
@@ -34,6 +35,7 @@ pub fn add(edit router: backend.Router) {
   people.add_routes(edit router)
   reset.add_routes(edit router)
   results.add_routes(edit router)
+  rolls.add_routes(edit router)
   seats.add_routes(edit router)
   voting.add_routes(edit router)
   backend.add_sign_out(edit router, database)

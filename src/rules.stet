@@ -42,6 +42,13 @@ pub fn allow_papers(before: State, after: State, tx: Tx) -> Bool {
   after.papers.all_changes(before.papers, (_, published, _) => published is none and is_officer(tx))
 }
 
+pub fn allow_rolls(before: State, after: State) -> Bool {
+  after.papers.all_changes(before.papers, (id, _, _) => after.rolls.has(id))
+    and after.rolls.all_changes(before.rolls, (id, fixed, _) => {
+      fixed is none and not before.papers.has(id) and after.papers.has(id)
+    })
+}
+
 pub fn papers_match_nominations(before: State, after: State) -> Bool {
   after.papers.all_changes(before.papers, (id, _, published) => {
     published is some(new_paper) and matches_nominations(after, id, new_paper)
@@ -119,6 +126,10 @@ pub fn allow_ballots(before: State, after: State, tx: Tx) -> Bool {
       and not after.is_closed(id)
       and not before.is_overdue(id, tx.now)
   })
+}
+
+pub fn voters_are_on_rolls(before: State, after: State) -> Bool {
+  after.ballots.all_changes(before.ballots, ((id, voter), _, _) => not after.is_off_roll(id, voter))
 }
 
 pub fn ballots_fit_papers(before: State, after: State) -> Bool {

@@ -28,6 +28,18 @@ pub data Election { title: Title, note: Note, offices: List<Office> = [] }
 // `offices` has ids. One that its election no longer has counts for nothing.
 pub data Nomination { offices: List<Text> = [], statement: Note = "" }
 
+// The name is a copy, since an invitation can be sent again under another, or withdrawn later.
+pub data Voter { id: Text, name: Text }
+
+pub data Roll { voters: List<Voter> }
+
+pub fn Roll.has(self, member: Str) -> Bool {
+  // The rules and the code both call this, so only this claim would notice a mistake in it.
+  claim result == any voter in @voters { voter.id == member }
+
+  @voters.any(voter => voter.id == member)
+}
+
 // main.stet lists the only code that can look inside.
 pub data Envelope { cast_at: Moment, ballot: Private<Ballot> }
 
@@ -48,6 +60,9 @@ pub type State {
   // By election. It gets its paper when voting opens.
   pub papers: store.Table<Text, Paper> = store.Table(),
 
+  // By election. It gets its roll with its paper, unless an older release opened its voting.
+  pub rolls: store.Table<Text, Roll> = store.Table(),
+
   // By election, while its voting is set to close by itself.
   pub deadlines: store.Table<Text, Moment, store.InMemory, DeadlineIndexes> = store.Table(),
 
@@ -62,6 +77,13 @@ pub type State {
 }
 
 pub State is store.Tables
+
+// An election that has no roll leaves nobody out.
+pub fn State.is_off_roll(self, id: Str, member: Str) -> Bool {
+  claim result == (@rolls.row(id) is some(fixed) and not fixed.has(member))
+
+  @rolls.read(id, roll => roll.has(member)) == false
+}
 
 pub fn State.is_closed(self, id: Str) -> Bool { @outcomes.has(id) or @uncounted.has(id) }
 
@@ -101,6 +123,7 @@ pub State is saved_state.Stored {
       elections: _,
       nominations: _,
       papers: _,
+      rolls: _,
       deadlines: _,
       ballots: _,
       outcomes: _,
@@ -133,6 +156,12 @@ pub State is saved_state.Stored {
     )
     proved require kept_papers
 
+    kept_rolls = tx.keeps_rule(
+      "an election gets its roll as voting opens, and it never changes",
+      rules.allow_rolls(before, after),
+    )
+    proved require kept_rolls
+
     kept_deadlines = tx.keeps_rule(
       "only an officer moves a deadline, and not once it has passed",
       rules.allow_deadlines(before, after, tx),
@@ -144,6 +173,10 @@ pub State is saved_state.Stored {
       rules.allow_ballots(before, after, tx),
     )
     proved require kept_ballots
+
+    kept_voters =
+      tx.keeps_rule("nobody who is off the roll votes", rules.voters_are_on_rolls(before, after))
+    proved require kept_voters
 
     tx.guard_rule(
       "a ballot ranks only candidates, once each",

@@ -16,6 +16,14 @@ fn paper_with(candidates: List<Text>) -> Paper {
   Paper { races: [Race { office: "Chair", candidates }], tie_order: candidates }
 }
 
+fn roll_of(voters: [Str]) -> Roll { Roll { voters: voters.map(id => Voter { id, name: id }) } }
+
+// The newcomer is on this roll, so that it's their role that a rule has to refuse.
+fn publish(edit db: State, id: Str, published: Paper) {
+  db.papers.put(id, published)
+  db.rolls.put(id, roll_of(["ann", "bo", "cy", "di", "ed", "newcomer", "officer"]))
+}
+
 // There's an election at each stage, under that stage's name. Ann and Bo are standing in them all,
 // and the only ballot that isn't blank is for Ann.
 fn sample() -> State {
@@ -24,7 +32,7 @@ fn sample() -> State {
     db.elections.put(id, election)
     for member in ["ann", "bo"] { db.nominations.put((id, member), for_chair) }
     if id == "nominating" { continue }
-    db.papers.put(id, paper_with(["ann", "bo"]))
+    publish(edit db, id, paper_with(["ann", "bo"]))
     cast(edit db, id, "ann", ["ann"])
     for voter in ["di", "ed"] { cast(edit db, id, voter, []) }
   }
@@ -90,15 +98,36 @@ test "members only put themselves forward or withdraw, and only until voting ope
 }
 
 test "only an officer publishes a ballot paper, and it never changes" {
-  expect is_allowed("officer", db => db.papers.put("nominating", paper_with(["bo", "ann"])))
-  expect not is_allowed("ann", db => db.papers.put("nominating", paper_with(["bo", "ann"])))
+  expect is_allowed("officer", db => publish(edit db, "nominating", paper_with(["bo", "ann"])))
+  expect not is_allowed("ann", db => publish(edit db, "nominating", paper_with(["bo", "ann"])))
   expect not is_allowed("officer", db => db.papers.put("voting", paper_with(["bo", "ann"])))
   expect not is_allowed("officer", db => db.papers.remove("voting"))
 }
 
+test "an election gets its roll as voting opens, and it never changes" {
+  other = roll_of(["ann", "bo", "zoe"])
+  expect not is_allowed("officer", db => db.papers.put("nominating", paper_with(["bo", "ann"])))
+  expect not is_allowed(
+    "officer",
+    db => db.rolls.put(each("nominating", "voting", "counted"), other),
+  )
+  expect not is_allowed("officer", db => db.rolls.remove(each("voting", "counted")))
+}
+
+test "nobody who is off the roll votes, and an election that has none never gets one" {
+  expect not is_allowed("zoe", db => cast(edit db, "voting", "zoe", ["bo"]))
+
+  var older = sample()
+  older.rolls.remove("voting")
+  expect is_allowed_after(older, "zoe", db => cast(edit db, "voting", "zoe", ["bo"]))
+  expect not is_allowed_after(older, "officer", db => db.rolls.put("voting", roll_of([
+    "ann", "bo", "cy",
+  ])))
+}
+
 test "a ballot paper has just those who stood" {
-  expect not is_allowed("officer", db => db.papers.put("nominating", paper_with(["ann"])))
-  expect not is_allowed("officer", db => db.papers.put("nominating", paper_with([
+  expect not is_allowed("officer", db => publish(edit db, "nominating", paper_with(["ann"])))
+  expect not is_allowed("officer", db => publish(edit db, "nominating", paper_with([
     "ann", "bo", "cy",
   ])))
 }
@@ -122,7 +151,7 @@ fn may_publish(races: List<Race>) -> Bool {
       title: "Clerk",
     }))
 
-    db.papers.put("nominating", Paper { races, tie_order: ["ann", "bo"] })
+    publish(edit db, "nominating", Paper { races, tie_order: ["ann", "bo"] })
   })
 }
 
@@ -133,7 +162,7 @@ test "a tie order has each candidate just once, and nobody else" {
 
 fn may_draw(tie_order: List<Text>) -> Bool {
   drawn = Paper { ..paper_with(["ann", "bo"]), tie_order }
-  is_allowed("officer", db => db.papers.put("nominating", drawn))
+  is_allowed("officer", db => publish(edit db, "nominating", drawn))
 }
 
 fn cast(edit db: State, id: Str, voter: Str, ranking: List<Text>) {

@@ -8,10 +8,11 @@ import ./closing { Deadline }
 import ./nominations { Candidate }
 import ./notices
 import ./paper { Paper, Race }
+import ./rolls
 import ./stages
-import ./state { State }
+import ./state { Roll, State }
 
-pub data Poll { tie_order: List<Text>, ballots_cast: Int, receipt: Receipt, deadline: Deadline }
+pub data Poll { tie_order: List<Text>, ballots_cast: Int, is_off_roll: Bool, receipt: Receipt, deadline: Deadline }
 
 // Gives none until voting has opened.
 export query poll(user: User, db: State, id: Text) -> Poll? {
@@ -20,6 +21,7 @@ export query poll(user: User, db: State, id: Text) -> Poll? {
   claim if succeeds and result is some(shown) {
     shown.receipt.cast_at == db.ballots.row((id, user.id))?.cast_at
       and shown.ballots_cast == db.ballots.count_in(:under(id))
+      and shown.is_off_roll == db.is_off_roll(id, user.id)
       and shown.deadline.closes_at == db.deadlines.row(id)
   }
 
@@ -27,6 +29,7 @@ export query poll(user: User, db: State, id: Text) -> Poll? {
   Poll {
     tie_order: published.tie_order,
     ballots_cast: db.ballots.count_under(id),
+    is_off_roll: db.is_off_roll(id, user.id),
     receipt: ballots.receipt(db, id, user.id),
     deadline: Deadline { closes_at: db.deadlines.get(id) },
   }
@@ -56,6 +59,10 @@ Opening is backend.Change {
       db.papers.row(@id)?.races == @seen.value and db.deadlines.row(@id) == @closes_at
     }
 
+    claim if succeeds {
+      db.rolls.row(@id) is some(fixed) and rolls.are_right_voters(fixed.voters, (old tx).members.list().items)
+    }
+
     election = access.election_to_set_up(db, officer, @id)
     standing = nominations.candidates(db, @id, election)
     races = nominations.races(election, standing)
@@ -68,6 +75,7 @@ Opening is backend.Change {
     }
 
     db.papers.insert(@id, Paper { races, tie_order: draw(standing, @lot) })
+    db.rolls.insert(@id, Roll { voters: rolls.voters_among(db, tx.members.list().items) })
     closing.schedule(edit db, @id, @closes_at, tx.now)
     notices.announce_voting(edit tx, @id)
   }
