@@ -1,10 +1,9 @@
 # Notes
 
 ## Open questions
-The first two let real harm through, so please settle them before a release.
+The first lets real harm through, so please settle it before a release.
 
 - **What if a winner can't or won't answer?** They may decline until they accept, and nobody can answer for them or set them a time limit, so the result stays provisional. Someone who was disabled after standing still goes on the paper, and can win. The alternative is to leave them off it, and to take silence as an answer after a set time.
-- **May an officer change the roll while voting is open?** We say yes, even if they're standing. So they could disable a rival's supporters, or invite addresses of their own and vote again. The alternative is to fix the roll when voting opens, and show it to members.
 - **May an election be retitled once people have stood?** We say yes, until voting opens, and its candidates aren't told. The alternative is to fix its title, as an office's is.
 - **Who checks that a name is someone's own?** The officer who admits them. We don't notice a name that's invisible, is that of a member who isn't standing, or imitates another with a different alphabet or direction of writing. The alternative is to show candidates' email addresses.
 - **Does declining a seat take you out of your other races?** We say no. You give up that office for good, and go back into the others that you stood for. If you then win one, you can decline that too.
@@ -14,13 +13,15 @@ The first two let real harm through, so please settle them before a release.
 ## Rules that always hold
 Who may see and do what:
 - A visitor, or a newcomer who hasn't been admitted, sees nothing of any election and can't take part.
-- A member sees every election, its candidates, its tie order and its counts. They may stand and vote.
+- A member sees every election, its candidates, its tie order and its counts. They see its roll's names, but no addresses, nor who has voted. They may stand, and may vote if they're on the roll.
 - Only a returning officer sets up an election, opens its voting, decides when that closes, and admits members. An admin is an officer who also gives out roles. Both are members too.
 
 The election:
 - Nobody is put up for an office, or withdrawn from one that's still listed, by someone else.
 - The offices, their order, the candidates and the tie order are published before the first ballot, and never change afterward.
 - Voters are shown the paper that their ballots are counted by. It has just those who stood, and its tie order has each of them once, and nobody else.
+- An election's roll is everyone who is admitted and not disabled when its voting opens, even with an unused invitation. It never changes. Everyone on it can vote until the close, and nobody else can.
+- While voting is open, nobody, even an admin, can disable someone on its roll, put them back to waiting or withdraw their invitation.
 - A member has one ballot in an election. Only they can cast or replace it, and only while voting is open.
 - A ballot ranks only people who are standing for that office, and each of them at most once.
 - Nobody is ever shown a ballot that has been cast: not an officer, not an admin, and not its voter. No refusal depends on one either.
@@ -44,7 +45,10 @@ The count:
 - Titles have up to 80 characters, and notes and statements up to 500.
 - Candidates are listed by name, and those whose names have the same letters are numbered, as in "Sam Lee (2)". Capitals, spaces, digits, punctuation and invisible characters don't make a name different.
 - The tie order is drawn by lot when voting opens, and serves for all of that election's offices.
-- Someone who is admitted while voting is open may vote.
+- Someone who is admitted or enabled while voting is open can read the election, and is told why they can't vote.
+- A refusal to shut out someone on a roll names each open election that they can vote in. Other role changes, and sending an invitation again, still work.
+- A roll is in order of name, and keeps each name as it was when voting opened.
+- An election that was opened before there were rolls has none. Any member may vote in it, and it stops no change to an account.
 - A ballot may leave out anyone, or a whole office. Voting again starts from a blank ballot, and replaces all of the last.
 - While voting is open, members see how many have voted, and only their own time of voting.
 - A closing time is optional, and has to be in the future. Until it passes, an officer may move it, clear it or close early.

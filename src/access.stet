@@ -27,9 +27,7 @@ pub fn is_in_good_standing(member: Member) -> Bool {
 }
 
 // Mail is sent with no session, and maybe long after it was queued.
-pub fn may_be_mailed(member: Member) -> Bool {
-  is_in_good_standing(member) and not member.invited
-}
+pub fn may_be_mailed(member: Member) -> Bool { is_in_good_standing(member) and not member.invited }
 
 // Call this before any change to an account that would keep its owner from voting.
 pub fn check_may_shut_out(db: State, member: Str, now: Moment) {
@@ -40,6 +38,7 @@ pub fn check_may_shut_out(db: State, member: Str, now: Moment) {
   voting_in = db.elections.all().to_list().filter(((id, _)) => {
     is_voting(db, id, now) and db.rolls.has(id) and not db.is_off_roll(id, member)
   })
+
   if voting_in.is_empty() { return }
   titles = voting_in.map(((_, open)) => Text(open.title)).join(" and ")
   fail calls.forbidden("They're on the roll for {titles}, so that has to wait until voting closes.")

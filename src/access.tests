@@ -4,7 +4,7 @@ import server/scenarios { Reply, TestClient, anonymous }
 import server/two_worlds
 import ./account { joined, signed_in }
 import ./closing
-import ./club { Club, call_election, office_ids }
+import ./club { Club, call_election, office_ids, open_voting, stand }
 import ./elections
 import ./main { play }
 import ./nominations
@@ -65,6 +65,11 @@ test "only an officer can tell what a member's email address is" with scenarios 
       () => admin.post_call(Server.people.invite("Ann", "ann@example.com", :member)),
       () => admin.post_call(Server.people.invite("Ann", "amy@example.com", :member)),
     )
+
+    // That puts her on a roll.
+    id = call_election(admin, ["President"])
+    stand(bo, id, [0])
+    open_voting(admin, id)
   })
 }
 
@@ -92,6 +97,19 @@ test "while voting is open, nobody can tell how a member voted, even they" with 
     },
     except: ["POST /_calls/closing/close_now"],
   )
+}
+
+test "the roll doesn't tell who has voted" with scenarios {
+  set_time_limit(5m)
+  two_worlds.run(play, worlds => {
+    club = Club.voting()
+    _ = worlds.secretly_either(
+      owner: club.bo,
+      outsiders: [club.ann],
+      () => club.bo.post_call(club.ballot(club.bo, ["Ann", "", ""])),
+      () => club.cy.post_call(club.ballot(club.cy, ["Ann", "", ""])),
+    )
+  })
 }
 
 test "after the count, nobody can tell which voter cast which ballot" with scenarios {

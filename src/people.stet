@@ -87,9 +87,7 @@ export mutation withdraw(staff: Staff, edit db: State, edit tx: Tx, id: Text) {
 // Lets a newcomer stand and vote. If they've been given a role meanwhile, they keep it.
 export mutation admit(staff: Staff, edit db: State, edit tx: Tx, id: Text) {
   newcomer = tx.members.get(id) else fail calls.not_found("That account no longer exists.")
-  if roles.with_rank(newcomer.role) is :waiting {
-    give_role(staff, db, edit tx, id, :member)
-  }
+  if roles.with_rank(newcomer.role) is :waiting { give_role(staff, db, edit tx, id, :member) }
 }
 
 export mutation set_role(staff: Staff, edit db: State, edit tx: Tx, id: Text, role: Role) {

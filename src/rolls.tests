@@ -1,10 +1,11 @@
 // Just those who are members when an election's voting opens can vote in it.
 import calls { Edit }
 import tasks
+import test_tabs { css }
 import server/scenarios { Checkpoint, TestClient, anonymous, checkpoint, wait }
 import ./account { address_of, joined, mailed_code, signed_in }
 import ./club { Club, call_election, new_member, open_voting, opening, stand }
-import ./elections { Details }
+import ./elections { Details, listing }
 import ./main { play }
 import ./people { id_of, invited }
 import ./reset
@@ -180,5 +181,27 @@ test "someone who is disabled just as voting opens is either off the roll or can
       expect statuses == [200, if is_listed { 403 } else { 200 }]
       expect can_vote(club, "Di") == is_listed
     })
+  })
+}
+
+test "the page shows the roll at each stage, and tells a latecomer why they can't vote"
+    with scenarios, test_tabs {
+  play(() => {
+    (club, late) = (Club.voting(), new_member("Eve"))
+    tab = club.open_tab(late)
+    expect tab.is_visible("5 on the roll")
+    expect tab.texts(css(".roll li")) == ["Ada", "Ann", "Bo", "Cy", "Olive"]
+    expect tab.has_text(css(".banner"), "you were admitted or enabled after that")
+    expect not tab.is_visible("Fill in my ballot")
+    expect listing(late.open_tab("/")) == ["Voting open", "You aren't on the roll"]
+
+    tab.visit("/elections/{club.id}/ballot")
+    expect tab.has_text(css(".alert"), "You can't vote in this election.")
+    expect not tab.is_visible("Cast my ballot")
+
+    club.cast_two_blanks()
+    if each(true, false) { club.vote(club.ann, ["Ann", "", ""]) }
+    club.close()
+    expect club.open_tab(club.cy).texts(css(".roll li")) == ["Ada", "Ann", "Bo", "Cy", "Olive"]
   })
 }

@@ -12,7 +12,13 @@ import ./rolls
 import ./stages
 import ./state { Roll, State }
 
-pub data Poll { tie_order: List<Text>, ballots_cast: Int, is_off_roll: Bool, receipt: Receipt, deadline: Deadline }
+pub data Poll {
+  tie_order: List<Text>,
+  ballots_cast: Int,
+  is_off_roll: Bool,
+  receipt: Receipt,
+  deadline: Deadline,
+}
 
 // Gives none until voting has opened.
 export query poll(user: User, db: State, id: Text) -> Poll? {
@@ -60,7 +66,8 @@ Opening is backend.Change {
     }
 
     claim if succeeds {
-      db.rolls.row(@id) is some(fixed) and rolls.are_right_voters(fixed.voters, (old tx).members.list().items)
+      db.rolls.row(@id) is some(fixed)
+        and rolls.are_right_voters(fixed.voters, (old tx).members.list().items)
     }
 
     election = access.election_to_set_up(db, officer, @id)

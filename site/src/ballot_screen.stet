@@ -13,6 +13,7 @@ import ../../src/voting
 import ./candidates { Statements }
 import ./layout { Shell }
 import ./ranking { Ranking }
+import ./roll { off_roll_reason }
 
 view BallotScreen(id: Text) at "/elections/{id}/ballot" in Shell {
   live election = await Server.elections.get(id)
@@ -24,7 +25,9 @@ view BallotScreen(id: Text) at "/elections/{id}/ballot" in Shell {
     <hgroup><h1>"Your ballot"</h1><p>{@election.details.title}</p></hgroup>
     <a class="button" href="/elections/{id}"><Icon name={icons.arrow_left}/>"Back"</a>
   </header>
-  if @election.stage is :voting and @poll is some(poll) {
+  if @election.stage is :voting and @poll?.is_off_roll == true {
+    <p class="alert">"You can't vote in this election. {off_roll_reason}"</p>
+  } else if @election.stage is :voting and @poll is some(poll) {
     <div class="with-aside">
       <BallotForm id={id} slate={@slate} receipt={poll.receipt}/>
       <aside><Statements candidates={@slate.candidates}/></aside>

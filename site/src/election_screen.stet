@@ -5,6 +5,7 @@ import ../../src/account
 import ../../src/elections { Summary }
 import ../../src/nominations { Slate }
 import ../../src/results { Results }
+import ../../src/rolls
 import ../../src/voting { Poll }
 import ./candidates { Races, Statements }
 import ./committee { Committee }
@@ -14,6 +15,7 @@ import ./officer_desk { CloseVoting, OpenVoting }
 import ./own_nomination { OwnNomination }
 import ./own_seat { OwnSeat }
 import ./own_vote { OwnVote }
+import ./roll { Roll }
 import ./stages { Steps }
 import ./tie_order { TieOrder }
 
@@ -21,6 +23,7 @@ view ElectionScreen(id: Text) at "/elections/{id}" in Shell {
   live election = await Server.elections.get(id)
   live slate = await Server.nominations.slate(id)
   live poll = await Server.voting.poll(id)
+  live voters = await Server.rolls.names(id)
   live counted = await Server.results.get(id)
   live is_officer = await Server.account.is_officer()
 
@@ -41,14 +44,22 @@ view ElectionScreen(id: Text) at "/elections/{id}" in Shell {
       election={@election}
       slate={@slate}
       poll={poll}
+      voters={@voters}
     />
     (some(poll), none) => <Voting
       election={@election}
       slate={@slate}
       poll={poll}
+      voters={@voters}
       is_officer={@is_officer}
     />
-    (some(poll), some(counted)) => <Counted id={id} slate={@slate} poll={poll} counted={counted}/>
+    (some(poll), some(counted)) => <Counted
+      id={id}
+      slate={@slate}
+      poll={poll}
+      voters={@voters}
+      counted={counted}
+    />
   }
 }
 
@@ -65,7 +76,7 @@ view Nominating(election: Summary, slate: Slate, is_officer: Bool) {
   </div>
 }
 
-view Voting(election: Summary, slate: Slate, poll: Poll, is_officer: Bool) {
+view Voting(election: Summary, slate: Slate, poll: Poll, voters: List<Text>?, is_officer: Bool) {
   <OwnVote id={election.id} poll={poll}/>
   <div class="with-aside">
     <div class="stack">
@@ -75,11 +86,12 @@ view Voting(election: Summary, slate: Slate, poll: Poll, is_officer: Bool) {
     <aside>
       if is_officer { <CloseVoting id={election.id} poll={poll}/> }
       <TieOrder order={poll.tie_order} slate={slate}/>
+      <Roll names={voters}/>
     </aside>
   </div>
 }
 
-view NotCounted(election: Summary, slate: Slate, poll: Poll) {
+view NotCounted(election: Summary, slate: Slate, poll: Poll, voters: List<Text>?) {
   <div class="card featured banner">
     <div>
       <h2>"Not counted"</h2>
@@ -93,11 +105,11 @@ view NotCounted(election: Summary, slate: Slate, poll: Poll) {
   </div>
   <div class="with-aside">
     <div class="stack"><Races election={election} slate={slate}/></div>
-    <aside><TieOrder order={poll.tie_order} slate={slate}/></aside>
+    <aside><TieOrder order={poll.tie_order} slate={slate}/><Roll names={voters}/></aside>
   </div>
 }
 
-view Counted(id: Text, slate: Slate, poll: Poll, counted: Results) {
+view Counted(id: Text, slate: Slate, poll: Poll, voters: List<Text>?, counted: Results) {
   if counted.mine is some(race) {
     <OwnSeat id={id} race={race} office={counted.latest.races[race].office}/>
   }
@@ -115,6 +127,7 @@ view Counted(id: Text, slate: Slate, poll: Poll, counted: Results) {
         </p>
       </div>
       <TieOrder order={poll.tie_order} slate={slate}/>
+      <Roll names={voters}/>
     </aside>
   </div>
 }

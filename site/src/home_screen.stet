@@ -33,13 +33,17 @@ view HomeScreen() at "/" in Shell {
   }
   <ul class="elections">
     for listing in @listings key listing.election.id {
-      <ElectionCard election={listing.election} duty={listing.duty}/>
+      <ElectionCard
+        election={listing.election}
+        duty={listing.duty}
+        is_off_roll={listing.is_off_roll}
+      />
     }
   </ul>
   if @is_creating { <NewElectionDialog on.close={@is_creating = false}/> }
 }
 
-view ElectionCard(election: Summary, duty: Duty?) {
+view ElectionCard(election: Summary, duty: Duty?, is_off_roll: Bool) {
   <li class="card banner" class.featured={duty is not none}>
     <div>
       <p><StageBadge stage={election.stage}/></p>
@@ -51,6 +55,7 @@ view ElectionCard(election: Summary, duty: Duty?) {
         (some(:vote), _) => "Vote now"
         (some(:answer), _) => "Accept or decline your seat"
         (none, :nominating) => "See who's standing"
+        (none, :voting) if is_off_roll => "You aren't on the roll"
         (none, :voting) => "You've voted"
         (none, :provisional | :final) => "See the counts"
         (none, :not_counted) => "See why"

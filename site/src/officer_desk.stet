@@ -18,7 +18,7 @@ pub view OpenVoting(id: Text, slate: Slate) {
     on.submit={
       if await dialog.confirm(
         "Close nominations and open voting?",
-        detail: "The offices and candidates can't be changed afterward.",
+        detail: "The offices, the candidates and the roll of voters can't be changed afterward.",
         accept: "Publish the ballot",
       ) {
         await Server.voting.open(id, @decision.seen, form)
@@ -27,7 +27,7 @@ pub view OpenVoting(id: Text, slate: Slate) {
   >
     <h2>"Returning officer"</h2>
     <p class="muted">
-      "Opening the vote fixes the candidates, and draws the order that settles ties."
+      "Opening the vote fixes the candidates and the voters, and draws the order that settles ties."
     </p>
     if not @unwanted.is_empty() {
       <p class="alert warning">

@@ -1,4 +1,4 @@
-// The club's roll, for officers. For anyone else the query is refused, and they get the error page.
+// Every account, for officers. For anyone else the query is refused, and they get the error page.
 import icons { Icon }
 import extra/data_table
 import widgets/menus

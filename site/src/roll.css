@@ -1,0 +1,1 @@
+.roll { max-height: 16rem; overflow-y: auto; overflow-wrap: anywhere }
