@@ -49,6 +49,15 @@ pub fn allow_rolls(before: State, after: State) -> Bool {
     })
 }
 
+pub fn rolls_suit_papers(before: State, after: State) -> Bool {
+  after.rolls.all_changes(before.rolls, (id, _, fixed) => {
+    (some(roll), some(published)) = (fixed, after.papers.get(id)) else return false
+    roll.voters.size >= 3
+      and not published.tie_order.is_empty()
+      and published.tie_order.all(member => roll.has(member))
+  })
+}
+
 pub fn papers_match_nominations(before: State, after: State) -> Bool {
   after.papers.all_changes(before.papers, (id, _, published) => {
     published is some(new_paper) and matches_nominations(after, id, new_paper)

@@ -162,6 +162,12 @@ pub State is saved_state.Stored {
     )
     proved require kept_rolls
 
+    kept_openings = tx.keeps_rule(
+      "voting opens with at least three on the roll, and with candidates who are all on it",
+      rules.rolls_suit_papers(before, after),
+    )
+    proved require kept_openings
+
     kept_deadlines = tx.keeps_rule(
       "only an officer moves a deadline, and not once it has passed",
       rules.allow_deadlines(before, after, tx),

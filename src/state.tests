@@ -125,6 +125,20 @@ test "nobody who is off the roll votes, and an election that has none never gets
   ])))
 }
 
+fn may_open(candidates: List<Text>, voters: [Str]) -> Bool {
+  is_allowed("officer", db => {
+    db.papers.put("nominating", paper_with(candidates))
+    db.rolls.put("nominating", roll_of(voters))
+  })
+}
+
+test "voting opens with at least three on the roll, and with candidates who are all on it" {
+  expect may_open(["ann", "bo"], ["ann", "bo", "cy"])
+  expect not may_open(["ann", "bo"], ["ann", "bo"])
+  expect not may_open(["ann", "bo"], ["ann", "cy", "di"])
+  expect not may_open([], ["cy", "di", "ed"])
+}
+
 test "a ballot paper has just those who stood" {
   expect not is_allowed("officer", db => publish(edit db, "nominating", paper_with(["ann"])))
   expect not is_allowed("officer", db => publish(edit db, "nominating", paper_with([
