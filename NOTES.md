@@ -3,7 +3,7 @@
 ## Open questions
 The first lets real harm through, so please settle it before a release.
 
-- **What if a winner can't or won't answer?** They may decline until they accept, and nobody can answer for them or set them a time limit, so the result stays provisional. Someone who was disabled after standing still goes on the paper, and can win. The alternative is to leave them off it, and to take silence as an answer after a set time.
+- **What if a winner can't or won't answer?** They may decline until they accept, and nobody can answer for them or set them a time limit, so the result stays provisional. The alternative is to take silence as an answer after a set time.
 - **May an election be retitled once people have stood?** We say yes, until voting opens, and its candidates aren't told. The alternative is to fix its title, as an office's is.
 - **Who checks that a name is someone's own?** The officer who admits them. We don't notice a name that's invisible, is that of a member who isn't standing, or imitates another with a different alphabet or direction of writing. The alternative is to show candidates' email addresses.
 - **Does declining a seat take you out of your other races?** We say no. You give up that office for good, and go back into the others that you stood for. If you then win one, you can decline that too.
@@ -17,9 +17,9 @@ Who may see and do what:
 - Only a returning officer sets up an election, opens its voting, decides when that closes, and admits members. An admin is an officer who also gives out roles. Both are members too.
 
 The election:
-- Nobody is put up for an office, or withdrawn from one that's still listed, by someone else.
+- Nobody is put up for an office, or withdrawn from one that's still listed, by someone else. A nomination stays on record even if its member is left off the paper.
 - The offices, their order, the candidates and the tie order are published before the first ballot, and never change afterward.
-- Voters are shown the paper that their ballots are counted by. It has just those who stood, and its tie order has each of them once, and nobody else.
+- Voters are shown the paper that their ballots are counted by. It has just those who stood and are on the roll, and its tie order has each of them once, and nobody else.
 - An election's roll is everyone who is admitted and not disabled when its voting opens, even with an unused invitation. It never changes. Everyone on it can vote until the close, and nobody else can.
 - While voting is open, nobody, even an admin, can disable someone on its roll, put them back to waiting or withdraw their invitation.
 - A member has one ballot in an election. Only they can cast or replace it, and only while voting is open.
@@ -39,7 +39,8 @@ The count:
 
 ## Other rules
 - One server is one club. Any officer may run any of its elections, and may stand and vote in it.
-- An election can be edited or deleted only until voting opens, and voting can't open with nobody standing.
+- An election can be edited or deleted only until voting opens. Voting can't open with fewer than three on the roll, or with none of them standing.
+- Before opening the vote, an officer sees who will be left off the paper, and is refused if that has since changed. Members see it afterward, with the reason. For someone who is both disabled and waiting, that's the first.
 - Two offices in an election can't share a title, even with other capitals, extra spaces or invisible characters. An office can't be renamed, and removing one ends the nominations for it.
 - Moving an office is refused if another officer has just changed the list.
 - Titles have up to 80 characters, and notes and statements up to 500.

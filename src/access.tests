@@ -187,7 +187,7 @@ fn set_up_users(name: Str) -> Customer {
     staff_only: [
       "/_calls/people/*", "/_calls/elections/create", "/_calls/elections/describe",
       "/_calls/elections/delete", "/_calls/offices/*", "/_calls/voting/open",
-      "/_calls/closing/*",
+      "/_calls/voting/proposal", "/_calls/closing/*",
     ],
     refused: [
       (signed_out, "/_calls/account/my_name"),

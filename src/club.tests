@@ -37,7 +37,7 @@ pub fn stand(member: TestClient, id: Str, positions: [Int]) {
 
 // The call that opens the vote, on what the officer is shown now.
 pub fn opening(officer: TestClient, id: Str) -> ExportCall<()> {
-  Server.voting.open(id, Seen.of(officer.send(Server.nominations.slate(id)).races), none)
+  Server.voting.open(id, Seen.of(officer.send(Server.voting.proposal(id)).lineup), none)
 }
 
 pub fn open_voting(officer: TestClient, id: Str) { officer.send(opening(officer, id)) }

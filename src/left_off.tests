@@ -1,17 +1,110 @@
 // Only those on the roll go on the ballot paper.
-import server/scenarios
-import ./club { Club, open_voting }
+import test_tabs { css }
+import server/scenarios { becomes_true }
+import ./account { signed_in }
+import ./club { Club, call_election, new_officer, open_voting, opening, stand, tie_order }
 import ./main { play }
+import ./nominations
 import ./people { id_of }
 
 test "someone who was disabled before voting opened isn't elected" with scenarios {
   play(() => {
     club = Club.for_chair()
-    club.officer.send(Server.people.set_disabled(id_of(club.officer, "Bo"), true))
+    set_disabled(club, "Bo", true)
     open_voting(club.officer, club.id)
     club.vote(club.cy, ["Bo, Ann"])
     club.cast_two_blanks()
     club.close()
     expect club.winners() == ["Ann"]
+  })
+}
+
+fn set_disabled(club: Club, name: Str, is_disabled: Bool) {
+  club.officer.send(Server.people.set_disabled(id_of(club.officer, name), is_disabled))
+}
+
+test "the officer sees who will be left off, and members see it afterward, with the reason"
+    with scenarios, test_tabs {
+  set_time_limit(120s)
+  play(() => {
+    (club, admin, is_disabled) = (Club.for_chair(), signed_in("admin"), each(true, false))
+    (office, bo) = (club.open_tab(club.officer), id_of(admin, "Bo"))
+    if is_disabled {
+      set_disabled(club, "Bo", true)
+    } else {
+      admin.send(Server.people.set_role(bo, :waiting))
+    }
+
+    reason = if is_disabled {
+      "their account was disabled"
+    } else {
+      "they were put back to waiting"
+    }
+
+    expect becomes_true(
+      15s,
+      () => office.is_visible("Bo will be left off the paper, since {reason}."),
+    )
+    expect office.is_visible("The roll would have 4 people.")
+    expect club.cy.send(Server.nominations.slate(club.id)).left_off.is_empty()
+    office.reload()
+    office.click("Open voting")
+    office.click("Publish the ballot")
+
+    // It's too late to bring him back.
+    set_disabled(club, "Bo", false)
+    admin.send(Server.people.admit(bo))
+    tab = club.open_tab(club.cy)
+    explanation: Text = "Bo stood, but was left off the paper, since {reason} before voting opened."
+    expect tab.texts(css("#race-0 .name")) == ["Ann"] and tab.texts(css(".tie-order li")) == ["Ann"]
+    expect tab.is_visible(explanation)
+
+    club.vote(club.cy, ["Ann"])
+    club.cast_two_blanks()
+    club.close()
+    tab.reload()
+    expect tab.texts(css(".score .name")) == ["Ann"] and tab.is_visible(explanation)
+  })
+}
+
+test "someone who is enabled again in time is on the paper" with scenarios {
+  play(() => {
+    club = Club.for_chair()
+    for is_disabled in [true, false] { set_disabled(club, "Bo", is_disabled) }
+    open_voting(club.officer, club.id)
+    expect tie_order(club.cy, club.id).sorted() == ["Ann", "Bo"]
+    expect club.cy.send(Server.nominations.slate(club.id)).left_off.is_empty()
+  })
+}
+
+test "voting doesn't open if the officer hasn't seen who will be left off" with scenarios {
+  play(() => {
+    club = Club.for_chair()
+    stale = opening(club.officer, club.id)
+    stand(club.cy, club.id, [0])
+    set_disabled(club, "Cy", true)
+    expect club.officer.send(stale) fails e and e.code == "changed_elsewhere"
+  })
+}
+
+test "voting doesn't open if nobody on the roll is standing" with scenarios, test_tabs {
+  play(() => {
+    club = Club.for_chair()
+    for name in ["Ann", "Bo"] { set_disabled(club, name, true) }
+    expect open_voting(club.officer, club.id) fails e
+      and e.message.contains("until someone is standing")
+    expect club.open_tab(club.officer).is_disabled("Open voting")
+  })
+}
+
+test "voting doesn't open in a club of two" with scenarios, test_tabs {
+  play(() => {
+    officer = new_officer()
+    id = call_election(officer, ["Chair"])
+    stand(officer, id, [0])
+    expect open_voting(officer, id) fails e and e.message.contains("fewer than 3 people")
+    office = officer.open_tab("/elections/{id}")
+    expect office.is_visible("Voting needs at least 3 on the roll, which would have 2.")
+    expect office.is_disabled("Open voting")
   })
 }

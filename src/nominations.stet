@@ -8,15 +8,20 @@ import ./lookalikes { person_key }
 import ./nomination_rules {
   are_right_races, has_right_paper, is_nominated, is_right_list, is_right_race,
 }
-import ./paper { Race }
+import ./paper { LeftOff, Race }
 import ./stages
 import ./state { Election, Nomination, Note, Office, State }
 
 // `offices` has the ids of those that they're standing for, with the most senior first.
 pub data Candidate { key id: Text, name: Text, statement: Note, offices: List<Text> }
 
-// `mine` is none if the member isn't standing.
-pub data Slate { races: List<Race>, candidates: List<Candidate>, mine: Candidate? }
+// `mine` is none if the member isn't standing. Nobody is in `left_off` until voting opens.
+pub data Slate {
+  races: List<Race>,
+  candidates: List<Candidate>,
+  left_off: List<LeftOff>,
+  mine: Candidate?,
+}
 
 export query slate(user: User, db: State, id: Text) -> Slate {
   claim succeeds == access.may_see(db, user, id)
@@ -25,16 +30,18 @@ export query slate(user: User, db: State, id: Text) -> Slate {
   claim if succeeds and db.papers.row(id) is some(published) { result.races == published.races }
   claim if succeeds {
     db.elections.row(id) is some(called)
-      and is_right_list(result.candidates, db, id, called)
+      and is_right_list(result.candidates, db, id, called, db.rolls.row(id))
+      and result.left_off == (db.rolls.row(id)?.left_off else [])
       and if has_right_paper(db, id) { are_right_races(result.races, db, id, called) }
   }
 
   election = access.election(db, user, id)
-  standing = candidates(db, id, election)
+  standing = candidates(db, id, election).filter(it => not db.is_off_roll(id, it.id))
   Slate {
     races: db.papers.get(id)?.races else races(election, standing),
     mine: standing.first_where(candidate => candidate.id == user.id),
     candidates: standing,
+    left_off: db.rolls.read(id, roll => roll.left_off) else [],
   }
 }
 
@@ -69,17 +76,17 @@ spec fn is_race_for(race: Race, office: Office, standing: [Candidate]) -> Bool {
 
 // Gives everyone who is standing for something, by name.
 pub fn candidates(db: State, id: Str, election: Election) -> List<Candidate> {
-  claim is_right_list(result, db, id, election)
+  claim is_right_list(result, db, id, election, none)
 
   var standing = unsorted_candidates(db, id, election)
   standing.sort_by(candidate => unicode.name_key(candidate.name))
-  prove is_right_list(standing, db, id, election)
+  prove is_right_list(standing, db, id, election, none)
   keys = Map.of(standing, candidate => (candidate.id, person_key(candidate.name)))
   standing.map(candidate => Candidate { ..candidate, name: distinct_name(candidate, keys) })
 }
 
 fn unsorted_candidates(db: State, id: Str, election: Election) -> List<Candidate> {
-  claim is_right_list(result, db, id, election)
+  claim is_right_list(result, db, id, election, none)
 
   rows = db.nominations.all().under(id).to_list()
   prove every row in rows { row.0.0 == id }

@@ -36,8 +36,13 @@ test "nominations go with their office, or their election" with scenarios {
     stand(ann, id, [0])
     officer.send(Server.offices.remove(id, president))
     officer.send(Server.offices.add(id, "President"))
-    expect ann.send(Server.nominations.slate(id))
-      == Slate { races: [Race { office: "President", candidates: [] }], candidates: [], mine: none }
+    expect ann.send(Server.nominations.slate(id)) == Slate {
+      races: [Race { office: "President", candidates: [] }],
+      candidates: [],
+      left_off: [],
+      mine: none,
+    }
+
     expect ann.send(Server.nominations.set_standing(id, president, true)) fails e
       and e.message.contains("has been removed")
 

@@ -7,6 +7,10 @@ pub data Race { office: Text, candidates: List<Text> }
 pub data Paper { races: List<Race>, tie_order: List<Text> }
   where races.all(race => race.candidates.all(candidate => tie_order.has(candidate)))
 
+// Someone who stood, but wasn't on the roll.
+pub data LeftOff { id: Text, name: Text, reason: Exclusion }
+pub type Exclusion = disabled | waiting
+
 // One person in one office.
 pub data Seat { race: Size, member: Text }
 

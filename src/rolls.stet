@@ -4,8 +4,11 @@ import server/backend { User }
 import server/members { Member }
 import ./access
 import ./account
+import ./nomination_rules { has_right_left_off }
+import ./nominations { Candidate }
+import ./paper { LeftOff }
 import ./roles { Role }
-import ./state { State, Voter }
+import ./state { Roll, State, Voter }
 
 // Gives none until voting has opened, and for an election that an older release opened.
 export query names(user: User, db: State, id: Text) -> List<Text>? {
@@ -19,15 +22,29 @@ export query names(user: User, db: State, id: Text) -> List<Text>? {
 // It has everyone who is admitted and not disabled, even if they haven't used their invitation, and
 // nobody else.
 pub spec fn are_right_voters(voters: [Voter], accounts: [Member]) -> Bool {
-  every member: Text {
-    (any voter in voters { voter.id == member }) == any it in accounts {
-      it.id == member and it.role >= Role.member.rank() and not it.disabled
+  admitted = accounts.filter(it => it.role >= Role.member.rank() and not it.disabled)
+  is_permutation(voters.map(voter => voter.id), admitted.map(it => it.id))
+}
+
+pub fn draw_up(db: State, accounts: [Member], nominated: [Candidate]) -> Roll {
+  claim are_right_voters(result.voters, accounts)
+  claim has_right_left_off(result, nominated, accounts)
+
+  roll = Roll { voters: voters_among(db, accounts) }
+  left_off = nominated.filter(it => not roll.has(it.id)).map(candidate => {
+    is_disabled = accounts.any(it => it.id == candidate.id and it.disabled)
+    LeftOff {
+      id: candidate.id,
+      name: candidate.name,
+      reason: if is_disabled { :disabled } else { :waiting },
     }
-  }
+  })
+
+  Roll { ..roll, left_off }
 }
 
 // Gives them in order of name.
-pub fn voters_among(db: State, accounts: [Member]) -> List<Voter> {
+fn voters_among(db: State, accounts: [Member]) -> List<Voter> {
   claim are_right_voters(result, accounts)
 
   accounts.filter(access.is_in_good_standing)

@@ -93,7 +93,9 @@ fn matches_office(db: State, id: Str, race: Race, office: Office) -> Bool {
   race.office == office.title
     and has_no_repeats(race.candidates)
     and race.candidates.all(member => db.nominations.has((id, member)))
-    and rows.all(((key, it)) => it.offices.has(office.id) == race.candidates.has(key.1))
+    and rows.all(((key, it)) => {
+      race.candidates.has(key.1) == (it.offices.has(office.id) and not db.is_off_roll(id, key.1))
+    })
 }
 
 fn has_no_repeats(members: [Text]) -> Bool {

@@ -6,7 +6,7 @@ import server/saved_state
 import server/store
 import ./nomination_rules { has_right_paper }
 import ./outcome { Outcome }
-import ./paper { Ballot, Paper }
+import ./paper { Ballot, LeftOff, Paper }
 import ./roles { Role }
 import ./rules
 import ./saved_counts
@@ -31,7 +31,7 @@ pub data Nomination { offices: List<Text> = [], statement: Note = "" }
 // The name is a copy, since an invitation can be sent again under another, or withdrawn later.
 pub data Voter { id: Text, name: Text }
 
-pub data Roll { voters: List<Voter> }
+pub data Roll { voters: List<Voter>, left_off: List<LeftOff> = [] }
 
 pub fn Roll.has(self, member: Str) -> Bool {
   // The rules and the code both call this, so only this claim would notice a mistake in it.
@@ -242,7 +242,7 @@ pub State is saved_state.Stored {
     proved require kept_tie_orders
 
     kept_candidates = checks.keeps_rule(
-      "a ballot paper has just those who stood",
+      "a ballot paper has just those on its roll who stood",
       rules.papers_match_nominations(before, after),
     )
     proved require kept_candidates

@@ -134,6 +134,7 @@ fn may_open(candidates: List<Text>, voters: [Str]) -> Bool {
 
 test "voting opens with at least three on the roll, and with candidates who are all on it" {
   expect may_open(["ann", "bo"], ["ann", "bo", "cy"])
+  expect may_open(["ann"], ["ann", "cy", "di"])
   expect not may_open(["ann", "bo"], ["ann", "bo"])
   expect not may_open(["ann", "bo"], ["ann", "cy", "di"])
   expect not may_open([], ["cy", "di", "ed"])

@@ -1,7 +1,7 @@
 // What happens to a person's work when something else changes meanwhile.
 import test_tabs { BrowserTab }
 import server/scenarios { StoredRow, stored_rows, wait }
-import ./club { call_election, new_officer, open_voting, stand }
+import ./club { call_election, new_member, new_officer, open_voting, stand }
 import ./main { play }
 import ./offices { move_up }
 
@@ -37,6 +37,7 @@ test "no save that arrives late replaces a newer one" with scenarios, test_tabs 
     (officer, value) = (new_officer(), Value.all[each(0..Value.all.size)])
     id = call_election(officer, ["Office 0", "Office 1", "Office 2"])
     stand(officer, id, [0])
+    _ = new_member("Ann")
     if value is :deadline { open_voting(officer, id) }
     address: Text = if value is :order | :details {
       "/elections/{id}/setup"

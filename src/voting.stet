@@ -1,16 +1,19 @@
-// Opening the vote, which publishes the ballot paper and its tie order.
+// Opening the vote, which publishes the roll, the ballot paper and its tie order.
 import calls { Seen }
 import random
 import server/backend { After, Staff, Tx, User }
+import server/members { Member }
+import ../share/turnout { fewest_ballots }
 import ./access
 import ./ballots { Receipt }
 import ./closing { Deadline }
+import ./nomination_rules { has_right_left_off, is_right_list }
 import ./nominations { Candidate }
 import ./notices
-import ./paper { Paper, Race }
+import ./paper { LeftOff, Paper, Race }
 import ./rolls
 import ./stages
-import ./state { Roll, State }
+import ./state { database, Election, Roll, State }
 
 pub data Poll {
   tie_order: List<Text>,
@@ -41,48 +44,85 @@ export query poll(user: User, db: State, id: Text) -> Poll? {
   }
 }
 
+// What opening the vote would publish, if it were done now.
+data Plan { roll: Roll, standing: List<Candidate>, lineup: Lineup }
+
+// The part of that which the officer has to have seen.
+pub data Lineup { races: List<Race>, left_off: List<LeftOff> }
+
+fn plan_for(db: State, id: Str, election: Election, accounts: [Member]) -> Plan {
+  claim rolls.are_right_voters(result.roll.voters, accounts)
+  claim has_right_left_off(result.roll, nominations.candidates(db, id, election), accounts)
+  claim is_right_list(result.standing, db, id, election, result.roll)
+  claim result.lineup.races == nominations.races(election, result.standing)
+  claim result.lineup.left_off == result.roll.left_off
+
+  nominated = nominations.candidates(db, id, election)
+  roll = rolls.draw_up(db, accounts, nominated)
+  standing = nominated.filter(candidate => roll.has(candidate.id))
+  Plan {
+    lineup: Lineup { races: nominations.races(election, standing), left_off: roll.left_off },
+    roll,
+    standing,
+  }
+}
+
+pub data Proposal { lineup: Lineup, voters: Int }
+
+// A query that takes `db` can't read the accounts.
+export query proposal(officer: Staff, id: Text) -> Proposal {
+  db = database.state()
+  election = access.election(db, User.of_staff(officer), id)
+  plan = plan_for(db, id, election, database.members().list().items)
+  Proposal { lineup: plan.lineup, voters: plan.roll.voters.size }
+}
+
 // The server draws the tie order, and only once, so an officer can't choose it.
 export mutation open(
   _: Staff,
   id: Text,
-  seen: Seen<List<Race>>,
+  seen: Seen<Lineup>,
   closes_at: Moment?,
 ) -> After<Opening, ()> {
   After(Opening { id, seen, closes_at, lot: u64(Random.below(Int.max_value())) })
 }
 
-data Opening { id: Text, seen: Seen<List<Race>>, closes_at: Moment?, lot: u64 }
+data Opening { id: Text, seen: Seen<Lineup>, closes_at: Moment?, lot: u64 }
 
 Opening is backend.Change {
   fn save(self, officer: Staff, edit db: State, edit tx: Tx) {
+    spec accounts = (old tx).members.list().items
+    spec expected =
+      (old db).elections.row(@id).map(called => plan_for(old db, @id, called, accounts))
     claim succeeds
       == (stages.is_nominating(old db, @id)
-        and (old db).elections.row(@id) is some(called)
-        and not nominations.candidates(old db, @id, called).is_empty()
-        and @seen.value == nominations.races(called, nominations.candidates(old db, @id, called))
+        and expected is some(due)
+        and due.roll.voters.size >= 3
+        and not due.standing.is_empty()
+        and @seen.value == due.lineup
         and if @closes_at is some(time) { time > old tx.now })
     claim if succeeds {
-      db.papers.row(@id)?.races == @seen.value and db.deadlines.row(@id) == @closes_at
-    }
-
-    claim if succeeds {
-      db.rolls.row(@id) is some(fixed)
-        and rolls.are_right_voters(fixed.voters, (old tx).members.list().items)
+      db.papers.row(@id)?.races == @seen.value.races
+        and db.rolls.row(@id) == expected?.roll
+        and db.deadlines.row(@id) == @closes_at
     }
 
     election = access.election_to_set_up(db, officer, @id)
-    standing = nominations.candidates(db, @id, election)
-    races = nominations.races(election, standing)
+    plan = plan_for(db, @id, election, tx.members.list().items)
     @seen.check_unchanged(
-      races,
+      plan.lineup,
       message: "The offices or candidates have changed. Check them, and try again.",
     )
-    if standing.is_empty() {
-      fail calls.invalid("Voting can't open until someone is standing.")
+    if plan.roll.voters.size < fewest_ballots {
+      fail calls.invalid("Voting can't open with fewer than {fewest_ballots} people on the roll.")
     }
 
-    db.papers.insert(@id, Paper { races, tie_order: draw(standing, @lot) })
-    db.rolls.insert(@id, Roll { voters: rolls.voters_among(db, tx.members.list().items) })
+    if plan.standing.is_empty() {
+      fail calls.invalid("Voting can't open until someone is standing who will be on the roll.")
+    }
+
+    db.papers.insert(@id, Paper { races: plan.lineup.races, tie_order: draw(plan.standing, @lot) })
+    db.rolls.insert(@id, plan.roll)
     closing.schedule(edit db, @id, @closes_at, tx.now)
     notices.announce_voting(edit tx, @id)
   }

@@ -1,7 +1,9 @@
 import calls { Edit }
 import test_tabs { css }
 import server/scenarios { becomes_true }
-import ./club { call_election, new_member, new_officer, office_ids, open_voting, stand, tie_order }
+import ./club {
+  call_election, new_member, new_officer, office_ids, open_voting, opening, stand, tie_order,
+}
 import ./elections
 import ./main { play }
 import ./offices
@@ -18,7 +20,7 @@ test "opening the vote shows everyone the tie order, and ends nominations"
     (office, tab) = (officer.open_tab("/elections/{id}"), ann.open_tab("/elections/{id}"))
     expect office.is_visible("With nobody standing, Treasurer would be left vacant.")
     expect not tab.is_visible("Open voting") and not tab.is_visible("Set up")
-    expect open_voting(ann, id) fails e and e.kind is :forbidden
+    expect ann.send(opening(officer, id)) fails e and e.kind is :forbidden
     office.click("Open voting")
     office.click("Publish the ballot")
 
@@ -31,7 +33,7 @@ test "opening the vote shows everyone the tie order, and ends nominations"
 
 test "once voting has opened, nothing on the paper can be changed or drawn again" with scenarios {
   play(() => {
-    officer = new_officer()
+    (officer, _) = (new_officer(), new_member("Ann"))
     id = call_election(officer, ["President", "Secretary"])
     ids = office_ids(officer, id)
     stand(officer, id, [0])
@@ -55,7 +57,7 @@ test "voting doesn't open on a list of candidates that the officer hasn't seen" 
     officer = new_officer()
     id = call_election(officer, ["President"])
     stand(officer, id, [0])
-    seen = Seen.of(officer.send(Server.nominations.slate(id)).races)
+    seen = Seen.of(officer.send(Server.voting.proposal(id)).lineup)
     stand(new_member("Ann"), id, [0])
     expect officer.send(Server.voting.open(id, seen, none)) fails e
       and e.code == "changed_elsewhere"

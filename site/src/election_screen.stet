@@ -71,7 +71,7 @@ view Nominating(election: Summary, slate: Slate, is_officer: Bool) {
     </div>
     <aside>
       <OwnNomination election={election} mine={slate.mine}/>
-      if is_officer { <OpenVoting id={election.id} slate={slate}/> }
+      if is_officer { <OpenVoting id={election.id}/> }
     </aside>
   </div>
 }
@@ -86,7 +86,7 @@ view Voting(election: Summary, slate: Slate, poll: Poll, voters: List<Text>?, is
     <aside>
       if is_officer { <CloseVoting id={election.id} poll={poll}/> }
       <TieOrder order={poll.tie_order} slate={slate}/>
-      <Roll names={voters}/>
+      <Roll names={voters} left_off={slate.left_off}/>
     </aside>
   </div>
 }
@@ -105,7 +105,10 @@ view NotCounted(election: Summary, slate: Slate, poll: Poll, voters: List<Text>?
   </div>
   <div class="with-aside">
     <div class="stack"><Races election={election} slate={slate}/></div>
-    <aside><TieOrder order={poll.tie_order} slate={slate}/><Roll names={voters}/></aside>
+    <aside>
+      <TieOrder order={poll.tie_order} slate={slate}/>
+      <Roll names={voters} left_off={slate.left_off}/>
+    </aside>
   </div>
 }
 
@@ -127,7 +130,7 @@ view Counted(id: Text, slate: Slate, poll: Poll, voters: List<Text>?, counted: R
         </p>
       </div>
       <TieOrder order={poll.tie_order} slate={slate}/>
-      <Roll names={voters}/>
+      <Roll names={voters} left_off={slate.left_off}/>
     </aside>
   </div>
 }

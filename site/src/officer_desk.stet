@@ -5,13 +5,22 @@ import locale
 import widgets/dialog
 import ../../share/turnout { fewest_ballots }
 import ../../src/closing { Deadline }
-import ../../src/nominations { Slate }
-import ../../src/voting { Poll }
+import ../../src/voting { Lineup, Poll }
 import ./layout { Field }
+import ./roll { why_left_off }
 
-pub view OpenVoting(id: Text, slate: Slate) {
-  live decision = calls.deciding_on(slate.races)
-  live unwanted = slate.races.filter(race => race.candidates.is_empty()).map(race => race.office)
+pub view OpenVoting(id: Text) {
+  live proposal = Server.voting.proposal(id)
+
+  if @proposal is some(proposal) {
+    <OpeningForm id={id} lineup={proposal.lineup} voters={proposal.voters}/>
+  }
+}
+
+view OpeningForm(id: Text, lineup: Lineup, voters: Int) {
+  live decision = calls.deciding_on(lineup)
+  live unwanted = lineup.races.filter(race => race.candidates.is_empty()).map(race => race.office)
+  live has_too_few = voters < fewest_ballots
 
   <form
     class="card"
@@ -29,13 +38,27 @@ pub view OpenVoting(id: Text, slate: Slate) {
     <p class="muted">
       "Opening the vote fixes the candidates and the voters, and draws the order that settles ties."
     </p>
+    if @has_too_few {
+      <p class="alert warning">
+        "Voting needs at least {fewest_ballots} on the roll, which would have {voters}."
+      </p>
+    } else {
+      <p class="muted">"The roll would have {voters} people."</p>
+    }
+    for person in lineup.left_off key person.id {
+      <p class="alert warning">
+        "{person.name} will be left off the paper, since {why_left_off(person.reason)}."
+      </p>
+    }
     if not @unwanted.is_empty() {
       <p class="alert warning">
         "With nobody standing, {locale.list(@unwanted)} would be left vacant."
       </p>
     }
     <Field label="Closing time (optional)" name="closes_at" type="datetime-local"/>
-    <button class="primary" disabled={slate.candidates.is_empty()}>"Open voting"</button>
+    <button class="primary" disabled={@has_too_few or @unwanted.size == lineup.races.size}>
+      "Open voting"
+    </button>
   </form>
 }
 
