@@ -1,6 +1,6 @@
 // Runs generated elections through the real server, beside tellers who count by hand. This covers
 // what the proofs take as given: signing in, the routes, and saving and reading back.
-import server/scenarios { TestClient, kill, start }
+import server/scenarios { TestClient, kill, move_clock, start }
 import ./club { Club, tie_order }
 import ./elections
 import ./main { play }
@@ -21,7 +21,14 @@ data Vote { voter: Person, rankings: [List<Person>; 3] }
 type Votes = List<Vote> where it.size <= 5
 
 type Position = Size where it < 3
-type Step = accept(Position) | decline(Position) | restart
+
+table Pause     | hours: Int {
+  hour          | 1
+  half_a_week   | 84
+  nearly_a_week | 167
+}
+
+type Step = accept(Position) | decline(Position) | pause(Pause) | restart
 type Steps = List<Step> where it.size <= 10
 
 type Tellers {
@@ -29,6 +36,8 @@ type Tellers {
   ballots: Map<Person, List<List<Person>>> = Map(),
   accepted: List<(Int, Person)> = [],
   declined: List<(Int, Person)> = [],
+  kept: List<(Int, Person)> = [],
+  hours_waited: Map<(Int, Person), Int> = Map(),
 }
 
 // Two more ballots are blank.
@@ -53,6 +62,22 @@ fn Tellers.count(self) -> List<List<Pile>> {
   races
 }
 
+fn Tellers.unanswered(self) -> List<(Int, Person)> {
+  var held = List<(Int, Person)>()
+  for race, piles in @count() {
+    if piles.first() is some(pile) { held.push((race, pile.candidate)) }
+  }
+
+  held.filter(seat => not @accepted.has(seat) and not @kept.has(seat))
+}
+
+fn Tellers.wait(edit self, hours: Int) {
+  for seat in @unanswered() {
+    @hours_waited.get_or_insert(seat, 0) += hours
+    if @hours_waited.get(seat) is some(waited) and waited >= 168 { @kept.push(seat) }
+  }
+}
+
 fn client(club: Club, person: Person) -> TestClient {
   match person {
     :ann => copy club.ann
@@ -61,7 +86,7 @@ fn client(club: Club, person: Person) -> TestClient {
   }
 }
 
-test "the server agrees with a count by hand, through any votes, answers and restarts" (
+test "the server agrees with a count by hand, through any votes, answers, pauses and restarts" (
   votes: Votes,
   steps: Steps,
 ) with scenarios {
@@ -85,6 +110,10 @@ test "the server agrees with a count by hand, through any votes, answers and res
       match step {
         :accept(race) => answer(club, edit tellers, race, is_accepting: true)
         :decline(race) => answer(club, edit tellers, race, is_accepting: false)
+        :pause(pause) => {
+          move_clock(1h * pause.hours)
+          tellers.wait(pause.hours)
+        }
         :restart => {
           kill()
           start([])
@@ -123,23 +152,22 @@ fn answer(club: Club, edit tellers: Tellers, race: Position, is_accepting: Bool)
   }
 
   status = client(club, holder).post_call(call).status()
-  expect status == if tellers.accepted.has(seat) { 400 } else { 200 }
+  expect status == if tellers.unanswered().has(seat) { 200 } else { 400 }
   if status != 200 { return }
   if is_accepting { tellers.accepted.push(seat) } else { tellers.declined.push(seat) }
+  unanswered = tellers.unanswered()
+  tellers.hours_waited.retain((held, _) => unanswered.has(held))
 }
 
 fn compare(club: Club, tellers: Tellers) {
   (shown, races) = (club.results(), tellers.count())
   expect shown.ballots == tellers.turnout() and shown.earlier.size == tellers.declined.size
   expect club.winners() == races.map(piles => Text(piles.first()?.candidate.called() else "Vacant"))
-  var unanswered = List<Int>()
   for race, piles in races {
     expect shown.latest.races[race].scores.map(it => it.votes) == piles.map(it => it.votes)
-    if piles.first() is some(pile) and not tellers.accepted.has((race, pile.candidate)) {
-      unanswered.push(race)
-    }
   }
 
+  unanswered = tellers.unanswered().map(seat => seat.0)
   expect shown.unanswered == unanswered
   expect (club.bo.send(Server.elections.get(club.id)).stage is :final) == unanswered.is_empty()
 }
