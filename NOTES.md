@@ -1,9 +1,6 @@
 # Notes
 
 ## Open questions
-The first lets real harm through, so please settle it before a release.
-
-- **What if a winner can't or won't answer?** They may decline until they accept, and nobody can answer for them or set them a time limit, so the result stays provisional. The alternative is to take silence as an answer after a set time.
 - **May an election be retitled once people have stood?** We say yes, until voting opens, and its candidates aren't told. The alternative is to fix its title, as an office's is.
 - **Who checks that a name is someone's own?** The officer who admits them. We don't notice a name that's invisible, is that of a member who isn't standing, or imitates another with a different alphabet or direction of writing. The alternative is to show candidates' email addresses.
 - **Does declining a seat take you out of your other races?** We say no. You give up that office for good, and go back into the others that you stood for. If you then win one, you can decline that too.
@@ -35,6 +32,8 @@ The count:
 - An office is vacant only if nobody is available for it.
 - Nobody holds two offices, or one that they didn't stand for or have declined.
 - Only a winner can accept or decline their seat, and an answer is never taken back.
+- A winner has 168 hours to answer, from the count that gave them the seat. A recount that leaves them in it doesn't restart that. From the moment it runs out, they're treated as having accepted, even if they're disabled.
+- Silence never costs anyone a seat, and never changes a count.
 - Each decline brings a recount from the same ballots. Nothing else changes a result, and the earlier counts stay on show.
 
 ## Other rules
@@ -55,6 +54,7 @@ The count:
 - A closing time is optional, and has to be in the future. Until it passes, an officer may move it, clear it or close early.
 - An officer is warned before closing with too few ballots, and members then see the turnout and the reason.
 - A race shows how many of each candidate's votes were passed on only if at least three were in all.
-- Someone whom a recount moves is asked to answer for their new seat, unless they've accepted that one before.
+- Someone whom a recount moves is asked to answer for their new seat, unless they've accepted that one before, or kept it with no answer. Otherwise, getting a seat back starts a new 168 hours.
+- Everyone sees when each winner's time ends, and after that, "Kept, with no answer". The winner's mail gives the limit in UTC.
 - Members are mailed when voting opens, and when a count gives them a seat or takes one away. Nothing is mailed to someone who is disabled, or no longer admitted, by then.
-- Disabling an account leaves its nominations, its ballot and its seat as they are. A disabled winner can't answer until they're enabled again.
+- Disabling an account leaves its ballots and its seats as they are, and its nominations count if it's enabled before voting opens. A disabled winner can't answer until they're enabled again, and their time runs meanwhile.

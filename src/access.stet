@@ -83,8 +83,8 @@ pub fn check_may_close(db: State, _officer: Staff, id: Str, now: Moment) {
   _ = paper_while_open(db, id, now)
 }
 
-pub fn outcome_to_answer(db: State, user: User, id: Str, seat: Seat) -> Outcome {
-  claim succeeds == (is_admitted(user) and stages.awaits_answer(db, id, seat))
+pub fn outcome_to_answer(db: State, user: User, id: Str, seat: Seat, now: Moment) -> Outcome {
+  claim succeeds == (is_admitted(user) and stages.awaits_answer(db, id, seat, now))
 
   check_admitted(user)
   decided = db.outcomes.get(id) else {
@@ -97,6 +97,10 @@ pub fn outcome_to_answer(db: State, user: User, id: Str, seat: Seat) -> Outcome 
   }
 
   if decided.accepted.has(seat) { fail calls.invalid("You've already accepted that seat.") }
+  if now >= decided.answer_by(seat) {
+    fail calls.invalid("The time to answer has run out, so you've kept that seat.")
+  }
+
   decided
 }
 

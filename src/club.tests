@@ -98,6 +98,17 @@ pub fn Club.voted() -> Club {
   club
 }
 
+// Sessions end as the weeks pass.
+pub fn Club.signed_in_again(self) -> Club {
+  Club {
+    id: @id,
+    officer: signed_in("Olive"),
+    ann: signed_in("Ann"),
+    bo: signed_in("Bo"),
+    cy: signed_in("Cy"),
+  }
+}
+
 pub fn Club.open_tab(self, member: TestClient) -> BrowserTab { member.open_tab("/elections/{@id}") }
 
 // Each ranking is written as names, such as "Cy, Ann".

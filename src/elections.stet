@@ -1,6 +1,6 @@
 // The club's elections, which officers call, describe and call off.
 import calls { Edit }
-import server/backend { Staff, Tx, User }
+import server/backend { Now, Staff, Tx, User }
 import ./access
 import ./paper { Seat }
 import ./stages
@@ -19,7 +19,7 @@ pub data Listing { election: Summary, duty: Duty?, is_off_roll: Bool }
 
 // The offices are in the order that they're settled, and a result is called final just when no
 // answer is left that could change it.
-spec fn is_true_summary(shown: Summary, db: State) -> Bool {
+spec fn is_true_summary(shown: Summary, db: State, now: Moment) -> Bool {
   db.elections.row(shown.id) is some(saved)
     and shown.offices.size == saved.offices.size
     and every position, office in saved.offices {
@@ -27,64 +27,65 @@ spec fn is_true_summary(shown: Summary, db: State) -> Bool {
     }
     and (shown.stage is :final)
       == (db.outcomes.row(shown.id) is not none
-        and every seat: Seat { not stages.awaits_answer(db, shown.id, seat) })
+        and every seat: Seat { not stages.awaits_answer(db, shown.id, seat, now) })
     and (shown.stage is :not_counted)
       == (db.outcomes.row(shown.id) is none and db.uncounted.row(shown.id) is not none)
 }
 
-// A member is asked to answer just when they hold a seat that they haven't accepted.
-spec fn is_true_duty(duty: Duty?, db: State, id: Str, member: Str) -> Bool {
-  (duty is some(:answer))
-    == any seat: Seat { seat.member == member and stages.awaits_answer(db, id, seat) }
+// A member is asked to answer just when they hold a seat that they could accept or decline.
+spec fn is_true_duty(duty: Duty?, db: State, id: Str, member: Str, now: Moment) -> Bool {
+  (duty is some(:answer)) == any seat: Seat {
+    seat.member == member and stages.awaits_answer(db, id, seat, now)
+  }
 }
 
 // Gives the newest first.
-export query list(user: User, db: State) -> List<Listing> {
+export query list(user: User, db: State, now: Now) -> List<Listing> {
   claim succeeds == access.is_admitted(user)
   claim if succeeds {
     every listing in result {
-      is_true_summary(listing.election, db)
-        and is_true_duty(listing.duty, db, listing.election.id, user.id)
+      is_true_summary(listing.election, db, now)
+        and is_true_duty(listing.duty, db, listing.election.id, user.id, now)
     }
   }
 
   access.elections(db, user).map(((id, election)) => Listing {
-    election: summary(db, id, election),
-    duty: duty_of(db, id, user.id),
+    election: summary(db, id, election, now),
+    duty: duty_of(db, id, user.id, now),
     is_off_roll: db.is_off_roll(id, user.id),
   })
 }
 
-fn duty_of(db: State, id: Str, member: Str) -> Duty? {
-  claim is_true_duty(result, db, id, member)
+fn duty_of(db: State, id: Str, member: Str, now: Moment) -> Duty? {
+  claim is_true_duty(result, db, id, member, now)
 
   if db.outcomes.get(id) is some(outcome) {
-    return if outcome.unanswered().any(seat => seat.member == member) { :answer } else { none }
+    return if outcome.unanswered(now).any(seat => seat.member == member) { :answer } else { none }
   }
 
   if db.uncounted.has(id) or db.is_off_roll(id, member) { return none }
   if db.papers.has(id) and not db.ballots.has((id, member)) { :vote } else { none }
 }
 
-export query get(user: User, db: State, id: Text) -> Summary {
+export query get(user: User, db: State, now: Now, id: Text) -> Summary {
   claim succeeds == access.may_see(db, user, id)
-  claim if succeeds { result.id == id and is_true_summary(result, db) }
+  claim if succeeds { result.id == id and is_true_summary(result, db, now) }
 
-  summary(db, id, access.election(db, user, id))
+  summary(db, id, access.election(db, user, id), now)
 }
 
-fn summary(db: State, id: Str, election: Election) -> Summary {
+fn summary(db: State, id: Str, election: Election, now: Moment) -> Summary {
   Summary {
     id,
     details: details_of(election),
     offices: election.offices.map(office => Office { id: office.id, title: office.title }),
-    stage: stage_of(db, id),
+    stage: stage_of(db, id, now),
   }
 }
 
-fn stage_of(db: State, id: Str) -> Stage {
+fn stage_of(db: State, id: Str, now: Moment) -> Stage {
   if db.outcomes.get(id) is some(outcome) {
-    return if outcome.unanswered().is_empty() { :final } else { :provisional }
+    return if outcome.unanswered(now).is_empty() { :final } else { :provisional }
   }
 
   if db.uncounted.has(id) { return :not_counted }

@@ -3,11 +3,14 @@
 import error
 import json { Json }
 import smtp
+import zone
 import server/jobs
 import server/mail
 import server/saved_state { Tx }
+import ../share/answering { hours_to_answer }
 import ./access
 import ./mail_settings
+import ./outcome { Outcome }
 import ./paper { Seat }
 import ./state { database, State }
 
@@ -47,7 +50,7 @@ pub fn send_queued() {
 fn send(notice: Notice) {
   member = database.members().get(notice.member) else return
   if not access.may_be_mailed(member) { return }
-  (subject, news) = wording(database.state(), notice) else return
+  (subject, news) = wording(database.state(), notice, Clock.now()) else return
   address =
     smtp.Address.parse_international(member.name) else fail jobs.give_up(error.other("bad address"))
 
@@ -64,7 +67,7 @@ fn send(notice: Notice) {
 }
 
 // Gives the subject and the text, or none if there's no longer anything to say.
-fn wording(db: State, notice: Notice) -> (Text, Text)? {
+fn wording(db: State, notice: Notice, now: Moment) -> (Text, Text)? {
   election = try db.elections.get(notice.election)
   match (notice.topic, db.outcomes.get(notice.election)) {
     (:voting, _) if not db.is_closed(notice.election) =>
@@ -76,8 +79,20 @@ fn wording(db: State, notice: Notice) -> (Text, Text)? {
           "{election.title}: after a recount, you no longer hold an office.",
         )
       office = election.offices[seat.race].title
-      ("You've been elected", "{election.title}: you've been elected {office}.")
+      news: Text = "{election.title}: you've been elected {office}."
+      ("You've been elected", "{news}\n\n{time_limit(outcome, seat, now)}")
     }
     else => none
   }
+}
+
+fn time_limit(decided: Outcome, seat: Seat, now: Moment) -> Text {
+  if decided.accepted.has(seat) { return "You've already accepted this seat." }
+  until = decided.answer_by(seat)
+  if now >= until {
+    return "The time to answer has run out, so you've kept this seat."
+  }
+
+  date = zone.format("%-d %B %Y at %H:%M UTC", until)
+  "You have {hours_to_answer} hours from the count to accept or decline, until {date}. If you don't answer, you keep the seat."
 }

@@ -1,4 +1,5 @@
 // What's saved of an election once its voting has closed.
+import ../share/answering { hours_to_answer }
 import ./counting { RaceCount }
 import ./paper { Seat }
 
@@ -23,7 +24,28 @@ pub fn Count.seats(self) -> List<Seat> {
   won
 }
 
-// The seats that are held, and haven't been accepted. The result is final when there are none.
-pub fn Outcome.unanswered(self) -> List<Seat> {
-  @latest.seats().filter(seat => not @accepted.has(seat))
+fn Count.gives(self, seat: Seat) -> Bool { @races.get(seat.race)?.winner == seat.member }
+
+const time_to_answer = 1h * hours_to_answer
+
+// When the time to answer for one of the latest count's seats runs out. It follows from the saved
+// counts, so silence needs no timer, and changes nothing that's saved.
+//
+// Losing a seat ends its time, unless that had run out. Then it was as good as accepted, so someone
+// who gets it back isn't asked again.
+pub fn Outcome.answer_by(self, seat: Seat) -> Moment {
+  for position, count in @earlier {
+    ends = count.at + time_to_answer
+    if count.gives(seat)
+        and @earlier[position + 1..].all(later => later.gives(seat) or later.at >= ends) {
+      return ends
+    }
+  }
+
+  @latest.at + time_to_answer
+}
+
+// The seats whose holders can still answer. The result is final when there are none.
+pub fn Outcome.unanswered(self, now: Moment) -> List<Seat> {
+  @latest.seats().filter(seat => not @accepted.has(seat) and now < @answer_by(seat))
 }

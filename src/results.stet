@@ -1,8 +1,8 @@
 // The counts, as every member sees them. They're made from the saved totals, and not from ballots.
-import server/backend { User }
+import server/backend { Now, User }
 import ./access
 import ./counting { RaceCount, Tally }
-import ./outcome { Count }
+import ./outcome { Count, Outcome }
 import ./paper { Paper, Seat }
 import ./result_rules { has_true_reason, shows_absences, shows_count, shows_race, shows_scores }
 import ./saved_counts
@@ -28,12 +28,15 @@ pub data RaceResult {
 // `cause` is the seat whose decline brought a recount.
 pub data CountResult { at: Moment, cause: Seat?, races: List<RaceResult> }
 
-// `unanswered` has the races whose winners have yet to accept, and `mine` is this member's, if any.
+// A seat is `kept` if its winner's time ran out with no answer.
+pub type Answer = awaited(until: Moment) | accepted | kept
+
+// `answers` has each race's, or none if it's vacant. `mine` is the race that awaits this member's.
 pub data Results {
   ballots: Int,
   latest: CountResult,
   earlier: List<CountResult>,
-  unanswered: List<Int>,
+  answers: List<Answer?>,
   mine: Size?,
 }
 
@@ -41,7 +44,7 @@ pub data Results {
 const fewest_passed_on_to_show = 3
 
 // Gives none until voting has closed, and for good if there were too few ballots to count.
-export query get(user: User, db: State, id: Text) -> Results? {
+export query get(user: User, db: State, now: Now, id: Text) -> Results? {
   claim succeeds == access.may_see(db, user, id)
   claim if succeeds {
     (result is none) == (db.papers.row(id) is none or db.outcomes.row(id) is none)
@@ -65,22 +68,27 @@ export query get(user: User, db: State, id: Text) -> Results? {
       and every race in shown.latest.races { race.scores.first()?.candidate == race.winner }
   }
 
-  // A seat is shown as accepted only if it has been.
-  claim if succeeds and result is some(shown) {
-    every race: Size {
-      shown.unanswered.has(race)
-        == (shown.latest.races.get(race)?.winner is some(member)
-          and stages.awaits_answer(db, id, Seat { race, member }))
+  // A seat is shown as accepted only if it has been, and as awaited only until its time runs out.
+  claim if succeeds and (result, db.outcomes.row(id)) is (some(shown), some(saved)) {
+    shown.answers.size == saved.latest.races.size and every race, count in saved.latest.races {
+      if count.winner is some(member) {
+        shown.answers[race] is some(answer)
+          and (answer is :accepted) == saved.accepted.has(Seat { race, member })
+          and (answer is :awaited(_)) == stages.awaits_answer(db, id, Seat { race, member }, now)
+          and if answer is :awaited(until) { until == saved.answer_by(Seat { race, member }) }
+      } else {
+        shown.answers[race] is none
+      }
     }
   }
 
   // A member is asked to answer just when they hold a seat that they could accept or decline.
   claim if succeeds and result is some(shown) {
     if shown.mine is some(own) {
-      stages.awaits_answer(db, id, Seat { race: own, member: user.id })
+      stages.awaits_answer(db, id, Seat { race: own, member: user.id }, now)
     } else {
       every race: Size {
-        not stages.awaits_answer(db, id, Seat { race, member: user.id })
+        not stages.awaits_answer(db, id, Seat { race, member: user.id }, now)
       }
     }
   }
@@ -88,14 +96,20 @@ export query get(user: User, db: State, id: Text) -> Results? {
   published = try access.published_paper(db, user, id)
   decided = try db.outcomes.get(id)
   ballots = db.ballots.count_under(id)
-  unanswered = decided.unanswered()
   Results {
     ballots,
     latest: count_result(published, decided.latest, ballots),
     earlier: decided.earlier.map(count => count_result(published, count, ballots)),
-    unanswered: unanswered.map(seat => Int(seat.race)),
-    mine: unanswered.first_where(seat => seat.member == user.id)?.race,
+    answers: List.filled_by(decided.latest.races.size, race => answer_for(decided, race, now)),
+    mine: decided.unanswered(now).first_where(seat => seat.member == user.id)?.race,
   }
+}
+
+fn answer_for(decided: Outcome, race: Size, now: Moment) -> Answer? {
+  seat = Seat { race, member: try decided.latest.races[race].winner }
+  if decided.accepted.has(seat) { return :accepted }
+  until = decided.answer_by(seat)
+  if now < until { :awaited(until) } else { :kept }
 }
 
 fn count_result(published: Paper, count: Count, ballots: Int) -> CountResult {

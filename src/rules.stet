@@ -214,6 +214,19 @@ fn adds_own_seat(seats: [Seat], longer: [Seat], was: Outcome, member: Str) -> Bo
     and not was.accepted.has(seat)
 }
 
+// A winner's time runs from a count, so each has to have its true date.
+pub fn answers_are_in_time(before: State, after: State, tx: Tx) -> Bool {
+  after.outcomes.all_changes(before.outcomes, (_, previous, next) => {
+    saved = next else return true
+    was = previous else return saved.latest.at == tx.now
+    is_recount = saved.accepted == was.accepted
+    answered = if is_recount { saved.latest.declined.last() } else { saved.accepted.last() }
+    answered is some(seat)
+      and tx.now < was.answer_by(seat)
+      and (not is_recount or saved.latest.at == tx.now)
+  })
+}
+
 pub fn counts_match_ballots(before: State, after: State) -> Bool {
   after.outcomes.all_changes(before.outcomes, (id, _, next) => {
     saved = next?.latest else return false

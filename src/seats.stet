@@ -11,26 +11,42 @@ import ./state { State }
 
 export mutation accept(user: User, edit db: State, edit tx: Tx, id: Text, race: Size) {
   spec own = Seat { race, member: old tx.user_id }
-  claim succeeds == (access.is_admitted(user) and stages.awaits_answer(old db, id, own))
+  claim succeeds == (access.is_admitted(user) and stages.awaits_answer(old db, id, own, old tx.now))
   claim if succeeds {
     db.outcomes.row(id) is some(saved) and saved.accepted.has(own)
   }
 
   seat = Seat { race, member: tx.user_id }
-  var outcome = access.outcome_to_answer(db, user, id, seat)
+  var outcome = access.outcome_to_answer(db, user, id, seat, tx.now)
   outcome.accepted.push(seat)
   db.outcomes.put(id, outcome)
 }
 
 export mutation decline(user: User, edit db: State, edit tx: Tx, id: Text, race: Size) {
   spec own = Seat { race, member: old tx.user_id }
-  claim succeeds == (access.is_admitted(user) and stages.awaits_answer(old db, id, own))
+  claim succeeds == (access.is_admitted(user) and stages.awaits_answer(old db, id, own, old tx.now))
   claim if succeeds {
     db.outcomes.row(id) is some(saved) and saved.latest.declined.has(own)
   }
 
+  // A recount doesn't restart the time of anyone whom it leaves in their seat. Anyone else has 168
+  // hours, unless their time for that seat had run out by an earlier count.
+  claim if succeeds
+      and ((old db).outcomes.row(id), db.outcomes.row(id)) is (some(was), some(saved)) {
+    every held in saved.latest.seats() {
+      if was.latest.seats().has(held) {
+        saved.answer_by(held) == was.answer_by(held)
+      } else {
+        saved.answer_by(held) == old tx.now + 168h
+          or (any count in was.earlier {
+            count.seats().has(held) and saved.answer_by(held) == count.at + 168h
+          } and any count in saved.earlier { saved.answer_by(held) <= count.at })
+      }
+    }
+  }
+
   seat = Seat { race, member: tx.user_id }
-  outcome = access.outcome_to_answer(db, user, id, seat)
+  outcome = access.outcome_to_answer(db, user, id, seat, tx.now)
   recount(edit db, edit tx, id, outcome, seat)
 }
 

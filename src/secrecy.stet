@@ -51,9 +51,9 @@ fn ending<E>(make_call: fn() -> Reply fails E) -> Ending<E> {
 // Each mutation gets its own copy of the data.
 fn reply_to(user: User, officer: Staff, take db: State, take tx: Tx, call: Call) -> Reply {
   match call {
-    :list => return :listings(elections.list(user, db))
+    :list => return :listings(elections.list(user, db, tx.now))
     :poll(id) => return :poll(voting.poll(user, db, id))
-    :results(id) => return :results(results.get(user, db, id))
+    :results(id) => return :results(results.get(user, db, tx.now, id))
     // allow(lost-edit): only the replies are compared.
     :cast(id, seen, ballot) => ballots.cast(user, edit db, edit tx, id, seen, ballot)
     :close(id) => closing.close_now(officer, edit db, edit tx, id)

@@ -16,15 +16,21 @@ pub spec fn is_voting(db: State, id: Str, now: Moment) -> Bool {
 }
 
 // It has been counted if it has three ballots, even blank ones, and has ended uncounted if not.
-pub spec fn is_rightly_closed(db: State, id: Str) -> Bool {
+// Each winner has 168 hours to answer.
+pub spec fn is_rightly_closed(db: State, id: Str, now: Moment) -> Bool {
   has_enough = db.ballots.count_in(:under(id)) >= 3
-  (db.outcomes.row(id) is not none) == has_enough and (db.uncounted.row(id) is none) == has_enough
+  (db.outcomes.row(id) is not none) == has_enough
+    and (db.uncounted.row(id) is none) == has_enough
+    and if db.outcomes.row(id) is some(saved) {
+      every seat: Seat { saved.answer_by(seat) == now + 168h }
+    }
 }
 
-// The latest count gave this seat, and it hasn't been accepted.
-pub spec fn awaits_answer(db: State, id: Str, seat: Seat) -> Bool {
+// The latest count gave this seat, it hasn't been accepted, and there's still time to answer.
+pub spec fn awaits_answer(db: State, id: Str, seat: Seat, now: Moment) -> Bool {
   db.outcomes.row(id) is some(saved)
     and seat.race < saved.latest.races.size
     and saved.latest.races[seat.race].winner == seat.member
     and not saved.accepted.has(seat)
+    and now < saved.answer_by(seat)
 }

@@ -213,6 +213,12 @@ pub State is saved_state.Stored {
     )
     proved require kept_answers
 
+    kept_time_limits = tx.keeps_rule(
+      "a winner answers only until their time runs out",
+      rules.answers_are_in_time(before, after, tx),
+    )
+    proved require kept_time_limits
+
     tx.guard_rule("a result is the count of its ballots", rules.counts_match_ballots(before, after))
 
     // That guard shares its count with the code that it checks, and this doesn't. It's true of an

@@ -314,3 +314,19 @@ test "an accepted seat can't be declined, and no answer is taken back" {
 test "a recount doesn't erase the count before it" {
   expect not is_allowed("ann", db => close(edit db, "counted", [Seat { race: 0, member: "ann" }]))
 }
+
+test "a winner answers only until their time runs out" {
+  var before = sample()
+  age = each(168h - 1ms, 168h)
+  _ = before.outcomes.update("counted", it => { it.latest.at -= age })
+  expect is_allowed_after(before, "ann", db => accept(edit db, "ann")) == (age < 168h)
+  expect is_allowed_after(before, "ann", db => decline(edit db, "ann")) == (age < 168h)
+}
+
+test "no count is backdated, which would shorten its winners' time" {
+  id = each("voting", "counted")
+  expect not is_allowed(if id == "voting" { "officer" } else { "ann" }, db => {
+    if id == "voting" { close(edit db, id) } else { decline(edit db, "ann") }
+    _ = db.outcomes.update(id, it => { it.latest.at -= 1h })
+  })
+}

@@ -92,7 +92,7 @@ test "the server agrees with a count by hand, through any votes, answers, pauses
 ) with scenarios {
   set_time_limit(5m)
   play(() => {
-    club = Club.voting()
+    var club = Club.voting()
     drawn = tie_order(club.ann, club.id)
     var tellers = Tellers {
       tie_order: drawn.flat_map(name => Person.all.filter(it => it.called() == name)),
@@ -112,6 +112,7 @@ test "the server agrees with a count by hand, through any votes, answers, pauses
         :decline(race) => answer(club, edit tellers, race, is_accepting: false)
         :pause(pause) => {
           move_clock(1h * pause.hours)
+          club = club.signed_in_again()
           tellers.wait(pause.hours)
         }
         :restart => {
@@ -165,9 +166,16 @@ fn compare(club: Club, tellers: Tellers) {
   expect club.winners() == races.map(piles => Text(piles.first()?.candidate.called() else "Vacant"))
   for race, piles in races {
     expect shown.latest.races[race].scores.map(it => it.votes) == piles.map(it => it.votes)
+    seat = piles.first().map(pile => (Int(race), pile.candidate))
+    expect match (shown.answers[race], seat) {
+      (some(:awaited(_)), some(held)) => tellers.unanswered().has(held)
+      (some(:accepted), some(held)) => tellers.accepted.has(held)
+      (some(:kept), some(held)) => tellers.kept.has(held)
+      (none, none) => true
+      else => false
+    }
   }
 
-  unanswered = tellers.unanswered().map(seat => seat.0)
-  expect shown.unanswered == unanswered
-  expect (club.bo.send(Server.elections.get(club.id)).stage is :final) == unanswered.is_empty()
+  expect (club.bo.send(Server.elections.get(club.id)).stage is :final)
+    == tellers.unanswered().is_empty()
 }

@@ -27,7 +27,9 @@ pub view OwnSeat(id: Text, race: Size, office: Text) {
   <div class="card featured banner">
     <div>
       <h2>"You've been elected {office}"</h2>
-      <p>"Will you serve? If not, the same ballots decide who does."</p>
+      <p>
+        "Will you serve? If not, the same ballots decide who does. If you don't answer in time, you keep the seat."
+      </p>
     </div>
     <button class="primary" on.click={await accept(race, office)}>"Accept"</button>
     <button on.click={await decline(race, office)}>"Decline"</button>
