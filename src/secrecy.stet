@@ -13,14 +13,18 @@ import ./seats
 import ./state { Envelope, State }
 import ./voting { Poll }
 
-// Every export that reads `db.ballots`. Add a case for each new one.
-pub type Call =
-  | list
-  | poll(id: Text)
-  | results(id: Text)
-  | cast(id: Text, seen: Seen<Receipt>, ballot: Ballot)
-  | close(id: Text)
-  | decline(id: Text, race: Size)
+// Every export that reads `db.ballots`. Add a row for each new one.
+pub table Export | route: Str {
+  list           | "elections/list"
+  poll           | "voting/poll"
+  results        | "results/get"
+  cast           | "ballots/cast"
+  close_now      | "closing/close_now"
+  decline        | "seats/decline"
+}
+
+// Each export uses the arguments that it needs.
+pub data Call { to: Export, id: Text, seen: Seen<Receipt>, ballot: Ballot, race: Size }
 
 type Reply = done | listings(List<Listing>) | poll(Poll?) | results(Results?)
 type Ending<E> = replied(Reply) | refused(E)
@@ -50,14 +54,15 @@ fn ending<E>(make_call: fn() -> Reply fails E) -> Ending<E> {
 
 // Each mutation gets its own copy of the data.
 fn reply_to(user: User, officer: Staff, take db: State, take tx: Tx, call: Call) -> Reply {
-  match call {
+  Call { to, id, seen, ballot, race } = call
+  match to {
     :list => return :listings(elections.list(user, db, tx.now))
-    :poll(id) => return :poll(voting.poll(user, db, id))
-    :results(id) => return :results(results.get(user, db, tx.now, id))
+    :poll => return :poll(voting.poll(user, db, id))
+    :results => return :results(results.get(user, db, tx.now, id))
     // allow(lost-edit): only the replies are compared.
-    :cast(id, seen, ballot) => ballots.cast(user, edit db, edit tx, id, seen, ballot)
-    :close(id) => closing.close_now(officer, edit db, edit tx, id)
-    :decline(id, race) => seats.decline(user, edit db, edit tx, id, race)
+    :cast => ballots.cast(user, edit db, edit tx, id, seen, ballot)
+    :close_now => closing.close_now(officer, edit db, edit tx, id)
+    :decline => seats.decline(user, edit db, edit tx, id, race)
   }
 
   :done
