@@ -1,11 +1,11 @@
 // Proves that no reply or refusal depends on what's on a ballot. Nothing calls this code. The
 // claims in main.stet aren't enough for that, since `cast` could test a guess at a sealed ballot
 // with `==`, and a mutation could look at a count and then fail, so that it isn't saved.
-import calls { Seen }
+import calls { Edit, Seen }
 import server/backend { Staff, Tx, User }
 import server/private_rows { Private }
 import ./ballots { Receipt }
-import ./closing
+import ./closing { Deadline }
 import ./elections { Listing }
 import ./paper { Ballot }
 import ./results { Results }
@@ -13,20 +13,30 @@ import ./seats
 import ./state { Envelope, State }
 import ./voting { Poll }
 
-// Every export that reads `db.ballots`. Add a row for each new one.
+// The queries that read `db.ballots`, and every export in ballots, closing and seats. secrecy.tests
+// fails until a new one in those files has a row. Have `reply_to` give all that it returns.
 pub table Export | route: Str {
   list           | "elections/list"
   poll           | "voting/poll"
   results        | "results/get"
   cast           | "ballots/cast"
   close_now      | "closing/close_now"
+  set_deadline   | "closing/set_deadline"
+  accept         | "seats/accept"
   decline        | "seats/decline"
 }
 
 // Each export uses the arguments that it needs.
-pub data Call { to: Export, id: Text, seen: Seen<Receipt>, ballot: Ballot, race: Size }
+pub data Call {
+  to: Export,
+  id: Text,
+  seen: Seen<Receipt>,
+  ballot: Ballot,
+  change: Edit<Deadline>,
+  race: Size,
+}
 
-type Reply = done | listings(List<Listing>) | poll(Poll?) | results(Results?)
+type Reply = done | listings(List<Listing>) | poll(Poll?) | results(Results?) | deadline(Deadline)
 type Ending<E> = replied(Reply) | refused(E)
 
 // This covers anyone who calls, even that ballot's own voter.
@@ -54,7 +64,7 @@ fn ending<E>(make_call: fn() -> Reply fails E) -> Ending<E> {
 
 // Each mutation gets its own copy of the data.
 fn reply_to(user: User, officer: Staff, take db: State, take tx: Tx, call: Call) -> Reply {
-  Call { to, id, seen, ballot, race } = call
+  Call { to, id, seen, ballot, change, race } = call
   match to {
     :list => return :listings(elections.list(user, db, tx.now))
     :poll => return :poll(voting.poll(user, db, id))
@@ -62,6 +72,8 @@ fn reply_to(user: User, officer: Staff, take db: State, take tx: Tx, call: Call)
     // allow(lost-edit): only the replies are compared.
     :cast => ballots.cast(user, edit db, edit tx, id, seen, ballot)
     :close_now => closing.close_now(officer, edit db, edit tx, id)
+    :set_deadline => return :deadline(closing.set_deadline(officer, edit db, edit tx, id, change))
+    :accept => seats.accept(user, edit db, edit tx, id, race)
     :decline => seats.decline(user, edit db, edit tx, id, race)
   }
 
