@@ -20,11 +20,11 @@ test "a result becomes final though no winner answers" with scenarios {
 }
 
 // Takes a day of March 2027 and a time in UTC, as in "08T12:00".
-fn march(when: Str) -> Moment {
+pub fn march(when: Str) -> Moment {
   time.parse("2027-03-{when}:00Z") else panic("that isn't a time")
 }
 
-fn skip_to(moment: Moment) { move_clock(Duration.from_ms(moment.ms() - checkpoint().at)) }
+pub fn skip_to(moment: Moment) { move_clock(Duration.from_ms(moment.ms() - checkpoint().at)) }
 
 // The count, on 1 March at 12:00, seats Ann, Bo and Olive.
 fn counted_club() -> Club {
