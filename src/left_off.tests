@@ -67,6 +67,22 @@ test "the officer sees who will be left off, and members see it afterward, with 
   })
 }
 
+test "an office whose only candidate is left off is vacant" with scenarios, test_tabs {
+  play(() => {
+    club = Club.electing(["Chair", "Secretary"])
+    stand(club.ann, club.id, [0])
+    stand(club.bo, club.id, [1])
+    set_disabled(club, "Bo", true)
+    expect club.open_tab(club.officer).has_text(css("aside"), "Secretary would be left vacant")
+    open_voting(club.officer, club.id)
+    club.vote(club.cy, ["Ann", ""])
+    club.cast_two_blanks()
+    club.close()
+    expect club.open_tab(club.cy).texts(css("#race-1 .remarks li"))
+      == ["Nobody on the roll stood, so this office is vacant."]
+  })
+}
+
 test "someone who is enabled again in time is on the paper" with scenarios {
   play(() => {
     club = Club.for_chair()

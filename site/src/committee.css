@@ -10,6 +10,7 @@ li { display: grid; justify-items: center; align-content: start; gap: .6rem; mar
 .title { color: var(--primary-text); font-size: .8rem; font-weight: 700; letter-spacing: .06em; text-transform: uppercase }
 .portrait { display: grid; place-items: center; width: 3.75rem; height: 3.75rem; font-size: 1.3rem }
 .holder { font: 700 1.25rem var(--font-heading) }
+.badge { white-space: normal }
 
 .vacant { border-style: dashed; background: none; color: var(--muted-foreground) }
 .vacant .portrait { border-radius: 50%; background: var(--muted) }

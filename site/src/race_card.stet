@@ -65,10 +65,12 @@ fn remarks(race: RaceResult, slate: Slate) -> List<Text> {
     race.absences.map(absence => "{name_of(slate, absence.candidate)} {reason_for(absence)}.")
   leader = race.scores.first() else {
     lines.push(
-      if lines.is_empty() {
+      if not lines.is_empty() {
+        "Nobody is left, so this office is vacant."
+      } else if slate.left_off.is_empty() {
         "Nobody stood, so this office is vacant."
       } else {
-        "Nobody is left, so this office is vacant."
+        "Nobody on the roll stood, so this office is vacant."
       }
     )
     return lines
