@@ -1,11 +1,10 @@
 # Notes
 
 ## Open questions
-- **May an election be retitled once people have stood?** We say yes, until voting opens, and its candidates aren't told. The alternative is to fix its title, as an office's is.
-- **Who checks that a name is someone's own?** The officer who admits them. We don't notice a name that's invisible, is that of a member who isn't standing, or imitates another with a different alphabet or direction of writing. The alternative is to show candidates' email addresses.
-- **Does declining a seat take you out of your other races?** We say no. You give up that office for good, and go back into the others that you stood for. If you then win one, you can decline that too.
-- **May a recount unseat someone who didn't decline?** We say yes, even if they had accepted, since each office has to go to whoever leads it among those still available.
-- **Can someone win with no votes?** We say yes. If no ballot ranks any available candidate, they're tied at zero, and the tie order decides. There's no quorum.
+- **May an officer shape the roll just before voting opens?** We say yes, even if they're standing. They could disable a rival, open the vote and enable them again, or invite addresses of their own first. Members see the roll and who was left off, but can't undo either. The alternative is to have a second officer confirm the roll.
+- **May an older result of one or two ballots still be recounted?** We say yes, until its winners' time runs out, since each decline brings a recount. That can show a voter's next choice. The alternative is to refuse those declines.
+- **When does the time start for an older result's winners?** At the count that gave them the seat, as for any other. So a result that's over a week old is final as soon as this release starts, though its winners were never told of a limit. The alternative is to give them a week from the upgrade.
+- **Is someone whose invitation has expired on the roll?** We say yes, since it's unused. They need an officer to send it again before they can vote.
 
 ## Rules that always hold
 Who may see and do what:
@@ -26,29 +25,33 @@ The election:
 
 The count:
 - Offices are settled from the most senior down. Each goes to the candidate who is ranked highest on the most ballots, among those who haven't won a higher office or declined this one.
-- An election is counted only if it closes with at least three ballots, blank ones included. With fewer, it ends as "Not counted", and nobody is elected.
+- An election is counted only if it closes with at least three ballots, blank ones included. With fewer, it ends as "Not counted", and nobody is elected. Counts that were made before this rule stand.
 - Each count is of all the election's ballots, and no others.
 - A tie goes to whoever is earlier in the tie order.
-- An office is vacant only if nobody is available for it.
+- An office is vacant only if nobody is available for it. So someone can win with no votes: if no ballot ranks any available candidate, the tie order decides.
 - Nobody holds two offices, or one that they didn't stand for or have declined.
 - Only a winner can accept or decline their seat, and an answer is never taken back.
+- Declining gives up that one office for good. The member goes back into the others that they stood for, and can decline any that they then win.
 - A winner has 168 hours to answer, from the count that gave them the seat. A recount that leaves them in it doesn't restart that. From the moment it runs out, they're treated as having accepted, even if they're disabled.
 - Silence never costs anyone a seat, and never changes a count.
 - Each decline brings a recount from the same ballots. Nothing else changes a result, and the earlier counts stay on show.
+- A recount may move or unseat someone who didn't decline, even if they had accepted or kept their seat.
 
 ## Other rules
 - One server is one club. Any officer may run any of its elections, and may stand and vote in it.
 - An election can be edited or deleted only until voting opens. Voting can't open with fewer than three on the roll, or with none of them standing.
-- Before opening the vote, an officer sees who will be left off the paper, and is refused if that has since changed. Members see it afterward, with the reason. For someone who is both disabled and waiting, that's the first.
+- An election may be retitled after people have stood, and its candidates aren't told.
+- Before opening the vote, an officer sees who will be left off the paper, and is refused if that has since changed. Members see it afterward, with the reason. Someone who is both disabled and waiting is shown as disabled.
 - Two offices in an election can't share a title, even with other capitals, extra spaces or invisible characters. An office can't be renamed, and removing one ends the nominations for it.
 - Moving an office is refused if another officer has just changed the list.
 - Titles have up to 80 characters, and notes and statements up to 500.
 - Candidates are listed by name, and those whose names have the same letters are numbered, as in "Sam Lee (2)". Capitals, spaces, digits, punctuation and invisible characters don't make a name different.
+- The officer who admits someone checks that their name is their own. The app doesn't notice one that's invisible, is that of a member who isn't standing, or imitates another with a different alphabet or direction of writing.
 - The tie order is drawn by lot when voting opens, and serves for all of that election's offices.
 - Someone who is admitted or enabled while voting is open can read the election, and is told why they can't vote.
 - A refusal to shut out someone on a roll names each open election that they can vote in. Other role changes, and sending an invitation again, still work.
 - A roll is in order of name, and keeps each name as it was when voting opened.
-- An election that was opened before there were rolls has none. Any member may vote in it, and it stops no change to an account.
+- An election that was opened before there were rolls has none. Any member may vote in it, and it stops no change to an account. It still needs three ballots to be counted.
 - A ballot may leave out anyone, or a whole office. Voting again starts from a blank ballot, and replaces all of the last.
 - While voting is open, members see how many have voted, and only their own time of voting.
 - A closing time is optional, and has to be in the future. Until it passes, an officer may move it, clear it or close early.
