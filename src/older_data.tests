@@ -13,19 +13,22 @@ import ./silence { march, skip_to }
 
 const saved = embed "older_data/"
 
-// The scene gets the counted election, and then the open one.
-fn play_upgraded(scene: fn(Club, Club)) {
-  paths: List<Text> = saved.map(((name, _)) => "data/{name}")
-  play_on(List.filled_by(saved.size, i => (paths[i][..], saved[i].1[..])), () => {
+// Starts the server on saved files. The scene gets their elections, oldest first.
+pub fn play_saved(files: [(Str, [u8])], scene: fn([Club])) {
+  paths: List<Text> = files.map(((name, _)) => "data/{name}")
+  play_on(List.filled_by(files.size, i => (paths[i][..], files[i].1[..])), () => {
     // Every scene sends the same idempotency keys, and the server remembers them for a day.
     wait(48h)
     (officer, ann, bo, cy) =
       (signed_in("Olive"), signed_in("Ann"), signed_in("Bo"), signed_in("Cy"))
     clubs =
       ann.send(Server.elections.list()).map(it => Club { id: it.election.id, officer, ann, bo, cy })
-    scene(clubs[1], clubs[0])
+    scene(clubs.reversed())
   })
 }
+
+// The scene gets the counted election, and then the open one.
+fn play_upgraded(scene: fn(Club, Club)) { play_saved(saved, clubs => scene(clubs[0], clubs[1])) }
 
 test "an older count stands, even of one ballot, and its winner has 168 hours from it"
     with scenarios {

@@ -51,7 +51,7 @@ fn limit_of(club: Club, race: Size) -> Moment {
 fn is_final(club: Club) -> Bool { club.ann.send(Server.elections.get(club.id)).stage is :final }
 
 // What Ann's page says, with plain spaces.
-fn shown(club: Club, selector: Str) -> List<Text> {
+pub fn shown(club: Club, selector: Str) -> List<Text> {
   tab = club.open_tab(club.ann)
   texts = tab.texts(css(selector)).map(text => text.replace("\u{202f}", " "))
   tab.close()

@@ -1,0 +1,2 @@
+
+296989468 43147 77 2 5236
