@@ -2,14 +2,14 @@
 import calls { Edit }
 import server/backend { Now, Staff, Tx, User }
 import ./access
-import ./paper { Seat }
+import ./paper { NumberOfSeats, Seat }
 import ./stages
 import ./state { Election, Note, State, Title }
 
 pub type Stage = nominating | voting | provisional | final | not_counted
 
 pub data Details { title: Title, note: Note }
-pub data Office { key id: Text, title: Text }
+pub data Office { key id: Text, title: Text, seats: NumberOfSeats }
 pub data Summary { key id: Text, details: Details, offices: List<Office>, stage: Stage }
 
 // What an election is waiting for this member to do.
@@ -23,7 +23,9 @@ spec fn is_true_summary(shown: Summary, db: State, now: Moment) -> Bool {
   db.elections.row(shown.id) is some(saved)
     and shown.offices.size == saved.offices.size
     and every position, office in saved.offices {
-      shown.offices[position].id == office.id and shown.offices[position].title == office.title
+      shown.offices[position].id == office.id
+        and shown.offices[position].title == office.title
+        and shown.offices[position].seats == office.seats
     }
     and (shown.stage is :final)
       == (db.outcomes.row(shown.id) is not none
@@ -78,7 +80,7 @@ fn summary(db: State, id: Str, election: Election, now: Moment) -> Summary {
   Summary {
     id,
     details: details_of(election),
-    offices: election.offices.map(office => Office { id: office.id, title: office.title }),
+    offices: election.offices.map(it => Office { id: it.id, title: it.title, seats: it.seats }),
     stage: stage_of(db, id, now),
   }
 }

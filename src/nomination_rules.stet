@@ -50,6 +50,7 @@ pub spec fn has_right_left_off(roll: Roll, nominated: [Candidate], accounts: [Me
 // It has just those who are eligible and standing for this office, once each.
 pub spec fn is_right_race(race: Race, db: State, id: Str, office: Office) -> Bool {
   race.office == office.title
+    and race.seats == office.seats
     and race.candidates.all_distinct(member => member)
     and every member: Text {
       race.candidates.has(member)

@@ -59,12 +59,14 @@ fn race_for(office: Office, standing: [Candidate]) -> Race {
 
   Race {
     office: office.title,
+    seats: office.seats,
     candidates: standing.filter(it => it.offices.has(office.id)).map(it => it.id),
   }
 }
 
 spec fn is_race_for(race: Race, office: Office, standing: [Candidate]) -> Bool {
   race.office == office.title
+    and race.seats == office.seats
     and if standing.all_distinct(it => it.id) { race.candidates.all_distinct(member => member) }
     and every member in race.candidates {
       any it in standing { it.id == member and it.offices.has(office.id) }

@@ -1,18 +1,43 @@
 // An officer lists an election's offices. One can't be renamed, since people may have stood for it.
-import calls { Seen }
+import calls { Edit, Seen }
 import server/backend { Staff, Tx }
 import ./access
 import ./lookalikes { title_key }
+import ./paper { NumberOfSeats }
+import ./stages
 import ./state { Office, State, Title }
 
-export mutation add(officer: Staff, edit db: State, edit tx: Tx, id: Text, title: Title) {
+export mutation add(
+  officer: Staff,
+  edit db: State,
+  edit tx: Tx,
+  id: Text,
+  title: Title,
+  seats: NumberOfSeats = 1,
+) {
   var election = access.election_to_set_up(db, officer, id)
   if election.offices.any(office => title_key(office.title) == title_key(title)) {
     fail calls.invalid("That office is already listed.", field: "title")
   }
 
-  election.offices.push(Office { id: tx.new_id(), title })
+  election.offices.push(Office { id: tx.new_id(), title, seats })
   db.elections.put(id, election)
+}
+
+export mutation set_seats(
+  officer: Staff,
+  edit db: State,
+  id: Text,
+  office_id: Text,
+  change: Edit<NumberOfSeats>,
+) -> NumberOfSeats {
+  var election = access.election_to_set_up(db, officer, id)
+  position = election.offices.find_where(office => office.id == office_id)
+    else fail calls.invalid("That office has been removed from the election.")
+  seats = change.over(election.offices[position].seats)
+  election.offices[position].seats = seats
+  db.elections.put(id, election)
+  seats
 }
 
 export mutation remove(officer: Staff, edit db: State, id: Text, office_id: Text) {

@@ -1,7 +1,8 @@
 import test_tabs { BrowserTab, css }
 import server/scenarios { wait }
 import ./account { signed_in }
-import ./club { call_election, new_officer, office_ids }
+import ./club { Club, call_election, new_officer, office_ids, open_voting, opening, stand }
+import ./elections
 import ./main { play }
 import ./spellings { Spelling }
 
@@ -94,6 +95,86 @@ test "an office is added just when its title looks unlike the others" (titles: [
       status = officer.post_call(Server.offices.add(id, title.typed())).status()
       expect status == if listed.has(title.looks()) { 400 } else { 200 }
       listed.add(title.looks())
+    }
+  })
+}
+
+fn seats_of(club: Club) -> List<Int> {
+  club.ann.send(Server.elections.get(club.id)).offices.map(office => Int(office.seats))
+}
+
+test "an officer gives an office from 1 to 20 seats, and can change that"
+    with scenarios, test_tabs {
+  play(() => {
+    club = Club.electing([])
+    tab = club.officer.open_tab("/elections/{club.id}/setup")
+    tab.type("New office", "Trustee")
+    for seats in ["0", "21", "2.5"] {
+      tab.type("Seats", seats)
+      tab.click("Add office")
+      expect tab.has_text(css(".new-office"), "whole number") and seats_of(club).is_empty()
+    }
+
+    tab.type("Seats", "3")
+    tab.click("Add office")
+    tab.type("New office", "Steward")
+    tab.click("Add office")
+    tab.click("Add President")
+    expect tab.texts(css(".seats")) == ["3 seats", "1 seat", "1 seat"]
+
+    tab.click("Change Steward's 1 seat")
+    for seats in ["0", "21", "2.5", "20"] {
+      expect seats_of(club) == [3, 1, 1]
+      tab.type("Number of seats", seats)
+      tab.click("Save seats")
+    }
+
+    expect tab.texts(css(".seats")) == ["3 seats", "20 seats", "1 seat"]
+    expect club.open_tab(club.ann).texts(css(".seats")) == ["3 seats", "20 seats"]
+  })
+}
+
+test "the server refuses any other number of seats, and any change by a member" with scenarios {
+  play(() => {
+    club = Club.electing(["Trustee"])
+    trustee = copy office_ids(club.ann, club.id)[0]
+    expect club.ann.send(Server.offices.set_seats(club.id, trustee, Edit.of(1, 2))) fails e
+      and e.kind is :forbidden
+
+    for (seats, status) in [("0", 400), ("21", 400), ("2.5", 400), ("20", 200)] {
+      adding = `{"id":"ID","title":"Cook","seats":SEATS}`
+      changing = `{"id":"ID","office_id":"OFFICE","change":{"was":1,"now":SEATS}}`
+      for (route, form) in [("add", adding), ("set_seats", changing)] {
+        body = form.replace("SEATS", seats).replace("ID", club.id).replace("OFFICE", trustee)
+        expect club.officer.post("/_calls/offices/{route}", body).status() == status
+      }
+    }
+
+    expect seats_of(club) == [20, 20]
+  })
+}
+
+test "an officer who hasn't seen a change of seats can neither change them nor open the vote"
+    with scenarios, test_tabs {
+  play(() => {
+    (club, ada) = (Club.electing([]), signed_in("admin"))
+    club.officer.send(Server.offices.add(club.id, "Trustee", 3))
+    stand(club.ann, club.id, [0])
+    (trustee, stale) = (copy office_ids(ada, club.id)[0], opening(club.officer, club.id))
+    expect ada.send(Server.offices.set_seats(club.id, trustee, Edit.of(3, 2))) == 2
+    expect club.open_tab(club.ann).is_visible("You're standing for Trustee")
+
+    expect club.officer.send(Server.offices.set_seats(club.id, trustee, Edit.of(3, 4))) fails e
+      and e.code == "changed_elsewhere"
+    expect club.officer.send(stale) fails e and e.code == "changed_elsewhere"
+    open_voting(club.officer, club.id)
+
+    tab = club.ann.open_tab("/elections/{club.id}/ballot")
+    expect tab.texts(css(".office")) == ["Trustee"] and tab.texts(css(".seats")) == ["2 seats"]
+    expect tab.is_visible("Your later choices help to fill the later seats.")
+    for officer in [ada, copy club.officer] {
+      expect officer.send(Server.offices.set_seats(club.id, trustee, Edit.of(2, 3))) fails e
+        and e.message.contains("Voting has already opened")
     }
   })
 }

@@ -1,7 +1,9 @@
 // The ballot paper, and a ballot that's been filled in. People go by their account's id, and a race
 // by its position on the paper, where 0 is the most senior office.
 
-pub data Race { office: Text, candidates: List<Text> }
+pub type NumberOfSeats = Int where 1 <= it <= 20, "Enter a whole number from 1 to 20."
+
+pub data Race { office: Text, candidates: List<Text>, seats: NumberOfSeats = 1 }
 
 // All that's published when voting opens. A tie goes to whoever is earlier in `tie_order`.
 pub data Paper { races: List<Race>, tie_order: List<Text> }

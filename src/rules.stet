@@ -91,6 +91,7 @@ fn matches_office(db: State, id: Str, race: Race, office: Office) -> Bool {
   }
 
   race.office == office.title
+    and race.seats == office.seats
     and has_no_repeats(race.candidates)
     and race.candidates.all(member => db.nominations.has((id, member)))
     and rows.all(((key, it)) => {

@@ -6,7 +6,7 @@ import server/saved_state
 import server/store
 import ./nomination_rules { has_right_paper }
 import ./outcome { Outcome }
-import ./paper { Ballot, LeftOff, Paper }
+import ./paper { Ballot, LeftOff, NumberOfSeats, Paper }
 import ./roles { Role }
 import ./rules
 import ./saved_counts
@@ -20,7 +20,7 @@ pub type Title = Text
 
 pub type Note = Text where it.char_count() <= 500, "Keep this to 500 characters."
 
-pub data Office { id: Text, title: Title }
+pub data Office { id: Text, title: Title, seats: NumberOfSeats = 1 }
 
 // The most senior office is first.
 pub data Election { title: Title, note: Note, offices: List<Office> = [] }

@@ -147,13 +147,14 @@ test "a ballot paper has just those who stood" {
   ])))
 }
 
-test "a ballot paper has each office once and in order, and no candidate twice" {
+test "a ballot paper has each office once and in order, with its seats, and no candidate twice" {
   (chair, clerk) =
     (Race { office: "Chair", candidates: ["ann", "bo"] }, Race { office: "Clerk", candidates: [] })
   expect may_publish([chair, clerk])
   expect not may_publish([clerk, chair])
   expect not may_publish([chair]) and not may_publish([chair, clerk, clerk])
   expect not may_publish([chair, Race { ..clerk, office: "Cook" }])
+  expect not may_publish([chair, Race { ..clerk, seats: 2 }])
   expect not may_publish([chair, Race { ..clerk, candidates: ["ann"] }])
   expect not may_publish([Race { ..chair, candidates: ["ann", "bo", "ann"] }, clerk])
 }

@@ -6,12 +6,17 @@ import ./main { play }
 import ./offices { move_up }
 
 // Each value that the page saves whole. ballots.tests has the ballot.
-type Value = order | details | statement | deadline
+type Value = order | seats | details | statement | deadline
 
 // Each `choice` gives a different value.
 fn change(tab: BrowserTab, value: Value, choice: Int) {
   match value {
     :order => move_up(tab, "Office {choice}")
+    :seats => {
+      tab.click("Change Office 0's 1 seat")
+      tab.type("Number of seats", "{choice + 1}")
+      tab.click("Save seats")
+    }
     :details => {
       tab.type("Title", "Title {choice}")
       tab.click("Save details")
@@ -39,7 +44,7 @@ test "no save that arrives late replaces a newer one" with scenarios, test_tabs 
     stand(officer, id, [0])
     _ = new_member("Ann")
     if value is :deadline { open_voting(officer, id) }
-    address: Text = if value is :order | :details {
+    address: Text = if value is :order | :seats | :details {
       "/elections/{id}/setup"
     } else {
       "/elections/{id}"

@@ -2,7 +2,7 @@
 import icons { Icon }
 import ../../src/elections { Office, Summary }
 import ../../src/nominations { Candidate, Slate }
-import ./layout { Named }
+import ./layout { Named, SeatsBadge }
 
 pub fn name_of(slate: Slate, member: Str) -> Text {
   slate.candidates.first_where(candidate => candidate.id == member)?.name else "A candidate"
@@ -21,6 +21,7 @@ pub view Races(election: Summary, slate: Slate) {
       <div class="row">
         <span class="place">{position + 1}</span>
         <h2 class="office">{office.title}</h2>
+        <SeatsBadge seats={office.seats}/>
         if election.stage is :nominating {
           <StandButton
             id={election.id}

@@ -66,3 +66,8 @@ pub view Field(label: Str, ...input) {<div><label>{label} <input .../></label></
 pub view Named(name: Str) {
   <span class="person"><Avatar name={name}/><span class="name">{name}</span></span>
 }
+
+// Goes beside an office's title.
+pub view SeatsBadge(seats: Int) {
+  if seats > 1 { <span class="badge seats">"{seats} seats"</span> }
+}

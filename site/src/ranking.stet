@@ -4,6 +4,7 @@ import extra/sortable { Sortable }
 import ../../src/nominations { Slate }
 import ../../src/paper { Race }
 import ./candidates { name_of }
+import ./layout { SeatsBadge }
 
 pub view Ranking(position: Int, race: Race, slate: Slate, edit ranked: List<Text>) {
   live unranked = race.candidates.filter(member => not @ranked.has(member))
@@ -11,6 +12,7 @@ pub view Ranking(position: Int, race: Race, slate: Slate, edit ranked: List<Text
   <article class="card stack" id="race-{position}" tabindex="-1">
     <div class="row">
       <h2 class="office">{race.office}</h2>
+      <SeatsBadge seats={race.seats}/>
       <small class="muted end">
         if race.candidates.is_empty() {
           "Nobody is standing"
@@ -19,6 +21,9 @@ pub view Ranking(position: Int, race: Race, slate: Slate, edit ranked: List<Text
         }
       </small>
     </div>
+    if race.seats > 1 and not race.candidates.is_empty() {
+      <p class="muted">"Your later choices help to fill the later seats."</p>
+    }
     if not @ranked.is_empty() {
       <Sortable
         class="ranked"

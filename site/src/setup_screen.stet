@@ -38,6 +38,7 @@ view OfficeList(election: Summary) {
   // A move shows at once, and goes back if the server refuses it.
   live order = Server.offices.reorder.pending_for(election.id)?.order else []
   live shown = election.offices.sorted_by(office => @order.find(office.id) else @order.size)
+  var resizing: Text? = none  // The id of the office whose seats are being changed.
 
   fn reorder(move: sortable.Move<Text>) {
     var ids = @shown.map(office => office.id)
@@ -62,16 +63,34 @@ view OfficeList(election: Summary) {
       on.move={reorder(value)}
     >
       view row(office) {
-        <OfficeRow id={election.id} office={office} place={(@shown.find(office) else 0) + 1}/>
+        <OfficeRow
+          id={election.id}
+          office={office}
+          place={(@shown.find(office) else 0) + 1}
+          on.change_seats={@resizing = office.id}
+        />
       }
     </Sortable>
     <NewOfficeForm election={election}/>
   </div>
+  if election.offices.first_where(it => it.id == @resizing) is some(office) {
+    <SeatsDialog id={election.id} office={office} on.close={@resizing = none}/>
+  }
 }
 
-view OfficeRow(id: Text, office: Office, place: Int) {
+view OfficeRow(id: Text, office: Office, place: Int, on.change_seats) {
   <span class="place">{place}</span>
   <b class="name">{office.title}</b>
+
+  seats = office.seats.with_noun("seat", "seats")
+
+  <button
+    class="ghost small seats"
+    aria-label="Change {office.title}'s {seats}"
+    on.click={on.change_seats()}
+  >
+    {seats}<Icon name={icons.pencil}/>
+  </button>
   <button
     class="ghost icon"
     aria-label="Remove {office.title}"
@@ -90,15 +109,39 @@ view OfficeRow(id: Text, office: Office, place: Int) {
   </button>
 }
 
+view SeatsDialog(id: Text, office: Office, on.close) {
+  var draft = Draft.of(office.seats)
+
+  <dialog.Dialog aria-label="Seats for {office.title}" on.close={on.close()}>
+    <form
+      edits={edit @draft}
+      key={office.id}
+      on.submit={
+        await Server.offices.set_seats(id, office.id, form)
+        await on.close()
+      }
+    >
+      <h2>"Seats for {office.title}"</h2>
+      <p class="muted">"Anyone who is standing for it stays standing."</p>
+      <Field label="Number of seats" inputmode="numeric" value={edit @draft} required autofocus/>
+      <footer>
+        <button class="primary">"Save seats"</button>
+        <button type="button" on.click={on.close()}>"Cancel"</button>
+      </footer>
+    </form>
+  </dialog.Dialog>
+}
+
 view NewOfficeForm(election: Summary) {
   <form
-    class="row"
+    class="row new-office"
     on.submit={
       await Server.offices.add(election.id, form)
       form.reset()
     }
   >
-    <div><input name="title" aria-label="New office" placeholder="Name an office" required/></div>
+    <Field label="New office" name="title" placeholder="Name an office" required/>
+    <Field label="Seats" name="seats" inputmode="numeric" value="1" required/>
     <button>"Add office"</button>
   </form>
   <div class="row">

@@ -1,0 +1,1 @@
+.new-office { align-items: end }
