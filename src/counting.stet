@@ -1,48 +1,82 @@
 // The count itself, which depends only on the paper, the ballots and the seats that were declined.
 // counting_rules.stet says what a right answer is, and the claims here are proved against that.
+import server/store
 import ./counting_rules {
-  is_available, is_passed_on_to, is_rightly_counted, is_rightly_settled, is_top_choice,
+  has_seat, is_rightly_filled, without_seats, is_available, is_passed_on_to, is_rightly_counted,
+  is_rightly_settled, is_top_choice,
 }
 import ./paper { Ballot, Paper, Seat }
 
 // `first_choices` is how many of the votes weren't passed on from someone else.
 pub data Tally { candidate: Text, votes: Size, first_choices: Size }
 
-// `tallies` has the candidates who were still available, in the tie order.
-pub data RaceCount { tallies: List<Tally>, winner: Text? }
+// The count for one seat. `tallies` has the candidates who were still available, in the tie order.
+pub data Round { tallies: List<Tally>, winner: Text }
+
+// There's a round for each of the office's seats that was filled, in the order that they were won.
+pub data RaceCount { rounds: List<Round> }
+
+pub RaceCount is store.Row {
+  version = 2
+
+  fn upgrade(take old: OneSeatCount) -> RaceCount {
+    winner = old.winner else return RaceCount { rounds: [] }
+    RaceCount { rounds: [Round { tallies: old.tallies, winner }] }
+  }
+}
+
+// What was saved while every office had one seat. A vacant one had no tallies.
+data OneSeatCount { tallies: List<Tally>, winner: Text? }
+
+pub OneSeatCount is store.Row
+
+pub fn RaceCount.elects(self, member: Str) -> Bool {
+  claim result == has_seat(member, @rounds)
+
+  @rounds.any(round => round.winner == member)
+}
 
 // Settles every office, from the top down.
 pub fn settle(paper: Paper, ballots: [Ballot], declined: [Seat]) -> List<RaceCount> {
   claim is_rightly_settled(result, paper, ballots, declined)
 
-  // Nobody holds two offices.
+  // No office has more holders than its published seats.
+  claim every race, count in result { count.rounds.size <= paper.races[race].seats }
+
+  // Nobody holds two seats, in one office or in several.
+  claim every count in result { count.rounds.all_distinct(round => round.winner) }
   claim every lower in 0..result.size {
     every higher in 0..lower {
-      result[lower].winner is none or result[lower].winner != result[higher].winner
+      every round in result[lower].rounds { not has_seat(round.winner, result[higher].rounds) }
     }
   }
 
-  // Nobody is given an office that they didn't stand for, or have declined.
+  // Nobody is given a seat in an office that they didn't stand for, or have declined.
   claim every race in 0..result.size {
-    if result[race].winner is some(member) {
-      paper.races[race].candidates.has(member) and not declined.has(Seat { race, member })
+    every round in result[race].rounds {
+      paper.races[race].candidates.has(round.winner)
+        and not declined.has(Seat { race, member: round.winner })
     }
   }
 
-  // Nobody who stood is overlooked. They're counted, unless they declined or won something higher.
-  claim every race in 0..result.size {
+  // Nobody who stood is overlooked. Unless they declined or won something higher, they're counted
+  // for each seat until they win one, and no seat is vacant while they have none.
+  claim every race, count in result {
     every member in paper.races[race].candidates {
       declined.has(Seat { race, member })
-        or any higher in 0..race { result[higher].winner == member }
-        or (result[race].winner is not none
-          and any counted in result[race].tallies { counted.candidate == member })
+        or any higher in 0..race { has_seat(member, result[higher].rounds) }
+        or ((has_seat(member, count.rounds) or count.rounds.size == paper.races[race].seats)
+          and every turn, round in count.rounds {
+            has_seat(member, count.rounds[..turn])
+              or any counted in round.tallies { counted.candidate == member }
+          })
     }
   }
 
   var settled = List<RaceCount>()
   for race in 0..paper.races.size {
     available = still_available(paper, race, declined, settled)
-    settled.push(count_race(race, ballots, available))
+    settled.push(fill_seats(race, paper.races[race].seats, ballots, available))
   }
 
   settled
@@ -57,20 +91,35 @@ fn still_available(paper: Paper, race: Size, declined: [Seat], higher: [RaceCoun
   paper.tie_order.filter(member => {
     paper.races[race].candidates.has(member)
       and not declined.has(Seat { race, member })
-      and not higher.any(count => count.winner == member)
+      and not higher.any(count => count.elects(member))
   })
 }
 
-fn count_race(race: Size, ballots: [Ballot], available: [Text]) -> RaceCount {
+// Every ballot counts in full for each seat.
+fn fill_seats(race: Size, seats: Size, ballots: [Ballot], contenders: [Text]) -> RaceCount {
+  claim is_rightly_filled(result.rounds, race, seats, ballots, contenders)
+
+  var count = RaceCount { rounds: [] }
+  while count.rounds.size < seats {
+    available = contenders.filter(member => not count.elects(member))
+    if available.is_empty() { break }
+    count.rounds.push(count_round(race, ballots, available))
+  }
+
+  count
+}
+
+fn count_round(race: Size, ballots: [Ballot], available: [Text]) -> Round {
+  require not available.is_empty()
   claim is_rightly_counted(result, race, ballots, available)
 
   // Finding these again for each candidate would be too slow in a crowded race.
   tops = ballots.map(ballot => top_choice(ballot.ranking(race), available))
   tallies = available.map(candidate => tally(candidate, race, ballots, available, tops))
-  RaceCount {
-    winner: tallies.max_by(it => it.votes)?.candidate,  // Of several with the most, it's the first.
-    tallies,
-  }
+
+  // Of several with the most, it's the first.
+  leader = tallies.max_by(it => it.votes) else panic("someone is available")
+  Round { winner: leader.candidate, tallies }
 }
 
 fn tally(candidate: Str, race: Size, ballots: [Ballot], available: [Text], tops: [Text?]) -> Tally {

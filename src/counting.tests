@@ -1,5 +1,5 @@
 // Each letter in these tests is a person, so "ba" ranks b and then a.
-import ./paper { Race }
+import ./paper { NumberOfSeats, Race }
 
 fn people(letters: Str) -> List<Text> { List.filled_by(letters.size, i => Text(letters[i..i + 1])) }
 
@@ -10,12 +10,23 @@ fn paper_of(races: [Str], tie_order: Str) -> Paper {
   }
 }
 
+fn with_seats(paper: Paper, seats: [NumberOfSeats]) -> Paper {
+  Paper {
+    ..paper,
+    races: List.filled_by(seats.size, i => Race { ..paper.races[i], seats: seats[i] }),
+  }
+}
+
 fn times(count: Size, rankings: [Str]) -> List<Ballot> {
   List.filled(count, Ballot { rankings: rankings.map(people) })
 }
 
-// A vacant office is a dash.
-fn winners(counts: [RaceCount]) -> Text { counts.map(count => count.winner else "-").join("") }
+// Gives them in the order that they won. A vacant office is a dash.
+fn holders(count: RaceCount) -> Text {
+  if count.rounds.is_empty() { "-" } else { count.rounds.map(round => round.winner).join("") }
+}
+
+fn winners(counts: [RaceCount]) -> Text { counts.map(holders).join("") }
 
 test "a winner's ballots in a lower race pass to each voter's next choice" {
   ballots = times(3, ["a", "acb"])
@@ -25,7 +36,7 @@ test "a winner's ballots in a lower race pass to each voter's next choice" {
     + times(2, ["a", ""])
   counts = settle(paper_of(["ab", "abc"], "abc"), ballots, [])
   expect winners(counts) == "ac"
-  expect counts[1].tallies == [
+  expect counts[1].rounds[0].tallies == [
     Tally { candidate: "b", votes: 3, first_choices: 3 },
     Tally { candidate: "c", votes: 4, first_choices: 1 },
   ]
@@ -54,6 +65,19 @@ test "someone who declines goes back into their lower races, and may unseat its 
   expect winners(settle(two_offices, ballots, [first, second])) == "bc"
 }
 
+test "the largest group who vote alike take every seat, before the next office is filled" {
+  two_offices = with_seats(paper_of(["abcd", "bcd"], "dcba"), [3, 1])
+  ballots = times(4, ["abc", "bc"]) + times(3, ["d", ""])
+  expect settle(two_offices, ballots, []).map(holders) == ["abc", "d"]
+}
+
+test "someone who declines leaves all of the office's seats, and may unseat a colleague" {
+  two_seats = with_seats(paper_of(["abcd"], "abcd"), [2])
+  ballots = times(4, ["ab"]) + times(3, ["bcd"]) + times(2, ["cd"])
+  expect winners(settle(two_seats, ballots, [])) == "ab"
+  expect winners(settle(two_seats, ballots, [Seat { race: 0, member: "b" }])) == "cd"
+}
+
 test "a ballot ranks only a race's own candidates, once each" {
   two_offices = paper_of(["ab", "bc"], "abc")
   expect two_offices.allows(times(1, [each("", "b", "ba"), "cb"])[0])
@@ -64,34 +88,43 @@ test "a ballot ranks only a race's own candidates, once each" {
 
 type Person = a | b | c | d
 
+// One more than there are people is enough to leave a seat vacant.
+type FewSeats = Int where 1 <= it <= 5
+
 fn letters_of(persons: [Person]) -> Text { persons.map(person => person.name).join("") }
 
 // Tellers would cross a name off every ballot, and then sort the ballots into piles by the top
 // name.
 test "the count agrees with crossing names off by hand" (
+  seats: [FewSeats; 3],
   standing: [List<Person>; 3],
   declining: [List<Person>; 3],
   votes: List<[List<Person>; 3]>,
 ) {
-  var expected = List<Person?>(), declined = List<Seat>()
+  var expected = List.filled(3, List<Person>()), declined = List<Seat>()
   for race in 0..3 {
     for person in declining[race] { declined.push(Seat { race, member: person.name }) }
-    var left = copy standing[race]
-    left.retain(person => not declining[race].has(person) and not expected.has(some(person)))
-    var piles = [0; 4]
-    for vote in votes {
-      if vote[race].filter(person => left.has(person)) is [top, ..] { piles[Int(top)] += 1 }
-    }
+    for _ in 0..seats[race] {
+      var left = copy standing[race]
+      left.retain(
+        person => not declining[race].has(person) and not expected.any(it => it.has(person))
+      )
+      var piles = [0; 4]
+      for vote in votes {
+        if vote[race].filter(person => left.has(person)) is [top, ..] { piles[Int(top)] += 1 }
+      }
 
-    left.sort_by(person => (-piles[Int(person)], -Int(person)))
-    expected.push(left.first())
+      left.sort_by(person => (-piles[Int(person)], -Int(person)))
+      if left.first() is some(winner) { expected[race].push(winner) }
+    }
   }
 
   three_offices =
     paper_of([letters_of(standing[0]), letters_of(standing[1]), letters_of(standing[2])], "dcba")
   ballots = votes.map(vote => Ballot { rankings: vote.map(it => people(letters_of(it))) })
-  expect winners(settle(three_offices, ballots, declined))
-    == expected.map(it => it?.name else "-").join("")
+  expect settle(with_seats(three_offices, [seats[0], seats[1], seats[2]]), ballots, declined)
+      .map(holders)
+    == expected.map(it => if it.is_empty() { "-" } else { letters_of(it) })
 }
 
 test "a large club is counted, with 2,000 ballots that rank 20 people for each of 10 offices" {
@@ -117,5 +150,5 @@ test "an election is counted even if all 1,000 members stand for each of 10 offi
   )
   ballots = rankings.map(ranking => Ballot { rankings: List.filled(10, copy ranking) })
   expected = if rankings[0].size == 10 { rankings[0][..] } else { everyone[..10] }
-  expect settle(crowded, ballots, []).filter_map(count => count.winner) == expected
+  expect settle(crowded, ballots, []).map(holders) == expected
 }

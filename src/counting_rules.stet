@@ -1,8 +1,8 @@
 // What the election's rules mean, for the claims in counting.stet. None of this runs.
-import ./counting { RaceCount }
+import ./counting { RaceCount, Round }
 import ./paper { Ballot, Paper, Seat }
 
-// Each race is between just those who are still available, and goes to the right one of them.
+// Each race is between just those who are still available, and goes to the right ones.
 pub spec fn is_rightly_settled(
   counts: [RaceCount],
   paper: Paper,
@@ -10,13 +10,38 @@ pub spec fn is_rightly_settled(
   declined: [Seat],
 ) -> Bool {
   counts.size == paper.races.size and every race in 0..counts.size {
-    is_rightly_counted(
-      counts[race],
+    is_rightly_filled(
+      counts[race].rounds,
       race,
+      paper.races[race].seats,
       ballots,
       paper.tie_order.filter(member => is_available(member, race, paper, declined, counts[..race])),
     )
   }
+}
+
+// Each seat is between the contenders who haven't won an earlier one. A seat is left vacant only if
+// there are none.
+pub spec fn is_rightly_filled(
+  rounds: [Round],
+  race: Size,
+  seats: Int,
+  ballots: [Ballot],
+  contenders: [Text],
+) -> Bool {
+  rounds.size <= seats
+    and every turn in 0..rounds.size {
+      is_rightly_counted(rounds[turn], race, ballots, without_seats(contenders, rounds[..turn]))
+    }
+    and (rounds.size == seats or every member in contenders { has_seat(member, rounds) })
+}
+
+pub spec fn has_seat(member: Str, rounds: [Round]) -> Bool {
+  any round in rounds { round.winner == member }
+}
+
+pub spec fn without_seats(contenders: [Text], rounds: [Round]) -> [Text] {
+  contenders.filter(member => not has_seat(member, rounds))
 }
 
 // They stood for this office, haven't declined it, and haven't won a higher one.
@@ -30,7 +55,7 @@ pub spec fn is_available(
   race < paper.races.size
     and paper.races[race].candidates.has(member)
     and not declined.has(Seat { race, member })
-    and every count in higher { count.winner != member }
+    and every count in higher { not has_seat(member, count.rounds) }
 }
 
 // They're available and ranked, and nobody who is ranked above them is available.
@@ -52,7 +77,7 @@ pub spec fn is_passed_on_to(candidate: Str, ranking: [Text], available: [Text]) 
 // Each available candidate has a vote for each ballot on which they're the top choice. `available`
 // is in the tie order.
 pub spec fn is_rightly_counted(
-  count: RaceCount,
+  count: Round,
   race: Size,
   ballots: [Ballot],
   available: [Text],
@@ -68,13 +93,11 @@ pub spec fn is_rightly_counted(
     and has_right_winner(count)
 }
 
-// Nobody has more votes than the winner, and nobody earlier in the tie order has as many. The
-// office is vacant only if there's nobody to give it to.
-pub spec fn has_right_winner(count: RaceCount) -> Bool {
+// Nobody has more votes than the winner, and nobody earlier in the tie order has as many.
+pub spec fn has_right_winner(count: Round) -> Bool {
   tallies = count.tallies
-  winner = count.winner else return tallies.is_empty()
   any won in 0..tallies.size {
-    tallies[won].candidate == winner
+    tallies[won].candidate == count.winner
       and every rival in tallies { rival.votes <= tallies[won].votes }
       and every earlier in 0..won { tallies[earlier].votes < tallies[won].votes }
   }

@@ -1,6 +1,7 @@
 // What's saved of an election once its voting has closed.
 import ../share/answering { hours_to_answer }
 import ./counting { RaceCount }
+import ./counting_rules { has_seat }
 import ./paper { Seat }
 
 // One count of the ballots. `declined` has every seat that had been declined by then, in order.
@@ -13,18 +14,19 @@ pub data Outcome { latest: Count, earlier: List<Count> = [], accepted: List<Seat
 // The seats that were won.
 pub fn Count.seats(self) -> List<Seat> {
   claim every seat: Seat {
-    result.has(seat) == (seat.race < @races.size and @races[seat.race].winner == seat.member)
+    result.has(seat)
+      == (seat.race < @races.size and has_seat(seat.member, @races[seat.race].rounds))
   }
 
   var won = List<Seat>()
   for race, count in @races {
-    if count.winner is some(member) { won.push(Seat { race, member }) }
+    won.extend(count.rounds.map(round => Seat { race, member: round.winner }))
   }
 
   won
 }
 
-fn Count.gives(self, seat: Seat) -> Bool { @races.get(seat.race)?.winner == seat.member }
+fn Count.gives(self, seat: Seat) -> Bool { @races.get(seat.race)?.elects(seat.member) == true }
 
 const time_to_answer = 1h * hours_to_answer
 

@@ -13,7 +13,7 @@ pub data Paper { races: List<Race>, tie_order: List<Text> }
 pub data LeftOff { id: Text, name: Text, reason: Exclusion }
 pub type Exclusion = disabled | waiting
 
-// One person in one office.
+// One person in one office. An office's seats are equal, so it doesn't say which of them they won.
 pub data Seat { race: Size, member: Text }
 
 // Each race has a ranking, with the first choice first. It may leave out anyone, or everyone.

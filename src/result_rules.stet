@@ -1,6 +1,6 @@
 // What it means to show a saved count rightly, for the claims in results.stet. None of this runs.
-import ./counting { RaceCount, Tally }
-import ./counting_rules { has_right_winner, is_available }
+import ./counting { Round, Tally }
+import ./counting_rules { has_right_winner, has_seat, is_available }
 import ./outcome { Count }
 import ./paper { Paper, Seat }
 import ./results { Absence, CountResult, RaceResult, Score }
@@ -23,15 +23,17 @@ pub spec fn shows_race(
 ) -> Bool {
   count.races.get(race) is some(saved)
     and shown.office == published.races.get(race)?.office
-    and shown.winner == saved.winner
-    and shows_scores(shown.scores, saved)
+    and shown.winner == saved.rounds.first()?.winner
     and shows_absences(shown.absences, count, race, published)
-    and shown.unused == ballots - saved.tallies.sum(tally => Int(tally.votes))
+    and if saved.rounds.first() is some(round) {
+      shows_scores(shown.scores, round)
+        and shown.unused == ballots - round.tallies.sum(tally => Int(tally.votes))
+    }
 }
 
 // Each candidate who was counted is listed once, with their own votes. The most votes come first,
 // and the winner heads the list even in a tie.
-pub spec fn shows_scores(scores: [Score], saved: RaceCount) -> Bool {
+pub spec fn shows_scores(scores: [Score], saved: Round) -> Bool {
   is_permutation(
     scores.map(score => (score.candidate, score.votes, score.passed_on)),
     saved.tallies.map(
@@ -69,7 +71,8 @@ pub spec fn has_true_reason(absence: Absence, count: Count, race: Size, publishe
   match absence.reason {
     :declined => has_declined
     :won(office) => not has_declined and any higher in 0..race {
-      count.races.get(higher)?.winner == absence.candidate
+      count.races.get(higher) is some(won)
+        and has_seat(absence.candidate, won.rounds)
         and published.races.get(higher)?.office == office
     }
   }

@@ -1,7 +1,7 @@
 // The counts, as every member sees them. They're made from the saved totals, and not from ballots.
 import server/backend { Now, User }
 import ./access
-import ./counting { RaceCount, Tally }
+import ./counting { Round, Tally }
 import ./outcome { Count, Outcome }
 import ./paper { Paper, Seat }
 import ./result_rules { has_true_reason, shows_absences, shows_count, shows_race, shows_scores }
@@ -71,7 +71,7 @@ export query get(user: User, db: State, now: Now, id: Text) -> Results? {
   // A seat is shown as accepted only if it has been, and as awaited only until its time runs out.
   claim if succeeds and (result, db.outcomes.row(id)) is (some(shown), some(saved)) {
     shown.answers.size == saved.latest.races.size and every race, count in saved.latest.races {
-      if count.winner is some(member) {
+      if count.rounds.first()?.winner is some(member) {
         shown.answers[race] is some(answer)
           and (answer is :accepted) == saved.accepted.has(Seat { race, member })
           and (answer is :awaited(_)) == stages.awaits_answer(db, id, Seat { race, member }, now)
@@ -106,7 +106,7 @@ export query get(user: User, db: State, now: Now, id: Text) -> Results? {
 }
 
 fn answer_for(decided: Outcome, race: Size, now: Moment) -> Answer? {
-  seat = Seat { race, member: try decided.latest.races[race].winner }
+  seat = Seat { race, member: try decided.latest.races[race].rounds.first()?.winner }
   if decided.accepted.has(seat) { return :accepted }
   until = decided.answer_by(seat)
   if now < until { :awaited(until) } else { :kept }
@@ -122,18 +122,20 @@ fn count_result(published: Paper, count: Count, ballots: Int) -> CountResult {
 fn race_result(published: Paper, count: Count, race: Size, ballots: Int) -> RaceResult {
   claim shows_race(result, count, race, published, ballots)
 
+  first = count.races[race].rounds.first()
+  tallies = first?.tallies else []
   RaceResult {
     office: published.races[race].office,
-    winner: count.races[race].winner,
-    scores: scores(count.races[race].tallies),
+    winner: first?.winner,
+    scores: scores(tallies),
     absences: absences(published, count, race),
-    unused: ballots - count.races[race].tallies.sum(tally => Int(tally.votes)),
+    unused: ballots - tallies.sum(tally => Int(tally.votes)),
   }
 }
 
 // The tallies are in the tie order, which sorting keeps among those who are level.
 fn scores(tallies: [Tally]) -> List<Score> {
-  claim every winner: Text? { shows_scores(result, RaceCount { tallies, winner }) }
+  claim every winner: Text { shows_scores(result, Round { tallies, winner }) }
 
   is_shown = tallies.sum(passed_on) >= fewest_passed_on_to_show
   tallies.sorted_by(tally => -Int(tally.votes)).map(tally => Score {
@@ -154,7 +156,7 @@ fn absences(published: Paper, count: Count, race: Size) -> List<Absence> {
       return some(Absence { candidate, reason: :declined })
     }
 
-    higher = try count.races[..race].find_where(it => it.winner == candidate)
+    higher = try count.races[..race].find_where(it => it.elects(candidate))
     some(Absence { candidate, reason: :won(published.races[higher].office) })
   })
 }

@@ -211,7 +211,7 @@ fn adds_own_seat(seats: [Seat], longer: [Seat], was: Outcome, member: Str) -> Bo
   longer == seats + [seat]
     and seat.member == member
     and was.latest.races.get(seat.race) is some(race)
-    and race.winner == member
+    and race.elects(member)
     and not was.accepted.has(seat)
 }
 
@@ -235,7 +235,7 @@ pub fn counts_match_ballots(before: State, after: State) -> Bool {
   })
 }
 
-pub fn nobody_holds_two_offices(before: State, after: State) -> Bool {
+pub fn nobody_holds_two_seats(before: State, after: State) -> Bool {
   after.outcomes.all_new_values(
     before.outcomes,
     decided => decided.latest.races,
@@ -245,7 +245,8 @@ pub fn nobody_holds_two_offices(before: State, after: State) -> Bool {
 
 fn has_distinct_winners(races: [RaceCount]) -> Bool {
   for position, race in races {
-    if race.winner is not none and races[..position].any(higher => higher.winner == race.winner) {
+    if not has_no_repeats(race.rounds.map(round => round.winner))
+        or race.rounds.any(round => races[..position].any(higher => higher.elects(round.winner))) {
       return false
     }
   }

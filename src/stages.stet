@@ -1,5 +1,6 @@
 // What an election's stages mean, for the claims that say just when a request gets through. The
 // store's rules would all hold on a server that refused everything. None of this runs.
+import ./counting_rules { has_seat }
 import ./paper { Seat }
 import ./state { State }
 
@@ -30,7 +31,7 @@ pub spec fn is_rightly_closed(db: State, id: Str, now: Moment) -> Bool {
 pub spec fn awaits_answer(db: State, id: Str, seat: Seat, now: Moment) -> Bool {
   db.outcomes.row(id) is some(saved)
     and seat.race < saved.latest.races.size
-    and saved.latest.races[seat.race].winner == seat.member
+    and has_seat(seat.member, saved.latest.races[seat.race].rounds)
     and not saved.accepted.has(seat)
     and now < saved.answer_by(seat)
 }

@@ -237,9 +237,9 @@ pub State is saved_state.Stored {
 
   // A new release also tests this on the rows that it starts with.
   fn invariants(before: State, after: State, edit checks: saved_state.Checks) {
-    kept_one_office =
-      checks.keeps_rule("nobody holds two offices", rules.nobody_holds_two_offices(before, after))
-    proved require kept_one_office
+    kept_one_seat =
+      checks.keeps_rule("nobody holds two seats", rules.nobody_holds_two_seats(before, after))
+    proved require kept_one_seat
 
     kept_tie_orders = checks.keeps_rule(
       "a tie order has each candidate just once, and nobody else",

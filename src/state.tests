@@ -1,7 +1,7 @@
 // These tests break each rule in `State.rules` on purpose. The mutations never do, so nothing else
 // would notice if a rule were weakened or removed.
 import ./ballot_box
-import ./counting { RaceCount }
+import ./counting { RaceCount, Round }
 import ./paper { Race, Seat }
 
 const election = Election {
@@ -259,7 +259,21 @@ test "closing makes up no earlier count" {
 test "a result is the count of its ballots" {
   expect not is_allowed("officer", db => {
     close(edit db, "voting")
-    _ = db.outcomes.update("voting", rigged => { rigged.latest.races[0].winner = "bo" })
+    _ = db.outcomes.update("voting", rigged => { rigged.latest.races[0].rounds[0].winner = "bo" })
+  })
+}
+
+test "an office has no more holders than seats, and no vacancy while someone is available" {
+  expect not is_allowed("officer", db => {
+    close(edit db, "voting")
+    _ = db.outcomes.update("voting", rigged => {
+      edit rounds = rigged.latest.races[0].rounds
+      if each(true, false) {
+        rounds.push(Round { tallies: [], winner: "bo" })
+      } else {
+        rounds.clear()
+      }
+    })
   })
 }
 
@@ -270,20 +284,25 @@ test "a count has each of its election's ballots, no others, and the declined se
   for id in ["votin", "voting2"] { cast(edit db, id, "cy", ["ann"]) }
   first = ballot_box.count(db, "voting", [], Moment.epoch())
   second = ballot_box.count(db, "voting", [Seat { race: 0, member: "bo" }], Moment.epoch())
-  expect first.races[0].tallies.map(it => "{it.candidate} {it.votes}") == ["ann 1", "bo 3"]
-  expect second.races[0].tallies.map(it => "{it.candidate} {it.votes}") == ["ann 4"]
+  expect first.races[0].rounds[0].tallies.map(it => "{it.candidate} {it.votes}")
+    == ["ann 1", "bo 3"]
+  expect second.races[0].rounds[0].tallies.map(it => "{it.candidate} {it.votes}") == ["ann 4"]
 }
 
 // Such a result isn't the count of its ballots either, so this asks the one rule.
-test "nobody holds two offices" {
-  (before, winner) = (sample(), each("ann", "bo"))
+test "nobody holds two seats, in one office or in several" {
+  (before, round) = (sample(), Round { tallies: [], winner: each("ann", "bo") })
   var after = copy before
-  _ = after.outcomes.update("counted", it => it.latest.races.push(RaceCount {
-    tallies: [],
-    winner,
-  }))
+  _ = after.outcomes.update("counted", it => {
+    edit races = it.latest.races
+    if each(true, false) {
+      races[0].rounds.push(round)
+    } else {
+      races.push(RaceCount { rounds: [round] })
+    }
+  })
 
-  expect rules.nobody_holds_two_offices(before, after) == (winner == "bo")
+  expect rules.nobody_holds_two_seats(before, after) == (round.winner == "bo")
 }
 
 fn decline(edit db: State, member: Str) {
