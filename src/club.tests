@@ -137,8 +137,14 @@ pub fn Club.results(self) -> Results {
   @cy.send(Server.results.get(@id)) else panic("voting hasn't closed")
 }
 
-// Gives each office's holder by name.
+// Gives each office's holders by name, as in "Ann, Cy".
 pub fn Club.winners(self) -> List<Text> {
   names = Map.of(@cy.send(Server.nominations.slate(@id)).candidates, it => (it.id, it.name))
-  @results().latest.races.map(race => names.get(race.winner else "") else "Vacant")
+  @results().latest.races.map(race => {
+    if race.holders.is_empty() {
+      "Vacant"
+    } else {
+      race.holders.filter_map(it => names.get(it)).join(", ")
+    }
+  })
 }

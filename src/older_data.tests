@@ -40,7 +40,7 @@ test "an older count stands, even of one ballot, and its winner has 168 hours fr
       expect club.winners() == ["Ann"]
     } else {
       skip_to(march("08T09:01"))
-      expect club.winners() == ["Bo"] and club.results().answers == [some(:kept)]
+      expect club.winners() == ["Bo"] and club.results().answers == [[:kept]]
     }
   })
 }

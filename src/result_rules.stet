@@ -22,7 +22,10 @@ pub spec fn shows_race(
   ballots: Int,
 ) -> Bool {
   count.races.get(race) is some(saved)
-    and shown.office == published.races.get(race)?.office
+    and published.races.get(race) is some(listed)
+    and shown.office == listed.office
+    and shown.seats == listed.seats
+    and shown.holders == listed.candidates.filter(member => has_seat(member, saved.rounds))
     and shown.winner == saved.rounds.first()?.winner
     and shows_absences(shown.absences, count, race, published)
     and if saved.rounds.first() is some(round) {

@@ -19,6 +19,8 @@ pub type Reason = won(office: Text) | declined
 // `scores` has the winner first. `unused` is how many ballots ranked nobody who was available.
 pub data RaceResult {
   office: Text,
+  seats: Int,
+  holders: List<Text>,  // in order of name
   winner: Text?,
   scores: List<Score>,
   absences: List<Absence>,
@@ -31,12 +33,12 @@ pub data CountResult { at: Moment, cause: Seat?, races: List<RaceResult> }
 // A seat is `kept` if its winner's time ran out with no answer.
 pub type Answer = awaited(until: Moment) | accepted | kept
 
-// `answers` has each race's, or none if it's vacant. `mine` is the race that awaits this member's.
+// `answers` has one for each of each race's holders. `mine` is the race that awaits this member's.
 pub data Results {
   ballots: Int,
   latest: CountResult,
   earlier: List<CountResult>,
-  answers: List<Answer?>,
+  answers: List<List<Answer>>,
   mine: Size?,
 }
 
@@ -70,14 +72,12 @@ export query get(user: User, db: State, now: Now, id: Text) -> Results? {
 
   // A seat is shown as accepted only if it has been, and as awaited only until its time runs out.
   claim if succeeds and (result, db.outcomes.row(id)) is (some(shown), some(saved)) {
-    shown.answers.size == saved.latest.races.size and every race, count in saved.latest.races {
-      if count.rounds.first()?.winner is some(member) {
-        shown.answers[race] is some(answer)
-          and (answer is :accepted) == saved.accepted.has(Seat { race, member })
+    shown.answers.size == shown.latest.races.size and every race, office in shown.latest.races {
+      shown.answers[race].size == office.holders.size and every i, member in office.holders {
+        answer = shown.answers[race][i]
+        (answer is :accepted) == saved.accepted.has(Seat { race, member })
           and (answer is :awaited(_)) == stages.awaits_answer(db, id, Seat { race, member }, now)
           and if answer is :awaited(until) { until == saved.answer_by(Seat { race, member }) }
-      } else {
-        shown.answers[race] is none
       }
     }
   }
@@ -96,17 +96,21 @@ export query get(user: User, db: State, now: Now, id: Text) -> Results? {
   published = try access.published_paper(db, user, id)
   decided = try db.outcomes.get(id)
   ballots = db.ballots.count_under(id)
+  latest = count_result(published, decided.latest, ballots)
+  answers = List.filled_by(latest.races.size, race => {
+    latest.races[race].holders.map(member => answer_for(decided, Seat { race, member }, now))
+  })
+
   Results {
     ballots,
-    latest: count_result(published, decided.latest, ballots),
+    latest,
     earlier: decided.earlier.map(count => count_result(published, count, ballots)),
-    answers: List.filled_by(decided.latest.races.size, race => answer_for(decided, race, now)),
+    answers,
     mine: decided.unanswered(now).first_where(seat => seat.member == user.id)?.race,
   }
 }
 
-fn answer_for(decided: Outcome, race: Size, now: Moment) -> Answer? {
-  seat = Seat { race, member: try decided.latest.races[race].rounds.first()?.winner }
+fn answer_for(decided: Outcome, seat: Seat, now: Moment) -> Answer {
   if decided.accepted.has(seat) { return :accepted }
   until = decided.answer_by(seat)
   if now < until { :awaited(until) } else { :kept }
@@ -126,6 +130,8 @@ fn race_result(published: Paper, count: Count, race: Size, ballots: Int) -> Race
   tallies = first?.tallies else []
   RaceResult {
     office: published.races[race].office,
+    seats: published.races[race].seats,
+    holders: published.races[race].candidates.filter(member => count.races[race].elects(member)),
     winner: first?.winner,
     scores: scores(tallies),
     absences: absences(published, count, race),

@@ -44,11 +44,11 @@ fn counted_club() -> Club {
 }
 
 fn limit_of(club: Club, race: Size) -> Moment {
-  some(:awaited(until)) = club.results().answers[race] else panic("no answer is awaited")
+  [:awaited(until)] = club.results().answers[race] else panic("no answer is awaited")
   until
 }
 
-fn is_final(club: Club) -> Bool { club.ann.send(Server.elections.get(club.id)).stage is :final }
+pub fn is_final(club: Club) -> Bool { club.ann.send(Server.elections.get(club.id)).stage is :final }
 
 // What Ann's page says, with plain spaces.
 pub fn shown(club: Club, selector: Str) -> List<Text> {
@@ -113,7 +113,7 @@ test "a winner can answer until their time runs out, and no later" with scenario
     if is_in_time {
       expect reply.status() == 200
     } else {
-      expect reply.contains("has run out") and club.results().answers[2] is some(:kept)
+      expect reply.contains("has run out") and club.results().answers[2] is [:kept]
     }
   })
 }

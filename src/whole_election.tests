@@ -167,7 +167,7 @@ fn compare(club: Club, tellers: Tellers) {
   for race, piles in races {
     expect shown.latest.races[race].scores.map(it => it.votes) == piles.map(it => it.votes)
     seat = piles.first().map(pile => (Int(race), pile.candidate))
-    expect match (shown.answers[race], seat) {
+    expect match (shown.answers[race].first(), seat) {
       (some(:awaited(_)), some(held)) => tellers.unanswered().has(held)
       (some(:accepted), some(held)) => tellers.accepted.has(held)
       (some(:kept), some(held)) => tellers.kept.has(held)

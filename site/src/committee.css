@@ -6,7 +6,7 @@
   list-style: none;
 }
 
-li { display: grid; justify-items: center; align-content: start; gap: .6rem; margin: 0; text-align: center; overflow-wrap: anywhere }
+.card { display: grid; justify-items: center; align-content: start; gap: .6rem; margin: 0; text-align: center; overflow-wrap: anywhere }
 .title { color: var(--primary-text); font-size: .8rem; font-weight: 700; letter-spacing: .06em; text-transform: uppercase }
 .portrait { display: grid; place-items: center; width: 3.75rem; height: 3.75rem; font-size: 1.3rem }
 .holder { font: 700 1.25rem var(--font-heading) }
@@ -14,3 +14,11 @@ li { display: grid; justify-items: center; align-content: start; gap: .6rem; mar
 
 .vacant { border-style: dashed; background: none; color: var(--muted-foreground) }
 .vacant .portrait { border-radius: 50%; background: var(--muted) }
+
+.several { grid-column: 1 / -1; justify-items: stretch; text-align: start }
+.several ul { display: grid; grid-template-columns: repeat(auto-fill, minmax(min(100%, 17rem), 1fr)); gap: .75rem 1.5rem; padding: 0; list-style: none }
+.several li { display: flex; align-items: center; gap: .75rem; margin: 0 }
+.several li > div { display: flex; flex-wrap: wrap; align-items: center; gap: .1rem .6rem; min-width: 0 }
+.several .portrait { flex: none; width: 2.5rem; height: 2.5rem; font-size: 1rem }
+.several .holder { font-size: 1.1rem }
+.several .limit { flex-basis: 100% }

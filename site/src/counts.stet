@@ -46,15 +46,21 @@ view Changes(previous: CountResult, count: CountResult, slate: Slate) {
     <h3>"{name_of(slate, seat.member)} declined {count.races[seat.race].office}"</h3>
     <ul>
       for position, race in count.races key position {
-        was = previous.races[position].winner
-        if was != race.winner {
-          <li>"{race.office}: {holder(slate, was)} → " <b>{holder(slate, race.winner)}</b></li>
+        was = previous.races[position].holders
+        if was != race.holders {
+          <li>
+            "{race.office}: {difference(slate, was, race.holders)} → "
+            <b>{difference(slate, race.holders, was)}</b>
+          </li>
         }
       }
     </ul>
   </div>
 }
 
-fn holder(slate: Slate, winner: Text?) -> Text {
-  winner.map(member => name_of(slate, member)) else "vacant"
+// Names the holders and the vacancies that an office has in one count, and not in the other.
+fn difference(slate: Slate, holders: [Text], others: [Text]) -> Text {
+  var names = holders.filter(member => not others.has(member)).map(member => name_of(slate, member))
+  for _ in holders.size..others.size { names.push("vacant") }
+  names.join(", ")
 }

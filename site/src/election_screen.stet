@@ -114,7 +114,8 @@ view NotCounted(election: Summary, slate: Slate, poll: Poll, voters: List<Text>?
 
 view Counted(id: Text, slate: Slate, poll: Poll, voters: List<Text>?, counted: Results) {
   if counted.mine is some(race) {
-    <OwnSeat id={id} race={race} office={counted.latest.races[race].office}/>
+    won = counted.latest.races[race]
+    <OwnSeat id={id} race={race} office={won.office} has_colleagues={won.holders.size > 1}/>
   }
   <Committee results={counted} slate={slate}/>
   <div class="with-aside">

@@ -3,9 +3,10 @@ import widgets/dialog
 import widgets/toasts
 import ../../src/seats
 
-pub view OwnSeat(id: Text, race: Size, office: Text) {
+pub view OwnSeat(id: Text, race: Size, office: Text, has_colleagues: Bool) {
   fn decline(asked_race: Size, asked_office: Text) {
-    detail = "The same ballots will be counted again, which may change who holds the offices below it. You stay in any others that you stood for. You can't take this back."
+    others = if has_colleagues { "its other seats and " } else { "" }
+    detail = "The same ballots will be counted again, which may change who holds {others}the offices below it. You stay in any others that you stood for. You can't take this back."
     if await dialog.confirm(
       "Decline {asked_office}?",
       detail: detail,
@@ -18,7 +19,8 @@ pub view OwnSeat(id: Text, race: Size, office: Text) {
   }
 
   fn accept(asked_race: Size, asked_office: Text) {
-    detail = "You can't decline it afterward. If someone above you declines, the recount may still move or unseat you."
+    others = if has_colleagues { "a colleague or " } else { "" }
+    detail = "You can't decline it afterward. If {others}someone above you declines, the recount may still move or unseat you."
     if await dialog.confirm("Accept {asked_office}?", detail: detail, accept: "Take the seat") {
       await Server.seats.accept(id, asked_race)
     }

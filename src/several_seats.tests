@@ -1,0 +1,188 @@
+// Elections in which an office has several seats. Each answer was worked out by hand.
+import test_tabs { css }
+import server/scenarios { Checkpoint, TestClient, checkpoint, wait }
+import ./account { signed_in }
+import ./club { Club, new_member, open_voting, stand, tie_order }
+import ./elections
+import ./main { play }
+import ./notices { news_for }
+import ./offices
+import ./paper { NumberOfSeats }
+import ./seats
+import ./silence { is_final, march, shown, skip_to }
+
+// An office, with names such as "Ann, Cy".
+pub data Contest { office: Text, seats: NumberOfSeats = 1, standing: Text }
+
+// Some voters who all cast the same ballot.
+pub data Bloc { voters: Size, rankings: List<Text> }
+
+// Ann, Bo, Cy, Dee and Eve may stand, and others are invited if more than five vote.
+pub fn after_voting(contests: [Contest], blocs: [Bloc]) -> Club {
+  club = Club.electing([])
+  var voters: List<TestClient> = [
+    copy club.ann,
+    copy club.bo,
+    copy club.cy,
+    new_member("Dee"),
+    new_member("Eve"),
+  ]
+  for number in voters.size..blocs.sum(bloc => bloc.voters) {
+    voters.push(new_member("Voter {number}"))
+  }
+
+  for position, contest in contests {
+    club.officer.send(Server.offices.add(club.id, contest.office, contest.seats))
+    for name in contest.standing.split_text(", ") { stand(signed_in(name), club.id, [position]) }
+  }
+
+  open_voting(club.officer, club.id)
+  for i, rankings in blocs.flat_map(bloc => List.filled(bloc.voters, copy bloc.rankings)) {
+    club.vote(voters[i], rankings.map(it => it[..]))
+  }
+
+  wait(10s)  // for the mail about voting
+  club
+}
+
+// It's 1 March at 12:00, and the count will seat Ann, then Cy, Dee and Bo, and then Eve.
+fn with_three_trustees() -> Club {
+  club = after_voting(
+    [
+      Contest { office: "Chair", standing: "Ann, Bo" },
+      Contest { office: "Trustee", seats: 3, standing: "Ann, Bo, Cy, Dee, Eve" },
+      Contest { office: "Steward", standing: "Cy, Eve" },
+    ],
+    [
+      Bloc { voters: 5, rankings: ["Ann", "Ann, Cy, Dee", "Cy"] },
+      Bloc { voters: 4, rankings: ["Bo", "Bo, Eve", "Eve"] },
+      Bloc { voters: 3, rankings: ["Ann", "Eve, Bo", "Eve"] },
+    ],
+  )
+  skip_to(march("01T12:00"))
+  club
+}
+
+// Gives lines such as "Cy: you've been elected Steward."
+fn news(since: Checkpoint) -> List<Text> {
+  ["Ann", "Bo", "Cy", "Dee", "Eve"].flat_map(
+    name => news_for(name, since).map(line => line.replace("Committee", name))
+  )
+}
+
+fn until(day: Int) -> Text { "Has until Mar {day}, 2027, 12:00 PM" }
+
+test "an office's holders are listed by name and mailed once, and only they can answer"
+    with scenarios, test_tabs {
+  play(() => {
+    (club, since) = (with_three_trustees(), checkpoint())
+    club.close()
+    expect shown(club, ".committee .title") == ["Chair", "Trustee", "Steward"]
+    expect shown(club, ".committee .seats") == ["3 seats"]
+    expect shown(club, ".holder") == ["Ann", "Bo", "Cy", "Dee", "Eve"]
+    expect news(since) == [
+      "Ann: you've been elected Chair.",
+      "Bo: you've been elected Trustee.",
+      "Cy: you've been elected Trustee.",
+      "Dee: you've been elected Trustee.",
+      "Eve: you've been elected Steward.",
+    ]
+    for member in [signed_in("Eve"), copy club.officer] {
+      expect member.send(Server.seats.accept(club.id, 1)) fails e and e.kind is :forbidden
+      expect member.send(Server.seats.decline(club.id, 1)) fails e and e.kind is :forbidden
+    }
+  })
+}
+
+// Dee has accepted, and it's 4 March at 12:00.
+fn before_cy_declines() -> Club {
+  club = with_three_trustees()
+  club.close()
+  signed_in("Dee").send(Server.seats.accept(club.id, 1))
+  skip_to(march("04T12:00"))
+  club
+}
+
+test "those whom a recount leaves in an office keep their answer and their time, and aren't mailed"
+    with scenarios, test_tabs {
+  play(() => {
+    (club, since) = (before_cy_declines(), checkpoint())
+    expect shown(club, ".several li .badge") == ["Yet to answer", "Yet to answer", "Accepted"]
+    club.cy.send(Server.seats.decline(club.id, 1))
+    expect club.winners() == ["Ann", "Bo, Dee, Eve", "Cy"]
+    expect shown(club, ".changes li") == ["Trustee: Cy → Eve", "Steward: Eve → Cy"]
+    expect shown(club, ".several li .badge") == ["Yet to answer", "Accepted", "Yet to answer"]
+    expect shown(club, ".limit") == [until(8), until(8), until(11), until(11)]
+    expect news(since) == ["Cy: you've been elected Steward.", "Eve: you've been elected Trustee."]
+
+    ends = club.results().latest.at + 168h
+    skip_to(ends - 1s)
+    expect not is_final(club)
+    skip_to(ends)
+    expect is_final(club)
+  })
+}
+
+test "a seat is vacant when all who are left have declined the office" with scenarios, test_tabs {
+  play(() => {
+    club = before_cy_declines()
+    club.cy.send(Server.seats.decline(club.id, 1))
+    wait(10s)
+    skip_to(march("05T12:00"))
+    since = checkpoint()
+    signed_in("Eve").send(Server.seats.decline(club.id, 1))
+    expect shown(club, ".holder") == ["Ann", "Bo", "Dee", "1 seat vacant", "Eve"]
+    expect shown(club, ".changes li") == ["Trustee: Eve → vacant", "Steward: Cy → Eve"]
+    expect shown(club, ".several li .badge") == ["Yet to answer", "Accepted"]
+    expect shown(club, ".limit") == [until(8), until(8), until(12)]
+    expect news(since)
+      == ["Cy: after a recount, you no longer hold an office.", "Eve: you've been elected Steward."]
+  })
+}
+
+test "a decline can unseat a colleague who had accepted, and both are warned of that"
+    with scenarios, test_tabs {
+  play(() => {
+    club = after_voting(
+      [Contest { office: "Trustee", seats: 2, standing: "Ann, Bo, Cy, Dee" }],
+      [
+        Bloc { voters: 4, rankings: ["Ann, Bo"] },
+        Bloc { voters: 3, rankings: ["Bo, Cy, Dee"] },
+        Bloc { voters: 2, rankings: ["Cy, Dee"] },
+      ],
+    )
+    club.close()
+    (ann, bo) = (club.open_tab(club.ann), club.open_tab(club.bo))
+    ann.click("Accept")
+    expect ann.has_text(css("dialog"), "If a colleague or someone above you declines")
+    ann.click("Take the seat")
+    wait(10s)
+
+    since = checkpoint()
+    bo.click("Decline")
+    expect bo.has_text(css("dialog"), "may change who holds its other seats")
+    bo.click("Decline and recount")
+    expect bo.texts(css(".changes li")) == ["Trustee: Ann, Bo → Cy, Dee"]
+    expect news(since)[0] == "Ann: after a recount, you no longer hold an office."
+  })
+}
+
+test "blank ballots fill the seats by the tie order, if there are three of them"
+    with scenarios, test_tabs {
+  play(() => {
+    (seats, voters) = each((2, 3), (20, 3), (2, 2))
+    club = after_voting(
+      [Contest { office: "Trustee", seats, standing: "Ann, Bo, Cy" }],
+      [Bloc { voters, rankings: [""] }],
+    )
+    club.close()
+    (tab, drawn) = (club.open_tab(club.officer), tie_order(club.ann, club.id))
+    if voters == 2 {
+      expect club.ann.send(Server.elections.get(club.id)).stage is :not_counted
+    } else if seats == 2 {
+      expect tab.texts(css(".holder")) == drawn[..2].sorted()
+    } else {
+      expect tab.texts(css(".holder")) == ["Ann", "Bo", "Cy", "17 seats vacant"]
+    }
+  })
+}
