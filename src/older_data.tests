@@ -55,7 +55,7 @@ test "an election that was already open has no roll, so any member may vote"
     club.officer.send(Server.people.set_disabled(id_of(club.officer, "Bo"), true))
     club.close()
     expect club.winners() == ["Ann"]
-    expect club.results().latest.races[0].scores.map(it => it.votes) == [2, 1]
+    expect club.results().latest.races[0].rounds[0].scores.map(it => it.votes) == [2, 1]
   })
 }
 

@@ -3,7 +3,7 @@ import ./counting { Round, Tally }
 import ./counting_rules { has_right_winner, has_seat, is_available }
 import ./outcome { Count }
 import ./paper { Paper, Seat }
-import ./results { Absence, CountResult, RaceResult, Score }
+import ./results { Absence, CountResult, RaceResult, RoundResult, Score }
 
 pub spec fn shows_count(shown: CountResult, count: Count, published: Paper, ballots: Int) -> Bool {
   shown.at == count.at
@@ -26,12 +26,15 @@ pub spec fn shows_race(
     and shown.office == listed.office
     and shown.seats == listed.seats
     and shown.holders == listed.candidates.filter(member => has_seat(member, saved.rounds))
-    and shown.winner == saved.rounds.first()?.winner
     and shows_absences(shown.absences, count, race, published)
-    and if saved.rounds.first() is some(round) {
-      shows_scores(shown.scores, round)
-        and shown.unused == ballots - round.tallies.sum(tally => Int(tally.votes))
-    }
+    and shown.rounds.size == saved.rounds.size
+    and every turn, round in shown.rounds { shows_round(round, saved.rounds[turn], ballots) }
+}
+
+pub spec fn shows_round(shown: RoundResult, saved: Round, ballots: Int) -> Bool {
+  shown.winner == saved.winner
+    and shows_scores(shown.scores, saved)
+    and shown.unused == ballots - saved.tallies.sum(tally => Int(tally.votes))
 }
 
 // Each candidate who was counted is listed once, with their own votes. The most votes come first,

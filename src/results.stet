@@ -4,7 +4,9 @@ import ./access
 import ./counting { Round, Tally }
 import ./outcome { Count, Outcome }
 import ./paper { Paper, Seat }
-import ./result_rules { has_true_reason, shows_absences, shows_count, shows_race, shows_scores }
+import ./result_rules {
+  has_true_reason, shows_absences, shows_count, shows_race, shows_round, shows_scores,
+}
 import ./saved_counts
 import ./stages
 import ./state { State }
@@ -17,14 +19,16 @@ pub data Absence { key candidate: Text, reason: Reason }
 pub type Reason = won(office: Text) | declined
 
 // `scores` has the winner first. `unused` is how many ballots ranked nobody who was available.
+pub data RoundResult { winner: Text, scores: List<Score>, unused: Int }
+
+// `holders` is in order of name, as the paper's candidates are. `absences` is the same for each of
+// the office's seats, so it leaves out the winners of the earlier ones.
 pub data RaceResult {
   office: Text,
   seats: Int,
-  holders: List<Text>,  // in order of name
-  winner: Text?,
-  scores: List<Score>,
+  holders: List<Text>,
+  rounds: List<RoundResult>,
   absences: List<Absence>,
-  unused: Int,
 }
 
 // `cause` is the seat whose decline brought a recount.
@@ -66,8 +70,9 @@ export query get(user: User, db: State, now: Now, id: Text) -> Results? {
 
   // The number of ballots is of those that were counted, and each race's winner heads its list.
   claim if succeeds and result is some(shown) and saved_counts.are_right(db, id) {
-    shown.ballots == saved_counts.ballots_cast(db, id).size
-      and every race in shown.latest.races { race.scores.first()?.candidate == race.winner }
+    shown.ballots == saved_counts.ballots_cast(db, id).size and every race in shown.latest.races {
+      every round in race.rounds { round.scores.first()?.candidate == round.winner }
+    }
   }
 
   // A seat is shown as accepted only if it has been, and as awaited only until its time runs out.
@@ -126,16 +131,24 @@ fn count_result(published: Paper, count: Count, ballots: Int) -> CountResult {
 fn race_result(published: Paper, count: Count, race: Size, ballots: Int) -> RaceResult {
   claim shows_race(result, count, race, published, ballots)
 
-  first = count.races[race].rounds.first()
-  tallies = first?.tallies else []
+  listed = published.races[race]
+  saved = count.races[race]
   RaceResult {
-    office: published.races[race].office,
-    seats: published.races[race].seats,
-    holders: published.races[race].candidates.filter(member => count.races[race].elects(member)),
-    winner: first?.winner,
-    scores: scores(tallies),
+    office: listed.office,
+    seats: listed.seats,
+    holders: listed.candidates.filter(member => saved.elects(member)),
+    rounds: saved.rounds.map(round => round_result(round, ballots)),
     absences: absences(published, count, race),
-    unused: ballots - tallies.sum(tally => Int(tally.votes)),
+  }
+}
+
+fn round_result(round: Round, ballots: Int) -> RoundResult {
+  claim shows_round(result, round, ballots)
+
+  RoundResult {
+    winner: round.winner,
+    scores: scores(round.tallies),
+    unused: ballots - round.tallies.sum(tally => Int(tally.votes)),
   }
 }
 

@@ -39,7 +39,7 @@ test "only each voter's last ballot in this election is counted" with scenarios 
     club.close()
     expect club.winners() == ["Bo", "Cy", "Ann"]
     expect club.results().ballots == 3
-    expect club.results().latest.races[0].scores.map(score => score.votes) == [1, 0]
+    expect club.results().latest.races[0].rounds[0].scores.map(score => score.votes) == [1, 0]
   })
 }
 
@@ -57,7 +57,7 @@ test "when ballots race with the close, just those that were accepted are counte
       accepted = voters.size - replies.count(reply => reply.contains("Voting has closed."))
       expect replies.count(reply => reply.status() == 200) == accepted + 1
       figures = club.cy.send(Server.results.get(club.id))
-        .map(it => (it.ballots, it.latest.races[0].scores[0].votes))
+        .map(it => (it.ballots, it.latest.races[0].rounds[0].scores[0].votes))
       expect figures == if accepted == 0 { none } else { some((accepted + 2, accepted)) }
     })
   })

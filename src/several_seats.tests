@@ -1,5 +1,5 @@
 // Elections in which an office has several seats. Each answer was worked out by hand.
-import test_tabs { css }
+import test_tabs { BrowserTab, css }
 import server/scenarios { Checkpoint, TestClient, checkpoint, wait }
 import ./account { signed_in }
 import ./club { Club, new_member, open_voting, stand, tie_order }
@@ -70,6 +70,15 @@ fn news(since: Checkpoint) -> List<Text> {
   )
 }
 
+// Gives a line for each of an office's seats that shows its figures.
+pub fn figures(tab: BrowserTab, race: Int) -> List<Text> {
+  List.filled_by(tab.count(css("#race-{race} .seat")), turn => {
+    seat = "#race-{race} .seat:nth-of-type({turn + 1})"
+    (names, votes) = (tab.texts(css("{seat} .score .name")), tab.texts(css("{seat} .votes")))
+    List.filled_by(names.size, i => "{names[i]} {votes[i].cut(' ').0}").join(", ")
+  })
+}
+
 fn until(day: Int) -> Text { "Has until Mar {day}, 2027, 12:00 PM" }
 
 test "an office's holders are listed by name and mailed once, and only they can answer"
@@ -94,6 +103,32 @@ test "an office's holders are listed by name and mailed once, and only they can 
   })
 }
 
+test "a count has each office once, and each of its seats in turn" with scenarios, test_tabs {
+  play(() => {
+    club = with_three_trustees()
+    club.close()
+    tab = club.open_tab(club.officer)
+    expect tab.texts(css(".office")) == ["Chair", "Trustee", "Steward"]
+    expect tab.texts(css("article .seats")) == ["3 seats"]
+    expect tab.texts(css("#race-0 .votes")) == ["8 votes", "4 votes"]
+    expect figures(tab, 1) == first_figures
+    expect tab.texts(css(".winner .name")) == ["Ann", "Cy", "Dee", "Bo", "Eve"]
+    expect tab.texts(css(".figures small")) == ["includes 5 passed on", "includes 5 passed on"]
+    expect tab.texts(css("#race-1 .remarks li")) == [
+      "Ann won Chair, and so left this race.",
+      "Ann won Chair, and so left this race.",
+      "Cy won an earlier seat.",
+      "Ann won Chair, and so left this race.",
+      "Cy and Dee won earlier seats.",
+      "5 ballots ranked nobody who was available.",
+    ]
+    expect tab.texts(css("#race-2 .votes")) == ["7 votes"]
+    expect tab.has_text(css("#race-2"), "Cy won Trustee, and so left this race.")
+  })
+}
+
+const first_figures: List<Text> = ["Cy 5, Bo 4, Eve 3, Dee 0", "Dee 5, Bo 4, Eve 3", "Bo 4, Eve 3"]
+
 // Dee has accepted, and it's 4 March at 12:00.
 fn before_cy_declines() -> Club {
   club = with_three_trustees()
@@ -115,6 +150,16 @@ test "those whom a recount leaves in an office keep their answer and their time,
     expect shown(club, ".limit") == [until(8), until(8), until(11), until(11)]
     expect news(since) == ["Cy: you've been elected Steward.", "Eve: you've been elected Trustee."]
 
+    tab = club.open_tab(club.officer)
+    expect figures(tab, 1) == ["Dee 5, Bo 4, Eve 3", "Bo 4, Eve 3", "Eve 7"]
+    expect tab.texts(css("#race-1 .figures small"))
+      == ["includes 5 passed on", "includes 4 passed on"]
+    expect tab.has_text(css("#race-1"), "Cy declined this office.")
+    expect tab.texts(css("#race-2 .votes")) == ["5 votes"]
+    tab.click("First count")
+    expect figures(tab, 1) == first_figures
+    tab.close()
+
     ends = club.results().latest.at + 168h
     skip_to(ends - 1s)
     expect not is_final(club)
@@ -135,6 +180,15 @@ test "a seat is vacant when all who are left have declined the office" with scen
     expect shown(club, ".changes li") == ["Trustee: Eve → vacant", "Steward: Cy → Eve"]
     expect shown(club, ".several li .badge") == ["Yet to answer", "Accepted"]
     expect shown(club, ".limit") == [until(8), until(8), until(12)]
+    tab = club.open_tab(club.officer)
+    expect figures(tab, 1) == ["Bo 7, Dee 5", "Dee 5"]
+    expect tab.is_visible("Nobody is left, so 1 seat is vacant.")
+    expect tab.texts(css("#race-2 .votes")) == ["7 votes", "5 votes"]
+    for (count, seats) in [("Recount 1", 3), ("Recount 2", 2)] {
+      tab.click(count)
+      expect figures(tab, 1).size == seats
+    }
+
     expect news(since)
       == ["Cy: after a recount, you no longer hold an office.", "Eve: you've been elected Steward."]
   })
@@ -153,6 +207,7 @@ test "a decline can unseat a colleague who had accepted, and both are warned of 
     )
     club.close()
     (ann, bo) = (club.open_tab(club.ann), club.open_tab(club.bo))
+    expect figures(ann, 0) == ["Ann 4, Bo 3, Cy 2, Dee 0", "Bo 7, Cy 2, Dee 0"]
     ann.click("Accept")
     expect ann.has_text(css("dialog"), "If a colleague or someone above you declines")
     ann.click("Take the seat")
@@ -163,6 +218,7 @@ test "a decline can unseat a colleague who had accepted, and both are warned of 
     expect bo.has_text(css("dialog"), "may change who holds its other seats")
     bo.click("Decline and recount")
     expect bo.texts(css(".changes li")) == ["Trustee: Ann, Bo → Cy, Dee"]
+    expect figures(bo, 0) == ["Cy 5, Ann 4, Dee 0", "Dee 5, Ann 4"]
     expect news(since)[0] == "Ann: after a recount, you no longer hold an office."
   })
 }
@@ -181,8 +237,35 @@ test "blank ballots fill the seats by the tie order, if there are three of them"
       expect club.ann.send(Server.elections.get(club.id)).stage is :not_counted
     } else if seats == 2 {
       expect tab.texts(css(".holder")) == drawn[..2].sorted()
+      expect figures(tab, 0)
+        == ["{drawn[0]} 0, {drawn[1]} 0, {drawn[2]} 0", "{drawn[1]} 0, {drawn[2]} 0"]
     } else {
       expect tab.texts(css(".holder")) == ["Ann", "Bo", "Cy", "17 seats vacant"]
+      expect figures(tab, 0).size == 3 and tab.is_visible("Nobody is left, so 17 seats are vacant.")
     }
+  })
+}
+
+test "four seats or more start as a line each, and each has its own minimum of votes passed on"
+    with scenarios, test_tabs {
+  play(() => {
+    club = after_voting(
+      [Contest { office: "Trustee", seats: 4, standing: "Ann, Bo, Cy, Dee" }],
+      [
+        Bloc { voters: 2, rankings: ["Dee, Cy, Bo"] },
+        Bloc { voters: 1, rankings: ["Dee"] },
+        Bloc { voters: 1, rankings: ["Cy, Bo"] },
+      ],
+    )
+    club.close()
+    tab = club.open_tab(club.officer)
+    expect tab.texts(css(".elected")) == ["Dee", "Cy", "Bo", "Ann"]
+    expect tab.texts(css(".won-with")) == ["3 votes", "3 votes", "3 votes", "0 votes"]
+    expect tab.count(css(".score")) == 0
+
+    tab.click(css(".turn", text: "Seat 2"))
+    expect tab.texts(css(".winner .name")) == ["Cy"] and tab.count(css(".figures small")) == 0
+    tab.click(css(".turn", text: "Seat 3"))
+    expect tab.texts(css(".figures small")) == ["includes 3 passed on"]
   })
 }

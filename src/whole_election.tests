@@ -165,7 +165,8 @@ fn compare(club: Club, tellers: Tellers) {
   expect shown.ballots == tellers.turnout() and shown.earlier.size == tellers.declined.size
   expect club.winners() == races.map(piles => Text(piles.first()?.candidate.called() else "Vacant"))
   for race, piles in races {
-    expect shown.latest.races[race].scores.map(it => it.votes) == piles.map(it => it.votes)
+    expect shown.latest.races[race].rounds.flat_map(round => round.scores.map(it => it.votes))
+      == piles.map(it => it.votes)
     seat = piles.first().map(pile => (Int(race), pile.candidate))
     expect match (shown.answers[race].first(), seat) {
       (some(:awaited(_)), some(held)) => tellers.unanswered().has(held)

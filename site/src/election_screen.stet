@@ -129,6 +129,11 @@ view Counted(id: Text, slate: Slate, poll: Poll, voters: List<Text>?, counted: R
         <p class="muted">
           "When someone wins a higher office or declines this one, their votes pass to each voter's next choice."
         </p>
+        if slate.races.any(race => race.seats > 1) {
+          <p class="muted">
+            "An office's seats are filled one at a time. Every ballot counts in full for each, so a winner's votes pass on to the next seat too."
+          </p>
+        }
       </div>
       <TieOrder order={poll.tie_order} slate={slate}/>
       <Roll names={voters} left_off={slate.left_off}/>

@@ -2,35 +2,75 @@
 import icons { Icon }
 import locale
 import ../../src/nominations { Slate }
-import ../../src/results { Absence, RaceResult, Score }
+import ../../src/results { Absence, RaceResult, RoundResult, Score }
 import ./candidates { name_of }
-import ./layout { Named }
+import ./layout { Named, SeatsBadge }
 
 pub view RaceCard(position: Int, race: RaceResult, ballots: Int, slate: Slate) {
   <article class="card stack" id="race-{position}">
     <div class="row">
       <span class="place">{position + 1}</span>
       <h3 class="office">{race.office}</h3>
+      <SeatsBadge seats={race.seats}/>
     </div>
-    if not race.scores.is_empty() {
-      <ul class="scores">
-        for score in race.scores {
-          <ScoreRow
-            score={score}
-            name={name_of(slate, score.candidate)}
-            is_winner={race.winner == score.candidate}
-            ballots={ballots}
-          />
-        }
-      </ul>
+    for turn in 0..race.rounds.size {
+      if race.seats == 1 {
+        <Figures race={race} turn={turn} ballots={ballots} slate={slate}/>
+      } else {
+        <FoldingSeat race={race} turn={turn} ballots={ballots} slate={slate}/>
+      }
     }
-    lines = remarks(race, slate)
-    if not lines.is_empty() {
-      <ul class="remarks muted">
-        for i, line in lines key i { <li>{line}</li> }
-      </ul>
-    }
+    if race.holders.size < race.seats { <Remarks lines={vacancy_remarks(race, slate)}/> }
   </article>
+}
+
+// With more than this, each starts as one line, so that twenty are easy to read on a phone.
+const most_seats_unfolded = 3
+
+// A folded seat's rows aren't drawn, since a crowded election has very many.
+view FoldingSeat(race: RaceResult, turn: Size, ballots: Int, slate: Slate) {
+  var is_open = race.rounds.size <= most_seats_unfolded
+
+  <details class="seat" open={@is_open}>
+    round = race.rounds[turn]
+    <summary
+      on.click={
+        event.prevent_default()
+        @is_open = not @is_open
+      }
+    >
+      <span class="muted turn">"Seat {turn + 1}"</span>
+      <b class="elected">{name_of(slate, round.winner)}</b>
+      <span class="muted number won-with">{round.scores[0].votes.with_noun("vote", "votes")}</span>
+    </summary>
+    if @is_open {
+      <div class="stack"><Figures race={race} turn={turn} ballots={ballots} slate={slate}/></div>
+    }
+  </details>
+}
+
+view Figures(race: RaceResult, turn: Size, ballots: Int, slate: Slate) {
+  round = race.rounds[turn]
+
+  <ul class="scores">
+    for score in round.scores {
+      <ScoreRow
+        score={score}
+        name={name_of(slate, score.candidate)}
+        is_winner={round.winner == score.candidate}
+        ballots={ballots}
+      />
+    }
+  </ul>
+  <Remarks lines={remarks(race, turn, slate)}/>
+}
+
+view Remarks(lines: List<Text>) {
+  if not lines.is_empty() {
+    <ul class="remarks muted">
+      for i, line in lines key i { <li>{line}</li> }
+    </ul>
+  }
 }
 
 // A full bar stands for all of the ballots.
@@ -60,39 +100,54 @@ fn percent(votes: Int, ballots: Int) -> F64 {
 }
 
 // Explains whatever the bars don't.
-fn remarks(race: RaceResult, slate: Slate) -> List<Text> {
-  var lines =
-    race.absences.map(absence => "{name_of(slate, absence.candidate)} {reason_for(absence)}.")
-  leader = race.scores.first() else {
-    lines.push(
-      if not lines.is_empty() {
-        "Nobody is left, so this office is vacant."
-      } else if slate.left_off.is_empty() {
-        "Nobody stood, so this office is vacant."
-      } else {
-        "Nobody on the roll stood, so this office is vacant."
-      }
-    )
-    return lines
+fn remarks(race: RaceResult, turn: Size, slate: Slate) -> List<Text> {
+  var lines = absence_remarks(race, slate)
+  if turn > 0 {
+    seated = locale.list(race.rounds[..turn].map(earlier => name_of(slate, earlier.winner)))
+    lines.push("{seated} won {if turn == 1 { "an earlier seat" } else { "earlier seats" }}.")
   }
 
-  level = race.scores
-    .filter(score => score.votes == leader.votes)
+  round = race.rounds[turn]
+  level = round.scores
+    .filter(score => score.votes == round.scores[0].votes)
     .map(score => name_of(slate, score.candidate))
   if level.size > 1 {
     lines.push("{locale.list(level)} tied, and {level[0]} is higher in the tie order.")
   }
 
-  if race.unused > 0 {
-    lines.push("{race.unused.with_noun("ballot", "ballots")} ranked nobody who was available.")
+  if round.unused > 0 {
+    lines.push("{round.unused.with_noun("ballot", "ballots")} ranked nobody who was available.")
   }
 
   lines
 }
 
-fn reason_for(absence: Absence) -> Text {
+fn vacancy_remarks(race: RaceResult, slate: Slate) -> List<Text> {
+  if not race.holders.is_empty() {
+    vacancies = race.seats - race.holders.size
+    return ["Nobody is left, so {vacancies.with_noun("seat is", "seats are")} vacant."]
+  }
+
+  var lines = absence_remarks(race, slate)
+  lines.push(
+    if not lines.is_empty() {
+      "Nobody is left, so this office is vacant."
+    } else if slate.left_off.is_empty() {
+      "Nobody stood, so this office is vacant."
+    } else {
+      "Nobody on the roll stood, so this office is vacant."
+    }
+  )
+  lines
+}
+
+fn absence_remarks(race: RaceResult, slate: Slate) -> List<Text> {
+  race.absences.map(it => "{name_of(slate, it.candidate)} {reason_for(it, race.seats)}.")
+}
+
+fn reason_for(absence: Absence, seats: Int) -> Text {
   match absence.reason {
     :won(office) => "won {office}, and so left this race"
-    :declined => "declined this seat"
+    :declined => if seats == 1 { "declined this seat" } else { "declined this office" }
   }
 }
