@@ -35,10 +35,15 @@ pub fn announce_voting(edit tx: Tx, election: Str) {
 
 // Tells everyone whose seat is different after a count.
 pub fn announce_seats(edit tx: Tx, election: Str, before: [Seat], after: [Seat]) {
-  changed = (before + after).filter(seat => before.has(seat) != after.has(seat))
-  for member in Set.of(changed.map(seat => seat.member)) {
+  for member in Set.of(moved_members(before, after)) {
     Notices {}.add(edit tx, election, Notice { election, member, topic: :seat })
   }
+}
+
+// They're in order of id, since the mail's order mustn't tell the order in which seats were won.
+fn moved_members(before: [Seat], after: [Seat]) -> List<Text> {
+  changed = (before + after).filter(seat => before.has(seat) != after.has(seat))
+  changed.map(seat => seat.member).sorted()
 }
 
 // Runs until the server stops.

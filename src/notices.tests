@@ -41,6 +41,12 @@ test "a count is mailed to just those whose seat it changes" with scenarios {
   })
 }
 
+test "the order in which an office's seats were won makes no difference to the mail" {
+  (ann, dee) = (Seat { race: 0, member: "ann" }, Seat { race: 0, member: "dee" })
+  expect moved_members([], each([ann, dee], [dee, ann])) == ["ann", "dee"]
+  expect moved_members([ann, dee], [dee, ann]).is_empty()
+}
+
 test "someone whose admission was taken back isn't mailed the result" with scenarios {
   play(() => {
     (club, admin) = (Club.voting(), signed_in("admin"))

@@ -27,8 +27,19 @@ pub spec fn shows_race(
     and shown.seats == listed.seats
     and shown.holders == listed.candidates.filter(member => has_seat(member, saved.rounds))
     and shows_absences(shown.absences, count, race, published)
-    and shown.rounds.size == saved.rounds.size
+    and shows_just_public_rounds(shown.rounds.size, saved.rounds)
     and every turn, round in shown.rounds { shows_round(round, saved.rounds[turn], ballots) }
+}
+
+// A seat is among those shown just when no earlier one was won with one or two votes.
+pub spec fn shows_just_public_rounds(shown: Int, rounds: [Round]) -> Bool {
+  shown <= rounds.size and every turn in 0..rounds.size {
+    (turn < shown) == every earlier in 0..turn { not is_won_with_few(rounds[earlier]) }
+  }
+}
+
+pub spec fn is_won_with_few(round: Round) -> Bool {
+  any tally in round.tallies { tally.candidate == round.winner and 1 <= tally.votes <= 2 }
 }
 
 pub spec fn shows_round(shown: RoundResult, saved: Round, ballots: Int) -> Bool {
@@ -50,7 +61,7 @@ pub spec fn shows_scores(scores: [Score], saved: Round) -> Bool {
     and if has_right_winner(saved) { scores.first()?.candidate == saved.winner }
 }
 
-// Nothing is shown unless at least three votes in the race were passed on.
+// Nothing is shown unless at least three votes for the seat were passed on.
 pub spec fn passed_on_to_show(tally: Tally, tallies: [Tally]) -> Int {
   if tallies.sum(it => Int(it.votes) - it.first_choices) < 3 { return 0 }
   Int(tally.votes) - tally.first_choices

@@ -5,7 +5,8 @@ import ./counting { Round, Tally }
 import ./outcome { Count, Outcome }
 import ./paper { Paper, Seat }
 import ./result_rules {
-  has_true_reason, shows_absences, shows_count, shows_race, shows_round, shows_scores,
+  has_true_reason, shows_absences, shows_count, shows_just_public_rounds, shows_race, shows_round,
+  shows_scores,
 }
 import ./saved_counts
 import ./stages
@@ -22,7 +23,8 @@ pub type Reason = won(office: Text) | declined
 pub data RoundResult { winner: Text, scores: List<Score>, unused: Int }
 
 // `holders` is in order of name, as the paper's candidates are. `absences` is the same for each of
-// the office's seats, so it leaves out the winners of the earlier ones.
+// the office's seats, so it leaves out the winners of the earlier ones. `rounds` stops where the
+// figures are withheld, and the later seats' winners are only in `holders`.
 pub data RaceResult {
   office: Text,
   seats: Int,
@@ -46,7 +48,7 @@ pub data Results {
   mine: Size?,
 }
 
-// With fewer than this passed on in a race, showing where they went would describe single ballots.
+// With fewer than this passed on for a seat, showing where they went would describe single ballots.
 const fewest_passed_on_to_show = 3
 
 // Gives none until voting has closed, and for good if there were too few ballots to count.
@@ -137,9 +139,20 @@ fn race_result(published: Paper, count: Count, race: Size, ballots: Int) -> Race
     office: listed.office,
     seats: listed.seats,
     holders: listed.candidates.filter(member => saved.elects(member)),
-    rounds: saved.rounds.map(round => round_result(round, ballots)),
+    rounds: saved.rounds[..rounds_to_show(saved.rounds)].map(round => round_result(round, ballots)),
     absences: absences(published, count, race),
   }
+}
+
+// Once a seat is won with one or two votes, the later ones could spell out those voters' rankings.
+fn rounds_to_show(rounds: [Round]) -> Size {
+  claim shows_just_public_rounds(result, rounds)
+
+  last = rounds.find_where(round => {
+    round.tallies.any(it => it.candidate == round.winner and it.votes is 1 | 2)
+  }) else return rounds.size
+
+  last + 1
 }
 
 fn round_result(round: Round, ballots: Int) -> RoundResult {

@@ -20,6 +20,7 @@ pub view RaceCard(position: Int, race: RaceResult, ballots: Int, slate: Slate) {
         <FoldingSeat race={race} turn={turn} ballots={ballots} slate={slate}/>
       }
     }
+    if race.rounds.size < race.holders.size { <Withheld race={race} slate={slate}/> }
     if race.holders.size < race.seats { <Remarks lines={vacancy_remarks(race, slate)}/> }
   </article>
 }
@@ -63,6 +64,20 @@ view Figures(race: RaceResult, turn: Size, ballots: Int, slate: Slate) {
     }
   </ul>
   <Remarks lines={remarks(race, turn, slate)}/>
+}
+
+view Withheld(race: RaceResult, slate: Slate) {
+  <div class="stack withheld">
+    <h4>"Also elected, in order of name"</h4>
+    <ul>
+      for holder in race.holders if not race.rounds.any(round => round.winner == holder) {
+        <li><Named name={name_of(slate, holder)}/></li>
+      }
+    </ul>
+    <p class="muted">
+      "Seat {race.rounds.size} was won with just one or two votes, so the later seats' figures and order aren't shown. They could spell out a voter's ranking."
+    </p>
+  </div>
 }
 
 view Remarks(lines: List<Text>) {
