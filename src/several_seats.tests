@@ -1,4 +1,5 @@
 // Elections in which an office has several seats. Each answer was worked out by hand.
+import tasks
 import test_tabs { BrowserTab, css }
 import server/scenarios { Checkpoint, TestClient, checkpoint, wait }
 import ./account { signed_in }
@@ -267,5 +268,25 @@ test "four seats or more start as a line each, and each has its own minimum of v
     expect tab.texts(css(".winner .name")) == ["Cy"] and tab.count(css(".figures small")) == 0
     tab.click(css(".turn", text: "Seat 3"))
     expect tab.texts(css(".figures small")) == ["includes 3 passed on"]
+  })
+}
+
+test "when an office's holders answer at once, no answer is lost" with scenarios {
+  play(() => {
+    club = after_voting(
+      [Contest { office: "Trustee", seats: 3, standing: "Ann, Bo, Cy, Dee" }],
+      [Bloc { voters: 3, rankings: ["Ann, Bo, Cy"] }],
+    )
+    club.close()
+    requests = [
+      club.ann.new_call(Server.seats.decline(club.id, 0)),
+      club.bo.new_call(Server.seats.decline(club.id, 0)),
+      club.cy.new_call(Server.seats.accept(club.id, 0)),
+    ]
+    simulate(only: [], () => {
+      expect tasks.map_index(3, i => requests[i].send().status()) == [200, 200, 200]
+    })
+
+    expect club.winners() == ["Cy, Dee"] and club.results().answers[0] is [:accepted, :awaited(_)]
   })
 }

@@ -1,9 +1,11 @@
 // Runs generated elections through the real server, beside tellers who count by hand. This covers
 // what the proofs take as given: signing in, the routes, and saving and reading back.
+import calls { Edit }
 import server/scenarios { TestClient, kill, move_clock, start }
-import ./club { Club, tie_order }
+import ./club { Club, office_ids, open_voting, tie_order }
 import ./elections
 import ./main { play }
+import ./offices
 import ./seats
 
 type Person = ann | bo | cy
@@ -14,12 +16,13 @@ table Person.called(self) -> Str {
   :cy  => "Cy"
 }
 
-// Who stands for each office in `Club.voting`.
+// Who stands for each office in `Club.nominating`.
 const standing: List<List<Person>> = [[:ann, :bo], [:ann, :bo, :cy], [:ann, :cy]]
 
 data Vote { voter: Person, rankings: [List<Person>; 3] }
 type Votes = List<Vote> where it.size <= 5
 
+type FewSeats = Int where 1 <= it <= 3
 type Position = Size where it < 3
 
 table Pause     | hours: Int {
@@ -28,10 +31,16 @@ table Pause     | hours: Int {
   nearly_a_week | 167
 }
 
-type Step = accept(Position) | decline(Position) | pause(Pause) | restart
+type Step =
+  | accept(race: Position, turn: Position)
+  | decline(race: Position, turn: Position)
+  | pause(Pause)
+  | restart
+
 type Steps = List<Step> where it.size <= 10
 
 type Tellers {
+  seats: [FewSeats; 3],
   tie_order: List<Person>,
   ballots: Map<Person, List<List<Person>>> = Map(),
   accepted: List<(Int, Person)> = [],
@@ -45,18 +54,25 @@ fn Tellers.turnout(self) -> Int { @ballots.size + 2 }
 
 data Pile { candidate: Person, votes: Int }
 
-// Gives each race's piles, with the winner's first.
-fn Tellers.count(self) -> List<List<Pile>> {
-  var races = List<List<Pile>>(), elected = List<Person>()
+// One seat's piles, with the winner's first.
+type Piles = List<Pile>
+
+// Gives each race's filled seats.
+fn Tellers.count(self) -> List<List<Piles>> {
+  var races = List.filled(3, List<Piles>()), elected = List<Person>()
   for race in 0..3 {
-    left = @tie_order.filter(
-      it => standing[race].has(it) and not elected.has(it) and not @declined.has((race, it))
-    )
-    tops = @ballots.values().filter_map(ballot => ballot[race].first_where(it => left.has(it)))
-    var piles = left.map(candidate => Pile { candidate, votes: tops.count(it => it == candidate) })
-    piles.sort_by(pile => -pile.votes)
-    if piles.first() is some(pile) { elected.push(pile.candidate) }
-    races.push(piles)
+    for _ in 0..@seats[race] {
+      left = @tie_order.filter(
+        it => standing[race].has(it) and not elected.has(it) and not @declined.has((race, it))
+      )
+      if left.is_empty() { continue }
+      tops = @ballots.values().filter_map(ballot => ballot[race].first_where(it => left.has(it)))
+      var piles =
+        left.map(candidate => Pile { candidate, votes: tops.count(it => it == candidate) })
+      piles.sort_by(pile => -pile.votes)
+      elected.push(piles[0].candidate)
+      races[race].push(piles)
+    }
   }
 
   races
@@ -64,8 +80,8 @@ fn Tellers.count(self) -> List<List<Pile>> {
 
 fn Tellers.unanswered(self) -> List<(Int, Person)> {
   var held = List<(Int, Person)>()
-  for race, piles in @count() {
-    if piles.first() is some(pile) { held.push((race, pile.candidate)) }
+  for race, filled in @count() {
+    for piles in filled { held.push((race, piles[0].candidate)) }
   }
 
   held.filter(seat => not @accepted.has(seat) and not @kept.has(seat))
@@ -87,14 +103,21 @@ fn client(club: Club, person: Person) -> TestClient {
 }
 
 test "the server agrees with a count by hand, through any votes, answers, pauses and restarts" (
+  sizes: [FewSeats; 3],
   votes: Votes,
   steps: Steps,
 ) with scenarios {
   set_time_limit(5m)
   play(() => {
-    var club = Club.voting()
+    var club = Club.nominating()
+    for race, office in office_ids(club.officer, club.id) {
+      _ = club.officer.send(Server.offices.set_seats(club.id, office, Edit.of(1, sizes[race])))
+    }
+
+    open_voting(club.officer, club.id)
     drawn = tie_order(club.ann, club.id)
     var tellers = Tellers {
+      seats: sizes,
       tie_order: drawn.flat_map(name => Person.all.filter(it => it.called() == name)),
     }
 
@@ -108,8 +131,8 @@ test "the server agrees with a count by hand, through any votes, answers, pauses
     compare(club, tellers)
     for step in steps {
       match step {
-        :accept(race) => answer(club, edit tellers, race, is_accepting: true)
-        :decline(race) => answer(club, edit tellers, race, is_accepting: false)
+        :accept(race, turn) => answer(club, edit tellers, race, turn, is_accepting: true)
+        :decline(race, turn) => answer(club, edit tellers, race, turn, is_accepting: false)
         :pause(pause) => {
           move_clock(1h * pause.hours)
           club = club.signed_in_again()
@@ -142,9 +165,11 @@ fn cast(club: Club, edit tellers: Tellers, vote: Vote) {
   tellers.ballots[vote.voter] = rankings
 }
 
-// Whoever holds the seat answers for it.
-fn answer(club: Club, edit tellers: Tellers, race: Position, is_accepting: Bool) {
-  holder = tellers.count()[race].first()?.candidate else return
+// One of the office's holders answers for it.
+fn answer(club: Club, edit tellers: Tellers, race: Position, turn: Position, is_accepting: Bool) {
+  filled = tellers.count()[race]
+  if filled.is_empty() { return }
+  holder = filled[turn % filled.size][0].candidate
   seat = (Int(race), holder)
   call = if is_accepting {
     Server.seats.accept(club.id, race)
@@ -163,20 +188,34 @@ fn answer(club: Club, edit tellers: Tellers, race: Position, is_accepting: Bool)
 fn compare(club: Club, tellers: Tellers) {
   (shown, races) = (club.results(), tellers.count())
   expect shown.ballots == tellers.turnout() and shown.earlier.size == tellers.declined.size
-  expect club.winners() == races.map(piles => Text(piles.first()?.candidate.called() else "Vacant"))
-  for race, piles in races {
-    expect shown.latest.races[race].rounds.flat_map(round => round.scores.map(it => it.votes))
-      == piles.map(it => it.votes)
-    seat = piles.first().map(pile => (Int(race), pile.candidate))
-    expect match (shown.answers[race].first(), seat) {
-      (some(:awaited(_)), some(held)) => tellers.unanswered().has(held)
-      (some(:accepted), some(held)) => tellers.accepted.has(held)
-      (some(:kept), some(held)) => tellers.kept.has(held)
-      (none, none) => true
-      else => false
+  winners = club.winners()
+  for race, filled in races {
+    holders = Person.all.filter(person => filled.any(piles => piles[0].candidate == person))
+    expect winners[race]
+      == if holders.is_empty() { "Vacant" } else { holders.map(it => Text(it.called())).join(", ") }
+    expect shown.latest.races[race].rounds.map(round => round.scores.map(it => it.votes))
+      == read_out(filled)
+    expect shown.answers[race].size == holders.size
+    for i, holder in holders {
+      expect match shown.answers[race][i] {
+        :awaited(_) => tellers.unanswered().has((race, holder))
+        :accepted => tellers.accepted.has((race, holder))
+        :kept => tellers.kept.has((race, holder))
+      }
     }
   }
 
   expect (club.bo.send(Server.elections.get(club.id)).stage is :final)
     == tellers.unanswered().is_empty()
+}
+
+// The tellers read out each seat's votes, and stop after one that's won with one or two.
+fn read_out(filled: [Piles]) -> List<List<Int>> {
+  var figures = List<List<Int>>()
+  for piles in filled {
+    figures.push(piles.map(pile => pile.votes))
+    if piles[0].votes is 1 | 2 { break }
+  }
+
+  figures
 }
