@@ -113,36 +113,35 @@ fn count_round(race: Size, ballots: [Ballot], available: [Text]) -> Round {
   require not available.is_empty()
   claim is_rightly_counted(result, race, ballots, available)
 
-  // Finding these again for each candidate would be too slow in a crowded race.
-  tops = ballots.map(ballot => top_choice(ballot.ranking(race), available))
-  tallies = available.map(candidate => tally(candidate, race, ballots, available, tops))
+  // Going through the ballots for each candidate would be too slow in a crowded race.
+  running = Set.of(available)
+  tops = piles(ballots.map(ballot => top_choice(ballot.ranking(race), running)))
+  firsts = piles(ballots.map(ballot => ballot.ranking(race).first()))
+  tallies = available.map(candidate => Tally {
+    candidate,
+    votes: tops.get(candidate) else 0,
+    first_choices: firsts.get(candidate) else 0,
+  })
 
   // Of several with the most, it's the first.
   leader = tallies.max_by(it => it.votes) else panic("someone is available")
   Round { winner: leader.candidate, tallies }
 }
 
-fn tally(candidate: Str, race: Size, ballots: [Ballot], available: [Text], tops: [Text?]) -> Tally {
-  proved require tops == ballots.map(ballot => top_choice(ballot.ranking(race), available))
-  claim result.candidate == candidate
-  claim result.votes
-    == ballots.count(ballot => is_top_choice(candidate, ballot.ranking(race), available))
-  claim if any member in available { member == candidate } {
-    result.votes - result.first_choices
-      == ballots.count(ballot => is_passed_on_to(candidate, ballot.ranking(race), available))
+// Gives how many times each candidate was chosen, if they were at all.
+fn piles(choices: [Text?]) -> Map<Text, Size> {
+  claim every candidate: Text {
+    (result.get(candidate) else 0) == choices.count(choice => choice == candidate)
   }
 
-  Tally {
-    candidate,
-    votes: tops.count(top => top == candidate),
-    first_choices: ballots.count(ballot => ballot.ranking(race).first() == candidate),
+  var sizes = Map<Text, Size>()
+  for choice in choices {
+    if choice is some(candidate) { sizes.get_or_insert(candidate, 0) += 1 }
   }
+
+  sizes
 }
 
-fn top_choice(ranking: [Text], available: [Text]) -> Text? {
-  claim every candidate: Text {
-    (result == candidate) == is_top_choice(candidate, ranking, available)
-  }
-
-  ranking.first_where(choice => available.has(choice))
+fn top_choice(ranking: [Text], running: Set<Text>) -> Text? {
+  ranking.first_where(choice => running.has(choice))
 }

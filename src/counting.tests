@@ -135,10 +135,11 @@ test "a large club is counted, with 2,000 ballots that rank 20 people for each o
 }
 
 // The server gives up on a request after 10 s, so an election that took longer could never close.
-test "an election is counted even if all 1,000 members stand for each of 10 offices" {
+test "an election is counted even if all 1,000 members stand for each of 10 offices, of 1 seat or 20" {
+  seats: NumberOfSeats = each(1, 20)
   everyone = List.filled_by(1_000, number => number.zero_pad(33))
   crowded = Paper {
-    races: List.filled(10, Race { office: "Office", candidates: everyone }),
+    races: List.filled(10, Race { office: "Office", candidates: everyone, seats }),
     tie_order: everyone,
   }
 
@@ -149,6 +150,7 @@ test "an election is counted even if all 1,000 members stand for each of 10 offi
     List.filled(1_000, everyone[990..].reversed()),
   )
   ballots = rankings.map(ranking => Ballot { rankings: List.filled(10, copy ranking) })
-  expected = if rankings[0].size == 10 { rankings[0][..] } else { everyone[..10] }
-  expect settle(crowded, ballots, []).map(holders) == expected
+  expected = if rankings[0].size == 10 { rankings[0] + everyone } else { copy everyone }
+  expect settle(crowded, ballots, []).flat_map(count => count.rounds.map(round => round.winner))
+    == expected[..10 * seats]
 }
