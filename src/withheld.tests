@@ -44,7 +44,7 @@ test "a seat that's won with two votes withholds the rest of its own office, and
     club = after_voting(
       [
         Contest { office: "Trustee", seats: 3, standing: "Ann, Bo" },
-        Contest { office: "Steward", seats: 2, standing: "Cy, Dee" },
+        Contest { office: "Steward", seats: 2, standing: "Ann, Bo, Cy, Dee" },
       ],
       [Bloc { voters: 2, rankings: ["Bo", "Dee, Cy"] }, Bloc { voters: 1, rankings: ["", "Dee"] }],
     )
@@ -53,6 +53,7 @@ test "a seat that's won with two votes withholds the rest of its own office, and
     expect figures(tab, 0) == ["Bo 2, Ann 0"] and figures(tab, 1) == ["Dee 3, Cy 0", "Cy 2"]
     expect tab.texts(css(".withheld .name")) == ["Ann"]
     expect tab.is_visible("Nobody is left, so 1 seat is vacant.")
+    expect tab.has_text(css("#race-1"), "Ann and Bo won Trustee, and so left this race.")
   })
 }
 

@@ -22,11 +22,9 @@ li { margin: 0 }
 
 .remarks { gap: .2rem; padding-top: .75rem; border-top: 1px solid var(--border); font-size: .92rem }
 
-.seat, .withheld { margin: 0; padding-top: .75rem; border-top: 1px solid var(--border) }
-.seat > .stack { margin-top: .75rem }
-.seat .remarks { padding-top: 0; border-top: 0 }
-summary { display: flex; align-items: center; gap: .6rem }
-.turn { flex: none; width: 3.6rem }
-.elected { min-width: 0; overflow-wrap: anywhere }
-.won-with { flex: none; margin-inline-start: auto }
+.seat > .stack { padding-block: .25rem .5rem }
+.seat .remarks, .turns + .remarks { padding-top: 0; border-top: 0 }
+summary { gap: .6rem }
+.turn { flex: none; min-width: 3.4rem }
+.elected { flex: 1; min-width: 0; overflow-wrap: anywhere }
 .withheld ul { display: flex; flex-wrap: wrap; gap: .6rem 1.5rem; font-weight: 600 }

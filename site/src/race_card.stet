@@ -13,11 +13,15 @@ pub view RaceCard(position: Int, race: RaceResult, ballots: Int, slate: Slate) {
       <h3 class="office">{race.office}</h3>
       <SeatsBadge seats={race.seats}/>
     </div>
-    for turn in 0..race.rounds.size {
+    if not race.rounds.is_empty() {
       if race.seats == 1 {
-        <Figures race={race} turn={turn} ballots={ballots} slate={slate}/>
+        <Figures race={race} turn={0} ballots={ballots} slate={slate}/>
       } else {
-        <FoldingSeat race={race} turn={turn} ballots={ballots} slate={slate}/>
+        <div class="turns">
+          for turn in 0..race.rounds.size {
+            <FoldingSeat race={race} turn={turn} ballots={ballots} slate={slate}/>
+          }
+        </div>
       }
     }
     if race.rounds.size < race.holders.size { <Withheld race={race} slate={slate}/> }
@@ -156,13 +160,23 @@ fn vacancy_remarks(race: RaceResult, slate: Slate) -> List<Text> {
   lines
 }
 
+// Those who won the same office share a line.
 fn absence_remarks(race: RaceResult, slate: Slate) -> List<Text> {
-  race.absences.map(it => "{name_of(slate, it.candidate)} {reason_for(it, race.seats)}.")
-}
-
-fn reason_for(absence: Absence, seats: Int) -> Text {
-  match absence.reason {
-    :won(office) => "won {office}, and so left this race"
-    :declined => if seats == 1 { "declined this seat" } else { "declined this office" }
+  var lines = List<Text>()
+  for absence in race.absences {
+    match absence.reason {
+      :declined => {
+        what = if race.seats == 1 { "seat" } else { "office" }
+        lines.push("{name_of(slate, absence.candidate)} declined this {what}.")
+      }
+      :won(office) => {
+        colleagues = race.absences.filter(it => it.reason == absence.reason)
+        if colleagues[0] != absence { continue }
+        names = locale.list(colleagues.map(it => name_of(slate, it.candidate)))
+        lines.push("{names} won {office}, and so left this race.")
+      }
+    }
   }
+
+  lines
 }

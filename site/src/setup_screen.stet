@@ -85,11 +85,11 @@ view OfficeRow(id: Text, office: Office, place: Int, on.change_seats) {
   seats = office.seats.with_noun("seat", "seats")
 
   <button
-    class="ghost small seats"
+    class="small seats"
     aria-label="Change {office.title}'s {seats}"
     on.click={on.change_seats()}
   >
-    {seats}<Icon name={icons.pencil}/>
+    {seats}
   </button>
   <button
     class="ghost icon"
@@ -134,7 +134,7 @@ view SeatsDialog(id: Text, office: Office, on.close) {
 
 view NewOfficeForm(election: Summary) {
   <form
-    class="row new-office"
+    class="new-office"
     on.submit={
       await Server.offices.add(election.id, form)
       form.reset()
