@@ -114,9 +114,15 @@ fn count_round(race: Size, ballots: [Ballot], available: [Text]) -> Round {
   claim is_rightly_counted(result, race, ballots, available)
 
   // Going through the ballots for each candidate would be too slow in a crowded race.
-  running = Set.of(available)
-  tops = piles(ballots.map(ballot => top_choice(ballot.ranking(race), running)))
+  tops = top_piles(race, ballots, available)
   firsts = piles(ballots.map(ballot => ballot.ranking(race).first()))
+  prove every candidate in available {
+    (tops.get(candidate) else 0) - (firsts.get(candidate) else 0)
+      == ballots.count(ballot => is_passed_on_to(candidate, ballot.ranking(race), available))
+  } by {
+    a_vote_is_first_or_passed_on(candidate, race, ballots, available)
+  }
+
   tallies = available.map(candidate => Tally {
     candidate,
     votes: tops.get(candidate) else 0,
@@ -126,6 +132,28 @@ fn count_round(race: Size, ballots: [Ballot], available: [Text]) -> Round {
   // Of several with the most, it's the first.
   leader = tallies.max_by(it => it.votes) else panic("someone is available")
   Round { winner: leader.candidate, tallies }
+}
+
+proof fn a_vote_is_first_or_passed_on(
+  candidate: Text,
+  race: Size,
+  ballots: [Ballot],
+  available: [Text],
+) {
+  require available.has(candidate)
+  claim ballots.count(ballot => is_top_choice(candidate, ballot.ranking(race), available))
+    == ballots.count(ballot => ballot.ranking(race).first() == candidate)
+      + ballots.count(ballot => is_passed_on_to(candidate, ballot.ranking(race), available))
+}
+
+fn top_piles(race: Size, ballots: [Ballot], available: [Text]) -> Map<Text, Size> {
+  claim every candidate: Text {
+    (result.get(candidate) else 0)
+      == ballots.count(ballot => is_top_choice(candidate, ballot.ranking(race), available))
+  }
+
+  running = Set.of(available)
+  piles(ballots.map(ballot => ballot.ranking(race).first_where(choice => running.has(choice))))
 }
 
 // Gives how many times each candidate was chosen, if they were at all.
@@ -140,8 +168,4 @@ fn piles(choices: [Text?]) -> Map<Text, Size> {
   }
 
   sizes
-}
-
-fn top_choice(ranking: [Text], running: Set<Text>) -> Text? {
-  ranking.first_where(choice => running.has(choice))
 }

@@ -42,6 +42,14 @@ pub fn announce_seats(edit tx: Tx, election: Str, before: [Seat], after: [Seat])
 
 // They're in order of id, since the mail's order mustn't tell the order in which seats were won.
 fn moved_members(before: [Seat], after: [Seat]) -> List<Text> {
+  claim every member: Text {
+    result.has(member) == any seat: Seat {
+      seat.member == member and before.has(seat) != after.has(seat)
+    }
+  }
+
+  claim every i in 1..result.size { result[i - 1] <= result[i] }
+
   changed = (before + after).filter(seat => before.has(seat) != after.has(seat))
   changed.map(seat => seat.member).sorted()
 }

@@ -31,6 +31,15 @@ export mutation set_seats(
   office_id: Text,
   change: Edit<NumberOfSeats>,
 ) -> NumberOfSeats {
+  // The nominations stay as they were, and so do the ids that they go by.
+  claim identical(db.nominations, (old db).nominations)
+  claim if succeeds {
+    stages.is_nominating(old db, id)
+      and ((old db).elections.row(id), db.elections.row(id)) is (some(was), some(saved))
+      and saved.offices.map(office => office.id) == was.offices.map(office => office.id)
+      and any office in saved.offices { office.id == office_id and office.seats == result }
+  }
+
   var election = access.election_to_set_up(db, officer, id)
   position = election.offices.find_where(office => office.id == office_id)
     else fail calls.invalid("That office has been removed from the election.")

@@ -26,7 +26,11 @@ pub fn Count.seats(self) -> List<Seat> {
   won
 }
 
-fn Count.gives(self, seat: Seat) -> Bool { @races.get(seat.race)?.elects(seat.member) == true }
+pub fn Count.gives(self, seat: Seat) -> Bool {
+  claim result == (seat.race < @races.size and has_seat(seat.member, @races[seat.race].rounds))
+
+  @races.get(seat.race)?.elects(seat.member) == true
+}
 
 const time_to_answer = 1h * hours_to_answer
 

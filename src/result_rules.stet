@@ -38,6 +38,21 @@ pub spec fn shows_just_public_rounds(shown: Int, rounds: [Round]) -> Bool {
   }
 }
 
+// Each office has the same holders, and the same seats up to one that's won with one or two votes.
+pub spec fn differ_only_where_withheld(one: Count, other: Count) -> Bool {
+  one.declined == other.declined
+    and one.races.size == other.races.size
+    and every race in 0..one.races.size {
+      these = one.races[race].rounds
+      those = other.races[race].rounds
+      these.size == those.size
+        and every member: Text { has_seat(member, these) == has_seat(member, those) }
+        and every turn in 0..these.size {
+          these[turn] == those[turn] or any earlier in 0..turn { is_won_with_few(these[earlier]) }
+        }
+    }
+}
+
 pub spec fn is_won_with_few(round: Round) -> Bool {
   any tally in round.tallies { tally.candidate == round.winner and 1 <= tally.votes <= 2 }
 }

@@ -5,8 +5,8 @@ import ./counting { Round, Tally }
 import ./outcome { Count, Outcome }
 import ./paper { Paper, Seat }
 import ./result_rules {
-  has_true_reason, shows_absences, shows_count, shows_just_public_rounds, shows_race, shows_round,
-  shows_scores,
+  differ_only_where_withheld, has_true_reason, shows_absences, shows_count,
+  shows_just_public_rounds, shows_race, shows_round, shows_scores,
 }
 import ./saved_counts
 import ./stages
@@ -70,10 +70,21 @@ export query get(user: User, db: State, now: Now, id: Text) -> Results? {
       }
   }
 
-  // The number of ballots is of those that were counted, and each race's winner heads its list.
+  // The number of ballots is of those that were counted, and each seat's winner heads its list.
   claim if succeeds and result is some(shown) and saved_counts.are_right(db, id) {
     shown.ballots == saved_counts.ballots_cast(db, id).size and every race in shown.latest.races {
       every round in race.rounds { round.scores.first()?.candidate == round.winner }
+    }
+  }
+
+  // Each office's holders are just those who won its seats.
+  claim if succeeds
+      and (result, db.outcomes.row(id)) is (some(shown), some(saved))
+      and saved_counts.are_right(db, id) {
+    every race, count in saved.latest.races {
+      every member: Text {
+        shown.latest.races[race].holders.has(member) == count.elects(member)
+      }
     }
   }
 
@@ -103,6 +114,12 @@ export query get(user: User, db: State, now: Now, id: Text) -> Results? {
   published = try access.published_paper(db, user, id)
   decided = try db.outcomes.get(id)
   ballots = db.ballots.count_under(id)
+  prove if saved_counts.are_right(db, id) {
+    every race, count in decided.latest.races {
+      every round in count.rounds { published.races[race].candidates.has(round.winner) }
+    }
+  }
+
   latest = count_result(published, decided.latest, ballots)
   answers = List.filled_by(latest.races.size, race => {
     latest.races[race].holders.map(member => answer_for(decided, Seat { race, member }, now))
@@ -183,12 +200,44 @@ fn absences(published: Paper, count: Count, race: Size) -> List<Absence> {
   require race < count.races.size, race < published.races.size
   claim shows_absences(result, count, race, published)
 
-  published.races[race].candidates.filter_map(candidate => {
-    if count.declined.any(seat => seat.race == race and seat.member == candidate) {
-      return some(Absence { candidate, reason: :declined })
-    }
+  published.races[race].candidates.filter_map(it => absence_of(it, published, count, race))
+}
 
-    higher = try count.races[..race].find_where(it => it.elects(candidate))
-    some(Absence { candidate, reason: :won(published.races[higher].office) })
-  })
+fn absence_of(candidate: Str, published: Paper, count: Count, race: Size) -> Absence? {
+  if count.declined.any(seat => seat.race == race and seat.member == candidate) {
+    return Absence { candidate, reason: :declined }
+  }
+
+  higher = try count.races[..race].find_where(it => it.elects(candidate))
+  Absence { candidate, reason: :won(published.races[higher].office) }
+}
+
+// Two counts are shown alike if they differ only in their withheld seats' figures and order.
+// Nothing calls this.
+pub fn withheld_seats_change_nothing(
+  published: Paper,
+  one: Count,
+  other: Count,
+  race: Size,
+  ballots: Int,
+) -> Bool {
+  require race < one.races.size, race < published.races.size
+  proved require differ_only_where_withheld(one, other)
+  claim result
+
+  these = one.races[race].rounds
+  those = other.races[race].rounds
+  prove rounds_to_show(these) == rounds_to_show(those)
+  prove identical(these[..rounds_to_show(these)], those[..rounds_to_show(those)])
+  prove every member: Text {
+    one.races[..race].find_where(it => it.elects(member))
+      == other.races[..race].find_where(it => it.elects(member))
+  }
+
+  prove every member: Text {
+    identical(absence_of(member, published, one, race), absence_of(member, published, other, race))
+  }
+
+  prove absences(published, one, race) == absences(published, other, race)
+  race_result(published, one, race, ballots) == race_result(published, other, race, ballots)
 }

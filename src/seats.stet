@@ -34,12 +34,12 @@ export mutation decline(user: User, edit db: State, edit tx: Tx, id: Text, race:
   claim if succeeds
       and ((old db).outcomes.row(id), db.outcomes.row(id)) is (some(was), some(saved)) {
     every held in saved.latest.seats() {
-      if was.latest.seats().has(held) {
+      if was.latest.gives(held) {
         saved.answer_by(held) == was.answer_by(held)
       } else {
         saved.answer_by(held) == old tx.now + 168h
           or (any count in was.earlier {
-            count.seats().has(held) and saved.answer_by(held) == count.at + 168h
+            count.gives(held) and saved.answer_by(held) == count.at + 168h
           } and any count in saved.earlier { saved.answer_by(held) <= count.at })
       }
     }
