@@ -119,8 +119,6 @@ fn count_round(race: Size, ballots: [Ballot], available: [Text]) -> Round {
   prove every candidate in available {
     (tops.get(candidate) else 0) - (firsts.get(candidate) else 0)
       == ballots.count(ballot => is_passed_on_to(candidate, ballot.ranking(race), available))
-  } by {
-    a_vote_is_first_or_passed_on(candidate, race, ballots, available)
   }
 
   tallies = available.map(candidate => Tally {
@@ -132,18 +130,6 @@ fn count_round(race: Size, ballots: [Ballot], available: [Text]) -> Round {
   // Of several with the most, it's the first.
   leader = tallies.max_by(it => it.votes) else panic("someone is available")
   Round { winner: leader.candidate, tallies }
-}
-
-proof fn a_vote_is_first_or_passed_on(
-  candidate: Text,
-  race: Size,
-  ballots: [Ballot],
-  available: [Text],
-) {
-  require available.has(candidate)
-  claim ballots.count(ballot => is_top_choice(candidate, ballot.ranking(race), available))
-    == ballots.count(ballot => ballot.ranking(race).first() == candidate)
-      + ballots.count(ballot => is_passed_on_to(candidate, ballot.ranking(race), available))
 }
 
 fn top_piles(race: Size, ballots: [Ballot], available: [Text]) -> Map<Text, Size> {
