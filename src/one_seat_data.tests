@@ -5,19 +5,35 @@
 // - The second is open, and Ann and Bo have voted.
 // - The third also has a Steward, for which nobody stood. Three ballots were counted at 10:00. At
 //   12:00 Ann declined Chair, and Bo accepted it.
+import calls { Edit }
 import test_tabs { css }
 import server/scenarios
+import ./club { office_ids, open_voting, stand }
+import ./offices
 import ./older_data { play_saved }
 import ./seats
 import ./silence { shown }
 
 const saved = embed "one_seat_data/"
 
-test "a saved election that's taking nominations still has them" with scenarios, test_tabs {
+test "a saved election that's taking nominations still has them, and can be given more seats"
+    with scenarios, test_tabs {
   play_saved(saved, clubs => {
     club = clubs[0]
     expect shown(club, ".office") == ["Chair", "Trustee"]
     expect shown(club, ".candidates .name") == ["Ann", "Bo", "Bo", "Cy"]
+    expect shown(club, ".seats").is_empty()
+
+    trustee = copy office_ids(club.officer, club.id)[1]
+    expect club.officer.send(Server.offices.set_seats(club.id, trustee, Edit.of(1, 3))) == 3
+    stand(club.officer, club.id, [1])
+    open_voting(club.officer, club.id)
+    club.vote(club.ann, ["Ann", "Olive"])
+    club.cast_two_blanks()
+    club.close()
+
+    // Olive joined first and won first, so only her name puts her last.
+    expect club.winners() == ["Ann", "Bo, Cy, Olive"]
   })
 }
 
