@@ -64,7 +64,7 @@ The count:
 - A closing time is optional, and has to be in the future. Until it passes, an officer may move it, clear it or close early.
 - An officer is warned before closing with too few ballots, and members then see the turnout and the reason.
 - The committee lists each office's holders together, in order of name, with each one's answer or time limit, and how many seats are vacant.
-- A count has each office once, and under it each filled seat in turn, which names the winners of the earlier ones.
+- A count has each office once, and under it each filled seat in turn, which names the winners of the earlier ones. If more than three show figures, each starts folded to one line, with its winner and their votes.
 - A vote is passed on if its ballot's first choice for the office isn't available. A seat shows how many of each candidate's votes were passed on only if at least three were in all, for that seat.
 - Someone whom a recount moves is asked to answer for their new seat, unless they've accepted that one before, or kept it with no answer. Otherwise, getting a seat back starts a new 168 hours.
 - Everyone sees when each winner's time ends, and after that, "Kept, with no answer". The winner's mail gives the limit in UTC.

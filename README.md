@@ -2,6 +2,8 @@
 
 A web app for a club's elections. Members stand for as many offices as they like, and voters rank the candidates for each. The offices are settled from the top down, and each winner's votes in the lower races pass to each voter's next choice. If a winner declines, the same ballots are counted again, and one who doesn't answer in 168 hours keeps the seat. The roll of voters is fixed when voting opens, and an election with fewer than three ballots isn't counted. NOTES.md has the rules, and the open questions.
 
+An office can have up to 20 seats, which are filled one at a time from the same ranking. Every ballot counts in full for each, so **the largest group who vote alike can take every seat.** The count isn't proportional.
+
 ## Starting it
 You need Stet, and Node 22.15 or later.
 
@@ -14,52 +16,59 @@ Sign in at http://127.0.0.1:8081. An admin can act as the returning officer, or 
 ## What's proved, and what isn't
 The proofs take Stet's store and sign-in on trust. They're about calls that return, so they don't rule out a panic, and they stop at what the server sends.
 
-**Proved of the count,** for any candidates, ballots and declined seats:
-- Each office goes to whoever is ranked highest on the most ballots among those still available, and a tie to whoever is earlier in the tie order. It's vacant only if nobody is available.
-- Nobody gets two offices, or one that they aren't listed for or have declined. Nobody who is listed is left out of a race, unless they declined it or won a higher one.
+**Proved of the count,** for any candidates, numbers of seats, ballots and declines:
+- Each seat goes to whoever is ranked highest on the most ballots among those still available, and a tie to whoever is earlier in the tie order. It's vacant only if nobody is available, and no office has more holders than seats.
+- Nobody gets two seats, in one office or in several, or a seat in an office that they aren't listed for or have declined. Nobody who is listed is left out of a seat's count, unless they declined the office or have already won a seat.
 - A vote counts as passed on just when its ballot's first choice isn't available.
 
 **Proved of every change that the server can save:**
-- Each saved result, and each that it replaced, is that count of all of its election's ballots and no others, with the seats declined by then. Nobody holds two offices in it.
-- Only an officer sets up an election or opens its voting. After that, the roll, the offices, the candidates and the tie order never change.
+- Each saved result, and each that it replaced, is that count of all of its election's ballots and no others, with the seats declined by then. Nobody holds two seats in it.
+- Only an officer sets up an election or opens its voting. After that, the roll, the offices, their numbers of seats, the candidates and the tie order never change.
 - Voting opens only with a roll of at least three, one of whom is standing.
-- The ballot paper has the offices in order, each with just those on the roll who stood for it. Its tie order has each candidate once, and nobody else.
+- The ballot paper has the offices in order, each with its number of seats and just those on the roll who stood for it. Its tie order has each candidate once, and nobody else.
 - Only a member can change their nomination, unless the election is deleted. An officer can still remove an office before voting opens.
 - Only a member can cast or replace their ballot, and only while voting is open. Nobody who is off the roll can. No ballot is ever removed.
 - Only an officer, or a closing time that an officer set, closes the voting, and it never reopens.
 - An election is never counted with fewer than three ballots. One that ends as "Not counted" had fewer, and stays so.
 - A result changes only when a winner accepts or declines their own seat, before their time runs out. So silence changes no seat and no count. No answer or earlier count is erased.
 
-These don't cover what an older release saved, whose elections have no roll, and whose counts may be of fewer than three ballots. A new release tests those papers and tie orders as it starts, and that nobody holds two offices, but doesn't count old results again.
+These don't cover what an older release saved, whose elections have no roll, and whose counts may be of fewer than three ballots. A new release tests those papers and tie orders as it starts, and that nobody holds two seats, but doesn't count old results again.
 
 **Proved of requests:** standing, withdrawing, opening the vote, voting, closing, accepting and declining each go through just when they're valid, and record what was asked for. The ballot that's saved is the one that was sent. That the checks on every save, below, then let them by is only tested.
 - Opening saves a roll of just those who are admitted and not disabled, and lists each candidate who is left off, with whether they were disabled.
+- Opening is refused if the offices, their numbers of seats or the candidates aren't those that the officer saw.
+- Changing an office's number of seats leaves the nominations as they are. That a valid change goes through, and a stale one doesn't, is only tested.
 - Closing, by hand or by the timer, makes a count just when there are three ballots or more.
 - The first count's winners have 168 hours. A recount leaves the time of anyone who stays in their seat as it was, and gives anyone else 168 hours, unless that long had passed since an earlier count that had them in the seat. That they had really kept it for that long is only tested.
 - Nobody is disabled, put back to waiting or removed without passing a check, which refuses just those on an open election's roll. That the check is given the current data and time is only tested.
 
 **Proved of what members are sent:**
 - Just those who have been admitted can read an election, its roll, its candidates, its tie order or its results.
-- The offices are sent in the order that they're settled, and the closing time, the turnout, the roll's names and who was left off as they're saved. An election is called "Not counted" just when it ended so.
+- The offices are sent in the order that they're settled, and their numbers of seats, the closing time, the turnout, the roll's names and who was left off as they're saved. An election is called "Not counted" just when it ended so.
 - Once voting opens, the races and the tie order are those of the saved paper, by which the ballots are counted. The list of candidates has just those who stood and aren't off the roll.
-- Each count has the saved winners and votes, with the most votes first and the winner at the top. Everyone who was left out of a race is listed, with the true reason. Votes that were passed on are shown just when the race had at least three.
+- Each count has each office's saved winners, in the paper's order. Each seat that's shown has its saved votes, with the most first and the winner at the top. Everyone who declined the office or won a higher one is listed, with the true reason. Votes that were passed on are shown just when the seat had at least three.
+- A seat's figures are sent just when none of that office's earlier seats was won with one or two votes. What's sent of an office's count is the same whatever the withheld figures were, and in whatever order those seats were won. That no other reply tells those, nor the mail, is only tested.
 - A result's number of ballots is the number that were counted. A member is asked to answer just when they hold a seat that they haven't accepted and still have time to answer for, and a result is called final just when nobody does, in the list of elections too. A seat is shown as accepted only if it was, and otherwise with its time limit, or as kept once that has passed.
 
 **Proved of secrecy:** changing what's on a saved ballot changes no reply or refusal, to anyone, from the eight exports that src/secrecy.stet lists, which include closing and declining. The counts that those two save do depend on it. The proof says nothing of timing. The compiler also checks that a ballot is only opened by two functions that return nothing and can't fail, and by the checks on every save. It checks that no index looks inside a ballot, and that only casting can seal one, so no other export can compare one with a guess. It can't tell apart the exports within ballots.stet, closing.stet and seats.stet, so a test fails if any of theirs is missing from the list.
 
 **Checked on every save,** and not proved of every change: a ballot ranks only a race's candidates, once each; an office is never renamed; and only an officer sets someone else's name.
 
-**Only tested:** that visitors are refused; that the other exports, and a refusal by one of those checks, don't tell who voted how; that members can't learn each other's addresses, or who has voted; the names that go on a roll; what an officer is shown before opening; that the last release's data opens; candidates' names and statements, and that namesakes are told apart; that offices' titles differ; moving an office; that the closing time that's saved is the one that was typed; that the tie order varies; that the closing timer fires; roles and accounts; the mail; and all that the page shows. The tests include generated elections beside a count by hand, people acting at once, stale screens, lost replies, crashes and restarts. The leak tests find no arguments for a few writes, which `stet test` names. Of those, only declining can open a ballot, so the scenes call it themselves.
+**Only tested:** that visitors are refused; that the other exports, and a refusal by one of those checks, don't tell who voted how; that members can't learn each other's addresses, or who has voted; the names that go on a roll; what an officer is shown before opening; that earlier releases' data opens, with one seat to each office; that the paper's order, and so an office's holders', is by name; candidates' names and statements, and that namesakes are told apart; that offices' titles differ; moving an office; that the closing time that's saved is the one that was typed; that the tie order varies; that the closing timer fires; roles and accounts; the mail; and all that the page shows. The tests include generated elections beside a count by hand, people acting at once, stale screens, lost replies, crashes and restarts. The leak tests find no arguments for a few writes, which `stet test` names. Of those, only declining can open a ballot, so the scenes call it themselves.
 
-**A small count can still give choices away.** If three ballots all agree, the count shows each of them, and two voters who compare notes can work out the third's. A recount that moves one vote shows that ballot's next choice, however many there are.
+**A small count can still give choices away.** If three ballots all agree, the count shows each of them, and two voters who compare notes can work out the third's. A recount that moves one vote shows that ballot's next choice, however many there are. So does a vote that moves to the next seat from one that was won with three or more. And who won the withheld seats can show whom a lone voter ranked.
 
 **Not promised:** ballots are hidden, but not anonymous, since whoever can read the server's data folder can tie one to its voter, and its log says which account voted when. Officers are trusted with the roll until voting opens, so one could first admit a person twice or disable a member. Admins can demote each other, and disable each other unless they're on an open election's roll.
 
 ## Stet's parts
-The page uses the starter's look, data_table, sortable, dialog, toasts, tabs, menus, avatar and icons. The counts are drawn by hand and not with data_table, since each is a bar chart whose order is the result, and mustn't be sorted or filtered. A roll is a plain list, since it has only names.
+The page uses the starter's look, data_table, sortable, dialog, toasts, tabs, menus, avatar and icons. The counts are drawn by hand and not with data_table, since each is a bar chart whose order is the result, and mustn't be sorted or filtered. A roll is a plain list, since it has only names. An office's seats fold with the browser's own `<details>`, since twenty tabs wouldn't fit a phone.
 
 ## Putting it online
 Stet's pages are experimental.
+
+Take a backup before you upgrade from a release that had one seat to each office, since it can't read what this one saves.
+
+An election's counts are saved together, with a figure for each candidate for each seat. At about 900,000 figures, a decline goes over the server's memory limit for a request, and is refused. With 1,000 candidates for each of ten offices of 20 seats, that's the fourth decline.
 
 For a hosting service, run `stet release --verify --target x86_64-linux-gnu` and then `stet deploy docker`, which adds a Dockerfile and out/backup. Ship everything in out/, and give it these settings. `stet doc DEPLOY BACKUPS` has the rest.
 - HOST=0.0.0.0 serves other machines, and PORT is 8080 by default. HOSTS lists the names that people call it by, separated by commas, such as notes.example.com or a router's nas.lan or nas.fritz.box. The server refuses any other, apart from an address or a local name such as localhost.
