@@ -1,8 +1,8 @@
 # Notes
 
 ## Open questions
-- **Should figures also be withheld when one or two ballots move between seats that are won with more?** We say no, since only a seat won with one or two votes was named. If Ann wins with five, and Bob then has one more vote than before, one of her voters ranked him next, and that can repeat from seat to seat. The alternative is to withhold those seats' figures too, which would hide most counts in a small club.
-- **May a recount show figures for seats that an earlier count withheld?** We say yes, since each count is judged by itself. Comparing the two can hint at the earlier order. The alternative is to withhold that office's later seats in every recount.
+- **May someone who is already on the committee stand in its by-election?** We say no. The ticket has a by-election run as any election does, but a holder who won would then have two seats, and nobody may. The alternative is to let them give up their seat for the new one, which would change a final result.
+- **May someone stand in a by-election for an office that they declined, in the first election or an earlier by-election?** We say no, since declining gives up that office's seats for good. They may stand for the others. The alternative is to let them change their mind, and have "for good" end with the election that they declined in.
 
 ## Rules that always hold
 Who may see and do what:
@@ -21,6 +21,8 @@ The election:
 - Nobody is ever shown a ballot that has been cast: not an officer, not an admin, and not its voter. No refusal depends on one either.
 - No count is shown until voting has closed, and voting never reopens.
 - Once a seat is won with just one or two votes, that office's later seats show no figures in that count, and their winners are listed in order of name. Those figures, and the order in which those seats were won, reach nobody: not an officer, not an admin, and not by the order in which mail is sent.
+- No other figures are withheld, even if just one or two ballots move between seats that are won with more.
+- Each count is judged by itself, so a recount may show figures for seats that an earlier count withheld.
 
 The count:
 - Offices are settled from the most senior down, and an office's seats one at a time. Each seat goes to the candidate who is ranked highest on the most ballots, among those who haven't won a seat, here or higher, or declined this office. Every ballot counts in full for each seat.
@@ -36,6 +38,14 @@ The count:
 - Silence never costs anyone a seat, and never changes a count.
 - Each decline brings a recount from the same ballots. Nothing else changes a result, and the earlier counts stay on show.
 - A recount may move or unseat someone who didn't decline, even if they had accepted or kept their seat, and even the decliner's colleague.
+
+By-elections:
+- Only an officer calls one, and only for a final result that has a vacant seat and isn't itself a by-election's.
+- A by-election is for just the seats that were vacant when it was called. Its offices are in the first election's order, and can't be added to, removed or moved, nor their seats changed.
+- An election never has two under way. One is under way until it's final, "Not counted" or deleted.
+- A by-election changes none of the first election's counts, answers or time limits.
+- An election and its by-elections fill one committee, on which nobody holds two seats, or an office that they've declined. So a holder can't stand in a by-election, and nobody can stand for an office that they declined in any of them. Both can still vote.
+- The first election's committee lists a by-election's winners once its result is final, and not before.
 
 ## Other rules
 - One server is one club. Any officer may run any of its elections, and may stand and vote in it.
@@ -64,6 +74,10 @@ The count:
 - A closing time is optional, and has to be in the future. Until it passes, an officer may move it, clear it or close early.
 - An officer is warned before closing with too few ballots, and members then see the turnout and the reason.
 - The committee lists each office's holders together, in order of name, with each one's answer or time limit, and how many seats are vacant.
+- A by-election's title starts as "By-election: " and the first election's, cut to 80 characters in all. Its note starts empty, and nobody is standing. It has its own nominations, roll, tie order, ballots, answers and mail.
+- An election's page links to each of its by-elections, oldest first, and theirs link back. Another is called from the first election's page.
+- A by-election's winner is marked "By-election" on the first election's committee, under the name that its paper gave them. So namesakes are only numbered within one election. The first election's counts still call those seats vacant.
+- An election that's made by hand has nothing to do with any other, so anyone may stand in it.
 - A count has each office once, and under it each filled seat in turn, which names the winners of the earlier ones. If more than three show figures, each starts folded to one line, with its winner and their votes.
 - A vote is passed on if its ballot's first choice for the office isn't available. A seat shows how many of each candidate's votes were passed on only if at least three were in all, for that seat.
 - Someone whom a recount moves is asked to answer for their new seat, unless they've accepted that one before, or kept it with no answer. Otherwise, getting a seat back starts a new 168 hours.
