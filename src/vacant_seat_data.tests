@@ -1,0 +1,19 @@
+// vacant_seat_data/ is what a scene saved on 2027-03-01, before there were by-elections. Ann alone
+// stood for Chair, and Cy for Steward, which has two seats. Three ballots were counted at 10:00,
+// and both accepted.
+import test_tabs
+import server/scenarios
+import ./older_data { play_saved }
+import ./silence { is_final, shown }
+
+const saved = embed "vacant_seat_data/"
+
+test "a saved result with a vacant seat reads as it did" with scenarios, test_tabs {
+  play_saved(saved, clubs => {
+    club = clubs[0]
+    expect is_final(club) and club.results().ballots == 3
+    expect shown(club, ".holder") == ["Ann", "Cy", "1 seat vacant"]
+    expect shown(club, ".committee .badge") == ["Accepted", "2 seats", "Accepted"]
+    expect shown(club, ".votes") == ["3 votes", "3 votes"]
+  })
+}
