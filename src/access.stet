@@ -3,6 +3,7 @@
 import calls
 import server/backend { Staff, User }
 import server/members { Member }
+import ./committees
 import ./outcome { Outcome }
 import ./paper { Paper, Seat }
 import ./roles { Role }
@@ -63,6 +64,32 @@ pub fn published_paper(db: State, user: User, id: Str) -> Paper? {
 }
 
 pub fn election_to_set_up(db: State, _officer: Staff, id: Str) -> Election { unpublished(db, id) }
+
+pub fn election_to_fill(db: State, _officer: Staff, id: Str, now: Moment) -> Election {
+  first = find(db, id)
+  if why_no_by_election(db, id, first, now) is some(reason) { fail calls.invalid(reason) }
+  first
+}
+
+pub fn may_call_by_election(db: State, user: User, id: Str, now: Moment) -> Bool {
+  user.role >= Role.officer.rank() and why_no_by_election(db, id, find(db, id), now) is none
+}
+
+fn why_no_by_election(db: State, id: Str, first: Election, now: Moment) -> Literal? {
+  if first.by_election_of is not none {
+    return "This is a by-election. Call another from the first election's page."
+  }
+
+  if not committees.is_final(db, id, now) {
+    return "A by-election can only be called once the result is final."
+  }
+
+  if committees.has_by_election_under_way(db, id, now) {
+    return "A by-election is already under way."
+  }
+
+  if committees.vacancies(db, id, first).is_empty() { "No seat is vacant." } else { none }
+}
 
 pub fn election_to_stand_in(db: State, user: User, id: Str) -> Election {
   check_admitted(user)

@@ -1,8 +1,9 @@
-import calls { ExportCall }
+import calls { Edit, ExportCall }
 import server/access_test { Customer }
 import server/scenarios { Reply, TestClient, anonymous }
 import server/two_worlds
 import ./account { joined, signed_in }
+import ./by_elections
 import ./closing
 import ./club { Club, call_election, office_ids, open_voting, stand }
 import ./elections
@@ -23,6 +24,7 @@ test "each route keeps users apart" with scenarios {
     :shared("/_calls/reset/*"),
     :shared("/_calls/elections/list"),
     :shared("/_calls/elections/get"),
+    :shared("/_calls/by_elections/related"),
     :shared("/_calls/nominations/*"),
     :shared("/_calls/voting/poll"),
     :shared("/_calls/ballots/cast"),
@@ -45,6 +47,8 @@ test "neither a newcomer nor a visitor can read an election or take part" with s
         outsider.post_call(Server.voting.poll(club.id)),
         outsider.post_call(Server.results.get(club.id)),
         outsider.post_call(Server.rolls.names(club.id)),
+        outsider.post_call(Server.by_elections.related(club.id)),
+        outsider.post_call(Server.by_elections.call(club.id)),
         outsider.post_call(Server.seats.decline(club.id, 0)),
         outsider.post_call(Server.nominations.set_standing(open_id, president, true)),
       ]
@@ -180,14 +184,15 @@ fn set_up_users(name: Str) -> Customer {
   expect signed_out.post("/_calls/sign_out", "").status() == 204
   ((clerk, _), (leaver, leaver_id)) =
     (invited("clerk-{name}", :officer), invited("left-{name}", :officer))
-  _ = call_election(admin, ["President"])
+  id = call_election(admin, ["President"])
+  _ = user.send(Server.nominations.set_statement(id, Edit.of("", "Vote for me.")))
   Customer {
     people: [user],
     staff: [copy admin, copy clerk],  // They may see every user's data.
     staff_only: [
       "/_calls/people/*", "/_calls/elections/create", "/_calls/elections/describe",
       "/_calls/elections/delete", "/_calls/offices/*", "/_calls/voting/open",
-      "/_calls/voting/proposal", "/_calls/closing/*",
+      "/_calls/voting/proposal", "/_calls/closing/*", "/_calls/by_elections/call",
     ],
     refused: [
       (signed_out, "/_calls/account/my_name"),

@@ -85,7 +85,7 @@ fn summary(db: State, id: Str, election: Election, now: Moment) -> Summary {
   }
 }
 
-fn stage_of(db: State, id: Str, now: Moment) -> Stage {
+pub fn stage_of(db: State, id: Str, now: Moment) -> Stage {
   if db.outcomes.get(id) is some(outcome) {
     return if outcome.unanswered(now).is_empty() { :final } else { :provisional }
   }

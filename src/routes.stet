@@ -4,6 +4,7 @@ import server/http
 import ./account
 import ./account_mail
 import ./ballots
+import ./by_elections
 import ./closing
 import ./elections
 import ./nominations
@@ -28,6 +29,7 @@ pub fn config() -> http.Config {
 pub fn add(edit router: backend.Router) {
   account.add_routes(edit router)
   ballots.add_routes(edit router)
+  by_elections.add_routes(edit router)
   closing.add_routes(edit router)
   elections.add_routes(edit router)
   nominations.add_routes(edit router)

@@ -23,7 +23,20 @@ pub type Note = Text where it.char_count() <= 500, "Keep this to 500 characters.
 pub data Office { id: Text, title: Title, seats: NumberOfSeats = 1 }
 
 // The most senior office is first.
-pub data Election { title: Title, note: Note, offices: List<Office> = [] }
+pub data Election {
+  title: Title,
+  note: Note,
+  offices: List<Office> = [],
+  by_election_of: Text? = none,  // The first election, whose vacant seats this one is for.
+}
+
+pub data ElectionIndexes { first: store.Index<Text> }
+
+pub ElectionIndexes is store.Indexes<Text, Election> {
+  fn add_keys(edit self, _id: Text, election: Election) {
+    if election.by_election_of is some(first) { @first.add(first) }
+  }
+}
 
 // `offices` has ids. One that its election no longer has counts for nothing.
 pub data Nomination { offices: List<Text> = [], statement: Note = "" }
@@ -52,7 +65,9 @@ pub DeadlineIndexes is store.Indexes<Text, Moment> {
 pub type State {
   // By user id. Show these to others, and not email addresses.
   pub names: store.Table<Text, UserName> = store.Table(),
-  pub elections: store.Table<Text, Election> = store.Table(),  // by id
+
+  // By id.
+  pub elections: store.Table<Text, Election, store.InMemory, ElectionIndexes> = store.Table(),
 
   // By election and member.
   pub nominations: store.Table<(Text, Text), Nomination> = store.Table(),

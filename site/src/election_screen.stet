@@ -2,6 +2,7 @@
 import icons { Icon }
 import ../../share/turnout { fewest_ballots }
 import ../../src/account
+import ../../src/by_elections { Related }
 import ../../src/elections { Summary }
 import ../../src/nominations { Slate }
 import ../../src/results { Results }
@@ -15,6 +16,7 @@ import ./officer_desk { CloseVoting, OpenVoting }
 import ./own_nomination { OwnNomination }
 import ./own_seat { OwnSeat }
 import ./own_vote { OwnVote }
+import ./related { ByElections, FirstElection }
 import ./roll { Roll }
 import ./stages { Steps }
 import ./tie_order { TieOrder }
@@ -25,6 +27,7 @@ view ElectionScreen(id: Text) at "/elections/{id}" in Shell {
   live poll = await Server.voting.poll(id)
   live voters = await Server.rolls.names(id)
   live counted = await Server.results.get(id)
+  live related = await Server.by_elections.related(id)
   live is_officer = await Server.account.is_officer()
 
   <title>{@election.details.title}</title>
@@ -32,6 +35,7 @@ view ElectionScreen(id: Text) at "/elections/{id}" in Shell {
     <hgroup>
       <h1>{@election.details.title}</h1>
       <p class="written">{@election.details.note}</p>
+      if @related.first is some(link) { <FirstElection link={link}/> }
     </hgroup>
     if @is_officer and @election.stage is :nominating {
       <a class="button" href="/elections/{id}/setup"><Icon name={icons.settings_2}/>"Set up"</a>
@@ -59,6 +63,7 @@ view ElectionScreen(id: Text) at "/elections/{id}" in Shell {
       poll={poll}
       voters={@voters}
       counted={counted}
+      related={@related}
     />
   }
 }
@@ -112,12 +117,13 @@ view NotCounted(election: Summary, slate: Slate, poll: Poll, voters: List<Text>?
   </div>
 }
 
-view Counted(id: Text, slate: Slate, poll: Poll, voters: List<Text>?, counted: Results) {
+view Counted(id: Text, slate: Slate, poll: Poll, voters: List<Text>?, counted: Results, related: Related) {
   if counted.mine is some(race) {
     won = counted.latest.races[race]
     <OwnSeat id={id} race={race} office={won.office} has_colleagues={won.holders.size > 1}/>
   }
   <Committee results={counted} slate={slate}/>
+  <ByElections id={id} related={related}/>
   <div class="with-aside">
     <div class="stack"><Counts results={counted} slate={slate}/></div>
     <aside>

@@ -1,0 +1,39 @@
+// Elections for the seats that another left vacant. Once it's called, one runs as any other does.
+import server/backend { Now, Staff, Tx, User }
+import ./access
+import ./committees
+import ./elections { Stage }
+import ./state { Election, State }
+
+pub data Link { key id: Text, title: Text, stage: Stage }
+
+// Only a by-election has a `first`, and only another election has `called`, with the oldest first.
+pub data Related { first: Link?, called: List<Link>, may_call: Bool }
+
+export query related(user: User, db: State, now: Now, id: Text) -> Related {
+  election = access.election(db, user, id)
+  Related {
+    first: election.by_election_of.map(first => link_to(db, first, now)),
+    called: committees.by_elections_of(db, id).map(called => link_to(db, called, now)),
+    may_call: access.may_call_by_election(db, user, id, now),
+  }
+}
+
+fn link_to(db: State, id: Str, now: Moment) -> Link {
+  title = db.elections.read(id, it => it.title) else panic("a counted election is never deleted")
+  Link { id, title, stage: elections.stage_of(db, id, now) }
+}
+
+// Returns the by-election's id.
+export mutation call(officer: Staff, edit db: State, edit tx: Tx, id: Text) -> Text {
+  first = access.election_to_fill(db, officer, id, tx.now)
+  called = tx.new_id()
+  db.elections.insert(called, Election {
+    title: "By-election: {first.title}".first_chars(80),
+    note: "",
+    offices: committees.vacancies(db, id, first),
+    by_election_of: id,
+  })
+
+  called
+}

@@ -1,0 +1,140 @@
+// Calling a by-election, and running it. Each answer was worked out by hand.
+import calls { Edit }
+import test_tabs { css }
+import server/scenarios { TestClient, wait }
+import ./account { signed_in }
+import ./club { Club, new_member, open_voting, stand }
+import ./elections { Details }
+import ./main { play }
+import ./offices
+import ./seats
+import ./silence { march, shown, skip_to }
+
+const button = "Call a by-election"
+
+// It's 1 March at 12:00. Ann is Chair and Bo is Secretary, and both have accepted. Eve is the only
+// one of three Trustees, and hasn't answered. Nobody is Treasurer.
+pub fn just_counted() -> Club {
+  club = Club.electing(["Chair", "Treasurer", "Secretary"])
+  retitle(club, "Committee 2027")
+  club.officer.send(Server.offices.add(club.id, "Trustee", 3))
+  (_, eve) = (new_member("Dee"), new_member("Eve"))
+  stand(club.ann, club.id, [0])
+  stand(club.bo, club.id, [2])
+  stand(eve, club.id, [3])
+  open_voting(club.officer, club.id)
+  for voter in [copy club.ann, copy club.bo, eve] { club.vote(voter, ["Ann", "", "Bo", "Eve"]) }
+  wait(10s)  // for the mail about voting
+  skip_to(march("01T12:00"))
+  club.close()
+  club.ann.send(Server.seats.accept(club.id, 0))
+  club.bo.send(Server.seats.accept(club.id, 2))
+  club
+}
+
+// Eve's time has run out.
+pub fn final_with_vacancies() -> Club {
+  club = just_counted()
+  skip_to(limit_in(club, 3))
+  club.signed_in_again()
+}
+
+// When the time runs out for the last of an office's holders.
+pub fn limit_in(club: Club, race: Size) -> Moment {
+  some(:awaited(until)) = club.results().answers[race].last() else panic("no answer is awaited")
+  until
+}
+
+pub fn by_election_for(first: Club) -> Club {
+  Club { ..first, id: first.officer.send(Server.by_elections.call(first.id)) }
+}
+
+// Gives lines such as "Trustee 2".
+pub fn seats_in(club: Club) -> List<Text> {
+  club.ann.send(Server.elections.get(club.id)).offices.map(it => "{it.title} {it.seats}")
+}
+
+fn details(club: Club) -> Details { club.ann.send(Server.elections.get(club.id)).details }
+
+fn retitle(club: Club, title: Str) {
+  change = Edit.of(details(club), Details { title, note: "" })
+  _ = club.officer.send(Server.elections.describe(club.id, change))
+}
+
+fn has_button(club: Club, member: TestClient) -> Bool {
+  tab = club.open_tab(member)
+  expect tab.texts(css("h1")) == [details(club).title]
+  is_shown = tab.is_visible(button)
+  tab.close()
+  is_shown
+}
+
+// They have no button, and their call is refused with this message.
+fn expect_no_call(club: Club, member: TestClient, why: Str) {
+  expect not has_button(club, member)
+  expect member.send(Server.by_elections.call(club.id)) fails e and e.message == why
+}
+
+const not_final = "A by-election can only be called once the result is final."
+
+test "once a result is final, an officer calls a by-election for just its vacant seats"
+    with scenarios, test_tabs {
+  play(() => {
+    var club = just_counted()
+    ends = limit_in(club, 3)
+    expect march("08T12:00") <= ends < march("08T12:00") + 1s
+    skip_to(march("08T11:59"))
+    club = club.signed_in_again()
+    expect_no_call(club, club.officer, not_final)
+
+    skip_to(ends)
+    tab = club.open_tab(club.officer)
+    expect not has_button(club, club.ann)
+    expect club.ann.send(Server.by_elections.call(club.id)) fails e and e.kind is :forbidden
+
+    tab.click(button)
+    expect tab.texts(css("h1")) == ["By-election: Committee 2027"]
+    expect tab.texts(css("[aria-current=step]")) == ["Nominations"]
+    expect tab.texts(css(".office, .seats")) == ["Treasurer", "Trustee", "2 seats"]
+    expect tab.texts(css("article p")) == ["Nobody is standing.", "Nobody is standing."]
+    expect_links(club, "By-election: Committee 2027")
+  })
+}
+
+// A member follows the link to the by-election, and then the one back.
+fn expect_links(first: Club, title: Str) {
+  tab = first.open_tab(first.ann)
+  tab.click(title)
+  expect tab.texts(css("h1")) == [title]
+  tab.click("Committee 2027")
+  expect tab.address() == "/elections/{first.id}"
+  tab.close()
+}
+
+test "an election that is taking nominations, is voting or wasn't counted has no by-election"
+    with scenarios, test_tabs {
+  play(() => {
+    club = Club.electing(["Chair", "Steward"])
+    stand(club.ann, club.id, [0])
+    expect_no_call(club, club.officer, not_final)
+    open_voting(club.officer, club.id)
+    expect_no_call(club, club.officer, not_final)
+    club.close()
+    expect_no_call(club, club.officer, not_final)
+    expect club.officer.send(Server.by_elections.call("gone")) fails e and e.kind is :not_found
+  })
+}
+
+test "a by-election's title is cut to 80 characters" with scenarios {
+  play(() => {
+    club = Club.electing(["Chair", "Steward"])
+    retitle(club, "é".repeat(80))
+    stand(club.ann, club.id, [0])
+    open_voting(club.officer, club.id)
+    club.vote(club.ann, ["Ann", ""])
+    club.cast_two_blanks()
+    club.close()
+    club.ann.send(Server.seats.accept(club.id, 0))
+    expect details(by_election_for(club)).title == "By-election: " + "é".repeat(67)
+  })
+}
