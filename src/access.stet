@@ -65,6 +65,15 @@ pub fn published_paper(db: State, user: User, id: Str) -> Paper? {
 
 pub fn election_to_set_up(db: State, _officer: Staff, id: Str) -> Election { unpublished(db, id) }
 
+pub fn election_to_list_offices_in(db: State, _officer: Staff, id: Str) -> Election {
+  found = unpublished(db, id)
+  if found.by_election_of is not none {
+    fail calls.invalid("A by-election is for just the vacant seats, so they can't be changed.")
+  }
+
+  found
+}
+
 pub fn election_to_fill(db: State, _officer: Staff, id: Str, now: Moment) -> Election {
   first = find(db, id)
   if why_no_by_election(db, id, first, now) is some(reason) { fail calls.invalid(reason) }
@@ -84,7 +93,7 @@ fn why_no_by_election(db: State, id: Str, first: Election, now: Moment) -> Liter
     return "A by-election can only be called once the result is final."
   }
 
-  if committees.has_by_election_under_way(db, id, now) {
+  if committees.by_elections_of(db, id).any(it => committees.is_under_way(db, it, now)) {
     return "A by-election is already under way."
   }
 

@@ -1,9 +1,9 @@
 // Calling a by-election, and running it. Each answer was worked out by hand.
-import calls { Edit }
+import calls { Edit, Seen }
 import test_tabs { css }
 import server/scenarios { TestClient, wait }
 import ./account { signed_in }
-import ./club { Club, new_member, open_voting, stand }
+import ./club { Club, new_member, office_ids, open_voting, stand }
 import ./elections { Details }
 import ./main { play }
 import ./offices
@@ -109,6 +109,53 @@ fn expect_links(first: Club, title: Str) {
   tab.click("Committee 2027")
   expect tab.address() == "/elections/{first.id}"
   tab.close()
+}
+
+test "a by-election can be retitled, but its offices and their seats can't be changed"
+    with scenarios, test_tabs {
+  play(() => {
+    first = final_with_vacancies()
+    by = by_election_for(first)
+    ids = office_ids(by.officer, by.id)
+    replies = [
+      by.officer.post_call(Server.offices.add(by.id, "Steward")),
+      by.officer.post_call(Server.offices.remove(by.id, ids[0])),
+      by.officer.post_call(Server.offices.reorder(by.id, Seen.of(ids), ids.reversed())),
+      by.officer.post_call(Server.offices.set_seats(by.id, ids[1], Edit.of(2, 1))),
+      by.officer.post_call(Server.offices.set_seats(by.id, ids[1], Edit.of(2, 3))),
+    ]
+    for reply in replies {
+      expect reply.status() == 400 and reply.contains("for just the vacant seats")
+    }
+
+    tab = by.officer.open_tab("/elections/{by.id}/setup")
+    expect tab.texts(css(".ranked .name, .seats")) == ["Treasurer", "1 seat", "Trustee", "2 seats"]
+    expect tab.count(css(".ranked button")) == 0 and not tab.is_visible("Add office")
+    tab.type("Title", "Spring by-election")
+    tab.click("Save details")
+    expect_links(first, "Spring by-election")
+    expect seats_in(by) == ["Treasurer 1", "Trustee 2"]
+  })
+}
+
+const under_way = "A by-election is already under way."
+
+test "no other is called while one is taking nominations, is voting or awaits an answer"
+    with scenarios, test_tabs {
+  play(() => {
+    (first, ada) = (final_with_vacancies(), signed_in("admin"))
+    by = by_election_for(first)
+    expect_no_call(first, ada, under_way)
+    stand(by.cy, by.id, [0])
+    open_voting(by.officer, by.id)
+    expect_no_call(first, ada, under_way)
+    by.vote(by.ann, ["Cy", ""])
+    by.cast_two_blanks()
+    by.close()
+    expect_no_call(first, ada, under_way)
+    by.cy.send(Server.seats.accept(by.id, 0))
+    expect seats_in(by_election_for(first)) == ["Trustee 2"]
+  })
 }
 
 test "an election that is taking nominations, is voting or wasn't counted has no by-election"

@@ -11,8 +11,8 @@ pub fn is_final(db: State, id: Str, now: Moment) -> Bool {
   db.outcomes.read(id, decided => decided.unanswered(now).is_empty()) == true
 }
 
-pub fn has_by_election_under_way(db: State, first: Str, now: Moment) -> Bool {
-  by_elections_of(db, first).any(id => not is_final(db, id, now) and not db.uncounted.has(id))
+pub fn is_under_way(db: State, id: Str, now: Moment) -> Bool {
+  not is_final(db, id, now) and not db.uncounted.has(id)
 }
 
 // Gives the offices that the latest counts leave with vacant seats, each with that many.

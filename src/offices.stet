@@ -15,7 +15,7 @@ export mutation add(
   title: Title,
   seats: NumberOfSeats = 1,
 ) {
-  var election = access.election_to_set_up(db, officer, id)
+  var election = access.election_to_list_offices_in(db, officer, id)
   if election.offices.any(office => title_key(office.title) == title_key(title)) {
     fail calls.invalid("That office is already listed.", field: "title")
   }
@@ -40,7 +40,7 @@ export mutation set_seats(
       and any office in saved.offices { office.id == office_id and office.seats == result }
   }
 
-  var election = access.election_to_set_up(db, officer, id)
+  var election = access.election_to_list_offices_in(db, officer, id)
   position = election.offices.find_where(office => office.id == office_id)
     else fail calls.invalid("That office has been removed from the election.")
   seats = change.over(election.offices[position].seats)
@@ -50,7 +50,7 @@ export mutation set_seats(
 }
 
 export mutation remove(officer: Staff, edit db: State, id: Text, office_id: Text) {
-  var election = access.election_to_set_up(db, officer, id)
+  var election = access.election_to_list_offices_in(db, officer, id)
   election.offices.retain(office => office.id != office_id)
   db.elections.put(id, election)
 }
@@ -64,7 +64,7 @@ export mutation reorder(
   seen: Seen<List<Text>>,
   order: List<Text>,
 ) {
-  var election = access.election_to_set_up(db, officer, id)
+  var election = access.election_to_list_offices_in(db, officer, id)
   listed = election.offices.map(office => office.id)
   message = "Someone has just changed the offices. Check them, and try again."
   seen.check_unchanged(listed, message: message)

@@ -2,6 +2,7 @@
 // added, edited or removed.
 import server/saved_state { Tx }
 import ./ballot_box
+import ./committees
 import ./counting { RaceCount }
 import ./nomination_rules { are_right_races, is_nominated, is_right_race }
 import ./outcome { Outcome }
@@ -28,6 +29,28 @@ pub fn offices_keep_their_titles(before: State, after: State) -> Bool {
   after.elections.all_changes(before.elections, (_, previous, next) => {
     (some(was), some(now)) = (previous, next) else return true
     was.offices.all(listed => now.offices.all(it => it.id != listed.id or it.title == listed.title))
+  })
+}
+
+pub fn allow_by_elections(before: State, after: State, tx: Tx) -> Bool {
+  after.elections.all_changes(before.elections, (id, previous, next) => {
+    (none, some(called)) = (previous, next) else return true
+    first = called.by_election_of else return true
+    before.elections.get(first) is some(election)
+      and election.by_election_of is none
+      and committees.is_final(before, first, tx.now)
+      and committees.by_elections_of(after, first)
+        .all(other => other == id or not committees.is_under_way(before, other, tx.now))
+      and not called.offices.is_empty()
+      and called.offices == committees.vacancies(before, first, election)
+  })
+}
+
+pub fn by_elections_keep_their_seats(before: State, after: State) -> Bool {
+  after.elections.all_changes(before.elections, (_, previous, next) => {
+    (some(was), some(now)) = (previous, next) else return true
+    now.by_election_of == was.by_election_of
+      and (was.by_election_of is none or now.offices == was.offices)
   })
 }
 

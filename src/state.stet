@@ -159,6 +159,18 @@ pub State is saved_state.Stored {
     // A proof can't know that a new office's id is unlike the others'.
     tx.guard_rule("an office is never renamed", rules.offices_keep_their_titles(before, after))
 
+    kept_calls = tx.keeps_rule(
+      "a by-election is for just a final result's vacant seats, and no other is under way",
+      rules.allow_by_elections(before, after, tx),
+    )
+    proved require kept_calls
+
+    kept_vacancies = tx.keeps_rule(
+      "a by-election keeps its first election, its offices and their seats",
+      rules.by_elections_keep_their_seats(before, after),
+    )
+    proved require kept_vacancies
+
     kept_nominations = tx.keeps_rule(
       "members only put themselves forward or withdraw, and only until voting opens",
       rules.allow_nominations(before, after, tx),

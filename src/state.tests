@@ -89,6 +89,82 @@ fn may_list(offices: List<Office>) -> Bool {
   is_allowed("officer", db => db.elections.put("nominating", Election { ..election, offices }))
 }
 
+const steward = Office { id: "steward", title: "Steward", seats: 2 }
+
+const by_election = Election {
+  title: "By-election",
+  note: "",
+  offices: [steward],
+  by_election_of: "counted",
+}
+
+// The counted election also has two Stewards' seats, for which nobody stood. Ann hasn't answered.
+fn with_vacancies() -> State {
+  var db = sample()
+  _ = db.elections.update("counted", it => it.offices.push(steward))
+  _ = db.papers.update("counted", it => it.races.push(Race {
+    office: "Steward",
+    candidates: [],
+    seats: 2,
+  }))
+
+  close(edit db, "counted")
+  db
+}
+
+// Ann's time has run out.
+fn final_sample() -> State {
+  var db = with_vacancies()
+  _ = db.outcomes.update("counted", it => { it.latest.at -= 168h })
+  db
+}
+
+fn may_call(before: State, called: Election) -> Bool {
+  is_allowed_after(before, "officer", db => db.elections.put("new", called))
+}
+
+test "a by-election is for just a final result's vacant seats" {
+  expect may_call(final_sample(), by_election) and not may_call(with_vacancies(), by_election)
+  first = Text(each("nominating", "voting", "gone"))
+  expect not may_call(final_sample(), Election { ..election, by_election_of: first })
+  wrong: List<List<Office>> = [
+    [],
+    [Office { ..steward, seats: 1 }],
+    [Office { ..steward, seats: 3 }],
+    election.offices + [steward],
+  ]
+  for offices in wrong {
+    expect not may_call(final_sample(), Election { ..by_election, offices })
+  }
+
+  var of_a_by_election = final_sample()
+  _ = of_a_by_election.elections.update("counted", it => { it.by_election_of = "voting" })
+  expect not may_call(of_a_by_election, by_election)
+}
+
+test "an election never has two by-elections under way" {
+  var before = final_sample()
+  expect not is_allowed_after(before, "officer", db => {
+    for id in ["earlier", "new"] { db.elections.put(id, by_election) }
+  })
+
+  before.elections.put("earlier", by_election)
+  expect not may_call(before, by_election)
+  end_uncounted(edit before, "earlier")
+  expect may_call(before, by_election)
+}
+
+test "a by-election keeps its first election, its offices and their seats" {
+  var before = final_sample()
+  before.elections.put("new", by_election)
+  expect may_call(before, Election { ..by_election, title: "Spring" })
+  expect not may_call(before, Election { ..by_election, by_election_of: none })
+  expect not may_call(before, Election { ..by_election, offices: [Office { ..steward, seats: 1 }] })
+  expect not is_allowed_after(final_sample(), "officer", db => {
+    _ = db.elections.update("nominating", it => { it.by_election_of = "counted" })
+  })
+}
+
 test "members only put themselves forward or withdraw, and only until voting opens" {
   expect is_allowed("cy", db => db.nominations.put(("nominating", "cy"), for_chair))
   expect not is_allowed("cy", db => db.nominations.put(("voting", "cy"), for_chair))

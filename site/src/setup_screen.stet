@@ -7,6 +7,7 @@ import extra/sortable { Sortable }
 import widgets/dialog
 import widgets/toasts
 import ../../src/account
+import ../../src/by_elections
 import ../../src/elections { Office, Summary }
 import ../../src/offices
 import ./layout { Field, Shell }
@@ -15,6 +16,7 @@ const usual_offices: List<Text> = ["President", "Vice President", "Secretary", "
 
 view SetupScreen(id: Text) at "/elections/{id}/setup" in Shell {
   live election = await Server.elections.get(id)
+  live related = await Server.by_elections.related(id)
   live is_officer = await Server.account.is_officer()
 
   <title>"Set up {@election.details.title}"</title>
@@ -28,10 +30,30 @@ view SetupScreen(id: Text) at "/elections/{id}/setup" in Shell {
     <p class="alert">"Voting has opened, so this election can no longer be changed."</p>
   } else {
     <div class="with-aside">
-      <OfficeList election={@election}/>
+      if @related.first is none {
+        <OfficeList election={@election}/>
+      } else {
+        <VacantSeats offices={@election.offices}/>
+      }
       <aside><DetailsForm election={@election}/><DeleteButton election={@election}/></aside>
     </div>
   }
+}
+
+view VacantSeats(offices: List<Office>) {
+  <div class="card stack">
+    <h2>"Offices, most senior first"</h2>
+    <p class="muted">"A by-election is for just the vacant seats, so these can't be changed."</p>
+    <ol class="list ranked">
+      for position, office in offices {
+        <li>
+          <span class="place">{position + 1}</span>
+          <b class="name">{office.title}</b>
+          <span class="seats">{office.seats.with_noun("seat", "seats")}</span>
+        </li>
+      }
+    </ol>
+  </div>
 }
 
 view OfficeList(election: Summary) {
