@@ -3,18 +3,20 @@ import server/backend { Now, Staff, Tx, User }
 import ./access
 import ./committees
 import ./elections { Stage }
+import ./results { Winner }
 import ./state { Election, State }
 
 pub data Link { key id: Text, title: Text, stage: Stage }
 
 // Only a by-election has a `first`, and only another election has `called`, with the oldest first.
-pub data Related { first: Link?, called: List<Link>, may_call: Bool }
+pub data Related { first: Link?, called: List<Link>, winners: List<Winner>, may_call: Bool }
 
 export query related(user: User, db: State, now: Now, id: Text) -> Related {
   election = access.election(db, user, id)
   Related {
     first: election.by_election_of.map(first => link_to(db, first, now)),
     called: committees.by_elections_of(db, id).map(called => link_to(db, called, now)),
+    winners: results.by_elected(db, id, now),
     may_call: access.may_call_by_election(db, user, id, now),
   }
 }

@@ -1,14 +1,17 @@
 // Calling a by-election, and running it. Each answer was worked out by hand.
 import calls { Edit, Seen }
+import tasks
 import test_tabs { css }
-import server/scenarios { TestClient, wait }
+import server/scenarios { TestClient, checkpoint, kill, start, wait }
 import ./account { signed_in }
 import ./club { Club, new_member, office_ids, open_voting, stand }
 import ./elections { Details }
 import ./main { play }
+import ./notices { news_for }
 import ./offices
+import ./rolls
 import ./seats
-import ./silence { march, shown, skip_to }
+import ./silence { is_final, march, shown, skip_to }
 
 const button = "Call a by-election"
 
@@ -183,5 +186,131 @@ test "a by-election's title is cut to 80 characters" with scenarios {
     club.close()
     club.ann.send(Server.seats.accept(club.id, 0))
     expect details(by_election_for(club)).title == "By-election: " + "é".repeat(67)
+  })
+}
+
+// The committee, from the top down.
+pub fn committee(club: Club) -> Text {
+  shown(club, ".committee :is(.title, .holder, .badge:not(.seats))").join(" / ")
+}
+
+const as_first_elected = "Chair / Ann / Accepted / Treasurer / Vacant / Secretary / Bo / Accepted / Trustee / Eve / Kept, with no answer / 2 seats vacant"
+
+// Fay has been admitted since the first election. Cy and Dee stand for both offices.
+fn vote_in_spring(by: Club) {
+  fay = new_member("Fay")
+  for member in [copy by.cy, signed_in("Dee")] { stand(member, by.id, [0, 1]) }
+  open_voting(by.officer, by.id)
+  for voter in [copy by.ann, copy by.bo, fay] { by.vote(voter, ["Cy, Dee", "Cy, Dee"]) }
+  for voter in [copy by.officer, signed_in("Eve")] { by.vote(voter, ["Dee", "Dee"]) }
+  wait(10s)  // for the mail about voting
+}
+
+test "a by-election runs as an election does, and its winners join the committee once it's final"
+    with scenarios, test_tabs {
+  play(() => {
+    first = final_with_vacancies()
+    (counts, by, since) = (first.results(), by_election_for(first), checkpoint())
+    vote_in_spring(by)
+    has_fay = [by.id, first.id].map(id => by.ann.send(Server.rolls.names(id))?.has("Fay"))
+    expect has_fay == [some(true), some(false)]
+
+    by.close()
+    expect shown(by, ".holder") == ["Cy", "Dee", "1 seat vacant"]
+    expect shown(by, ".votes") == ["3 votes", "2 votes", "5 votes"]
+    expect shown(by, ".figures small") == ["includes 3 passed on"]
+    expect news_for("Cy", since) == [
+      "By-election: Committee 2027: you can now cast your ballot.",
+      "By-election: Committee 2027: you've been elected Treasurer.",
+    ]
+
+    by.cy.send(Server.seats.decline(by.id, 0))
+    expect by.winners() == ["Dee", "Cy"] and shown(by, ".votes") == ["5 votes", "3 votes"]
+    signed_in("Dee").send(Server.seats.accept(by.id, 0))
+    expect committee(first) == as_first_elected
+
+    by.cy.send(Server.seats.accept(by.id, 1))
+    expect committee(first) == with_trustees("1 seat vacant")
+    expect committee(by) == "Treasurer / Dee / Accepted / Trustee / Cy / Accepted / 1 seat vacant"
+    expect is_final(first) and first.results() == counts and counts.earlier.is_empty()
+    expect shown(first, ".votes") == ["3 votes", "3 votes", "3 votes"]
+    expect has_button(first, first.officer)
+    expect_no_call(
+      by,
+      by.officer,
+      "This is a by-election. Call another from the first election's page.",
+    )
+  })
+}
+
+// The committee after the spring by-election, given its last Trustee's seat.
+fn with_trustees(last: Str) -> Text {
+  "Chair / Ann / Accepted / Treasurer / Dee / By-election / Accepted / Secretary / Bo / Accepted / Trustee / Cy / By-election / Accepted / Eve / Kept, with no answer / {last}"
+}
+
+// Gives the first election. Cy declined Treasurer, and one Trustee's seat is still vacant.
+fn after_spring() -> Club {
+  first = final_with_vacancies()
+  by = by_election_for(first)
+  retitle(by, "Spring by-election")
+  vote_in_spring(by)
+  by.close()
+  by.cy.send(Server.seats.decline(by.id, 0))
+  signed_in("Dee").send(Server.seats.accept(by.id, 0))
+  by.cy.send(Server.seats.accept(by.id, 1))
+  first
+}
+
+test "when two officers call a by-election at once, just one is made" with scenarios {
+  play(() => {
+    first = after_spring()
+    call = Server.by_elections.call(first.id)
+    requests = [first.officer.new_call(call), signed_in("admin").new_call(call)]
+    simulate(only: [], () => {
+      expect tasks.map_index(2, i => requests[i].send().status()).sorted() == [200, 400]
+    })
+
+    listed = first.ann.send(Server.elections.list())
+    expect listed.size == 3
+      and seats_in(Club { ..first, id: listed[0].election.id }) == ["Trustee 1"]
+  })
+}
+
+test "another can be called after one is deleted or isn't counted, until no seat is vacant"
+    with scenarios, test_tabs {
+  set_time_limit(120s)
+  play(() => {
+    (first, fay) = (after_spring(), signed_in("Fay"))
+    deleted = by_election_for(first)
+    expect shown(first, ".by-elections a") == ["Spring by-election", "By-election: Committee 2027"]
+    first.officer.send(Server.elections.delete(deleted.id))
+    expect shown(first, ".by-elections a") == ["Spring by-election"]
+
+    uncounted = by_election_for(first)
+    stand(fay, uncounted.id, [0])
+    open_voting(first.officer, uncounted.id)
+    uncounted.cast_two_blanks()
+    uncounted.close()
+    expect shown(first, ".by-elections .badge") == ["Final result", "Not counted"]
+    expect committee(first) == with_trustees("1 seat vacant") and has_button(first, first.officer)
+
+    last = by_election_for(first)
+    stand(fay, last.id, [0])
+    open_voting(first.officer, last.id)
+    for voter in [copy first.ann, copy first.bo, fay] { last.vote(voter, ["Fay"]) }
+    last.close()
+    ends = limit_in(last, 0)
+    expect ends == last.results().latest.at + 168h
+    skip_to(ends - 1m)
+    later = first.signed_in_again()
+    expect committee(later) == with_trustees("1 seat vacant")
+
+    skip_to(ends)
+    for _ in 0..2 {
+      expect committee(later) == with_trustees("Fay / By-election / Kept, with no answer")
+      expect_no_call(later, later.officer, "No seat is vacant.")
+      kill()
+      start([])
+    }
   })
 }

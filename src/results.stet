@@ -1,7 +1,9 @@
 // The counts, as every member sees them. They're made from the saved totals, and not from ballots.
 import server/backend { Now, User }
 import ./access
+import ./committees
 import ./counting { Round, Tally }
+import ./nominations
 import ./outcome { Count, Outcome }
 import ./paper { Paper, Seat }
 import ./result_rules {
@@ -47,6 +49,9 @@ pub data Results {
   answers: List<List<Answer>>,
   mine: Size?,
 }
+
+// Someone who won a by-election. `office` is an id.
+pub data Winner { id: Text, name: Text, office: Text, answer: Answer }
 
 // With fewer than this passed on for a seat, showing where they went would describe single ballots.
 const fewest_passed_on_to_show = 3
@@ -132,6 +137,26 @@ export query get(user: User, db: State, now: Now, id: Text) -> Results? {
     answers,
     mine: decided.unanswered(now).first_where(seat => seat.member == user.id)?.race,
   }
+}
+
+// Gives those whom an election's by-elections have added to its committee.
+pub fn by_elected(db: State, first: Str, now: Moment) -> List<Winner> {
+  committees.by_elections_of(db, first)
+    .filter(id => committees.is_final(db, id, now))
+    .flat_map(id => winners_of(db, id, now))
+}
+
+// They're in order of id, which doesn't tell the order in which their seats were won.
+fn winners_of(db: State, id: Str, now: Moment) -> List<Winner> {
+  election = db.elections.get(id) else panic("a counted election is never deleted")
+  decided = db.outcomes.get(id) else panic("it has been counted")
+  names = Map.of(nominations.candidates(db, id, election), it => (it.id, it.name))
+  decided.latest.seats().sorted_by(seat => seat.member).map(seat => Winner {
+    id: seat.member,
+    name: names.get(seat.member) else panic("a winner stood"),
+    office: election.offices[seat.race].id,
+    answer: answer_for(decided, seat, now),
+  })
 }
 
 fn answer_for(decided: Outcome, seat: Seat, now: Moment) -> Answer {

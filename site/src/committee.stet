@@ -1,20 +1,25 @@
-// Who holds each office, by the latest count.
+// Who holds each office, by the latest count and by any by-elections that are final.
 import avatar { Avatar }
 import icons { Icon }
 import locale
+import unicode
 import ../../share/answering { hours_to_answer }
+import ../../src/elections { Office }
 import ../../src/nominations { Slate }
-import ../../src/results { Answer, RaceResult, Results }
+import ../../src/results { Answer, Results, Winner }
 import ./candidates { name_of }
 import ./layout { SeatsBadge }
 
-pub view Committee(results: Results, slate: Slate) {
+data Holder { key id: Text, name: Text, answer: Answer, is_by_elected: Bool = false }
+
+pub view Committee(offices: List<Office>, results: Results, slate: Slate, by_elected: List<Winner>) {
   <ol class="committee" aria-label="Elected">
-    for position, race in results.latest.races key position {
-      if race.seats == 1 {
-        <OneSeat race={race} answers={results.answers[position]} slate={slate}/>
+    for position, office in offices {
+      holders = holders_of(position, results, slate, by_elected.filter(it => it.office == office.id))
+      if office.seats == 1 {
+        <OneSeat office={office} holders={holders}/>
       } else {
-        <SeveralSeats race={race} answers={results.answers[position]} slate={slate}/>
+        <SeveralSeats office={office} holders={holders}/>
       }
     }
   </ol>
@@ -27,13 +32,28 @@ pub view Committee(results: Results, slate: Slate) {
   </p>
 }
 
-view OneSeat(race: RaceResult, answers: List<Answer>, slate: Slate) {
-  <li class="card" class.vacant={race.holders.is_empty()}>
-    <span class="title">{race.office}</span>
-    if (race.holders.first(), answers.first()) is (some(holder), some(answer)) {
-      <Avatar class="portrait" name={name_of(slate, holder)}/>
-      <span class="holder">{name_of(slate, holder)}</span>
-      <AnswerBadge answer={answer}/>
+// The count's own holders come in order of name, and each by-election's winner is fitted in.
+fn holders_of(race: Size, results: Results, slate: Slate, by_elected: [Winner]) -> List<Holder> {
+  var holders = List<Holder>()
+  for i, id in results.latest.races[race].holders {
+    holders.push(Holder { id, name: name_of(slate, id), answer: results.answers[race][i] })
+  }
+
+  for winner in by_elected {
+    Winner { id, name, answer, .. } = winner
+    place = holders.find_where(it => unicode.name_key(it.name) > unicode.name_key(name))
+    holders.insert(place else holders.size, Holder { id, name, answer, is_by_elected: true })
+  }
+
+  holders
+}
+
+view OneSeat(office: Office, holders: List<Holder>) {
+  <li class="card" class.vacant={holders.is_empty()}>
+    <span class="title">{office.title}</span>
+    if holders.first() is some(holder) {
+      <Avatar class="portrait" name={holder.name}/>
+      <NameAndAnswer holder={holder}/>
     } else {
       <span class="portrait"><Icon name={icons.armchair}/></span>
       <span class="holder">"Vacant"</span>
@@ -41,19 +61,16 @@ view OneSeat(race: RaceResult, answers: List<Answer>, slate: Slate) {
   </li>
 }
 
-view SeveralSeats(race: RaceResult, answers: List<Answer>, slate: Slate) {
-  live vacancies = race.seats - race.holders.size
+view SeveralSeats(office: Office, holders: List<Holder>) {
+  live vacancies = office.seats - holders.size
 
   <li class="card several">
-    <div class="row"><span class="title">{race.office}</span><SeatsBadge seats={race.seats}/></div>
+    <div class="row"><span class="title">{office.title}</span><SeatsBadge seats={office.seats}/></div>
     <ul>
-      for i, holder in race.holders key holder {
+      for holder in holders {
         <li>
-          <Avatar class="portrait" name={name_of(slate, holder)}/>
-          <div>
-            <span class="holder">{name_of(slate, holder)}</span>
-            <AnswerBadge answer={answers[i]}/>
-          </div>
+          <Avatar class="portrait" name={holder.name}/>
+          <div><NameAndAnswer holder={holder}/></div>
         </li>
       }
       if @vacancies > 0 {
@@ -66,8 +83,10 @@ view SeveralSeats(race: RaceResult, answers: List<Answer>, slate: Slate) {
   </li>
 }
 
-view AnswerBadge(answer: Answer) {
-  match answer {
+view NameAndAnswer(holder: Holder) {
+  <span class="holder">{holder.name}</span>
+  if holder.is_by_elected { <span class="badge">"By-election"</span> }
+  match holder.answer {
     :awaited(until) => {
       <span class="badge warning">"Yet to answer"</span>
       <small class="muted limit">"Has until {locale.date_time(until)}"</small>

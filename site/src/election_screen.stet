@@ -58,7 +58,7 @@ view ElectionScreen(id: Text) at "/elections/{id}" in Shell {
       is_officer={@is_officer}
     />
     (some(poll), some(counted)) => <Counted
-      id={id}
+      election={@election}
       slate={@slate}
       poll={poll}
       voters={@voters}
@@ -117,13 +117,13 @@ view NotCounted(election: Summary, slate: Slate, poll: Poll, voters: List<Text>?
   </div>
 }
 
-view Counted(id: Text, slate: Slate, poll: Poll, voters: List<Text>?, counted: Results, related: Related) {
+view Counted(election: Summary, slate: Slate, poll: Poll, voters: List<Text>?, counted: Results, related: Related) {
   if counted.mine is some(race) {
     won = counted.latest.races[race]
-    <OwnSeat id={id} race={race} office={won.office} has_colleagues={won.holders.size > 1}/>
+    <OwnSeat id={election.id} race={race} office={won.office} has_colleagues={won.holders.size > 1}/>
   }
-  <Committee results={counted} slate={slate}/>
-  <ByElections id={id} related={related}/>
+  <Committee offices={election.offices} results={counted} slate={slate} by_elected={related.winners}/>
+  <ByElections id={election.id} related={related}/>
   <div class="with-aside">
     <div class="stack"><Counts results={counted} slate={slate}/></div>
     <aside>
