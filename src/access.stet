@@ -105,6 +105,15 @@ pub fn election_to_stand_in(db: State, user: User, id: Str) -> Election {
   unpublished(db, id)
 }
 
+// Winning would give them a second seat on the committee, or an office that they gave up for good.
+pub fn check_may_stand(db: State, id: Str, member: Str, office_id: Str) {
+  bar = committees.bar_on(db, id, member, office_id) else return
+  fail calls.forbidden(match bar {
+    :holds_a_seat => "You already have a seat on this committee, and nobody may hold two."
+    :declined => "You declined this office, so you can't stand for it again."
+  })
+}
+
 pub fn paper_to_vote_on(db: State, user: User, id: Str, voter: Str, now: Moment) -> Paper {
   check_admitted(user)
   published = paper_while_open(db, id, now)

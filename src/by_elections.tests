@@ -4,9 +4,10 @@ import tasks
 import test_tabs { css }
 import server/scenarios { TestClient, checkpoint, kill, start, wait }
 import ./account { signed_in }
-import ./club { Club, new_member, office_ids, open_voting, stand }
+import ./club { Club, call_election, new_member, office_ids, open_voting, stand }
 import ./elections { Details }
 import ./main { play }
+import ./nominations
 import ./notices { news_for }
 import ./offices
 import ./rolls
@@ -312,5 +313,56 @@ test "another can be called after one is deleted or isn't counted, until no seat
       kill()
       start([])
     }
+  })
+}
+
+// Gives the status of a try at standing for each office.
+fn try_standing(by: Club, name: Str) -> List<Int> {
+  member = signed_in(name)
+  office_ids(member, by.id)
+    .map(office => member.post_call(Server.nominations.set_standing(by.id, office, true)).status())
+}
+
+test "nobody who is on the committee can stand in its by-election" with scenarios, test_tabs {
+  play(() => {
+    first = after_spring()
+    by = by_election_for(first)
+    for name in ["Ann", "Eve", "Dee", "Cy"] { expect try_standing(by, name) == [403] }
+    expect try_standing(by, "Fay") == [200]
+
+    tab = by.open_tab(by.ann)
+    expect tab.is_visible("You already have a seat on this committee")
+    expect not tab.is_visible("Stand for Trustee")
+      and tab.texts(css(".candidates .name")) == ["Fay"]
+    expect try_standing(Club { ..first, id: call_election(first.officer, ["Chair"]) }, "Ann")
+      == [200]
+  })
+}
+
+test "someone who declined an office can stand in a by-election for the others only"
+    with scenarios, test_tabs {
+  play(() => {
+    first = just_counted()
+    signed_in("Eve").send(Server.seats.decline(first.id, 3))
+    by = by_election_for(first)
+    expect seats_in(by) == ["Treasurer 1", "Trustee 3"]
+    tab = by.open_tab(signed_in("Eve"))
+    expect tab.is_visible("Stand for Treasurer") and not tab.is_visible("Stand for Trustee")
+    expect tab.has_text(css("#race-1"), "You declined this office")
+    expect try_standing(by, "Eve") == [200, 403]
+
+    // If Eve takes the office that Cy declines, Trustee has its position in the next by-election.
+    stand(by.cy, by.id, [0])
+    open_voting(by.officer, by.id)
+    by.vote(by.ann, ["Cy", ""])
+    by.cast_two_blanks()
+    by.close()
+    by.cy.send(Server.seats.decline(by.id, 0))
+    is_filled = each(true, false)
+    signed_in("Eve")
+      .send(if is_filled { Server.seats.accept(by.id, 0) } else { Server.seats.decline(by.id, 0) })
+    next = by_election_for(first)
+    expect try_standing(next, "Cy") == if is_filled { [200] } else { [403, 200] }
+    expect try_standing(next, "Eve").all(status => status == 403)
   })
 }

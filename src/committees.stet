@@ -1,5 +1,6 @@
 // An election and its by-elections fill one committee. A by-election's offices have the ids that
 // they have in the first election.
+import ./paper { Seat }
 import ./state { Election, Office, State }
 
 // Gives their ids, oldest first.
@@ -24,12 +25,40 @@ pub fn vacancies(db: State, first: Str, election: Election) -> List<Office> {
   })
 }
 
+// Why a member can't stand for one of a by-election's offices.
+pub type Bar = holds_a_seat | declined
+
+pub fn bar_on(db: State, id: Str, member: Str, office_id: Str) -> Bar? {
+  earlier = elections_before(db, id)
+  if earlier.any(other => holds_seat(db, other, member)) { return :holds_a_seat }
+  if earlier.any(other => has_declined(db, other, member, office_id)) { :declined } else { none }
+}
+
+// Gives the elections that have had a turn at filling this one's committee. A later id sorts after
+// an earlier one, even if the clock has been set back.
+fn elections_before(db: State, id: Str) -> List<Text> {
+  first = first_of(db, id) else return []
+  [first] + by_elections_of(db, first).filter(other => other < id)
+}
+
+// Gives none unless it's a by-election.
+fn first_of(db: State, id: Str) -> Text? { try db.elections.read(id, it => it.by_election_of) }
+
+fn holds_seat(db: State, id: Str, member: Str) -> Bool {
+  db.outcomes.read(id, decided => decided.latest.races.any(race => race.elects(member))) == true
+}
+
+fn has_declined(db: State, id: Str, member: Str, office_id: Str) -> Bool {
+  race = race_for(db, id, office_id) else return false
+  db.outcomes.read(id, decided => decided.latest.declined.has(Seat { race, member })) == true
+}
+
 fn seats_won(db: State, id: Str, office_id: Str) -> Size {
   race = race_for(db, id, office_id) else return 0
   db.outcomes.read(id, decided => decided.latest.races[race].rounds.size) else 0
 }
 
 // Gives the office's position in this election, if it's there.
-pub fn race_for(db: State, id: Str, office_id: Str) -> Size? {
+fn race_for(db: State, id: Str, office_id: Str) -> Size? {
   try db.elections.read(id, election => election.offices.find_where(it => it.id == office_id))
 }

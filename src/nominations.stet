@@ -4,6 +4,7 @@ import unicode
 import server/backend { Tx, User }
 import ./access
 import ./account
+import ./committees { Bar }
 import ./lookalikes { person_key }
 import ./nomination_rules {
   are_right_races, has_right_paper, is_nominated, is_right_list, is_right_race,
@@ -16,11 +17,13 @@ import ./state { Election, Nomination, Note, Office, State }
 pub data Candidate { key id: Text, name: Text, statement: Note, offices: List<Text> }
 
 // `mine` is none if the member isn't standing. Nobody is in `left_off` until voting opens.
+// `bars` has, for each office, why the member can't stand for it.
 pub data Slate {
   races: List<Race>,
   candidates: List<Candidate>,
   left_off: List<LeftOff>,
   mine: Candidate?,
+  bars: List<Bar?>,
 }
 
 export query slate(user: User, db: State, id: Text) -> Slate {
@@ -42,6 +45,7 @@ export query slate(user: User, db: State, id: Text) -> Slate {
     mine: standing.first_where(candidate => candidate.id == user.id),
     candidates: standing,
     left_off: db.rolls.read(id, roll => roll.left_off) else [],
+    bars: election.offices.map(office => committees.bar_on(db, id, user.id, office.id)),
   }
 }
 
@@ -153,7 +157,10 @@ export mutation set_standing(
     == (access.is_admitted(user)
       and stages.is_nominating(old db, id)
       and (old db).elections.row(id) is some(called)
-      and any office in called.offices { office.id == office_id })
+      and any office in called.offices { office.id == office_id }
+      and if is_standing {
+        committees.bar_on(old db, id, old tx.user_id, office_id) is none
+      })
 
   // Their other offices stay as they were.
   claim if succeeds {
@@ -172,6 +179,7 @@ export mutation set_standing(
     fail calls.invalid("That office has been removed from the election.")
   }
 
+  if is_standing { access.check_may_stand(db, id, tx.user_id, office_id) }
   var nomination = db.nominations.get((id, tx.user_id)) else Nomination {}
   nomination.offices.retain(other => other != office_id)
   if is_standing { nomination.offices.push(office_id) }

@@ -41,6 +41,7 @@ test "nominations go with their office, or their election" with scenarios {
       candidates: [],
       left_off: [],
       mine: none,
+      bars: [none],
     }
 
     expect ann.send(Server.nominations.set_standing(id, president, true)) fails e

@@ -61,6 +61,15 @@ pub fn allow_nominations(before: State, after: State, tx: Tx) -> Bool {
   })
 }
 
+pub fn nobody_barred_stands(before: State, after: State) -> Bool {
+  after.nominations.all_changes(before.nominations, ((id, member), previous, next) => {
+    nomination = next else return true
+    nomination.offices.all(office => {
+      previous?.offices.has(office) == true or committees.bar_on(after, id, member, office) is none
+    })
+  })
+}
+
 pub fn allow_papers(before: State, after: State, tx: Tx) -> Bool {
   after.papers.all_changes(before.papers, (_, published, _) => published is none and is_officer(tx))
 }

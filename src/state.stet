@@ -177,6 +177,12 @@ pub State is saved_state.Stored {
     )
     proved require kept_nominations
 
+    kept_bars = tx.keeps_rule(
+      "nobody stands in a by-election who has a seat, or for an office that they declined",
+      rules.nobody_barred_stands(before, after),
+    )
+    proved require kept_bars
+
     kept_papers = tx.keeps_rule(
       "only an officer publishes a ballot paper, and it never changes",
       rules.allow_papers(before, after, tx),

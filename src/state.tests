@@ -165,6 +165,22 @@ test "a by-election keeps its first election, its offices and their seats" {
   })
 }
 
+test "nobody stands in a by-election who has a seat, or for an office that they declined" {
+  var before = final_sample()
+  before.elections.put("new", Election { ..by_election, offices: election.offices + [steward] })
+  expect not may_stand(before, "ann", "steward") and may_stand(before, "bo", "steward")
+
+  close(edit before, "counted", [Seat { race: 0, member: "ann" }])
+  expect may_stand(before, "ann", "steward") and not may_stand(before, "ann", "chair")
+  expect not may_stand(before, "bo", "steward")
+}
+
+fn may_stand(before: State, member: Str, office: Str) -> Bool {
+  is_allowed_after(before, member, db => db.nominations.put(("new", member), Nomination {
+    offices: [office],
+  }))
+}
+
 test "members only put themselves forward or withdraw, and only until voting opens" {
   expect is_allowed("cy", db => db.nominations.put(("nominating", "cy"), for_chair))
   expect not is_allowed("cy", db => db.nominations.put(("voting", "cy"), for_chair))

@@ -22,7 +22,7 @@ pub view Races(election: Summary, slate: Slate) {
         <span class="place">{position + 1}</span>
         <h2 class="office">{office.title}</h2>
         <SeatsBadge seats={office.seats}/>
-        if election.stage is :nominating {
+        if election.stage is :nominating and slate.bars[position] is none {
           <StandButton
             id={election.id}
             office={office}
@@ -30,6 +30,9 @@ pub view Races(election: Summary, slate: Slate) {
           />
         }
       </div>
+      if election.stage is :nominating and slate.bars[position] is some(:declined) {
+        <p class="muted barred">"You declined this office, so you can't stand for it again."</p>
+      }
       if standing.is_empty() {
         <p class="muted">"Nobody is standing."</p>
       } else {

@@ -75,7 +75,7 @@ view Nominating(election: Summary, slate: Slate, is_officer: Bool) {
       <Statements candidates={slate.candidates}/>
     </div>
     <aside>
-      <OwnNomination election={election} mine={slate.mine}/>
+      <OwnNomination election={election} slate={slate}/>
       if is_officer { <OpenVoting id={election.id}/> }
     </aside>
   </div>

@@ -3,14 +3,17 @@ import editing { Draft }
 import locale
 import widgets/toasts
 import ../../src/elections { Summary }
-import ../../src/nominations { Candidate }
+import ../../src/nominations { Candidate, Slate }
 
-pub view OwnNomination(election: Summary, mine: Candidate?) {
+pub view OwnNomination(election: Summary, slate: Slate) {
   <div class="card stack featured">
-    if mine is some(candidate) {
+    if slate.mine is some(candidate) {
       offices = election.offices.filter(office => candidate.offices.has(office.id))
       <h2>"You're standing for {locale.list(offices.map(office => office.title))}"</h2>
       <StatementForm id={election.id} candidate={candidate}/>
+    } else if slate.bars.has(some(:holds_a_seat)) {
+      <h2>"You already have a seat on this committee"</h2>
+      <p>"Nobody may hold two, so you can't stand in this by-election. You can still vote."</p>
     } else {
       <h2>"Would you serve?"</h2>
       <p>
