@@ -77,6 +77,7 @@ By-elections:
 - A by-election's title starts as "By-election: " and the first election's, cut to 80 characters in all. Its note starts empty, and nobody is standing. It has its own nominations, roll, tie order, ballots, answers and mail.
 - An election's page links to each of its by-elections, oldest first, and theirs link back. Another is called from the first election's page.
 - A by-election's winner is marked "By-election" on the first election's committee, under the name that its paper gave them. So namesakes are only numbered within one election. The first election's counts still call those seats vacant.
+- If the server's clock is set back, a result that a by-election has followed may look provisional again, but every answer to it is refused.
 - An election that's made by hand has nothing to do with any other, so anyone may stand in it.
 - A count has each office once, and under it each filled seat in turn, which names the winners of the earlier ones. If more than three show figures, each starts folded to one line, with its winner and their votes.
 - A vote is passed on if its ballot's first choice for the office isn't available. A seat shows how many of each candidate's votes were passed on only if at least three were in all, for that seat.

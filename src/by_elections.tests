@@ -2,7 +2,7 @@
 import calls { Edit, Seen }
 import tasks
 import test_tabs { css }
-import server/scenarios { TestClient, checkpoint, kill, start, wait }
+import server/scenarios { TestClient, checkpoint, kill, move_clock, start, wait }
 import ./account { signed_in }
 import ./club { Club, call_election, new_member, office_ids, open_voting, stand }
 import ./elections { Details }
@@ -364,5 +364,26 @@ test "someone who declined an office can stand in a by-election for the others o
     next = by_election_for(first)
     expect try_standing(next, "Cy") == if is_filled { [200] } else { [403, 200] }
     expect try_standing(next, "Eve").all(status => status == 403)
+  })
+}
+
+test "setting the clock back can't change a result that a by-election has followed" with scenarios {
+  play(() => {
+    var first = final_with_vacancies()
+    by = by_election_for(first)
+    stand(by.cy, by.id, [0])
+    open_voting(by.officer, by.id)
+    by.vote(by.ann, ["Cy", ""])
+    by.cast_two_blanks()
+    by.close()
+    skip_to(limit_in(by, 0))
+    first = first.signed_in_again()
+    _ = by_election_for(first)
+
+    move_clock(-169h)
+    for (name, id, race) in [("Eve", first.id, Size(3)), ("Cy", by.id, Size(0))] {
+      reply = signed_in(name).post_call(Server.seats.decline(id, race))
+      expect reply.status() == 409 and reply.contains("A by-election has been called since")
+    }
   })
 }

@@ -41,6 +41,12 @@ fn elections_before(db: State, id: Str) -> List<Text> {
   [first] + by_elections_of(db, first).filter(other => other < id)
 }
 
+// Whether a by-election has been called for the seats that this one left vacant.
+pub fn is_followed(db: State, id: Str) -> Bool {
+  if not by_elections_of(db, id).is_empty() { return true }
+  first_of(db, id) is some(first) and by_elections_of(db, first).any(other => other > id)
+}
+
 // Gives none unless it's a by-election.
 fn first_of(db: State, id: Str) -> Text? { try db.elections.read(id, it => it.by_election_of) }
 

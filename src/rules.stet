@@ -260,6 +260,10 @@ pub fn answers_are_in_time(before: State, after: State, tx: Tx) -> Bool {
   })
 }
 
+pub fn followed_results_stand(before: State, after: State) -> Bool {
+  after.outcomes.all_changes(before.outcomes, (id, _, _) => not committees.is_followed(before, id))
+}
+
 pub fn counts_match_ballots(before: State, after: State) -> Bool {
   after.outcomes.all_changes(before.outcomes, (id, _, next) => {
     saved = next?.latest else return false

@@ -252,6 +252,13 @@ pub State is saved_state.Stored {
     )
     proved require kept_time_limits
 
+    // Such a result was final, but a clock that's set back would give its winners time to answer.
+    tx.guard_rule(
+      "a result never changes once a by-election follows it",
+      rules.followed_results_stand(before, after),
+      message: "A by-election has been called since, so this result can't change.",
+    )
+
     tx.guard_rule("a result is the count of its ballots", rules.counts_match_ballots(before, after))
 
     // That guard shares its count with the code that it checks, and this doesn't. It's true of an
