@@ -1,9 +1,12 @@
 // Elections for the seats that another left vacant. Once it's called, one runs as any other does.
 import server/backend { Now, Staff, Tx, User }
 import ./access
+import ./committee_rules { are_the_vacancies, is_by_election_of, may_have_by_election }
 import ./committees
 import ./elections { Stage }
+import ./result_rules { are_the_by_elected }
 import ./results { Winner }
+import ./roles { Role }
 import ./state { Election, State }
 
 pub data Link { key id: Text, title: Text, stage: Stage }
@@ -12,6 +15,17 @@ pub data Link { key id: Text, title: Text, stage: Stage }
 pub data Related { first: Link?, called: List<Link>, winners: List<Winner>, may_call: Bool }
 
 export query related(user: User, db: State, now: Now, id: Text) -> Related {
+  claim succeeds == access.may_see(db, user, id)
+  claim if succeeds {
+    result.first?.id == db.elections.row(id)?.by_election_of
+      and every other: Text {
+        result.called.any(link => link.id == other) == is_by_election_of(db, other, id)
+      }
+      and result.may_call
+        == (user.role >= Role.officer.rank() and may_have_by_election(db, id, now))
+      and are_the_by_elected(result.winners, db, id, now)
+  }
+
   election = access.election(db, user, id)
   Related {
     first: election.by_election_of.map(first => link_to(db, first, now)),
@@ -28,6 +42,13 @@ fn link_to(db: State, id: Str, now: Moment) -> Link {
 
 // Returns the by-election's id.
 export mutation call(officer: Staff, edit db: State, edit tx: Tx, id: Text) -> Text {
+  claim succeeds == may_have_by_election(old db, id, old tx.now)
+  claim if succeeds {
+    ((old db).elections.row(id), db.elections.row(result)) is (some(was), some(made))
+      and made.by_election_of == id
+      and are_the_vacancies(made.offices, old db, id, was)
+  }
+
   first = access.election_to_fill(db, officer, id, tx.now)
   called = tx.new_id()
   db.elections.insert(called, Election {

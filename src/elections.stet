@@ -27,9 +27,7 @@ spec fn is_true_summary(shown: Summary, db: State, now: Moment) -> Bool {
         and shown.offices[position].title == office.title
         and shown.offices[position].seats == office.seats
     }
-    and (shown.stage is :final)
-      == (db.outcomes.row(shown.id) is not none
-        and every seat: Seat { not stages.awaits_answer(db, shown.id, seat, now) })
+    and (shown.stage is :final) == stages.is_final(db, shown.id, now)
     and (shown.stage is :not_counted)
       == (db.outcomes.row(shown.id) is none and db.uncounted.row(shown.id) is not none)
 }

@@ -4,6 +4,7 @@ import unicode
 import server/backend { Tx, User }
 import ./access
 import ./account
+import ./committee_rules { may_stand }
 import ./committees { Bar }
 import ./lookalikes { person_key }
 import ./nomination_rules {
@@ -158,9 +159,7 @@ export mutation set_standing(
       and stages.is_nominating(old db, id)
       and (old db).elections.row(id) is some(called)
       and any office in called.offices { office.id == office_id }
-      and if is_standing {
-        committees.bar_on(old db, id, old tx.user_id, office_id) is none
-      })
+      and if is_standing { may_stand(old db, id, old tx.user_id, office_id) })
 
   // Their other offices stay as they were.
   claim if succeeds {

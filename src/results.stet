@@ -7,8 +7,8 @@ import ./nominations
 import ./outcome { Count, Outcome }
 import ./paper { Paper, Seat }
 import ./result_rules {
-  differ_only_where_withheld, has_true_reason, shows_absences, shows_count,
-  shows_just_public_rounds, shows_race, shows_round, shows_scores,
+  are_the_by_elected, lists_each_winner, shows_winner, differ_only_where_withheld, has_true_reason,
+  shows_absences, shows_count, shows_just_public_rounds, shows_race, shows_round, shows_scores,
 }
 import ./saved_counts
 import ./stages
@@ -141,13 +141,29 @@ export query get(user: User, db: State, now: Now, id: Text) -> Results? {
 
 // Gives those whom an election's by-elections have added to its committee.
 pub fn by_elected(db: State, first: Str, now: Moment) -> List<Winner> {
-  committees.by_elections_of(db, first)
-    .filter(id => committees.is_final(db, id, now))
-    .flat_map(id => winners_of(db, id, now))
+  claim are_the_by_elected(result, db, first, now)
+
+  finished = committees.by_elections_of(db, first).filter(id => committees.is_final(db, id, now))
+  var winners = List<Winner>()
+  for done, id in finished {
+    invariant every i in 0..done { lists_each_winner(winners, db, finished[i]) }
+    invariant every winner in winners {
+      any it in finished { shows_winner(winner, db, it) }
+    }
+
+    winners.extend(winners_of(db, id, now))
+  }
+
+  winners
 }
 
 // They're in order of id, which doesn't tell the order in which their seats were won.
 fn winners_of(db: State, id: Str, now: Moment) -> List<Winner> {
+  proved require stages.is_final(db, id, now)
+  claim every winner in result { shows_winner(winner, db, id) }
+  claim lists_each_winner(result, db, id)
+  claim every i in 1..result.size { result[i - 1].id <= result[i].id }
+
   election = db.elections.get(id) else panic("a counted election is never deleted")
   decided = db.outcomes.get(id) else panic("it has been counted")
   names = Map.of(nominations.candidates(db, id, election), it => (it.id, it.name))

@@ -35,3 +35,8 @@ pub spec fn awaits_answer(db: State, id: Str, seat: Seat, now: Moment) -> Bool {
     and not saved.accepted.has(seat)
     and now < saved.answer_by(seat)
 }
+
+// It has been counted, and no answer is left that could change it.
+pub spec fn is_final(db: State, id: Str, now: Moment) -> Bool {
+  db.outcomes.row(id) is not none and every seat: Seat { not awaits_answer(db, id, seat, now) }
+}

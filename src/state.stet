@@ -4,12 +4,14 @@ import server/members
 import server/private_rows { Private }
 import server/saved_state
 import server/store
+import ./committee_rules { are_two_under_way, follows, has_no_strays, stands_wrongly }
 import ./nomination_rules { has_right_paper }
 import ./outcome { Outcome }
 import ./paper { Ballot, LeftOff, NumberOfSeats, Paper }
 import ./roles { Role }
 import ./rules
 import ./saved_counts
+import ./stages
 
 // A form shows the message that follows each `where`.
 pub type UserName = Text
@@ -271,6 +273,34 @@ pub State is saved_state.Stored {
       // Likewise, no later change to an election or a nomination leaves its paper behind.
       proved require every id: Text {
         if has_right_paper(before, id) { has_right_paper(after, id) }
+      }
+
+      // A by-election's first election is final, so it keeps its counts, answers and time limits.
+      proved require every id: Text {
+        if stages.is_final(before, id, tx.now) { after.outcomes.row(id) == before.outcomes.row(id) }
+      }
+
+      // No change leaves an election with two by-elections under way.
+      proved require every one: Text, other: Text, first: Text {
+        if are_two_under_way(after, one, other, first, tx.now) {
+          are_two_under_way(before, one, other, first, tx.now)
+        }
+      }
+
+      proved require every id: Text {
+        if has_no_strays(before, id) { has_no_strays(after, id) }
+      }
+
+      // No later change leaves someone standing in a by-election who couldn't stand in it now. The
+      // guard above refuses those that this leaves out, which change a result that it follows.
+      proved require every id: Text, earlier: Text, member: Text, office: Text {
+        if (not follows(before, id, earlier)
+              or after.outcomes.row(earlier) == before.outcomes.row(earlier))
+            and has_no_strays(before, id)
+            and has_no_strays(before, earlier)
+            and stands_wrongly(after, id, earlier, member, office) {
+          stands_wrongly(before, id, earlier, member, office)
+        }
       }
     }
   }

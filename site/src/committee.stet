@@ -12,10 +12,16 @@ import ./layout { SeatsBadge }
 
 data Holder { key id: Text, name: Text, answer: Answer, is_by_elected: Bool = false }
 
-pub view Committee(offices: List<Office>, results: Results, slate: Slate, by_elected: List<Winner>) {
+pub view Committee(
+  offices: List<Office>,
+  results: Results,
+  slate: Slate,
+  by_elected: List<Winner>,
+) {
   <ol class="committee" aria-label="Elected">
     for position, office in offices {
-      holders = holders_of(position, results, slate, by_elected.filter(it => it.office == office.id))
+      holders =
+        holders_of(position, results, slate, by_elected.filter(it => it.office == office.id))
       if office.seats == 1 {
         <OneSeat office={office} holders={holders}/>
       } else {
@@ -65,7 +71,9 @@ view SeveralSeats(office: Office, holders: List<Holder>) {
   live vacancies = office.seats - holders.size
 
   <li class="card several">
-    <div class="row"><span class="title">{office.title}</span><SeatsBadge seats={office.seats}/></div>
+    <div class="row">
+      <span class="title">{office.title}</span><SeatsBadge seats={office.seats}/>
+    </div>
     <ul>
       for holder in holders {
         <li>

@@ -117,12 +117,29 @@ view NotCounted(election: Summary, slate: Slate, poll: Poll, voters: List<Text>?
   </div>
 }
 
-view Counted(election: Summary, slate: Slate, poll: Poll, voters: List<Text>?, counted: Results, related: Related) {
+view Counted(
+  election: Summary,
+  slate: Slate,
+  poll: Poll,
+  voters: List<Text>?,
+  counted: Results,
+  related: Related,
+) {
   if counted.mine is some(race) {
     won = counted.latest.races[race]
-    <OwnSeat id={election.id} race={race} office={won.office} has_colleagues={won.holders.size > 1}/>
+    <OwnSeat
+      id={election.id}
+      race={race}
+      office={won.office}
+      has_colleagues={won.holders.size > 1}
+    />
   }
-  <Committee offices={election.offices} results={counted} slate={slate} by_elected={related.winners}/>
+  <Committee
+    offices={election.offices}
+    results={counted}
+    slate={slate}
+    by_elected={related.winners}
+  />
   <ByElections id={election.id} related={related}/>
   <div class="with-aside">
     <div class="stack"><Counts results={counted} slate={slate}/></div>
