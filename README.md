@@ -4,6 +4,8 @@ A web app for a club's elections. Members stand for as many offices as they like
 
 An office can have up to 20 seats, which are filled one at a time from the same ranking. Every ballot counts in full for each, so **the largest group who vote alike can take every seat.** The count isn't proportional.
 
+If a final result leaves seats vacant, an officer can call a by-election for just those, from its page. Once that's final too, its winners are listed on the first election's committee. Nobody who is already on it can stand, and nor can anyone for an office that they declined.
+
 ## Starting it
 You need Stet, and Node 22.15 or later.
 
@@ -31,10 +33,15 @@ The proofs take Stet's store and sign-in on trust. They're about calls that retu
 - Only an officer, or a closing time that an officer set, closes the voting, and it never reopens.
 - An election is never counted with fewer than three ballots. One that ends as "Not counted" had fewer, and stays so.
 - A result changes only when a winner accepts or declines their own seat, before their time runs out. So silence changes no seat and no count. No answer or earlier count is erased.
+- A by-election is called only for a final result that isn't a by-election's, and has just the offices that were then vacant, in order, each with that many seats. Those never change.
+- No change leaves an election with two by-elections under way, and nor does the passing of time.
+- A final result keeps its counts, its answers and its time limits, so a by-election changes none of the first election's.
+- A by-election elects nobody who won a seat in the first election or an earlier by-election, and nobody to an office that they declined in one. That rests on those results' never changing again, which is checked on every save in case the clock is set back.
 
 These don't cover what an older release saved, whose elections have no roll, and whose counts may be of fewer than three ballots. A new release tests those papers and tie orders as it starts, and that nobody holds two seats, but doesn't count old results again.
 
-**Proved of requests:** standing, withdrawing, opening the vote, voting, closing, accepting and declining each go through just when they're valid, and record what was asked for. The ballot that's saved is the one that was sent. That the checks on every save, below, then let them by is only tested.
+**Proved of requests:** calling a by-election, standing, withdrawing, opening the vote, voting, closing, accepting and declining each go through just when they're valid, and record what was asked for. The ballot that's saved is the one that was sent. That the checks on every save, below, then let them by is only tested.
+- A by-election's title, and that nobody is standing in it at first, are only tested.
 - Opening saves a roll of just those who are admitted and not disabled, and lists each candidate who is left off, with whether they were disabled.
 - Opening is refused if the offices, their numbers of seats or the candidates aren't those that the officer saw.
 - Changing an office's number of seats leaves the nominations as they are. That a valid change goes through, and a stale one doesn't, is only tested.
@@ -49,24 +56,26 @@ These don't cover what an older release saved, whose elections have no roll, and
 - Each count has each office's saved winners, in the paper's order. Each seat that's shown has its saved votes, with the most first and the winner at the top. Everyone who declined the office or won a higher one is listed, with the true reason. Votes that were passed on are shown just when the seat had at least three.
 - A seat's figures are sent just when none of that office's earlier seats was won with one or two votes. What's sent of an office's count is the same whatever the withheld figures were, and in whatever order those seats were won. That no other reply tells those, nor the mail, is only tested.
 - A result's number of ballots is the number that were counted. A member is asked to answer just when they hold a seat that they haven't accepted and still have time to answer for, and a result is called final just when nobody does, in the list of elections too. A seat is shown as accepted only if it was, and otherwise with its time limit, or as kept once that has passed.
+- An election is linked to just its own by-elections, and each of those to it. Only an officer is offered another, and just when the call would go through.
+- The winners that are sent for an election's committee are just those of its by-elections that are final, each with their office and their true answer. Their names, that each is listed once, and fitting them in among the holders are only tested.
 
 **Proved of secrecy:** changing what's on a saved ballot changes no reply or refusal, to anyone, from the eight exports that src/secrecy.stet lists, which include closing and declining. The counts that those two save do depend on it. The proof says nothing of timing. The compiler also checks that a ballot is only opened by two functions that return nothing and can't fail, and by the checks on every save. It checks that no index looks inside a ballot, and that only casting can seal one, so no other export can compare one with a guess. It can't tell apart the exports within ballots.stet, closing.stet and seats.stet, so a test fails if any of theirs is missing from the list.
 
-**Checked on every save,** and not proved of every change: a ballot ranks only a race's candidates, once each; an office is never renamed; and only an officer sets someone else's name.
+**Checked on every save,** and not proved of every change: a ballot ranks only a race's candidates, once each; an office is never renamed; a result never changes once a by-election follows it; and only an officer sets someone else's name.
 
-**Only tested:** that visitors are refused; that the other exports, and a refusal by one of those checks, don't tell who voted how; that members can't learn each other's addresses, or who has voted; the names that go on a roll; what an officer is shown before opening; that earlier releases' data opens, with one seat to each office; that the paper's order, and so an office's holders', is by name; candidates' names and statements, and that namesakes are told apart; that offices' titles differ; moving an office; that the closing time that's saved is the one that was typed; that the tie order varies; that the closing timer fires; roles and accounts; the mail; and all that the page shows. The tests include generated elections beside a count by hand, people acting at once, stale screens, lost replies, crashes and restarts. The leak tests find no arguments for a few writes, which `stet test` names. Of those, only declining can open a ballot, so the scenes call it themselves.
+**Only tested:** that visitors are refused; that the other exports, and a refusal by one of those checks, don't tell who voted how; that members can't learn each other's addresses, or who has voted; the names that go on a roll; what an officer is shown before opening; that earlier releases' data opens, with one seat to each office; that the paper's order, and so an office's holders', is by name; candidates' names and statements, and that namesakes are told apart; that offices' titles differ; moving an office; that the closing time that's saved is the one that was typed; that the tie order varies; that a committee never has more holders than seats, over all its by-elections; what a member is told about why they can't stand; that the closing timer fires; roles and accounts; the mail; and all that the page shows. The tests include generated elections beside a count by hand, generated by-elections beside a clerk's list, people acting at once, stale screens, lost replies, crashes and restarts. The leak tests find no arguments for a few writes, which `stet test` names. Of those, only declining can open a ballot, so the scenes call it themselves.
 
 **A small count can still give choices away.** If three ballots all agree, the count shows each of them, and two voters who compare notes can work out the third's. A recount that moves one vote shows that ballot's next choice, however many there are. So does a vote that moves to the next seat from one that was won with three or more. And who won the withheld seats can show whom a lone voter ranked.
 
 **Not promised:** ballots are hidden, but not anonymous, since whoever can read the server's data folder can tie one to its voter, and its log says which account voted when. Officers are trusted with the roll until voting opens, so one could first admit a person twice or disable a member. Admins can demote each other, and disable each other unless they're on an open election's roll.
 
 ## Stet's parts
-The page uses the starter's look, data_table, sortable, dialog, toasts, tabs, menus, avatar and icons. The counts are drawn by hand and not with data_table, since each is a bar chart whose order is the result, and mustn't be sorted or filtered. A roll is a plain list, since it has only names. An office's seats fold with the browser's own `<details>`, since twenty tabs wouldn't fit a phone.
+The page uses the starter's look, data_table, sortable, dialog, toasts, tabs, menus, avatar and icons. The counts are drawn by hand and not with data_table, since each is a bar chart whose order is the result, and mustn't be sorted or filtered. A roll is a plain list, since it has only names, and so are a by-election's offices, which can't be moved. An office's seats fold with the browser's own `<details>`, since twenty tabs wouldn't fit a phone.
 
 ## Putting it online
 Stet's pages are experimental.
 
-Take a backup before you upgrade from a release that had one seat to each office, since it can't read what this one saves.
+Take a backup before you upgrade from a release that had no by-elections, since it can't read what this one saves.
 
 An election's counts are saved together, with a figure for each candidate for each seat. At about 900,000 figures, a decline goes over the server's memory limit for a request, and is refused. With 1,000 candidates for each of ten offices of 20 seats, that's the fourth decline.
 

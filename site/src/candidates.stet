@@ -31,7 +31,7 @@ pub view Races(election: Summary, slate: Slate) {
         }
       </div>
       if election.stage is :nominating and slate.bars[position] is some(:declined) {
-        <p class="muted barred">"You declined this office, so you can't stand for it again."</p>
+        <p class="muted">"You declined this office, so you can't stand for it again."</p>
       }
       if standing.is_empty() {
         <p class="muted">"Nobody is standing."</p>

@@ -4,7 +4,7 @@ import ../../src/by_elections { Link, Related }
 import ./stages { StageBadge }
 
 pub view FirstElection(link: Link) {
-  <p class="first-election">
+  <p>
     "This fills the seats that were left vacant in "
     <a href="/elections/{link.id}">{link.title}</a>"."
   </p>
