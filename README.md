@@ -36,7 +36,7 @@ The proofs take Stet's store and sign-in on trust. They're about calls that retu
 - A by-election is called only for a final result that isn't a by-election's, and has just the offices that were then vacant, in order, each with that many seats. Those never change.
 - No change leaves an election with two by-elections under way, and nor does the passing of time.
 - A final result keeps its counts, its answers and its time limits, so a by-election changes none of the first election's.
-- A by-election elects nobody who won a seat in the first election or an earlier by-election, and nobody to an office that they declined in one. That rests on those results' never changing again, which is checked on every save in case the clock is set back.
+- A by-election elects nobody who holds a seat from the first election or an earlier by-election, and nobody to an office that they declined in one. That rests on those results' never changing again, which is checked on every save in case the clock is set back.
 
 These don't cover what an older release saved, whose elections have no roll, and whose counts may be of fewer than three ballots. A new release tests those papers and tie orders as it starts, and that nobody holds two seats, but doesn't count old results again.
 

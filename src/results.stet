@@ -7,8 +7,9 @@ import ./nominations
 import ./outcome { Count, Outcome }
 import ./paper { Paper, Seat }
 import ./result_rules {
-  are_the_by_elected, lists_each_winner, shows_winner, differ_only_where_withheld, has_true_reason,
+  are_the_by_elected, differ_only_where_withheld, has_true_reason, lists_each_winner,
   shows_absences, shows_count, shows_just_public_rounds, shows_race, shows_round, shows_scores,
+  shows_winner,
 }
 import ./saved_counts
 import ./stages
