@@ -37,3 +37,36 @@ I saw each of these. README.md or NOTES.md names all but the last.
 - **Should there be a limit on an election's size?** With 1,000 candidates for each of ten offices of 20 seats, the fourth decline was refused, so that winner can't give up the seat.
 - **Should a result stay final if the clock is set back?** After 169 hours back, two final results read as provisional, and a by-election's winner left the committee's list. That election then seemed to have two by-elections under way.
 - **Should someone with an unused invitation be mailed when voting opens?** They're on the roll, but got no mail. NOTES.md says that members are mailed, and excepts only those who are disabled or no longer admitted.
+
+## 8 January 2027, second review, of commit ae6f1fc
+I looked where the review above didn't, and found two small bugs, both on the page. I found no wrong count, no lost ballot, and no way to see a ballot or act for someone else through the app.
+
+### What I tried
+All but the long mail outages were on the built server, with the page in Chromium.
+- A meeting with a roll of 1,201, where a script followed the election as 300 and then 1,000 open pages would. Each voted within 30 seconds, and a close and five declines followed. Every ballot was counted, and every page had each count within 2 seconds.
+- Each data file removed, cut short or with a bit flipped, after a crash and after a clean stop. The server kept every ballot or refused to start, unless a crashed server's log was cut partway. Then it started without the later changes, and warned of that. Also two servers on one folder, a folder behind a link, and writes failing across a closing time.
+- 56 random elections at every stage, saved by a build of 7217028 and opened by this one. The 32 saved results read the same. I took all that had candidates to a final result, and 38 on through a by-election.
+- A half-filled ballot through a restart, an ended session, another member signing in, a sign-out, and a vote from a second screen. Dragging a name while others voted.
+- Back after ten kinds of change, going offline, and changes while the officer confirmed the opening. Half-typed closing times, and years of two, five and six digits.
+- Withdrawing a used invitation, an officer inviting a pending admin again, an address in other capitals, ADMIN_EMAIL set to a member's, and two voters sending the same request key.
+- Mail through a relay, with titles that have control characters or SMTP commands. A relay that was down for 48 and for 80 hours, in a scene.
+- Hebrew, Arabic and long names. A name of 40 characters or more can push the ballot past a phone's edge, which I haven't counted as a bug.
+
+I didn't try out/backup, since `stet deploy docker` doesn't run on the machine that I had.
+
+### Bugs
+**1. A recount's change is shown backward when both names are written from right to left.**
+- Input: שרה כהן (Sarah) and דוד לוי (David) stand for Chair. Three ballots rank Sarah and then David. Sarah wins, and declines.
+- Right answer: under "Recount 1", the arrow points from Sarah to David, who now holds the office. With Latin names, it always points from the old holder to the new.
+- What it did: from left to right, the line read "Chair:", David in bold, "→", Sarah. So the arrow says that the office passed to the one who declined it. The committee and the figures were right.
+
+**2. Going Back to an election panics every time that an office has been added meanwhile.** Nothing is lost. It may be the same fault as bug 3 above, but it takes no haste or luck.
+- Input: during nominations, a member opens the election and clicks "Elections". An officer adds one office. The member presses the browser's Back.
+- Right answer: the election, with its new office and no error.
+- What it did: in 10 tries of 10, the page threw "index out of range". It drew the right offices, but showed "Something went wrong.", which stayed there. It also did so in 3 tries of 5 when the member stayed on the page, and was offline while the office was added. Removing an office never did it, in 10 tries.
+
+### For the owner to decide
+I saw each of these. README.md or NOTES.md names all but the second.
+- **Should an officer who is standing be able to decide an election alone?** Olive invited olive+0@ and olive+1@ as "Pat" and "Kim", and opened the vote with a closing time two weeks off. She cast three ballots, closed at once, and won 3 to 0. Ann's ballot was refused. The result's page doesn't say that the vote closed early, or who closed it. Closing early needs no false accounts, only two friends.
+- **Should a winner's mail be tried for as long as they can answer?** With the relay down for 80 hours from the count, the winner was never mailed, though it worked for the rest of her week. With no answer, she'd keep a seat that she wasn't told of. After 48 hours down, the mail came.
+- **Should ballots be readable in the data folder?** Its log had each ranking as plain ids beside its voter's id, and still had one that had been replaced. So whoever hosts the app, who may be the admin and a candidate, can read them during the vote.
