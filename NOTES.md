@@ -1,8 +1,7 @@
 # Notes
 
 ## Open questions
-- **May someone who is already on the committee stand in its by-election?** We say no. The ticket has a by-election run as any election does, but a holder who won would then have two seats, and nobody may. The alternative is to let them give up their seat for the new one, which would change a final result.
-- **May someone stand in a by-election for an office that they declined, in the first election or an earlier by-election?** We say no, since declining gives up that office's seats for good. They may stand for the others. The alternative is to let them change their mind, and have "for good" end with the election that they declined in.
+None.
 
 ## Rules that always hold
 Who may see and do what:
@@ -44,7 +43,9 @@ By-elections:
 - A by-election is for just the seats that were vacant when it was called. Its offices are in the first election's order, and can't be added to, removed or moved, nor their seats changed.
 - An election never has two under way. One is under way until it's final, "Not counted" or deleted.
 - A by-election changes none of the first election's counts, answers or time limits.
-- An election and its by-elections fill one committee, on which nobody holds two seats, or an office that they've declined. So a holder can't stand in a by-election, and nobody can stand for an office that they declined in any of them. Both can still vote.
+- An election and its by-elections fill one committee, on which nobody holds two seats, or an office that they've declined.
+- Someone who is already on the committee can't stand in its by-election, even by giving up their seat. They can still vote.
+- Nobody can stand in a by-election for an office that they declined, in the first election or an earlier by-election. They may stand for the others, and can still vote.
 - The first election's committee lists a by-election's winners once its result is final, and not before.
 
 ## Other rules
@@ -83,5 +84,5 @@ By-elections:
 - A vote is passed on if its ballot's first choice for the office isn't available. A seat shows how many of each candidate's votes were passed on only if at least three were in all, for that seat.
 - Someone whom a recount moves is asked to answer for their new seat, unless they've accepted that one before, or kept it with no answer. Otherwise, getting a seat back starts a new 168 hours.
 - Everyone sees when each winner's time ends, and after that, "Kept, with no answer". The winner's mail gives the limit in UTC.
-- Members are mailed when voting opens, and when a count gives them a seat or takes one away. Mail names the office, and no seat's number, and a recount that leaves someone in their office mails them nothing. Nothing is mailed to someone who is disabled, or no longer admitted, by then.
+- Members are mailed when voting opens, and when a count gives them a seat or takes one away. Mail names the office, and no seat's number, and a recount that leaves someone in their office mails them nothing. None of that is mailed to someone who by then is disabled, is no longer admitted or has yet to use their invitation.
 - Disabling an account leaves its ballots and its seats as they are, and its nominations count if it's enabled before voting opens. A disabled winner can't answer until they're enabled again, and their time runs meanwhile.

@@ -1,10 +1,14 @@
 # One Person, One Office
 
-A web app for a club's elections. Members stand for as many offices as they like, and voters rank the candidates for each. The offices are settled from the top down, and each winner's votes in the lower races pass to each voter's next choice. If a winner declines, the same ballots are counted again, and one who doesn't answer in 168 hours keeps the seat. The roll of voters is fixed when voting opens, and an election with fewer than three ballots isn't counted. NOTES.md has the rules, and the open questions.
+A web app for a club's elections. Members stand for as many offices as they like, and voters rank the candidates for each. The offices are settled from the top down, and each winner's votes in the lower races pass to each voter's next choice. If a winner declines, the same ballots are counted again, and one who doesn't answer in 168 hours keeps the seat. The roll of voters is fixed when voting opens, and an election with fewer than three ballots isn't counted. NOTES.md has the rules.
 
 An office can have up to 20 seats, which are filled one at a time from the same ranking. Every ballot counts in full for each, so **the largest group who vote alike can take every seat.** The count isn't proportional.
 
 If a final result leaves seats vacant, an officer can call a by-election for just those, from its page. Once that's final too, its winners are listed on the first election's committee. Nobody who is already on it can stand, and nor can anyone for an office that they declined.
+
+An officer may close the voting before its closing time, and **a result doesn't show whether it was closed early.**
+
+Members are mailed when voting opens, and when a count gives them a seat or takes one away. Someone with an unused invitation is on the roll, but isn't mailed when voting opens. **Mail that can't be delivered is tried for three days,** and then given up, so after a longer outage a winner may never be told, though their 168 hours still run. A code to join is tried for just an hour.
 
 ## Starting it
 You need Stet, and Node 22.15 or later.
