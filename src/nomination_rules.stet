@@ -69,3 +69,12 @@ pub spec fn has_right_paper(db: State, id: Str) -> Bool {
   published = db.papers.row(id) else return true
   db.elections.row(id) is some(election) and are_right_races(published.races, db, id, election)
 }
+
+// README.md's limit on an election's size. slow/finish_largest.py shows that one within it
+// finishes.
+pub spec fn is_within_limit(races: [Race], roll: Roll) -> Bool {
+  roll.voters.size <= 1_500
+    and races.size <= 50
+    and races.sum(race => Int(race.candidates.size)) <= 400
+    and races.sum(race => race.seats * Int(race.candidates.size)) <= 1_200
+}

@@ -5,7 +5,7 @@ import server/private_rows { Private }
 import server/saved_state
 import server/store
 import ./committee_rules { are_two_under_way, follows, has_no_strays, stands_wrongly }
-import ./nomination_rules { has_right_paper }
+import ./nomination_rules { has_right_paper, is_within_limit }
 import ./outcome { Outcome }
 import ./paper { Ballot, LeftOff, NumberOfSeats, Paper }
 import ./roles { Role }
@@ -273,6 +273,13 @@ pub State is saved_state.Stored {
       // Likewise, no later change to an election or a nomination leaves its paper behind.
       proved require every id: Text {
         if has_right_paper(before, id) { has_right_paper(after, id) }
+      }
+
+      // Voting never opens on an election that's too large. One that's already open is let be.
+      proved require every id: Text {
+        if before.papers.row(id) is none and after.papers.row(id) is some(published) {
+          after.rolls.row(id) is some(roll) and is_within_limit(published.races, roll)
+        }
       }
 
       // A by-election's first election is final, so it keeps its counts, answers and time limits.
