@@ -12,6 +12,7 @@ Who may see and do what:
 The election:
 - Nobody is put up for an office, or withdrawn from one that's still listed, by someone else. A nomination stays on record even if its member is left off the paper.
 - The offices, their order, their numbers of seats, the candidates and the tie order are published before the first ballot, and never change afterward.
+- An election whose voting opens can always be closed, its result read, and each winner's answer taken, however full its ballots are and however many decline. So voting doesn't open on one that's over README.md's size limit, even a by-election.
 - Voters are shown the paper that their ballots are counted by. It has just those who stood and are on the roll, and its tie order has each of them once, and nobody else.
 - An election's roll is everyone who is admitted and not disabled when its voting opens, even with an unused invitation. It never changes. Everyone on it can vote until the close, and nobody else can.
 - While voting is open, nobody, even an admin, can disable someone on its roll, put them back to waiting or withdraw their invitation.
@@ -51,6 +52,7 @@ By-elections:
 ## Other rules
 - One server is one club. Any officer may run any of its elections, and may stand and vote in it.
 - An election can be edited or deleted only until voting opens. Voting can't open with fewer than three on the roll, or with none of them standing.
+- The size limit is only applied as voting opens, so it stops nobody from standing, and no election that was already open. The officer's page says what's over it, and so does the refusal, which changes nothing.
 - An office has a whole number of seats from 1 to 20, and 1 by default. Changing that keeps its nominations. Changing it, or opening the vote, is refused if it has changed since the officer saw it.
 - Members see any number of seats above 1 where they stand, vote and read the result.
 - An election may be retitled after people have stood, and its candidates aren't told.

@@ -10,6 +10,17 @@ An officer may close the voting before its closing time, and **a result doesn't 
 
 Members are mailed when voting opens, and when a count gives them a seat or takes one away. Someone with an unused invitation is on the roll, but isn't mailed when voting opens. **Mail that can't be delivered is tried for three days,** and then given up, so after a longer outage a winner may never be told, though their 168 hours still run. A code to join is tried for just an hour.
 
+## How large an election can be
+Voting opens only on an election that's small enough to finish, and a by-election has the same limit. It may have at most:
+- **1,500 people on the roll.**
+- **50 offices.**
+- **400 candidates, counting each once per office** that they stand for.
+- **1,200 candidates, counting each once per seat** that they stand for.
+
+So 40 may stand for each of ten offices of 3 seats, or 60 for one office of 20. Someone who is left off the paper isn't counted. The officer is told what's over the limit, and nominations stay open until it's put right.
+
+An election that an older release opened goes on at any size. If it has about two million ranked names, or 900,000 figures over all its counts, the server still refuses to close it by hand or to take its winners' answers.
+
 ## Starting it
 You need Stet, and Node 22.15 or later.
 
@@ -20,7 +31,7 @@ Sign in at http://127.0.0.1:8081. An admin can act as the returning officer, or 
 `stet prove` proves the claims, and `stet test` runs the tests, some of which need Chromium. Start reading at src/counting.stet for the count, src/state.stet for what's saved, and site/src/election_screen.stet for the page.
 
 ## What's proved, and what isn't
-The proofs take Stet's store and sign-in on trust. They stop at what the server sends, so they say nothing of the page. They don't rule out a panic, or a refusal for needing too much memory or time. In a very large election, that does stop closing, accepting and declining (see "Putting it online").
+The proofs take Stet's store and sign-in on trust. They stop at what the server sends, so they say nothing of the page. They don't rule out a panic, or a refusal for needing too much memory or time. So that an election within the size limit finishes is only tested: slow/finish_largest.py takes six of the largest through every decline, on the built server.
 
 **Proved of the count,** for any candidates, numbers of seats, ballots and declines:
 - Each seat goes to whoever is ranked highest on the most ballots among those still available, and a tie to whoever is earlier in the tie order. It's vacant only if nobody is available, and no office has more holders than seats.
@@ -30,7 +41,7 @@ The proofs take Stet's store and sign-in on trust. They stop at what the server 
 **Proved of every change that the server can save:**
 - Every count and recount that's saved follows the rules above. It uses all of its election's ballots and no others, and allows for every decline so far.
 - Only an officer sets up an election or opens its voting. Once voting opens, the roll, the offices, their numbers of seats, the candidates and the tie order never change.
-- Voting opens only with a roll of at least three, one of whom is standing.
+- Voting opens only with a roll of at least three, one of whom is standing, and only within the size limit.
 - The ballot paper has the offices in order, each with its number of seats and just those on the roll who stood for it. Its tie order has each candidate once, and nobody else.
 - Nobody can change someone else's nomination. Until voting opens, an officer can still remove the office or delete the election.
 - Nobody can cast or replace someone else's ballot, or vote if they're off the roll or voting isn't open. No ballot is ever removed.
@@ -50,6 +61,7 @@ The proofs don't cover what an older release saved, where an election may have n
 - A by-election's title, and that nobody is standing in it at first, are only tested.
 - Opening saves a roll of just those who are admitted and not disabled, and lists each candidate who is left off, with whether they were disabled.
 - Opening is refused if the offices, their numbers of seats or the candidates aren't those that the officer saw.
+- Opening is refused for its size just when the election is over the limit. What the refusal says is only tested.
 - Changing an office's number of seats leaves the nominations as they are. That a valid change goes through, and a stale one doesn't, is only tested.
 - Closing, by hand or by the timer, makes a count just when there are three ballots or more.
 - The first count's winners have 168 hours to answer. A recount doesn't change the time of anyone who stays in their seat, and gives 168 hours to anyone who is new to theirs. Someone who gets a seat back has either a new 168 hours or none, and that it's none just when they had already kept it is only tested.
@@ -87,9 +99,7 @@ Stet's pages are experimental.
 
 Take a backup before you upgrade from a release that had no by-elections, since it can't read what this one saves.
 
-An election's counts are saved together, with a figure for each candidate for each seat. At about 900,000 figures, a decline goes over the server's memory limit for a request, and is refused. With 1,000 candidates for each of ten offices of 20 seats, that's the fourth decline.
-
-Long ballots reach that limit too, at about two million ranked names in all, as when 1,000 ballots each rank 200 people for ten offices. Closing by hand is then refused. A closing time still brings a count, but its winners can't accept or decline.
+Give the server 1 GB of memory if an election may come near the size limit. After 400 declines, its result is 30 to 50 MB for each member who reads it.
 
 For a hosting service, run `stet release --verify --target x86_64-linux-gnu` and then `stet deploy docker`, which adds a Dockerfile and out/backup. Ship everything in out/, and give it these settings. `stet doc DEPLOY BACKUPS` has the rest.
 - HOST=0.0.0.0 serves other machines, and PORT is 8080 by default. HOSTS lists the names that people call it by, separated by commas, such as notes.example.com or a router's nas.lan or nas.fritz.box. The server refuses any other, apart from an address or a local name such as localhost.

@@ -232,6 +232,19 @@ test "voting opens with at least three on the roll, and with candidates who are 
   expect not may_open([], ["cy", "di", "ed"])
 }
 
+test "an election that was opened over the size limit is still voted in, closed and answered" {
+  var before = sample()
+  for id in ["voting", "counted"] {
+    _ = before.rolls.update(id, roll => {
+      for number in 0..1_500 { roll.voters.push(Voter { id: "{number}", name: "Guest" }) }
+    })
+  }
+
+  expect is_allowed_after(before, "cy", db => cast(edit db, "voting", "cy", ["bo"]))
+  expect is_allowed_after(before, "officer", db => close(edit db, "voting"))
+  expect is_allowed_after(before, "ann", db => decline(edit db, "ann"))
+}
+
 test "a ballot paper has just those who stood" {
   expect not is_allowed("officer", db => publish(edit db, "nominating", paper_with(["ann"])))
   expect not is_allowed("officer", db => publish(edit db, "nominating", paper_with([

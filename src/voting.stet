@@ -7,11 +7,12 @@ import ../share/turnout { fewest_ballots }
 import ./access
 import ./ballots { Receipt }
 import ./closing { Deadline }
-import ./nomination_rules { has_right_left_off, is_right_list }
+import ./nomination_rules { has_right_left_off, is_right_list, is_within_limit }
 import ./nominations { Candidate }
 import ./notices
 import ./paper { LeftOff, Paper, Race }
 import ./rolls
+import ./size_limit
 import ./stages
 import ./state { database, Election, Roll, State }
 
@@ -67,14 +68,18 @@ fn plan_for(db: State, id: Str, election: Election, accounts: [Member]) -> Plan 
   }
 }
 
-pub data Proposal { lineup: Lineup, voters: Int }
+pub data Proposal { lineup: Lineup, voters: Int, why_too_large: Text? }
 
 // A query that takes `db` can't read the accounts.
 export query proposal(officer: Staff, id: Text) -> Proposal {
   db = database.state()
   election = access.election(db, User.of_staff(officer), id)
   plan = plan_for(db, id, election, database.members().list().items)
-  Proposal { lineup: plan.lineup, voters: plan.roll.voters.size }
+  Proposal {
+    lineup: plan.lineup,
+    voters: plan.roll.voters.size,
+    why_too_large: size_limit.why_too_large(plan.lineup.races, plan.roll),
+  }
 }
 
 // The server draws the tie order, and only once, so an officer can't choose it.
@@ -99,6 +104,7 @@ Opening is backend.Change {
         and expected is some(due)
         and due.roll.voters.size >= 3
         and not due.standing.is_empty()
+        and is_within_limit(due.lineup.races, due.roll)
         and @seen.value == due.lineup
         and if @closes_at is some(time) { time > old tx.now })
     claim if succeeds {
@@ -119,6 +125,10 @@ Opening is backend.Change {
 
     if plan.standing.is_empty() {
       fail calls.invalid("Voting can't open until someone is standing who will be on the roll.")
+    }
+
+    if size_limit.why_too_large(plan.lineup.races, plan.roll) is some(reason) {
+      fail calls.invalid(reason)
     }
 
     db.papers.insert(@id, Paper { races: plan.lineup.races, tie_order: draw(plan.standing, @lot) })

@@ -48,6 +48,7 @@ def serving(program, port, roll):
     with tempfile.TemporaryDirectory() as folder, open(Path(folder, "log"), "w") as log:
         settings = {
             "PORT": str(port),
+            "STET_MEMORY": "1G",  # as README.md advises
             "SMTP": "log",
             "MAIL_FROM": "app@example.com",
             "SITE_URL": f"http://127.0.0.1:{port}",

@@ -13,11 +13,11 @@ pub view OpenVoting(id: Text) {
   live proposal = Server.voting.proposal(id)
 
   if @proposal is some(proposal) {
-    <OpeningForm id={id} lineup={proposal.lineup} voters={proposal.voters}/>
+    <OpeningForm id={id} lineup={proposal.lineup} voters={proposal.voters} why_too_large={proposal.why_too_large}/>
   }
 }
 
-view OpeningForm(id: Text, lineup: Lineup, voters: Int) {
+view OpeningForm(id: Text, lineup: Lineup, voters: Int, why_too_large: Text?) {
   live decision = calls.deciding_on(lineup)
   live unwanted = lineup.races.filter(race => race.candidates.is_empty()).map(race => race.office)
   live has_too_few = voters < fewest_ballots
@@ -45,6 +45,7 @@ view OpeningForm(id: Text, lineup: Lineup, voters: Int) {
     } else {
       <p class="muted">"The roll would have {voters} people."</p>
     }
+    if why_too_large is some(reason) { <p class="alert warning">{reason}</p> }
     for person in lineup.left_off key person.id {
       <p class="alert warning">
         "{person.name} will be left off the paper, since {why_left_off(person.reason)}."
@@ -56,7 +57,7 @@ view OpeningForm(id: Text, lineup: Lineup, voters: Int) {
       </p>
     }
     <Field label="Closing time (optional)" name="closes_at" type="datetime-local"/>
-    <button class="primary" disabled={@has_too_few or @unwanted.size == lineup.races.size}>
+    <button class="primary" disabled={@has_too_few or why_too_large is not none or @unwanted.size == lineup.races.size}>
       "Open voting"
     </button>
   </form>
