@@ -105,6 +105,7 @@ fn expect_to_catch_up(
   wait(1s)
   meanwhile = tab.screen()
   wait(15s)
+  tab.set_network(:ok)  // If no reply was held, the new page's would be.
   fresh = club.ann.open_tab(address).screen()
   expect tab.screen() == fresh
 

@@ -17,20 +17,25 @@ import ./state { Election, Nomination, Note, Office, State }
 // `offices` has the ids of those that they're standing for, with the most senior first.
 pub data Candidate { key id: Text, name: Text, statement: Note, offices: List<Text> }
 
+// An office that the member can't stand for, by its id.
+pub data Barred { office: Text, reason: Bar }
+
 // `mine` is none if the member isn't standing. Nobody is in `left_off` until voting opens.
-// `bars` has, for each office, why the member can't stand for it.
+// Until `is_published`, the offices and the candidates may still change.
 pub data Slate {
+  is_published: Bool,
   races: List<Race>,
   candidates: List<Candidate>,
   left_off: List<LeftOff>,
   mine: Candidate?,
-  bars: List<Bar?>,
+  bars: List<Barred>,
 }
 
 export query slate(user: User, db: State, id: Text) -> Slate {
   claim succeeds == access.may_see(db, user, id)
 
   // Ballots are counted by position on the saved paper, so that's what voters have to be shown.
+  claim if succeeds { result.is_published == (db.papers.row(id) is not none) }
   claim if succeeds and db.papers.row(id) is some(published) { result.races == published.races }
   claim if succeeds {
     db.elections.row(id) is some(called)
@@ -42,11 +47,12 @@ export query slate(user: User, db: State, id: Text) -> Slate {
   election = access.election(db, user, id)
   standing = candidates(db, id, election).filter(it => not db.is_off_roll(id, it.id))
   Slate {
+    is_published: db.papers.has(id),
     races: db.papers.get(id)?.races else races(election, standing),
     mine: standing.first_where(candidate => candidate.id == user.id),
     candidates: standing,
     left_off: db.rolls.read(id, roll => roll.left_off) else [],
-    bars: election.offices.map(office => committees.bar_on(db, id, user.id, office.id)),
+    bars: election.offices.filter_map(office => Barred { office: office.id, reason: try committees.bar_on(db, id, user.id, office.id) }),
   }
 }
 

@@ -37,11 +37,12 @@ test "nominations go with their office, or their election" with scenarios {
     officer.send(Server.offices.remove(id, president))
     officer.send(Server.offices.add(id, "President"))
     expect ann.send(Server.nominations.slate(id)) == Slate {
+      is_published: false,
       races: [Race { office: "President", candidates: [] }],
       candidates: [],
       left_off: [],
       mine: none,
-      bars: [none],
+      bars: [],
     }
 
     expect ann.send(Server.nominations.set_standing(id, president, true)) fails e

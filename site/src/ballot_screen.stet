@@ -25,17 +25,18 @@ view BallotScreen(id: Text) at "/elections/{id}/ballot" in Shell {
     <hgroup><h1>"Your ballot"</h1><p>{@election.details.title}</p></hgroup>
     <a class="button" href="/elections/{id}"><Icon name={icons.arrow_left}/>"Back"</a>
   </header>
-  if @election.stage is :voting and @poll?.is_off_roll == true {
+  if @election.stage is not :nominating | :voting {
+    <p class="alert">"Voting has closed."</p>
+  } else if @poll?.is_off_roll == true {
     <p class="alert">"You can't vote in this election. {off_roll_reason}"</p>
-  } else if @election.stage is :voting and @poll is some(poll) {
+  } else if @election.stage is :voting and @slate.is_published and @poll is some(poll) {
+    // The slate comes by itself, and one from before voting opened may have other offices.
     <div class="with-aside">
       <BallotForm id={id} slate={@slate} receipt={poll.receipt}/>
       <aside><Statements candidates={@slate.candidates}/></aside>
     </div>
-  } else if @election.stage is :nominating {
-    <p class="alert">"Voting hasn't opened yet."</p>
   } else {
-    <p class="alert">"Voting has closed."</p>
+    <p class="alert">"Voting hasn't opened yet."</p>
   }
 }
 

@@ -17,12 +17,13 @@ pub view Races(election: Summary, slate: Slate) {
   }
   for position, office in election.offices {
     standing = slate.candidates.filter(candidate => candidate.offices.has(office.id))
+    bar = slate.bars.first_where(it => it.office == office.id)?.reason
     <article class="card stack" id="race-{position}">
       <div class="row">
         <span class="place">{position + 1}</span>
         <h2 class="office">{office.title}</h2>
         <SeatsBadge seats={office.seats}/>
-        if election.stage is :nominating and slate.bars[position] is none {
+        if election.stage is :nominating and bar is none {
           <StandButton
             id={election.id}
             office={office}
@@ -30,7 +31,7 @@ pub view Races(election: Summary, slate: Slate) {
           />
         }
       </div>
-      if election.stage is :nominating and slate.bars[position] is some(:declined) {
+      if election.stage is :nominating and bar is some(:declined) {
         <p class="muted">"You declined this office, so you can't stand for it again."</p>
       }
       if standing.is_empty() {

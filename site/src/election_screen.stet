@@ -30,6 +30,10 @@ view ElectionScreen(id: Text) at "/elections/{id}" in Shell {
   live related = await Server.by_elections.related(id)
   live is_officer = await Server.account.is_officer()
 
+  // Each reply comes by itself, so some may be from before voting opened, with other offices. Those
+  // from afterward all agree.
+  live has_opened = @election.stage is not :nominating and @slate.is_published
+
   <title>{@election.details.title}</title>
   <header>
     <hgroup>
@@ -42,7 +46,7 @@ view ElectionScreen(id: Text) at "/elections/{id}" in Shell {
     }
   </header>
   <Steps stage={@election.stage}/>
-  match (@poll, @counted) {
+  match (if @has_opened { @poll } else { none }, @counted) {
     (none, _) => <Nominating election={@election} slate={@slate} is_officer={@is_officer}/>
     (some(poll), none) if @election.stage is :not_counted => <NotCounted
       election={@election}

@@ -11,7 +11,7 @@ pub view OwnNomination(election: Summary, slate: Slate) {
       offices = election.offices.filter(office => candidate.offices.has(office.id))
       <h2>"You're standing for {locale.list(offices.map(office => office.title))}"</h2>
       <StatementForm id={election.id} candidate={candidate}/>
-    } else if slate.bars.has(some(:holds_a_seat)) {
+    } else if slate.bars.any(it => it.reason is :holds_a_seat) {
       <h2>"You already have a seat on this committee"</h2>
       <p>"Nobody may hold two, so you can't stand in this by-election. You can still vote."</p>
     } else {
