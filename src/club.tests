@@ -16,6 +16,11 @@ import ./voting { Poll }
 pub fn new_officer() -> TestClient { invited("Olive", :officer).0 }
 pub fn new_member(name: Str) -> TestClient { invited(name).0 }
 
+// These may share a name, or have one that wouldn't do for an address.
+pub fn new_members(names: [Str]) -> List<TestClient> {
+  List.filled_by(names.size, number => invited("member{number}", called: names[number]).0)
+}
+
 // Returns the election's id.
 pub fn call_election(officer: TestClient, titles: [Str]) -> Text {
   id = officer.send(Server.elections.create(Details { title: "Committee", note: "" }))
