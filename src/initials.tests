@@ -1,9 +1,13 @@
 // The circle beside a name has its initials.
-import test_tabs { css }
-import server/scenarios
+import calls { Edit }
+import test_tabs { BrowserTab, css }
+import server/scenarios { TestClient }
+import ./by_elections { by_election_for }
 import ./club { Club, new_members, open_voting, stand }
 import ./main { play }
+import ./nominations
 import ./offices
+import ./seats
 
 test "a namesake's number isn't among their initials" with scenarios, test_tabs {
   play(() => {
@@ -24,5 +28,68 @@ test "a namesake's number isn't among their initials" with scenarios, test_tabs 
     after.click(css("summary", showing: "Seat 1"))
     expect after.texts(css(".score .name")).sorted() == names
     expect after.texts(css(".score .avatar")).sorted() == initials
+  })
+}
+
+// The last has a number of its own, which only looks like a namesake's.
+table Name  | typed: Str {
+  one_word  | "Sam"
+  two_words | "Sam Lee"
+  three     | "Sam de Lee"
+  accented  | "Émile"
+  bracketed | "Sam (2)"
+}
+
+// Gives the initials in each one's own header, by the name that they're standing under.
+fn stand_all(club: Club, members: [TestClient]) -> Map<Text, Text> {
+  for member in members {
+    stand(member, club.id, [0])
+    _ = member.send(Server.nominations.set_statement(club.id, Edit.of("", "Pick me.")))
+  }
+
+  Map.of(members, member => {
+    (own, tab) = (member.send(Server.nominations.slate(club.id)).mine, member.open_tab("/account"))
+    (own?.name else panic("they stood"), copy tab.texts(css("header .avatar"))[0])
+  })
+}
+
+// The one vote leaves the second winner among those whose figures are withheld.
+fn elect(club: Club, members: [TestClient], first_choice: Str) {
+  open_voting(club.officer, club.id)
+  club.vote(club.ann, [first_choice])
+  club.cast_two_blanks()
+  club.close()
+  for member in members { _ = member.post_call(Server.seats.accept(club.id, 0)) }
+}
+
+fn expect_circles(club: Club, initials: Map<Text, Text>) {
+  tab = club.open_tab(club.ann)
+  names = tab.texts(css("main .person .name, .committee :not(.vacant) > .holder"))
+  expect not names.is_empty()
+  expect tab.texts(css("main .avatar")) == names.filter_map(name => initials.get(name))
+}
+
+test "wherever a candidate has a circle, it's the one in their own header" (
+  names: [Name; 4],
+  has_one_seat: Bool,
+) with scenarios, test_tabs {
+  set_time_limit(5m)
+  play(() => {
+    (club, members) = (Club.electing([]), new_members(names.map(name => name.typed)))
+    club.officer.send(Server.offices.add(club.id, "Trustee", if has_one_seat { 1 } else { 4 }))
+    var initials = stand_all(club, members[..2])
+    expect_circles(club, initials)
+    elect(club, members[..2], initials.keys()[0])
+    expect_circles(club, initials)
+    if has_one_seat { return }
+
+    by = by_election_for(club)
+    later = stand_all(by, members[2..])
+    elect(by, members[2..], later.keys()[0])
+    for name, circle in later {
+      if initials.get_or_insert(name, circle) != circle { return }  // "Sam (2)" is two people.
+    }
+
+    expect_circles(club, initials)
   })
 }
