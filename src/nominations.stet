@@ -15,7 +15,8 @@ import ./stages
 import ./state { Election, Nomination, Note, Office, State }
 
 // `offices` has the ids of those that they're standing for, with the most senior first.
-pub data Candidate { key id: Text, name: Text, statement: Note, offices: List<Text> }
+// `plain_name` is without the number that `name` has if they have a namesake.
+pub data Candidate { key id: Text, name: Text, plain_name: Text, statement: Note, offices: List<Text> }
 
 // An office that the member can't stand for, by its id.
 pub data Barred { office: Text, reason: Bar }
@@ -107,6 +108,7 @@ fn unsorted_candidates(db: State, id: Str, election: Election) -> List<Candidate
   nominated = rows.map((((_, member), nomination)) => Candidate {
     id: member,
     name: account.name_of(db, member),
+    plain_name: account.name_of(db, member),
     statement: nomination.statement,
     offices: listed_offices(election, nomination),
   })

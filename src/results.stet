@@ -1,6 +1,7 @@
 // The counts, as every member sees them. They're made from the saved totals, and not from ballots.
 import server/backend { Now, User }
 import ./access
+import ./account
 import ./committees
 import ./counting { Round, Tally }
 import ./nominations
@@ -52,7 +53,7 @@ pub data Results {
 }
 
 // Someone who won a by-election. `office` is an id.
-pub data Winner { id: Text, name: Text, office: Text, answer: Answer }
+pub data Winner { id: Text, name: Text, plain_name: Text, office: Text, answer: Answer }
 
 // With fewer than this passed on for a seat, showing where they went would describe single ballots.
 const fewest_passed_on_to_show = 3
@@ -171,6 +172,7 @@ fn winners_of(db: State, id: Str, now: Moment) -> List<Winner> {
   decided.latest.seats().sorted_by(seat => seat.member).map(seat => Winner {
     id: seat.member,
     name: names.get(seat.member) else panic("a winner stood"),
+    plain_name: account.name_of(db, seat.member),
     office: election.offices[seat.race].id,
     answer: answer_for(decided, seat, now),
   })

@@ -8,6 +8,10 @@ pub fn name_of(slate: Slate, member: Str) -> Text {
   slate.candidates.first_where(candidate => candidate.id == member)?.name else "A candidate"
 }
 
+pub fn plain_name_of(slate: Slate, member: Str) -> Text {
+  slate.candidates.first_where(candidate => candidate.id == member)?.plain_name else "A candidate"
+}
+
 pub view Races(election: Summary, slate: Slate) {
   if election.offices.is_empty() {
     <div class="empty">
@@ -38,7 +42,7 @@ pub view Races(election: Summary, slate: Slate) {
         <p class="muted">"Nobody is standing."</p>
       } else {
         <ul class="candidates">
-          for candidate in standing { <li><Named name={candidate.name}/></li> }
+          for candidate in standing { <li><Named name={candidate.name} plain_name={candidate.plain_name}/></li> }
         </ul>
       }
     </article>
@@ -63,7 +67,7 @@ pub view Statements(candidates: List<Candidate>) {
     <h2 class="heading">"In their own words"</h2>
     <ul class="statements">
       for candidate in @speakers {
-        <li><Named name={candidate.name}/><p class="written muted">{candidate.statement}</p></li>
+        <li><Named name={candidate.name} plain_name={candidate.plain_name}/><p class="written muted">{candidate.statement}</p></li>
       }
     </ul>
   }

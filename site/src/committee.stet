@@ -7,10 +7,10 @@ import ../../share/answering { hours_to_answer }
 import ../../src/elections { Office }
 import ../../src/nominations { Slate }
 import ../../src/results { Answer, Results, Winner }
-import ./candidates { name_of }
+import ./candidates { name_of, plain_name_of }
 import ./layout { SeatsBadge }
 
-data Holder { key id: Text, name: Text, answer: Answer, is_by_elected: Bool = false }
+data Holder { key id: Text, name: Text, plain_name: Text, answer: Answer, is_by_elected: Bool = false }
 
 pub view Committee(
   offices: List<Office>,
@@ -42,13 +42,13 @@ pub view Committee(
 fn holders_of(race: Size, results: Results, slate: Slate, by_elected: [Winner]) -> List<Holder> {
   var holders = List<Holder>()
   for i, id in results.latest.races[race].holders {
-    holders.push(Holder { id, name: name_of(slate, id), answer: results.answers[race][i] })
+    holders.push(Holder { id, name: name_of(slate, id), plain_name: plain_name_of(slate, id), answer: results.answers[race][i] })
   }
 
   for winner in by_elected {
-    Winner { id, name, answer, .. } = winner
+    Winner { id, name, plain_name, answer, .. } = winner
     place = holders.find_where(it => unicode.name_key(it.name) > unicode.name_key(name))
-    holders.insert(place else holders.size, Holder { id, name, answer, is_by_elected: true })
+    holders.insert(place else holders.size, Holder { id, name, plain_name, answer, is_by_elected: true })
   }
 
   holders
@@ -58,7 +58,7 @@ view OneSeat(office: Office, holders: List<Holder>) {
   <li class="card" class.vacant={holders.is_empty()}>
     <span class="title">{office.title}</span>
     if holders.first() is some(holder) {
-      <Avatar class="portrait" name={holder.name}/>
+      <Avatar class="portrait" name={holder.plain_name}/>
       <NameAndAnswer holder={holder}/>
     } else {
       <span class="portrait"><Icon name={icons.armchair}/></span>
@@ -77,7 +77,7 @@ view SeveralSeats(office: Office, holders: List<Holder>) {
     <ul>
       for holder in holders {
         <li>
-          <Avatar class="portrait" name={holder.name}/>
+          <Avatar class="portrait" name={holder.plain_name}/>
           <div><NameAndAnswer holder={holder}/></div>
         </li>
       }

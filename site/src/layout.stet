@@ -51,7 +51,7 @@ pub view Shell(children: view()) in Layout {
         </a>
       </nav>
       <div class="row">
-        <span class="wide-only"><Named name={@name}/></span>
+        <span class="wide-only"><Named name={@name} plain_name={@name}/></span>
         <button class="ghost" on.click={Server.sign_out("/")}>"Sign out"</button>
       </div>
     </header>
@@ -63,8 +63,9 @@ pub view Shell(children: view()) in Layout {
 // the div.
 pub view Field(label: Str, ...input) {<div><label>{label} <input .../></label></div>}
 
-pub view Named(name: Str) {
-  <span class="person"><Avatar name={name}/><span class="name">{name}</span></span>
+// A namesake's initials come from their `plain_name`, which has no number.
+pub view Named(name: Str, plain_name: Str) {
+  <span class="person"><Avatar name={plain_name}/><span class="name">{name}</span></span>
 }
 
 // Goes beside an office's title.

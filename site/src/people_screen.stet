@@ -39,7 +39,7 @@ view PeopleScreen() at "/people" in Shell {
     <data_table.Table table={@roll} label="People">
       view cell(person, field) {
         match field {
-          "name" => <Named name={person.name}/>
+          "name" => <Named name={person.name} plain_name={person.name}/>
           "role" => <Standing person={person}/>
           "actions" => if person.may_change { <Actions person={person} is_admin={@is_admin}/> }
           else => "{@roll.cell_text(person, field)}"

@@ -3,7 +3,7 @@ import icons { Icon }
 import locale
 import ../../src/nominations { Slate }
 import ../../src/results { Absence, RaceResult, RoundResult, Score }
-import ./candidates { name_of }
+import ./candidates { name_of, plain_name_of }
 import ./layout { Named, SeatsBadge }
 
 pub view RaceCard(position: Int, race: RaceResult, ballots: Int, slate: Slate) {
@@ -61,7 +61,7 @@ view Figures(race: RaceResult, turn: Size, ballots: Int, slate: Slate) {
     for score in round.scores {
       <ScoreRow
         score={score}
-        name={name_of(slate, score.candidate)}
+        slate={slate}
         is_winner={round.winner == score.candidate}
         ballots={ballots}
       />
@@ -75,13 +75,17 @@ view Withheld(race: RaceResult, slate: Slate) {
     <h4>"Also elected, in order of name"</h4>
     <ul>
       for holder in race.holders if not race.rounds.any(round => round.winner == holder) {
-        <li><Named name={name_of(slate, holder)}/></li>
+        <li><NamedCandidate member={holder} slate={slate}/></li>
       }
     </ul>
     <p class="muted">
       "Seat {race.rounds.size} was won with just one or two votes, so the later seats' figures and order aren't shown. They could spell out a voter's ranking."
     </p>
   </div>
+}
+
+view NamedCandidate(member: Str, slate: Slate) {
+  <Named name={name_of(slate, member)} plain_name={plain_name_of(slate, member)}/>
 }
 
 view Remarks(lines: List<Text>) {
@@ -93,10 +97,10 @@ view Remarks(lines: List<Text>) {
 }
 
 // A full bar stands for all of the ballots.
-view ScoreRow(score: Score, name: Text, is_winner: Bool, ballots: Int) {
+view ScoreRow(score: Score, slate: Slate, is_winner: Bool, ballots: Int) {
   <li class="score" class.winner={is_winner}>
     <span class="person">
-      <Named name={name}/>
+      <NamedCandidate member={score.candidate} slate={slate}/>
       if is_winner {
         <span class="badge primary"><Icon name={icons.check}/>"Elected"</span>
       }
