@@ -1,0 +1,63 @@
+// Wherever people are in order of name, accents make no difference.
+import test_tabs { css }
+import server/scenarios { TestClient }
+import ./by_elections { by_election_for }
+import ./club { Club, call_election, new_members, new_officer, open_voting, stand }
+import ./main { play }
+import ./offices
+import ./seats
+import ./silence { shown }
+
+// Nobody else is a member, apart from Ada and Olive.
+fn with_trustees(seats: Int) -> (Club, List<TestClient>) {
+  officer = new_officer()
+  id = call_election(officer, [])
+  officer.send(Server.offices.add(id, "Trustee", seats))
+  members = new_members(["Zoe Young", "Émile Roux", "Óscar Díaz", "Fay", "Åsa Berg", "Łukasz"])
+  (Club { id, officer, ann: members[0], bo: members[1], cy: members[2] }, members)
+}
+
+test "the candidates, the ballot, the roll and the list of people disregard accents"
+    with scenarios, test_tabs {
+  play(() => {
+    (club, members) = with_trustees(1)
+    for member in members { stand(member, club.id, [0]) }
+    standing: List<Text> = ["Åsa Berg", "Émile Roux", "Fay", "Łukasz", "Óscar Díaz", "Zoe Young"]
+    expect shown(club, ".candidates .name") == standing
+
+    open_voting(club.officer, club.id)
+    expect club.ann.open_tab("/elections/{club.id}/ballot").texts(css(".choice")) == standing
+    expect shown(club, ".roll li")
+      == ["Ada", "Åsa Berg", "Émile Roux", "Fay", "Łukasz", "Olive", "Óscar Díaz", "Zoe Young"]
+
+    // Swedish has Å after Z, but there's one rule for all languages.
+    office = club.officer.open_tab("/")
+    office.set_language("sv")
+    office.visit("/people")
+    expect office.texts(css("td .name")).filter(name => standing.has(name)) == standing
+  })
+}
+
+test "withheld winners and the committee disregard accents, with a by-election's winner too"
+    with scenarios, test_tabs {
+  play(() => {
+    (club, members) = with_trustees(5)
+    for member in members[..4] { stand(member, club.id, [0]) }
+    open_voting(club.officer, club.id)
+    for voter in members[..2] { club.vote(voter, ["Fay, Zoe Young, Óscar Díaz, Émile Roux"]) }
+    club.vote(members[2], ["Zoe Young"])
+    club.close()
+    expect shown(club, ".score .name")[..2] == ["Fay", "Zoe Young"]
+    expect shown(club, ".votes") == ["2 votes", "1 vote", "0 votes", "0 votes"]
+    expect shown(club, ".withheld .name") == ["Émile Roux", "Óscar Díaz", "Zoe Young"]
+    for member in members[..4] { member.send(Server.seats.accept(club.id, 0)) }
+
+    by = by_election_for(club)
+    stand(members[5], by.id, [0])
+    open_voting(by.officer, by.id)
+    for voter in members[..3] { by.vote(voter, ["Łukasz"]) }
+    by.close()
+    members[5].send(Server.seats.accept(by.id, 0))
+    expect shown(club, ".holder") == ["Émile Roux", "Fay", "Łukasz", "Óscar Díaz", "Zoe Young"]
+  })
+}
