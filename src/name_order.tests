@@ -1,7 +1,9 @@
 // Wherever people are in order of name, accents make no difference.
-import test_tabs { css }
+import test_tabs { css, open_blank_tab }
 import server/scenarios { TestClient }
+import ./account { sign_in_by_form }
 import ./by_elections { by_election_for }
+import ../share/name_order { sort_key }
 import ./club { Club, call_election, new_members, new_officer, open_voting, stand }
 import ./main { play }
 import ./offices
@@ -31,9 +33,10 @@ test "the candidates, the ballot, the roll and the list of people disregard acce
       == ["Ada", "Åsa Berg", "Émile Roux", "Fay", "Łukasz", "Olive", "Óscar Díaz", "Zoe Young"]
 
     // Swedish has Å after Z, but there's one rule for all languages.
-    office = club.officer.open_tab("/")
+    office = open_blank_tab()
     office.set_language("sv")
     office.visit("/people")
+    sign_in_by_form(office, "Olive", "a-password")
     expect office.texts(css("td .name")).filter(name => standing.has(name)) == standing
   })
 }
@@ -60,4 +63,13 @@ test "withheld winners and the committee disregard accents, with a by-election's
     members[5].send(Server.seats.accept(by.id, 0))
     expect shown(club, ".holder") == ["Émile Roux", "Fay", "Łukasz", "Óscar Díaz", "Zoe Young"]
   })
+}
+
+test "a letter goes with its plain one, however its accent is drawn or was typed" {
+  for name in ["Øya", "ǾYA", "O\u{301}ya", " Ọya", "Öya"] {
+    expect sort_key(name) == sort_key("oya")
+  }
+
+  expect sort_key("Đặng İpek Ħal") == sort_key("Dang Ipek Hal")
+  expect sort_key("Άννα") == sort_key("αννα")
 }

@@ -1,7 +1,7 @@
 // Who is standing for what. Members put themselves forward, for as many offices as they like.
 import calls { Edit }
-import unicode
 import server/backend { Tx, User }
+import ../share/name_order
 import ./access
 import ./account
 import ./committee_rules { may_stand }
@@ -93,7 +93,7 @@ pub fn candidates(db: State, id: Str, election: Election) -> List<Candidate> {
   claim is_right_list(result, db, id, election, none)
 
   var standing = unsorted_candidates(db, id, election)
-  standing.sort_by(candidate => unicode.name_key(candidate.name))
+  standing.sort_by(candidate => name_order.sort_key(candidate.name))
   prove is_right_list(standing, db, id, election, none)
   keys = Map.of(standing, candidate => (candidate.id, person_key(candidate.name)))
   standing.map(candidate => Candidate { ..candidate, name: distinct_name(candidate, keys) })

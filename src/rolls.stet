@@ -1,7 +1,7 @@
 // Who may vote in an election, which is fixed when its voting opens.
-import unicode
 import server/backend { User }
 import server/members { Member }
+import ../share/name_order
 import ./access
 import ./account
 import ./nomination_rules { has_right_left_off }
@@ -49,5 +49,5 @@ fn voters_among(db: State, accounts: [Member]) -> List<Voter> {
 
   accounts.filter(access.is_in_good_standing)
     .map(it => Voter { id: it.id, name: account.name_of(db, it.id) })
-    .sorted_by(voter => unicode.name_key(voter.name))
+    .sorted_by(voter => name_order.sort_key(voter.name))
 }

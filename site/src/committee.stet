@@ -2,8 +2,8 @@
 import avatar { Avatar }
 import icons { Icon }
 import locale
-import unicode
 import ../../share/answering { hours_to_answer }
+import ../../share/name_order
 import ../../src/elections { Office }
 import ../../src/nominations { Slate }
 import ../../src/results { Answer, Results, Winner }
@@ -38,7 +38,7 @@ pub view Committee(
   </p>
 }
 
-// The count's own holders come in order of name, and each by-election's winner is fitted in.
+// Gives the count's own holders and the by-elections' winners together, in order of name.
 fn holders_of(race: Size, results: Results, slate: Slate, by_elected: [Winner]) -> List<Holder> {
   var holders = List<Holder>()
   for i, id in results.latest.races[race].holders {
@@ -47,11 +47,10 @@ fn holders_of(race: Size, results: Results, slate: Slate, by_elected: [Winner]) 
 
   for winner in by_elected {
     Winner { id, name, plain_name, answer, .. } = winner
-    place = holders.find_where(it => unicode.name_key(it.name) > unicode.name_key(name))
-    holders.insert(place else holders.size, Holder { id, name, plain_name, answer, is_by_elected: true })
+    holders.push(Holder { id, name, plain_name, answer, is_by_elected: true })
   }
 
-  holders
+  holders.sorted_by(holder => name_order.sort_key(holder.plain_name))
 }
 
 view OneSeat(office: Office, holders: List<Holder>) {
