@@ -65,6 +65,7 @@ By-elections:
 - Titles have up to 80 characters, and notes and statements up to 500.
 - Candidates are listed by name, and those whose names have the same letters are numbered, as in "Sam Lee (2)". Capitals, spaces, digits, punctuation and invisible characters don't make a name different. A circle has the initials, and the color, of the name without its number.
 - Order of name disregards capitals and accents, by one rule for all languages, so Å goes with A, and Ł with L. Accents still make names different for numbering. An older release's ballot paper and roll keep their order.
+- A name or a title that's written from right to left reads in its own direction, and never moves what's around it, on the page or in mail. Sentences and lists still run from left to right.
 - The officer who admits someone checks that their name is their own. The app doesn't notice one that's invisible, is that of a member who isn't standing, or imitates another with a different alphabet or direction of writing.
 - The tie order is drawn by lot when voting opens, and serves for all of that election's offices.
 - Someone who is admitted or enabled while voting is open can read the election, and is told why they can't vote.

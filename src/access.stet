@@ -3,6 +3,7 @@
 import calls
 import server/backend { Staff, User }
 import server/members { Member }
+import ../share/direction { isolated }
 import ./committees
 import ./outcome { Outcome }
 import ./paper { Paper, Seat }
@@ -41,7 +42,7 @@ pub fn check_may_shut_out(db: State, member: Str, now: Moment) {
   })
 
   if voting_in.is_empty() { return }
-  titles = voting_in.map(((_, open)) => Text(open.title)).join(" and ")
+  titles = voting_in.map(((_, open)) => isolated(open.title)).join(" and ")
   fail calls.forbidden("They're on the roll for {titles}, so that has to wait until voting closes.")
 }
 

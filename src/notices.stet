@@ -8,6 +8,7 @@ import server/jobs
 import server/mail
 import server/saved_state { Tx }
 import ../share/answering { hours_to_answer }
+import ../share/direction { isolated }
 import ./access
 import ./mail_settings
 import ./outcome { Outcome }
@@ -82,17 +83,18 @@ fn send(notice: Notice) {
 // Gives the subject and the text, or none if there's no longer anything to say.
 fn wording(db: State, notice: Notice, now: Moment) -> (Text, Text)? {
   election = try db.elections.get(notice.election)
+  title = isolated(election.title)
   match (notice.topic, db.outcomes.get(notice.election)) {
     (:voting, _) if not db.is_closed(notice.election) =>
-      ("Voting is open", "{election.title}: you can now cast your ballot.")
+      ("Voting is open", "{title}: you can now cast your ballot.")
     (:seat, some(outcome)) => {
       seat = outcome.latest.seats().first_where(it => it.member == notice.member)
         else return (
           "There has been a recount",
-          "{election.title}: after a recount, you no longer hold an office.",
+          "{title}: after a recount, you no longer hold an office.",
         )
-      office = election.offices[seat.race].title
-      news: Text = "{election.title}: you've been elected {office}."
+      office = isolated(election.offices[seat.race].title)
+      news: Text = "{title}: you've been elected {office}."
       ("You've been elected", "{news}\n\n{time_limit(outcome, seat, now)}")
     }
     else => none

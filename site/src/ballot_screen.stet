@@ -5,13 +5,14 @@ import locale
 import router
 import widgets/dialog
 import widgets/toasts
+import ../../share/direction { isolated }
 import ../../src/ballots { Receipt }
 import ../../src/elections
 import ../../src/nominations { Slate }
 import ../../src/paper { Ballot }
 import ../../src/voting
 import ./candidates { Statements }
-import ./layout { Shell }
+import ./layout { Isolated, Shell }
 import ./ranking { Ranking }
 import ./roll { off_roll_reason }
 
@@ -22,7 +23,7 @@ view BallotScreen(id: Text) at "/elections/{id}/ballot" in Shell {
 
   <title>"Your ballot"</title>
   <header>
-    <hgroup><h1>"Your ballot"</h1><p>{@election.details.title}</p></hgroup>
+    <hgroup><h1>"Your ballot"</h1><p><Isolated text={@election.details.title}/></p></hgroup>
     <a class="button" href="/elections/{id}"><Icon name={icons.arrow_left}/>"Back"</a>
   </header>
   if @election.stage is not :nominating | :voting {
@@ -54,7 +55,7 @@ view BallotForm(id: Text, slate: Slate, receipt: Receipt) {
 
   fn cast() {
     if not @skipped.is_empty() {
-      question = "Leave {locale.list(@skipped)} blank?"
+      question = "Leave {locale.list(@skipped.map(isolated))} blank?"
       if not await dialog.confirm(
         question,
         detail: "You'll have no say where you've ranked nobody.",

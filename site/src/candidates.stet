@@ -2,7 +2,7 @@
 import icons { Icon }
 import ../../src/elections { Office, Summary }
 import ../../src/nominations { Candidate, Slate }
-import ./layout { Named, SeatsBadge }
+import ./layout { Isolated, Named, SeatsBadge }
 
 pub fn name_of(slate: Slate, member: Str) -> Text {
   slate.candidates.first_where(candidate => candidate.id == member)?.name else "A candidate"
@@ -25,7 +25,7 @@ pub view Races(election: Summary, slate: Slate) {
     <article class="card stack" id="race-{position}">
       <div class="row">
         <span class="place">{position + 1}</span>
-        <h2 class="office">{office.title}</h2>
+        <h2 class="office"><Isolated text={office.title}/></h2>
         <SeatsBadge seats={office.seats}/>
         if election.stage is :nominating and bar is none {
           <StandButton

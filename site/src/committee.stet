@@ -8,7 +8,7 @@ import ../../src/elections { Office }
 import ../../src/nominations { Slate }
 import ../../src/results { Answer, Results, Winner }
 import ./candidates { name_of, plain_name_of }
-import ./layout { SeatsBadge }
+import ./layout { Isolated, SeatsBadge }
 
 data Holder { key id: Text, name: Text, plain_name: Text, answer: Answer, is_by_elected: Bool = false }
 
@@ -55,7 +55,7 @@ fn holders_of(race: Size, results: Results, slate: Slate, by_elected: [Winner]) 
 
 view OneSeat(office: Office, holders: List<Holder>) {
   <li class="card" class.vacant={holders.is_empty()}>
-    <span class="title">{office.title}</span>
+    <span class="title"><Isolated text={office.title}/></span>
     if holders.first() is some(holder) {
       <Avatar class="portrait" name={holder.plain_name}/>
       <NameAndAnswer holder={holder}/>
@@ -71,7 +71,7 @@ view SeveralSeats(office: Office, holders: List<Holder>) {
 
   <li class="card several">
     <div class="row">
-      <span class="title">{office.title}</span><SeatsBadge seats={office.seats}/>
+      <span class="title"><Isolated text={office.title}/></span><SeatsBadge seats={office.seats}/>
     </div>
     <ul>
       for holder in holders {
@@ -91,7 +91,7 @@ view SeveralSeats(office: Office, holders: List<Holder>) {
 }
 
 view NameAndAnswer(holder: Holder) {
-  <span class="holder">{holder.name}</span>
+  <span class="holder"><Isolated text={holder.name}/></span>
   if holder.is_by_elected { <span class="badge">"By-election"</span> }
   match holder.answer {
     :awaited(until) => {

@@ -4,6 +4,7 @@ import widgets/tabs
 import ../../src/nominations { Slate }
 import ../../src/results { CountResult, Results }
 import ./candidates { name_of }
+import ./layout { Isolated }
 import ./race_card { RaceCard }
 
 pub view Counts(results: Results, slate: Slate) {
@@ -43,14 +44,15 @@ view Changes(previous: CountResult, count: CountResult, slate: Slate) {
   seat = count.cause else return
 
   <div class="card stack featured changes">
-    <h3>"{name_of(slate, seat.member)} declined {count.races[seat.race].office}"</h3>
+    <h3><Isolated text={name_of(slate, seat.member)}/> " declined " <Isolated text={count.races[seat.race].office}/></h3>
     <ul>
       for position, race in count.races key position {
         was = previous.races[position].holders
         if was != race.holders {
           <li>
-            "{race.office}: {difference(slate, was, race.holders)} → "
-            <b>{difference(slate, race.holders, was)}</b>
+            <Isolated text={race.office}/> ": "
+            <Names names={difference(slate, was, race.holders)}/> " → "
+            <b><Names names={difference(slate, race.holders, was)}/></b>
           </li>
         }
       }
@@ -58,9 +60,16 @@ view Changes(previous: CountResult, count: CountResult, slate: Slate) {
   </div>
 }
 
+view Names(names: List<Text>) {
+  for i, name in names key i {
+    if i > 0 { ", " }
+    <Isolated text={name}/>
+  }
+}
+
 // Names the holders and the vacancies that an office has in one count, and not in the other.
-fn difference(slate: Slate, holders: [Text], others: [Text]) -> Text {
+fn difference(slate: Slate, holders: [Text], others: [Text]) -> List<Text> {
   var names = holders.filter(member => not others.has(member)).map(member => name_of(slate, member))
   for _ in holders.size..others.size { names.push("vacant") }
-  names.join(", ")
+  names
 }

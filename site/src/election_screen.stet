@@ -1,5 +1,6 @@
 // One election, at whichever stage it has reached.
 import icons { Icon }
+import ../../share/direction { isolated }
 import ../../share/turnout { fewest_ballots }
 import ../../src/account
 import ../../src/by_elections { Related }
@@ -11,7 +12,7 @@ import ../../src/voting { Poll }
 import ./candidates { Races, Statements }
 import ./committee { Committee }
 import ./counts { Counts }
-import ./layout { Shell }
+import ./layout { Isolated, Shell }
 import ./officer_desk { CloseVoting, OpenVoting }
 import ./own_nomination { OwnNomination }
 import ./own_seat { OwnSeat }
@@ -34,10 +35,10 @@ view ElectionScreen(id: Text) at "/elections/{id}" in Shell {
   // from afterward all agree.
   live has_opened = @election.stage is not :nominating and @slate.is_published
 
-  <title>{@election.details.title}</title>
+  <title>{isolated(@election.details.title)}</title>
   <header>
     <hgroup>
-      <h1>{@election.details.title}</h1>
+      <h1><Isolated text={@election.details.title}/></h1>
       <p class="written">{@election.details.note}</p>
       if @related.first is some(link) { <FirstElection link={link}/> }
     </hgroup>

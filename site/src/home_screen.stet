@@ -2,9 +2,10 @@
 import icons { Icon }
 import router
 import widgets/dialog
+import ../../share/direction { isolated }
 import ../../src/account
 import ../../src/elections { Duty, Summary }
-import ./layout { Field, Shell }
+import ./layout { Field, Isolated, Shell }
 import ./stages { StageBadge }
 
 view HomeScreen() at "/" in Shell {
@@ -47,8 +48,8 @@ view ElectionCard(election: Summary, duty: Duty?, is_off_roll: Bool) {
   <li class="card banner" class.featured={duty is not none}>
     <div>
       <p><StageBadge stage={election.stage}/></p>
-      <h2><a href="/elections/{election.id}">{election.details.title}</a></h2>
-      <p class="muted">{election.offices.map(office => office.title).join(" · ")}</p>
+      <h2><a href="/elections/{election.id}"><Isolated text={election.details.title}/></a></h2>
+      <p class="muted">{election.offices.map(office => isolated(office.title)).join(" · ")}</p>
     </div>
     <a class="button" class.primary={duty is not none} href="/elections/{election.id}">
       match (duty, election.stage) {

@@ -4,6 +4,7 @@ import icons { Icon }
 import router
 import widgets/dialog
 import widgets/toasts
+import ../../share/direction
 import ../../src/account
 import ./sign_in { SignInAgain }
 
@@ -63,9 +64,12 @@ pub view Shell(children: view()) in Layout {
 // the div.
 pub view Field(label: Str, ...input) {<div><label>{label} <input .../></label></div>}
 
+// Every name and title is drawn by this, since it may be written from right to left.
+pub view Isolated(text: Str) {<bdi>{direction.confined(text)}</bdi>}
+
 // A namesake's initials come from their `plain_name`, which has no number.
 pub view Named(name: Str, plain_name: Str) {
-  <span class="person"><Avatar name={plain_name}/><span class="name">{name}</span></span>
+  <span class="person"><Avatar name={plain_name}/><span class="name"><Isolated text={name}/></span></span>
 }
 
 // Goes beside an office's title.

@@ -3,10 +3,11 @@ import calls
 import editing { Draft }
 import locale
 import widgets/dialog
+import ../../share/direction { isolated }
 import ../../share/turnout { fewest_ballots }
 import ../../src/closing { Deadline }
 import ../../src/voting { Lineup, Poll }
-import ./layout { Field }
+import ./layout { Field, Isolated }
 import ./roll { why_left_off }
 
 pub view OpenVoting(id: Text) {
@@ -48,12 +49,13 @@ view OpeningForm(id: Text, lineup: Lineup, voters: Int, why_too_large: Text?) {
     if why_too_large is some(reason) { <p class="alert warning">{reason}</p> }
     for person in lineup.left_off key person.id {
       <p class="alert warning">
-        "{person.name} will be left off the paper, since {why_left_off(person.reason)}."
+        <Isolated text={person.name}/>
+        " will be left off the paper, since {why_left_off(person.reason)}."
       </p>
     }
     if not @unwanted.is_empty() {
       <p class="alert warning">
-        "With nobody standing, {locale.list(@unwanted)} would be left vacant."
+        "With nobody standing, {locale.list(@unwanted.map(isolated))} would be left vacant."
       </p>
     }
     <Field label="Closing time (optional)" name="closes_at" type="datetime-local"/>

@@ -2,6 +2,7 @@
 import editing { Draft }
 import locale
 import widgets/toasts
+import ../../share/direction { isolated }
 import ../../src/elections { Summary }
 import ../../src/nominations { Candidate, Slate }
 
@@ -9,7 +10,7 @@ pub view OwnNomination(election: Summary, slate: Slate) {
   <div class="card stack featured">
     if slate.mine is some(candidate) {
       offices = election.offices.filter(office => candidate.offices.has(office.id))
-      <h2>"You're standing for {locale.list(offices.map(office => office.title))}"</h2>
+      <h2>"You're standing for {locale.list(offices.map(office => isolated(office.title)))}"</h2>
       <StatementForm id={election.id} candidate={candidate}/>
     } else if slate.bars.any(it => it.reason is :holds_a_seat) {
       <h2>"You already have a seat on this committee"</h2>

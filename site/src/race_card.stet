@@ -1,16 +1,17 @@
 // How one office was decided.
 import icons { Icon }
 import locale
+import ../../share/direction { isolated }
 import ../../src/nominations { Slate }
 import ../../src/results { Absence, RaceResult, RoundResult, Score }
 import ./candidates { name_of, plain_name_of }
-import ./layout { Named, SeatsBadge }
+import ./layout { Isolated, Named, SeatsBadge }
 
 pub view RaceCard(position: Int, race: RaceResult, ballots: Int, slate: Slate) {
   <article class="card stack" id="race-{position}">
     <div class="row">
       <span class="place">{position + 1}</span>
-      <h3 class="office">{race.office}</h3>
+      <h3 class="office"><Isolated text={race.office}/></h3>
       <SeatsBadge seats={race.seats}/>
     </div>
     if not race.rounds.is_empty() {
@@ -45,7 +46,7 @@ view FoldingSeat(race: RaceResult, turn: Size, ballots: Int, slate: Slate) {
       }
     >
       <span class="muted turn">"Seat {turn + 1}"</span>
-      <b class="elected">{name_of(slate, round.winner)}</b>
+      <b class="elected"><Isolated text={name_of(slate, round.winner)}/></b>
       <span class="muted number won-with">{round.scores[0].votes.with_noun("vote", "votes")}</span>
     </summary>
     if @is_open {
@@ -122,18 +123,20 @@ fn percent(votes: Int, ballots: Int) -> F64 {
   if ballots == 0 { 0.0 } else { F64(1000 * votes / ballots) / 10.0 }
 }
 
+fn mention(slate: Slate, member: Str) -> Text { isolated(name_of(slate, member)) }
+
 // Explains whatever the bars don't.
 fn remarks(race: RaceResult, turn: Size, slate: Slate) -> List<Text> {
   var lines = absence_remarks(race, slate)
   if turn > 0 {
-    seated = locale.list(race.rounds[..turn].map(earlier => name_of(slate, earlier.winner)))
+    seated = locale.list(race.rounds[..turn].map(earlier => mention(slate, earlier.winner)))
     lines.push("{seated} won {if turn == 1 { "an earlier seat" } else { "earlier seats" }}.")
   }
 
   round = race.rounds[turn]
   level = round.scores
     .filter(score => score.votes == round.scores[0].votes)
-    .map(score => name_of(slate, score.candidate))
+    .map(score => mention(slate, score.candidate))
   if level.size > 1 {
     lines.push("{locale.list(level)} tied, and {level[0]} is higher in the tie order.")
   }
@@ -171,13 +174,13 @@ fn absence_remarks(race: RaceResult, slate: Slate) -> List<Text> {
     match absence.reason {
       :declined => {
         what = if race.seats == 1 { "seat" } else { "office" }
-        lines.push("{name_of(slate, absence.candidate)} declined this {what}.")
+        lines.push("{mention(slate, absence.candidate)} declined this {what}.")
       }
       :won(office) => {
         colleagues = race.absences.filter(it => it.reason == absence.reason)
         if colleagues[0] != absence { continue }
-        names = locale.list(colleagues.map(it => name_of(slate, it.candidate)))
-        lines.push("{names} won {office}, and so left this race.")
+        names = locale.list(colleagues.map(it => mention(slate, it.candidate)))
+        lines.push("{names} won {isolated(office)}, and so left this race.")
       }
     }
   }

@@ -4,14 +4,14 @@ import extra/sortable { Sortable }
 import ../../src/nominations { Slate }
 import ../../src/paper { Race }
 import ./candidates { name_of }
-import ./layout { SeatsBadge }
+import ./layout { Isolated, SeatsBadge }
 
 pub view Ranking(position: Int, race: Race, slate: Slate, edit ranked: List<Text>) {
   live unranked = race.candidates.filter(member => not @ranked.has(member))
 
   <article class="card stack" id="race-{position}" tabindex="-1">
     <div class="row">
-      <h2 class="office">{race.office}</h2>
+      <h2 class="office"><Isolated text={race.office}/></h2>
       <SeatsBadge seats={race.seats}/>
       <small class="muted end">
         if race.candidates.is_empty() {
@@ -36,7 +36,7 @@ pub view Ranking(position: Int, race: Race, slate: Slate, edit ranked: List<Text
         view row(member) {
           name = name_of(slate, member)
           <span class="place">{(@ranked.find(member) else 0) + 1}</span>
-          <b class="name">{name}</b>
+          <b class="name"><Isolated text={name}/></b>
           <button
             type="button"
             class="ghost icon"
@@ -59,7 +59,7 @@ pub view Ranking(position: Int, race: Race, slate: Slate, edit ranked: List<Text
             on.click={if not @ranked.has(member) { @ranked.push(member) }}
           >
             <span class="box"></span>
-            {name}
+            <Isolated text={name}/>
           </button>
         }
       </div>

@@ -1,12 +1,13 @@
 // The links between an election and its by-elections, and the button that calls one.
 import router
 import ../../src/by_elections { Link, Related }
+import ./layout { Isolated }
 import ./stages { StageBadge }
 
 pub view FirstElection(link: Link) {
   <p>
     "This fills the seats that were left vacant in "
-    <a href="/elections/{link.id}">{link.title}</a>"."
+    <a href="/elections/{link.id}"><Isolated text={link.title}/></a>"."
   </p>
 }
 
@@ -17,7 +18,7 @@ pub view ByElections(id: Text, related: Related) {
         <h2>"By-elections"</h2>
         for link in related.called {
           <p class="row">
-            <a href="/elections/{link.id}">{link.title}</a><StageBadge stage={link.stage}/>
+            <a href="/elections/{link.id}"><Isolated text={link.title}/></a><StageBadge stage={link.stage}/>
           </p>
         }
         if related.may_call {

@@ -1,5 +1,6 @@
 // Who may vote in an election.
 import ../../src/paper { Exclusion, LeftOff }
+import ./layout { Isolated }
 
 pub const off_roll_reason =
   "The roll was fixed when voting opened, and you were admitted or enabled after that."
@@ -14,14 +15,15 @@ pub view Roll(names: List<Text>?, left_off: List<LeftOff>) {
 
   for person in left_off key person.id {
     <p class="alert">
-      "{person.name} stood, but was left off the paper, since {why_left_off(person.reason)} before voting opened."
+      <Isolated text={person.name}/>
+      " stood, but was left off the paper, since {why_left_off(person.reason)} before voting opened."
     </p>
   }
   <div class="card stack">
     <h2>"{voters.size} on the roll"</h2>
     <p class="muted">"It was fixed when voting opened, and doesn't show who has voted."</p>
     <ul class="roll" tabindex="0" aria-label="The roll">
-      for i, name in voters key i { <li>{name}</li> }
+      for i, name in voters key i { <li><Isolated text={name}/></li> }
     </ul>
   </div>
 }

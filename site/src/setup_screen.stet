@@ -6,11 +6,12 @@ import router
 import extra/sortable { Sortable }
 import widgets/dialog
 import widgets/toasts
+import ../../share/direction { isolated }
 import ../../src/account
 import ../../src/by_elections
 import ../../src/elections { Office, Summary }
 import ../../src/offices
-import ./layout { Field, Shell }
+import ./layout { Field, Isolated, Shell }
 
 const usual_offices: List<Text> = ["President", "Vice President", "Secretary", "Treasurer"]
 
@@ -19,9 +20,9 @@ view SetupScreen(id: Text) at "/elections/{id}/setup" in Shell {
   live related = await Server.by_elections.related(id)
   live is_officer = await Server.account.is_officer()
 
-  <title>"Set up {@election.details.title}"</title>
+  <title>"Set up {isolated(@election.details.title)}"</title>
   <header>
-    <hgroup><h1>"Set up the election"</h1><p>{@election.details.title}</p></hgroup>
+    <hgroup><h1>"Set up the election"</h1><p><Isolated text={@election.details.title}/></p></hgroup>
     <a class="button primary" href="/elections/{id}">"Done"</a>
   </header>
   if not @is_officer {
@@ -48,7 +49,7 @@ view VacantSeats(offices: List<Office>) {
       for position, office in offices {
         <li>
           <span class="place">{position + 1}</span>
-          <b class="name">{office.title}</b>
+          <b class="name"><Isolated text={office.title}/></b>
           <span class="seats">{office.seats.with_noun("seat", "seats")}</span>
         </li>
       }
@@ -102,7 +103,7 @@ view OfficeList(election: Summary) {
 
 view OfficeRow(id: Text, office: Office, place: Int, on.change_seats) {
   <span class="place">{place}</span>
-  <b class="name">{office.title}</b>
+  <b class="name"><Isolated text={office.title}/></b>
 
   seats = office.seats.with_noun("seat", "seats")
 
@@ -118,7 +119,7 @@ view OfficeRow(id: Text, office: Office, place: Int, on.change_seats) {
     aria-label="Remove {office.title}"
     on.click={
       if await dialog.confirm(
-        "Remove {office.title}?",
+        "Remove {isolated(office.title)}?",
         detail: "Any nominations for it go too.",
         accept: "Remove",
         is_destructive: true,
@@ -143,7 +144,7 @@ view SeatsDialog(id: Text, office: Office, on.close) {
         await on.close()
       }
     >
-      <h2>"Seats for {office.title}"</h2>
+      <h2>"Seats for " <Isolated text={office.title}/></h2>
       <p class="muted">"Anyone who is standing for it stays standing."</p>
       <Field label="Number of seats" inputmode="numeric" value={edit @draft} required autofocus/>
       <footer>
@@ -203,7 +204,7 @@ view DeleteButton(election: Summary) {
     class="ghost danger"
     on.click={
       if await dialog.confirm(
-        "Delete {election.details.title}?",
+        "Delete {isolated(election.details.title)}?",
         detail: "Its offices and nominations go too.",
         accept: "Delete",
         is_destructive: true,
