@@ -7,7 +7,7 @@ None.
 Who may see and do what:
 - A visitor, or a newcomer who hasn't been admitted, sees nothing of any election and can't take part.
 - A member sees every election, its candidates, its tie order and its counts. They see its roll's names, but no addresses, nor who has voted. They may stand, and may vote if they're on the roll.
-- An election's page catches up with whatever has changed, with no error, whether it stayed open, was offline or is come Back to.
+- An election's page catches up with whatever has changed, with no error, whether the member stayed on it, was offline or pressed Back.
 - Only a returning officer sets up an election, opens its voting, decides when that closes, and admits members. An admin is an officer who also gives out roles. Both are members too.
 
 The election:

@@ -26,9 +26,9 @@ pub fn confined(text: Str) -> Text {
 
 // Unicode keeps these blocks for right-to-left scripts, and has a few invisible controls too.
 table may_turn_text(c: Char) -> Bool {
-  '\u{590}'..='\u{8ff}'                                       => true
-  '\u{fb1d}'..='\u{fdff}' or '\u{fe70}'..='\u{fefc}'          => true
-  '\u{10800}'..='\u{10fff}' or '\u{1e800}'..='\u{1efff}'      => true
+  '\u{590}'..='\u{8ff}' => true
+  '\u{fb1d}'..='\u{fdff}' or '\u{fe70}'..='\u{fefc}' => true
+  '\u{10800}'..='\u{10fff}' or '\u{1e800}'..='\u{1efff}' => true
   '\u{200f}' or '\u{202a}'..='\u{202e}' or '\u{2066}'..='\u{2069}' => true
-  else                                                        => false
+  else                  => false
 }

@@ -16,7 +16,13 @@ import ./state { Election, Nomination, Note, Office, State }
 
 // `offices` has the ids of those that they're standing for, with the most senior first.
 // `plain_name` is without the number that `name` has if they have a namesake.
-pub data Candidate { key id: Text, name: Text, plain_name: Text, statement: Note, offices: List<Text> }
+pub data Candidate {
+  key id: Text,
+  name: Text,
+  plain_name: Text,
+  statement: Note,
+  offices: List<Text>,
+}
 
 // An office that the member can't stand for, by its id.
 pub data Barred { office: Text, reason: Bar }
@@ -34,9 +40,9 @@ pub data Slate {
 
 export query slate(user: User, db: State, id: Text) -> Slate {
   claim succeeds == access.may_see(db, user, id)
+  claim if succeeds { result.is_published == (db.papers.row(id) is not none) }
 
   // Ballots are counted by position on the saved paper, so that's what voters have to be shown.
-  claim if succeeds { result.is_published == (db.papers.row(id) is not none) }
   claim if succeeds and db.papers.row(id) is some(published) { result.races == published.races }
   claim if succeeds {
     db.elections.row(id) is some(called)
@@ -53,7 +59,10 @@ export query slate(user: User, db: State, id: Text) -> Slate {
     mine: standing.first_where(candidate => candidate.id == user.id),
     candidates: standing,
     left_off: db.rolls.read(id, roll => roll.left_off) else [],
-    bars: election.offices.filter_map(office => Barred { office: office.id, reason: try committees.bar_on(db, id, user.id, office.id) }),
+    bars: election.offices.filter_map(office => {
+      reason = try committees.bar_on(db, id, user.id, office.id)
+      Barred { office: office.id, reason }
+    }),
   }
 }
 

@@ -2,7 +2,6 @@
 import calls { Edit }
 import test_tabs { BrowserTab, css }
 import server/scenarios { TestClient, checkpoint, wait }
-import ./account { signed_in }
 import ./by_elections { by_election_for }
 import ./club { Club, new_members, open_voting, stand }
 import ./elections { Details }

@@ -20,7 +20,11 @@ pub fn why_too_large(races: [Race], roll: Roll) -> Text? {
   figures = races.sum(race => race.seats * Int(race.candidates.size))
   excesses = excess(roll.voters.size, most_voters, "people on the roll")
     + excess(races.size, most_offices, "offices")
-    + excess(candidates, most_candidates, "candidates, counting each once per office that they stand for")
+    + excess(
+      candidates,
+      most_candidates,
+      "candidates, counting each once per office that they stand for",
+    )
     + excess(figures, most_figures, "candidates, counting each once per seat that they stand for")
 
   if excesses.is_empty() { return none }

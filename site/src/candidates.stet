@@ -42,7 +42,9 @@ pub view Races(election: Summary, slate: Slate) {
         <p class="muted">"Nobody is standing."</p>
       } else {
         <ul class="candidates">
-          for candidate in standing { <li><Named name={candidate.name} plain_name={candidate.plain_name}/></li> }
+          for candidate in standing {
+            <li><Named name={candidate.name} plain_name={candidate.plain_name}/></li>
+          }
         </ul>
       }
     </article>
@@ -67,7 +69,10 @@ pub view Statements(candidates: List<Candidate>) {
     <h2 class="heading">"In their own words"</h2>
     <ul class="statements">
       for candidate in @speakers {
-        <li><Named name={candidate.name} plain_name={candidate.plain_name}/><p class="written muted">{candidate.statement}</p></li>
+        <li>
+          <Named name={candidate.name} plain_name={candidate.plain_name}/>
+          <p class="written muted">{candidate.statement}</p>
+        </li>
       }
     </ul>
   }

@@ -10,7 +10,13 @@ import ../../src/results { Answer, Results, Winner }
 import ./candidates { name_of, plain_name_of }
 import ./layout { Isolated, SeatsBadge }
 
-data Holder { key id: Text, name: Text, plain_name: Text, answer: Answer, is_by_elected: Bool = false }
+data Holder {
+  key id: Text,
+  name: Text,
+  plain_name: Text,
+  answer: Answer,
+  is_by_elected: Bool = false,
+}
 
 pub view Committee(
   offices: List<Office>,
@@ -42,7 +48,12 @@ pub view Committee(
 fn holders_of(race: Size, results: Results, slate: Slate, by_elected: [Winner]) -> List<Holder> {
   var holders = List<Holder>()
   for i, id in results.latest.races[race].holders {
-    holders.push(Holder { id, name: name_of(slate, id), plain_name: plain_name_of(slate, id), answer: results.answers[race][i] })
+    holders.push(Holder {
+      id,
+      name: name_of(slate, id),
+      plain_name: plain_name_of(slate, id),
+      answer: results.answers[race][i],
+    })
   }
 
   for winner in by_elected {

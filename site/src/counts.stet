@@ -44,7 +44,11 @@ view Changes(previous: CountResult, count: CountResult, slate: Slate) {
   seat = count.cause else return
 
   <div class="card stack featured changes">
-    <h3><Isolated text={name_of(slate, seat.member)}/> " declined " <Isolated text={count.races[seat.race].office}/></h3>
+    <h3>
+      <Isolated text={name_of(slate, seat.member)}/>
+      " declined "
+      <Isolated text={count.races[seat.race].office}/>
+    </h3>
     <ul>
       for position, race in count.races key position {
         was = previous.races[position].holders

@@ -65,11 +65,13 @@ pub view Shell(children: view()) in Layout {
 pub view Field(label: Str, ...input) {<div><label>{label} <input .../></label></div>}
 
 // Every name and title is drawn by this, since it may be written from right to left.
-pub view Isolated(text: Str) {<bdi>{direction.confined(text)}</bdi>}
+pub view Isolated(text: Str) { <bdi>{direction.confined(text)}</bdi> }
 
 // A namesake's initials come from their `plain_name`, which has no number.
 pub view Named(name: Str, plain_name: Str) {
-  <span class="person"><Avatar name={plain_name}/><span class="name"><Isolated text={name}/></span></span>
+  <span class="person">
+    <Avatar name={plain_name}/><span class="name"><Isolated text={name}/></span>
+  </span>
 }
 
 // Goes beside an office's title.

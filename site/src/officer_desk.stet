@@ -14,7 +14,12 @@ pub view OpenVoting(id: Text) {
   live proposal = Server.voting.proposal(id)
 
   if @proposal is some(proposal) {
-    <OpeningForm id={id} lineup={proposal.lineup} voters={proposal.voters} why_too_large={proposal.why_too_large}/>
+    <OpeningForm
+      id={id}
+      lineup={proposal.lineup}
+      voters={proposal.voters}
+      why_too_large={proposal.why_too_large}
+    />
   }
 }
 
@@ -59,7 +64,10 @@ view OpeningForm(id: Text, lineup: Lineup, voters: Int, why_too_large: Text?) {
       </p>
     }
     <Field label="Closing time (optional)" name="closes_at" type="datetime-local"/>
-    <button class="primary" disabled={@has_too_few or why_too_large is not none or @unwanted.size == lineup.races.size}>
+    <button
+      class="primary"
+      disabled={@has_too_few or why_too_large is not none or @unwanted.size == lineup.races.size}
+    >
       "Open voting"
     </button>
   </form>

@@ -23,7 +23,11 @@ pub view OwnSeat(id: Text, race: Size, office: Text, has_colleagues: Bool) {
   fn accept(asked_race: Size, asked_office: Text) {
     others = if has_colleagues { "a colleague or " } else { "" }
     detail = "You can't decline it afterward. If {others}someone above you declines, the recount may still move or unseat you."
-    if await dialog.confirm("Accept {isolated(asked_office)}?", detail: detail, accept: "Take the seat") {
+    if await dialog.confirm(
+      "Accept {isolated(asked_office)}?",
+      detail: detail,
+      accept: "Take the seat",
+    ) {
       await Server.seats.accept(id, asked_race)
     }
   }

@@ -18,7 +18,8 @@ pub view ByElections(id: Text, related: Related) {
         <h2>"By-elections"</h2>
         for link in related.called {
           <p class="row">
-            <a href="/elections/{link.id}"><Isolated text={link.title}/></a><StageBadge stage={link.stage}/>
+            <a href="/elections/{link.id}"><Isolated text={link.title}/></a>
+            <StageBadge stage={link.stage}/>
           </p>
         }
         if related.may_call {
