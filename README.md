@@ -28,10 +28,10 @@ You need Stet, and Node 22.15 or later.
 
 Sign in at http://127.0.0.1:8081. An admin can act as the returning officer, or appoint one. Under People, invite members, or admit those who have joined by themselves. `stet run` prints the mail that it would send.
 
-`stet prove` proves the claims, and `stet test` runs the tests, some of which need Chromium. Start reading at src/counting.stet for the count, src/state.stet for what's saved, and site/src/election_screen.stet for the page.
+`stet prove` proves the claims, and `stet test` runs the tests, some of which need Chromium. The scripts in test/ and slow/ need Python 3.9 or later. Start reading at src/counting.stet for the count, src/state.stet for what's saved, and site/src/election_screen.stet for the page.
 
 ## What's proved, and what isn't
-The proofs take Stet's store and sign-in on trust. They stop at what the server sends, so they say nothing of the page. They don't rule out a panic, or a refusal for needing too much memory or time. So that an election within the size limit finishes is only tested: slow/finish_largest.py takes six of the largest through every decline, on the built server.
+The proofs take Stet's store and sign-in on trust. They stop at what the server sends, so they say nothing of the page. They don't rule out a panic, or a refusal for needing too much memory or time. It's therefore only tested that an election within the size limit finishes. slow/finish_largest.py takes six large ones, five of them at the limit on the roll and on candidates or seats, through every decline on the built server.
 
 **Proved of the count,** for any candidates, numbers of seats, ballots and declines:
 - Each seat goes to whoever is ranked highest on the most ballots among those still available, and a tie to whoever is earlier in the tie order. It's vacant only if nobody is available, and no office has more holders than seats.
@@ -85,7 +85,7 @@ The proofs don't cover what an older release saved, where an election may have n
 
 **Checked on every save,** and not proved of every change: a ballot ranks only a race's candidates, once each; an office is never renamed; a result never changes once a by-election follows it; and only an officer sets someone else's name.
 
-**Only tested:** that visitors are refused; that the other requests, and a refusal by one of those checks, don't tell who voted how; that members can't learn each other's addresses, or who has voted; the names that go on a roll; what an officer is shown before opening; that earlier releases' data opens, with one seat to each office; that the paper's order, and so an office's holders', is by name; candidates' names and statements, and that namesakes are told apart; that offices' titles differ; moving an office; that the closing time that's saved is the one that was typed; that the tie order varies; that a committee never has more holders than seats, over all its by-elections; what a member is told about why they can't stand; that the closing timer fires; roles and accounts; the mail; and all that the page shows. The tests include generated elections beside a count by hand, generated by-elections beside a clerk's list, people acting at once, stale screens, lost replies, crashes and restarts. The leak tests find no arguments for a few writes, which `stet test` names. Of those, only declining can open a ballot, so the scenes call it themselves.
+**Only tested:** that visitors are refused; that the other requests, and a refusal by one of those checks, don't tell who voted how; that members can't learn each other's addresses, or who has voted; the names that go on a roll; what an officer is shown before opening; that earlier releases' data opens, with one seat to each office; that the roll and the paper, and so an office's holders, are in order of name, whatever its accents; candidates' names and statements, and that namesakes are told apart; that offices' titles differ; moving an office; that the closing time that's saved is the one that was typed; that the tie order varies; that a committee never has more holders than seats, over all its by-elections; what a member is told about why they can't stand; that the closing timer fires; roles and accounts; the mail; and all that the page shows. The tests include generated elections beside a count by hand, generated by-elections beside a clerk's list, people acting at once, stale screens, replies that arrive apart, names that are written from right to left, lost replies, crashes and restarts. The leak tests find no arguments for a few writes, which `stet test` names. Of those, only declining can open a ballot, so the scenes call it themselves.
 
 **A small count can still give choices away.** If three ballots all agree, the count shows each of them, and two voters who compare notes can work out the third's. A recount that moves one vote shows that ballot's next choice, however many there are. So does a vote that moves to the next seat from one that was won with three or more. And who won the withheld seats can show whom a lone voter ranked.
 
@@ -99,7 +99,7 @@ Stet's pages are experimental.
 
 Take a backup before you upgrade from a release that had no by-elections, since it can't read what this one saves.
 
-Give the server 1 GB of memory if an election may come near the size limit. After 400 declines, its result is 30 to 50 MB for each member who reads it.
+Give the server 1 GB of memory if an election may come near the size limit. After 400 declines, its result can be 60 MB for each member who reads it.
 
 For a hosting service, run `stet release --verify --target x86_64-linux-gnu` and then `stet deploy docker`, which adds a Dockerfile and out/backup. Ship everything in out/, and give it these settings. `stet doc DEPLOY BACKUPS` has the rest.
 - HOST=0.0.0.0 serves other machines, and PORT is 8080 by default. HOSTS lists the names that people call it by, separated by commas, such as notes.example.com or a router's nas.lan or nas.fritz.box. The server refuses any other, apart from an address or a local name such as localhost.

@@ -1,7 +1,7 @@
 #!/usr/bin/env python3
 """Shows that an election at the limit finishes, with full ballots and every decline that it can have.
 
-It takes about a quarter of an hour. Run `stet build`, and then this from the project's top.
+It takes about ten minutes. Run `stet build`, and then this from the project's top.
 """
 import os
 import sys
