@@ -64,7 +64,8 @@ pub view Shell(children: view()) in Layout {
 // the div.
 pub view Field(label: Str, ...input) {<div><label>{label} <input .../></label></div>}
 
-// Every name and title is drawn by this, since it may be written from right to left.
+// Draws a name or a title, which may be written from right to left. An alert would give this a
+// column of its own, so use `direction.isolated` there.
 pub view Isolated(text: Str) { <bdi>{direction.confined(text)}</bdi> }
 
 // A namesake's initials come from their `plain_name`, which has no number.

@@ -7,7 +7,7 @@ import ../../share/direction { isolated }
 import ../../share/turnout { fewest_ballots }
 import ../../src/closing { Deadline }
 import ../../src/voting { Lineup, Poll }
-import ./layout { Field, Isolated }
+import ./layout { Field }
 import ./roll { why_left_off }
 
 pub view OpenVoting(id: Text) {
@@ -54,8 +54,7 @@ view OpeningForm(id: Text, lineup: Lineup, voters: Int, why_too_large: Text?) {
     if why_too_large is some(reason) { <p class="alert warning">{reason}</p> }
     for person in lineup.left_off key person.id {
       <p class="alert warning">
-        <Isolated text={person.name}/>
-        " will be left off the paper, since {why_left_off(person.reason)}."
+        "{isolated(person.name)} will be left off the paper, since {why_left_off(person.reason)}."
       </p>
     }
     if not @unwanted.is_empty() {

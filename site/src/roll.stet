@@ -1,4 +1,5 @@
 // Who may vote in an election.
+import ../../share/direction { isolated }
 import ../../src/paper { Exclusion, LeftOff }
 import ./layout { Isolated }
 
@@ -15,8 +16,7 @@ pub view Roll(names: List<Text>?, left_off: List<LeftOff>) {
 
   for person in left_off key person.id {
     <p class="alert">
-      <Isolated text={person.name}/>
-      " stood, but was left off the paper, since {why_left_off(person.reason)} before voting opened."
+      "{isolated(person.name)} stood, but was left off the paper, since {why_left_off(person.reason)} before voting opened."
     </p>
   }
   <div class="card stack">
