@@ -2,18 +2,18 @@ import calls { Edit, ExportCall }
 import server/access_test { Customer }
 import server/scenarios { Reply, TestClient, anonymous }
 import server/two_worlds
-import ./account { joined, signed_in }
 import ./by_elections
 import ./closing
-import ./club { Club, call_election, office_ids, open_voting, stand }
 import ./elections
 import ./main { play }
 import ./nominations
-import ./people { invited }
+import ./people
 import ./results
 import ./rolls
 import ./seats
 import ./voting
+import ./helpers/accounts { invited, joined, signed_in }
+import ./helpers/club { Club, call_election, office_ids, open_voting, stand }
 
 // This finds each export by itself, and fails if one serves someone whose role is too low. Members
 // share the club's elections, so the routes that they use are listed as shared.

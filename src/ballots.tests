@@ -1,8 +1,8 @@
 import test_tabs { css }
 import server/scenarios { anonymous, kill, start, wait }
-import ./account { joined }
-import ./club { Club, poll_of }
 import ./main { play }
+import ./helpers/accounts { joined }
+import ./helpers/club { Club, poll_of }
 
 test "a member ranks candidates, votes, and is never shown that ballot again"
     with scenarios, test_tabs {

@@ -3,8 +3,6 @@ import calls { Edit, Seen }
 import tasks
 import test_tabs { css }
 import server/scenarios { TestClient, checkpoint, kill, move_clock, start, wait }
-import ./account { signed_in }
-import ./club { Club, call_election, new_member, office_ids, open_voting, stand }
 import ./elections { Details }
 import ./main { play }
 import ./nominations
@@ -13,6 +11,8 @@ import ./offices
 import ./rolls
 import ./seats
 import ./silence { is_final, march, shown, skip_to }
+import ./helpers/accounts { new_member, signed_in }
+import ./helpers/club { Club, call_election, office_ids, open_voting, stand }
 
 const button = "Call a by-election"
 

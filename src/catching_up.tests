@@ -2,11 +2,11 @@
 import calls { Edit, Seen }
 import test_tabs { BrowserTab, css }
 import server/scenarios { wait }
-import ./club { Club, office_ids, open_voting, stand }
 import ./elections
 import ./main { play }
 import ./offices
 import ./seats
+import ./helpers/club { Club, office_ids, open_voting, stand }
 
 fn expect_treasurer(tab: BrowserTab) {
   wait(15s)

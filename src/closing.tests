@@ -2,9 +2,9 @@
 import test_tabs { css }
 import time
 import server/scenarios { becomes_true, kill, start, wait }
-import ./club { Club, poll_of }
 import ./main { play }
 import ./results
+import ./helpers/club { Club, poll_of }
 
 pub fn close_at(club: Club, time_of_day: Str?) {
   closes_at = if time_of_day is some(clock) { time.parse("2027-03-01T{clock}:00Z") } else { none }

@@ -1,10 +1,9 @@
 import test_tabs { BrowserTab, css, open_tab }
 import server/scenarios
-import ./account { join_by_form, signed_in }
-import ./club { Club, call_election, new_member, new_officer, open_voting }
 import ./main { play }
-import ./people { invited }
 import ./seats
+import ./helpers/accounts { invited, join_by_form, new_member, new_officer, signed_in }
+import ./helpers/club { Club, call_election, open_voting }
 
 test "an officer calls elections, and a member sees the newest first" with scenarios, test_tabs {
   play(() => {

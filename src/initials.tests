@@ -1,13 +1,14 @@
 // The circle beside a name has its initials.
 import calls { Edit }
-import test_tabs { BrowserTab, css }
+import test_tabs { css }
 import server/scenarios { TestClient }
 import ./by_elections { by_election_for }
-import ./club { Club, new_members, open_voting, stand }
 import ./main { play }
 import ./nominations
 import ./offices
 import ./seats
+import ./helpers/accounts { new_members }
+import ./helpers/club { Club, open_voting, stand }
 
 test "a namesake's number isn't among their initials" with scenarios, test_tabs {
   play(() => {

@@ -1,11 +1,11 @@
 // Only those on the roll go on the ballot paper.
 import test_tabs { css }
 import server/scenarios { becomes_true }
-import ./account { signed_in }
-import ./club { Club, call_election, new_officer, open_voting, opening, stand, tie_order }
 import ./main { play }
 import ./nominations
-import ./people { id_of }
+import ./people
+import ./helpers/accounts { id_of, new_officer, signed_in }
+import ./helpers/club { Club, call_election, open_voting, opening, stand, tie_order }
 
 test "someone who was disabled before voting opened isn't elected" with scenarios {
   play(() => {

@@ -1,14 +1,14 @@
 // Wherever people are in order of name, accents make no difference.
 import test_tabs { css, open_blank_tab }
 import server/scenarios { TestClient }
-import ./account { sign_in_by_form }
-import ./by_elections { by_election_for }
 import ../share/name_order { sort_key }
-import ./club { Club, call_election, new_members, new_officer, open_voting, stand }
+import ./by_elections { by_election_for }
 import ./main { play }
 import ./offices
 import ./seats
 import ./silence { shown }
+import ./helpers/accounts { new_members, new_officer, sign_in_by_form }
+import ./helpers/club { Club, call_election, open_voting, stand }
 
 // Nobody else is a member, apart from Ada and Olive.
 fn with_trustees(seats: Int) -> (Club, List<TestClient>) {

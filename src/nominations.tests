@@ -1,10 +1,11 @@
 import test_tabs { css }
 import server/scenarios { becomes_true, stored_rows }
-import ./club { call_election, new_member, new_officer, office_ids, stand }
 import ./elections
 import ./main { play }
 import ./offices
-import ./spellings { Spelling }
+import ./helpers/accounts { new_member, new_officer }
+import ./helpers/club { call_election, office_ids, stand }
+import ./helpers/spellings { Spelling }
 
 test "a member stands for several offices, says why, and withdraws from one"
     with scenarios, test_tabs {

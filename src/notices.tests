@@ -1,11 +1,11 @@
 import server/scenarios { Checkpoint, checkpoint, set_peer, wait }
-import ./account { address_of, joined, signed_in }
-import ./club { Club, open_voting }
 import ./elections
 import ./main { play }
-import ./people { id_of }
+import ./people
 import ./roles { Role }
 import ./seats
+import ./helpers/accounts { address_of, id_of, joined, signed_in }
+import ./helpers/club { Club, open_voting }
 
 // Gives the first line of each mail to them.
 pub fn news_for(name: Str, since: Checkpoint) -> List<Text> {

@@ -1,10 +1,10 @@
 import test_tabs { BrowserTab, css }
 import server/scenarios { wait }
-import ./account { signed_in }
-import ./club { Club, call_election, new_officer, office_ids, open_voting, opening, stand }
 import ./elections
 import ./main { play }
-import ./spellings { Spelling }
+import ./helpers/accounts { new_officer, signed_in }
+import ./helpers/club { Club, call_election, office_ids, open_voting, opening, stand }
+import ./helpers/spellings { Spelling }
 
 pub fn move_up(tab: BrowserTab, office: Str) {
   tab.press_in("Move {office}", "space")

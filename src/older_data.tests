@@ -3,13 +3,13 @@
 // first has been counted, and the second is still open.
 import test_tabs { css }
 import server/scenarios { wait }
-import ./account { signed_in }
-import ./club { Club, new_member }
 import ./elections
 import ./main { play_on }
-import ./people { id_of }
+import ./people
 import ./seats
 import ./silence { march, skip_to }
+import ./helpers/accounts { id_of, new_member, signed_in }
+import ./helpers/club { Club }
 
 const saved = embed "older_data/"
 

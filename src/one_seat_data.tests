@@ -8,11 +8,11 @@
 import calls { Edit }
 import test_tabs { css }
 import server/scenarios
-import ./club { office_ids, open_voting, stand }
 import ./offices
 import ./older_data { play_saved }
 import ./seats
 import ./silence { shown }
+import ./helpers/club { office_ids, open_voting, stand }
 
 const saved = embed "one_seat_data/"
 

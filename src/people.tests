@@ -1,25 +1,10 @@
-import test_tabs { open_tab }
-import server/scenarios { TestClient, anonymous, becomes_true, checkpoint }
-import ./account { address_of, joined, mailed_code, signed_in }
+import test_tabs
+import server/scenarios { becomes_true, checkpoint }
+import ./account
 import ./elections
 import ./main { play }
 import ./people
-import ./reset
-import ./roles { Role }
-
-// Returns someone whom the admin has invited, and their account's id. Their address is made from
-// `name`, and they're listed under that too, unless `called` is given.
-pub fn invited(name: Str, role: Role = :member, called: Str? = none) -> (TestClient, Text) {
-  (admin, since) = (signed_in("admin"), checkpoint())
-  admin.send(Server.people.invite(called else name, address_of(name), role))
-  anonymous().send(Server.reset.set_password(mailed_code(name, since), "a-password"))
-  (signed_in(name), id_of(admin, name))
-}
-
-pub fn id_of(staff: TestClient, name: Str) -> Text {
-  everyone = staff.send(Server.people.list())
-  copy (everyone.first_where(it => it.email == address_of(name)) else panic("not listed")).id
-}
+import ./helpers/accounts { id_of, invited, joined, signed_in, use_invitation }
 
 test "an admin invites someone as an officer, demotes them, and disables them"
     with scenarios, test_tabs {
@@ -31,7 +16,7 @@ test "an admin invites someone as an officer, demotes them, and disables them"
     office.type("Their email", "ann@example.com")
     office.type("Their role", "officer")
     office.click("Invite")
-    anonymous().send(Server.reset.set_password(mailed_code("ann", since), "a-password"))
+    use_invitation("ann", since)
 
     ann = signed_in("ann")
     expect ann.send(Server.people.list()).size == 2

@@ -1,9 +1,9 @@
 // These read back what the page shows of a count, against answers that were worked out by hand.
 import test_tabs { BrowserTab, css }
 import server/scenarios { becomes_true }
-import ./club { Club, tie_order }
 import ./main { play }
 import ./seats
+import ./helpers/club { Club, tie_order }
 
 fn width_of(tab: BrowserTab, selector: Str) -> Text {
   tab.attribute(css(selector), "style") else ""

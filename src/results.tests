@@ -1,8 +1,9 @@
 import tasks
 import server/scenarios { kill, start }
 import ./closing
-import ./club { Club, call_election, new_member, open_voting, poll_of, stand }
 import ./main { play }
+import ./helpers/accounts { new_member }
+import ./helpers/club { Club, call_election, open_voting, poll_of, stand }
 
 test "nothing is counted until an officer closes the vote, and nobody votes after that"
     with scenarios {

@@ -3,13 +3,14 @@ import calls { Edit }
 import test_tabs { BrowserTab, css }
 import server/scenarios { TestClient, checkpoint, wait }
 import ./by_elections { by_election_for }
-import ./club { Club, new_members, open_voting, stand }
 import ./elections { Details }
 import ./main { play }
 import ./nominations
 import ./offices
-import ./people { id_of }
+import ./people
 import ./seats
+import ./helpers/accounts { id_of, new_members }
+import ./helpers/club { Club, open_voting, stand }
 
 const sarah = "שרה כהן"
 const david = "דוד לוי"

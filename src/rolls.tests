@@ -2,14 +2,16 @@
 import calls { Edit }
 import tasks
 import test_tabs { css }
-import server/scenarios { Checkpoint, TestClient, anonymous, checkpoint, wait }
-import ./account { address_of, joined, mailed_code, signed_in }
-import ./club { Club, call_election, new_member, open_voting, opening, stand }
+import server/scenarios { TestClient, anonymous, checkpoint, wait }
+import ./account
 import ./elections { Details, listing }
 import ./main { play }
-import ./people { id_of, invited }
-import ./reset
+import ./people
 import ./roles { Role }
+import ./helpers/accounts {
+  address_of, id_of, invited, joined, new_member, signed_in, use_invitation,
+}
+import ./helpers/club { Club, call_election, open_voting, opening, stand }
 
 test "an officer can't stop a member from voting" with scenarios {
   play(() => {
@@ -31,10 +33,6 @@ fn add_dee_eve_and_fay(admin: TestClient) {
   admin.send(Server.people.invite("Dee", address_of("Dee"), :member))
   _ = joined("Eve")
   admin.send(Server.people.set_disabled(invited("Fay").1, true))
-}
-
-fn use_invitation(name: Str, since: Checkpoint) {
-  anonymous().send(Server.reset.set_password(mailed_code(name, since), "a-password"))
 }
 
 // Cy is a member, and Gus has no account.

@@ -1,9 +1,9 @@
 import tasks
 import test_tabs { css }
 import server/scenarios { becomes_true, wait }
-import ./account { signed_in }
-import ./club { Club }
 import ./main { play }
+import ./helpers/accounts { signed_in }
+import ./helpers/club { Club }
 
 fn counted_club() -> Club {
   club = Club.voted()

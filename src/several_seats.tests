@@ -2,8 +2,6 @@
 import tasks
 import test_tabs { BrowserTab, css }
 import server/scenarios { Checkpoint, TestClient, checkpoint, wait }
-import ./account { signed_in }
-import ./club { Club, new_member, open_voting, stand, tie_order }
 import ./elections
 import ./main { play }
 import ./notices { news_for }
@@ -11,6 +9,8 @@ import ./offices
 import ./paper { NumberOfSeats }
 import ./seats
 import ./silence { is_final, march, shown, skip_to }
+import ./helpers/accounts { new_member, signed_in }
+import ./helpers/club { Club, open_voting, stand, tie_order }
 
 // An office, with names such as "Ann, Cy".
 pub data Contest { office: Text, seats: NumberOfSeats = 1, standing: Text }

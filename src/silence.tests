@@ -2,13 +2,13 @@
 import test_tabs { css }
 import time
 import server/scenarios { Checkpoint, becomes_true, checkpoint, kill, move_clock, start, wait }
-import ./account { address_of, signed_in }
-import ./club { Club, open_voting, stand }
 import ./elections { listing }
 import ./main { play }
-import ./people { id_of }
-import ./seats
+import ./people
 import ./results
+import ./seats
+import ./helpers/accounts { address_of, id_of, signed_in }
+import ./helpers/club { Club, open_voting, stand }
 
 test "a result becomes final though no winner answers" with scenarios {
   play(() => {

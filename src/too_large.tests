@@ -1,16 +1,16 @@
 // Elections that are too large to finish.
 import test_tabs { css }
 import server/scenarios { TestClient, checkpoint, wait }
-import ./account { address_of }
 import ./by_elections { by_election_for, final_with_vacancies }
-import ./club { Club, new_member, office_ids, open_voting, opening, stand }
 import ./elections
 import ./main { play }
 import ./nominations
 import ./offices
-import ./people { id_of }
+import ./people
 import ./rolls
 import ./voting
+import ./helpers/accounts { address_of, id_of, new_member }
+import ./helpers/club { Club, office_ids, open_voting, opening, stand }
 
 const too_large = "This election is too large to open."
 const per_office = "candidates, counting each once per office that they stand for, and the limit is"

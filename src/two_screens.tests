@@ -1,9 +1,10 @@
 // What happens to a person's work when something else changes meanwhile.
 import test_tabs { BrowserTab }
 import server/scenarios { StoredRow, stored_rows, wait }
-import ./club { call_election, new_member, new_officer, open_voting, stand }
 import ./main { play }
 import ./offices { move_up }
+import ./helpers/accounts { new_member, new_officer }
+import ./helpers/club { call_election, open_voting, stand }
 
 // Each value that the page saves whole. ballots.tests has the ballot.
 type Value = order | seats | details | statement | deadline

@@ -1,12 +1,11 @@
 import calls { Edit }
 import test_tabs { css }
 import server/scenarios { becomes_true }
-import ./club {
-  call_election, new_member, new_officer, office_ids, open_voting, opening, stand, tie_order,
-}
 import ./elections
 import ./main { play }
 import ./offices
+import ./helpers/accounts { new_member, new_officer }
+import ./helpers/club { call_election, office_ids, open_voting, opening, stand, tie_order }
 
 test "opening the vote shows everyone the tie order, and ends nominations"
     with scenarios, test_tabs {

@@ -2,14 +2,14 @@
 // the committee on paper. whole_election.tests checks the counts, so the clerk takes those as read.
 import test_tabs
 import server/scenarios { kill, move_clock, start }
-import ./account { signed_in }
 import ./by_elections { committee, seats_in }
-import ./club { Club, new_member, open_voting }
 import ./elections
 import ./main { play }
 import ./nominations
 import ./offices
 import ./seats
+import ./helpers/accounts { new_member, signed_in }
+import ./helpers/club { Club, open_voting }
 
 // They join in another order, so that their ids aren't in order of name.
 table Person | called: Str {

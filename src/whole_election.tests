@@ -2,11 +2,11 @@
 // what the proofs take as given: signing in, the routes, and saving and reading back.
 import calls { Edit }
 import server/scenarios { TestClient, kill, move_clock, start }
-import ./club { Club, office_ids, open_voting, tie_order }
 import ./elections
 import ./main { play }
 import ./offices
 import ./seats
+import ./helpers/club { Club, office_ids, open_voting, tie_order }
 
 type Person = ann | bo | cy
 

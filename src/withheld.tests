@@ -1,12 +1,12 @@
 // Once a seat is won with one or two votes, the office's later seats show no figures.
 import test_tabs { css }
-import server/scenarios { checkpoint, wait }
+import server/scenarios
 import server/two_worlds
-import ./account { signed_in }
-import ./club { Club }
 import ./main { play }
 import ./seats
 import ./several_seats { Bloc, Contest, after_voting, figures }
+import ./helpers/accounts { signed_in }
+import ./helpers/club { Club }
 
 // Three ballots rank Bo alone, and Dee's has `ranking`.
 fn with_lone_ranking(ranking: Str) -> Club {

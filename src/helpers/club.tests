@@ -2,24 +2,15 @@
 import calls { ExportCall, Seen }
 import test_tabs { BrowserTab }
 import server/scenarios { TestClient }
-import ./account { signed_in }
-import ./ballots
-import ./closing
-import ./elections { Details }
-import ./nominations
-import ./offices
-import ./paper { Ballot }
-import ./people { invited }
-import ./results { Results }
-import ./voting { Poll }
-
-pub fn new_officer() -> TestClient { invited("Olive", :officer).0 }
-pub fn new_member(name: Str) -> TestClient { invited(name).0 }
-
-// These may share a name, or have one that wouldn't do for an address.
-pub fn new_members(names: [Str]) -> List<TestClient> {
-  List.filled_by(names.size, number => invited("member{number}", called: names[number]).0)
-}
+import ../ballots
+import ../closing
+import ../elections { Details }
+import ../nominations
+import ../offices
+import ../paper { Ballot }
+import ../results { Results }
+import ../voting { Poll }
+import ./accounts { new_member, new_officer, signed_in }
 
 // Returns the election's id.
 pub fn call_election(officer: TestClient, titles: [Str]) -> Text {
