@@ -6,13 +6,15 @@ import server/scenarios { TestClient, checkpoint, kill, move_clock, start, wait 
 import ./elections { Details }
 import ./main { play }
 import ./nominations
-import ./notices { news_for }
 import ./offices
 import ./rolls
 import ./seats
-import ./silence { is_final, march, shown, skip_to }
+import ./silence { is_final }
 import ./helpers/accounts { new_member, signed_in }
+import ./helpers/clock { march, skip_to }
 import ./helpers/club { Club, call_election, office_ids, open_voting, stand }
+import ./helpers/inboxes { news_for }
+import ./helpers/pages { committee, shown }
 
 const button = "Call a by-election"
 
@@ -188,11 +190,6 @@ test "a by-election's title is cut to 80 characters" with scenarios {
     club.ann.send(Server.seats.accept(club.id, 0))
     expect details(by_election_for(club)).title == "By-election: " + "é".repeat(67)
   })
-}
-
-// The committee, from the top down.
-pub fn committee(club: Club) -> Text {
-  shown(club, ".committee :is(.title, .holder, .badge:not(.seats))").join(" / ")
 }
 
 const as_first_elected = "Chair / Ann / Accepted / Treasurer / Vacant / Secretary / Bo / Accepted / Trustee / Eve / Kept, with no answer / 2 seats vacant"

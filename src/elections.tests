@@ -1,9 +1,10 @@
-import test_tabs { BrowserTab, css, open_tab }
+import test_tabs { css, open_tab }
 import server/scenarios
 import ./main { play }
 import ./seats
 import ./helpers/accounts { invited, join_by_form, new_member, new_officer, signed_in }
 import ./helpers/club { Club, call_election, open_voting }
+import ./helpers/pages { listing }
 
 test "an officer calls elections, and a member sees the newest first" with scenarios, test_tabs {
   play(() => {
@@ -44,11 +45,6 @@ test "an officer renames an election and deletes it, and a member can do neither
       () => tab.is_visible("That election has been deleted, or never existed."),
     )
   })
-}
-
-pub fn listing(tab: BrowserTab) -> List<Text> {
-  tab.reload()
-  tab.texts(css(".elections .badge, .elections .button"))
 }
 
 test "the list tells each member what an election needs of them" with scenarios, test_tabs {

@@ -6,9 +6,9 @@ import ./by_elections { by_election_for }
 import ./main { play }
 import ./offices
 import ./seats
-import ./silence { shown }
 import ./helpers/accounts { new_members, new_officer, sign_in_by_form }
 import ./helpers/club { Club, call_election, open_voting, stand }
+import ./helpers/pages { shown }
 
 // Nobody else is a member, apart from Ada and Olive.
 fn with_trustees(seats: Int) -> (Club, List<TestClient>) {

@@ -1,17 +1,12 @@
-import server/scenarios { Checkpoint, checkpoint, set_peer, wait }
+import server/scenarios { checkpoint, set_peer, wait }
 import ./elections
 import ./main { play }
 import ./people
 import ./roles { Role }
 import ./seats
-import ./helpers/accounts { address_of, id_of, joined, signed_in }
+import ./helpers/accounts { id_of, joined, signed_in }
 import ./helpers/club { Club, open_voting }
-
-// Gives the first line of each mail to them.
-pub fn news_for(name: Str, since: Checkpoint) -> List<Text> {
-  wait(10s)
-  since.outgoing_calls("MAIL {address_of(name)}").map(sent => Text(sent.body.lines()[0]))
-}
+import ./helpers/inboxes { news_for }
 
 test "members are told when voting opens, and newcomers aren't" with scenarios {
   play(() => {

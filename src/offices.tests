@@ -1,16 +1,11 @@
-import test_tabs { BrowserTab, css }
+import test_tabs { css }
 import server/scenarios { wait }
 import ./elections
 import ./main { play }
 import ./helpers/accounts { new_officer, signed_in }
 import ./helpers/club { Club, call_election, office_ids, open_voting, opening, stand }
+import ./helpers/pages { move_up }
 import ./helpers/spellings { Spelling }
-
-pub fn move_up(tab: BrowserTab, office: Str) {
-  tab.press_in("Move {office}", "space")
-  tab.press("up")
-  tab.press("space")
-}
 
 test "an officer lists the offices, puts them in order and removes one" with scenarios, test_tabs {
   play(() => {

@@ -7,8 +7,8 @@ import ./elections
 import ./main { play_on }
 import ./people
 import ./seats
-import ./silence { march, skip_to }
 import ./helpers/accounts { id_of, new_member, signed_in }
+import ./helpers/clock { march, skip_to }
 import ./helpers/club { Club }
 
 const saved = embed "older_data/"

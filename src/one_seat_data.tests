@@ -11,8 +11,8 @@ import server/scenarios
 import ./offices
 import ./older_data { play_saved }
 import ./seats
-import ./silence { shown }
 import ./helpers/club { office_ids, open_voting, stand }
+import ./helpers/pages { shown }
 
 const saved = embed "one_seat_data/"
 

@@ -4,6 +4,7 @@ import server/scenarios { becomes_true }
 import ./main { play }
 import ./seats
 import ./helpers/club { Club, tie_order }
+import ./helpers/pages { move_up }
 
 fn width_of(tab: BrowserTab, selector: Str) -> Text {
   tab.attribute(css(selector), "style") else ""
@@ -63,9 +64,7 @@ test "the order that a voter leaves on the page is the one that's counted"
     )
     tab.click("Rank Bo for President")
     for name in ["Bo", "Ann", "Cy"] { tab.click("Rank {name} for Secretary") }
-    tab.press_in("Move Cy", "space")
-    tab.press("up")
-    tab.press("space")
+    move_up(tab, "Cy")
     tab.click("Rank Ann for Treasurer")
     tab.click("Cast my ballot")
     expect tab.is_visible("You've voted")

@@ -4,7 +4,7 @@ import tasks
 import test_tabs { css }
 import server/scenarios { TestClient, anonymous, checkpoint, wait }
 import ./account
-import ./elections { Details, listing }
+import ./elections { Details }
 import ./main { play }
 import ./people
 import ./roles { Role }
@@ -12,6 +12,7 @@ import ./helpers/accounts {
   address_of, id_of, invited, joined, new_member, signed_in, use_invitation,
 }
 import ./helpers/club { Club, call_election, open_voting, opening, stand }
+import ./helpers/pages { listing }
 
 test "an officer can't stop a member from voting" with scenarios {
   play(() => {

@@ -1,16 +1,18 @@
 // Elections in which an office has several seats. Each answer was worked out by hand.
 import tasks
-import test_tabs { BrowserTab, css }
+import test_tabs { css }
 import server/scenarios { Checkpoint, TestClient, checkpoint, wait }
 import ./elections
 import ./main { play }
-import ./notices { news_for }
 import ./offices
 import ./paper { NumberOfSeats }
 import ./seats
-import ./silence { is_final, march, shown, skip_to }
+import ./silence { is_final }
 import ./helpers/accounts { new_member, signed_in }
+import ./helpers/clock { march, skip_to }
 import ./helpers/club { Club, open_voting, stand, tie_order }
+import ./helpers/inboxes { news_for }
+import ./helpers/pages { figures, shown }
 
 // An office, with names such as "Ann, Cy".
 pub data Contest { office: Text, seats: NumberOfSeats = 1, standing: Text }
@@ -69,15 +71,6 @@ fn news(since: Checkpoint) -> List<Text> {
   ["Ann", "Bo", "Cy", "Dee", "Eve"].flat_map(
     name => news_for(name, since).map(line => line.replace("Committee", name))
   )
-}
-
-// Gives a line for each of an office's seats that shows its figures.
-pub fn figures(tab: BrowserTab, race: Int) -> List<Text> {
-  List.filled_by(tab.count(css("#race-{race} .seat")), turn => {
-    seat = "#race-{race} .seat:nth-of-type({turn + 1})"
-    (names, votes) = (tab.texts(css("{seat} .score .name")), tab.texts(css("{seat} .votes")))
-    List.filled_by(names.size, i => "{names[i]} {votes[i].cut(' ').0}").join(", ")
-  })
 }
 
 fn until(day: Int) -> Text { "Has until Mar {day}, 2027, 12:00 PM" }

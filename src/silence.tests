@@ -1,14 +1,16 @@
 // A winner who hasn't answered in 168 hours keeps their seat.
 import test_tabs { css }
-import time
-import server/scenarios { Checkpoint, becomes_true, checkpoint, kill, move_clock, start, wait }
-import ./elections { listing }
+import server/scenarios { becomes_true, checkpoint, kill, move_clock, start, wait }
+import ./elections
 import ./main { play }
 import ./people
 import ./results
 import ./seats
-import ./helpers/accounts { address_of, id_of, signed_in }
+import ./helpers/accounts { id_of, signed_in }
+import ./helpers/clock { march, skip_to }
 import ./helpers/club { Club, open_voting, stand }
+import ./helpers/inboxes { mailed_limits }
+import ./helpers/pages { listing, shown }
 
 test "a result becomes final though no winner answers" with scenarios {
   play(() => {
@@ -18,13 +20,6 @@ test "a result becomes final though no winner answers" with scenarios {
     expect signed_in("Bo").send(Server.elections.get(club.id)).stage is :final
   })
 }
-
-// Takes a day of March 2027 and a time in UTC, as in "08T12:00".
-pub fn march(when: Str) -> Moment {
-  time.parse("2027-03-{when}:00Z") else panic("that isn't a time")
-}
-
-pub fn skip_to(moment: Moment) { move_clock(Duration.from_ms(moment.ms() - checkpoint().at)) }
 
 // The count, on 1 March at 12:00, seats Ann, Bo and Olive.
 fn counted_club() -> Club {
@@ -49,14 +44,6 @@ fn limit_of(club: Club, race: Size) -> Moment {
 }
 
 pub fn is_final(club: Club) -> Bool { club.ann.send(Server.elections.get(club.id)).stage is :final }
-
-// What Ann's page says, with plain spaces.
-pub fn shown(club: Club, selector: Str) -> List<Text> {
-  tab = club.open_tab(club.ann)
-  texts = tab.texts(css(selector)).map(text => text.replace("\u{202f}", " "))
-  tab.close()
-  texts
-}
 
 const kept = "Kept, with no answer"
 
@@ -137,11 +124,6 @@ test "a late decline gives the next winner a full week" with scenarios, test_tab
     expect is_final(club)
     expect shown(club, ".committee .badge") == ["Accepted", "Accepted", "Accepted"]
   })
-}
-
-fn mailed_limits(name: Str, since: Checkpoint) -> List<Text> {
-  wait(10s)
-  since.outgoing_calls("MAIL {address_of(name)}").map(sent => Text(sent.body.lines()[2]))
 }
 
 test "an open page stops asking when the time runs out" with scenarios, test_tabs {

@@ -2,12 +2,12 @@
 import test_tabs { css }
 import server/scenarios { checkpoint, kill, set_peer, start, stored_rows, wait }
 import ./closing { close_at }
-import ./elections { listing }
 import ./main { play }
-import ./notices { news_for }
 import ./results
 import ./seats
 import ./helpers/club { Club, open_voting }
+import ./helpers/inboxes { news_for }
+import ./helpers/pages { listing }
 
 test "closing after one ballot doesn't show what's on it" with scenarios {
   play(() => {

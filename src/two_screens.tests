@@ -2,9 +2,9 @@
 import test_tabs { BrowserTab }
 import server/scenarios { StoredRow, stored_rows, wait }
 import ./main { play }
-import ./offices { move_up }
 import ./helpers/accounts { new_member, new_officer }
 import ./helpers/club { call_election, open_voting, stand }
+import ./helpers/pages { move_up }
 
 // Each value that the page saves whole. ballots.tests has the ballot.
 type Value = order | seats | details | statement | deadline

@@ -5,7 +5,8 @@ import test_tabs
 import server/scenarios
 import ./by_elections { by_election_for, seats_in }
 import ./older_data { play_saved }
-import ./silence { is_final, shown }
+import ./silence { is_final }
+import ./helpers/pages { shown }
 
 const saved = embed "vacant_seat_data/"
 

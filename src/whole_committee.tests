@@ -2,7 +2,7 @@
 // the committee on paper. whole_election.tests checks the counts, so the clerk takes those as read.
 import test_tabs
 import server/scenarios { kill, move_clock, start }
-import ./by_elections { committee, seats_in }
+import ./by_elections { seats_in }
 import ./elections
 import ./main { play }
 import ./nominations
@@ -10,6 +10,7 @@ import ./offices
 import ./seats
 import ./helpers/accounts { new_member, signed_in }
 import ./helpers/club { Club, open_voting }
+import ./helpers/pages { committee }
 
 // They join in another order, so that their ids aren't in order of name.
 table Person | called: Str {

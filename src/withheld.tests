@@ -4,9 +4,10 @@ import server/scenarios
 import server/two_worlds
 import ./main { play }
 import ./seats
-import ./several_seats { Bloc, Contest, after_voting, figures }
+import ./several_seats { Bloc, Contest, after_voting }
 import ./helpers/accounts { signed_in }
 import ./helpers/club { Club }
+import ./helpers/pages { figures }
 
 // Three ballots rank Bo alone, and Dee's has `ranking`.
 fn with_lone_ranking(ranking: Str) -> Club {
