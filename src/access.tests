@@ -36,8 +36,7 @@ test "each route keeps users apart" with scenarios {
 
 test "neither a newcomer nor a visitor can read an election or take part" with scenarios {
   play(() => {
-    club = Club.voted()
-    club.close()
+    club = Club.counted()
     open_id = call_election(club.officer, ["President"])
     president = copy office_ids(club.officer, open_id)[0]
     for (outsider, status) in [(joined("mal"), 403), (anonymous(), 401)] {

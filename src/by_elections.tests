@@ -3,13 +3,12 @@ import calls { Edit, Seen }
 import tasks
 import test_tabs { css }
 import server/scenarios { TestClient, checkpoint, kill, move_clock, start, wait }
-import ./elections { Details }
+import ./elections
 import ./main { play }
 import ./nominations
 import ./offices
 import ./rolls
 import ./seats
-import ./silence { is_final }
 import ./helpers/accounts { new_member, signed_in }
 import ./helpers/clock { march, skip_to }
 import ./helpers/club { Club, call_election, office_ids, open_voting, stand }
@@ -18,58 +17,9 @@ import ./helpers/pages { committee, shown }
 
 const button = "Call a by-election"
 
-// It's 1 March at 12:00. Ann is Chair and Bo is Secretary, and both have accepted. Eve is the only
-// one of three Trustees, and hasn't answered. Nobody is Treasurer.
-pub fn just_counted() -> Club {
-  club = Club.electing(["Chair", "Treasurer", "Secretary"])
-  retitle(club, "Committee 2027")
-  club.officer.send(Server.offices.add(club.id, "Trustee", 3))
-  (_, eve) = (new_member("Dee"), new_member("Eve"))
-  stand(club.ann, club.id, [0])
-  stand(club.bo, club.id, [2])
-  stand(eve, club.id, [3])
-  open_voting(club.officer, club.id)
-  for voter in [copy club.ann, copy club.bo, eve] { club.vote(voter, ["Ann", "", "Bo", "Eve"]) }
-  wait(10s)  // for the mail about voting
-  skip_to(march("01T12:00"))
-  club.close()
-  club.ann.send(Server.seats.accept(club.id, 0))
-  club.bo.send(Server.seats.accept(club.id, 2))
-  club
-}
-
-// Eve's time has run out.
-pub fn final_with_vacancies() -> Club {
-  club = just_counted()
-  skip_to(limit_in(club, 3))
-  club.signed_in_again()
-}
-
-// When the time runs out for the last of an office's holders.
-pub fn limit_in(club: Club, race: Size) -> Moment {
-  some(:awaited(until)) = club.results().answers[race].last() else panic("no answer is awaited")
-  until
-}
-
-pub fn by_election_for(first: Club) -> Club {
-  Club { ..first, id: first.officer.send(Server.by_elections.call(first.id)) }
-}
-
-// Gives lines such as "Trustee 2".
-pub fn seats_in(club: Club) -> List<Text> {
-  club.ann.send(Server.elections.get(club.id)).offices.map(it => "{it.title} {it.seats}")
-}
-
-fn details(club: Club) -> Details { club.ann.send(Server.elections.get(club.id)).details }
-
-fn retitle(club: Club, title: Str) {
-  change = Edit.of(details(club), Details { title, note: "" })
-  _ = club.officer.send(Server.elections.describe(club.id, change))
-}
-
 fn has_button(club: Club, member: TestClient) -> Bool {
   tab = club.open_tab(member)
-  expect tab.texts(css("h1")) == [details(club).title]
+  expect tab.texts(css("h1")) == [club.summary().details.title]
   is_shown = tab.is_visible(button)
   tab.close()
   is_shown
@@ -86,8 +36,8 @@ const not_final = "A by-election can only be called once the result is final."
 test "once a result is final, an officer calls a by-election for just its vacant seats"
     with scenarios, test_tabs {
   play(() => {
-    var club = just_counted()
-    ends = limit_in(club, 3)
+    var club = Club.counted_with_vacancies()
+    ends = club.time_limit(3)
     expect march("08T12:00") <= ends < march("08T12:00") + 1s
     skip_to(march("08T11:59"))
     club = club.signed_in_again()
@@ -120,8 +70,8 @@ fn expect_links(first: Club, title: Str) {
 test "a by-election can be retitled, but its offices and their seats can't be changed"
     with scenarios, test_tabs {
   play(() => {
-    first = final_with_vacancies()
-    by = by_election_for(first)
+    first = Club.final_with_vacancies()
+    by = first.call_by_election()
     ids = office_ids(by.officer, by.id)
     replies = [
       by.officer.post_call(Server.offices.add(by.id, "Steward")),
@@ -140,7 +90,7 @@ test "a by-election can be retitled, but its offices and their seats can't be ch
     tab.type("Title", "Spring by-election")
     tab.click("Save details")
     expect_links(first, "Spring by-election")
-    expect seats_in(by) == ["Treasurer 1", "Trustee 2"]
+    expect by.seats() == ["Treasurer 1", "Trustee 2"]
   })
 }
 
@@ -149,8 +99,8 @@ const under_way = "A by-election is already under way."
 test "no other is called while one is taking nominations, is voting or awaits an answer"
     with scenarios, test_tabs {
   play(() => {
-    (first, ada) = (final_with_vacancies(), signed_in("admin"))
-    by = by_election_for(first)
+    (first, ada) = (Club.final_with_vacancies(), signed_in("admin"))
+    by = first.call_by_election()
     expect_no_call(first, ada, under_way)
     stand(by.cy, by.id, [0])
     open_voting(by.officer, by.id)
@@ -160,7 +110,7 @@ test "no other is called while one is taking nominations, is voting or awaits an
     by.close()
     expect_no_call(first, ada, under_way)
     by.cy.send(Server.seats.accept(by.id, 0))
-    expect seats_in(by_election_for(first)) == ["Trustee 2"]
+    expect first.call_by_election().seats() == ["Trustee 2"]
   })
 }
 
@@ -181,14 +131,14 @@ test "an election that is taking nominations, is voting or wasn't counted has no
 test "a by-election's title is cut to 80 characters" with scenarios {
   play(() => {
     club = Club.electing(["Chair", "Steward"])
-    retitle(club, "é".repeat(80))
+    club.retitle("é".repeat(80))
     stand(club.ann, club.id, [0])
     open_voting(club.officer, club.id)
     club.vote(club.ann, ["Ann", ""])
     club.cast_two_blanks()
     club.close()
     club.ann.send(Server.seats.accept(club.id, 0))
-    expect details(by_election_for(club)).title == "By-election: " + "é".repeat(67)
+    expect club.call_by_election().summary().details.title == "By-election: " + "é".repeat(67)
   })
 }
 
@@ -207,8 +157,8 @@ fn vote_in_spring(by: Club) {
 test "a by-election runs as an election does, and its winners join the committee once it's final"
     with scenarios, test_tabs {
   play(() => {
-    first = final_with_vacancies()
-    (counts, by, since) = (first.results(), by_election_for(first), checkpoint())
+    first = Club.final_with_vacancies()
+    (counts, by, since) = (first.results(), first.call_by_election(), checkpoint())
     vote_in_spring(by)
     has_fay = [by.id, first.id].map(id => by.ann.send(Server.rolls.names(id))?.has("Fay"))
     expect has_fay == [some(true), some(false)]
@@ -230,7 +180,7 @@ test "a by-election runs as an election does, and its winners join the committee
     by.cy.send(Server.seats.accept(by.id, 1))
     expect committee(first) == with_trustees("1 seat vacant")
     expect committee(by) == "Treasurer / Dee / Accepted / Trustee / Cy / Accepted / 1 seat vacant"
-    expect is_final(first) and first.results() == counts and counts.earlier.is_empty()
+    expect first.is_final() and first.results() == counts and counts.earlier.is_empty()
     expect shown(first, ".votes") == ["3 votes", "3 votes", "3 votes"]
     expect has_button(first, first.officer)
     expect_no_call(
@@ -248,9 +198,9 @@ fn with_trustees(last: Str) -> Text {
 
 // Gives the first election. Cy declined Treasurer, and one Trustee's seat is still vacant.
 fn after_spring() -> Club {
-  first = final_with_vacancies()
-  by = by_election_for(first)
-  retitle(by, "Spring by-election")
+  first = Club.final_with_vacancies()
+  by = first.call_by_election()
+  by.retitle("Spring by-election")
   vote_in_spring(by)
   by.close()
   by.cy.send(Server.seats.decline(by.id, 0))
@@ -269,8 +219,7 @@ test "when two officers call a by-election at once, just one is made" with scena
     })
 
     listed = first.ann.send(Server.elections.list())
-    expect listed.size == 3
-      and seats_in(Club { ..first, id: listed[0].election.id }) == ["Trustee 1"]
+    expect listed.size == 3 and Club { ..first, id: listed[0].election.id }.seats() == ["Trustee 1"]
   })
 }
 
@@ -279,12 +228,12 @@ test "another can be called after one is deleted or isn't counted, until no seat
   set_time_limit(120s)
   play(() => {
     (first, fay) = (after_spring(), signed_in("Fay"))
-    deleted = by_election_for(first)
+    deleted = first.call_by_election()
     expect shown(first, ".by-elections a") == ["Spring by-election", "By-election: Committee 2027"]
     first.officer.send(Server.elections.delete(deleted.id))
     expect shown(first, ".by-elections a") == ["Spring by-election"]
 
-    uncounted = by_election_for(first)
+    uncounted = first.call_by_election()
     stand(fay, uncounted.id, [0])
     open_voting(first.officer, uncounted.id)
     uncounted.cast_two_blanks()
@@ -292,12 +241,12 @@ test "another can be called after one is deleted or isn't counted, until no seat
     expect shown(first, ".by-elections .badge") == ["Final result", "Not counted"]
     expect committee(first) == with_trustees("1 seat vacant") and has_button(first, first.officer)
 
-    last = by_election_for(first)
+    last = first.call_by_election()
     stand(fay, last.id, [0])
     open_voting(first.officer, last.id)
     for voter in [copy first.ann, copy first.bo, fay] { last.vote(voter, ["Fay"]) }
     last.close()
-    ends = limit_in(last, 0)
+    ends = last.time_limit(0)
     expect ends == last.results().latest.at + 168h
     skip_to(ends - 1m)
     later = first.signed_in_again()
@@ -323,7 +272,7 @@ fn try_standing(by: Club, name: Str) -> List<Int> {
 test "nobody who is on the committee can stand in its by-election" with scenarios, test_tabs {
   play(() => {
     first = after_spring()
-    by = by_election_for(first)
+    by = first.call_by_election()
     for name in ["Ann", "Eve", "Dee", "Cy"] { expect try_standing(by, name) == [403] }
     expect try_standing(by, "Fay") == [200]
 
@@ -339,10 +288,10 @@ test "nobody who is on the committee can stand in its by-election" with scenario
 test "someone who declined an office can stand in a by-election for the others only"
     with scenarios, test_tabs {
   play(() => {
-    first = just_counted()
+    first = Club.counted_with_vacancies()
     signed_in("Eve").send(Server.seats.decline(first.id, 3))
-    by = by_election_for(first)
-    expect seats_in(by) == ["Treasurer 1", "Trustee 3"]
+    by = first.call_by_election()
+    expect by.seats() == ["Treasurer 1", "Trustee 3"]
     tab = by.open_tab(signed_in("Eve"))
     expect tab.is_visible("Stand for Treasurer") and not tab.is_visible("Stand for Trustee")
     expect tab.has_text(css("#race-1"), "You declined this office")
@@ -358,7 +307,7 @@ test "someone who declined an office can stand in a by-election for the others o
     is_filled = each(true, false)
     signed_in("Eve")
       .send(if is_filled { Server.seats.accept(by.id, 0) } else { Server.seats.decline(by.id, 0) })
-    next = by_election_for(first)
+    next = first.call_by_election()
     expect try_standing(next, "Cy") == if is_filled { [200] } else { [403, 200] }
     expect try_standing(next, "Eve").all(status => status == 403)
   })
@@ -366,16 +315,16 @@ test "someone who declined an office can stand in a by-election for the others o
 
 test "setting the clock back can't change a result that a by-election has followed" with scenarios {
   play(() => {
-    var first = final_with_vacancies()
-    by = by_election_for(first)
+    var first = Club.final_with_vacancies()
+    by = first.call_by_election()
     stand(by.cy, by.id, [0])
     open_voting(by.officer, by.id)
     by.vote(by.ann, ["Cy", ""])
     by.cast_two_blanks()
     by.close()
-    skip_to(limit_in(by, 0))
+    skip_to(by.time_limit(0))
     first = first.signed_in_again()
-    _ = by_election_for(first)
+    _ = first.call_by_election()
 
     move_clock(-169h)
     for (name, id, race) in [("Eve", first.id, Size(3)), ("Cy", by.id, Size(0))] {

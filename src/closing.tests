@@ -4,13 +4,7 @@ import time
 import server/scenarios { becomes_true, kill, start, wait }
 import ./main { play }
 import ./results
-import ./helpers/club { Club, poll_of }
-
-pub fn close_at(club: Club, time_of_day: Str?) {
-  closes_at = if time_of_day is some(clock) { time.parse("2027-03-01T{clock}:00Z") } else { none }
-  change = Edit.of(poll_of(club.officer, club.id).deadline, Deadline { closes_at })
-  _ = club.officer.send(Server.closing.set_deadline(club.id, change))
-}
+import ./helpers/club { Club }
 
 test "voting closes by itself, at the time that the officer last set" with scenarios, test_tabs {
   play(() => {
@@ -37,14 +31,14 @@ test "voting closes by itself, at the time that the officer last set" with scena
 test "a deadline that passed while the server was down still holds" with scenarios {
   play(() => {
     club = Club.voting()
-    close_at(club, "10:00")
+    club.close_at("10:00")
     club.vote(club.ann, ["Bo", "Cy", "Ann"])
     club.cast_two_blanks()
     kill()
     wait(2h)
     start([])
     expect club.vote(club.bo, ["Ann", "", ""]) fails e and e.message == "Voting has closed."
-    expect close_at(club, "23:00") fails e and e.message == "Voting has closed."
+    expect club.close_at("23:00") fails e and e.message == "Voting has closed."
     expect becomes_true(15s, () => club.bo.send(Server.results.get(club.id))?.ballots == 3)
   })
 }
@@ -52,13 +46,13 @@ test "a deadline that passed while the server was down still holds" with scenari
 test "a deadline does nothing once it's cleared, or voting has been closed by hand" with scenarios {
   play(() => {
     club = Club.voting()
-    close_at(club, "10:00")
-    close_at(club, none)
+    club.close_at("10:00")
+    club.close_at(none)
     wait(2h)
     club.vote(club.ann, ["Bo", "Cy", "Ann"])
     club.cast_two_blanks()
 
-    close_at(club, "12:00")
+    club.close_at("12:00")
     club.close()
     counted = club.results()
     wait(2h)
@@ -76,7 +70,7 @@ test "a deadline that's thousands of years off can be brought forward" with scen
     wait(10m)
     club.vote(club.ann, ["Bo", "Cy", "Ann"])
     club.cast_two_blanks()
-    close_at(club, "10:00")
+    club.close_at("10:00")
     wait(1h)
     expect club.winners() == ["Bo", "Cy", "Ann"]
   })

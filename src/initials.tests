@@ -2,7 +2,6 @@
 import calls { Edit }
 import test_tabs { css }
 import server/scenarios { TestClient }
-import ./by_elections { by_election_for }
 import ./main { play }
 import ./nominations
 import ./offices
@@ -84,7 +83,7 @@ test "wherever a candidate has a circle, it's the one in their own header" (
     expect_circles(club, initials)
     if has_one_seat { return }
 
-    by = by_election_for(club)
+    by = club.call_by_election()
     later = stand_all(by, members[2..])
     elect(by, members[2..], later.keys()[0])
     for name, circle in later {

@@ -10,17 +10,13 @@ import ./helpers/club { Club, call_election, open_voting, opening, stand, tie_or
 test "someone who was disabled before voting opened isn't elected" with scenarios {
   play(() => {
     club = Club.for_chair()
-    set_disabled(club, "Bo", true)
+    club.set_disabled("Bo", true)
     open_voting(club.officer, club.id)
     club.vote(club.cy, ["Bo, Ann"])
     club.cast_two_blanks()
     club.close()
     expect club.winners() == ["Ann"]
   })
-}
-
-fn set_disabled(club: Club, name: Str, is_disabled: Bool) {
-  club.officer.send(Server.people.set_disabled(id_of(club.officer, name), is_disabled))
 }
 
 test "the officer sees who will be left off, and members see it afterward, with the reason"
@@ -30,7 +26,7 @@ test "the officer sees who will be left off, and members see it afterward, with 
     (club, admin, is_disabled) = (Club.for_chair(), signed_in("admin"), each(true, false))
     (office, bo) = (club.open_tab(club.officer), id_of(admin, "Bo"))
     if is_disabled {
-      set_disabled(club, "Bo", true)
+      club.set_disabled("Bo", true)
     } else {
       admin.send(Server.people.set_role(bo, :waiting))
     }
@@ -52,7 +48,7 @@ test "the officer sees who will be left off, and members see it afterward, with 
     office.click("Publish the ballot")
 
     // It's too late to bring him back.
-    set_disabled(club, "Bo", false)
+    club.set_disabled("Bo", false)
     admin.send(Server.people.admit(bo))
     tab = club.open_tab(club.cy)
     explanation: Text = "Bo stood, but was left off the paper, since {reason} before voting opened."
@@ -72,7 +68,7 @@ test "an office whose only candidate is left off is vacant" with scenarios, test
     club = Club.electing(["Chair", "Secretary"])
     stand(club.ann, club.id, [0])
     stand(club.bo, club.id, [1])
-    set_disabled(club, "Bo", true)
+    club.set_disabled("Bo", true)
     expect club.open_tab(club.officer).has_text(css("aside"), "Secretary would be left vacant")
     open_voting(club.officer, club.id)
     club.vote(club.cy, ["Ann", ""])
@@ -86,7 +82,7 @@ test "an office whose only candidate is left off is vacant" with scenarios, test
 test "someone who is enabled again in time is on the paper" with scenarios {
   play(() => {
     club = Club.for_chair()
-    for is_disabled in [true, false] { set_disabled(club, "Bo", is_disabled) }
+    for is_disabled in [true, false] { club.set_disabled("Bo", is_disabled) }
     open_voting(club.officer, club.id)
     expect tie_order(club.cy, club.id).sorted() == ["Ann", "Bo"]
     expect club.cy.send(Server.nominations.slate(club.id)).left_off.is_empty()
@@ -98,7 +94,7 @@ test "voting doesn't open if the officer hasn't seen who will be left off" with 
     club = Club.for_chair()
     stale = opening(club.officer, club.id)
     stand(club.cy, club.id, [0])
-    set_disabled(club, "Cy", true)
+    club.set_disabled("Cy", true)
     expect club.officer.send(stale) fails e and e.code == "changed_elsewhere"
   })
 }
@@ -106,7 +102,7 @@ test "voting doesn't open if the officer hasn't seen who will be left off" with 
 test "voting doesn't open if nobody on the roll is standing" with scenarios, test_tabs {
   play(() => {
     club = Club.for_chair()
-    for name in ["Ann", "Bo"] { set_disabled(club, name, true) }
+    for name in ["Ann", "Bo"] { club.set_disabled(name, true) }
     expect open_voting(club.officer, club.id) fails e
       and e.message.contains("until someone is standing")
     expect club.open_tab(club.officer).is_disabled("Open voting")

@@ -2,7 +2,6 @@
 import test_tabs { css, open_blank_tab }
 import server/scenarios { TestClient }
 import ../share/name_order { sort_key }
-import ./by_elections { by_election_for }
 import ./main { play }
 import ./offices
 import ./seats
@@ -11,7 +10,7 @@ import ./helpers/club { Club, call_election, open_voting, stand }
 import ./helpers/pages { shown }
 
 // Nobody else is a member, apart from Ada and Olive.
-fn with_trustees(seats: Int) -> (Club, List<TestClient>) {
+fn with_accented_names(seats: Int) -> (Club, List<TestClient>) {
   officer = new_officer()
   id = call_election(officer, [])
   officer.send(Server.offices.add(id, "Trustee", seats))
@@ -22,7 +21,7 @@ fn with_trustees(seats: Int) -> (Club, List<TestClient>) {
 test "the candidates, the ballot, the roll and the list of people disregard accents"
     with scenarios, test_tabs {
   play(() => {
-    (club, members) = with_trustees(1)
+    (club, members) = with_accented_names(1)
     for member in members { stand(member, club.id, [0]) }
     standing: List<Text> = ["Åsa Berg", "Émile Roux", "Fay", "Łukasz", "Óscar Díaz", "Zoe Young"]
     expect shown(club, ".candidates .name") == standing
@@ -44,7 +43,7 @@ test "the candidates, the ballot, the roll and the list of people disregard acce
 test "withheld winners and the committee disregard accents, with a by-election's winner too"
     with scenarios, test_tabs {
   play(() => {
-    (club, members) = with_trustees(5)
+    (club, members) = with_accented_names(5)
     for member in members[..4] { stand(member, club.id, [0]) }
     open_voting(club.officer, club.id)
     for voter in members[..2] { club.vote(voter, ["Fay, Zoe Young, Óscar Díaz, Émile Roux"]) }
@@ -55,7 +54,7 @@ test "withheld winners and the committee disregard accents, with a by-election's
     expect shown(club, ".withheld .name") == ["Émile Roux", "Óscar Díaz", "Zoe Young"]
     for member in members[..4] { member.send(Server.seats.accept(club.id, 0)) }
 
-    by = by_election_for(club)
+    by = club.call_by_election()
     stand(members[5], by.id, [0])
     open_voting(by.officer, by.id)
     for voter in members[..3] { by.vote(voter, ["Łukasz"]) }

@@ -1,6 +1,5 @@
 import test_tabs { css }
 import server/scenarios { wait }
-import ./elections
 import ./main { play }
 import ./helpers/accounts { new_officer, signed_in }
 import ./helpers/club { Club, call_election, office_ids, open_voting, opening, stand }
@@ -94,10 +93,6 @@ test "an office is added just when its title looks unlike the others" (titles: [
   })
 }
 
-fn seats_of(club: Club) -> List<Int> {
-  club.ann.send(Server.elections.get(club.id)).offices.map(office => Int(office.seats))
-}
-
 test "an officer gives an office from 1 to 20 seats, and can change that"
     with scenarios, test_tabs {
   play(() => {
@@ -107,7 +102,7 @@ test "an officer gives an office from 1 to 20 seats, and can change that"
     for seats in ["0", "21", "2.5"] {
       tab.type("Seats", seats)
       tab.click("Add office")
-      expect tab.has_text(css(".new-office"), "whole number") and seats_of(club).is_empty()
+      expect tab.has_text(css(".new-office"), "whole number") and club.seats().is_empty()
     }
 
     tab.type("Seats", "3")
@@ -119,7 +114,7 @@ test "an officer gives an office from 1 to 20 seats, and can change that"
 
     tab.click("Change Steward's 1 seat")
     for seats in ["0", "21", "2.5", "20"] {
-      expect seats_of(club) == [3, 1, 1]
+      expect club.seats() == ["Trustee 3", "Steward 1", "President 1"]
       tab.type("Number of seats", seats)
       tab.click("Save seats")
     }
@@ -145,7 +140,7 @@ test "the server refuses any other number of seats, and any change by a member" 
       }
     }
 
-    expect seats_of(club) == [20, 20]
+    expect club.seats() == ["Trustee 20", "Cook 20"]
   })
 }
 

@@ -5,9 +5,8 @@ import test_tabs { css }
 import server/scenarios { wait }
 import ./elections
 import ./main { play_on }
-import ./people
 import ./seats
-import ./helpers/accounts { id_of, new_member, signed_in }
+import ./helpers/accounts { new_member, signed_in }
 import ./helpers/clock { march, skip_to }
 import ./helpers/club { Club }
 
@@ -52,7 +51,7 @@ test "an election that was already open has no roll, so any member may vote"
     tab = club.open_tab(late)
     expect tab.is_visible("Fill in my ballot") and tab.count(css(".roll")) == 0
     for voter in [late, copy club.ann] { club.vote(voter, ["Ann"]) }
-    club.officer.send(Server.people.set_disabled(id_of(club.officer, "Bo"), true))
+    club.set_disabled("Bo", true)
     club.close()
     expect club.winners() == ["Ann"]
     expect club.results().latest.races[0].rounds[0].scores.map(it => it.votes) == [2, 1]
@@ -62,6 +61,6 @@ test "an election that was already open has no roll, so any member may vote"
 test "an election that was already open still needs three ballots" with scenarios {
   play_upgraded((_, club) => {
     club.close()
-    expect club.cy.send(Server.elections.get(club.id)).stage is :not_counted
+    expect club.summary().stage is :not_counted
   })
 }

@@ -80,8 +80,7 @@ test "the order that a voter leaves on the page is the one that's counted"
 test "each recount says what it changed, and the earlier counts stay on show"
     with scenarios, test_tabs {
   play(() => {
-    club = Club.voted()
-    club.close()
+    club = Club.counted()
     tab = club.open_tab(club.officer)
     for race in 0..3 { club.ann.send(Server.seats.decline(club.id, race)) }
     expect becomes_true(15s, () => tab.is_visible("Ann declined Treasurer"))

@@ -2,14 +2,11 @@
 import calls { Edit }
 import test_tabs { BrowserTab, css }
 import server/scenarios { TestClient, checkpoint, wait }
-import ./by_elections { by_election_for }
-import ./elections { Details }
 import ./main { play }
 import ./nominations
 import ./offices
-import ./people
 import ./seats
-import ./helpers/accounts { id_of, new_members }
+import ./helpers/accounts { new_members }
 import ./helpers/club { Club, open_voting, stand }
 
 const sarah = "שרה כהן"
@@ -96,14 +93,12 @@ test "no screen, refusal or mail has a name or a title that can move what's arou
     club = Club.electing(["ראש{ending}", "מזכיר{ending}", "גזבר{ending}"])
     (officer, page) = (copy club.officer, "/elections/{club.id}")
     officer.send(Server.offices.add(club.id, "ועד{ending}", 5))
-    details = Details { title: "Committee", note: "" }
-    retitled = Details { ..details, title: "בחירות{ending}" }
-    _ = officer.send(Server.elections.describe(club.id, Edit.of(details, retitled)))
+    club.retitle("בחירות{ending}")
     members =
       new_members(["שרה", "דוד", "רות", "אבי", "לאה"].map(it => "{it}{ending}").map(it => it[..]))
     for member in members { stand(member, club.id, [0, 3]) }
     _ = members[0].send(Server.nominations.set_statement(club.id, Edit.of("", "Pick me.")))
-    officer.send(Server.people.set_disabled(id_of(officer, "member4"), true))
+    club.set_disabled("member4", true)
 
     look(officer, "/people")
     look(officer, page)
@@ -120,7 +115,7 @@ test "no screen, refusal or mail has a name or a title that can move what's arou
     open_voting(officer, club.id)
     look(club.ann, "/")
     look(club.ann, "{page}/ballot", [css("#race-0 .choice:first-child"), "Cast my ballot"])
-    expect officer.send(Server.people.set_disabled(id_of(officer, "Ann"), true)) fails e
+    expect club.set_disabled("Ann", true) fails e
       and markers(e.message) == 1
       and markers(outside_isolates(e.message)) == 0
 
@@ -139,7 +134,7 @@ test "no screen, refusal or mail has a name or a title that can move what's arou
 
     wait(169h)
     later = club.signed_in_again()
-    by = by_election_for(later)
+    by = later.call_by_election()
     look(later.ann, page)
     look(later.officer, "/elections/{by.id}/setup")
     look(later.ann, "/elections/{by.id}")

@@ -1,10 +1,8 @@
 // Just those who are members when an election's voting opens can vote in it.
-import calls { Edit }
 import tasks
 import test_tabs { css }
 import server/scenarios { TestClient, anonymous, checkpoint, wait }
 import ./account
-import ./elections { Details }
 import ./main { play }
 import ./people
 import ./roles { Role }
@@ -88,26 +86,24 @@ test "whatever is done to accounts, the voters are those who were members when v
   })
 }
 
-fn roll_of(club: Club) -> Text? { club.cy.send(Server.rolls.names(club.id))?.join(", ") }
+fn roll_names(club: Club) -> Text? { club.cy.send(Server.rolls.names(club.id))?.join(", ") }
 
 // Ann stands in it.
-fn open_by_election(club: Club) -> Club {
-  id = call_election(club.officer, ["Chair"])
-  titles =
-    Edit.of(Details { title: "Committee", note: "" }, Details { title: "By-election", note: "" })
-  _ = club.officer.send(Server.elections.describe(id, titles))
-  stand(club.ann, id, [0])
-  open_voting(club.officer, id)
-  Club { ..club, id }
+fn open_second_election(club: Club) -> Club {
+  second = Club { ..club, id: call_election(club.officer, ["Chair"]) }
+  second.retitle("Second")
+  stand(club.ann, second.id, [0])
+  open_voting(club.officer, second.id)
+  second
 }
 
 test "the roll has unused invitations, and nobody who is admitted or enabled later" with scenarios {
   play(() => {
     (club, admin, since) = (Club.for_chair(), signed_in("admin"), checkpoint())
     add_dee_eve_and_fay(admin)
-    expect roll_of(club) is none
+    expect roll_names(club) is none
     open_voting(club.officer, club.id)
-    expect roll_of(club) == "Ada, Ann, Bo, Cy, Dee, Olive"
+    expect roll_names(club) == "Ada, Ann, Bo, Cy, Dee, Olive"
 
     expect admin.send(Server.people.withdraw(id_of(admin, "Dee"))) fails e
       and e.message.contains("Committee")
@@ -123,8 +119,8 @@ test "the roll has unused invitations, and nobody who is admitted or enabled lat
       expect latecomer.send(ballot) fails e and e.message.contains("aren't on this election's roll")
     }
 
-    expect roll_of(club) == "Ada, Ann, Bo, Cy, Dee, Olive"
-    expect roll_of(open_by_election(club)) == "Ada, Ann, Bo, Cy, Dee, Eve, Fay, Olive"
+    expect roll_names(club) == "Ada, Ann, Bo, Cy, Dee, Olive"
+    expect roll_names(open_second_election(club)) == "Ada, Ann, Bo, Cy, Dee, Eve, Fay, Olive"
   })
 }
 
@@ -132,24 +128,23 @@ test "nobody is shut out until each election that they can vote in has closed" w
   play(() => {
     (club, admin) = (Club.for_chair(), signed_in("admin"))
     open_voting(club.officer, club.id)
-    (other, bo) = (open_by_election(club), id_of(admin, "Bo"))
+    (other, bo) = (open_second_election(club), id_of(admin, "Bo"))
     disabling = Server.people.set_disabled(bo, true)
-    expect club.officer.send(disabling) fails e and e.message.contains("Committee and By-election")
+    expect club.officer.send(disabling) fails e and e.message.contains("Committee and Second")
     for call in [copy disabling, Server.people.set_role(bo, :waiting)] {
-      expect admin.send(call) fails e and e.message.contains("Committee and By-election")
+      expect admin.send(call) fails e and e.message.contains("Committee and Second")
     }
 
     for role in [Role.officer, :member] { admin.send(Server.people.set_role(bo, role)) }
 
     club.close()
     expect admin.send(disabling) fails e
-      and e.message
-        == "They're on the roll for By-election, so that has to wait until voting closes."
+      and e.message == "They're on the roll for Second, so that has to wait until voting closes."
     other.vote(club.bo, ["Ann"])
     other.cast_two_blanks()
     other.close()
     club.officer.send(disabling)
-    expect roll_of(club) == "Ada, Ann, Bo, Cy, Olive" and roll_of(other) == roll_of(club)
+    expect roll_names(club) == "Ada, Ann, Bo, Cy, Olive" and roll_names(other) == roll_names(club)
   })
 }
 
@@ -159,10 +154,10 @@ test "a roll keeps the name of an invitee who is renamed, or withdrawn afterward
     club.officer.send(Server.people.invite("Dee", address_of("Dee"), :member))
     open_voting(club.officer, club.id)
     club.officer.send(Server.people.invite("Zed", address_of("Dee"), :member))
-    expect roll_of(club) == "Ada, Ann, Bo, Cy, Dee, Olive"
+    expect roll_names(club) == "Ada, Ann, Bo, Cy, Dee, Olive"
     club.close()
     club.officer.send(Server.people.withdraw(id_of(club.officer, "Dee")))
-    expect roll_of(club) == "Ada, Ann, Bo, Cy, Dee, Olive"
+    expect roll_names(club) == "Ada, Ann, Bo, Cy, Dee, Olive"
   })
 }
 
@@ -176,7 +171,7 @@ test "someone who is disabled just as voting opens is either off the roll or can
         admin.new_call(Server.people.set_disabled(di, true)),
       ]
       statuses = tasks.map_index(2, i => requests[i].send().status())
-      is_listed = roll_of(club)?.contains("Di") == true
+      is_listed = roll_names(club)?.contains("Di") == true
       expect statuses == [200, if is_listed { 403 } else { 200 }]
       expect can_vote(club, "Di") == is_listed
     })

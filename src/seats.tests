@@ -5,16 +5,10 @@ import ./main { play }
 import ./helpers/accounts { signed_in }
 import ./helpers/club { Club }
 
-fn counted_club() -> Club {
-  club = Club.voted()
-  club.close()
-  club
-}
-
 test "a winner declines once, whatever the network does, and everyone sees the recount"
     with scenarios, test_tabs {
   play(() => {
-    club = counted_club()
+    club = Club.counted()
     (ann, bo) = (club.open_tab(club.ann), club.open_tab(club.bo))
     expect ann.is_visible("You've been elected President") and not bo.is_visible("Decline")
     ann.click("Decline")
@@ -51,7 +45,7 @@ test "nobody answers for a seat that isn't theirs" with scenarios {
 
 test "the result is final once every winner has accepted" with scenarios, test_tabs {
   play(() => {
-    club = counted_club()
+    club = Club.counted()
     tab = club.open_tab(club.cy)
     tab.click("Accept")
     tab.click("Take the seat")
@@ -67,7 +61,7 @@ test "the result is final once every winner has accepted" with scenarios, test_t
 
 test "someone who had accepted is asked again if a recount moves them" with scenarios, test_tabs {
   play(() => {
-    club = counted_club()
+    club = Club.counted()
     club.cy.send(Server.seats.accept(club.id, 1))
     club.ann.send(Server.seats.decline(club.id, 0))
     tab = club.open_tab(club.cy)
@@ -78,7 +72,7 @@ test "someone who had accepted is asked again if a recount moves them" with scen
 test "a winner who is moved while deciding doesn't decline their new seat"
     with scenarios, test_tabs {
   play(() => {
-    club = counted_club()
+    club = Club.counted()
     tab = club.open_tab(club.cy)
     tab.click("Decline")
     club.ann.send(Server.seats.decline(club.id, 0))

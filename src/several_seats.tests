@@ -1,56 +1,18 @@
 // Elections in which an office has several seats. Each answer was worked out by hand.
 import tasks
 import test_tabs { css }
-import server/scenarios { Checkpoint, TestClient, checkpoint, wait }
-import ./elections
+import server/scenarios { Checkpoint, checkpoint, wait }
 import ./main { play }
-import ./offices
-import ./paper { NumberOfSeats }
 import ./seats
-import ./silence { is_final }
-import ./helpers/accounts { new_member, signed_in }
+import ./helpers/accounts { signed_in }
 import ./helpers/clock { march, skip_to }
-import ./helpers/club { Club, open_voting, stand, tie_order }
+import ./helpers/club { Bloc, Club, Contest, tie_order }
 import ./helpers/inboxes { news_for }
 import ./helpers/pages { figures, shown }
 
-// An office, with names such as "Ann, Cy".
-pub data Contest { office: Text, seats: NumberOfSeats = 1, standing: Text }
-
-// Some voters who all cast the same ballot.
-pub data Bloc { voters: Size, rankings: List<Text> }
-
-// Ann, Bo, Cy, Dee and Eve may stand, and others are invited if more than five vote.
-pub fn after_voting(contests: [Contest], blocs: [Bloc]) -> Club {
-  club = Club.electing([])
-  var voters: List<TestClient> = [
-    copy club.ann,
-    copy club.bo,
-    copy club.cy,
-    new_member("Dee"),
-    new_member("Eve"),
-  ]
-  for number in voters.size..blocs.sum(bloc => bloc.voters) {
-    voters.push(new_member("Voter {number}"))
-  }
-
-  for position, contest in contests {
-    club.officer.send(Server.offices.add(club.id, contest.office, contest.seats))
-    for name in contest.standing.split_text(", ") { stand(signed_in(name), club.id, [position]) }
-  }
-
-  open_voting(club.officer, club.id)
-  for i, rankings in blocs.flat_map(bloc => List.filled(bloc.voters, copy bloc.rankings)) {
-    club.vote(voters[i], rankings.map(it => it[..]))
-  }
-
-  wait(10s)  // for the mail about voting
-  club
-}
-
 // It's 1 March at 12:00, and the count will seat Ann, then Cy, Dee and Bo, and then Eve.
 fn with_three_trustees() -> Club {
-  club = after_voting(
+  club = Club.after_voting(
     [
       Contest { office: "Chair", standing: "Ann, Bo" },
       Contest { office: "Trustee", seats: 3, standing: "Ann, Bo, Cy, Dee, Eve" },
@@ -156,9 +118,9 @@ test "those whom a recount leaves in an office keep their answer and their time,
 
     ends = club.results().latest.at + 168h
     skip_to(ends - 1s)
-    expect not is_final(club)
+    expect not club.is_final()
     skip_to(ends)
-    expect is_final(club)
+    expect club.is_final()
   })
 }
 
@@ -191,7 +153,7 @@ test "a seat is vacant when all who are left have declined the office" with scen
 test "a decline can unseat a colleague who had accepted, and both are warned of that"
     with scenarios, test_tabs {
   play(() => {
-    club = after_voting(
+    club = Club.after_voting(
       [Contest { office: "Trustee", seats: 2, standing: "Ann, Bo, Cy, Dee" }],
       [
         Bloc { voters: 4, rankings: ["Ann, Bo"] },
@@ -221,14 +183,14 @@ test "blank ballots fill the seats by the tie order, if there are three of them"
     with scenarios, test_tabs {
   play(() => {
     (seats, voters) = each((2, 3), (20, 3), (2, 2))
-    club = after_voting(
+    club = Club.after_voting(
       [Contest { office: "Trustee", seats, standing: "Ann, Bo, Cy" }],
       [Bloc { voters, rankings: [""] }],
     )
     club.close()
     (tab, drawn) = (club.open_tab(club.officer), tie_order(club.ann, club.id))
     if voters == 2 {
-      expect club.ann.send(Server.elections.get(club.id)).stage is :not_counted
+      expect club.summary().stage is :not_counted
     } else if seats == 2 {
       expect tab.texts(css(".holder")) == drawn[..2].sorted()
       expect figures(tab, 0)
@@ -243,7 +205,7 @@ test "blank ballots fill the seats by the tie order, if there are three of them"
 test "four seats or more start as a line each, and each has its own minimum of votes passed on"
     with scenarios, test_tabs {
   play(() => {
-    club = after_voting(
+    club = Club.after_voting(
       [Contest { office: "Trustee", seats: 4, standing: "Ann, Bo, Cy, Dee" }],
       [
         Bloc { voters: 2, rankings: ["Dee, Cy, Bo"] },
@@ -266,7 +228,7 @@ test "four seats or more start as a line each, and each has its own minimum of v
 
 test "when an office's holders answer at once, no answer is lost" with scenarios {
   play(() => {
-    club = after_voting(
+    club = Club.after_voting(
       [Contest { office: "Trustee", seats: 3, standing: "Ann, Bo, Cy, Dee" }],
       [Bloc { voters: 3, rankings: ["Ann, Bo, Cy"] }],
     )

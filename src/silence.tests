@@ -3,10 +3,9 @@ import test_tabs { css }
 import server/scenarios { becomes_true, checkpoint, kill, move_clock, start, wait }
 import ./elections
 import ./main { play }
-import ./people
 import ./results
 import ./seats
-import ./helpers/accounts { id_of, signed_in }
+import ./helpers/accounts { signed_in }
 import ./helpers/clock { march, skip_to }
 import ./helpers/club { Club, open_voting, stand }
 import ./helpers/inboxes { mailed_limits }
@@ -14,15 +13,14 @@ import ./helpers/pages { listing, shown }
 
 test "a result becomes final though no winner answers" with scenarios {
   play(() => {
-    club = Club.voted()
-    club.close()
+    club = Club.counted()
     move_clock(168h)
     expect signed_in("Bo").send(Server.elections.get(club.id)).stage is :final
   })
 }
 
 // The count, on 1 March at 12:00, seats Ann, Bo and Olive.
-fn counted_club() -> Club {
+fn with_three_winners() -> Club {
   club = Club.electing(["Chair", "Secretary", "Treasurer"])
   stand(club.ann, club.id, [0])
   stand(club.bo, club.id, [0, 1])
@@ -38,19 +36,12 @@ fn counted_club() -> Club {
   club
 }
 
-fn limit_of(club: Club, race: Size) -> Moment {
-  [:awaited(until)] = club.results().answers[race] else panic("no answer is awaited")
-  until
-}
-
-pub fn is_final(club: Club) -> Bool { club.ann.send(Server.elections.get(club.id)).stage is :final }
-
 const kept = "Kept, with no answer"
 
 test "each winner's time runs from the count that gave them their seat" with scenarios, test_tabs {
   set_time_limit(120s)
   play(() => {
-    (club, mishap) = (counted_club(), each("none", "disabled", "stopped"))
+    (club, mishap) = (with_three_winners(), each("none", "disabled", "stopped"))
     skip_to(march("04T12:00"))
     club.ann.send(Server.seats.decline(club.id, 0))
     expect shown(club, ".limit") == [
@@ -58,12 +49,10 @@ test "each winner's time runs from the count that gave them their seat" with sce
       "Has until Mar 11, 2027, 12:00 PM",
       "Has until Mar 8, 2027, 12:00 PM",
     ]
-    (counts, ends) = (club.results(), limit_of(club, 0))
+    (counts, ends) = (club.results(), club.time_limit(0))
 
     skip_to(march("05T12:00"))
-    if mishap == "disabled" {
-      club.officer.send(Server.people.set_disabled(id_of(club.officer, "Cy"), true))
-    }
+    if mishap == "disabled" { club.set_disabled("Cy", true) }
 
     if mishap == "stopped" {
       skip_to(march("07T12:00"))
@@ -72,11 +61,11 @@ test "each winner's time runs from the count that gave them their seat" with sce
       start([])
     } else {
       skip_to(ends - 1s)
-      expect not is_final(club)
+      expect not club.is_final()
       skip_to(ends)
     }
 
-    expect is_final(club)
+    expect club.is_final()
     expect shown(club, ".holder") == ["Bo", "Cy", "Olive"]
     expect shown(club, ".committee .badge") == [kept, kept, kept]
     expect listing(club.bo.open_tab("/")) == ["Final result", "See the counts"]
@@ -88,8 +77,8 @@ test "each winner's time runs from the count that gave them their seat" with sce
 
 test "a winner can answer until their time runs out, and no later" with scenarios {
   play(() => {
-    (club, is_in_time) = (counted_club(), each(true, false))
-    ends = limit_of(club, 2)
+    (club, is_in_time) = (with_three_winners(), each(true, false))
+    ends = club.time_limit(2)
     skip_to(march("04T12:00"))
     club.ann.send(Server.seats.decline(club.id, 0))
 
@@ -107,7 +96,7 @@ test "a winner can answer until their time runs out, and no later" with scenario
 
 test "a late decline gives the next winner a full week" with scenarios, test_tabs {
   play(() => {
-    club = counted_club()
+    club = with_three_winners()
     club.ann.send(Server.seats.accept(club.id, 0))
     club.officer.send(Server.seats.accept(club.id, 2))
     skip_to(march("07T12:00"))
@@ -119,17 +108,17 @@ test "a late decline gives the next winner a full week" with scenarios, test_tab
     ]
 
     skip_to(march("13T12:00"))
-    expect not is_final(club)
+    expect not club.is_final()
     club.cy.send(Server.seats.accept(club.id, 1))
-    expect is_final(club)
+    expect club.is_final()
     expect shown(club, ".committee .badge") == ["Accepted", "Accepted", "Accepted"]
   })
 }
 
 test "an open page stops asking when the time runs out" with scenarios, test_tabs {
   play(() => {
-    club = counted_club()
-    skip_to(limit_of(club, 0) - 20s)
+    club = with_three_winners()
+    skip_to(club.time_limit(0) - 20s)
     tab = club.open_tab(club.ann)
     expect tab.is_visible("Decline")
     expect becomes_true(
@@ -162,7 +151,7 @@ test "someone who gets a seat back has a new week, unless they had already kept 
     skip_to(march("10T12:00"))
     since = checkpoint()
     club.bo.send(Server.seats.decline(club.id, 2))
-    expect club.winners() == ["Vacant", "Vacant", "Olive"] and is_final(club) == had_kept
+    expect club.winners() == ["Vacant", "Vacant", "Olive"] and club.is_final() == had_kept
     expect mailed_limits("Olive", since) is [limit]
       and limit.contains(
         if had_kept { "you've kept this seat" } else { "until 17 March 2027 at 12:00" }

@@ -1,8 +1,6 @@
 // Elections that are too large to finish.
 import test_tabs { css }
 import server/scenarios { TestClient, checkpoint, wait }
-import ./by_elections { by_election_for, final_with_vacancies }
-import ./elections
 import ./main { play }
 import ./nominations
 import ./offices
@@ -49,7 +47,7 @@ fn refusal(club: Club) -> Text {
   since = checkpoint()
   reply = club.officer.post_call(opening(club.officer, club.id))
   expect reply.status() == 400
-  expect club.ann.send(Server.elections.get(club.id)).stage is :nominating
+  expect club.summary().stage is :nominating
   expect club.ann.send(Server.rolls.names(club.id)) is none
   expect club.ann.send(Server.voting.poll(club.id)) is none
   wait(1m)
@@ -90,7 +88,7 @@ test "one over the limit on candidates, or on seats, doesn't open" with scenario
     expect refusal(club) == "{too_large} It has {over}."
 
     // Someone who is left off the paper doesn't count.
-    club.officer.send(Server.people.set_disabled(id_of(club.officer, "Ann"), true))
+    club.set_disabled("Ann", true)
     open_voting(club.officer, club.id)
   })
 }
@@ -116,7 +114,7 @@ test "one over the limit on the roll doesn't open, in a by-election as in any ot
     with scenarios {
   set_time_limit(2m)
   play(() => {
-    club = by_election_for(final_with_vacancies())
+    club = Club.final_with_vacancies().call_by_election()
     stand(club.cy, club.id, [0])
     raise_roll_to(club, 1_501)
     expect refusal(club) == "{too_large} It has 1,501 people on the roll, and the limit is 1,500."

@@ -1,7 +1,6 @@
 // An election with fewer than three ballots isn't counted.
 import test_tabs { css }
 import server/scenarios { checkpoint, kill, set_peer, start, stored_rows, wait }
-import ./closing { close_at }
 import ./main { play }
 import ./results
 import ./seats
@@ -25,7 +24,7 @@ test "two ballots end as Not counted, by hand or at the closing time, and for go
   play(() => {
     club = Club.for_chair()
     open_voting(club.officer, club.id)
-    close_at(club, "09:05")
+    club.close_at("09:05")
     for voter in [copy club.cy, copy club.cy, copy club.ann] { club.vote(voter, ["Ann"]) }
     wait(10s)
     (office, since) = (club.open_tab(club.officer), checkpoint())
@@ -54,7 +53,7 @@ test "two ballots end as Not counted, by hand or at the closing time, and for go
 
     expect club.vote(club.bo, ["Bo"]) fails e and e.message == "Voting has closed."
     expect club.close() fails e and e.message == "Voting has closed."
-    expect close_at(club, "23:00") fails e and e.message == "Voting has closed."
+    expect club.close_at("23:00") fails e and e.message == "Voting has closed."
     expect news_for("Ann", since).is_empty() and news_for("Bo", since).is_empty()
     expect stored_rows("outcomes").is_empty() and stored_rows("deadlines").is_empty()
   })

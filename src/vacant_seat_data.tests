@@ -3,9 +3,7 @@
 // and both accepted.
 import test_tabs
 import server/scenarios
-import ./by_elections { by_election_for, seats_in }
 import ./older_data { play_saved }
-import ./silence { is_final }
 import ./helpers/pages { shown }
 
 const saved = embed "vacant_seat_data/"
@@ -14,10 +12,10 @@ test "a saved result with a vacant seat reads as it did, and can have a by-elect
     with scenarios, test_tabs {
   play_saved(saved, clubs => {
     club = clubs[0]
-    expect is_final(club) and club.results().ballots == 3
+    expect club.is_final() and club.results().ballots == 3
     expect shown(club, ".holder") == ["Ann", "Cy", "1 seat vacant"]
     expect shown(club, ".committee .badge") == ["Accepted", "2 seats", "Accepted"]
     expect shown(club, ".votes") == ["3 votes", "3 votes"]
-    expect seats_in(by_election_for(club)) == ["Steward 1"]
+    expect club.call_by_election().seats() == ["Steward 1"]
   })
 }

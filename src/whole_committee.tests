@@ -2,7 +2,7 @@
 // the committee on paper. whole_election.tests checks the counts, so the clerk takes those as read.
 import test_tabs
 import server/scenarios { kill, move_clock, start }
-import ./by_elections { seats_in }
+import ./by_elections
 import ./elections
 import ./main { play }
 import ./nominations
@@ -86,8 +86,8 @@ test "the committee agrees with a clerk's, through any by-elections" (
         return
       }
 
-      by = Club { ..first, id: first.officer.send(Server.by_elections.call(first.id)) }
-      expect seats_in(by) == clerk.vacancies()
+      by = first.call_by_election()
+      expect by.seats() == clerk.vacancies()
       run(by, edit clerk, turn, "By-election / ")
       kill()
       start([])
@@ -97,7 +97,7 @@ test "the committee agrees with a clerk's, through any by-elections" (
 }
 
 fn run(club: Club, edit clerk: Clerk, turn: Turn, mark: Str) {
-  listed = club.ann.send(Server.elections.get(club.id)).offices
+  listed = club.summary().offices
   var is_anyone_standing = false
   for (person, position) in turn.standing {
     office = listed[position % listed.size]

@@ -2,7 +2,6 @@
 // what the proofs take as given: signing in, the routes, and saving and reading back.
 import calls { Edit }
 import server/scenarios { TestClient, kill, move_clock, start }
-import ./elections
 import ./main { play }
 import ./offices
 import ./seats
@@ -121,11 +120,11 @@ test "the server agrees with a count by hand, through any votes, answers, pauses
       tie_order: drawn.flat_map(name => Person.all.filter(it => it.called() == name)),
     }
 
-    for vote in votes { cast(club, edit tellers, vote) }
+    for vote in votes { cast_and_note(club, edit tellers, vote) }
     club.cast_two_blanks()
     club.close()
     is_counted = tellers.turnout() >= 3
-    expect (club.bo.send(Server.elections.get(club.id)).stage is not :not_counted) == is_counted
+    expect (club.summary().stage is not :not_counted) == is_counted
     if not is_counted { return }
 
     compare(club, tellers)
@@ -150,7 +149,7 @@ test "the server agrees with a count by hand, through any votes, answers, pauses
 }
 
 // Repeats, and people who aren't standing, are left off. ballots.tests has the spoiled ballots.
-fn cast(club: Club, edit tellers: Tellers, vote: Vote) {
+fn cast_and_note(club: Club, edit tellers: Tellers, vote: Vote) {
   var rankings = List.filled(3, List<Person>())
   for race, names in vote.rankings {
     for person in names {
@@ -205,8 +204,7 @@ fn compare(club: Club, tellers: Tellers) {
     }
   }
 
-  expect (club.bo.send(Server.elections.get(club.id)).stage is :final)
-    == tellers.unanswered().is_empty()
+  expect (club.summary().stage is :final) == tellers.unanswered().is_empty()
 }
 
 // The tellers read out each seat's votes, and stop after one that's won with one or two.

@@ -4,14 +4,13 @@ import server/scenarios
 import server/two_worlds
 import ./main { play }
 import ./seats
-import ./several_seats { Bloc, Contest, after_voting }
 import ./helpers/accounts { signed_in }
-import ./helpers/club { Club }
+import ./helpers/club { Bloc, Club, Contest }
 import ./helpers/pages { figures }
 
 // Three ballots rank Bo alone, and Dee's has `ranking`.
 fn with_lone_ranking(ranking: Str) -> Club {
-  after_voting(
+  Club.after_voting(
     [Contest { office: "Trustee", seats: 4, standing: "Ann, Bo, Cy, Dee, Eve" }],
     [Bloc { voters: 3, rankings: ["Bo"] }, Bloc { voters: 1, rankings: [ranking] }],
   )
@@ -42,7 +41,7 @@ test "the seats after one that's won with one vote are listed by name, with no f
 test "a seat that's won with two votes withholds the rest of its own office, and no other"
     with scenarios, test_tabs {
   play(() => {
-    club = after_voting(
+    club = Club.after_voting(
       [
         Contest { office: "Trustee", seats: 3, standing: "Ann, Bo" },
         Contest { office: "Steward", seats: 2, standing: "Ann, Bo, Cy, Dee" },
