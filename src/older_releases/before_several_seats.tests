@@ -1,6 +1,6 @@
-// one_seat_data/ is what a scene saved on 2027-03-01, before an office could have several seats. In
-// each of its three elections, Ann and Bo stand for Chair, and Bo and Cy for Trustee. Every ballot
-// ranks them in that order.
+// before_several_seats/ is what a scene saved on 2027-03-01, before an office could have several
+// seats. In each of its three elections, Ann and Bo stand for Chair, and Bo and Cy for Trustee.
+// Every ballot ranks them in that order.
 // - The first is taking nominations.
 // - The second is open, and Ann and Bo have voted.
 // - The third also has a Steward, for which nobody stood. Three ballots were counted at 10:00. At
@@ -8,13 +8,13 @@
 import calls { Edit }
 import test_tabs { css }
 import server/scenarios
-import ./offices
-import ./older_data { play_saved }
-import ./seats
-import ./helpers/club { office_ids, open_voting, stand }
-import ./helpers/pages { shown }
+import ../helpers/club { office_ids, open_voting, stand }
+import ../helpers/pages { shown }
+import ../helpers/saved_data { play_saved }
+import ../offices
+import ../seats
 
-const saved = embed "one_seat_data/"
+const saved = embed "before_several_seats/"
 
 test "a saved election that's taking nominations still has them, and can be given more seats"
     with scenarios, test_tabs {

@@ -1,30 +1,15 @@
-// older_data/ is what the release before rolls saved in a scene, just after 09:00 on 2027-03-01.
+// before_rolls/ is what the release before rolls saved in a scene, just after 09:00 on 2027-03-01.
 // Ann and Bo stand for Chair in two elections, and only Cy has voted, for Bo and then Ann. The
 // first has been counted, and the second is still open.
 import test_tabs { css }
-import server/scenarios { wait }
-import ./elections
-import ./main { play_on }
-import ./seats
-import ./helpers/accounts { new_member, signed_in }
-import ./helpers/clock { march, skip_to }
-import ./helpers/club { Club }
+import server/scenarios
+import ../helpers/accounts { new_member }
+import ../helpers/clock { march, skip_to }
+import ../helpers/club { Club }
+import ../helpers/saved_data { play_saved }
+import ../seats
 
-const saved = embed "older_data/"
-
-// Starts the server on saved files. The scene gets their elections, oldest first.
-pub fn play_saved(files: [(Str, [u8])], scene: fn([Club])) {
-  paths: List<Text> = files.map(((name, _)) => "data/{name}")
-  play_on(List.filled_by(files.size, i => (paths[i][..], files[i].1[..])), () => {
-    // Every scene sends the same idempotency keys, and the server remembers them for a day.
-    wait(48h)
-    (officer, ann, bo, cy) =
-      (signed_in("Olive"), signed_in("Ann"), signed_in("Bo"), signed_in("Cy"))
-    clubs =
-      ann.send(Server.elections.list()).map(it => Club { id: it.election.id, officer, ann, bo, cy })
-    scene(clubs.reversed())
-  })
-}
+const saved = embed "before_rolls/"
 
 // The scene gets the counted election, and then the open one.
 fn play_upgraded(scene: fn(Club, Club)) { play_saved(saved, clubs => scene(clubs[0], clubs[1])) }

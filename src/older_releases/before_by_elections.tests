@@ -1,12 +1,12 @@
-// vacant_seat_data/ is what a scene saved on 2027-03-01, before there were by-elections. Ann alone
-// stood for Chair, and Cy for Steward, which has two seats. Three ballots were counted at 10:00,
-// and both accepted.
+// before_by_elections/ is what a scene saved on 2027-03-01, before there were by-elections. Ann
+// alone stood for Chair, and Cy for Steward, which has two seats. Three ballots were counted at
+// 10:00, and both accepted.
 import test_tabs
 import server/scenarios
-import ./older_data { play_saved }
-import ./helpers/pages { shown }
+import ../helpers/pages { shown }
+import ../helpers/saved_data { play_saved }
 
-const saved = embed "vacant_seat_data/"
+const saved = embed "before_by_elections/"
 
 test "a saved result with a vacant seat reads as it did, and can have a by-election"
     with scenarios, test_tabs {
