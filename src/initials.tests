@@ -8,6 +8,7 @@ import ./offices
 import ./seats
 import ./helpers/accounts { new_members }
 import ./helpers/club { Club, open_voting, stand }
+import ./helpers/pages { committee, shown }
 
 test "a namesake's number isn't among their initials" with scenarios, test_tabs {
   play(() => {
@@ -91,5 +92,23 @@ test "wherever a candidate has a circle, it's the one in their own header" (
     }
 
     expect_circles(club, initials)
+  })
+}
+
+test "namesakes are numbered only if both stand in one election, and an accent tells names apart"
+    with scenarios, test_tabs {
+  play(() => {
+    (club, members) = (Club.electing([]), new_members(["Sam Lee", "Émile", "Emile", "Sam Lee"]))
+    club.officer.send(Server.offices.add(club.id, "Trustee", 4))
+    for member in members[1..] { stand(member, club.id, [0]) }
+    expect shown(club, ".candidates .name") == ["Émile", "Emile", "Sam Lee"]
+    elect(club, members[1..], "Emile")
+
+    by = club.call_by_election()
+    stand(members[0], by.id, [0])
+    elect(by, members[..1], "Sam Lee")
+    expect committee(club)
+      == "Trustee / Émile / Accepted / Emile / Accepted / Sam Lee / Accepted / Sam Lee / By-election / Accepted"
+    expect shown(club, ".portrait") == ["É", "E", "SL", "SL"]
   })
 }

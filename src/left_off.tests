@@ -4,8 +4,9 @@ import server/scenarios { becomes_true }
 import ./main { play }
 import ./nominations
 import ./people
-import ./helpers/accounts { id_of, new_officer, signed_in }
+import ./helpers/accounts { id_of, new_members, new_officer, signed_in }
 import ./helpers/club { Club, call_election, open_voting, opening, stand, tie_order }
+import ./helpers/pages { shown }
 
 test "someone who was disabled before voting opened isn't elected" with scenarios {
   play(() => {
@@ -118,5 +119,23 @@ test "voting doesn't open in a club of two" with scenarios, test_tabs {
     office = officer.open_tab("/elections/{id}")
     expect office.is_visible("Voting needs at least 3 on the roll, which would have 2.")
     expect office.is_disabled("Open voting")
+  })
+}
+
+test "a candidate keeps their number when their namesake is left off" with scenarios, test_tabs {
+  play(() => {
+    (club, sams) = (Club.electing(["Chair"]), new_members(["Sam Lee", "Sam Lee"]))
+    for sam in sams { stand(sam, club.id, [0]) }
+    club.set_disabled("member0", true)
+    expect club.open_tab(club.officer)
+      .is_visible("Sam Lee (1) will be left off the paper, since their account was disabled.")
+
+    open_voting(club.officer, club.id)
+    club.vote(club.ann, ["Sam Lee (2)"])
+    club.cast_two_blanks()
+    club.close()
+    expect shown(club, ".tie-order li") == ["Sam Lee (2)"]
+    expect shown(club, ".holder") == ["Sam Lee (2)"] and shown(club, ".portrait") == ["SL"]
+    expect shown(club, ".roll li") == ["Ada", "Ann", "Bo", "Cy", "Olive", "Sam Lee"]
   })
 }

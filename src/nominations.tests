@@ -4,7 +4,7 @@ import ./elections
 import ./main { play }
 import ./offices
 import ./helpers/accounts { new_member, new_officer }
-import ./helpers/club { call_election, office_ids, stand }
+import ./helpers/club { Club, call_election, office_ids, stand }
 import ./helpers/spellings { Spelling }
 
 test "a member stands for several offices, says why, and withdraws from one"
@@ -26,6 +26,26 @@ test "a member stands for several offices, says why, and withdraws from one"
     expect watching.has_text(css("#race-1"), "Nobody is standing.")
     expect watching.texts(css("#race-2 .name")) == ["Ann"]
     expect watching.is_visible("You're standing for President")
+  })
+}
+
+test "a statement has up to 500 characters, and is kept while its member isn't standing"
+    with scenarios, test_tabs {
+  play(() => {
+    (club, longest) = (Club.electing(["Chair"]), "é".repeat(500))
+    tab = club.open_tab(club.ann)
+    tab.click("Stand for Chair")
+    for statement in [copy longest, "{longest}é"] {
+      tab.type("Your statement", statement)
+      tab.click("Save statement")
+      expect tab.is_visible("Keep this to 500 characters.") == (statement != longest)
+      expect tab.texts(css(".statements p")) == [longest]
+    }
+
+    tab.click("Withdraw from Chair")
+    expect tab.count(css(".statements")) == 0
+    tab.click("Stand for Chair")
+    expect tab.texts(css(".statements p")) == [longest]
   })
 }
 

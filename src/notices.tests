@@ -1,12 +1,14 @@
+import test_tabs
 import server/scenarios { checkpoint, set_peer, wait }
 import ./elections
 import ./main { play }
 import ./people
 import ./roles { Role }
 import ./seats
-import ./helpers/accounts { id_of, joined, signed_in }
+import ./helpers/accounts { address_of, id_of, joined, signed_in, use_invitation }
 import ./helpers/club { Club, open_voting }
 import ./helpers/inboxes { news_for }
+import ./helpers/pages { committee, listing }
 
 test "members are told when voting opens, and newcomers aren't" with scenarios {
   play(() => {
@@ -85,5 +87,49 @@ test "each notice goes to just those who can read the election when it's sent" w
 
     can_read = club.ann.post_call(Server.elections.get(club.id)).status() == 200
     expect news_for("Ann", since).size == if can_read { 1 } else { 0 }
+  })
+}
+
+test "someone with an unused invitation can vote, but is never mailed about it"
+    with scenarios, test_tabs {
+  play(() => {
+    (club, invited_at) = (Club.for_chair(), checkpoint())
+    club.officer.send(Server.people.invite("Dee", address_of("Dee"), :member))
+    expect club.open_tab(club.officer).is_visible("The roll would have 6 people.")
+    wait(10s)  // for the invitation
+
+    since = checkpoint()
+    open_voting(club.officer, club.id)
+    expect news_for("Ann", since) == ["Committee: you can now cast your ballot."]
+    expect news_for("Dee", since).is_empty()
+
+    use_invitation("Dee", invited_at)
+    dee = signed_in("Dee")
+    expect listing(dee.open_tab("/")) == ["Voting open", "Vote now"]
+    club.vote(dee, ["Ann"])
+    wait(1h)
+    expect news_for("Dee", since).is_empty()
+  })
+}
+
+test "a winner's mail outlasts an outage of 48 hours but not of 80, and their time runs anyway"
+    with scenarios, test_tabs {
+  set_time_limit(120s)
+  play(() => {
+    (club, outage) = (Club.for_chair(), each(48h, 80h))
+    open_voting(club.officer, club.id)
+    club.vote(club.cy, ["Bo"])
+    club.cast_two_blanks()
+    wait(10s)  // for the mail about voting
+    set_peer("smtp", :down)
+    club.close()
+    wait(outage)
+
+    since = checkpoint()
+    set_peer("smtp", :ok)
+    wait(160h - outage)
+    mailed: List<Text> = if outage == 48h { ["Committee: you've been elected Chair."] } else { [] }
+    expect news_for("Bo", since) == mailed
+    expect committee(club.signed_in_again()) == "Chair / Bo / Yet to answer"
   })
 }

@@ -1,9 +1,11 @@
 import tasks
 import test_tabs { css }
-import server/scenarios { becomes_true, wait }
+import server/scenarios { becomes_true, checkpoint, wait }
 import ./main { play }
 import ./helpers/accounts { signed_in }
-import ./helpers/club { Club }
+import ./helpers/club { Club, open_voting, stand }
+import ./helpers/inboxes { mailed_limits, news_for }
+import ./helpers/pages { committee }
 
 test "a winner declines once, whatever the network does, and everyone sees the recount"
     with scenarios, test_tabs {
@@ -112,5 +114,38 @@ test "a decline and its recount are saved together, even if the server crashes o
     _ = simulate(() => same_call.post_call(Server.seats.decline(club.id, 0)))
     same_call.send(Server.seats.decline(club.id, 0))
     expect club.winners() == ["Ann", "Bo", "Cy"]
+  })
+}
+
+test "someone who gets back a seat that they had accepted isn't asked again"
+    with scenarios, test_tabs {
+  play(() => {
+    club = Club.electing(["Chair", "Secretary"])
+    stand(club.ann, club.id, [0, 1])
+    stand(club.bo, club.id, [1])
+    stand(club.cy, club.id, [0])
+    open_voting(club.officer, club.id)
+    for voter in [copy club.ann, copy club.bo, copy club.cy] {
+      club.vote(voter, ["Ann, Cy", "Ann, Bo"])
+    }
+
+    club.close()
+    expect club.winners() == ["Ann", "Bo"]
+    club.bo.send(Server.seats.accept(club.id, 1))
+    wait(1m)
+
+    unseated = checkpoint()
+    club.ann.send(Server.seats.decline(club.id, 0))
+    expect club.winners() == ["Cy", "Ann"]
+    wait(1m)
+    expect news_for("Bo", unseated) == ["Committee: after a recount, you no longer hold an office."]
+
+    reseated = checkpoint()
+    club.cy.send(Server.seats.accept(club.id, 0))
+    club.ann.send(Server.seats.decline(club.id, 1))
+    expect club.is_final()
+    expect committee(club) == "Chair / Cy / Accepted / Secretary / Bo / Accepted"
+    expect news_for("Bo", reseated) == ["Committee: you've been elected Secretary."]
+    expect mailed_limits("Bo", reseated) == ["You've already accepted this seat."]
   })
 }

@@ -158,3 +158,22 @@ test "someone who gets a seat back has a new week, unless they had already kept 
       )
   })
 }
+
+test "a disabled winner can't answer, and their time runs meanwhile" with scenarios, test_tabs {
+  play(() => {
+    club = Club.for_chair()
+    open_voting(club.officer, club.id)
+    club.vote(club.cy, ["Bo"])
+    club.cast_two_blanks()
+    skip_to(march("01T12:00"))
+    club.close()
+    club.set_disabled("Bo", true)
+    expect club.bo.send(Server.seats.decline(club.id, 0)) fails e and e.kind is :signed_out
+
+    skip_to(march("04T12:00"))
+    club.set_disabled("Bo", false)
+    expect shown(club, ".holder, .limit") == ["Bo", "Has until Mar 8, 2027, 12:00 PM"]
+    signed_in("Bo").send(Server.seats.decline(club.id, 0))
+    expect shown(club, ".holder, .limit") == ["Ann", "Has until Mar 11, 2027, 12:00 PM"]
+  })
+}
