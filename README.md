@@ -81,7 +81,7 @@ The proofs don't cover what an older release saved, where an election may have n
 **Proved of secrecy:**
 - What's on a saved ballot makes no difference to anyone's reply or refusal when they list the elections, read the turnout or a result, vote, set a closing time, close, accept or decline. Only the counts that closing and declining save depend on it, and members then see those. The proof says nothing of how long a reply takes.
 - Only the count, the recount and the checks on every save can open a ballot. No request can look one up by what's on it. Only voting can seal one, so no other request can compare it with a guess.
-- The proof's list of requests, in src/secrecy.stet, is kept by hand. A test fails if it misses one from the three files that can open or seal a ballot.
+- The proof's list of requests, in src/specs/secrecy_proof.stet, is kept by hand. A test fails if it misses one from the three files that can open or seal a ballot.
 
 **Checked on every save,** and not proved of every change: a ballot ranks only a race's candidates, once each; an office is never renamed; a result never changes once a by-election follows it; and only an officer sets someone else's name.
 

@@ -8,8 +8,8 @@ import ./committees
 import ./outcome { Outcome }
 import ./paper { Paper, Seat }
 import ./roles { Role }
-import ./stages
 import ./state { Election, State }
+import ./specs/stage_spec
 
 pub spec fn is_admitted(user: User) -> Bool { user.role >= Role.member.rank() }
 
@@ -34,7 +34,7 @@ pub fn may_be_mailed(member: Member) -> Bool { is_in_good_standing(member) and n
 // Call this before any change to an account that would keep its owner from voting.
 pub fn check_may_shut_out(db: State, member: Str, now: Moment) {
   claim fails == any id: Text {
-    stages.is_voting(db, id, now) and db.rolls.row(id) is some(roll) and roll.has(member)
+    stage_spec.is_voting(db, id, now) and db.rolls.row(id) is some(roll) and roll.has(member)
   }
 
   voting_in = db.elections.all().to_list().filter(((id, _)) => {
@@ -130,7 +130,7 @@ pub fn check_may_close(db: State, _officer: Staff, id: Str, now: Moment) {
 }
 
 pub fn outcome_to_answer(db: State, user: User, id: Str, seat: Seat, now: Moment) -> Outcome {
-  claim succeeds == (is_admitted(user) and stages.awaits_answer(db, id, seat, now))
+  claim succeeds == (is_admitted(user) and stage_spec.awaits_answer(db, id, seat, now))
 
   check_admitted(user)
   decided = db.outcomes.get(id) else {

@@ -3,11 +3,11 @@ import server/private_rows
 import ./counting
 import ./outcome { Count }
 import ./paper { Ballot, Seat }
-import ./saved_counts
 import ./state { Envelope, State }
+import ./specs/saved_count_spec
 
 pub fn open(envelope: Envelope) -> Ballot {
-  claim identical(result, saved_counts.inside(envelope))
+  claim identical(result, saved_count_spec.inside(envelope))
 
   sealed = envelope.ballot
   sealed.read(private_rows.read_as(sealed.owner)) else panic("its owner can always read it")
@@ -15,14 +15,14 @@ pub fn open(envelope: Envelope) -> Ballot {
 
 pub fn count(db: State, id: Str, declined: List<Seat>, at: Moment) -> Count {
   claim result.at == at and result.declined == declined
-  claim saved_counts.is_right(result, db, id)
+  claim saved_count_spec.is_right(result, db, id)
 
   published = db.papers.get(id) else panic("only an election that has a paper is counted")
   Count { at, declined, races: counting.settle(published, gather(db, id), declined) }
 }
 
 fn gather(db: State, id: Str) -> List<Ballot> {
-  claim identical(result, saved_counts.ballots_cast(db, id))
+  claim identical(result, saved_count_spec.ballots_cast(db, id))
   claim result.size == db.ballots.count_in(:under(id))
 
   rows = db.ballots.all().under(id).to_list()

@@ -4,9 +4,9 @@ import server/backend { Tx, User }
 import server/private_rows { Private }
 import ./access
 import ./paper { Ballot }
-import ./saved_counts
-import ./stages
 import ./state { Envelope, State }
+import ./specs/saved_count_spec
+import ./specs/stage_spec
 
 // `seen` is the receipt that the page has. It keeps a ballot that was held up on its
 // way from replacing a newer one.
@@ -20,7 +20,7 @@ export mutation cast(
 ) {
   claim succeeds
     == (access.is_admitted(user)
-      and stages.is_voting(old db, id, tx.now)
+      and stage_spec.is_voting(old db, id, tx.now)
       and not (old db).is_off_roll(id, tx.user_id)
       and seen.value.cast_at == (old db).ballots.row((id, tx.user_id))?.cast_at
       and (old db).papers.row(id) is some(on_show)
@@ -36,7 +36,7 @@ export mutation cast(
 
   // The count finds that ballot in the envelope.
   claim if succeeds {
-    db.ballots.row((id, tx.user_id)) is some(saved) and saved_counts.inside(saved) == ballot
+    db.ballots.row((id, tx.user_id)) is some(saved) and saved_count_spec.inside(saved) == ballot
   }
 
   published = access.paper_to_vote_on(db, user, id, tx.user_id, tx.now)

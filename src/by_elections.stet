@@ -1,13 +1,13 @@
 // Elections for the seats that another left vacant. Once it's called, one runs as any other does.
 import server/backend { Now, Staff, Tx, User }
 import ./access
-import ./committee_rules { are_the_vacancies, is_by_election_of, may_have_by_election }
 import ./committees
 import ./elections { Stage }
-import ./result_rules { are_the_by_elected }
 import ./results { Winner }
 import ./roles { Role }
 import ./state { Election, State }
+import ./specs/by_election_spec { are_the_vacancies, is_by_election_of, may_have_by_election }
+import ./specs/result_spec { are_the_by_elected }
 
 pub data Link { key id: Text, title: Text, stage: Stage }
 

@@ -7,15 +7,15 @@ import ./access
 import ./ballot_box
 import ./notices
 import ./outcome { Outcome }
-import ./stages
 import ./state { database, State }
+import ./specs/stage_spec
 
 // With no time, voting stays open until an officer closes it.
 pub data Deadline { closes_at: Moment? }
 
 export mutation close_now(officer: Staff, edit db: State, edit tx: Tx, id: Text) {
-  claim succeeds == stages.is_voting(old db, id, old tx.now)
-  claim if succeeds { stages.is_rightly_closed(db, id, old tx.now) }
+  claim succeeds == stage_spec.is_voting(old db, id, old tx.now)
+  claim if succeeds { stage_spec.is_rightly_closed(db, id, old tx.now) }
 
   access.check_may_close(db, officer, id, tx.now)
   close(edit db, edit tx, id)
@@ -68,7 +68,7 @@ pub fn add_timer(edit router: backend.Router) {
 
 fn close_when_due(edit db: State, edit tx: Tx, id: Str) {
   claim if (old db).deadlines.row(id) is some(closes_at) and closes_at <= old tx.now {
-    stages.is_rightly_closed(db, id, old tx.now)
+    stage_spec.is_rightly_closed(db, id, old tx.now)
   }
 
   if db.is_overdue(id, tx.now) { close(edit db, edit tx, id) }

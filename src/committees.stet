@@ -1,11 +1,11 @@
 // An election and its by-elections fill one committee. A by-election's offices have the ids that
 // they have in the first election.
-import ./committee_rules {
+import ./paper { Seat }
+import ./state { Election, Office, State }
+import ./specs/by_election_spec {
   are_the_vacancies, follows, holders_from, is_by_election_of, may_stand, vacant_seats,
 }
-import ./paper { Seat }
-import ./stages
-import ./state { Election, Office, State }
+import ./specs/stage_spec
 
 // Gives their ids, oldest first.
 pub fn by_elections_of(db: State, first: Str) -> List<Text> {
@@ -16,7 +16,7 @@ pub fn by_elections_of(db: State, first: Str) -> List<Text> {
 }
 
 pub fn is_final(db: State, id: Str, now: Moment) -> Bool {
-  claim result == stages.is_final(db, id, now)
+  claim result == stage_spec.is_final(db, id, now)
 
   db.outcomes.read(id, decided => decided.unanswered(now).is_empty()) == true
 }

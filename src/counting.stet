@@ -1,11 +1,11 @@
 // The count itself, which depends only on the paper, the ballots and the seats that were declined.
-// counting_rules.stet says what a right answer is, and the claims here are proved against that.
+// The claims here are proved against specs/counting_spec.stet, which says what a right answer is.
 import server/store
-import ./counting_rules {
-  has_seat, is_rightly_filled, without_seats, is_available, is_passed_on_to, is_rightly_counted,
+import ./paper { Ballot, Paper, Seat }
+import ./specs/counting_spec {
+  has_seat, is_available, is_passed_on_to, is_rightly_counted, is_rightly_filled,
   is_rightly_settled, is_top_choice,
 }
-import ./paper { Ballot, Paper, Seat }
 
 // `first_choices` is how many of the votes weren't passed on from someone else.
 pub data Tally { candidate: Text, votes: Size, first_choices: Size }

@@ -3,8 +3,8 @@ import calls { Edit }
 import server/backend { Now, Staff, Tx, User }
 import ./access
 import ./paper { NumberOfSeats, Seat }
-import ./stages
 import ./state { Election, Note, State, Title }
+import ./specs/stage_spec
 
 pub type Stage = nominating | voting | provisional | final | not_counted
 
@@ -27,7 +27,7 @@ spec fn is_true_summary(shown: Summary, db: State, now: Moment) -> Bool {
         and shown.offices[position].title == office.title
         and shown.offices[position].seats == office.seats
     }
-    and (shown.stage is :final) == stages.is_final(db, shown.id, now)
+    and (shown.stage is :final) == stage_spec.is_final(db, shown.id, now)
     and (shown.stage is :not_counted)
       == (db.outcomes.row(shown.id) is none and db.uncounted.row(shown.id) is not none)
 }
@@ -35,7 +35,7 @@ spec fn is_true_summary(shown: Summary, db: State, now: Moment) -> Bool {
 // A member is asked to answer just when they hold a seat that they could accept or decline.
 spec fn is_true_duty(duty: Duty?, db: State, id: Str, member: Str, now: Moment) -> Bool {
   (duty is some(:answer)) == any seat: Seat {
-    seat.member == member and stages.awaits_answer(db, id, seat, now)
+    seat.member == member and stage_spec.awaits_answer(db, id, seat, now)
   }
 }
 

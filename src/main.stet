@@ -20,8 +20,8 @@ import ./people
 import ./roles { Role }
 import ./routes
 import ./seats
-import ./secrecy
 import ./state { database }
+import ./specs/secrecy_proof
 
 // Only these can look at a ballot, and they return nothing. So no query can show one.
 claim never uses private_rows.read_as except [
@@ -36,7 +36,7 @@ claim never uses private_rows.read_as except [
 claim never uses private_rows.read_as except [state.State.rules, closing.close, seats.recount]
 
 // No other file's exports call these. On a copy of the data, they'd preview a count or seal a
-// guess. secrecy.stet covers each of these files' own exports.
+// guess. specs/secrecy_proof.stet covers each of these files' own exports.
 claim never uses ballots.cast except [ballots.add_routes]
 claim never uses closing.close_now except [closing.add_routes]
 claim never uses seats.decline except [seats.add_routes]

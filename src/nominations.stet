@@ -4,15 +4,13 @@ import server/backend { Tx, User }
 import ../share/name_order
 import ./access
 import ./account
-import ./committee_rules { may_stand }
 import ./committees { Bar }
 import ./lookalikes { person_key }
-import ./nomination_rules {
-  are_right_races, has_right_paper, is_nominated, is_right_list, is_right_race,
-}
 import ./paper { LeftOff, Race }
-import ./stages
 import ./state { Election, Nomination, Note, Office, State }
+import ./specs/by_election_spec { may_stand }
+import ./specs/nomination_spec { are_right_races, has_right_paper, is_nominated, is_right_list }
+import ./specs/stage_spec
 
 // `offices` has the ids of those that they're standing for, with the most senior first.
 // `plain_name` is without the number that `name` has if they have a namesake.
@@ -173,7 +171,7 @@ export mutation set_standing(
 ) {
   claim succeeds
     == (access.is_admitted(user)
-      and stages.is_nominating(old db, id)
+      and stage_spec.is_nominating(old db, id)
       and (old db).elections.row(id) is some(called)
       and any office in called.offices { office.id == office_id }
       and if is_standing { may_stand(old db, id, old tx.user_id, office_id) })

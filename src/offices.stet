@@ -4,8 +4,8 @@ import server/backend { Staff, Tx }
 import ./access
 import ./lookalikes { title_key }
 import ./paper { NumberOfSeats }
-import ./stages
 import ./state { Office, State, Title }
+import ./specs/stage_spec
 
 export mutation add(
   officer: Staff,
@@ -34,7 +34,7 @@ export mutation set_seats(
   // The nominations stay as they were, and so do the ids that they go by.
   claim identical(db.nominations, (old db).nominations)
   claim if succeeds {
-    stages.is_nominating(old db, id)
+    stage_spec.is_nominating(old db, id)
       and ((old db).elections.row(id), db.elections.row(id)) is (some(was), some(saved))
       and saved.offices.map(office => office.id) == was.offices.map(office => office.id)
       and any office in saved.offices { office.id == office_id and office.seats == result }

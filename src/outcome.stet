@@ -1,8 +1,8 @@
 // What's saved of an election once its voting has closed.
 import ../share/answering { hours_to_answer }
 import ./counting { RaceCount }
-import ./counting_rules { has_seat }
 import ./paper { Seat }
+import ./specs/counting_spec { has_seat }
 
 // One count of the ballots. `declined` has every seat that had been declined by then, in order.
 pub data Count { at: Moment, declined: List<Seat>, races: List<RaceCount> }

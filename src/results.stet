@@ -7,14 +7,13 @@ import ./counting { Round, Tally }
 import ./nominations
 import ./outcome { Count, Outcome }
 import ./paper { Paper, Seat }
-import ./result_rules {
-  are_the_by_elected, differ_only_where_withheld, has_true_reason, lists_each_winner,
-  shows_absences, shows_count, shows_just_public_rounds, shows_race, shows_round, shows_scores,
-  shows_winner,
-}
-import ./saved_counts
-import ./stages
 import ./state { State }
+import ./specs/result_spec {
+  are_the_by_elected, differ_only_where_withheld, lists_each_winner, shows_absences, shows_count,
+  shows_just_public_rounds, shows_race, shows_round, shows_scores, shows_winner,
+}
+import ./specs/saved_count_spec
+import ./specs/stage_spec
 
 // `passed_on` is how many of the votes came from ballots whose first choice wasn't available.
 pub data Score { key candidate: Text, votes: Int, passed_on: Int }
@@ -78,16 +77,17 @@ export query get(user: User, db: State, now: Now, id: Text) -> Results? {
   }
 
   // The number of ballots is of those that were counted, and each seat's winner heads its list.
-  claim if succeeds and result is some(shown) and saved_counts.are_right(db, id) {
-    shown.ballots == saved_counts.ballots_cast(db, id).size and every race in shown.latest.races {
-      every round in race.rounds { round.scores.first()?.candidate == round.winner }
-    }
+  claim if succeeds and result is some(shown) and saved_count_spec.are_right(db, id) {
+    shown.ballots == saved_count_spec.ballots_cast(db, id).size
+      and every race in shown.latest.races {
+        every round in race.rounds { round.scores.first()?.candidate == round.winner }
+      }
   }
 
   // Each office's holders are just those who won its seats.
   claim if succeeds
       and (result, db.outcomes.row(id)) is (some(shown), some(saved))
-      and saved_counts.are_right(db, id) {
+      and saved_count_spec.are_right(db, id) {
     every race, count in saved.latest.races {
       every member: Text {
         shown.latest.races[race].holders.has(member) == count.elects(member)
@@ -101,7 +101,8 @@ export query get(user: User, db: State, now: Now, id: Text) -> Results? {
       shown.answers[race].size == office.holders.size and every i, member in office.holders {
         answer = shown.answers[race][i]
         (answer is :accepted) == saved.accepted.has(Seat { race, member })
-          and (answer is :awaited(_)) == stages.awaits_answer(db, id, Seat { race, member }, now)
+          and (answer is :awaited(_))
+            == stage_spec.awaits_answer(db, id, Seat { race, member }, now)
           and if answer is :awaited(until) { until == saved.answer_by(Seat { race, member }) }
       }
     }
@@ -110,10 +111,10 @@ export query get(user: User, db: State, now: Now, id: Text) -> Results? {
   // A member is asked to answer just when they hold a seat that they could accept or decline.
   claim if succeeds and result is some(shown) {
     if shown.mine is some(own) {
-      stages.awaits_answer(db, id, Seat { race: own, member: user.id }, now)
+      stage_spec.awaits_answer(db, id, Seat { race: own, member: user.id }, now)
     } else {
       every race: Size {
-        not stages.awaits_answer(db, id, Seat { race, member: user.id }, now)
+        not stage_spec.awaits_answer(db, id, Seat { race, member: user.id }, now)
       }
     }
   }
@@ -121,7 +122,7 @@ export query get(user: User, db: State, now: Now, id: Text) -> Results? {
   published = try access.published_paper(db, user, id)
   decided = try db.outcomes.get(id)
   ballots = db.ballots.count_under(id)
-  prove if saved_counts.are_right(db, id) {
+  prove if saved_count_spec.are_right(db, id) {
     every race, count in decided.latest.races {
       every round in count.rounds { published.races[race].candidates.has(round.winner) }
     }
@@ -161,7 +162,7 @@ pub fn by_elected(db: State, first: Str, now: Moment) -> List<Winner> {
 
 // They're in order of id, which doesn't tell the order in which their seats were won.
 fn winners_of(db: State, id: Str, now: Moment) -> List<Winner> {
-  proved require stages.is_final(db, id, now)
+  proved require stage_spec.is_final(db, id, now)
   claim every winner in result { shows_winner(winner, db, id) }
   claim lists_each_winner(result, db, id)
   claim every i in 1..result.size { result[i - 1].id <= result[i].id }

@@ -4,11 +4,11 @@ import server/members { Member }
 import ../share/name_order
 import ./access
 import ./account
-import ./nomination_rules { has_right_left_off }
 import ./nominations { Candidate }
 import ./paper { LeftOff }
 import ./roles { Role }
 import ./state { Roll, State, Voter }
+import ./specs/nomination_spec { has_right_left_off }
 
 // Gives none until voting has opened, and for an election that an older release opened.
 export query names(user: User, db: State, id: Text) -> List<Text>? {

@@ -4,11 +4,11 @@ import server/saved_state { Tx }
 import ./ballot_box
 import ./committees
 import ./counting { RaceCount }
-import ./nomination_rules { are_right_races, is_nominated, is_right_race }
 import ./outcome { Outcome }
 import ./paper { Paper, Race, Seat }
 import ./roles { Role }
 import ./state { Office, State }
+import ./specs/nomination_spec { are_right_races, is_right_race }
 
 fn is_member(tx: Tx) -> Bool { tx.role >= Role.member.rank() }
 fn is_officer(tx: Tx) -> Bool { tx.role >= Role.officer.rank() }

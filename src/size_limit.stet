@@ -1,9 +1,9 @@
 // How large an election may be when its voting opens. A decline has to fit every ballot and every
 // earlier count in a request's memory, and can come once for each candidate of each office. Run
 // slow/finish_largest.py if you raise a limit, or change what a count saves.
-import ./nomination_rules { is_within_limit }
 import ./paper { Race }
 import ./state { Roll }
+import ./specs/nomination_spec { is_within_limit }
 
 const most_voters = 1_500
 const most_offices = 50

@@ -4,14 +4,14 @@ import server/members
 import server/private_rows { Private }
 import server/saved_state
 import server/store
-import ./committee_rules { are_two_under_way, follows, has_no_strays, stands_wrongly }
-import ./nomination_rules { has_right_paper, is_within_limit }
 import ./outcome { Outcome }
 import ./paper { Ballot, LeftOff, NumberOfSeats, Paper }
 import ./roles { Role }
 import ./rules
-import ./saved_counts
-import ./stages
+import ./specs/by_election_spec { are_two_under_way, follows, has_no_strays, stands_wrongly }
+import ./specs/nomination_spec { has_right_paper, is_within_limit }
+import ./specs/saved_count_spec
+import ./specs/stage_spec
 
 // A form shows the message that follows each `where`.
 pub type UserName = Text
@@ -267,7 +267,7 @@ pub State is saved_state.Stored {
     // election that has no result, so it's true of each from the start.
     if not tx.skips_proof {
       proved require every id: Text {
-        if saved_counts.are_right(before, id) { saved_counts.are_right(after, id) }
+        if saved_count_spec.are_right(before, id) { saved_count_spec.are_right(after, id) }
       }
 
       // Likewise, no later change to an election or a nomination leaves its paper behind.
@@ -284,7 +284,9 @@ pub State is saved_state.Stored {
 
       // A by-election's first election is final, so it keeps its counts, answers and time limits.
       proved require every id: Text {
-        if stages.is_final(before, id, tx.now) { after.outcomes.row(id) == before.outcomes.row(id) }
+        if stage_spec.is_final(before, id, tx.now) {
+          after.outcomes.row(id) == before.outcomes.row(id)
+        }
       }
 
       // No change leaves an election with two by-elections under way.

@@ -7,14 +7,14 @@ import ../share/turnout { fewest_ballots }
 import ./access
 import ./ballots { Receipt }
 import ./closing { Deadline }
-import ./nomination_rules { has_right_left_off, is_right_list, is_within_limit }
 import ./nominations { Candidate }
 import ./notices
 import ./paper { LeftOff, Paper, Race }
 import ./rolls
 import ./size_limit
-import ./stages
 import ./state { database, Election, Roll, State }
+import ./specs/nomination_spec { has_right_left_off, is_right_list, is_within_limit }
+import ./specs/stage_spec
 
 pub data Poll {
   tie_order: List<Text>,
@@ -100,7 +100,7 @@ Opening is backend.Change {
     spec expected =
       (old db).elections.row(@id).map(called => plan_for(old db, @id, called, accounts))
     claim succeeds
-      == (stages.is_nominating(old db, @id)
+      == (stage_spec.is_nominating(old db, @id)
         and expected is some(due)
         and due.roll.voters.size >= 3
         and not due.standing.is_empty()

@@ -3,7 +3,7 @@ import icons { Icon }
 import locale
 import ../../share/direction { isolated }
 import ../../src/nominations { Slate }
-import ../../src/results { Absence, RaceResult, RoundResult, Score }
+import ../../src/results { RaceResult, Score }
 import ./candidates { name_of, plain_name_of }
 import ./layout { Isolated, Named, SeatsBadge }
 

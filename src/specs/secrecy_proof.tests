@@ -1,5 +1,5 @@
 import server/scenarios { served_routes }
-import ./main { play }
+import ../main { play }
 
 fn served_exports() -> List<Text> {
   served_routes().filter_map(((_, path)) => path.strip_prefix("/_calls/").map(it => Text(it)))

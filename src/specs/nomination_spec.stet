@@ -1,8 +1,8 @@
 // What it means for a list of candidates or a ballot paper to be right. None of this runs.
 import server/members { Member }
-import ./nominations { Candidate }
-import ./paper { Race }
-import ./state { Election, Office, Roll, State }
+import ../nominations { Candidate }
+import ../paper { Race }
+import ../state { Election, Office, Roll, State }
 
 pub spec fn is_nominated(db: State, id: Str, member: Text, office_id: Text) -> Bool {
   db.nominations.row((id, member)) is some(nomination) and nomination.offices.has(office_id)

@@ -1,12 +1,12 @@
 // What it means to show a saved count rightly, for the claims in results.stet. None of this runs.
-import ./committee_rules { is_by_election_of }
-import ./counting { Round, Tally }
-import ./counting_rules { has_right_winner, has_seat, is_available }
-import ./outcome { Count }
-import ./paper { Paper, Seat }
-import ./results { Absence, CountResult, RaceResult, RoundResult, Score, Winner }
-import ./stages
-import ./state { State }
+import ../counting { Round, Tally }
+import ../outcome { Count }
+import ../paper { Paper, Seat }
+import ../results { Absence, CountResult, RaceResult, RoundResult, Score, Winner }
+import ../state { State }
+import ./by_election_spec { is_by_election_of }
+import ./counting_spec { has_right_winner, has_seat, is_available }
+import ./stage_spec
 
 pub spec fn shows_count(shown: CountResult, count: Count, published: Paper, ballots: Int) -> Bool {
   shown.at == count.at
@@ -118,12 +118,12 @@ pub spec fn are_the_by_elected(shown: [Winner], db: State, first: Str, now: Mome
   every winner in shown {
     any id: Text {
       is_by_election_of(db, id, first)
-        and stages.is_final(db, id, now)
+        and stage_spec.is_final(db, id, now)
         and shows_winner(winner, db, id)
     }
   }
     and every id: Text {
-      if is_by_election_of(db, id, first) and stages.is_final(db, id, now) {
+      if is_by_election_of(db, id, first) and stage_spec.is_final(db, id, now) {
         lists_each_winner(shown, db, id)
       }
     }

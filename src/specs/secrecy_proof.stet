@@ -4,17 +4,18 @@
 import calls { Edit, Seen }
 import server/backend { Staff, Tx, User }
 import server/private_rows { Private }
-import ./ballots { Receipt }
-import ./closing { Deadline }
-import ./elections { Listing }
-import ./paper { Ballot }
-import ./results { Results }
-import ./seats
-import ./state { Envelope, State }
-import ./voting { Poll }
+import ../ballots { Receipt }
+import ../closing { Deadline }
+import ../elections { Listing }
+import ../paper { Ballot }
+import ../results { Results }
+import ../seats
+import ../state { Envelope, State }
+import ../voting { Poll }
 
-// The queries that read `db.ballots`, and every export in ballots, closing and seats. secrecy.tests
-// fails until a new one in those files has a row. Have `reply_to` give all that it returns.
+// The queries that read `db.ballots`, and every export in ballots, closing and seats.
+// secrecy_proof.tests fails until a new one in those files has a row. Have `reply_to` give all that
+// it returns.
 pub table Export | route: Str {
   list           | "elections/list"
   poll           | "voting/poll"

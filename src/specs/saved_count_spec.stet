@@ -1,10 +1,10 @@
 // What it means for a saved result to be right. None of this runs, and it calls none of the code
 // that gathers or counts ballots, so a slip there can't change it too.
 import server/private_rows
-import ./counting_rules
-import ./outcome { Count }
-import ./paper { Ballot }
-import ./state { Envelope, State }
+import ../outcome { Count }
+import ../paper { Ballot }
+import ../state { Envelope, State }
+import ./counting_spec
 
 // The latest count, and each that it replaced.
 pub spec fn are_right(db: State, id: Str) -> Bool {
@@ -15,7 +15,7 @@ pub spec fn are_right(db: State, id: Str) -> Bool {
 pub spec fn is_right(count: Count, db: State, id: Str) -> Bool {
   db.papers.row(id) is some(published)
     and ballots_cast(db, id).size == db.ballots.count_in(:under(id))  // the turnout that's shown
-    and counting_rules.is_rightly_settled(
+    and counting_spec.is_rightly_settled(
       count.races,
       published,
       ballots_cast(db, id),

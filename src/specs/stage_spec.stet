@@ -1,8 +1,8 @@
 // What an election's stages mean, for the claims that say just when a request gets through. The
 // store's rules would all hold on a server that refused everything. None of this runs.
-import ./counting_rules { has_seat }
-import ./paper { Seat }
-import ./state { State }
+import ../paper { Seat }
+import ../state { State }
+import ./counting_spec { has_seat }
 
 pub spec fn is_nominating(db: State, id: Str) -> Bool {
   db.elections.row(id) is not none and db.papers.row(id) is none

@@ -1,11 +1,11 @@
 // What the rules for by-elections mean, for the claims about them. None of this runs.
-import ./committees { by_elections_of }
-import ./counting_rules { has_seat }
-import ./nomination_rules { has_right_paper, is_nominated }
-import ./paper { Seat }
-import ./saved_counts
-import ./stages
-import ./state { Election, Office, State }
+import ../committees { by_elections_of }
+import ../paper { Seat }
+import ../state { Election, Office, State }
+import ./counting_spec { has_seat }
+import ./nomination_spec { has_right_paper, is_nominated }
+import ./saved_count_spec
+import ./stage_spec
 
 pub spec fn is_by_election_of(db: State, id: Str, first: Str) -> Bool {
   db.elections.row(id) is some(election) and election.by_election_of is some(it) and it == first
@@ -13,7 +13,7 @@ pub spec fn is_by_election_of(db: State, id: Str, first: Str) -> Bool {
 
 pub spec fn is_under_way_for(db: State, id: Str, first: Str, now: Moment) -> Bool {
   is_by_election_of(db, id, first)
-    and not stages.is_final(db, id, now)
+    and not stage_spec.is_final(db, id, now)
     and db.uncounted.row(id) is none
 }
 
@@ -37,7 +37,7 @@ pub proof fn time_starts_no_by_election(
 pub spec fn may_have_by_election(db: State, first: Str, now: Moment) -> Bool {
   db.elections.row(first) is some(election)
     and election.by_election_of is none
-    and stages.is_final(db, first, now)
+    and stage_spec.is_final(db, first, now)
     and every id: Text { not is_under_way_for(db, id, first, now) }
     and any office in election.offices { vacant_seats(db, first, office) > 0 }
 }
@@ -119,7 +119,7 @@ pub spec fn stands_wrongly(
 // `State.rules` has every change keep what this requires. So a by-election gives nobody a second
 // seat on its committee, nor an office that they had declined.
 pub proof fn nobody_is_elected_twice(db: State, id: Str, earlier: Str, seat: Seat) {
-  require saved_counts.are_right(db, id), has_right_paper(db, id)
+  require saved_count_spec.are_right(db, id), has_right_paper(db, id)
   require every office_id: Text { not stands_wrongly(db, id, earlier, seat.member, office_id) }
   claim if follows(db, id, earlier) and db.outcomes.row(id)?.latest.gives(seat) == true {
     not is_elected(db, earlier, seat.member)

@@ -1,6 +1,6 @@
 // What the election's rules mean, for the claims in counting.stet. None of this runs.
-import ./counting { RaceCount, Round }
-import ./paper { Ballot, Paper, Seat }
+import ../counting { RaceCount, Round }
+import ../paper { Ballot, Paper, Seat }
 
 // Each race is between just those who are still available, and goes to the right ones.
 pub spec fn is_rightly_settled(
