@@ -9,13 +9,8 @@ import ./outcome { Outcome }
 import ./paper { Paper, Seat }
 import ./roles { Role }
 import ./state { Election, State }
+import ./specs/access_spec { is_admitted }
 import ./specs/stage_spec
-
-pub spec fn is_admitted(user: User) -> Bool { user.role >= Role.member.rank() }
-
-pub spec fn may_see(db: State, user: User, id: Str) -> Bool {
-  is_admitted(user) and db.elections.row(id) is not none
-}
 
 // Anyone can create an account, so an account alone mustn't be worth a vote.
 fn check_admitted(user: User) {

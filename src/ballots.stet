@@ -5,6 +5,7 @@ import server/private_rows { Private }
 import ./access
 import ./paper { Ballot }
 import ./state { Envelope, State }
+import ./specs/access_spec { is_admitted }
 import ./specs/saved_count_spec
 import ./specs/stage_spec
 
@@ -19,7 +20,7 @@ export mutation cast(
   ballot: Ballot,
 ) {
   claim succeeds
-    == (access.is_admitted(user)
+    == (is_admitted(user)
       and stage_spec.is_voting(old db, id, tx.now)
       and not (old db).is_off_roll(id, tx.user_id)
       and seen.value.cast_at == (old db).ballots.row((id, tx.user_id))?.cast_at

@@ -6,6 +6,7 @@ import ./elections { Stage }
 import ./results { Winner }
 import ./roles { Role }
 import ./state { Election, State }
+import ./specs/access_spec { may_see }
 import ./specs/by_election_spec { are_the_vacancies, is_by_election_of, may_have_by_election }
 import ./specs/result_spec { are_the_by_elected }
 
@@ -15,7 +16,7 @@ pub data Link { key id: Text, title: Text, stage: Stage }
 pub data Related { first: Link?, called: List<Link>, winners: List<Winner>, may_call: Bool }
 
 export query related(user: User, db: State, now: Now, id: Text) -> Related {
-  claim succeeds == access.may_see(db, user, id)
+  claim succeeds == may_see(db, user, id)
   claim if succeeds {
     result.first?.id == db.elections.row(id)?.by_election_of
       and every other: Text {

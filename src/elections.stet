@@ -2,9 +2,10 @@
 import calls { Edit }
 import server/backend { Now, Staff, Tx, User }
 import ./access
-import ./paper { NumberOfSeats, Seat }
+import ./paper { NumberOfSeats }
 import ./state { Election, Note, State, Title }
-import ./specs/stage_spec
+import ./specs/access_spec { is_admitted, may_see }
+import ./specs/election_spec { is_true_duty, is_true_summary }
 
 pub type Stage = nominating | voting | provisional | final | not_counted
 
@@ -17,31 +18,9 @@ pub type Duty = vote | answer
 
 pub data Listing { election: Summary, duty: Duty?, is_off_roll: Bool }
 
-// The offices are in the order that they're settled, and a result is called final just when no
-// answer is left that could change it.
-spec fn is_true_summary(shown: Summary, db: State, now: Moment) -> Bool {
-  db.elections.row(shown.id) is some(saved)
-    and shown.offices.size == saved.offices.size
-    and every position, office in saved.offices {
-      shown.offices[position].id == office.id
-        and shown.offices[position].title == office.title
-        and shown.offices[position].seats == office.seats
-    }
-    and (shown.stage is :final) == stage_spec.is_final(db, shown.id, now)
-    and (shown.stage is :not_counted)
-      == (db.outcomes.row(shown.id) is none and db.uncounted.row(shown.id) is not none)
-}
-
-// A member is asked to answer just when they hold a seat that they could accept or decline.
-spec fn is_true_duty(duty: Duty?, db: State, id: Str, member: Str, now: Moment) -> Bool {
-  (duty is some(:answer)) == any seat: Seat {
-    seat.member == member and stage_spec.awaits_answer(db, id, seat, now)
-  }
-}
-
 // Gives the newest first.
 export query list(user: User, db: State, now: Now) -> List<Listing> {
-  claim succeeds == access.is_admitted(user)
+  claim succeeds == is_admitted(user)
   claim if succeeds {
     every listing in result {
       is_true_summary(listing.election, db, now)
@@ -68,7 +47,7 @@ fn duty_of(db: State, id: Str, member: Str, now: Moment) -> Duty? {
 }
 
 export query get(user: User, db: State, now: Now, id: Text) -> Summary {
-  claim succeeds == access.may_see(db, user, id)
+  claim succeeds == may_see(db, user, id)
   claim if succeeds { result.id == id and is_true_summary(result, db, now) }
 
   summary(db, id, access.election(db, user, id), now)

@@ -8,8 +8,11 @@ import ./committees { Bar }
 import ./lookalikes { person_key }
 import ./paper { LeftOff, Race }
 import ./state { Election, Nomination, Note, Office, State }
+import ./specs/access_spec { is_admitted, may_see }
 import ./specs/by_election_spec { may_stand }
-import ./specs/nomination_spec { are_right_races, has_right_paper, is_nominated, is_right_list }
+import ./specs/nomination_spec {
+  are_right_races, has_right_paper, is_nominated, is_race_for, is_right_list,
+}
 import ./specs/stage_spec
 
 // `offices` has the ids of those that they're standing for, with the most senior first.
@@ -37,7 +40,7 @@ pub data Slate {
 }
 
 export query slate(user: User, db: State, id: Text) -> Slate {
-  claim succeeds == access.may_see(db, user, id)
+  claim succeeds == may_see(db, user, id)
   claim if succeeds { result.is_published == (db.papers.row(id) is not none) }
 
   // Ballots are counted by position on the saved paper, so that's what voters have to be shown.
@@ -81,18 +84,6 @@ fn race_for(office: Office, standing: [Candidate]) -> Race {
     seats: office.seats,
     candidates: standing.filter(it => it.offices.has(office.id)).map(it => it.id),
   }
-}
-
-spec fn is_race_for(race: Race, office: Office, standing: [Candidate]) -> Bool {
-  race.office == office.title
-    and race.seats == office.seats
-    and if standing.all_distinct(it => it.id) { race.candidates.all_distinct(member => member) }
-    and every member in race.candidates {
-      any it in standing { it.id == member and it.offices.has(office.id) }
-    }
-    and every it in standing {
-      if it.offices.has(office.id) { race.candidates.has(it.id) }
-    }
 }
 
 // Gives everyone who is standing for something, by name.
@@ -170,7 +161,7 @@ export mutation set_standing(
   is_standing: Bool,
 ) {
   claim succeeds
-    == (access.is_admitted(user)
+    == (is_admitted(user)
       and stage_spec.is_nominating(old db, id)
       and (old db).elections.row(id) is some(called)
       and any office in called.offices { office.id == office_id }

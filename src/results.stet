@@ -8,6 +8,7 @@ import ./nominations
 import ./outcome { Count, Outcome }
 import ./paper { Paper, Seat }
 import ./state { State }
+import ./specs/access_spec { may_see }
 import ./specs/result_spec {
   are_the_by_elected, differ_only_where_withheld, lists_each_winner, shows_absences, shows_count,
   shows_just_public_rounds, shows_race, shows_round, shows_scores, shows_winner,
@@ -59,7 +60,7 @@ const fewest_passed_on_to_show = 3
 
 // Gives none until voting has closed, and for good if there were too few ballots to count.
 export query get(user: User, db: State, now: Now, id: Text) -> Results? {
-  claim succeeds == access.may_see(db, user, id)
+  claim succeeds == may_see(db, user, id)
   claim if succeeds {
     (result is none) == (db.papers.row(id) is none or db.outcomes.row(id) is none)
   }

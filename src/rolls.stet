@@ -6,24 +6,17 @@ import ./access
 import ./account
 import ./nominations { Candidate }
 import ./paper { LeftOff }
-import ./roles { Role }
 import ./state { Roll, State, Voter }
-import ./specs/nomination_spec { has_right_left_off }
+import ./specs/access_spec { may_see }
+import ./specs/roll_spec { are_right_voters, has_right_left_off }
 
 // Gives none until voting has opened, and for an election that an older release opened.
 export query names(user: User, db: State, id: Text) -> List<Text>? {
-  claim succeeds == access.may_see(db, user, id)
+  claim succeeds == may_see(db, user, id)
   claim if succeeds { result == db.rolls.row(id)?.voters.map(voter => voter.name) }
 
   _ = access.election(db, user, id)
   db.rolls.get(id)?.voters.map(voter => voter.name)
-}
-
-// It has everyone who is admitted and not disabled, even if they haven't used their invitation, and
-// nobody else.
-pub spec fn are_right_voters(voters: [Voter], accounts: [Member]) -> Bool {
-  admitted = accounts.filter(it => it.role >= Role.member.rank() and not it.disabled)
-  is_permutation(voters.map(voter => voter.id), admitted.map(it => it.id))
 }
 
 pub fn draw_up(db: State, accounts: [Member], nominated: [Candidate]) -> Roll {

@@ -7,12 +7,12 @@ import ./notices
 import ./outcome { Outcome }
 import ./paper { Seat }
 import ./state { State }
+import ./specs/access_spec { is_admitted }
 import ./specs/stage_spec
 
 export mutation accept(user: User, edit db: State, edit tx: Tx, id: Text, race: Size) {
   spec own = Seat { race, member: old tx.user_id }
-  claim succeeds
-    == (access.is_admitted(user) and stage_spec.awaits_answer(old db, id, own, old tx.now))
+  claim succeeds == (is_admitted(user) and stage_spec.awaits_answer(old db, id, own, old tx.now))
   claim if succeeds {
     db.outcomes.row(id) is some(saved) and saved.accepted.has(own)
   }
@@ -25,8 +25,7 @@ export mutation accept(user: User, edit db: State, edit tx: Tx, id: Text, race: 
 
 export mutation decline(user: User, edit db: State, edit tx: Tx, id: Text, race: Size) {
   spec own = Seat { race, member: old tx.user_id }
-  claim succeeds
-    == (access.is_admitted(user) and stage_spec.awaits_answer(old db, id, own, old tx.now))
+  claim succeeds == (is_admitted(user) and stage_spec.awaits_answer(old db, id, own, old tx.now))
   claim if succeeds {
     db.outcomes.row(id) is some(saved) and saved.latest.declined.has(own)
   }

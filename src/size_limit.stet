@@ -3,7 +3,7 @@
 // slow/finish_largest.py if you raise a limit, or change what a count saves.
 import ./paper { Race }
 import ./state { Roll }
-import ./specs/nomination_spec { is_within_limit }
+import ./specs/size_limit_spec { is_within_limit }
 
 const most_voters = 1_500
 const most_offices = 50

@@ -9,8 +9,9 @@ import ./paper { Ballot, LeftOff, NumberOfSeats, Paper }
 import ./roles { Role }
 import ./rules
 import ./specs/by_election_spec { are_two_under_way, follows, has_no_strays, stands_wrongly }
-import ./specs/nomination_spec { has_right_paper, is_within_limit }
+import ./specs/nomination_spec { has_right_paper }
 import ./specs/saved_count_spec
+import ./specs/size_limit_spec { is_within_limit }
 import ./specs/stage_spec
 
 // A form shows the message that follows each `where`.

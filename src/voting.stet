@@ -13,7 +13,10 @@ import ./paper { LeftOff, Paper, Race }
 import ./rolls
 import ./size_limit
 import ./state { database, Election, Roll, State }
-import ./specs/nomination_spec { has_right_left_off, is_right_list, is_within_limit }
+import ./specs/access_spec { may_see }
+import ./specs/nomination_spec { is_right_list }
+import ./specs/roll_spec { are_right_voters, has_right_left_off }
+import ./specs/size_limit_spec { is_within_limit }
 import ./specs/stage_spec
 
 pub data Poll {
@@ -26,7 +29,7 @@ pub data Poll {
 
 // Gives none until voting has opened.
 export query poll(user: User, db: State, id: Text) -> Poll? {
-  claim succeeds == access.may_see(db, user, id)
+  claim succeeds == may_see(db, user, id)
   claim if succeeds { result?.tie_order == db.papers.row(id)?.tie_order }
   claim if succeeds and result is some(shown) {
     shown.receipt.cast_at == db.ballots.row((id, user.id))?.cast_at
@@ -52,7 +55,7 @@ data Plan { roll: Roll, standing: List<Candidate>, lineup: Lineup }
 pub data Lineup { races: List<Race>, left_off: List<LeftOff> }
 
 fn plan_for(db: State, id: Str, election: Election, accounts: [Member]) -> Plan {
-  claim rolls.are_right_voters(result.roll.voters, accounts)
+  claim are_right_voters(result.roll.voters, accounts)
   claim has_right_left_off(result.roll, nominations.candidates(db, id, election), accounts)
   claim is_right_list(result.standing, db, id, election, result.roll)
   claim result.lineup.races == nominations.races(election, result.standing)

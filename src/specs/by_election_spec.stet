@@ -1,4 +1,4 @@
-// What the rules for by-elections mean, for the claims about them. None of this runs.
+// What the rules for by-elections mean, for the claims about them.
 import ../committees { by_elections_of }
 import ../paper { Seat }
 import ../state { Election, Office, State }

@@ -1,4 +1,4 @@
-// What the election's rules mean, for the claims in counting.stet. None of this runs.
+// What the election's rules mean, for the claims in counting.stet.
 import ../counting { RaceCount, Round }
 import ../paper { Ballot, Paper, Seat }
 

@@ -1,5 +1,4 @@
-// What it means for a list of candidates or a ballot paper to be right. None of this runs.
-import server/members { Member }
+// What it means for a list of candidates or a ballot paper to be right.
 import ../nominations { Candidate }
 import ../paper { Race }
 import ../state { Election, Office, Roll, State }
@@ -38,15 +37,6 @@ pub spec fn is_right_list(
     }
 }
 
-// It lists just those who are standing and aren't on it, each with the true reason.
-pub spec fn has_right_left_off(roll: Roll, nominated: [Candidate], accounts: [Member]) -> Bool {
-  roll.left_off.map(it => (it.id, it.name))
-      == nominated.filter(it => not roll.has(it.id)).map(it => (it.id, it.name))
-    and every person in roll.left_off {
-      (person.reason is :disabled) == any it in accounts { it.id == person.id and it.disabled }
-    }
-}
-
 // It has just those who are eligible and standing for this office, once each.
 pub spec fn is_right_race(race: Race, db: State, id: Str, office: Office) -> Bool {
   race.office == office.title
@@ -70,11 +60,15 @@ pub spec fn has_right_paper(db: State, id: Str) -> Bool {
   db.elections.row(id) is some(election) and are_right_races(published.races, db, id, election)
 }
 
-// README.md's limit on an election's size. slow/finish_largest.py shows that one within it
-// finishes.
-pub spec fn is_within_limit(races: [Race], roll: Roll) -> Bool {
-  roll.voters.size <= 1_500
-    and races.size <= 50
-    and races.sum(race => Int(race.candidates.size)) <= 400
-    and races.sum(race => race.seats * Int(race.candidates.size)) <= 1_200
+// It's this office's, and has just those in the list who are standing for it.
+pub spec fn is_race_for(race: Race, office: Office, standing: [Candidate]) -> Bool {
+  race.office == office.title
+    and race.seats == office.seats
+    and if standing.all_distinct(it => it.id) { race.candidates.all_distinct(member => member) }
+    and every member in race.candidates {
+      any it in standing { it.id == member and it.offices.has(office.id) }
+    }
+    and every it in standing {
+      if it.offices.has(office.id) { race.candidates.has(it.id) }
+    }
 }

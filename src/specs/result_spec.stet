@@ -1,4 +1,4 @@
-// What it means to show a saved count rightly, for the claims in results.stet. None of this runs.
+// What it means to show a saved count rightly, for the claims in results.stet.
 import ../counting { Round, Tally }
 import ../outcome { Count }
 import ../paper { Paper, Seat }

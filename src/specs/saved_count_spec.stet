@@ -1,5 +1,5 @@
-// What it means for a saved result to be right. None of this runs, and it calls none of the code
-// that gathers or counts ballots, so a slip there can't change it too.
+// What it means for a saved result to be right. This calls none of the code that gathers or counts
+// ballots, so a slip there can't change it too.
 import server/private_rows
 import ../outcome { Count }
 import ../paper { Ballot }

@@ -1,5 +1,5 @@
 // What an election's stages mean, for the claims that say just when a request gets through. The
-// store's rules would all hold on a server that refused everything. None of this runs.
+// store's rules would all hold on a server that refused everything.
 import ../paper { Seat }
 import ../state { State }
 import ./counting_spec { has_seat }
