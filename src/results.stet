@@ -1,20 +1,18 @@
 // The counts, as every member sees them. They're made from the saved totals, and not from ballots.
 import server/backend { Now, User }
 import ./access
-import ./account
-import ./committees
 import ./counting { Round, Tally }
-import ./nominations
 import ./outcome { Count, Outcome }
 import ./paper { Paper, Seat }
 import ./state { State }
 import ./specs/access_spec { may_see }
 import ./specs/result_spec {
-  are_the_by_elected, differ_only_where_withheld, lists_each_winner, shows_absences, shows_count,
-  shows_just_public_rounds, shows_race, shows_round, shows_scores, shows_winner,
+  shows_absences, shows_count, shows_just_public_rounds, shows_race, shows_round, shows_scores,
 }
 import ./specs/saved_count_spec
 import ./specs/stage_spec
+
+part specs/withheld_proof
 
 // `passed_on` is how many of the votes came from ballots whose first choice wasn't available.
 pub data Score { key candidate: Text, votes: Int, passed_on: Int }
@@ -51,9 +49,6 @@ pub data Results {
   answers: List<List<Answer>>,
   mine: Size?,
 }
-
-// Someone who won a by-election. `office` is an id.
-pub data Winner { id: Text, name: Text, plain_name: Text, office: Text, answer: Answer }
 
 // With fewer than this passed on for a seat, showing where they went would describe single ballots.
 const fewest_passed_on_to_show = 3
@@ -143,44 +138,7 @@ export query get(user: User, db: State, now: Now, id: Text) -> Results? {
   }
 }
 
-// Gives those whom an election's by-elections have added to its committee.
-pub fn by_elected(db: State, first: Str, now: Moment) -> List<Winner> {
-  claim are_the_by_elected(result, db, first, now)
-
-  finished = committees.by_elections_of(db, first).filter(id => committees.is_final(db, id, now))
-  var winners = List<Winner>()
-  for done, id in finished {
-    invariant every i in 0..done { lists_each_winner(winners, db, finished[i]) }
-    invariant every winner in winners {
-      any it in finished { shows_winner(winner, db, it) }
-    }
-
-    winners.extend(winners_of(db, id, now))
-  }
-
-  winners
-}
-
-// They're in order of id, which doesn't tell the order in which their seats were won.
-fn winners_of(db: State, id: Str, now: Moment) -> List<Winner> {
-  proved require stage_spec.is_final(db, id, now)
-  claim every winner in result { shows_winner(winner, db, id) }
-  claim lists_each_winner(result, db, id)
-  claim every i in 1..result.size { result[i - 1].id <= result[i].id }
-
-  election = db.elections.get(id) else panic("a counted election is never deleted")
-  decided = db.outcomes.get(id) else panic("it has been counted")
-  names = Map.of(nominations.candidates(db, id, election), it => (it.id, it.name))
-  decided.latest.seats().sorted_by(seat => seat.member).map(seat => Winner {
-    id: seat.member,
-    name: names.get(seat.member) else panic("a winner stood"),
-    plain_name: account.name_of(db, seat.member),
-    office: election.offices[seat.race].id,
-    answer: answer_for(decided, seat, now),
-  })
-}
-
-fn answer_for(decided: Outcome, seat: Seat, now: Moment) -> Answer {
+pub fn answer_for(decided: Outcome, seat: Seat, now: Moment) -> Answer {
   if decided.accepted.has(seat) { return :accepted }
   until = decided.answer_by(seat)
   if now < until { :awaited(until) } else { :kept }
@@ -256,34 +214,4 @@ fn absence_of(candidate: Str, published: Paper, count: Count, race: Size) -> Abs
 
   higher = try count.races[..race].find_where(it => it.elects(candidate))
   Absence { candidate, reason: :won(published.races[higher].office) }
-}
-
-// Two counts are shown alike if they differ only in their withheld seats' figures and order.
-// Nothing calls this.
-pub fn withheld_seats_change_nothing(
-  published: Paper,
-  one: Count,
-  other: Count,
-  race: Size,
-  ballots: Int,
-) -> Bool {
-  require race < one.races.size, race < published.races.size
-  proved require differ_only_where_withheld(one, other)
-  claim result
-
-  these = one.races[race].rounds
-  those = other.races[race].rounds
-  prove rounds_to_show(these) == rounds_to_show(those)
-  prove identical(these[..rounds_to_show(these)], those[..rounds_to_show(those)])
-  prove every member: Text {
-    one.races[..race].find_where(it => it.elects(member))
-      == other.races[..race].find_where(it => it.elects(member))
-  }
-
-  prove every member: Text {
-    identical(absence_of(member, published, one, race), absence_of(member, published, other, race))
-  }
-
-  prove absences(published, one, race) == absences(published, other, race)
-  race_result(published, one, race, ballots) == race_result(published, other, race, ballots)
 }

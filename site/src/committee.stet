@@ -4,9 +4,10 @@ import icons { Icon }
 import locale
 import ../../share/answering { hours_to_answer }
 import ../../share/name_order
+import ../../src/by_elections { Winner }
 import ../../src/elections { Office }
 import ../../src/nominations { Slate }
-import ../../src/results { Answer, Results, Winner }
+import ../../src/results { Answer, Results }
 import ./candidates { name_of, plain_name_of }
 import ./layout { Isolated, SeatsBadge }
 

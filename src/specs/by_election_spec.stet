@@ -1,4 +1,5 @@
 // What the rules for by-elections mean, for the claims about them.
+import ../by_elections { Winner }
 import ../committees { by_elections_of }
 import ../paper { Seat }
 import ../state { Election, Office, State }
@@ -126,4 +127,41 @@ pub proof fn nobody_is_elected_twice(db: State, id: Str, earlier: Str, seat: Sea
       and db.elections.row(id)?.offices.get(seat.race) is some(office)
       and not rules_out(db, earlier, seat.member, office.id)
   }
+}
+
+// They're the winners of just those of an election's by-elections that are final.
+pub spec fn are_the_by_elected(shown: [Winner], db: State, first: Str, now: Moment) -> Bool {
+  every winner in shown {
+    any id: Text {
+      is_by_election_of(db, id, first)
+        and stage_spec.is_final(db, id, now)
+        and shows_winner(winner, db, id)
+    }
+  }
+    and every id: Text {
+      if is_by_election_of(db, id, first) and stage_spec.is_final(db, id, now) {
+        lists_each_winner(shown, db, id)
+      }
+    }
+}
+
+// They won that office, and are shown as having accepted it if they did, or else as having kept it.
+pub spec fn shows_winner(shown: Winner, db: State, id: Str) -> Bool {
+  (db.elections.row(id), db.outcomes.row(id)) is (some(election), some(saved)) and any race: Size {
+    seat = Seat { race, member: shown.id }
+    saved.latest.gives(seat)
+      and election.offices.get(race)?.id == shown.office
+      and if saved.accepted.has(seat) { shown.answer is :accepted } else { shown.answer is :kept }
+  }
+}
+
+pub spec fn lists_each_winner(shown: [Winner], db: State, id: Str) -> Bool {
+  (db.elections.row(id), db.outcomes.row(id)) is (some(election), some(saved))
+    and every seat: Seat {
+      if saved.latest.gives(seat) {
+        any winner in shown {
+          winner.id == seat.member and election.offices.get(seat.race)?.id == winner.office
+        }
+      }
+    }
 }

@@ -2,11 +2,8 @@
 import ../counting { Round, Tally }
 import ../outcome { Count }
 import ../paper { Paper, Seat }
-import ../results { Absence, CountResult, RaceResult, RoundResult, Score, Winner }
-import ../state { State }
-import ./by_election_spec { is_by_election_of }
+import ../results { Absence, CountResult, RaceResult, RoundResult, Score }
 import ./counting_spec { has_right_winner, has_seat, is_available }
-import ./stage_spec
 
 pub spec fn shows_count(shown: CountResult, count: Count, published: Paper, ballots: Int) -> Bool {
   shown.at == count.at
@@ -111,41 +108,4 @@ pub spec fn has_true_reason(absence: Absence, count: Count, race: Size, publishe
         and published.races.get(higher)?.office == office
     }
   }
-}
-
-// They're the winners of just those of an election's by-elections that are final.
-pub spec fn are_the_by_elected(shown: [Winner], db: State, first: Str, now: Moment) -> Bool {
-  every winner in shown {
-    any id: Text {
-      is_by_election_of(db, id, first)
-        and stage_spec.is_final(db, id, now)
-        and shows_winner(winner, db, id)
-    }
-  }
-    and every id: Text {
-      if is_by_election_of(db, id, first) and stage_spec.is_final(db, id, now) {
-        lists_each_winner(shown, db, id)
-      }
-    }
-}
-
-// They won that office, and are shown as having accepted it if they did, or else as having kept it.
-pub spec fn shows_winner(shown: Winner, db: State, id: Str) -> Bool {
-  (db.elections.row(id), db.outcomes.row(id)) is (some(election), some(saved)) and any race: Size {
-    seat = Seat { race, member: shown.id }
-    saved.latest.gives(seat)
-      and election.offices.get(race)?.id == shown.office
-      and if saved.accepted.has(seat) { shown.answer is :accepted } else { shown.answer is :kept }
-  }
-}
-
-pub spec fn lists_each_winner(shown: [Winner], db: State, id: Str) -> Bool {
-  (db.elections.row(id), db.outcomes.row(id)) is (some(election), some(saved))
-    and every seat: Seat {
-      if saved.latest.gives(seat) {
-        any winner in shown {
-          winner.id == seat.member and election.offices.get(seat.race)?.id == winner.office
-        }
-      }
-    }
 }
