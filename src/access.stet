@@ -8,6 +8,7 @@ import ./committees
 import ./outcome { Outcome }
 import ./paper { Paper, Seat }
 import ./roles { Role }
+import ./stages
 import ./state { Election, State }
 import ./specs/access_spec { is_admitted }
 import ./specs/stage_spec
@@ -33,7 +34,7 @@ pub fn check_may_shut_out(db: State, member: Str, now: Moment) {
   }
 
   voting_in = db.elections.all().to_list().filter(((id, _)) => {
-    is_voting(db, id, now) and db.rolls.has(id) and not db.is_off_roll(id, member)
+    stages.polls_at(db, id, now) is :open and db.rolls.has(id) and not db.is_off_roll(id, member)
   })
 
   if voting_in.is_empty() { return }
@@ -85,11 +86,11 @@ fn why_no_by_election(db: State, id: Str, first: Election, now: Moment) -> Liter
     return "This is a by-election. Call another from the first election's page."
   }
 
-  if not committees.is_final(db, id, now) {
+  if not stages.is_final(db, id, now) {
     return "A by-election can only be called once the result is final."
   }
 
-  if committees.by_elections_of(db, id).any(it => committees.is_under_way(db, it, now)) {
+  if committees.by_elections_of(db, id).any(it => stages.is_under_way(db, it, now)) {
     return "A by-election is already under way."
   }
 
@@ -145,19 +146,14 @@ pub fn outcome_to_answer(db: State, user: User, id: Str, seat: Seat, now: Moment
   decided
 }
 
-fn is_voting(db: State, id: Str, now: Moment) -> Bool {
-  db.papers.has(id) and not db.is_closed(id) and not db.is_overdue(id, now)
-}
-
-// The timer may run late, so this looks at the deadline too.
 fn paper_while_open(db: State, id: Str, now: Moment) -> Paper {
   _ = find(db, id)
-  if db.is_closed(id) or db.is_overdue(id, now) { fail calls.invalid("Voting has closed.") }
+  if stages.polls_at(db, id, now) is :shut { fail calls.invalid("Voting has closed.") }
   db.papers.get(id) else fail calls.invalid("Voting hasn't opened yet.")
 }
 
 fn unpublished(db: State, id: Str) -> Election {
-  if db.papers.has(id) {
+  if stages.has_opened(db, id) {
     fail calls.invalid("Voting has already opened, so the ballot paper can't be changed.")
   }
 

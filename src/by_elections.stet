@@ -3,10 +3,10 @@ import server/backend { Now, Staff, Tx, User }
 import ./access
 import ./account
 import ./committees
-import ./elections { Stage }
 import ./nominations
 import ./results { Answer }
 import ./roles { Role }
+import ./stages { Stage }
 import ./state { Election, State }
 import ./specs/access_spec { may_see }
 import ./specs/by_election_spec {
@@ -46,14 +46,14 @@ export query related(user: User, db: State, now: Now, id: Text) -> Related {
 
 fn link_to(db: State, id: Str, now: Moment) -> Link {
   title = db.elections.read(id, it => it.title) else panic("a counted election is never deleted")
-  Link { id, title, stage: elections.stage_of(db, id, now) }
+  Link { id, title, stage: stages.stage_of(db, id, now) }
 }
 
 // Gives those whom an election's by-elections have added to its committee.
 fn by_elected(db: State, first: Str, now: Moment) -> List<Winner> {
   claim are_the_by_elected(result, db, first, now)
 
-  finished = committees.by_elections_of(db, first).filter(id => committees.is_final(db, id, now))
+  finished = committees.by_elections_of(db, first).filter(id => stages.is_final(db, id, now))
   var winners = List<Winner>()
   for done, id in finished {
     invariant every i in 0..done { lists_each_winner(winners, db, finished[i]) }

@@ -7,6 +7,7 @@ import ./access
 import ./ballot_box
 import ./notices
 import ./outcome { Outcome }
+import ./stages
 import ./state { database, State }
 import ./specs/stage_spec
 
@@ -23,7 +24,7 @@ export mutation close_now(officer: Staff, edit db: State, edit tx: Tx, id: Text)
 
 // This may read ballots, so it mustn't return anything or fail.
 fn close(edit db: State, edit tx: Tx, id: Str) fails nothing {
-  require db.papers.has(id), not db.is_closed(id)
+  require stages.has_opened(db, id), not stages.has_closed(db, id)
 
   db.deadlines.remove(id)
   if db.ballots.count_under(id) < fewest_ballots { return db.uncounted.insert(id, tx.now) }
@@ -71,5 +72,5 @@ fn close_when_due(edit db: State, edit tx: Tx, id: Str) {
     stage_spec.is_rightly_closed(db, id, old tx.now)
   }
 
-  if db.is_overdue(id, tx.now) { close(edit db, edit tx, id) }
+  if stages.is_overdue(db, id, tx.now) { close(edit db, edit tx, id) }
 }

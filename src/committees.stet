@@ -5,7 +5,6 @@ import ./state { Election, Office, State }
 import ./specs/by_election_spec {
   are_the_vacancies, follows, holders_from, is_by_election_of, may_stand, vacant_seats,
 }
-import ./specs/stage_spec
 
 // Gives their ids, oldest first.
 pub fn by_elections_of(db: State, first: Str) -> List<Text> {
@@ -13,16 +12,6 @@ pub fn by_elections_of(db: State, first: Str) -> List<Text> {
   claim result.all_distinct(id => id)
 
   db.elections.all_with_key(it => it.first, first).keys()
-}
-
-pub fn is_final(db: State, id: Str, now: Moment) -> Bool {
-  claim result == stage_spec.is_final(db, id, now)
-
-  db.outcomes.read(id, decided => decided.unanswered(now).is_empty()) == true
-}
-
-pub fn is_under_way(db: State, id: Str, now: Moment) -> Bool {
-  not is_final(db, id, now) and not db.uncounted.has(id)
 }
 
 // Gives the offices that the latest counts leave with vacant seats, each with that many.

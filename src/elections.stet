@@ -3,11 +3,10 @@ import calls { Edit }
 import server/backend { Now, Staff, Tx, User }
 import ./access
 import ./paper { NumberOfSeats }
+import ./stages { Stage }
 import ./state { Election, Note, State, Title }
 import ./specs/access_spec { is_admitted, may_see }
 import ./specs/election_spec { is_true_duty, is_true_summary }
-
-pub type Stage = nominating | voting | provisional | final | not_counted
 
 pub data Details { title: Title, note: Note }
 pub data Office { key id: Text, title: Text, seats: NumberOfSeats }
@@ -38,12 +37,15 @@ export query list(user: User, db: State, now: Now) -> List<Listing> {
 fn duty_of(db: State, id: Str, member: Str, now: Moment) -> Duty? {
   claim is_true_duty(result, db, id, member, now)
 
-  if db.outcomes.get(id) is some(outcome) {
-    return if outcome.unanswered(now).any(seat => seat.member == member) { :answer } else { none }
+  match stages.stage_of(db, id, now) {
+    :voting if not db.is_off_roll(id, member) and not db.ballots.has((id, member)) => :vote
+    :provisional if has_yet_to_answer(db, id, member, now) => :answer
+    else => none
   }
+}
 
-  if db.uncounted.has(id) or db.is_off_roll(id, member) { return none }
-  if db.papers.has(id) and not db.ballots.has((id, member)) { :vote } else { none }
+fn has_yet_to_answer(db: State, id: Str, member: Str, now: Moment) -> Bool {
+  db.outcomes.read(id, decided => decided.unanswered(now).any(it => it.member == member)) == true
 }
 
 export query get(user: User, db: State, now: Now, id: Text) -> Summary {
@@ -58,17 +60,8 @@ fn summary(db: State, id: Str, election: Election, now: Moment) -> Summary {
     id,
     details: details_of(election),
     offices: election.offices.map(it => Office { id: it.id, title: it.title, seats: it.seats }),
-    stage: stage_of(db, id, now),
+    stage: stages.stage_of(db, id, now),
   }
-}
-
-pub fn stage_of(db: State, id: Str, now: Moment) -> Stage {
-  if db.outcomes.get(id) is some(outcome) {
-    return if outcome.unanswered(now).is_empty() { :final } else { :provisional }
-  }
-
-  if db.uncounted.has(id) { return :not_counted }
-  if db.papers.has(id) { :voting } else { :nominating }
 }
 
 fn details_of(election: Election) -> Details {

@@ -7,6 +7,7 @@ import ./account
 import ./committees { Bar }
 import ./lookalikes { person_key }
 import ./paper { LeftOff, Race }
+import ./stages
 import ./state { Election, Nomination, Note, Office, State }
 import ./specs/access_spec { is_admitted, may_see }
 import ./specs/by_election_spec { may_stand }
@@ -55,7 +56,7 @@ export query slate(user: User, db: State, id: Text) -> Slate {
   election = access.election(db, user, id)
   standing = candidates(db, id, election).filter(it => not db.is_off_roll(id, it.id))
   Slate {
-    is_published: db.papers.has(id),
+    is_published: stages.has_opened(db, id),
     races: db.papers.get(id)?.races else races(election, standing),
     mine: standing.first_where(candidate => candidate.id == user.id),
     candidates: standing,

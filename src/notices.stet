@@ -13,6 +13,7 @@ import ./access
 import ./mail_settings
 import ./outcome { Outcome }
 import ./paper { Seat }
+import ./stages
 import ./state { database, State }
 
 // The text is written when it's sent, so a notice that has been held up doesn't give old news.
@@ -85,7 +86,7 @@ fn wording(db: State, notice: Notice, now: Moment) -> (Text, Text)? {
   election = try db.elections.get(notice.election)
   title = isolated(election.title)
   match (notice.topic, db.outcomes.get(notice.election)) {
-    (:voting, _) if not db.is_closed(notice.election) =>
+    (:voting, _) if not stages.has_closed(db, notice.election) =>
       ("Voting is open", "{title}: you can now cast your ballot.")
     (:seat, some(outcome)) => {
       seat = outcome.latest.seats().first_where(it => it.member == notice.member)

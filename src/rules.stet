@@ -7,6 +7,7 @@ import ./counting { RaceCount }
 import ./outcome { Outcome }
 import ./paper { Paper, Race, Seat }
 import ./roles { Role }
+import ./stages
 import ./state { Office, State }
 import ./specs/nomination_spec { are_right_races, is_right_race }
 
@@ -38,9 +39,9 @@ pub fn allow_by_elections(before: State, after: State, tx: Tx) -> Bool {
     first = called.by_election_of else return true
     before.elections.get(first) is some(election)
       and election.by_election_of is none
-      and committees.is_final(before, first, tx.now)
+      and stages.is_final(before, first, tx.now)
       and committees.by_elections_of(after, first)
-        .all(other => other == id or not committees.is_under_way(before, other, tx.now))
+        .all(other => other == id or not stages.is_under_way(before, other, tx.now))
       and not called.offices.is_empty()
       and called.offices == committees.vacancies(before, first, election)
   })
@@ -156,8 +157,8 @@ fn has_sound_tie_order(published: Paper) -> Bool {
 
 pub fn allow_deadlines(before: State, after: State, tx: Tx) -> Bool {
   after.deadlines.all_changes(before.deadlines, (id, _, deadline) => {
-    if after.is_closed(id) and deadline is none { return true }
-    is_officer(tx) and not (before.papers.has(id) and before.is_overdue(id, tx.now))
+    if stages.has_closed(after, id) and deadline is none { return true }
+    is_officer(tx) and not (before.papers.has(id) and stages.is_overdue(before, id, tx.now))
   })
 }
 
@@ -167,8 +168,8 @@ pub fn allow_ballots(before: State, after: State, tx: Tx) -> Bool {
       and voter == tx.user_id
       and is_member(tx)
       and before.papers.has(id)
-      and not after.is_closed(id)
-      and not before.is_overdue(id, tx.now)
+      and not stages.has_closed(after, id)
+      and not stages.is_overdue(before, id, tx.now)
   })
 }
 
@@ -206,7 +207,7 @@ pub fn allow_uncounted(before: State, after: State, tx: Tx) -> Bool {
 }
 
 fn may_close(db: State, id: Str, tx: Tx) -> Bool {
-  db.papers.has(id) and (is_officer(tx) or db.is_overdue(id, tx.now))
+  db.papers.has(id) and (is_officer(tx) or stages.is_overdue(db, id, tx.now))
 }
 
 // A recount has the same ballots as the first count, so an older release's result can still have

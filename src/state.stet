@@ -103,16 +103,6 @@ pub fn State.is_off_roll(self, id: Str, member: Str) -> Bool {
   @rolls.read(id, roll => roll.has(member)) == false
 }
 
-pub fn State.is_closed(self, id: Str) -> Bool { @outcomes.has(id) or @uncounted.has(id) }
-
-pub fn State.is_overdue(self, id: Str, now: Moment) -> Bool {
-  // The rules and the code both call this, so only this claim would notice a mistake in it.
-  claim result == (@deadlines.row(id) is some(closes_at) and closes_at <= now)
-
-  deadline = @deadlines.get(id) else return false
-  now >= deadline
-}
-
 pub const database = saved_state.Database<State>.new()
 
 // Users sign in with an email address that they've shown is theirs. Their session is in a cookie.

@@ -15,6 +15,7 @@ import ./candidates { Statements }
 import ./layout { Isolated, Shell }
 import ./ranking { Ranking }
 import ./roll { off_roll_reason }
+import ./stages { agreed_poll }
 
 view BallotScreen(id: Text) at "/elections/{id}/ballot" in Shell {
   live election = await Server.elections.get(id)
@@ -26,12 +27,13 @@ view BallotScreen(id: Text) at "/elections/{id}/ballot" in Shell {
     <hgroup><h1>"Your ballot"</h1><p><Isolated text={@election.details.title}/></p></hgroup>
     <a class="button" href="/elections/{id}"><Icon name={icons.arrow_left}/>"Back"</a>
   </header>
+
+  // These two refusals each rest on one reply, so they needn't wait for the others to agree.
   if @election.stage is not :nominating | :voting {
     <p class="alert">"Voting has closed."</p>
   } else if @poll?.is_off_roll == true {
     <p class="alert">"You can't vote in this election. {off_roll_reason}"</p>
-  } else if @election.stage is :voting and @slate.is_published and @poll is some(poll) {
-    // The slate comes by itself, and one from before voting opened may have other offices.
+  } else if agreed_poll(@election, @slate, @poll) is some(poll) {
     <div class="with-aside">
       <BallotForm id={id} slate={@slate} receipt={poll.receipt}/>
       <aside><Statements candidates={@slate.candidates}/></aside>

@@ -19,7 +19,7 @@ import ./own_seat { OwnSeat }
 import ./own_vote { OwnVote }
 import ./related { ByElections, FirstElection }
 import ./roll { Roll }
-import ./stages { Steps }
+import ./stages { Steps, agreed_poll }
 import ./tie_order { TieOrder }
 
 view ElectionScreen(id: Text) at "/elections/{id}" in Shell {
@@ -30,10 +30,6 @@ view ElectionScreen(id: Text) at "/elections/{id}" in Shell {
   live counted = await Server.results.get(id)
   live related = await Server.by_elections.related(id)
   live is_officer = await Server.account.is_officer()
-
-  // Each reply comes by itself, so some may be from before voting opened, with other offices. Those
-  // from afterward all agree.
-  live has_opened = @election.stage is not :nominating and @slate.is_published
 
   <title>{isolated(@election.details.title)}</title>
   <header>
@@ -47,7 +43,7 @@ view ElectionScreen(id: Text) at "/elections/{id}" in Shell {
     }
   </header>
   <Steps stage={@election.stage}/>
-  match (if @has_opened { @poll } else { none }, @counted) {
+  match (agreed_poll(@election, @slate, @poll), @counted) {
     (none, _) => <Nominating election={@election} slate={@slate} is_officer={@is_officer}/>
     (some(poll), none) if @election.stage is :not_counted => <NotCounted
       election={@election}

@@ -1,6 +1,16 @@
 // How far an election has got.
 import icons { Icon }
-import ../../src/elections { Stage }
+import ../../src/elections { Summary }
+import ../../src/nominations { Slate }
+import ../../src/stages { Stage }
+import ../../src/voting { Poll }
+
+// Gives the poll once these three replies agree that voting has opened, even if it has since
+// closed. Each comes by itself, so one may be from before that, with other offices. Those from
+// afterward all have the same offices, so a position from one can be used in another.
+pub fn agreed_poll(election: Summary, slate: Slate, poll: Poll?) -> Poll? {
+  if election.stage is not :nominating and slate.is_published { poll } else { none }
+}
 
 table step_title(stage: Stage) -> Str {
   :nominating  => "Nominations"

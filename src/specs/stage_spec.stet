@@ -1,5 +1,6 @@
 // What an election's stages mean, for the claims that say just when a request gets through. The
-// store's rules would all hold on a server that refused everything.
+// store's rules would all hold on a server that refused everything. This doesn't call stages.stet,
+// so a slip there can't change it too.
 import ../paper { Seat }
 import ../state { State }
 import ./counting_spec { has_seat }
