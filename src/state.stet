@@ -1,5 +1,5 @@
-// What the server saves, and the rules that it follows. Rows are held in memory, and each change is
-// synced to a log on disk before the reply is sent.
+// What the server saves. Rows are held in memory, and each change is synced to a log on disk before
+// the reply is sent.
 import server/members
 import server/private_rows { Private }
 import server/saved_state
@@ -7,12 +7,14 @@ import server/store
 import ./outcome { Outcome }
 import ./paper { Ballot, LeftOff, NumberOfSeats, Paper }
 import ./roles { Role }
-import ./rules
-import ./specs/by_election_spec { are_two_under_way, follows, has_no_strays, stands_wrongly }
-import ./specs/nomination_spec { has_right_paper }
-import ./specs/saved_count_spec
-import ./specs/size_limit_spec { is_within_limit }
-import ./specs/stage_spec
+import ./rules/answer_rules
+import ./rules/ballot_rules
+import ./rules/by_election_rules
+import ./rules/closing_rules
+import ./rules/count_rules
+import ./rules/name_rules
+import ./rules/opening_rules
+import ./rules/setup_rules
 
 // A form shows the message that follows each `where`.
 pub type UserName = Text
@@ -122,8 +124,11 @@ pub State is saved_state.Stored {
   staff_role = Role.officer.rank()  // The lowest rank for an export that takes `Staff`.
 
   // This runs after every change, whichever mutation, job or sign-up made it. If a rule is broken,
-  // nothing is saved. Each `proved require` also has the prover show that no change breaks that
-  // one.
+  // nothing is saved. Each file in rules/ has one subject's rules, which are of three kinds:
+  // - A `guard_rule` is tested on the rows that were added, edited or removed.
+  // - A `keeps_rule` is tested too, and its `proved require` shows that no change breaks it.
+  // - A `proved require` by itself is only proved. Those are under `if not tx.skips_proof`, which
+  //   leaves out just the tests that break a rule on purpose.
   fn rules(before: State, after: State, edit tx: saved_state.Tx) {
     // A new table won't compile until it's listed here, as a reminder to give it a rule.
     State {
@@ -138,189 +143,24 @@ pub State is saved_state.Stored {
       uncounted: _,
     } = after
 
-    tx.guard_rule(
-      "only an officer can set someone else's name",
-      rules.allow_names(before, after, tx),
-    )
+    name_rules.check(before, after, edit tx)
+    setup_rules.check(before, after, edit tx)
+    by_election_rules.check(before, after, edit tx)
+    opening_rules.check(before, after, edit tx)
+    ballot_rules.check(before, after, edit tx)
+    closing_rules.check(before, after, edit tx)
+    answer_rules.check(before, after, edit tx)
+    count_rules.check(before, after, edit tx)
 
-    kept_elections = tx.keeps_rule(
-      "only an officer sets up an election, and only until voting opens",
-      rules.allow_elections(before, after, tx),
-    )
-    proved require kept_elections
-
-    // A proof can't know that a new office's id is unlike the others'.
-    tx.guard_rule("an office is never renamed", rules.offices_keep_their_titles(before, after))
-
-    kept_calls = tx.keeps_rule(
-      "a by-election is for just a final result's vacant seats, and no other is under way",
-      rules.allow_by_elections(before, after, tx),
-    )
-    proved require kept_calls
-
-    kept_vacancies = tx.keeps_rule(
-      "a by-election keeps its first election, its offices and their seats",
-      rules.by_elections_keep_their_seats(before, after),
-    )
-    proved require kept_vacancies
-
-    kept_nominations = tx.keeps_rule(
-      "members only put themselves forward or withdraw, and only until voting opens",
-      rules.allow_nominations(before, after, tx),
-    )
-    proved require kept_nominations
-
-    kept_bars = tx.keeps_rule(
-      "nobody stands in a by-election who has a seat, or for an office that they declined",
-      rules.nobody_barred_stands(before, after),
-    )
-    proved require kept_bars
-
-    kept_papers = tx.keeps_rule(
-      "only an officer publishes a ballot paper, and it never changes",
-      rules.allow_papers(before, after, tx),
-    )
-    proved require kept_papers
-
-    kept_rolls = tx.keeps_rule(
-      "an election gets its roll as voting opens, and it never changes",
-      rules.allow_rolls(before, after),
-    )
-    proved require kept_rolls
-
-    kept_openings = tx.keeps_rule(
-      "voting opens with at least three on the roll, and with candidates who are all on it",
-      rules.rolls_suit_papers(before, after),
-    )
-    proved require kept_openings
-
-    kept_deadlines = tx.keeps_rule(
-      "only an officer moves a deadline, and not once it has passed",
-      rules.allow_deadlines(before, after, tx),
-    )
-    proved require kept_deadlines
-
-    kept_ballots = tx.keeps_rule(
-      "members cast only their own ballots, and only while voting is open",
-      rules.allow_ballots(before, after, tx),
-    )
-    proved require kept_ballots
-
-    kept_voters =
-      tx.keeps_rule("nobody who is off the roll votes", rules.voters_are_on_rolls(before, after))
-    proved require kept_voters
-
-    tx.guard_rule(
-      "a ballot ranks only candidates, once each",
-      rules.ballots_fit_papers(before, after),
-    )
-
-    kept_closing = tx.keeps_rule(
-      "only an officer or the deadline closes the voting, and it never reopens",
-      rules.allow_closing(before, after, tx),
-    )
-    proved require kept_closing
-
-    kept_turnout = tx.keeps_rule(
-      "an election is never counted with fewer than three ballots",
-      rules.counts_have_enough_ballots(before, after),
-    )
-    proved require kept_turnout
-
-    kept_uncounted = tx.keeps_rule(
-      "an election ends uncounted only if it closes with too few ballots, and it stays so",
-      rules.allow_uncounted(before, after, tx),
-    )
-    proved require kept_uncounted
-
-    kept_answers = tx.keeps_rule(
-      "a result changes only when a winner accepts or declines their own seat",
-      rules.allow_answers(before, after, tx),
-    )
-    proved require kept_answers
-
-    kept_time_limits = tx.keeps_rule(
-      "a winner answers only until their time runs out",
-      rules.answers_are_in_time(before, after, tx),
-    )
-    proved require kept_time_limits
-
-    // Such a result was final, but a clock that's set back would give its winners time to answer.
-    tx.guard_rule(
-      "a result never changes once a by-election follows it",
-      rules.followed_results_stand(before, after),
-      message: "A by-election has been called since, so this result can't change.",
-    )
-
-    tx.guard_rule("a result is the count of its ballots", rules.counts_match_ballots(before, after))
-
-    // That guard shares its count with the code that it checks, and this doesn't. It's true of an
-    // election that has no result, so it's true of each from the start.
-    if not tx.skips_proof {
-      proved require every id: Text {
-        if saved_count_spec.are_right(before, id) { saved_count_spec.are_right(after, id) }
-      }
-
-      // Likewise, no later change to an election or a nomination leaves its paper behind.
-      proved require every id: Text {
-        if has_right_paper(before, id) { has_right_paper(after, id) }
-      }
-
-      // Voting never opens on an election that's too large. One that's already open is let be.
-      proved require every id: Text {
-        if before.papers.row(id) is none and after.papers.row(id) is some(published) {
-          after.rolls.row(id) is some(roll) and is_within_limit(published.races, roll)
-        }
-      }
-
-      // A by-election's first election is final, so it keeps its counts, answers and time limits.
-      proved require every id: Text {
-        if stage_spec.is_final(before, id, tx.now) {
-          after.outcomes.row(id) == before.outcomes.row(id)
-        }
-      }
-
-      // No change leaves an election with two by-elections under way.
-      proved require every one: Text, other: Text, first: Text {
-        if are_two_under_way(after, one, other, first, tx.now) {
-          are_two_under_way(before, one, other, first, tx.now)
-        }
-      }
-
-      proved require every id: Text {
-        if has_no_strays(before, id) { has_no_strays(after, id) }
-      }
-
-      // No later change leaves someone standing in a by-election who couldn't stand in it now. The
-      // guard above refuses those that this leaves out, which change a result that it follows.
-      proved require every id: Text, earlier: Text, member: Text, office: Text {
-        if (not follows(before, id, earlier)
-              or after.outcomes.row(earlier) == before.outcomes.row(earlier))
-            and has_no_strays(before, id)
-            and has_no_strays(before, earlier)
-            and stands_wrongly(after, id, earlier, member, office) {
-          stands_wrongly(before, id, earlier, member, office)
-        }
-      }
-    }
+    // With a line of its own, this hands those files' proofs on to each change that calls it.
+    // Without one, it would have to prove them itself, of any two states at all.
+    proved require true
   }
 
-  // A new release also tests this on the rows that it starts with.
+  // A new release also tests these on the rows that it starts with.
   fn invariants(before: State, after: State, edit checks: saved_state.Checks) {
-    kept_one_seat =
-      checks.keeps_rule("nobody holds two seats", rules.nobody_holds_two_seats(before, after))
-    proved require kept_one_seat
-
-    kept_tie_orders = checks.keeps_rule(
-      "a tie order has each candidate just once, and nobody else",
-      rules.tie_orders_are_sound(before, after),
-    )
-    proved require kept_tie_orders
-
-    kept_candidates = checks.keeps_rule(
-      "a ballot paper has just those on its roll who stood",
-      rules.papers_match_nominations(before, after),
-    )
-    proved require kept_candidates
+    count_rules.check_invariants(before, after, edit checks)
+    opening_rules.check_invariants(before, after, edit checks)
+    proved require true  // as in `rules`
   }
 }

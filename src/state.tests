@@ -407,7 +407,7 @@ test "nobody holds two seats, in one office or in several" {
     }
   })
 
-  expect rules.nobody_holds_two_seats(before, after) == (round.winner == "bo")
+  expect count_rules.nobody_holds_two_seats(before, after) == (round.winner == "bo")
 }
 
 fn decline(edit db: State, member: Str) {
