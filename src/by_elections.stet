@@ -1,7 +1,8 @@
 // Elections for the seats that another left vacant. Once it's called, one runs as any other does.
+import format { Flat }
 import server/backend { Now, Staff, Tx, User }
+import ../share/names { Name }
 import ./access
-import ./account
 import ./committees
 import ./nominations
 import ./results { Answer }
@@ -17,8 +18,8 @@ import ./specs/stage_spec
 
 pub data Link { key id: Text, title: Text, stage: Stage }
 
-// Someone who won a by-election. `office` is an id.
-pub data Winner { id: Text, name: Text, plain_name: Text, office: Text, answer: Answer }
+// Someone who won a by-election. Their name is as its paper gave it, and `office` is an id.
+pub data Winner { id: Text, name: Flat<Name>, office: Text, answer: Answer }
 
 // Only a by-election has a `first`, and only another election has `called`, with the oldest first.
 pub data Related { first: Link?, called: List<Link>, winners: List<Winner>, may_call: Bool }
@@ -80,7 +81,6 @@ fn winners_of(db: State, id: Str, now: Moment) -> List<Winner> {
   decided.latest.seats().sorted_by(seat => seat.member).map(seat => Winner {
     id: seat.member,
     name: names.get(seat.member) else panic("a winner stood"),
-    plain_name: account.name_of(db, seat.member),
     office: election.offices[seat.race].id,
     answer: results.answer_for(decided, seat, now),
   })

@@ -50,7 +50,7 @@ fn stand_all(club: Club, members: [TestClient]) -> Map<Text, Text> {
 
   Map.of(members, member => {
     (own, tab) = (member.send(Server.nominations.slate(club.id)).mine, member.open_tab("/account"))
-    (own?.name else panic("they stood"), copy tab.texts(css("header .avatar"))[0])
+    (own?.name.value.shown else panic("they stood"), copy tab.texts(css("header .avatar"))[0])
   })
 }
 

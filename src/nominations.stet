@@ -1,7 +1,9 @@
 // Who is standing for what. Members put themselves forward, for as many offices as they like.
 import calls { Edit }
+import format { Flat }
 import server/backend { Tx, User }
 import ../share/name_order
+import ../share/names { Name }
 import ./access
 import ./account
 import ./committees { Bar }
@@ -17,14 +19,7 @@ import ./specs/nomination_spec {
 import ./specs/stage_spec
 
 // `offices` has the ids of those that they're standing for, with the most senior first.
-// `plain_name` is without the number that `name` has if they have a namesake.
-pub data Candidate {
-  key id: Text,
-  name: Text,
-  plain_name: Text,
-  statement: Note,
-  offices: List<Text>,
-}
+pub data Candidate { key id: Text, name: Flat<Name>, statement: Note, offices: List<Text> }
 
 // An office that the member can't stand for, by its id.
 pub data Barred { office: Text, reason: Bar }
@@ -87,16 +82,17 @@ fn race_for(office: Office, standing: [Candidate]) -> Race {
   }
 }
 
-// Gives everyone who is standing for something, by name.
+// Gives everyone who is standing for something, in order of name.
 pub fn candidates(db: State, id: Str, election: Election) -> List<Candidate> {
   claim is_right_list(result, db, id, election, none)
 
   var standing = unsorted_candidates(db, id, election)
-  standing.sort_by(candidate => name_order.sort_key(candidate.name))
-  prove is_right_list(standing, db, id, election, none)
-  keys = Map.of(standing, candidate => (candidate.id, person_key(candidate.name)))
-  standing.map(candidate => Candidate { ..candidate, name: distinct_name(candidate, keys) })
+  standing.sort_by(candidate => name_order.sort_key(candidate.name.value.plain))
+  standing
 }
+
+// A member's nomination, with just the offices that are still listed.
+data Nominee { id: Text, statement: Note, offices: List<Text> }
 
 fn unsorted_candidates(db: State, id: Str, election: Election) -> List<Candidate> {
   claim is_right_list(result, db, id, election, none)
@@ -104,10 +100,8 @@ fn unsorted_candidates(db: State, id: Str, election: Election) -> List<Candidate
   rows = db.nominations.all().under(id).to_list()
   prove every row in rows { row.0.0 == id }
 
-  nominated = rows.map((((_, member), nomination)) => Candidate {
+  nominated = rows.map((((_, member), nomination)) => Nominee {
     id: member,
-    name: account.name_of(db, member),
-    plain_name: account.name_of(db, member),
     statement: nomination.statement,
     offices: listed_offices(election, nomination),
   })
@@ -130,8 +124,15 @@ fn unsorted_candidates(db: State, id: Str, election: Election) -> List<Candidate
     }
   }
 
-  prove nominated.all_distinct(candidate => candidate.id)
-  nominated.filter(candidate => not candidate.offices.is_empty())
+  prove nominated.all_distinct(it => it.id)
+  standing = nominated.filter(it => not it.offices.is_empty())
+  keys = Map.of(standing, it => (it.id, person_key(account.name_of(db, it.id))))
+  standing.map(it => Candidate {
+    id: it.id,
+    name: Flat(name_among(keys, it.id, account.name_of(db, it.id))),
+    statement: it.statement,
+    offices: it.offices,
+  })
 }
 
 // Leaves out any office that has been removed.
@@ -147,10 +148,10 @@ fn listed_offices(election: Election, nomination: Nomination) -> List<Text> {
 
 // Namesakes are numbered, so that a voter can tell which statement goes with which name. `keys` has
 // each candidate's `person_key`, by id.
-fn distinct_name(candidate: Candidate, keys: Map<Text, Text>) -> Text {
-  own = person_key(candidate.name)
-  if keys.count((_, key) => key == own) == 1 { return candidate.name }
-  "{candidate.name} ({keys.count((id, key) => key == own and id <= candidate.id)})"
+fn name_among(keys: Map<Text, Text>, member: Str, plain: Str) -> Name {
+  own = person_key(plain)
+  if keys.count((_, key) => key == own) == 1 { return Name.unnumbered(plain) }
+  Name { shown: "{plain} ({keys.count((id, key) => key == own and id <= member)})", plain }
 }
 
 export mutation set_standing(

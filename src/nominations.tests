@@ -3,7 +3,7 @@ import server/scenarios { becomes_true, stored_rows }
 import ./elections
 import ./main { play }
 import ./offices
-import ./helpers/accounts { new_member, new_officer }
+import ./helpers/accounts { new_member, new_members, new_officer }
 import ./helpers/club { Club, call_election, office_ids, stand }
 import ./helpers/spellings { Spelling }
 
@@ -89,7 +89,7 @@ fn shown_names(names: [Text]) -> List<Text> {
     db.nominations.put(("board", member), Nomination { offices: ["chair"] })
   }
 
-  candidates(db, "board", election).sorted_by(it => it.id).map(it => it.name)
+  candidates(db, "board", election).sorted_by(it => it.id).map(it => it.name.value.shown)
 }
 
 test "candidates who share a name are numbered" {
@@ -113,4 +113,14 @@ test "each candidate is shown under their own name, and no two look alike" (name
   }
 
   expect looks.size == names.size
+}
+
+// The other tests read a reply by its type, and so wouldn't notice if its fields moved.
+test "a reply has a candidate's name and plain name beside their other fields" with scenarios {
+  play(() => {
+    club = Club.electing(["Chair"])
+    for sam in new_members(["Sam Lee", "Sam Lee"]) { stand(sam, club.id, [0]) }
+    reply = club.ann.post_call(Server.nominations.slate(club.id))
+    expect reply.contains(`"name":"Sam Lee (2)","plain_name":"Sam Lee","statement":""`)
+  })
 }

@@ -9,7 +9,7 @@ pub data Race { office: Text, candidates: List<Text>, seats: NumberOfSeats = 1 }
 pub data Paper { races: List<Race>, tie_order: List<Text> }
   where races.all(race => race.candidates.all(candidate => tie_order.has(candidate)))
 
-// Someone who stood, but wasn't on the roll.
+// Someone who stood, but wasn't on the roll. `name` is as it was shown, with any number.
 pub data LeftOff { id: Text, name: Text, reason: Exclusion }
 pub type Exclusion = disabled | waiting
 

@@ -28,7 +28,7 @@ pub fn draw_up(db: State, accounts: [Member], nominated: [Candidate]) -> Roll {
     is_disabled = accounts.any(it => it.id == candidate.id and it.disabled)
     LeftOff {
       id: candidate.id,
-      name: candidate.name,
+      name: candidate.name.value.shown,
       reason: if is_disabled { :disabled } else { :waiting },
     }
   })

@@ -1,15 +1,13 @@
 // The offices and who is standing for them.
 import icons { Icon }
+import ../../share/names { Name }
 import ../../src/elections { Office, Summary }
 import ../../src/nominations { Candidate, Slate }
 import ./layout { Isolated, Named, SeatsBadge }
 
-pub fn name_of(slate: Slate, member: Str) -> Text {
-  slate.candidates.first_where(candidate => candidate.id == member)?.name else "A candidate"
-}
-
-pub fn plain_name_of(slate: Slate, member: Str) -> Text {
-  slate.candidates.first_where(candidate => candidate.id == member)?.plain_name else "A candidate"
+pub fn name_of(slate: Slate, member: Str) -> Name {
+  slate.candidates.first_where(it => it.id == member)?.name.value
+    else Name.unnumbered("A candidate")
 }
 
 pub view Races(election: Summary, slate: Slate) {
@@ -43,7 +41,7 @@ pub view Races(election: Summary, slate: Slate) {
       } else {
         <ul class="candidates">
           for candidate in standing {
-            <li><Named name={candidate.name} plain_name={candidate.plain_name}/></li>
+            <li><Named name={candidate.name.value}/></li>
           }
         </ul>
       }
@@ -70,7 +68,7 @@ pub view Statements(candidates: List<Candidate>) {
     <ul class="statements">
       for candidate in @speakers {
         <li>
-          <Named name={candidate.name} plain_name={candidate.plain_name}/>
+          <Named name={candidate.name.value}/>
           <p class="written muted">{candidate.statement}</p>
         </li>
       }

@@ -4,20 +4,15 @@ import icons { Icon }
 import locale
 import ../../share/answering { hours_to_answer }
 import ../../share/name_order
+import ../../share/names { Name }
 import ../../src/by_elections { Winner }
 import ../../src/elections { Office }
 import ../../src/nominations { Slate }
 import ../../src/results { Answer, Results }
-import ./candidates { name_of, plain_name_of }
+import ./candidates { name_of }
 import ./layout { Isolated, SeatsBadge }
 
-data Holder {
-  key id: Text,
-  name: Text,
-  plain_name: Text,
-  answer: Answer,
-  is_by_elected: Bool = false,
-}
+data Holder { key id: Text, name: Name, answer: Answer, is_by_elected: Bool = false }
 
 pub view Committee(
   offices: List<Office>,
@@ -49,27 +44,22 @@ pub view Committee(
 fn holders_of(race: Size, results: Results, slate: Slate, by_elected: [Winner]) -> List<Holder> {
   var holders = List<Holder>()
   for i, id in results.latest.races[race].holders {
-    holders.push(Holder {
-      id,
-      name: name_of(slate, id),
-      plain_name: plain_name_of(slate, id),
-      answer: results.answers[race][i],
-    })
+    holders.push(Holder { id, name: name_of(slate, id), answer: results.answers[race][i] })
   }
 
   for winner in by_elected {
-    Winner { id, name, plain_name, answer, .. } = winner
-    holders.push(Holder { id, name, plain_name, answer, is_by_elected: true })
+    Winner { id, name, answer, .. } = winner
+    holders.push(Holder { id, name: name.value, answer, is_by_elected: true })
   }
 
-  holders.sorted_by(holder => name_order.sort_key(holder.plain_name))
+  holders.sorted_by(holder => name_order.sort_key(holder.name.plain))
 }
 
 view OneSeat(office: Office, holders: List<Holder>) {
   <li class="card" class.vacant={holders.is_empty()}>
     <span class="title"><Isolated text={office.title}/></span>
     if holders.first() is some(holder) {
-      <Avatar class="portrait" name={holder.plain_name}/>
+      <Avatar class="portrait" name={holder.name.plain}/>
       <NameAndAnswer holder={holder}/>
     } else {
       <span class="portrait"><Icon name={icons.armchair}/></span>
@@ -88,7 +78,7 @@ view SeveralSeats(office: Office, holders: List<Holder>) {
     <ul>
       for holder in holders {
         <li>
-          <Avatar class="portrait" name={holder.plain_name}/>
+          <Avatar class="portrait" name={holder.name.plain}/>
           <div><NameAndAnswer holder={holder}/></div>
         </li>
       }
@@ -103,7 +93,7 @@ view SeveralSeats(office: Office, holders: List<Holder>) {
 }
 
 view NameAndAnswer(holder: Holder) {
-  <span class="holder"><Isolated text={holder.name}/></span>
+  <span class="holder"><Isolated text={holder.name.shown}/></span>
   if holder.is_by_elected { <span class="badge">"By-election"</span> }
   match holder.answer {
     :awaited(until) => {

@@ -45,7 +45,7 @@ view Changes(previous: CountResult, count: CountResult, slate: Slate) {
 
   <div class="card stack featured changes">
     <h3>
-      <Isolated text={name_of(slate, seat.member)}/>
+      <Isolated text={name_of(slate, seat.member).shown}/>
       " declined "
       <Isolated text={count.races[seat.race].office}/>
     </h3>
@@ -73,7 +73,8 @@ view Names(names: List<Text>) {
 
 // Names the holders and the vacancies that an office has in one count, and not in the other.
 fn difference(slate: Slate, holders: [Text], others: [Text]) -> List<Text> {
-  var names = holders.filter(member => not others.has(member)).map(member => name_of(slate, member))
+  var names =
+    holders.filter(member => not others.has(member)).map(member => name_of(slate, member).shown)
   for _ in holders.size..others.size { names.push("vacant") }
   names
 }

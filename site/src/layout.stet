@@ -5,6 +5,7 @@ import router
 import widgets/dialog
 import widgets/toasts
 import ../../share/direction
+import ../../share/names { Name }
 import ../../src/account
 import ./sign_in { SignInAgain }
 
@@ -52,7 +53,7 @@ pub view Shell(children: view()) in Layout {
         </a>
       </nav>
       <div class="row">
-        <span class="wide-only"><Named name={@name} plain_name={@name}/></span>
+        <span class="wide-only"><Named name={Name.unnumbered(@name)}/></span>
         <button class="ghost" on.click={Server.sign_out("/")}>"Sign out"</button>
       </div>
     </header>
@@ -68,10 +69,10 @@ pub view Field(label: Str, ...input) {<div><label>{label} <input .../></label></
 // column of its own, so use `direction.isolated` there.
 pub view Isolated(text: Str) { <bdi>{direction.confined(text)}</bdi> }
 
-// A namesake's initials come from their `plain_name`, which has no number.
-pub view Named(name: Str, plain_name: Str) {
+// A name with its circle.
+pub view Named(name: Name) {
   <span class="person">
-    <Avatar name={plain_name}/><span class="name"><Isolated text={name}/></span>
+    <Avatar name={name.plain}/><span class="name"><Isolated text={name.shown}/></span>
   </span>
 }
 

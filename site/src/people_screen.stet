@@ -2,6 +2,7 @@
 import icons { Icon }
 import extra/data_table
 import widgets/menus
+import ../../share/names { Name }
 import ../../src/account
 import ../../src/people { Person }
 import ../../src/roles { Role }
@@ -39,7 +40,7 @@ view PeopleScreen() at "/people" in Shell {
     <data_table.Table table={@roll} label="People">
       view cell(person, field) {
         match field {
-          "name" => <Named name={person.name} plain_name={person.name}/>
+          "name" => <Named name={Name.unnumbered(person.name)}/>
           "role" => <Standing person={person}/>
           "actions" => if person.may_change { <Actions person={person} is_admin={@is_admin}/> }
           else => "{@roll.cell_text(person, field)}"

@@ -4,7 +4,7 @@ import locale
 import ../../share/direction { isolated }
 import ../../src/nominations { Slate }
 import ../../src/results { RaceResult, Score }
-import ./candidates { name_of, plain_name_of }
+import ./candidates { name_of }
 import ./layout { Isolated, Named, SeatsBadge }
 
 pub view RaceCard(position: Int, race: RaceResult, ballots: Int, slate: Slate) {
@@ -46,7 +46,7 @@ view FoldingSeat(race: RaceResult, turn: Size, ballots: Int, slate: Slate) {
       }
     >
       <span class="muted turn">"Seat {turn + 1}"</span>
-      <b class="elected"><Isolated text={name_of(slate, round.winner)}/></b>
+      <b class="elected"><Isolated text={name_of(slate, round.winner).shown}/></b>
       <span class="muted number won-with">{round.scores[0].votes.with_noun("vote", "votes")}</span>
     </summary>
     if @is_open {
@@ -76,17 +76,13 @@ view Withheld(race: RaceResult, slate: Slate) {
     <h4>"Also elected, in order of name"</h4>
     <ul>
       for holder in race.holders if not race.rounds.any(round => round.winner == holder) {
-        <li><NamedCandidate member={holder} slate={slate}/></li>
+        <li><Named name={name_of(slate, holder)}/></li>
       }
     </ul>
     <p class="muted">
       "Seat {race.rounds.size} was won with just one or two votes, so the later seats' figures and order aren't shown. They could spell out a voter's ranking."
     </p>
   </div>
-}
-
-view NamedCandidate(member: Str, slate: Slate) {
-  <Named name={name_of(slate, member)} plain_name={plain_name_of(slate, member)}/>
 }
 
 view Remarks(lines: List<Text>) {
@@ -101,7 +97,7 @@ view Remarks(lines: List<Text>) {
 view ScoreRow(score: Score, slate: Slate, is_winner: Bool, ballots: Int) {
   <li class="score" class.winner={is_winner}>
     <span class="person">
-      <NamedCandidate member={score.candidate} slate={slate}/>
+      <Named name={name_of(slate, score.candidate)}/>
       if is_winner {
         <span class="badge primary"><Icon name={icons.check}/>"Elected"</span>
       }
@@ -123,7 +119,7 @@ fn percent(votes: Int, ballots: Int) -> F64 {
   if ballots == 0 { 0.0 } else { F64(1000 * votes / ballots) / 10.0 }
 }
 
-fn mention(slate: Slate, member: Str) -> Text { isolated(name_of(slate, member)) }
+fn mention(slate: Slate, member: Str) -> Text { isolated(name_of(slate, member).shown) }
 
 // Explains whatever the bars don't.
 fn remarks(race: RaceResult, turn: Size, slate: Slate) -> List<Text> {

@@ -29,12 +29,12 @@ pub view Ranking(position: Int, race: Race, slate: Slate, edit ranked: List<Text
         class="ranked"
         items={@ranked}
         id={member => member}
-        name={member => name_of(slate, member)}
+        name={member => name_of(slate, member).shown}
         label="Your ranking for {race.office}"
         on.move={value.apply(edit @ranked, member => member)}
       >
         view row(member) {
-          name = name_of(slate, member)
+          name = name_of(slate, member).shown
           <span class="place">{(@ranked.find(member) else 0) + 1}</span>
           <b class="name"><Isolated text={name}/></b>
           <button
@@ -51,7 +51,7 @@ pub view Ranking(position: Int, race: Race, slate: Slate, edit ranked: List<Text
     if not @unranked.is_empty() {
       <div class="choices">
         for member in @unranked {
-          name = name_of(slate, member)
+          name = name_of(slate, member).shown
           <button
             type="button"
             class="plain choice"

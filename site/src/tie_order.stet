@@ -7,7 +7,7 @@ pub view TieOrder(order: List<Text>, slate: Slate) {
     <h2>"Tie order"</h2>
     <p class="muted">"Drawn by lot before anyone voted. A tie goes to whoever is higher here."</p>
     <ol class="tie-order">
-      for member in order { <li><Isolated text={name_of(slate, member)}/></li> }
+      for member in order { <li><Isolated text={name_of(slate, member).shown}/></li> }
     </ol>
   </div>
 }

@@ -46,10 +46,14 @@ pub fn poll_of(member: TestClient, id: Str) -> Poll {
   member.send(Server.voting.poll(id)) else panic("voting hasn't opened")
 }
 
+// Gives the candidates' names as they're shown.
+fn names_by_id(member: TestClient, id: Str) -> Map<Text, Text> {
+  Map.of(member.send(Server.nominations.slate(id)).candidates, it => (it.id, it.name.value.shown))
+}
+
 pub fn tie_order(member: TestClient, id: Str) -> List<Text> {
-  candidates = member.send(Server.nominations.slate(id)).candidates
-  poll_of(member, id).tie_order
-    .filter_map(drawn => candidates.first_where(it => it.id == drawn)?.name)
+  names = names_by_id(member, id)
+  poll_of(member, id).tie_order.filter_map(drawn => names.get(drawn))
 }
 
 // One election, and those who take part in it.
@@ -85,7 +89,7 @@ pub fn Club.set_disabled(self, name: Str, is_disabled: Bool) {
 
 // Each ranking is written as names, such as "Cy, Ann".
 pub fn Club.ballot(self, voter: TestClient, rankings: [Str]) -> ExportCall<()> {
-  ids = Map.of(voter.send(Server.nominations.slate(@id)).candidates, it => (it.name, it.id))
+  ids = Map.of_pairs(names_by_id(voter, @id).map((id, name) => (name, id)))
   ballot = Ballot {
     rankings: rankings.map(
       names => names.split_text(", ").list().filter_map(name => ids.get(name))
@@ -118,7 +122,7 @@ pub fn Club.results(self) -> Results {
 
 // Gives each office's holders by name, as in "Ann, Cy".
 pub fn Club.winners(self) -> List<Text> {
-  names = Map.of(@cy.send(Server.nominations.slate(@id)).candidates, it => (it.id, it.name))
+  names = names_by_id(@cy, @id)
   @results().latest.races.map(race => {
     if race.holders.is_empty() {
       "Vacant"
