@@ -3,7 +3,7 @@ import icons { Icon }
 import ../../share/names { Name }
 import ../../src/elections { Office, Summary }
 import ../../src/nominations { Candidate, Slate }
-import ./layout { Isolated, Named, SeatsBadge }
+import ./layout { Named, OfficeHeading }
 
 pub fn name_of(slate: Slate, member: Str) -> Name {
   slate.candidates.first_where(it => it.id == member)?.name.value
@@ -21,10 +21,7 @@ pub view Races(election: Summary, slate: Slate) {
     standing = slate.candidates.filter(candidate => candidate.offices.has(office.id))
     bar = slate.bars.first_where(it => it.office == office.id)?.reason
     <article class="card stack" id="race-{position}">
-      <div class="row">
-        <span class="place">{position + 1}</span>
-        <h2 class="office"><Isolated text={office.title}/></h2>
-        <SeatsBadge seats={office.seats}/>
+      <OfficeHeading title={office.title} seats={office.seats} place={position + 1}>
         if election.stage is :nominating and bar is none {
           <StandButton
             id={election.id}
@@ -32,7 +29,7 @@ pub view Races(election: Summary, slate: Slate) {
             is_standing={slate.mine?.offices.has(office.id) == true}
           />
         }
-      </div>
+      </OfficeHeading>
       if election.stage is :nominating and bar is some(:declined) {
         <p class="muted">"You declined this office, so you can't stand for it again."</p>
       }

@@ -91,8 +91,7 @@ view Voting(election: Summary, slate: Slate, poll: Poll, voters: List<Text>?, is
     </div>
     <aside>
       if is_officer { <CloseVoting id={election.id} poll={poll}/> }
-      <TieOrder order={poll.tie_order} slate={slate}/>
-      <Roll names={voters} left_off={slate.left_off}/>
+      <TieOrderAndRoll poll={poll} slate={slate} voters={voters}/>
     </aside>
   </div>
 }
@@ -112,8 +111,7 @@ view NotCounted(election: Summary, slate: Slate, poll: Poll, voters: List<Text>?
   <div class="with-aside">
     <div class="stack"><Races election={election} slate={slate}/></div>
     <aside>
-      <TieOrder order={poll.tie_order} slate={slate}/>
-      <Roll names={voters} left_off={slate.left_off}/>
+      <TieOrderAndRoll poll={poll} slate={slate} voters={voters}/>
     </aside>
   </div>
 }
@@ -159,8 +157,13 @@ view Counted(
           </p>
         }
       </div>
-      <TieOrder order={poll.tie_order} slate={slate}/>
-      <Roll names={voters} left_off={slate.left_off}/>
+      <TieOrderAndRoll poll={poll} slate={slate} voters={voters}/>
     </aside>
   </div>
+}
+
+// What was fixed when voting opened. It stays on show at every later stage.
+view TieOrderAndRoll(poll: Poll, slate: Slate, voters: List<Text>?) {
+  <TieOrder order={poll.tie_order} slate={slate}/>
+  <Roll names={voters} left_off={slate.left_off}/>
 }

@@ -76,6 +76,27 @@ pub view Named(name: Name) {
   </span>
 }
 
+// The first row of an office's card, which `children` ends. `place` counts from 1, for the most
+// senior office. A card that `is_nested` is part of a section, and has a heading of a lower level.
+pub view OfficeHeading(
+  title: Str,
+  seats: Int,
+  place: Int? = none,
+  is_nested: Bool = false,
+  children: view(),
+) {
+  <div class="row">
+    if place is some(number) { <span class="place">{number}</span> }
+    if is_nested {
+      <h3 class="office"><Isolated text={title}/></h3>
+    } else {
+      <h2 class="office"><Isolated text={title}/></h2>
+    }
+    <SeatsBadge seats={seats}/>
+    children()
+  </div>
+}
+
 // Goes beside an office's title.
 pub view SeatsBadge(seats: Int) {
   if seats > 1 { <span class="badge seats">"{seats} seats"</span> }

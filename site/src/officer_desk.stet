@@ -6,27 +6,21 @@ import widgets/dialog
 import ../../share/direction { isolated }
 import ../../share/turnout { fewest_ballots }
 import ../../src/closing { Deadline }
-import ../../src/voting { Lineup, Poll }
+import ../../src/voting { Poll, Proposal }
 import ./layout { Field }
 import ./roll { why_left_off }
 
 pub view OpenVoting(id: Text) {
   live proposal = Server.voting.proposal(id)
 
-  if @proposal is some(proposal) {
-    <OpeningForm
-      id={id}
-      lineup={proposal.lineup}
-      voters={proposal.voters}
-      why_too_large={proposal.why_too_large}
-    />
-  }
+  if @proposal is some(proposal) { <OpeningForm id={id} proposal={proposal}/> }
 }
 
-view OpeningForm(id: Text, lineup: Lineup, voters: Int, why_too_large: Text?) {
-  live decision = calls.deciding_on(lineup)
-  live unwanted = lineup.races.filter(race => race.candidates.is_empty()).map(race => race.office)
-  live has_too_few = voters < fewest_ballots
+view OpeningForm(id: Text, proposal: Proposal) {
+  live decision = calls.deciding_on(proposal.lineup)
+  live unwanted =
+    proposal.lineup.races.filter(race => race.candidates.is_empty()).map(race => race.office)
+  live has_too_few = proposal.voters < fewest_ballots
 
   <form
     class="card"
@@ -46,13 +40,13 @@ view OpeningForm(id: Text, lineup: Lineup, voters: Int, why_too_large: Text?) {
     </p>
     if @has_too_few {
       <p class="alert warning">
-        "Voting needs at least {fewest_ballots} on the roll, which would have {voters}."
+        "Voting needs at least {fewest_ballots} on the roll, which would have {proposal.voters}."
       </p>
     } else {
-      <p class="muted">"The roll would have {voters} people."</p>
+      <p class="muted">"The roll would have {proposal.voters} people."</p>
     }
-    if why_too_large is some(reason) { <p class="alert warning">{reason}</p> }
-    for person in lineup.left_off key person.id {
+    if proposal.why_too_large is some(reason) { <p class="alert warning">{reason}</p> }
+    for person in proposal.lineup.left_off key person.id {
       <p class="alert warning">
         "{isolated(person.name)} will be left off the paper, since {why_left_off(person.reason)}."
       </p>
@@ -65,7 +59,11 @@ view OpeningForm(id: Text, lineup: Lineup, voters: Int, why_too_large: Text?) {
     <Field label="Closing time (optional)" name="closes_at" type="datetime-local"/>
     <button
       class="primary"
-      disabled={@has_too_few or why_too_large is not none or @unwanted.size == lineup.races.size}
+      disabled={
+        @has_too_few
+          or proposal.why_too_large is not none
+          or @unwanted.size == proposal.lineup.races.size
+      }
     >
       "Open voting"
     </button>

@@ -22,7 +22,8 @@ view PeopleScreen() at "/people" in Shell {
     data_table.column("role", "Role"),
     data_table.actions_column("Actions", width: 150),
   ]
-  live roll = data_table.table(@everyone, person => person.id, @columns, default_sort: "role,name")
+  live people_table =
+    data_table.table(@everyone, person => person.id, @columns, default_sort: "role,name")
   var is_inviting = false
 
   <title>"People"</title>
@@ -36,18 +37,18 @@ view PeopleScreen() at "/people" in Shell {
     </button>
   </header>
   <div class="stack">
-    <data_table.Search table={@roll}/>
-    <data_table.Table table={@roll} label="People">
+    <data_table.Search table={@people_table}/>
+    <data_table.Table table={@people_table} label="People">
       view cell(person, field) {
         match field {
           "name" => <Named name={Name.unnumbered(person.name)}/>
-          "role" => <Standing person={person}/>
+          "role" => <RoleAndStatus person={person}/>
           "actions" => if person.may_change { <Actions person={person} is_admin={@is_admin}/> }
-          else => "{@roll.cell_text(person, field)}"
+          else => "{@people_table.cell_text(person, field)}"
         }
       }
     </data_table.Table>
-    <data_table.Footer table={@roll}/>
+    <data_table.Footer table={@people_table}/>
   </div>
   if @is_inviting {
     <InviteDialog is_admin={@is_admin} on.close={@is_inviting = false}/>
@@ -61,7 +62,7 @@ pub table role_title(role: Role) -> Str {
   :admin   => "Admin"
 }
 
-view Standing(person: Person) {
+view RoleAndStatus(person: Person) {
   <span class="person">
     <span
       class="badge"

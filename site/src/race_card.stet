@@ -5,15 +5,11 @@ import ../../share/direction { isolated }
 import ../../src/nominations { Slate }
 import ../../src/results { RaceResult, Score }
 import ./candidates { name_of }
-import ./layout { Isolated, Named, SeatsBadge }
+import ./layout { Isolated, Named, OfficeHeading }
 
 pub view RaceCard(position: Int, race: RaceResult, ballots: Int, slate: Slate) {
   <article class="card stack" id="race-{position}">
-    <div class="row">
-      <span class="place">{position + 1}</span>
-      <h3 class="office"><Isolated text={race.office}/></h3>
-      <SeatsBadge seats={race.seats}/>
-    </div>
+    <OfficeHeading title={race.office} seats={race.seats} place={position + 1} is_nested/>
     if not race.rounds.is_empty() {
       if race.seats == 1 {
         <Figures race={race} turn={0} ballots={ballots} slate={slate}/>

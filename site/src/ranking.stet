@@ -4,15 +4,13 @@ import extra/sortable { Sortable }
 import ../../src/nominations { Slate }
 import ../../src/paper { Race }
 import ./candidates { name_of }
-import ./layout { Isolated, SeatsBadge }
+import ./layout { Isolated, OfficeHeading }
 
 pub view Ranking(position: Int, race: Race, slate: Slate, edit ranked: List<Text>) {
   live unranked = race.candidates.filter(member => not @ranked.has(member))
 
   <article class="card stack" id="race-{position}" tabindex="-1">
-    <div class="row">
-      <h2 class="office"><Isolated text={race.office}/></h2>
-      <SeatsBadge seats={race.seats}/>
+    <OfficeHeading title={race.office} seats={race.seats}>
       <small class="muted end">
         if race.candidates.is_empty() {
           "Nobody is standing"
@@ -20,7 +18,7 @@ pub view Ranking(position: Int, race: Race, slate: Slate, edit ranked: List<Text
           "{@ranked.size} of {race.candidates.size} ranked"
         }
       </small>
-    </div>
+    </OfficeHeading>
     if race.seats > 1 and not race.candidates.is_empty() {
       <p class="muted">"Your later choices help to fill the later seats."</p>
     }
