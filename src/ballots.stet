@@ -40,6 +40,11 @@ export mutation cast(
     db.ballots.row((id, tx.user_id)) is some(saved) and saved_count_spec.inside(saved) == ballot
   }
 
+  // No saved count is put wrong, since this election has none and the others' ballots stay.
+  claim every counted: Text {
+    if saved_count_spec.are_right(old db, counted) { saved_count_spec.are_right(db, counted) }
+  }
+
   published = access.paper_to_vote_on(db, user, id, tx.user_id, tx.now)
   seen.check_unchanged(
     receipt(db, id, tx.user_id),
@@ -55,6 +60,14 @@ export mutation cast(
     cast_at: tx.now,
     ballot: Private(tx.user_id, ballot),
   })
+
+  prove every other: Text {
+    other == id
+      or identical(
+        saved_count_spec.ballots_cast(db, other),
+        saved_count_spec.ballots_cast(old db, other),
+      )
+  }
 }
 
 // All that a member is told about their own ballot.
