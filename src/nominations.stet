@@ -149,7 +149,7 @@ fn listed_offices(election: Election, nomination: Nomination) -> List<Text> {
 // Namesakes are numbered, so that a voter can tell which statement goes with which name. `keys` has
 // each candidate's `person_key`, by id.
 fn name_among(keys: Map<Text, Text>, member: Str, plain: Str) -> Name {
-  own = person_key(plain)
+  own = keys.get(member) else panic("each candidate has a key")
   if keys.count((_, key) => key == own) == 1 { return Name.unnumbered(plain) }
   Name { shown: "{plain} ({keys.count((id, key) => key == own and id <= member)})", plain }
 }
