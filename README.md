@@ -1,14 +1,57 @@
 # One Person, One Office
 
-A web app for a club's elections. Members stand for as many offices as they like, and voters rank the candidates for each. The offices are settled from the top down, and each winner's votes in the lower races pass to each voter's next choice. If a winner declines, the same ballots are counted again, and one who doesn't answer in 168 hours keeps the seat. The roll of voters is fixed when voting opens, and an election with fewer than three ballots isn't counted. NOTES.md has the rules.
+This web app elects a club's whole committee with one ballot. A returning officer lists the offices in order of seniority, members stand for as many as they like, and voters rank the candidates for each. The offices are settled from the top down, and each winner's votes in the lower races pass to each voter's next choice, so nobody holds two. If a winner declines, the same ballots are counted again, with no second meeting.
 
-An office can have up to 20 seats, which are filled one at a time from the same ranking. Every ballot counts in full for each, so **the largest group who vote alike can take every seat.** The count isn't proportional.
+A winner who doesn't answer in 168 hours keeps the seat. If a final result leaves seats vacant, an officer can call a by-election for them from its page.
 
-If a final result leaves seats vacant, an officer can call a by-election for just those, from its page. Once that's final too, its winners are listed on the first election's committee. Nobody who is already on it can stand, and nor can anyone for an office that they declined.
+## Run an election
+You need Stet, and Node 22.15 or later. This example takes four people through an election in one browser. To change from one to another, press **Sign out**, sign in again, and open **Committee**.
 
-An officer may close the voting before its closing time, and **a result doesn't show whether it was closed early.**
+1. Start the server from this folder. It saves in data/, and the example assumes that there's no such folder yet.
 
-Members are mailed when voting opens, and when a count gives them a seat or takes one away. Someone with an unused invitation is on the roll, but isn't mailed when voting opens. **Mail that can't be delivered is tried for three days,** and then given up, so after a longer outage a winner may never be told, though their 168 hours still run. A code to join is tried for just an hour.
+       ADMIN_NAME=Ada ADMIN_EMAIL=ada@example.com ADMIN_PASSWORD=a-long-password stet run
+
+2. Once it says that it's listening, open http://127.0.0.1:8080 and sign in with that address and password. Ada is the admin, so she can act as the returning officer.
+3. Press **New election**, give it the title Committee, and press **Create election**. Press **President**, then **Secretary**, and then **Done**.
+4. Under **People**, press **Invite someone**, and invite Ann at ann@example.com. Do the same for Bo and Cy. No mail relay is set, so the server prints each mail among the lines of its log, like this:
+
+       mail: not sent, to "ann@example.com": "You're invited"
+       mail:   "http://127.0.0.1:8080/reset#…"
+
+5. Open Ann's link, set a password, and press **Sign in with it**. Sign in as Ann, open **Committee**, and press **Stand** for both offices. Do the same for Bo. Have Cy follow the third link, and stand just for Secretary.
+6. As Ada, press **Open voting**, and then **Publish the ballot**. That fixes the candidates and the roll of four voters, and draws the order that settles ties.
+7. As each of the four, press **Fill in my ballot**, pick the names in this order, and press **Cast my ballot**.
+
+   | Voter | President | Secretary |
+   |-|-|-|
+   | Ada, Ann and Cy | Ann, Bo | Ann, Cy |
+   | Bo | Bo | Bo |
+
+8. As Ada, press **Close voting**, and then **Count the ballots**. Ann is President, so she leaves the race for Secretary, and her three votes there pass to Cy.
+
+   | Office | Elected | Others |
+   |-|-|-|
+   | President | Ann has 3 votes. | Bo has 1 vote. |
+   | Secretary | Cy has 3 votes, which includes 3 passed on. | Bo has 1 vote. |
+
+9. As Ann, press **Decline**, and then **Decline and recount**. Her votes for President pass to Bo. She goes back into the race for Secretary, and takes that seat from Cy. The page shows this as **Recount 1**, beside the first count.
+
+   | Office | Elected | Others |
+   |-|-|-|
+   | President | Bo has 4 votes, which includes 3 passed on. | Ann declined. |
+   | Secretary | Ann has 3 votes. | Cy has 0 votes, and 1 ballot ranked nobody who was available. |
+
+10. As Ann and then as Bo, press **Accept**, and then **Take the seat**. The result is now final.
+
+People can also create their own accounts, and then wait for an officer to admit them. An admin can appoint other officers under **People**. NOTES.md has the rest of the rules.
+
+## What a club should know
+- **The largest group who vote alike can take every seat.** An office can have up to 20 seats, which are filled one at a time from the same ranking. Every ballot counts in full for each, so the count isn't proportional.
+- **A small count can give choices away.** An election with fewer than three ballots isn't counted. But if three all agree, the count shows each of them, and two voters who compare notes can work out the third's. A recount that moves one vote shows that ballot's next choice, however many there are. So does a vote that moves to the next seat from one that was won with three or more. Figures are withheld after a seat that's won with fewer, but who won those later seats can still show whom a lone voter ranked.
+- **Ballots are hidden, but they aren't anonymous.** Whoever can read the server's data folder can tie one to its voter, and its log says which account voted when.
+- **Officers are trusted with the roll until voting opens,** even if they're standing. One could first admit a person twice, or disable a member. Members see the roll and who was left off, but can't undo either. Admins can demote each other, and can disable each other unless they're on an open election's roll.
+- **A result doesn't show whether it was closed early,** though an officer may close the voting before its closing time.
+- **Mail that can't be delivered is tried for three days,** and then given up. After a longer outage a winner may never be told, though their 168 hours still run. A code to join is tried for just an hour. Someone with an unused invitation is on the roll, but isn't mailed when voting opens.
 
 ## How large an election can be
 Voting opens only on an election that's small enough to finish, and a by-election has the same limit. It may have at most:
@@ -21,75 +64,62 @@ So 40 may stand for each of ten offices of 3 seats, or 60 for one office of 20. 
 
 An election that an older release opened goes on at any size. If it has about two million ranked names, or 900,000 figures over all its counts, the server still refuses to close it by hand or to take its winners' answers.
 
-## Starting it
-You need Stet, and Node 22.15 or later.
+## What is proved
+`stet prove` shows that the following hold for every input. The proofs take Stet's store and sign-in on trust, and stop at what the server sends. They don't rule out a panic, or a refusal for needing too much memory or time. Nor do they cover what an older release saved, where an election may have no roll, or a count of fewer than three ballots.
 
-    ADMIN_NAME="Your Name" ADMIN_EMAIL=you@example.com ADMIN_PASSWORD=… stet run --watch
+### The count
+- Each seat goes to whoever is ranked highest on the most ballots among those still available, and a tie goes by the tie order. A seat is vacant only if nobody is available.
+- No count gives anyone two seats, or an office that they aren't a candidate for or have declined. No count gives an office more holders than seats.
+- Every count that's saved follows those rules. It uses all of its election's ballots and no others, and allows for every decline so far.
+- Closing makes a count just when there are three ballots or more. Otherwise the election ends as "Not counted", and stays so.
 
-Sign in at http://127.0.0.1:8081. An admin can act as the returning officer, or appoint one. Under People, invite members, or admit those who have joined by themselves. `stet run` prints the mail that it would send.
+### Changes to an election
+- Only an officer sets one up or opens its voting, and nobody can change someone else's nomination. Until voting opens, an officer can still remove the office or delete the election.
+- Voting opens only on the offices and candidates that the officer saw, within the size limit, and with a roll of at least three, one of whom is standing.
+- The roll has just those who were admitted and not disabled as voting opened. The ballot paper has just those on it who stood, and its tie order has each of them once. None of that changes afterward.
+- A ballot is saved as it was sent, only for its own voter, only if they're on the roll, and only while voting is open. It's never removed.
+- Before anyone is disabled, put back to waiting or removed, a check refuses that just when they're on an open election's roll.
+- Only an officer, or a closing time that an officer set, closes the voting. It never reopens.
+- A result changes only when a winner accepts or declines their own seat in time, and no answer or earlier count is erased. The first count's winners have 168 hours. A recount leaves the time of anyone who stays in their seat, and gives 168 hours to anyone who wins theirs for the first time.
+- The app's own checks refuse no valid request to stand, withdraw, open the vote, vote, close, accept, decline or call a by-election.
 
-`stet prove` proves the claims, and `stet test` runs the tests, some of which need Chromium. The scripts in test/ and slow/ need Python 3.9 or later. Start reading at src/counting.stet for the count, src/state.stet for what's saved, and site/src/election_screen.stet for the page.
+### By-elections
+These assume that the server's clock isn't set back.
+- One is called only for a final result, and is for just the seats that are vacant. An election never has two under way.
+- It changes none of the first election's counts, answers or time limits.
+- It elects nobody who already has a seat on the committee, and nobody to an office that they declined.
 
-## What's proved, and what isn't
-The proofs take Stet's store and sign-in on trust. They stop at what the server sends, so they say nothing of the page. They don't rule out a panic, or a refusal for needing too much memory or time. It's therefore only tested that an election within the size limit finishes. slow/finish_largest.py takes six large ones, five of them at the limit on the roll and on candidates or seats, through every decline on the built server.
+### What members are sent
+- Of those who are signed in, just the admitted can read an election.
+- The offices, the ballot paper, the tie order, the roll, the turnout and the closing time are sent as they're saved.
+- Each count is sent with its saved winners, and with the true reason for each candidate who left a race. Each figure that's sent is the saved one. How many votes were passed on is sent just when at least three were, for that seat.
+- A seat's figures are sent just when none of that office's earlier seats was won with one or two votes. What's sent of the count doesn't depend on the withheld figures, or on the order in which those seats were won.
+- Each winner's answer is sent truly, and a member is asked for theirs just when they can still give it. A result is called final just when nobody is left to answer.
+- An election is linked to just its own by-elections, and is sent the winners of just those that are final.
 
-**Proved of the count,** for any candidates, numbers of seats, ballots and declines:
-- Each seat goes to whoever is ranked highest on the most ballots among those still available, and a tie to whoever is earlier in the tie order. It's vacant only if nobody is available, and no office has more holders than seats.
-- Nobody gets two seats, in one office or in several, or a seat in an office that they aren't a candidate for or have declined. No candidate is left out of a seat's count, unless they declined the office or have already won a seat.
-- A vote counts as passed on just when its ballot's first choice isn't available.
+### Secrecy
+- Only the count, the recount and the checks on every save can open a ballot. No request can look one up by what's on it, and only voting can seal one.
+- What's on a saved ballot makes no difference to anyone's reply or refusal when they list the elections, read the turnout or a result, vote, set a closing time, close, accept or decline. It affects only the counts that closing and declining save, which members then see. This says nothing of how long a reply takes.
 
-**Proved of every change that the server can save:**
-- Every count and recount that's saved follows the rules above. It uses all of its election's ballots and no others, and allows for every decline so far.
-- Only an officer sets up an election or opens its voting. Once voting opens, the roll, the offices, their numbers of seats, the candidates and the tie order never change.
-- Voting opens only with a roll of at least three, one of whom is standing, and only within the size limit.
-- The ballot paper has the offices in order, each with its number of seats and just those on the roll who stood for it. Its tie order has each candidate once, and nobody else.
-- Nobody can change someone else's nomination. Until voting opens, an officer can still remove the office or delete the election.
-- Nobody can cast or replace someone else's ballot, or vote if they're off the roll or voting isn't open. No ballot is ever removed.
-- Only an officer, or a closing time that an officer set, closes the voting, and it never reopens.
-- An election is never counted with fewer than three ballots. One that ends as "Not counted" had fewer, and stays so.
-- A result changes only when a winner accepts or declines their own seat, before their time runs out. So silence changes no seat and no count. No answer or earlier count is erased.
-- A by-election is called only for a final result that isn't a by-election's, and has just the offices that were then vacant, in order, each with that many seats. Those never change.
-- An election never has two by-elections under way.
-- A final result keeps its counts, its answers and its time limits, so a by-election changes none of the first election's.
-- A by-election elects nobody who holds a seat from the first election or an earlier by-election, and nobody to an office that they declined in one.
+## What is checked on every save
+The store refuses a change that breaks one of these rules, but they aren't proved of every change. A ballot ranks only a race's candidates, once each. An office is never renamed. Only an officer sets someone else's name. A result never changes once a by-election follows it, even if a clock that was set back makes it read as provisional again.
 
-The rules on by-elections assume that the server's clock isn't set back. If it is, a final result can read as provisional again, and a check on every save refuses to change one that a by-election has followed.
+As it starts, a new release also checks the saved papers and tie orders, and that no count gives anyone two seats. It doesn't count old results again.
 
-The proofs don't cover what an older release saved, where an election may have no roll, or a count of fewer than three ballots. A new release tests the old papers and tie orders as it starts, and that nobody holds two seats, but doesn't count old results again.
+## What is only tested
+Anything that isn't listed above is at most tested. These are the main things.
+- **The page and the mail.** Tests check what the page shows, what the mail and the refusals say, and what an officer is sent before opening the vote.
+- **Accounts.** Tests check the roles, that visitors are refused, and that members can't learn each other's addresses. They also check that the refusal to shut out a voter is given the current data and time.
+- **Names and order.** Tests check the candidates' names and statements, the names that go on a roll, and that namesakes are told apart. They also check that lists are in order of name, and that the tie order varies.
+- **Setting up.** Tests check that offices' titles differ, that moving an office or changing its seats works, and that a stale change is refused.
+- **Time.** Tests check that the closing time that's saved is the one that was typed, and that its timer fires. They also check that someone who gets a seat back has a new 168 hours unless they had already kept it.
+- **Valid requests.** The store checks each change again, and only tests show that it lets every valid one through.
+- **By-elections.** Tests check a new one's title, and that nobody is standing in it at first. They also check that the whole committee lists each winner once, and never has more holders than seats.
+- **The rest of secrecy.** Tests check that no other request, and no refusal by the store, tells who has voted or how. They also check that no other reply, nor the mail, tells the withheld figures. These tests find no arguments for a few writes, which `stet test` names. Of those, only declining can open a ballot, so the scenes call it themselves. The proof's list of requests is kept by hand, and a test fails if it misses one from a file that can open or seal a ballot.
+- **Size.** slow/finish_largest.py tests that an election within the limit finishes. It takes six large ones through every decline on the built server.
+- **Older data.** Tests open what three older releases saved.
 
-**Proved of requests:** calling a by-election, standing, withdrawing, opening the vote, voting, closing, accepting and declining each pass the app's own checks just when they're valid, and record what was asked for. The ballot that's saved is the one that was sent. The store then checks each change again, and that it lets every valid one through is only tested.
-- A by-election's title, and that nobody is standing in it at first, are only tested.
-- Opening saves a roll of just those who are admitted and not disabled, and lists each candidate who is left off, with whether they were disabled.
-- Opening is refused if the offices, their numbers of seats or the candidates aren't those that the officer saw.
-- Opening is refused for its size just when the election is over the limit. What the refusal says is only tested.
-- Changing an office's number of seats leaves the nominations as they are. That a valid change goes through, and a stale one doesn't, is only tested.
-- Closing, by hand or by the timer, makes a count just when there are three ballots or more.
-- The first count's winners have 168 hours to answer. A recount doesn't change the time of anyone who stays in their seat, and gives 168 hours to anyone who is new to theirs. Someone who gets a seat back has either a new 168 hours or none, and that it's none just when they had already kept it is only tested.
-- Before anyone is disabled, put back to waiting or removed, a check refuses that just when they're on an open election's roll. That the check is given the current data and time is only tested.
-
-**Proved of what members are sent:**
-- Just those who have been admitted can read an election, its roll, its candidates, its tie order or its results.
-- The offices are sent in the order that they're settled. Their numbers of seats, the closing time, the turnout, the roll's names and who was left off are sent as they're saved. An election is called "Not counted" just when it ended so.
-- Once voting opens, the races and the tie order are those of the saved paper, by which the ballots are counted. The list of candidates has just those who stood and aren't off the roll.
-- Each count has each office's saved winners, in the paper's order. Each seat that's shown has its saved votes, with the most first and the winner at the top. Each candidate who declined the office or won a higher one is listed, with the true reason. How many votes were passed on is shown just when at least three were, for that seat.
-- A seat's figures are sent just when none of that office's earlier seats was won with one or two votes. What's sent of an office's count is the same whatever the withheld figures were, and in whatever order those seats were won. That no other reply tells those, nor the mail, is only tested.
-- A result's number of ballots is the number that were counted.
-- A member is asked to answer just when they hold a seat that they haven't accepted, and still have time. A result is called final just when nobody is left to answer. A seat is shown as accepted only if it was, and otherwise with its time limit, or as kept once that has passed.
-- An election is linked to just its own by-elections, and each of those to it. Only an officer is offered another, and just when the call would go through.
-- An election's committee is sent the winners of just those of its by-elections that are final, each with their office and their true answer. Their names, their order, and that each is listed once are only tested.
-
-**Proved of secrecy:**
-- What's on a saved ballot makes no difference to anyone's reply or refusal when they list the elections, read the turnout or a result, vote, set a closing time, close, accept or decline. Only the counts that closing and declining save depend on it, and members then see those. The proof says nothing of how long a reply takes.
-- Only the count, the recount and the checks on every save can open a ballot. No request can look one up by what's on it. Only voting can seal one, so no other request can compare it with a guess.
-- The proof's list of requests, in src/specs/secrecy_proof.stet, is kept by hand. A test fails if it misses one from the three files that can open or seal a ballot.
-
-**Checked on every save,** and not proved of every change: a ballot ranks only a race's candidates, once each; an office is never renamed; a result never changes once a by-election follows it; and only an officer sets someone else's name.
-
-**Only tested:** that visitors are refused; that the other requests, and a refusal by one of those checks, don't tell who voted how; that members can't learn each other's addresses, or who has voted; the names that go on a roll; what an officer is shown before opening; that earlier releases' data opens, with one seat to each office; that the roll and the paper, and so an office's holders, are in order of name, whatever its accents; candidates' names and statements, and that namesakes are told apart; that offices' titles differ; moving an office; that the closing time that's saved is the one that was typed; that the tie order varies; that a committee never has more holders than seats, over all its by-elections; what a member is told about why they can't stand; that the closing timer fires; roles and accounts; the mail; and all that the page shows. The tests include generated elections beside a count by hand, generated by-elections beside a clerk's list, people acting at once, stale screens, replies that arrive apart, names that are written from right to left, lost replies, crashes and restarts. The leak tests find no arguments for a few writes, which `stet test` names. Of those, only declining can open a ballot, so the scenes call it themselves.
-
-**A small count can still give choices away.** If three ballots all agree, the count shows each of them, and two voters who compare notes can work out the third's. A recount that moves one vote shows that ballot's next choice, however many there are. So does a vote that moves to the next seat from one that was won with three or more. And who won the withheld seats can show whom a lone voter ranked.
-
-**Not promised:** ballots are hidden, but not anonymous, since whoever can read the server's data folder can tie one to its voter, and its log says which account voted when. Officers are trusted with the roll until voting opens, so one could first admit a person twice or disable a member. Admins can demote each other, and disable each other unless they're on an open election's roll.
+The tests include generated elections beside a count by hand, people acting at once, stale screens, lost replies, crashes and restarts. `stet test` runs them, and some need Chromium. The scripts in test/ and slow/ need Python 3.9 or later. AGENTS.md says where things are in the code.
 
 ## Stet's parts
 The page uses the starter's look, data_table, sortable, dialog, toasts, tabs, menus, avatar and icons. The counts are drawn by hand and not with data_table, since each is a bar chart whose order is the result, and mustn't be sorted or filtered. A roll is a plain list, since it has only names, and so are a by-election's offices, which can't be moved. An office's seats fold with the browser's own `<details>`, since twenty tabs wouldn't fit a phone.
